@@ -1,0 +1,16 @@
+# Notes
+
+## Open questions
+SPEC.md leaves these open. Each has the answer that the package gives today.
+
+- **What is a believable row?** One that starts a line, has sound quoting, and has the expected number of fields. So after a broken quote, a line of an address that happens to have that many commas is taken for a row. Asking for two good rows in turn would catch more of those, but would lose a good row between two damaged ones.
+- **How many fields are expected?** As many as the first accepted row has, unless the caller says otherwise. A file that opens with a title line or a damaged header needs the caller to give the number.
+- **Is `5" disk` damaged, in a field without quotes?** Yes. It looks just like the end of a field that lost its opening quote.
+- **How long may a record be?** Any length, unless the caller sets a limit. So by default a quote that never closes holds back what follows, until the next quote or the end of the input.
+
+## Rules that must always hold
+1. I get the records that a plain byte-by-byte reader would give, wherever my chunks are cut.
+2. A comma or a line break inside quotes never splits my field.
+3. Every byte that I feed in comes back in exactly one record, accepted or rejected, in order and with its true position.
+4. A damaged record is set aside with a reason, and the good rows after it still reach me.
+5. No input, however damaged or finely cut, crashes the reader or takes time out of proportion to its size.
