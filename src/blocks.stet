@@ -1,0 +1,79 @@
+// Finds the structure of 64 bytes at once. In every mask, bit k stands for the block's byte k.
+
+import masks
+
+pub const block_size = 64
+
+// Where a block has each of the bytes that matter, whether or not they're inside quotes.
+pub data Matches { quotes: u64, separators: u64, returns: u64, feeds: u64 }
+
+// What a block has to know about the byte before it. The defaults suit the start of a record.
+pub data Carry {
+  in_quotes: Bit = 0,
+  may_open: Bit = 1,
+  after_close: Bit = 0,
+  after_return: Bit = 0,
+}
+
+pub type Bit = u64 where it <= 1
+
+// What a block's bytes mean. Bits after the first fault mean nothing, since a misplaced quote turns
+// the quoted stretches inside out.
+pub data Marks {
+  field_ends: u64,     // Separators and line breaks outside quotes.
+  row_ends: u64,       // Line breaks outside quotes.
+  line_breaks: u64,    // All line breaks. CR LF is marked once, at its CR.
+  escapes: u64,        // The second quote of each doubled pair.
+  stray_quotes: u64,   // A fault: a quote in a field that didn't begin with one.
+  trailing_text: u64,  // A fault: an ordinary byte just after a closing quote.
+  carry: Carry,
+}
+
+pub inline fn match_bytes(block: [u8], separator: u8) -> Matches {
+  require block.size == block_size
+
+  Matches {
+    quotes: masks.bitmask_x64(k => block[k] == '"'),
+    separators: masks.bitmask_x64(k => block[k] == separator),
+    returns: masks.bitmask_x64(k => block[k] == '\r'),
+    feeds: masks.bitmask_x64(k => block[k] == '\n'),
+  }
+}
+
+// Marks each byte from an opening quote up to, but not including, its closing quote. A doubled
+// quote closes one stretch and opens the next, so it needs no special case.
+pub inline fn quoted_stretches(quotes: u64, in_quotes: Bit) -> u64 {
+  var parity = quotes
+  parity ^= parity <<% 1
+  parity ^= parity <<% 2
+  parity ^= parity <<% 4
+  parity ^= parity <<% 8
+  parity ^= parity <<% 16
+  parity ^= parity <<% 32
+  parity ^ (0 -% in_quotes)
+}
+
+// `last` is the block's last real byte, which the next block's carry comes from.
+pub inline fn mark(found: Matches, before: Carry, last: masks.Lane64) -> Marks {
+  quoted = quoted_stretches(found.quotes, before.in_quotes)
+  opens = found.quotes & quoted
+  closes = found.quotes & ~quoted
+  after_close = (closes <<% 1) | before.after_close
+  special = found.quotes | found.separators | found.returns | found.feeds
+  line_breaks = found.returns | (found.feeds & ~((found.returns <<% 1) | before.after_return))
+
+  Marks {
+    field_ends: (found.separators | line_breaks) & ~quoted,
+    row_ends: line_breaks & ~quoted,
+    line_breaks,
+    escapes: opens & after_close,
+    stray_quotes: opens & ~((special <<% 1) | before.may_open),
+    trailing_text: after_close & ~special,
+    carry: Carry {
+      in_quotes: (quoted >> last) & 1,
+      may_open: (special >> last) & 1,
+      after_close: (closes >> last) & 1,
+      after_return: (found.returns >> last) & 1,
+    },
+  }
+}
