@@ -29,6 +29,10 @@ pub type Scanner {
   first_row: Int = 0,
   escapes: List<Int> = [],
   first_escape: Int = 0,
+
+  // Where the row that was popped last starts in `ends` and in `escapes`.
+  popped_end: Int = 0,
+  popped_escape: Int = 0,
 }
 
 pub fn Scanner.new(separator: u8) -> Scanner { Scanner { separator } }
@@ -37,7 +41,7 @@ pub fn Scanner.new(separator: u8) -> Scanner { Scanner { separator } }
 pub simd fn Scanner.scan(edit self, bytes: [u8]) {
   require @fault is none and not @has_row()
 
-  @forget_dropped_rows()
+  @forget_popped_rows()
   @ends.grow_to(@end_count + bytes.size + ends_per_pass, 0)
 
   var at: Size = 0
@@ -109,7 +113,7 @@ inline fn Scanner.queue(edit self, marks: blocks.Marks, trusted: u64) {
   }
 }
 
-fn Scanner.forget_dropped_rows(edit self) {
+fn Scanner.forget_popped_rows(edit self) {
   if @rows.is_empty() { return }
   @ends.copy_items(@first_end, 0, @end_count - @first_end)
   @end_count -= @first_end
@@ -120,28 +124,27 @@ fn Scanner.forget_dropped_rows(edit self) {
 
 pub fn Scanner.has_row(self) -> Bool { @first_row < @rows.size }
 
-// The offset of the separator or line break after each field of the front row.
-pub fn Scanner.field_ends(self) -> [Int] { @ends[@first_end..@rows[@first_row].end_count] }
-
 // The line that starts after the front row.
 pub fn Scanner.next_line(self) -> Int { @rows[@first_row].next_line }
 
 // The offset of the front row's line break.
 pub fn Scanner.row_end(self) -> Int { @ends[@rows[@first_row].end_count - 1] }
 
-// The offset of the second quote of each doubled pair in the front row.
-pub fn Scanner.row_escapes(self) -> [Int] {
+// Takes the front row off the queue. `field_ends` and `row_escapes` describe it until the next
+// scan.
+pub fn Scanner.pop_row(edit self) {
   row_end = @row_end()
-  var after = @first_escape
-  while after < @escapes.size and @escapes[after] < row_end { after += 1 }
-  @escapes[@first_escape..after]
-}
-
-pub fn Scanner.drop_row(edit self) {
-  @first_escape += @row_escapes().size
+  (@popped_end, @popped_escape) = (@first_end, @first_escape)
+  while @first_escape < @escapes.size and @escapes[@first_escape] < row_end { @first_escape += 1 }
   @first_end = @rows[@first_row].end_count
   @first_row += 1
 }
+
+// The offset of the separator or line break after each field of the popped row.
+pub fn Scanner.field_ends(self) -> [Int] { @ends[@popped_end..@first_end] }
+
+// The offset of the second quote of each doubled pair in the popped row.
+pub fn Scanner.row_escapes(self) -> [Int] { @escapes[@popped_escape..@first_escape] }
 
 pub fn Scanner.is_in_quotes(self) -> Bool { @carry.in_quotes == 1 }
 
@@ -151,4 +154,30 @@ pub fn Scanner.end_last_row(edit self) {
   @ends[@end_count] = @offset
   @end_count += 1
   @rows.push(RowEnd { end_count: @end_count, next_line: @line })
+}
+
+// The offset of the unfinished row's latest separator.
+pub fn Scanner.last_separator(self) -> Int? {
+  require not @has_row()
+
+  if @end_count > @first_end { @ends[@end_count - 1] } else { none }
+}
+
+// Goes on as if the quote at fault were an ordinary byte.
+pub fn Scanner.pass_stray_quote(edit self) {
+  require @fault is some(:stray_quote(_))
+
+  @offset += 1
+  @fault = none
+  @carry = Carry { may_open: 0 }
+}
+
+// Forgets what was found, and expects a row to start at `offset`.
+pub fn Scanner.restart(edit self, offset: Int, line: Int) {
+  (@offset, @line) = (offset, line)
+  @fault = none
+  @carry = Carry {}
+  @rows.clear()
+  @escapes.clear()
+  (@end_count, @first_end, @first_row, @first_escape) = (0, 0, 0, 0)
 }

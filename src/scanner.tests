@@ -5,13 +5,13 @@ fn scan_in_pieces(edit scanner: Scanner, text: [u8], piece_size: Int) -> List<Fo
   for piece in text.chunks(piece_size) {
     if scanner.fault is none { scanner.scan(piece) }
     while scanner.has_row() {
+      next_line = scanner.next_line()
+      scanner.pop_row()
       found.push(Found {
         field_ends: scanner.field_ends(),
         escapes: scanner.row_escapes(),
-        next_line: scanner.next_line(),
+        next_line,
       })
-
-      scanner.drop_row()
     }
   }
 
@@ -50,5 +50,6 @@ test "the last row needs no line break" {
   scanner.scan(`"`)
   expect not scanner.is_in_quotes()
   scanner.end_last_row()
+  scanner.pop_row()
   expect scanner.field_ends() == [1, 5]
 }

@@ -1,0 +1,66 @@
+// What a reader gives back.
+
+// The bytes from `start` up to `end`, counted from the start of the whole input, and the line that
+// they start on. Lines count from 1, and include those inside quotes, as in an editor.
+pub data Position { start: Int, end: Int, line: Int }
+
+// A record borrows from its reader, so copy whatever has to outlast the reader's next call.
+pub type Record = accepted(Row) | rejected(Rejection)
+
+// A damaged record. `raw` has its bytes just as they came, line ending and all.
+pub data Rejection { position: Position, raw: [u8], reason: Reason }
+
+// Each `at` is the offset in the whole input of the byte to look at.
+pub type Reason = stray_quote(at: Int) | text_after_quote(at: Int) | unclosed_quote(at: Int)
+
+pub Reason is Shown {
+  fn text(self) -> LogLine {
+    match self {
+      :stray_quote(at) => "a quote inside an unquoted field, at byte {at}"
+      :text_after_quote(at) => "text after a closing quote, at byte {at}"
+      :unclosed_quote(at) => "the quote at byte {at} isn't closed"
+    }
+  }
+}
+
+// An accepted record. `raw` has its bytes just as they came, line ending and all.
+pub type Row { pub readonly position: Position, pub readonly raw: [u8], fields: Fields }
+
+// A row's text, in which field i ends at `ends[i] - origin`.
+pub data Fields { text: [u8], ends: [Int], origin: Int }
+
+pub fn new_row(position: Position, raw: [u8], take fields: Fields) -> Row {
+  Row { position, raw, fields }
+}
+
+pub fn Row.field_count(self) -> Int { @fields.ends.size }
+
+// A field's value, without its quoting. The first field is 0. Nothing is copied.
+pub fn Row.field(self, index: Int) -> [u8] {
+  require 0 <= index < @field_count()
+
+  start = if index == 0 { 0 } else { @fields.ends[index - 1] - @fields.origin + 1 }
+  field = @fields.text[start..@fields.ends[index] - @fields.origin]
+  if field.first() == '"' { field[1..field.size - 1] } else { field }
+}
+
+// Copies the fields as text. Returns none if one of them isn't UTF-8.
+pub fn Row.texts(self) -> List<Text>? {
+  var texts = List<Text>()
+  for index in 0..@field_count() { texts.push(try @field(index).utf8()) }
+  texts
+}
+
+pub fn Record.position(self) -> Position {
+  match self {
+    :accepted(row) => row.position
+    :rejected(rejection) => rejection.position
+  }
+}
+
+pub fn Record.raw(self) -> [u8] {
+  match self {
+    :accepted(row) => row.raw
+    :rejected(rejection) => rejection.raw
+  }
+}

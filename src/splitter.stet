@@ -1,0 +1,141 @@
+// Cuts the input into pieces, each of which is a row or a failed attempt at one. Each piece starts
+// where the one before it ended, which is why no byte is lost or given twice.
+
+import ./records { Fields, Position, Reason }
+import ./scanner { Scanner }
+
+// How much is scanned at a time, so that the bytes are still in the cache when they're handed out.
+const batch_size = 8192
+
+const line_break = ascii_set("\r\n")
+
+pub data Piece { position: Position, shape: Shape }
+
+// A stray quote opens nothing, so its row still has a known end. A broken field leaves that
+// unknown, and its piece is cut at the end of the line that the field starts on.
+pub type Shape = sound | stray_quote(at: Int) | broken(BrokenField)
+
+pub data BrokenField { start: Int, reason: Reason }
+
+pub type Splitter {
+  pub readonly scanner: Scanner,
+  pub readonly is_finished: Bool = false,
+  buffer: List<u8> = [],
+  buffer_start: Int = 0,
+
+  // What's known of the front piece so far.
+  pub readonly start: Int = 0,
+  line: Int = 1,
+  shape: Shape = :sound,
+  searched_to: Int = 0,  // A broken field's line has no break before this offset.
+}
+
+pub fn Splitter.new(separator: u8) -> Splitter { Splitter { scanner: Scanner.new(separator) } }
+
+// Adds a chunk, and may forget the bytes before the offset `keep_from`.
+pub fn Splitter.push(edit self, chunk: [u8], keep_from: Int) {
+  // The scanner can be one byte behind, when a batch ends between CR and LF.
+  unneeded = min(keep_from, @scanner.offset) - @buffer_start
+
+  // Moving no more bytes than are dropped keeps the total cost linear.
+  if unneeded >= @buffer.size - unneeded {
+    @buffer.remove_range(0, unneeded)
+    @buffer_start += unneeded
+  }
+
+  @buffer.extend(chunk)
+}
+
+pub fn Splitter.finish(edit self) { @is_finished = true }
+
+pub fn Splitter.bytes(self, start: Int, end: Int) -> [u8] {
+  @buffer[start - @buffer_start..end - @buffer_start]
+}
+
+fn Splitter.received(self) -> Int { @buffer_start + @buffer.size }
+
+// Returns the front piece, or none if the input so far doesn't settle it.
+pub fn Splitter.peek(edit self) -> Piece? {
+  while not @scanner.has_row() and @shape is not :broken(_) {
+    if not @scan_further() { return none }
+  }
+
+  text_end = if @shape is :broken(_) { try @find_line_end() } else { @scanner.row_end() }
+  end = try @after_line_break(text_end)
+  Piece { position: Position { start: @start, end, line: @line }, shape: @shape }
+}
+
+// Moves past the piece that `peek` returned, which ends at `end`.
+pub fn Splitter.advance(edit self, end: Int) {
+  if @shape is :broken(_) {
+    @line += count_line_breaks(@bytes(@start, end))
+    @scanner.restart(end, @line)
+  } else {
+    @line = @scanner.next_line()
+    @scanner.pop_row()
+  }
+
+  @start = end
+  @shape = :sound
+}
+
+// The fields of the row that `advance` has just moved past, with their doubled quotes.
+pub fn Splitter.fields(self, position: Position) -> Fields {
+  origin = position.start
+  Fields { text: @bytes(origin, position.end), ends: @scanner.field_ends(), origin }
+}
+
+// Takes one step toward the front piece's end. Returns false if the input has run out.
+fn Splitter.scan_further(edit self) -> Bool {
+  scanned = @scanner.offset
+  if @scanner.fault is some(:stray_quote(at)) {
+    if @shape is :sound { @shape = :stray_quote(at) }
+    @scanner.pass_stray_quote()
+  } else if @scanner.fault is some(:trailing_text(at)) {
+    @break_field(:text_after_quote(at))
+  } else if scanned < @received() {
+    stop = min(@received(), scanned + batch_size)
+    @scanner.scan(@buffer[scanned - @buffer_start..stop - @buffer_start])
+  } else if not @is_finished or @start == scanned {
+    return false
+  } else if @scanner.is_in_quotes() {
+    @break_field(:unclosed_quote(@field_start()))
+  } else {
+    @scanner.end_last_row()
+  }
+
+  true
+}
+
+// Where the field that's being scanned starts.
+fn Splitter.field_start(self) -> Int { @scanner.last_separator().map(at => at + 1) else @start }
+
+fn Splitter.break_field(edit self, reason: Reason) {
+  @searched_to = @field_start()
+  @shape = :broken(BrokenField { start: @searched_to, reason })
+}
+
+fn Splitter.find_line_end(edit self) -> Int? {
+  rest = @bytes(@searched_to, @received())
+  @searched_to += rest.find_in(line_break) else rest.size
+  if @searched_to < @received() or @is_finished { @searched_to } else { none }
+}
+
+// Steps over the line break at `at`, if there's one. A CR has to wait for the byte after it.
+fn Splitter.after_line_break(self, at: Int) -> Int? {
+  match @bytes(at, @received()) {
+    ['\r', '\n', ..] => at + 2
+    ['\r'] if not @is_finished => none
+    ['\r' | '\n', ..] => at + 1
+    else => at
+  }
+}
+
+fn count_line_breaks(bytes: [u8]) -> Int {
+  var count = 0
+  for at, byte in bytes {
+    if byte == '\n' or (byte == '\r' and bytes.get(at + 1) != '\n') { count += 1 }
+  }
+
+  count
+}

@@ -1,0 +1,82 @@
+import quotedfields { Options, Position, Reader, Reason }
+import ./helpers { drain, read_in_chunks }
+
+type Seen = row(List<Text>) | bad(Text, Reason)
+
+// Reads the input in chunks of every size, which all have to give the same records.
+fn seen(input: Str, options: Options = Options {}) -> List<Seen> {
+  whole = read_in_chunks(input, input.size + 1, options)
+  for size in 1..input.size { expect read_in_chunks(input, size, options) == whole }
+  whole.map(record => match record.outcome {
+    :fields(fields) => Seen.row(fields.map(field => field.utf8_lossy()))
+    :rejected(reason) => Seen.bad(record.raw.utf8_lossy(), reason)
+  })
+}
+
+test "an address keeps its commas, quotes and line breaks" {
+  expect seen("Ann,\"\"\"Oaks\"\", 1 High St\r\nYork\",7\n")
+    == [:row(["Ann", "\"Oaks\", 1 High St\r\nYork", "7"])]
+}
+
+test "fields and inputs can be empty" {
+  expect seen("") == []
+  expect seen(`,"","""",`) == [:row(["", "", `"`, ""])]
+}
+
+test "a row ends at LF, CR LF, CR or the end of the input" {
+  expect seen("a\nb\r\n\"c\"\rd") == [:row(["a"]), :row(["b"]), :row(["c"]), :row(["d"])]
+}
+
+test "the caller can choose the separator" {
+  expect seen(`1,5;"a;b"`, Options { separator: ';' }) == [:row(["1,5", "a;b"])]
+}
+
+test "a position counts bytes, and lines inside quotes" {
+  expect read_in_chunks("é,\"b\r\nc\rd\"\r\ne,f", 1).map(record => record.position)
+    == [Position { start: 0, end: 13, line: 1 }, Position { start: 13, end: 16, line: 4 }]
+}
+
+test "a row is ready as soon as its line ending is known" {
+  var reader = Reader.new()
+  reader.push("a\nb\r")
+  expect drain(edit reader).size == 1
+  reader.push("")
+  expect drain(edit reader).size == 0
+  reader.push("\n")
+  expect drain(edit reader).size == 1
+}
+
+test "fields are bytes, and only become text if they're UTF-8" {
+  var reader = Reader.new()
+  reader.push("é,b\nc,")
+  reader.push([0xE9, '\n'])
+  expect reader.next()
+  expect reader.record() is :accepted(first) and first.texts() == ["é", "b"]
+  expect reader.next()
+  expect reader.record() is :accepted(row) and row.texts() is none and row.field(1) == [0xE9]
+}
+
+test "a stray quote costs just its own row, with the quoted lines in it" {
+  expect seen("5\" disk,\"a\nb,c\nd\"\n8\" disk,e\nf,g\n") == [
+    :bad("5\" disk,\"a\nb,c\nd\"\n", :stray_quote(1)),
+    :bad("8\" disk,e\n", :stray_quote(19)),
+    :row(["f", "g"]),
+  ]
+}
+
+test "text after a closing quote is damage" {
+  expect seen("\"a\" ,b\r\nc,d") == [:bad("\"a\" ,b\r\n", :text_after_quote(3)), :row(["c", "d"])]
+}
+
+test "a quote that never closes doesn't swallow the rows after it" {
+  expect seen("a,\"b\nc,d\ne,f")
+    == [:bad("a,\"b\n", :unclosed_quote(2)), :row(["c", "d"]), :row(["e", "f"])]
+}
+
+test "the current record survives a push" {
+  var reader = Reader.new()
+  reader.push("a,b\n")
+  expect reader.next()
+  reader.push("c,d\n")
+  expect reader.record() is :accepted(row) and row.texts() == ["a", "b"]
+}
