@@ -1,0 +1,79 @@
+// The plain reader that the package has to agree with. It sees the whole input, reads a byte at a
+// time, and shares no code with the package.
+
+import quotedfields { Options, Position, Reason }
+import ./helpers { Kept, Outcome }
+
+type State = field_start | unquoted | quoted | after_quote
+
+data Attempt { end: Int, outcome: Outcome }
+
+pub fn read_all(input: [u8], options: Options) -> List<Kept> {
+  var records = List<Kept>(), start = 0, line = 1
+  while start < input.size {
+    Attempt { end, outcome } = attempt(input, start, options)
+    records.push(Kept { position: Position { start, end, line }, raw: input[start..end], outcome })
+    for at in start..end {
+      if input[at] == '\r' or (input[at] == '\n' and input.get(at - 1) != '\r') { line += 1 }
+    }
+
+    start = end
+  }
+
+  records
+}
+
+fn attempt(input: [u8], start: Int, options: Options) -> Attempt {
+  var fields = List<List<u8>>(), field = List<u8>(), field_start = start, at = start
+  var state = State.field_start, stray: Int? = none
+  while at < input.size {
+    byte = input[at]
+    if state != :quoted and byte is '\r' | '\n' { break }
+
+    if state == :quoted {
+      if byte == '"' { state = :after_quote } else { field.push(byte) }
+    } else if byte == options.separator {
+      fields.push(field.take())
+      field_start = at + 1
+      state = :field_start
+    } else if state == :after_quote {
+      if byte != '"' { return broken(input, field_start, :text_after_quote(at)) }
+      field.push('"')
+      state = :quoted
+    } else if state == :field_start and byte == '"' {
+      state = :quoted
+    } else {
+      if byte == '"' and stray is none { stray = at }
+      field.push(byte)
+      state = :unquoted
+    }
+
+    at += 1
+  }
+
+  if state == :quoted {
+    return broken(input, field_start, :unclosed_quote(field_start))
+  }
+
+  fields.push(field)
+  outcome: Outcome = if stray is some(quote) {
+    :rejected(:stray_quote(quote))
+  } else {
+    :fields(fields)
+  }
+
+  Attempt { end: line_end(input, at), outcome }
+}
+
+fn broken(input: [u8], field_start: Int, reason: Reason) -> Attempt {
+  Attempt { end: line_end(input, field_start), outcome: :rejected(reason) }
+}
+
+fn line_end(input: [u8], start: Int) -> Int {
+  for at in start..input.size {
+    if input[at..].starts_with("\r\n") { return at + 2 }
+    if input[at] is '\r' | '\n' { return at + 1 }
+  }
+
+  input.size
+}

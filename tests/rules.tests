@@ -1,0 +1,146 @@
+// The rules in NOTES.md, on generated input.
+
+import quotedfields { Options, Reader }
+import random { Rng }
+import ./helpers { Kept, Outcome, drain, read_in_chunks }
+import ./plain
+
+const alphabet: List<u8> = ['a', ',', '"', '\r', '\n']
+
+fn pick(edit rng: Rng, bytes: [u8]) -> u8 { bytes[rng.below(bytes.size)] }
+
+fn random_value(edit rng: Rng) -> List<u8> {
+  size = rng.below(if rng.chance(0.1) { 150 } else { 8 })
+  match rng.below(3) {
+    0 => rng.bytes(size)
+    1 => List.filled(size, u8('x'))
+    else => List.filled_by(size, _ => pick(edit rng, alphabet))
+  }
+}
+
+fn random_table(edit rng: Rng, height: Int) -> List<List<List<u8>>> {
+  width = 1 + rng.below(4)
+  List.filled_by(height, _ => List.filled_by(width, _ => random_value(edit rng)))
+}
+
+fn written(edit rng: Rng, rows: [List<List<u8>>], separator: u8) -> List<u8> {
+  var out = List<u8>()
+  for row in rows {
+    for index, value in row {
+      if index > 0 { out.push(separator) }
+      is_blank_line = row.size == 1 and value.is_empty()
+      is_special = value.any(byte => byte == separator or byte is '"' | '\r' | '\n')
+      if is_blank_line or is_special or rng.chance(0.2) {
+        out.extend(concat([`"`, value.replace(`"`, `""`), `"`]))
+      } else {
+        out.extend(value)
+      }
+    }
+
+    out.extend(["\n", "\r\n", "\r"][rng.below(3)])
+  }
+
+  out
+}
+
+fn damaged_export(edit rng: Rng, height: Int, separator: u8) -> List<u8> {
+  rows = random_table(edit rng, height)
+  var input = written(edit rng, rows, separator)
+  for _ in 0..rng.below(height) {
+    at = rng.below(input.size)
+    if rng.chance(0.5) { input.remove(at) } else { input.insert(at, pick(edit rng, alphabet)) }
+  }
+
+  if rng.chance(0.5) { input.truncate(input.size - rng.below(min(input.size, 20))) }
+  input
+}
+
+// Cuts the input at random, with some empty chunks, and doesn't always read between pushes.
+fn read_cut_at_random(edit rng: Rng, input: [u8], options: Options) -> List<Kept> {
+  var reader = Reader.new(options), kept = List<Kept>(), at = 0
+  while at < input.size {
+    chunk = input[at..].first_items(rng.below(if rng.chance(0.5) { 4 } else { 200 }))
+    reader.push(chunk)
+    at += chunk.size
+    if rng.chance(0.8) { kept.append(drain(edit reader)) }
+  }
+
+  reader.finish()
+  kept + drain(edit reader)
+}
+
+// A zero separator matches the padding of a short block.
+fn random_options(edit rng: Rng) -> Options {
+  Options { separator: pick(edit rng, [',', ',', ';', 0, 0xFF]) }
+}
+
+fn expect_every_byte_once(input: [u8], records: [Kept]) {
+  var covered = 0
+  for record in records {
+    expect record.position.start == covered and record.position.end > covered
+    expect record.raw == input[covered..record.position.end]
+    covered = record.position.end
+  }
+
+  expect covered == input.size
+}
+
+fn expect_plain_records(input: [u8], options: Options, chunk_sizes: [Int]) {
+  expected = plain.read_all(input, options)
+  for size in chunk_sizes {
+    records = read_in_chunks(input, size, options)
+    expect_every_byte_once(input, records)
+    expect records == expected
+  }
+}
+
+test "any table reads back as it was written" (seed: u64) {
+  var rng = random.new(seed)
+  separator = random_options(edit rng).separator
+  rows = random_table(edit rng, 12)
+  input = written(edit rng, rows, separator)
+  records = read_cut_at_random(edit rng, input, Options { separator })
+  expect records.map(record => record.outcome) == rows.map(row => Outcome.fields(row))
+}
+
+test "a damaged export gives the plain reader's records, wherever it's cut" (seed: u64) {
+  var rng = random.new(seed)
+  for _ in 0..10 {
+    options = random_options(edit rng)
+    input = damaged_export(edit rng, 10, options.separator)
+    expect_plain_records(input, options, [1, 64, input.size + 1])
+    expect read_cut_at_random(edit rng, input, options) == plain.read_all(input, options)
+  }
+}
+
+test "a damaged export of many batches gives the plain reader's records" {
+  var rng = random.new(each(0..8))
+  options = random_options(edit rng)
+  input = damaged_export(edit rng, 2000, options.separator)
+  expect_plain_records(input, options, [1000, input.size])
+}
+
+test "any bytes give the plain reader's records" (input: List<u8>, options: Options) {
+  expect_plain_records(input, options, [1, input.size + 1])
+}
+
+// The text whose bytes are the digits of `number`, written with `alphabet`.
+fn spelled(number: Int, size: Int) -> List<u8> {
+  List.filled_by(size, place => alphabet[number / alphabet.size.pow(place) % alphabet.size])
+}
+
+test "every short input gives the plain reader's records" {
+  set_time_limit(120s)
+  for size in 0..=7 {
+    for number in 0..alphabet.size.pow(size) {
+      expect_plain_records(spelled(number, size), Options {}, [1, 3, 7])
+    }
+  }
+}
+
+test "every short input gives the plain reader's records across the end of a block" {
+  lead = each("x".repeat(62), `"` + "x".repeat(61))
+  for number in 0..alphabet.size.pow(5) {
+    expect_plain_records(concat([lead, spelled(number, 5)]), Options {}, [128])
+  }
+}
