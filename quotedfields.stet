@@ -4,7 +4,7 @@
 pub module
 
 import ./src/records
-import ./src/splitter { Splitter }
+import ./src/splitter { Piece, Splitter }
 import ./src/unescape { Unescaper }
 
 pub type Record = records.Record
@@ -15,9 +15,19 @@ pub type Position = records.Position
 
 pub type Separator = u8 where it != '"' and it != '\r' and it != '\n'
 
-pub data Options { separator: Separator = ',' }
+pub type Positive = Int where it >= 1
 
-pub type Reader { splitter: Splitter, unescaper: Unescaper, current: Current? = none }
+// How many fields a row must have. With `like_first`, the first accepted row decides.
+pub type Columns = like_first | exactly(Positive) | ragged
+
+pub data Options { separator: Separator = ',', columns: Columns = :like_first }
+
+pub type Reader {
+  splitter: Splitter,
+  unescaper: Unescaper,
+  columns: Columns,
+  current: Current? = none,
+}
 
 data Current { position: Position, verdict: Verdict }
 
@@ -25,7 +35,11 @@ data Current { position: Position, verdict: Verdict }
 type Verdict = in_place | unescaped | rejected(Reason)
 
 pub fn Reader.new(options: Options = Options {}) -> Reader {
-  Reader { splitter: Splitter.new(options.separator), unescaper: Unescaper.new() }
+  Reader {
+    splitter: Splitter.new(options.separator),
+    unescaper: Unescaper.new(),
+    columns: options.columns,
+  }
 }
 
 // Adds the next bytes of the input. They're copied, so the caller can reuse the chunk.
@@ -46,10 +60,10 @@ pub fn Reader.next(edit self) -> Bool {
   @current = none
   piece = @splitter.peek() else return false
   @splitter.advance(piece.position.end)
-  verdict: Verdict = match piece.shape {
-    :sound => @accept(piece.position)
-    :stray_quote(at) => :rejected(:stray_quote(at))
-    :broken(field) => :rejected(field.reason)
+  verdict: Verdict = if flaw(piece, @columns) is some(reason) {
+    :rejected(reason)
+  } else {
+    @accept(piece)
   }
 
   @current = Current { position: piece.position, verdict }
@@ -67,10 +81,29 @@ pub fn Reader.record(self) -> Record {
   }
 }
 
+// Says why a piece isn't a believable row, or returns none if it is one.
+fn flaw(piece: Piece, columns: Columns) -> Reason? {
+  match piece.shape {
+    :broken(field) => return field.reason
+    :stray_quote(at) => return :stray_quote(at)
+    :sound => {}
+  }
+
+  // A blank line is one empty field, which is how a one-column sheet writes an empty cell.
+  match columns {
+    :ragged => none
+    :exactly(expected) if piece.field_count == expected => none
+    _ if piece.is_blank => :blank_line
+    :exactly(expected) => :wrong_field_count(expected, piece.field_count)
+    :like_first => none
+  }
+}
+
 // Prepares the row that the splitter has just moved past.
-fn Reader.accept(edit self, position: Position) -> Verdict {
+fn Reader.accept(edit self, row: Piece) -> Verdict {
+  if @columns is :like_first { @columns = :exactly(row.field_count) }
   escapes = @splitter.scanner.row_escapes()
   if escapes.is_empty() { return :in_place }
-  @unescaper.load(@splitter.fields(position), escapes)
+  @unescaper.load(@splitter.fields(row.position), escapes)
   :unescaped
 }

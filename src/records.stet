@@ -11,7 +11,12 @@ pub type Record = accepted(Row) | rejected(Rejection)
 pub data Rejection { position: Position, raw: [u8], reason: Reason }
 
 // Each `at` is the offset in the whole input of the byte to look at.
-pub type Reason = stray_quote(at: Int) | text_after_quote(at: Int) | unclosed_quote(at: Int)
+pub type Reason =
+  | stray_quote(at: Int)
+  | text_after_quote(at: Int)
+  | unclosed_quote(at: Int)
+  | wrong_field_count(expected: Int, found: Int)
+  | blank_line
 
 pub Reason is Shown {
   fn text(self) -> LogLine {
@@ -19,6 +24,8 @@ pub Reason is Shown {
       :stray_quote(at) => "a quote inside an unquoted field, at byte {at}"
       :text_after_quote(at) => "text after a closing quote, at byte {at}"
       :unclosed_quote(at) => "the quote at byte {at} isn't closed"
+      :wrong_field_count(expected, found) => "the number of fields is {found}, and not {expected}"
+      :blank_line => "a blank line"
     }
   }
 }

@@ -124,6 +124,8 @@ fn Scanner.forget_popped_rows(edit self) {
 
 pub fn Scanner.has_row(self) -> Bool { @first_row < @rows.size }
 
+pub fn Scanner.field_count(self) -> Int { @rows[@first_row].end_count - @first_end }
+
 // The line that starts after the front row.
 pub fn Scanner.next_line(self) -> Int { @rows[@first_row].next_line }
 

@@ -9,7 +9,8 @@ const batch_size = 8192
 
 const line_break = ascii_set("\r\n")
 
-pub data Piece { position: Position, shape: Shape }
+// A broken piece has no fields.
+pub data Piece { position: Position, shape: Shape, field_count: Int, is_blank: Bool }
 
 // A stray quote opens nothing, so its row still has a known end. A broken field leaves that
 // unknown, and its piece is cut at the end of the line that the field starts on.
@@ -60,9 +61,14 @@ pub fn Splitter.peek(edit self) -> Piece? {
     if not @scan_further() { return none }
   }
 
-  text_end = if @shape is :broken(_) { try @find_line_end() } else { @scanner.row_end() }
-  end = try @after_line_break(text_end)
-  Piece { position: Position { start: @start, end, line: @line }, shape: @shape }
+  (text_end, field_count) = if @shape is :broken(_) {
+    (try @find_line_end(), 0)
+  } else {
+    (@scanner.row_end(), @scanner.field_count())
+  }
+
+  position = Position { start: @start, end: try @after_line_break(text_end), line: @line }
+  Piece { position, shape: @shape, field_count, is_blank: text_end == @start }
 }
 
 // Moves past the piece that `peek` returned, which ends at `end`.

@@ -80,3 +80,25 @@ test "the current record survives a push" {
   reader.push("c,d\n")
   expect reader.record() is :accepted(row) and row.texts() == ["a", "b"]
 }
+
+test "a row of the wrong width is rejected whole, with the quoted lines in it" {
+  expect seen("a,b\n\"c\nd,e\nf\"\ng,h,i\nj,k") == [
+    :row(["a", "b"]),
+    :bad("\"c\nd,e\nf\"\n", :wrong_field_count(2, 1)),
+    :bad("g,h,i\n", :wrong_field_count(2, 3)),
+    :row(["j", "k"]),
+  ]
+}
+
+test "the caller can give the width, or allow any" {
+  input = "Title\na,b"
+  title = Seen.bad("Title\n", :wrong_field_count(2, 1))
+  expect seen(input, Options { columns: :exactly(2) }) == [title, :row(["a", "b"])]
+  expect seen(input, Options { columns: :ragged }) == [:row(["Title"]), :row(["a", "b"])]
+}
+
+test "a blank line never sets the width, and is only a row where one field is enough" {
+  blank = Seen.bad("\r\n", :blank_line)
+  expect seen("\r\na,b\r\n\r\n") == [blank, :row(["a", "b"]), blank]
+  expect seen("a\n\nb\n") == [:row(["a"]), :row([""]), :row(["b"])]
+}

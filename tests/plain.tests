@@ -1,7 +1,7 @@
 // The plain reader that the package has to agree with. It sees the whole input, reads a byte at a
 // time, and shares no code with the package.
 
-import quotedfields { Options, Position, Reason }
+import quotedfields { Columns, Options, Position, Reason }
 import ./helpers { Kept, Outcome }
 
 type State = field_start | unquoted | quoted | after_quote
@@ -9,9 +9,10 @@ type State = field_start | unquoted | quoted | after_quote
 data Attempt { end: Int, outcome: Outcome }
 
 pub fn read_all(input: [u8], options: Options) -> List<Kept> {
-  var records = List<Kept>(), start = 0, line = 1
+  var records = List<Kept>(), start = 0, line = 1, columns = options.columns
   while start < input.size {
-    Attempt { end, outcome } = attempt(input, start, options)
+    Attempt { end, outcome } = attempt(input, start, Options { ..options, columns })
+    if columns is :like_first and outcome is :fields(fields) { columns = :exactly(fields.size) }
     records.push(Kept { position: Position { start, end, line }, raw: input[start..end], outcome })
     for at in start..end {
       if input[at] == '\r' or (input[at] == '\n' and input.get(at - 1) != '\r') { line += 1 }
@@ -59,10 +60,19 @@ fn attempt(input: [u8], start: Int, options: Options) -> Attempt {
   outcome: Outcome = if stray is some(quote) {
     :rejected(:stray_quote(quote))
   } else {
-    :fields(fields)
+    counted(fields, at == start, options.columns)
   }
 
   Attempt { end: line_end(input, at), outcome }
+}
+
+fn counted(take fields: List<List<u8>>, is_blank: Bool, columns: Columns) -> Outcome {
+  if is_blank and columns != :ragged and columns != :exactly(1) { return :rejected(:blank_line) }
+  if columns is :exactly(expected) and fields.size != expected {
+    return :rejected(:wrong_field_count(expected, fields.size))
+  }
+
+  :fields(fields)
 }
 
 fn broken(input: [u8], field_start: Int, reason: Reason) -> Attempt {

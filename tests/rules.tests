@@ -1,6 +1,6 @@
 // The rules in NOTES.md, on generated input.
 
-import quotedfields { Options, Reader }
+import quotedfields { Columns, Options, Reader }
 import random { Rng }
 import ./helpers { Kept, Outcome, drain, read_in_chunks }
 import ./plain
@@ -71,7 +71,10 @@ fn read_cut_at_random(edit rng: Rng, input: [u8], options: Options) -> List<Kept
 
 // A zero separator matches the padding of a short block.
 fn random_options(edit rng: Rng) -> Options {
-  Options { separator: pick(edit rng, [',', ',', ';', 0, 0xFF]) }
+  Options {
+    separator: pick(edit rng, [',', ',', ';', 0, 0xFF]),
+    columns: [Columns.like_first, :like_first, :ragged, :exactly(2)][rng.below(4)],
+  }
 }
 
 fn expect_every_byte_once(input: [u8], records: [Kept]) {
@@ -131,9 +134,10 @@ fn spelled(number: Int, size: Int) -> List<u8> {
 
 test "every short input gives the plain reader's records" {
   set_time_limit(120s)
+  columns = each(Columns.like_first, :ragged, :exactly(2))
   for size in 0..=7 {
     for number in 0..alphabet.size.pow(size) {
-      expect_plain_records(spelled(number, size), Options {}, [1, 3, 7])
+      expect_plain_records(spelled(number, size), Options { columns }, [1, 3, 7])
     }
   }
 }
