@@ -4,7 +4,7 @@
 pub module
 
 import ./src/records
-import ./src/splitter { Piece, Splitter }
+import ./src/splitter { BrokenField, Piece, Splitter }
 import ./src/unescape { Unescaper }
 
 pub type Record = records.Record
@@ -27,9 +27,13 @@ pub type Reader {
   unescaper: Unescaper,
   columns: Columns,
   current: Current? = none,
+  damage: Damage? = none,
 }
 
 data Current { position: Position, verdict: Verdict }
+
+// A record with a broken field, which takes in each line after it until a believable row turns up.
+data Damage { position: Position, field: BrokenField }
 
 // Only a row with doubled quotes is copied out of the input.
 type Verdict = in_place | unescaped | rejected(Reason)
@@ -46,7 +50,8 @@ pub fn Reader.new(options: Options = Options {}) -> Reader {
 pub fn Reader.push(edit self, chunk: [u8]) {
   require not @is_finished()
 
-  @splitter.push(chunk, @current?.position.start else @splitter.start)
+  oldest_needed = @current?.position.start else @damage?.position.start else @splitter.start
+  @splitter.push(chunk, oldest_needed)
 }
 
 // Says that the input has ended, so that `next` can give its last records.
@@ -57,17 +62,8 @@ pub fn Reader.is_finished(self) -> Bool { @splitter.is_finished }
 // Moves to the next record. False means that more input is needed, or after `finish`, that there
 // are no more records.
 pub fn Reader.next(edit self) -> Bool {
-  @current = none
-  piece = @splitter.peek() else return false
-  @splitter.advance(piece.position.end)
-  verdict: Verdict = if flaw(piece, @columns) is some(reason) {
-    :rejected(reason)
-  } else {
-    @accept(piece)
-  }
-
-  @current = Current { position: piece.position, verdict }
-  true
+  @current = @find_record()
+  @current is not none
 }
 
 // The record that `next` moved to. It panics unless the latest `next` returned true.
@@ -79,6 +75,53 @@ pub fn Reader.record(self) -> Record {
     :unescaped => :accepted(records.new_row(position, raw, @unescaper.fields()))
     :rejected(reason) => :rejected(Rejection { position, raw, reason })
   }
+}
+
+fn Reader.find_record(edit self) -> Current? {
+  if @damage is not none { return @find_end_of_damage() }
+
+  piece = try @splitter.peek(is_searching: false)
+  @splitter.advance(piece.position.end)
+  if piece.shape is :broken(field) {
+    @damage = Damage { position: piece.position, field }
+    return @find_end_of_damage()
+  }
+
+  verdict: Verdict = if flaw(piece, @columns) is some(reason) {
+    :rejected(reason)
+  } else {
+    @accept(piece)
+  }
+
+  Current { position: piece.position, verdict }
+}
+
+// The believable row that ends the damage stays in the splitter, for the next call.
+fn Reader.find_end_of_damage(edit self) -> Current? {
+  edit damage = @damage else panic("there's no damage to end")
+  loop {
+    piece = @splitter.peek(is_searching: true) else {
+      if @splitter.is_finished { break }
+      return none
+    }
+
+    if flaw(piece, @columns) is none { break }
+    damage.position.end = @splitter.advance_one_line(piece.position.end)
+  }
+
+  rejection = damage.rejection()
+  @damage = none
+  rejection
+}
+
+fn Damage.rejection(self) -> Current {
+  // If the quote that seemed to close the field is in a later record, this one's is missing.
+  reason: Reason = match @field.reason {
+    :text_after_quote(at) if at > @position.end => :unclosed_quote(@field.start)
+    else => @field.reason
+  }
+
+  Current { position: @position, verdict: :rejected(reason) }
 }
 
 // Says why a piece isn't a believable row, or returns none if it is one.

@@ -5,7 +5,9 @@ import ./records { Fields, Position, Reason }
 import ./scanner { Scanner }
 
 // How much is scanned at a time, so that the bytes are still in the cache when they're handed out.
-const batch_size = 8192
+// A restart throws a batch away, so batches start small again after one, and double from there.
+const max_batch_size = 8192
+const min_batch_size = 64
 
 const line_break = ascii_set("\r\n")
 
@@ -23,6 +25,7 @@ pub type Splitter {
   pub readonly is_finished: Bool = false,
   buffer: List<u8> = [],
   buffer_start: Int = 0,
+  batch_size: Int = min_batch_size,
 
   // What's known of the front piece so far.
   pub readonly start: Int = 0,
@@ -56,9 +59,13 @@ pub fn Splitter.bytes(self, start: Int, end: Int) -> [u8] {
 fn Splitter.received(self) -> Int { @buffer_start + @buffer.size }
 
 // Returns the front piece, or none if the input so far doesn't settle it.
-pub fn Splitter.peek(edit self) -> Piece? {
+//
+// A caller that's trying each line in turn says `is_searching`, and then a stray quote breaks its
+// field. That keeps a search linear: an attempt can only run past its first line if that has an odd
+// number of quotes, and such a line ends any earlier attempt that reaches it.
+pub fn Splitter.peek(edit self, is_searching: Bool) -> Piece? {
   while not @scanner.has_row() and @shape is not :broken(_) {
-    if not @scan_further() { return none }
+    if not @scan_further(is_searching) { return none }
   }
 
   (text_end, field_count) = if @shape is :broken(_) {
@@ -73,15 +80,31 @@ pub fn Splitter.peek(edit self) -> Piece? {
 
 // Moves past the piece that `peek` returned, which ends at `end`.
 pub fn Splitter.advance(edit self, end: Int) {
-  if @shape is :broken(_) {
-    @line += count_line_breaks(@bytes(@start, end))
-    @scanner.restart(end, @line)
+  if @shape is :broken(_) { return @restart(end) }
+  @line = @scanner.next_line()
+  @scanner.pop_row()
+  @start = end
+  @shape = :sound
+}
+
+// Moves past just the first line of that piece, and returns where the line ends.
+pub fn Splitter.advance_one_line(edit self, end: Int) -> Int {
+  piece = @bytes(@start, end)
+  line_end = if piece.find_in(line_break) is some(at) {
+    @start + at + line_break_size(piece[at..])
   } else {
-    @line = @scanner.next_line()
-    @scanner.pop_row()
+    end
   }
 
-  @start = end
+  if line_end == end { @advance(end) } else { @restart(line_end) }
+  line_end
+}
+
+fn Splitter.restart(edit self, start: Int) {
+  @line += count_line_breaks(@bytes(@start, start))
+  @scanner.restart(start, @line)
+  @batch_size = min_batch_size
+  @start = start
   @shape = :sound
 }
 
@@ -92,15 +115,17 @@ pub fn Splitter.fields(self, position: Position) -> Fields {
 }
 
 // Takes one step toward the front piece's end. Returns false if the input has run out.
-fn Splitter.scan_further(edit self) -> Bool {
+fn Splitter.scan_further(edit self, is_searching: Bool) -> Bool {
   scanned = @scanner.offset
   if @scanner.fault is some(:stray_quote(at)) {
+    if is_searching { @break_field(:stray_quote(at)) }
     if @shape is :sound { @shape = :stray_quote(at) }
     @scanner.pass_stray_quote()
   } else if @scanner.fault is some(:trailing_text(at)) {
     @break_field(:text_after_quote(at))
   } else if scanned < @received() {
-    stop = min(@received(), scanned + batch_size)
+    stop = min(@received(), scanned + @batch_size)
+    @batch_size = min(2 * @batch_size, max_batch_size)
     @scanner.scan(@buffer[scanned - @buffer_start..stop - @buffer_start])
   } else if not @is_finished or @start == scanned {
     return false
@@ -129,11 +154,15 @@ fn Splitter.find_line_end(edit self) -> Int? {
 
 // Steps over the line break at `at`, if there's one. A CR has to wait for the byte after it.
 fn Splitter.after_line_break(self, at: Int) -> Int? {
-  match @bytes(at, @received()) {
-    ['\r', '\n', ..] => at + 2
-    ['\r'] if not @is_finished => none
-    ['\r' | '\n', ..] => at + 1
-    else => at
+  rest = @bytes(at, @received())
+  if rest is ['\r'] and not @is_finished { none } else { at + line_break_size(rest) }
+}
+
+fn line_break_size(bytes: [u8]) -> Int {
+  match bytes {
+    ['\r', '\n', ..] => 2
+    ['\r' | '\n', ..] => 1
+    else => 0
   }
 }
 

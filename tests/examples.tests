@@ -102,3 +102,29 @@ test "a blank line never sets the width, and is only a row where one field is en
   expect seen("\r\na,b\r\n\r\n") == [blank, :row(["a", "b"]), blank]
   expect seen("a\n\nb\n") == [:row(["a"]), :row([""]), :row(["b"])]
 }
+
+test "a missing quote isn't closed by a later row's" {
+  expect seen("a,b\n1,\"York\n2,Hull\n3,\"Bath\"\n") == [
+    :row(["a", "b"]),
+    :bad("1,\"York\n", :unclosed_quote(6)),
+    :row(["2", "Hull"]),
+    :row(["3", "Bath"]),
+  ]
+}
+
+test "a damaged address of several lines is one rejection" {
+  address = "1,\"Flat 2\nThe \"Oaks\"\n\nYork, UK\",x\n"
+  header = Seen.row(["a", "b", "c"])
+  rejection = Seen.bad(address, :text_after_quote(21))
+  expect seen("a,b,c\n{address}2,Hull,y") == [header, rejection, :row(["2", "Hull", "y"])]
+  expect seen("a,b,c\n{address}") == [header, rejection]
+}
+
+test "the last quote of a damaged field doesn't hide the next row" {
+  expect seen("a,b\n1,\"x\"y\n\"\n2,Hull\n3,\",z\"\n") == [
+    :row(["a", "b"]),
+    :bad("1,\"x\"y\n\"\n", :text_after_quote(9)),
+    :row(["2", "Hull"]),
+    :row(["3", ",z"]),
+  ]
+}

@@ -6,12 +6,12 @@ import ./helpers { Kept, Outcome }
 
 type State = field_start | unquoted | quoted | after_quote
 
-data Attempt { end: Int, outcome: Outcome }
+data Attempt { end: Int, outcome: Outcome, broken_field: Int? = none }
 
 pub fn read_all(input: [u8], options: Options) -> List<Kept> {
   var records = List<Kept>(), start = 0, line = 1, columns = options.columns
   while start < input.size {
-    Attempt { end, outcome } = attempt(input, start, Options { ..options, columns })
+    Attempt { end, outcome, .. } = record(input, start, Options { ..options, columns })
     if columns is :like_first and outcome is :fields(fields) { columns = :exactly(fields.size) }
     records.push(Kept { position: Position { start, end, line }, raw: input[start..end], outcome })
     for at in start..end {
@@ -22,6 +22,21 @@ pub fn read_all(input: [u8], options: Options) -> List<Kept> {
   }
 
   records
+}
+
+fn record(input: [u8], start: Int, options: Options) -> Attempt {
+  first = attempt(input, start, options)
+  field_start = first.broken_field else return first
+  var end = first.end
+  while end < input.size and attempt(input, end, options).outcome is :rejected(_) {
+    end = line_end(input, end)
+  }
+
+  if first.outcome is :rejected(:text_after_quote(at)) and at >= end {
+    return Attempt { end, outcome: :rejected(:unclosed_quote(field_start)) }
+  }
+
+  Attempt { end, outcome: first.outcome }
 }
 
 fn attempt(input: [u8], start: Int, options: Options) -> Attempt {
@@ -76,7 +91,11 @@ fn counted(take fields: List<List<u8>>, is_blank: Bool, columns: Columns) -> Out
 }
 
 fn broken(input: [u8], field_start: Int, reason: Reason) -> Attempt {
-  Attempt { end: line_end(input, field_start), outcome: :rejected(reason) }
+  Attempt {
+    end: line_end(input, field_start),
+    outcome: :rejected(reason),
+    broken_field: field_start,
+  }
 }
 
 fn line_end(input: [u8], start: Int) -> Int {
