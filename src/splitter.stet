@@ -10,6 +10,7 @@ const max_batch_size = 8192
 const min_batch_size = 64
 
 const line_break = ascii_set("\r\n")
+const byte_order_mark: [u8; 3] = [0xEF, 0xBB, 0xBF]
 
 // A broken piece has no fields.
 pub data Piece { position: Position, shape: Shape, field_count: Int, is_blank: Bool }
@@ -25,6 +26,7 @@ pub type Splitter {
   pub readonly is_finished: Bool = false,
   buffer: List<u8> = [],
   buffer_start: Int = 0,
+  mark_size: Int = 0,
   batch_size: Int = min_batch_size,
 
   // What's known of the front piece so far.
@@ -75,7 +77,7 @@ pub fn Splitter.peek(edit self, is_searching: Bool) -> Piece? {
   }
 
   position = Position { start: @start, end: try @after_line_break(text_end), line: @line }
-  Piece { position, shape: @shape, field_count, is_blank: text_end == @start }
+  Piece { position, shape: @shape, field_count, is_blank: text_end == @text_start() }
 }
 
 // Moves past the piece that `peek` returned, which ends at `end`.
@@ -110,12 +112,14 @@ fn Splitter.restart(edit self, start: Int) {
 
 // The fields of the row that `advance` has just moved past, with their doubled quotes.
 pub fn Splitter.fields(self, position: Position) -> Fields {
-  origin = position.start
+  origin = max(position.start, @mark_size)
   Fields { text: @bytes(origin, position.end), ends: @scanner.field_ends(), origin }
 }
 
 // Takes one step toward the front piece's end. Returns false if the input has run out.
 fn Splitter.scan_further(edit self, is_searching: Bool) -> Bool {
+  if @scanner.offset == 0 and not @pass_byte_order_mark() { return false }
+
   scanned = @scanner.offset
   if @scanner.fault is some(:stray_quote(at)) {
     if is_searching { @break_field(:stray_quote(at)) }
@@ -138,8 +142,24 @@ fn Splitter.scan_further(edit self, is_searching: Bool) -> Bool {
   true
 }
 
+// Returns false if too little has come to tell whether the input starts with a mark.
+fn Splitter.pass_byte_order_mark(edit self) -> Bool {
+  if not @buffer.starts_with(byte_order_mark) {
+    return @is_finished or not byte_order_mark.starts_with(@buffer)
+  }
+
+  @mark_size = byte_order_mark.size
+  @scanner.restart(@mark_size, @line)
+  true
+}
+
+// A byte order mark is part of the first piece, but not of its first field.
+fn Splitter.text_start(self) -> Int { max(@start, @mark_size) }
+
 // Where the field that's being scanned starts.
-fn Splitter.field_start(self) -> Int { @scanner.last_separator().map(at => at + 1) else @start }
+fn Splitter.field_start(self) -> Int {
+  @scanner.last_separator().map(at => at + 1) else @text_start()
+}
 
 fn Splitter.break_field(edit self, reason: Reason) {
   @searched_to = @field_start()

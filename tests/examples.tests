@@ -128,3 +128,14 @@ test "the last quote of a damaged field doesn't hide the next row" {
     :row(["3", ",z"]),
   ]
 }
+
+test "a byte order mark is in the first record, but not in its first field" {
+  mark = "\u{FEFF}"
+  expect seen("{mark}\"a\"\"\",b\n{mark}c,d") == [:row([`a"`, "b"]), :row(["{mark}c", "d"])]
+  expect seen("{mark}\"a") == [:bad("{mark}\"a", :unclosed_quote(3))]
+  expect seen(mark) == [:bad(mark, :blank_line)]
+}
+
+test "part of a byte order mark is ordinary bytes" {
+  expect read_in_chunks([0xEF, 0xBB], 1).map(record => record.outcome) == [:fields([[0xEF, 0xBB]])]
+}

@@ -11,7 +11,8 @@ data Attempt { end: Int, outcome: Outcome, broken_field: Int? = none }
 pub fn read_all(input: [u8], options: Options) -> List<Kept> {
   var records = List<Kept>(), start = 0, line = 1, columns = options.columns
   while start < input.size {
-    Attempt { end, outcome, .. } = record(input, start, Options { ..options, columns })
+    Attempt { end, outcome, .. } =
+      record(input, text_start(input, start), Options { ..options, columns })
     if columns is :like_first and outcome is :fields(fields) { columns = :exactly(fields.size) }
     records.push(Kept { position: Position { start, end, line }, raw: input[start..end], outcome })
     for at in start..end {
@@ -37,6 +38,10 @@ fn record(input: [u8], start: Int, options: Options) -> Attempt {
   }
 
   Attempt { end, outcome: first.outcome }
+}
+
+fn text_start(input: [u8], start: Int) -> Int {
+  if start == 0 and input.starts_with("\u{FEFF}") { 3 } else { start }
 }
 
 fn attempt(input: [u8], start: Int, options: Options) -> Attempt {

@@ -25,6 +25,7 @@ fn random_table(edit rng: Rng, height: Int) -> List<List<List<u8>>> {
 
 fn written(edit rng: Rng, rows: [List<List<u8>>], separator: u8) -> List<u8> {
   var out = List<u8>()
+  if rng.chance(0.3) { out.extend("\u{FEFF}") }
   for row in rows {
     for index, value in row {
       if index > 0 { out.push(separator) }
