@@ -20,7 +20,13 @@ pub type Positive = Int where it >= 1
 // How many fields a row must have. With `like_first`, the first accepted row decides.
 pub type Columns = like_first | exactly(Positive) | ragged
 
-pub data Options { separator: Separator = ',', columns: Columns = :like_first }
+pub data Options {
+  separator: Separator = ',',
+  columns: Columns = :like_first,
+
+  // Bounds the reader's memory. A record's line ending and a byte order mark aren't counted.
+  max_record_bytes: Positive? = none,
+}
 
 pub type Reader {
   splitter: Splitter,
@@ -40,7 +46,7 @@ type Verdict = in_place | unescaped | rejected(Reason)
 
 pub fn Reader.new(options: Options = Options {}) -> Reader {
   Reader {
-    splitter: Splitter.new(options.separator),
+    splitter: Splitter.new(options.separator, options.max_record_bytes),
     unescaper: Unescaper.new(),
     columns: options.columns,
   }
@@ -106,7 +112,14 @@ fn Reader.find_end_of_damage(edit self) -> Current? {
     }
 
     if flaw(piece, @columns) is none { break }
-    damage.position.end = @splitter.advance_one_line(piece.position.end)
+    end = @splitter.advance_one_line(piece.position.end)
+    if @splitter.is_too_long(end - damage.position.start) {
+      field = BrokenField { start: piece.position.start, reason: :continued }
+      rest = Damage { position: Position { ..piece.position, end }, field }
+      return replace(edit damage, rest).rejection()
+    }
+
+    damage.position.end = end
   }
 
   rejection = damage.rejection()

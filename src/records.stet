@@ -17,6 +17,8 @@ pub type Reason =
   | unclosed_quote(at: Int)
   | wrong_field_count(expected: Int, found: Int)
   | blank_line
+  | too_long(max_record_bytes: Int)
+  | continued  // More of the rejection before it, which `max_record_bytes` cut short.
 
 pub Reason is Shown {
   fn text(self) -> LogLine {
@@ -26,6 +28,8 @@ pub Reason is Shown {
       :unclosed_quote(at) => "the quote at byte {at} isn't closed"
       :wrong_field_count(expected, found) => "the number of fields is {found}, and not {expected}"
       :blank_line => "a blank line"
+      :too_long(limit) => "the record doesn't end within max_record_bytes, which is {limit}"
+      :continued => "more of the damaged record before it"
     }
   }
 }

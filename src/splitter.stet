@@ -24,6 +24,7 @@ pub data BrokenField { start: Int, reason: Reason }
 pub type Splitter {
   pub readonly scanner: Scanner,
   pub readonly is_finished: Bool = false,
+  max_record_bytes: Int?,
   buffer: List<u8> = [],
   buffer_start: Int = 0,
   mark_size: Int = 0,
@@ -36,7 +37,9 @@ pub type Splitter {
   searched_to: Int = 0,  // A broken field's line has no break before this offset.
 }
 
-pub fn Splitter.new(separator: u8) -> Splitter { Splitter { scanner: Scanner.new(separator) } }
+pub fn Splitter.new(separator: u8, max_record_bytes: Int?) -> Splitter {
+  Splitter { scanner: Scanner.new(separator), max_record_bytes }
+}
 
 // Adds a chunk, and may forget the bytes before the offset `keep_from`.
 pub fn Splitter.push(edit self, chunk: [u8], keep_from: Int) {
@@ -59,6 +62,20 @@ pub fn Splitter.bytes(self, start: Int, end: Int) -> [u8] {
 }
 
 fn Splitter.received(self) -> Int { @buffer_start + @buffer.size }
+
+pub fn Splitter.is_too_long(self, size: Int) -> Bool {
+  @max_record_bytes is some(limit) and size > limit
+}
+
+// How far the front piece may be read. The byte just past the limit could still be its line break.
+// Nothing later may count, or the outcome would depend on how much had been pushed.
+fn Splitter.horizon(self) -> Int {
+  if @max_record_bytes is some(limit) and @received() - @text_start() > limit {
+    return @text_start() + limit + 1
+  }
+
+  @received()
+}
 
 // Returns the front piece, or none if the input so far doesn't settle it.
 //
@@ -103,11 +120,16 @@ pub fn Splitter.advance_one_line(edit self, end: Int) -> Int {
 }
 
 fn Splitter.restart(edit self, start: Int) {
-  @line += count_line_breaks(@bytes(@start, start))
+  passed = @bytes(@start, start)
+  is_mid_line = start < @received() and passed is not [.., '\r' | '\n']
+  @line += count_line_breaks(passed)
   @scanner.restart(start, @line)
   @batch_size = min_batch_size
   @start = start
   @shape = :sound
+
+  // The rest of a line that the limit cut must never pass for a row.
+  if is_mid_line { @break_field(:continued) }
 }
 
 // The fields of the row that `advance` has just moved past, with their doubled quotes.
@@ -127,8 +149,10 @@ fn Splitter.scan_further(edit self, is_searching: Bool) -> Bool {
     @scanner.pass_stray_quote()
   } else if @scanner.fault is some(:trailing_text(at)) {
     @break_field(:text_after_quote(at))
+  } else if @max_record_bytes is some(limit) and scanned - @text_start() > limit {
+    @break_field(:too_long(limit))
   } else if scanned < @received() {
-    stop = min(@received(), scanned + @batch_size)
+    stop = min(@horizon(), scanned + @batch_size)
     @batch_size = min(2 * @batch_size, max_batch_size)
     @scanner.scan(@buffer[scanned - @buffer_start..stop - @buffer_start])
   } else if not @is_finished or @start == scanned {
@@ -166,9 +190,11 @@ fn Splitter.break_field(edit self, reason: Reason) {
   @shape = :broken(BrokenField { start: @searched_to, reason })
 }
 
+// Finds the end of a broken field's line, or the place where the limit cuts it.
 fn Splitter.find_line_end(edit self) -> Int? {
-  rest = @bytes(@searched_to, @received())
+  rest = @bytes(@searched_to, @horizon())
   @searched_to += rest.find_in(line_break) else rest.size
+  if @is_too_long(@searched_to - @text_start()) { return @searched_to - 1 }
   if @searched_to < @received() or @is_finished { @searched_to } else { none }
 }
 

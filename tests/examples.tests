@@ -139,3 +139,25 @@ test "a byte order mark is in the first record, but not in its first field" {
 test "part of a byte order mark is ordinary bytes" {
   expect read_in_chunks([0xEF, 0xBB], 1).map(record => record.outcome) == [:fields([[0xEF, 0xBB]])]
 }
+
+test "a row can be as long as the limit, and no part of a longer one is a row" {
+  expect seen("ab,cd\r\nab,cde\nxxxxxab,cd\nf,g", Options { max_record_bytes: 5 }) == [
+    :row(["ab", "cd"]),
+    :bad("ab,cd", :too_long(5)),
+    :bad("e\n", :continued),
+    :bad("xxxxx", :continued),
+    :bad("ab,cd\n", :continued),
+    :row(["f", "g"]),
+  ]
+}
+
+test "with a limit, an unclosed quote doesn't hold rows back until the end" {
+  var reader = Reader.new(Options { max_record_bytes: 20 })
+  reader.push("a,\"b\n" + "c,d\n".repeat(10))
+  records = drain(edit reader)
+  expect records.size == 11 and records[0].outcome == :rejected(:too_long(20))
+}
+
+test "the largest limit is as good as none" {
+  expect seen("a\nb", Options { max_record_bytes: Int.max_value() }) == seen("a\nb")
+}

@@ -11,33 +11,51 @@ data Attempt { end: Int, outcome: Outcome, broken_field: Int? = none }
 pub fn read_all(input: [u8], options: Options) -> List<Kept> {
   var records = List<Kept>(), start = 0, line = 1, columns = options.columns
   while start < input.size {
-    Attempt { end, outcome, .. } =
-      record(input, text_start(input, start), Options { ..options, columns })
-    if columns is :like_first and outcome is :fields(fields) { columns = :exactly(fields.size) }
-    records.push(Kept { position: Position { start, end, line }, raw: input[start..end], outcome })
-    for at in start..end {
-      if input[at] == '\r' or (input[at] == '\n' and input.get(at - 1) != '\r') { line += 1 }
-    }
+    for Attempt { end, outcome, .. } in records_at(input, start, Options { ..options, columns }) {
+      if columns is :like_first and outcome is :fields(fields) { columns = :exactly(fields.size) }
+      records.push(Kept {
+        position: Position { start, end, line },
+        raw: input[start..end],
+        outcome,
+      })
 
-    start = end
+      for at in start..end {
+        if input[at] == '\r' or (input[at] == '\n' and input.get(at - 1) != '\r') { line += 1 }
+      }
+
+      start = end
+    }
   }
 
   records
 }
 
-fn record(input: [u8], start: Int, options: Options) -> Attempt {
-  first = attempt(input, start, options)
-  field_start = first.broken_field else return first
-  var end = first.end
-  while end < input.size and attempt(input, end, options).outcome is :rejected(_) {
-    end = line_end(input, end)
+// Reads one record, which comes in several parts if it's damage that's over the limit.
+fn records_at(input: [u8], start: Int, options: Options) -> List<Attempt> {
+  var parts = List<Attempt>(), part = attempt(input, text_start(input, start), options)
+  field_start = part.broken_field else return [part]
+  var part_start = start
+  while part.end < input.size and not is_believable(input, part.end, options) {
+    end = cut(input, part.end, part.end, options)
+    if options.max_record_bytes is some(limit) and end - part_start > limit {
+      parts.push(part)
+      part_start = part.end
+      part.outcome = :rejected(:continued)
+    }
+
+    part.end = end
   }
 
-  if first.outcome is :rejected(:text_after_quote(at)) and at >= end {
-    return Attempt { end, outcome: :rejected(:unclosed_quote(field_start)) }
+  parts.push(part)
+  if parts[0].outcome is :rejected(:text_after_quote(at)) and at - 1 >= parts[0].end {
+    parts[0].outcome = :rejected(:unclosed_quote(field_start))
   }
 
-  Attempt { end, outcome: first.outcome }
+  parts
+}
+
+fn is_believable(input: [u8], start: Int, options: Options) -> Bool {
+  input[start - 1] is '\r' | '\n' and attempt(input, start, options).outcome is :fields(_)
 }
 
 fn text_start(input: [u8], start: Int) -> Int {
@@ -58,7 +76,10 @@ fn attempt(input: [u8], start: Int, options: Options) -> Attempt {
       field_start = at + 1
       state = :field_start
     } else if state == :after_quote {
-      if byte != '"' { return broken(input, field_start, :text_after_quote(at)) }
+      if byte != '"' {
+        return broken(cut(input, start, field_start, options), field_start, :text_after_quote(at))
+      }
+
       field.push('"')
       state = :quoted
     } else if state == :field_start and byte == '"' {
@@ -70,10 +91,17 @@ fn attempt(input: [u8], start: Int, options: Options) -> Attempt {
     }
 
     at += 1
+    if options.max_record_bytes is some(limit) and at - start > limit {
+      return broken(cut(input, start, field_start, options), field_start, :too_long(limit))
+    }
   }
 
   if state == :quoted {
-    return broken(input, field_start, :unclosed_quote(field_start))
+    return broken(
+      cut(input, start, field_start, options),
+      field_start,
+      :unclosed_quote(field_start),
+    )
   }
 
   fields.push(field)
@@ -83,7 +111,7 @@ fn attempt(input: [u8], start: Int, options: Options) -> Attempt {
     counted(fields, at == start, options.columns)
   }
 
-  Attempt { end: line_end(input, at), outcome }
+  Attempt { end: cut(input, start, at, options), outcome }
 }
 
 fn counted(take fields: List<List<u8>>, is_blank: Bool, columns: Columns) -> Outcome {
@@ -95,18 +123,17 @@ fn counted(take fields: List<List<u8>>, is_blank: Bool, columns: Columns) -> Out
   :fields(fields)
 }
 
-fn broken(input: [u8], field_start: Int, reason: Reason) -> Attempt {
-  Attempt {
-    end: line_end(input, field_start),
-    outcome: :rejected(reason),
-    broken_field: field_start,
-  }
+fn broken(end: Int, field_start: Int, reason: Reason) -> Attempt {
+  Attempt { end, outcome: :rejected(reason), broken_field: field_start }
 }
 
-fn line_end(input: [u8], start: Int) -> Int {
-  for at in start..input.size {
+// The end of the line that `from` is on, or the limit of a record at `start` if that's sooner.
+fn cut(input: [u8], start: Int, from: Int, options: Options) -> Int {
+  if options.max_record_bytes is some(limit) and from - start > limit { return start + limit }
+  for at in from..input.size {
     if input[at..].starts_with("\r\n") { return at + 2 }
     if input[at] is '\r' | '\n' { return at + 1 }
+    if options.max_record_bytes == at - start { return at }
   }
 
   input.size

@@ -75,6 +75,7 @@ fn random_options(edit rng: Rng) -> Options {
   Options {
     separator: pick(edit rng, [',', ',', ';', 0, 0xFF]),
     columns: [Columns.like_first, :like_first, :ragged, :exactly(2)][rng.below(4)],
+    max_record_bytes: if rng.chance(0.5) { 1 + rng.below(150) } else { none },
   }
 }
 
@@ -95,6 +96,10 @@ fn expect_plain_records(input: [u8], options: Options, chunk_sizes: [Int]) {
     records = read_in_chunks(input, size, options)
     expect_every_byte_once(input, records)
     expect records == expected
+    if options.max_record_bytes is some(limit) {
+      // A byte order mark and a CR LF add five bytes.
+      expect records.all(record => record.raw.size - 5 <= limit)
+    }
   }
 }
 
@@ -140,6 +145,14 @@ test "every short input gives the plain reader's records" {
     for number in 0..alphabet.size.pow(size) {
       expect_plain_records(spelled(number, size), Options { columns }, [1, 3, 7])
     }
+  }
+}
+
+test "every short input gives the plain reader's records under a small limit" {
+  options = Options { max_record_bytes: each(1..=5) }
+  lead = each("", "\u{FEFF}")
+  for number in 0..alphabet.size.pow(6) {
+    expect_plain_records(concat([lead, spelled(number, 6)]), options, [1, 9])
   }
 }
 
