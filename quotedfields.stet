@@ -3,6 +3,7 @@
 
 pub module
 
+import hint
 import ./src/records
 import ./src/splitter { BrokenField, Piece, Splitter }
 import ./src/unescape { Unescaper }
@@ -67,13 +68,20 @@ pub fn Reader.is_finished(self) -> Bool { @splitter.is_finished }
 
 // Moves to the next record. False means that more input is needed, or after `finish`, that there
 // are no more records.
-pub fn Reader.next(edit self) -> Bool {
+pub inline fn Reader.next(edit self) -> Bool {
+  if @damage is none
+      and @columns is :exactly(count)
+      and @splitter.advance_if_simple(count) is some(position) {
+    @current = Current { position, verdict: :in_place }
+    return true
+  }
+
   @current = @find_record()
   @current is not none
 }
 
 // The record that `next` moved to. It panics unless the latest `next` returned true.
-pub fn Reader.record(self) -> Record {
+pub inline fn Reader.record(self) -> Record {
   Current { position, verdict } = @current else panic("`next` hasn't found a record")
   raw = @splitter.bytes(position.start, position.end)
   match verdict {
@@ -84,6 +92,7 @@ pub fn Reader.record(self) -> Record {
 }
 
 fn Reader.find_record(edit self) -> Current? {
+  hint.no_inline()
   if @damage is not none { return @find_end_of_damage() }
 
   piece = try @splitter.peek(is_searching: false)

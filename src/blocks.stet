@@ -29,8 +29,6 @@ pub data Marks {
   carry: Carry,
 }
 
-pub inline fn Marks.line_breaks_in(self, part: u64) -> Int { (@line_breaks & part).count_ones() }
-
 pub inline fn match_bytes(block: [u8], separator: u8) -> Matches {
   require block.size == block_size
 

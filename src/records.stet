@@ -38,7 +38,7 @@ pub Reason is Shown {
 pub type Row { pub readonly position: Position, pub readonly raw: [u8], fields: Fields }
 
 // A row's text, in which field i ends at `ends[i] - origin`.
-pub data Fields { text: [u8], ends: [Int], origin: Int }
+pub data Fields { text: [u8], ends: [Size], origin: Size }
 
 pub fn new_row(position: Position, raw: [u8], take fields: Fields) -> Row {
   Row { position, raw, fields }
@@ -47,7 +47,7 @@ pub fn new_row(position: Position, raw: [u8], take fields: Fields) -> Row {
 pub fn Row.field_count(self) -> Int { @fields.ends.size }
 
 // A field's value, without its quoting. The first field is 0. Nothing is copied.
-pub fn Row.field(self, index: Int) -> [u8] {
+pub inline fn Row.field(self, index: Int) -> [u8] {
   require 0 <= index < @field_count()
 
   start = if index == 0 { 0 } else { @fields.ends[index - 1] - @fields.origin + 1 }

@@ -2,13 +2,16 @@
 // can stop at any byte and go on from there, and its caller is free to move the bytes about.
 
 import masks
-import ./blocks { Carry, block_size }
+import ./blocks { Carry, Marks, block_size }
 
 // Each holds the offset of the byte at fault.
 pub type Fault = stray_quote(Int) | trailing_text(Int)
 
-// The size of `ends` once this row's fields are in it, and the line that the next row starts on.
-data RowEnd { end_count: Int, next_line: Int }
+// The sizes of `ends` and `escapes` once a row is in them, and the line that starts after it.
+data Totals { ends: Int = 0, escapes: Int = 0, line: Int = 1 }
+
+// This range leaves room to add a place in a block, so that the hot loop needn't test for overflow.
+type BlockStart = Int where 0 <= it < (1 << 56) - block_size
 
 // A block's field ends are written this many at a time, whether or not it has that many. A loop
 // that stopped at the last one would be mispredicted in most blocks.
@@ -18,21 +21,16 @@ pub type Scanner {
   separator: u8,
   pub readonly offset: Int = 0,       // The next byte to scan.
   pub readonly fault: Fault? = none,  // What stopped the scan, after all the queued rows.
-  line: Int = 1,
   carry: Carry = Carry {},
 
-  // Three queues, each with the index of its front. Past `end_count`, `ends` is spare room.
-  ends: List<Int> = [],
-  end_count: Int = 0,
-  first_end: Int = 0,
-  rows: List<RowEnd> = [],
-  first_row: Int = 0,
-  escapes: List<Int> = [],
-  first_escape: Int = 0,
+  ends: List<Size> = [],  // Past `found.ends`, this is spare room.
+  escapes: List<Size> = [],
+  found: Totals = Totals {},
 
-  // Where the row that was popped last starts in `ends` and in `escapes`.
-  popped_end: Int = 0,
-  popped_escape: Int = 0,
+  // A row's share of those lists lies between two neighbors here. The front row's starts at
+  // `front`.
+  bounds: List<Totals> = [Totals {}],
+  front: Int = 0,
 }
 
 pub fn Scanner.new(separator: u8) -> Scanner { Scanner { separator } }
@@ -42,28 +40,32 @@ pub simd fn Scanner.scan(edit self, bytes: [u8]) {
   require @fault is none and not @has_row()
 
   @forget_popped_rows()
-  @ends.grow_to(@end_count + bytes.size + ends_per_pass, 0)
+  @ends.grow_to(@found.ends + bytes.size + ends_per_pass, 0)
 
-  var at: Size = 0
+  // Nearly all blocks are whole and have no fault.
+  separator = @separator
+  var at: Size = 0, carry = @carry, found = @found
   while at + block_size <= bytes.size {
-    if not @scan_block(bytes[at..at + block_size], block_size - 1) { return }
+    matches = blocks.match_bytes(bytes[at..at + block_size], separator)
+    marks = blocks.mark(matches, carry, block_size - 1)
+    if (marks.stray_quotes | marks.trailing_text) != 0 { break }
+    found = @queue(marks, u64.max_value(), @offset + at, found)
+    carry = marks.carry
     at += block_size
   }
 
-  tail = bytes[at..]
-  if not tail.is_empty() {
-    var padded = [u8(0); block_size]
-    padded[..tail.size].copy_from(tail)
-    _ = @scan_block(padded, tail.size - 1)
-  }
+  (@offset, @carry, @found) = (@offset + at, carry, found)
+  if at < bytes.size { @scan_last_block(bytes[at..].first_items(block_size)) }
 }
 
-// Scans a block up to its byte `last`. Returns false if a fault stopped it.
-inline fn Scanner.scan_block(edit self, block: [u8], last: masks.Lane64) -> Bool {
-  require block.size == block_size
+// Scans a block that's short or has a fault.
+inline fn Scanner.scan_last_block(edit self, bytes: [u8]) {
+  require 1 <= bytes.size <= block_size
 
-  marks = blocks.mark(blocks.match_bytes(block, @separator), @carry, last)
-  var trusted = u64.max_value() >> (63 - last)
+  var block = [u8(0); block_size]
+  block[..bytes.size].copy_from(bytes)
+  marks = blocks.mark(blocks.match_bytes(block, @separator), @carry, bytes.size - 1)
+  var trusted = u64.max_value() >> (block_size - bytes.size)
   faults = (marks.stray_quotes | marks.trailing_text) & trusted
   if faults != 0 {
     first = faults & (0 -% faults)
@@ -72,23 +74,33 @@ inline fn Scanner.scan_block(edit self, block: [u8], last: masks.Lane64) -> Bool
     trusted = first - 1
   }
 
-  @queue(marks, trusted)
-  @line += marks.line_breaks_in(trusted)
+  @found = @queue(marks, trusted, @offset, @found)
   @offset += trusted.count_ones()
   @carry = marks.carry
-  faults == 0
 }
 
-inline fn Scanner.queue(edit self, marks: blocks.Marks, trusted: u64) {
-  offset = @offset
-  end_count = @end_count
+// The totals after part of a block. None can pass the number of bytes scanned, so none wraps.
+inline fn Totals.after(self, marks: Marks, part: u64) -> Totals {
+  Totals {
+    ends: @ends +% (marks.field_ends & part).count_ones(),
+    escapes: @escapes +% (marks.escapes & part).count_ones(),
+    line: @line +% (marks.line_breaks & part).count_ones(),
+  }
+}
 
-  var field_ends = marks.field_ends & trusted, slot = end_count
-  @end_count += field_ends.count_ones()
+// Queues what's in the trusted part of a block, and returns the new totals.
+inline fn Scanner.queue(
+  edit self,
+  marks: Marks,
+  trusted: u64,
+  start: BlockStart,
+  before: Totals,
+) -> Totals {
+  var field_ends = marks.field_ends & trusted, slot = before.ends
   while field_ends != 0 {
-    edit slots = @ends[slot..slot + ends_per_pass]
+    edit slots = @ends[slot..][..ends_per_pass]
     for k in 0..ends_per_pass {
-      slots[k] = offset + masks.first_set_bit(field_ends)
+      slots[k] = start + masks.first_set_bit(field_ends)
       field_ends = masks.clear_first_set_bit(field_ends)
     }
 
@@ -97,72 +109,76 @@ inline fn Scanner.queue(edit self, marks: blocks.Marks, trusted: u64) {
 
   var row_ends = marks.row_ends & trusted
   while row_ends != 0 {
-    through_end = row_ends ^ (row_ends - 1)
-    @rows.push(RowEnd {
-      end_count: end_count + (marks.field_ends & through_end).count_ones(),
-      next_line: @line + marks.line_breaks_in(through_end),
-    })
-
+    @bounds.push(before.after(marks, row_ends ^ (row_ends - 1)))
     row_ends = masks.clear_first_set_bit(row_ends)
   }
 
   var escapes = marks.escapes & trusted
   while escapes != 0 {
-    @escapes.push(offset + masks.first_set_bit(escapes))
+    @escapes.push(start + masks.first_set_bit(escapes))
     escapes = masks.clear_first_set_bit(escapes)
+  }
+
+  before.after(marks, trusted)
+}
+
+// Moves the unfinished row to the front of the lists.
+fn Scanner.forget_popped_rows(edit self) {
+  if @front == 0 { return }
+  popped = @bounds[@front]
+  @found.ends -= popped.ends
+  @found.escapes -= popped.escapes
+  @ends.copy_items(popped.ends, 0, @found.ends)
+  @escapes.remove_range(0, popped.escapes)
+  @bounds.truncate(1)
+  @front = 0
+}
+
+pub fn Scanner.has_row(self) -> Bool { @front < @bounds.size - 1 }
+
+// `text_end` is the offset of the row's line break, and `next_line` is the line after that.
+pub data Outline { field_count: Int, has_escapes: Bool, text_end: Size, next_line: Int }
+
+pub inline fn Scanner.front_row(self) -> Outline {
+  before = @bounds[@front]
+  after = @bounds[@front + 1]
+  Outline {
+    field_count: after.ends - before.ends,
+    has_escapes: after.escapes != before.escapes,
+    text_end: @ends[after.ends - 1],
+    next_line: after.line,
   }
 }
 
-fn Scanner.forget_popped_rows(edit self) {
-  if @rows.is_empty() { return }
-  @ends.copy_items(@first_end, 0, @end_count - @first_end)
-  @end_count -= @first_end
-  @escapes.remove_range(0, @first_escape)
-  @rows.clear()
-  (@first_end, @first_row, @first_escape) = (0, 0, 0)
-}
-
-pub fn Scanner.has_row(self) -> Bool { @first_row < @rows.size }
-
-pub fn Scanner.field_count(self) -> Int { @rows[@first_row].end_count - @first_end }
-
-// The line that starts after the front row.
-pub fn Scanner.next_line(self) -> Int { @rows[@first_row].next_line }
-
-// The offset of the front row's line break.
-pub fn Scanner.row_end(self) -> Int { @ends[@rows[@first_row].end_count - 1] }
-
 // Takes the front row off the queue. `field_ends` and `row_escapes` describe it until the next
 // scan.
-pub fn Scanner.pop_row(edit self) {
-  row_end = @row_end()
-  (@popped_end, @popped_escape) = (@first_end, @first_escape)
-  while @first_escape < @escapes.size and @escapes[@first_escape] < row_end { @first_escape += 1 }
-  @first_end = @rows[@first_row].end_count
-  @first_row += 1
-}
+pub fn Scanner.pop_row(edit self) { @front += 1 }
 
 // The offset of the separator or line break after each field of the popped row.
-pub fn Scanner.field_ends(self) -> [Int] { @ends[@popped_end..@first_end] }
+pub inline fn Scanner.field_ends(self) -> [Size] {
+  @ends[@bounds[@front - 1].ends..@bounds[@front].ends]
+}
 
 // The offset of the second quote of each doubled pair in the popped row.
-pub fn Scanner.row_escapes(self) -> [Int] { @escapes[@popped_escape..@first_escape] }
+pub fn Scanner.row_escapes(self) -> [Size] {
+  @escapes[@bounds[@front - 1].escapes..@bounds[@front].escapes]
+}
 
 pub fn Scanner.is_in_quotes(self) -> Bool { @carry.in_quotes == 1 }
 
 // Queues the last row of an input that doesn't end with a line break.
 pub fn Scanner.end_last_row(edit self) {
-  @ends.grow_to(@end_count + 1, 0)
-  @ends[@end_count] = @offset
-  @end_count += 1
-  @rows.push(RowEnd { end_count: @end_count, next_line: @line })
+  @ends.grow_to(@found.ends + 1, 0)
+  @ends[@found.ends] = @offset
+  @found.ends += 1
+  @bounds.push(@found)
 }
 
 // The offset of the unfinished row's latest separator.
 pub fn Scanner.last_separator(self) -> Int? {
   require not @has_row()
 
-  if @end_count > @first_end { @ends[@end_count - 1] } else { none }
+  if @found.ends > @bounds[@front].ends { @ends[@found.ends - 1] } else { none }
 }
 
 // Goes on as if the quote at fault were an ordinary byte.
@@ -176,10 +192,11 @@ pub fn Scanner.pass_stray_quote(edit self) {
 
 // Forgets what was found, and expects a row to start at `offset`.
 pub fn Scanner.restart(edit self, offset: Int, line: Int) {
-  (@offset, @line) = (offset, line)
+  @offset = offset
   @fault = none
   @carry = Carry {}
-  @rows.clear()
   @escapes.clear()
-  (@end_count, @first_end, @first_row, @first_escape) = (0, 0, 0, 0)
+  @found = Totals { line }
+  @bounds.truncate(1)
+  @front = 0
 }

@@ -1,11 +1,11 @@
-data Found { field_ends: List<Int>, escapes: List<Int> = [], next_line: Int }
+data Found { field_ends: List<Size>, escapes: List<Size> = [], next_line: Int }
 
 fn scan_in_pieces(edit scanner: Scanner, text: [u8], piece_size: Int) -> List<Found> {
   var found = List<Found>()
   for piece in text.chunks(piece_size) {
     if scanner.fault is none { scanner.scan(piece) }
     while scanner.has_row() {
-      next_line = scanner.next_line()
+      next_line = scanner.front_row().next_line
       scanner.pop_row()
       found.push(Found {
         field_ends: scanner.field_ends(),

@@ -26,7 +26,7 @@ pub type Splitter {
   pub readonly is_finished: Bool = false,
   max_record_bytes: Int?,
   buffer: List<u8> = [],
-  buffer_start: Int = 0,
+  buffer_start: Size = 0,
   mark_size: Int = 0,
   batch_size: Int = min_batch_size,
 
@@ -90,7 +90,8 @@ pub fn Splitter.peek(edit self, is_searching: Bool) -> Piece? {
   (text_end, field_count) = if @shape is :broken(_) {
     (try @find_line_end(), 0)
   } else {
-    (@scanner.row_end(), @scanner.field_count())
+    row = @scanner.front_row()
+    (Int(row.text_end), row.field_count)
   }
 
   position = Position { start: @start, end: try @after_line_break(text_end), line: @line }
@@ -100,10 +101,25 @@ pub fn Splitter.peek(edit self, is_searching: Bool) -> Piece? {
 // Moves past the piece that `peek` returned, which ends at `end`.
 pub fn Splitter.advance(edit self, end: Int) {
   if @shape is :broken(_) { return @restart(end) }
-  @line = @scanner.next_line()
+  @line = @scanner.front_row().next_line
   @scanner.pop_row()
   @start = end
   @shape = :sound
+}
+
+// A shortcut for `peek` and `advance` that suits most rows. It moves past the front piece only if
+// that's already scanned, is sound, has `field_count` fields and has no doubled quotes.
+pub inline fn Splitter.advance_if_simple(edit self, field_count: Int) -> Position? {
+  if not @scanner.has_row() or @shape is not :sound { return none }
+  row = @scanner.front_row()
+  if row.field_count != field_count or row.has_escapes { return none }
+
+  is_cr_lf = try @buffer.be16(row.text_end - @buffer_start) == 0x0D0A
+  position = Position { start: @start, end: row.text_end + 1 + Int(is_cr_lf), line: @line }
+  @scanner.pop_row()
+  @start = position.end
+  @line = row.next_line
+  position
 }
 
 // Moves past just the first line of that piece, and returns where the line ends.
@@ -133,7 +149,7 @@ fn Splitter.restart(edit self, start: Int) {
 }
 
 // The fields of the row that `advance` has just moved past, with their doubled quotes.
-pub fn Splitter.fields(self, position: Position) -> Fields {
+pub inline fn Splitter.fields(self, position: Position) -> Fields {
   origin = max(position.start, @mark_size)
   Fields { text: @bytes(origin, position.end), ends: @scanner.field_ends(), origin }
 }

@@ -3,12 +3,12 @@
 import ./records { Fields }
 
 // Its lists are reused from row to row.
-pub type Unescaper { text: List<u8> = [], ends: List<Int> = [] }
+pub type Unescaper { text: List<u8> = [], ends: List<Size> = [] }
 
 pub fn Unescaper.new() -> Unescaper { Unescaper {} }
 
 // Leaves out the bytes at `escapes`, which count from the same origin as the fields' ends.
-pub fn Unescaper.load(edit self, fields: Fields, escapes: [Int]) {
+pub fn Unescaper.load(edit self, fields: Fields, escapes: [Size]) {
   @text.clear()
   var copied = 0
   for escape in escapes {
