@@ -31,6 +31,10 @@ pub data Marks {
 
 pub inline fn match_bytes(block: [u8], separator: u8) -> Matches {
   require block.size == block_size
+  claim every k in 0..64 { has_bit(result.quotes, k) == (block[k] == '"') }
+  claim every k in 0..64 { has_bit(result.separators, k) == (block[k] == separator) }
+  claim every k in 0..64 { has_bit(result.returns, k) == (block[k] == '\r') }
+  claim every k in 0..64 { has_bit(result.feeds, k) == (block[k] == '\n') }
 
   Matches {
     quotes: masks.bitmask_x64(k => block[k] == '"'),
@@ -43,6 +47,12 @@ pub inline fn match_bytes(block: [u8], separator: u8) -> Matches {
 // Marks each byte from an opening quote up to, but not including, its closing quote. A doubled
 // quote closes one stretch and opens the next, so it needs no special case.
 pub inline fn quoted_stretches(quotes: u64, in_quotes: Bit) -> u64 {
+  // Each quote, and nothing else, switches between inside and outside.
+  claim has_bit(result, 0) == ((in_quotes == 1) != has_bit(quotes, 0))
+  claim every k in 1..64 {
+    has_bit(result, k) == (has_bit(result, k - 1) != has_bit(quotes, k))
+  }
+
   var parity = quotes
   parity ^= parity <<% 1
   parity ^= parity <<% 2
@@ -55,6 +65,14 @@ pub inline fn quoted_stretches(quotes: u64, in_quotes: Bit) -> u64 {
 
 // `last` is the block's last real byte, which the next block's carry comes from.
 pub inline fn mark(found: Matches, before: Carry, last: masks.Lane64) -> Marks {
+  spec inside = quoted_stretches(found.quotes, before.in_quotes)
+
+  // Nothing inside quotes ends a field or a row, and every separator outside them ends a field.
+  claim ((result.field_ends | result.row_ends) & inside) == 0
+  claim (found.separators & ~inside & ~result.field_ends) == 0
+  claim (result.field_ends & ~(found.separators | found.returns | found.feeds)) == 0
+  claim (result.carry.in_quotes == 1) == has_bit(inside, last)
+
   quoted = quoted_stretches(found.quotes, before.in_quotes)
   opens = found.quotes & quoted
   closes = found.quotes & ~quoted
