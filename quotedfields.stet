@@ -3,7 +3,6 @@
 
 pub module
 
-import hint
 import ./src/records
 import ./src/splitter { BrokenField, Piece, Splitter }
 import ./src/unescape { Unescaper }
@@ -92,7 +91,6 @@ pub inline fn Reader.record(self) -> Record {
 }
 
 fn Reader.find_record(edit self) -> Current? {
-  hint.no_inline()
   if @damage is not none { return @find_end_of_damage() }
 
   piece = try @splitter.peek(is_searching: false)
