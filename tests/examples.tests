@@ -161,3 +161,11 @@ test "with a limit, an unclosed quote doesn't hold rows back until the end" {
 test "the largest limit is as good as none" {
   expect seen("a\nb", Options { max_record_bytes: Int.max_value() }) == seen("a\nb")
 }
+
+test "a reason says what's wrong, and where" {
+  expect "{Reason.stray_quote(7)}" == "a quote inside an unquoted field, at byte 7"
+  expect "{Reason.text_after_quote(7)}" == "text after a closing quote, at byte 7"
+  expect "{Reason.blank_line}" == "a blank line"
+  expect "{Reason.too_long(9)}" == "the record doesn't end within max_record_bytes, which is 9"
+  expect "{Reason.continued}" == "more of the damaged record before it"
+}
