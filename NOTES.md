@@ -14,3 +14,12 @@ SPEC.md leaves these open. Each has the answer that the package gives today.
 3. Every byte that I feed in comes back in exactly one record, accepted or rejected, in order and with its true position.
 4. A damaged record is set aside with a reason, and the good rows after it still reach me.
 5. No input, however damaged or finely cut, crashes the reader or takes time out of proportion to its size.
+
+## Other rules
+- Fields are bytes. Nothing is trimmed or checked as UTF-8, so Windows-1252 passes through, and UTF-16 has to be converted first. A space before an opening quote or after a closing one is damage.
+- A blank line is a row of one empty field if one field is expected or the rows are ragged. Otherwise it's rejected, and it never sets the width. An empty input has no records.
+- A record that ends in CR waits for the next byte or for `finish`, in case an LF follows.
+- The search for a believable row starts on the line after the one that the broken field starts on. Damaged rows that it passes join that rejection, which is only given once the search ends.
+- A field of several lines that lost its opening quote is read as separate rows, each judged by itself.
+- `max_record_bytes` doesn't count a row's line ending or a byte order mark. A longer line is cut at the limit, and no part of it is accepted.
+- Two slips can cancel out. If a field lost its closing quote, and the next quote is followed by a separator or a line break, all that's between them is read as one field.
