@@ -1,79 +1,96 @@
-// Times the reader on generated exports, beside the `csv` library. Both visit every field.
+// Times the reader on generated exports. Name some of the cases to time just those.
 
-import csv
-import quotedfields { Reader }
-import random { Rng }
+import quotedfields { Options, Reader }
+import ./exports { Kind }
 
-const input_size = 100_000_000
+const export_size = 100_000_000
 const chunk_size = 65_536
-const rounds = 5
+const rounds = 7
 
-type Kind = addresses | numbers | long_notes
-
-fn row_of(kind: Kind, edit rng: Rng) -> Text {
-  id = rng.below(1_000_000)
-  match kind {
-    :addresses => {
-      house = if rng.chance(0.1) { `""The Oaks"", ` } else { "" }
-      town = ["York", "Kingston upon Hull", "Bath", "Milton Keynes"][rng.below(4)]
-      address = "\"{house}{rng.below(300)} High Street\n{town}, UK\""
-      "{id},Customer {id},c{id}@example.com,{address},2026-05-14,{rng.below(5000)}.50\r\n"
-    }
-    :numbers => List.filled_by(8, _ => "{rng.below(2000)}").join(",") + "\n"
-    :long_notes => "{id},\"{"Called, and left a message.\n".repeat(rng.below(40))}\"\n"
-  }
-}
-
-fn ready_field_bytes(edit reader: Reader) -> Int {
+// Adds up the records that are ready, with `weigh` giving each field's share.
+inline fn add_ready(edit reader: Reader, weigh: fn([u8]) -> Int) -> Int {
   var total = 0
   while reader.next() {
-    :accepted(row) = reader.record() else panic("the generated rows are sound")
-    for index in 0..row.field_count() { total += row.field(index).size }
+    record = reader.record()
+    position = record.position()
+    total += position.start + position.end + position.line
+    match record {
+      :accepted(row) => {
+        for index in 0..row.field_count() { total += weigh(row.field(index)) }
+      }
+      :rejected(rejection) => total += rejection.raw.size
+    }
   }
 
   total
 }
 
-fn field_bytes(input: Str) -> Int {
-  var reader = Reader.new(), total = 0
-  for chunk in input.bytes.chunks(chunk_size) {
+fn read_all(input: [u8], cut: Int, options: Options, weigh: fn([u8]) -> Int) -> Int {
+  var reader = Reader.new(options), total = 0
+  for chunk in input.chunks(cut) {
     reader.push(chunk)
-    total += ready_field_bytes(edit reader)
+    total += add_ready(edit reader, weigh)
   }
 
   reader.finish()
-  total + ready_field_bytes(edit reader)
+  total + add_ready(edit reader, weigh)
 }
 
-fn library_field_bytes(input: Str) -> Int {
-  var reader = csv.reader(input, ','), total = 0
-  while reader.next() {
-    for cell in reader.row { total += cell.size }
+fn byte_sum(field: [u8]) -> Int {
+  var sum = 0
+  for byte in field { sum += byte }
+  sum
+}
+
+// Describes the best round. The checksum lets two builds be compared.
+fn timed(run: fn() -> Int) -> Text {
+  var best = 1h, checksum = 0
+  for _ in 0..rounds {
+    start = Clock.monotonic()
+    checksum = run()
+    best = min(best, Clock.monotonic() - start)
   }
 
+  "{(best.float_seconds() * 1000.0).to_fixed(1).pad_start(6)} ms ({(checksum % 65_521).hex(4)})"
+}
+
+// Most of the time to read every byte is the caller's own, so the reader is also timed without it.
+fn report(name: Str, input: [u8], cut: Int, repeats: Int = 1) {
+  var line = name.pad_end(14)
+  for options in [Options {}, Options { max_record_bytes: 1_000_000 }] {
+    line.add(timed(() => repeated(repeats, () => read_all(input, cut, options, byte_sum))))
+    line.add(timed(() => repeated(repeats, () => read_all(input, cut, options, f => f.size))))
+  }
+
+  Console.print(line)
+}
+
+fn repeated(repeats: Int, run: fn() -> Int) -> Int {
+  var total = 0
+  for _ in 0..repeats { total += run() }
   total
 }
 
-// Returns the best round's speed in MB/s, and its answer.
-fn timed<E>(input: Str, run: fn(Str) -> Int fails E) -> (Int, Int) {
-  var best = 0, answer = 0
-  for _ in 0..rounds {
-    start = Clock.monotonic()
-    answer = run(input)
-    best = max(best, input.size / (Clock.monotonic() - start).micros())
-  }
-
-  (best, answer)
-}
+fn is_wanted(name: Str) -> Bool { Env.args().is_empty() or Env.args().any(arg => arg == name) }
 
 fn main() {
-  var rng = random.new(1)
+  Console.print("                    every byte      only sizes   the same, with a 1 MB limit")
   for kind in Kind.all {
-    var input = ""
-    while input.size < input_size { input.add(row_of(kind, edit rng)) }
-    (speed, answer) = timed(input, field_bytes)
-    (library_speed, library_answer) = timed(input, library_field_bytes)
-    if answer != library_answer { panic("the two readers disagree") }
-    Console.print("{kind}: {speed} MB/s, and the csv library {library_speed} MB/s")
+    if is_wanted(kind.name) {
+      report(kind.name, exports.generate(kind, export_size), chunk_size)
+    }
+  }
+
+  if is_wanted("one_chunk") {
+    input = exports.generate(:customers, export_size)
+    report("one_chunk", input, input.size)
+  }
+
+  if is_wanted("single_bytes") {
+    report("single_bytes", exports.generate(:customers, 1_000_000), 1)
+  }
+
+  if is_wanted("tiny_files") {
+    report("tiny_files", "id,address\r\n1,\"4 High St, York\"\r\n", chunk_size, repeats: 100_000)
   }
 }
