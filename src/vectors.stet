@@ -1,0 +1,109 @@
+// Works on the masks of eight blocks at once. These arrays are vectors, once they're inlined into
+// a `simd fn`.
+
+import masks { Lane64 }
+
+pub const lanes = 8
+
+pub type Lane = Int where 0 <= it < lanes
+pub type Words = [u64; lanes]
+pub type Bytes64 = [u8; 64]
+
+pub inline fn words(value: fn(Lane) -> u64) -> Words {
+  var filled = [u64(0); lanes]
+  for k in 0..lanes { filled[k] = value(k) }
+  filled
+}
+
+pub inline fn bytes(value: fn(Lane64) -> u8) -> Bytes64 {
+  var filled = [u8(0); 64]
+  for k in 0..64 { filled[k] = value(k) }
+  filled
+}
+
+// This costs nothing, since it's the same vector.
+inline fn bytes_of(source: Words) -> Bytes64 {
+  var filled = [u8(0); 64]
+  for k in 0..lanes { filled.store_le64(8 * k, source[k]) }
+  filled
+}
+
+pub inline fn has_any(source: Words) -> Bool {
+  masks.bitmask_x16(k => k < lanes and source[k % lanes] != 0) != 0
+}
+
+// Adds to each lane all those before it, modulo 2^64.
+pub inline fn running_sums(ones: Words) -> Words {
+  twos = words(k => ones[k] +% if k < 1 { 0 } else { ones[k - 1] })
+  fours = words(k => twos[k] +% if k < 2 { 0 } else { twos[k - 2] })
+  words(k => fours[k] +% if k < 4 { 0 } else { fours[k - 4] })
+}
+
+// Each byte of the result counts the set bits in the lower bytes of its word.
+pub inline fn bits_below(mask: Words) -> Words {
+  mask_bytes = bytes_of(mask)
+  counts = bytes(k => u8(mask_bytes[k].count_ones()))
+  words(k => counts.load_le64(8 * k) *% 0x0101_0101_0101_0100)
+}
+
+// 64 places in a mask of 512 bits, each as a byte and a bit in that byte.
+pub type Places { byte: Bytes64, bit: Bytes64 }
+
+// Entry 4 * n + r is the place of the set bit in the number n that has r others below it.
+const nibble_places: Bytes64 = bytes(entry => {
+  var nibble = u64(entry / 4)
+  for _ in 0..entry % 4 { nibble = masks.clear_first_set_bit(nibble) }
+  u8(masks.first_set_bit(nibble) % 4)
+})
+
+const single_bits: Bytes64 = bytes(k => u8(1) << (k % 8))
+
+// Finds 64 set bits of a mask, with no branches: each lane does a binary search for its own bit.
+// `below` is `bits_below(mask)`. The set bits are numbered in order, and `first_numbers` has the
+// number that each word starts at. Lane k finds the bit numbered `wanted + k`, and holds nonsense
+// if there isn't one.
+pub inline fn find_set_bits(
+  mask: Words,
+  below: Words,
+  first_numbers: [u16; lanes],
+  wanted: u16,
+) -> Places {
+  // The numbers are moved so that lane k wants 64 + k. A word that starts outside 0 to 128 has no
+  // wanted bit, so it can move to that range's edge, and then every number fits a byte.
+  word_numbers = bytes_of(words(k => u64((Int(first_numbers[k]) - Int(wanted) + 64).clamp(0, 128))))
+  below_bytes = bytes_of(below)
+  numbers = bytes(k => word_numbers[k / 8 * 8] +% below_bytes[k])
+
+  var byte = [u8(0); 64]
+  for step in [u8(32), 16, 8, 4, 2, 1] {
+    byte = bytes(k => {
+      further = byte[k] | step
+      if numbers[Int(further & 63)] <= u8(64 + k) { further } else { byte[k] }
+    })
+  }
+
+  mask_bytes = bytes_of(mask)
+  bit = bytes(k => {
+    at = Int(byte[k] & 63)
+    place_in_byte(mask_bytes[at], u8(64 + k) -% numbers[at])
+  })
+
+  Places { byte, bit }
+}
+
+// The place of the set bit that has `rank` others below it, or nonsense if there isn't one.
+inline fn place_in_byte(byte: u8, rank: u8) -> u8 {
+  low_count = u8((byte & 15).count_ones())
+  is_high = rank >= low_count
+  entry = if is_high { ((byte >> 2) & 60) +% rank -% low_count } else { (byte <<% 2) +% rank }
+  place = nibble_places[Int(entry & 63)]
+  if is_high { place +% 4 } else { place }
+}
+
+pub inline fn Places.offset(self, lane: Lane64) -> u16 { (u16(@byte[lane]) << 3) + u16(@bit[lane]) }
+
+// Another mask's bit at each of the places, as 0 or 1.
+pub inline fn Places.bits_of(self, mask: Words) -> Bytes64 {
+  mask_bytes = bytes_of(mask)
+  bytes(k => min(1, mask_bytes[Int(@byte[k] & 63)] & single_bits[Int(@bit[k] & 63)]))
+}
