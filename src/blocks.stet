@@ -95,3 +95,14 @@ pub inline fn mark(found: Matches, before: Carry, last: masks.Lane64) -> Marks {
     },
   }
 }
+
+// The carry out of a whole block, given only whether it ends inside quotes. With that, many blocks
+// can be marked side by side.
+pub inline fn carry_after(found: Matches, in_quotes: Bit) -> Carry {
+  Carry {
+    in_quotes,
+    may_open: (found.quotes | found.separators | found.returns | found.feeds) >> 63,
+    after_close: (found.quotes >> 63) & ~in_quotes,
+    after_return: found.returns >> 63,
+  }
+}

@@ -36,3 +36,8 @@ test "a block carries on from the one before" {
   expect set_bits(marks_of(`"`, marks_of(`a`).carry).stray_quotes) == [0]
   expect marks_of("\n", marks_of("a\r").carry).line_breaks == 0
 }
+
+test "a whole block's carry can be found without marking it" (found: Matches, before: Carry) {
+  carry = mark(found, before, block_size - 1).carry
+  expect carry_after(found, carry.in_quotes) == carry
+}

@@ -75,3 +75,6 @@ pub fn Record.raw(self) -> [u8] {
     :rejected(rejection) => rejection.raw
   }
 }
+
+// Where a field's value is in some text, without its quotes.
+pub data Span { start: u16, size: u16 }

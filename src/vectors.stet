@@ -32,6 +32,12 @@ pub inline fn has_any(source: Words) -> Bool {
   masks.bitmask_x16(k => k < lanes and source[k % lanes] != 0) != 0
 }
 
+// The place of the first of all 512 bits that's set.
+pub inline fn first_set_bit(source: Words) -> Int {
+  lane = source.find_where(word => word != 0) else panic("no bit is set")
+  lane * 64 + masks.first_set_bit(source[lane])
+}
+
 // Adds to each lane all those before it, modulo 2^64.
 pub inline fn running_sums(ones: Words) -> Words {
   twos = words(k => ones[k] +% if k < 1 { 0 } else { ones[k - 1] })

@@ -1,0 +1,17 @@
+// Four running counts in one number, so that one vector addition adds them all for eight blocks.
+// Each has 16 bits, which is why an index covers less than 64 KB.
+
+pub type Totals = u64
+
+// Counts the set bits of a mask for each. `first` counts rows in a block's totals, and bytes in a
+// row's.
+pub inline fn of_masks(first: u64, fields: u64, lines: u64, escapes: u64) -> Totals {
+  ones(first) | (ones(fields) << 16) | (ones(lines) << 32) | (ones(escapes) << 48)
+}
+
+inline fn ones(mask: u64) -> u64 { u64(mask.count_ones()) }
+
+pub inline fn first(totals: Totals) -> u16 { u16.wrap(totals) }
+pub inline fn fields(totals: Totals) -> u16 { u16.wrap(totals >> 16) }
+pub inline fn lines(totals: Totals) -> u16 { u16.wrap(totals >> 32) }
+pub inline fn escapes(totals: Totals) -> u16 { u16.wrap(totals >> 48) }
