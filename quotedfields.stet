@@ -3,7 +3,8 @@
 
 pub module
 
-import ./src/records
+import ./src/index { Index }
+import ./src/records { Fields }
 import ./src/splitter { BrokenField, Piece, Splitter }
 import ./src/unescape { Unescaper }
 
@@ -29,14 +30,18 @@ pub data Options {
 }
 
 pub type Reader {
+  index: Index,  // Its rows come before the splitter's.
   splitter: Splitter,
   unescaper: Unescaper,
   columns: Columns,
-  current: Current? = none,
+  current: Current = :nothing,
   damage: Damage? = none,
 }
 
-data Current { position: Position, verdict: Verdict }
+// Most records are rows that the index describes just as they are.
+type Current = indexed | judged(Judged) | nothing
+
+data Judged { position: Position, verdict: Verdict }
 
 // A record with a broken field, which takes in each line after it until a believable row turns up.
 data Damage { position: Position, field: BrokenField }
@@ -45,19 +50,31 @@ data Damage { position: Position, field: BrokenField }
 type Verdict = in_place | unescaped | rejected(Reason)
 
 pub fn Reader.new(options: Options = Options {}) -> Reader {
-  Reader {
+  var reader = Reader {
+    index: Index.new(options.separator),
     splitter: Splitter.new(options.separator, options.max_record_bytes),
     unescaper: Unescaper.new(),
     columns: options.columns,
   }
+
+  if options.columns is :exactly(count) { reader.index.expect_width(count) }
+  reader
 }
 
 // Adds the next bytes of the input. They're copied, so the caller can reuse the chunk.
 pub fn Reader.push(edit self, chunk: [u8]) {
   require not @is_finished()
 
-  oldest_needed = @current?.position.start else @damage?.position.start else @splitter.start
-  @splitter.push(chunk, oldest_needed)
+  @splitter.push(chunk, @oldest_needed())
+}
+
+fn Reader.oldest_needed(self) -> Int {
+  if @index.has_row() { return @index.start }
+  match @current {
+    :indexed => @index.start
+    :judged(record) => record.position.start
+    :nothing => @damage?.position.start else @splitter.start
+  }
 }
 
 // Says that the input has ended, so that `next` can give its last records.
@@ -68,20 +85,36 @@ pub fn Reader.is_finished(self) -> Bool { @splitter.is_finished }
 // Moves to the next record. False means that more input is needed, or after `finish`, that there
 // are no more records.
 pub inline fn Reader.next(edit self) -> Bool {
-  if @damage is none
-      and @columns is :exactly(count)
-      and @splitter.advance_if_simple(count) is some(position) {
-    @current = Current { position, verdict: :in_place }
+  if @index.pop_row_if_simple() {
+    @current = :indexed
     return true
   }
 
-  @current = @find_record()
-  @current is not none
+  @next_with_care()
+}
+
+// Being `simd` keeps this out of the caller's loop.
+simd fn Reader.next_with_care(edit self) -> Bool {
+  @current = if @index.has_row() or (@can_index() and @splitter.advance_by_index(edit @index)) {
+    @take_indexed_row()
+  } else if @find_record() is some(record) {
+    :judged(record)
+  } else {
+    :nothing
+  }
+
+  @current is not :nothing
 }
 
 // The record that `next` moved to. It panics unless the latest `next` returned true.
 pub inline fn Reader.record(self) -> Record {
-  Current { position, verdict } = @current else panic("`next` hasn't found a record")
+  if @current is :indexed {
+    window = @splitter.bytes_from(@index.start)
+    fields = Fields { text: window, spans: @index.row_spans() }
+    return :accepted(records.new_row(@index.row_position(), @index.row_bytes(window), fields))
+  }
+
+  :judged(Judged { position, verdict }) = @current else panic("`next` hasn't found a record")
   raw = @splitter.bytes(position.start, position.end)
   match verdict {
     :in_place => :accepted(records.new_row(position, raw, @splitter.fields(position)))
@@ -90,8 +123,33 @@ pub inline fn Reader.record(self) -> Record {
   }
 }
 
-fn Reader.find_record(edit self) -> Current? {
+fn Reader.can_index(self) -> Bool { @damage is none and @columns is not :like_first }
+
+fn Reader.take_indexed_row(edit self) -> Current {
+  @index.pop_row()
+  window = @splitter.bytes_from(@index.start)
+  raw = @index.row_bytes(window)
+  piece = Piece {
+    position: @index.row_position(),
+    shape: :sound,
+    field_count: @index.row_spans().size,
+    is_blank: raw is ['\r' | '\n', ..],
+  }
+
+  if flaw(piece, @columns) is some(reason) {
+    return :judged(Judged { position: piece.position, verdict: :rejected(reason) })
+  }
+
+  if not @index.row_has_escapes() { return :indexed }
+  @unescaper.load_spans(window, @index.row_spans(), raw.size)
+  :judged(Judged { position: piece.position, verdict: :unescaped })
+}
+
+fn Reader.find_record(edit self) -> Judged? {
   if @damage is not none { return @find_end_of_damage() }
+  if @columns is :exactly(count) and @splitter.advance_if_simple(count) is some(position) {
+    return Judged { position, verdict: :in_place }
+  }
 
   piece = try @splitter.peek(is_searching: false)
   @splitter.advance(piece.position.end)
@@ -106,11 +164,11 @@ fn Reader.find_record(edit self) -> Current? {
     @accept(piece)
   }
 
-  Current { position: piece.position, verdict }
+  Judged { position: piece.position, verdict }
 }
 
 // The believable row that ends the damage stays in the splitter, for the next call.
-fn Reader.find_end_of_damage(edit self) -> Current? {
+fn Reader.find_end_of_damage(edit self) -> Judged? {
   edit damage = @damage else panic("there's no damage to end")
   loop {
     piece = @splitter.peek(is_searching: true) else {
@@ -134,14 +192,14 @@ fn Reader.find_end_of_damage(edit self) -> Current? {
   rejection
 }
 
-fn Damage.rejection(self) -> Current {
+fn Damage.rejection(self) -> Judged {
   // If the quote that seemed to close the field is in a later record, this one's is missing.
   reason: Reason = match @field.reason {
     :text_after_quote(at) if at > @position.end => :unclosed_quote(@field.start)
     else => @field.reason
   }
 
-  Current { position: @position, verdict: :rejected(reason) }
+  Judged { position: @position, verdict: :rejected(reason) }
 }
 
 // Says why a piece isn't a believable row, or returns none if it is one.
@@ -164,7 +222,11 @@ fn flaw(piece: Piece, columns: Columns) -> Reason? {
 
 // Prepares the row that the splitter has just moved past.
 fn Reader.accept(edit self, row: Piece) -> Verdict {
-  if @columns is :like_first { @columns = :exactly(row.field_count) }
+  if @columns is :like_first {
+    @columns = :exactly(row.field_count)
+    @index.expect_width(row.field_count)
+  }
+
   escapes = @splitter.scanner.row_escapes()
   if escapes.is_empty() { return :in_place }
   @unescaper.load(@splitter.fields(row.position), escapes)

@@ -152,6 +152,12 @@ pub inline fn Batch.sum(self) -> Totals { @sums[margin + @group_count * lanes - 
 // `list_fields` writes this many at a time, so it needs that much room after the last field.
 pub const spans_per_pass = 64
 
+inline fn offsets(value: fn(masks.Lane64) -> u16) -> [u16; spans_per_pass] {
+  var filled = [u16(0); spans_per_pass]
+  for k in 0..spans_per_pass { filled[k] = value(k) }
+  filled
+}
+
 // Stage three writes where each field's value is.
 pub inline fn Batch.list_fields(edit self, edit spans: [Span]) {
   var field_start = @field_start
@@ -161,12 +167,10 @@ pub inline fn Batch.list_fields(edit self, edit spans: [Span]) {
     var listed = Int(totals.fields(@sums[before]))
     last = Int(totals.fields(@sums[before + lanes]))
     while listed < last {
-      var first_numbers = [u16(0); lanes]
-      for k in 0..lanes { first_numbers[k] = totals.fields(@sums[before + k]) }
       ends = vectors.find_set_bits(
         words_at(@field_ends, group),
         words_at(@ends_below, group),
-        first_numbers,
+        words(k => totals.fields(@sums[before + k])),
         u16(listed),
       )
 
@@ -174,16 +178,13 @@ pub inline fn Batch.list_fields(edit self, edit spans: [Span]) {
       // hold nonsense, which may wrap.
       is_quoted = ends.bits_of(words_at(@after_quotes, group))
       is_cr_lf = ends.bits_of(words_at(@cr_lfs, group))
-      var next_starts = [u16(0); spans_per_pass]
-      for k in 0..spans_per_pass {
-        next_starts[k] = group_start +% ends.offset(k) +% 1 +% u16(is_cr_lf[k])
-      }
-
+      end_offsets = offsets(k => group_start +% ends.offset(k))
+      next_starts = offsets(k => end_offsets[k] +% 1 +% u16(is_cr_lf[k]))
+      starts =
+        offsets(k => (if k == 0 { field_start } else { next_starts[k - 1] }) +% u16(is_quoted[k]))
       edit slots = spans[listed..listed + spans_per_pass]
       for k in 0..spans_per_pass {
-        start = (if k == 0 { field_start } else { next_starts[k - 1] }) +% u16(is_quoted[k])
-        end = group_start +% ends.offset(k) -% u16(is_quoted[k])
-        slots[k] = Span { start, size: end -% start }
+        slots[k] = Span { start: starts[k], size: end_offsets[k] -% u16(is_quoted[k]) -% starts[k] }
       }
 
       count = min(last - listed, spans_per_pass)

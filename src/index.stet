@@ -2,7 +2,7 @@
 // to read, and stops at anything that's in doubt.
 
 import ./batch { Batch, batch_size, group_size, spans_per_pass }
-import ./records { Span }
+import ./records { Position, Span }
 import ./totals { Totals }
 
 // The most whole groups whose offsets and totals fit in 16 bits.
@@ -10,18 +10,37 @@ pub const max_window_size = 65_535 / group_size * group_size
 
 pub type Index {
   separator: u8,
+  pub readonly start: Size = 0,  // The window's offset and line in the whole input.
+  line: Size = 1,
   rows: List<Totals> = [],  // Row n lies between the totals at n and n + 1.
   spans: List<Span> = [],   // Past the last row's fields, this is spare room.
+
+  front: Size = 1,     // Where the totals after the next row are.
+  before: Totals = 0,  // The totals on each side of the popped row.
+  after: Totals = 0,
+
+  // A row is simple if these bits of its own totals have this value.
+  simple_bits: Totals = totals.escape_bits,
+  simple_value: Totals = 0,
 }
 
 pub fn Index.new(separator: u8) -> Index { Index { separator } }
 
+// A simple row has no doubled quotes. After this, it must also have that many fields.
+pub fn Index.expect_width(edit self, field_count: Int) {
+  @simple_bits = totals.escape_bits | totals.field_bits
+
+  // No row has no fields, and none in a window has more than a u16 holds.
+  @simple_value = totals.of_fields(u16.of(field_count) else 0)
+}
+
 // Lists the rows of a window that starts with one, up to the first misplaced quote. Returns whether
 // there was none.
-pub simd fn Index.build(edit self, window: [u8]) -> Bool {
+pub simd fn Index.build(edit self, window: [u8], start: Size, line: Size) -> Bool {
   require 1 <= window.size <= max_window_size
 
   var batch = Batch.new(), at: Size = 0, sound_size = window.size
+  (@start, @line, @front, @after) = (start, line, 1, 0)
   @rows.clear()
   loop {
     batch.match_text(window[at..], @separator)
@@ -45,3 +64,40 @@ pub simd fn Index.build(edit self, window: [u8]) -> Bool {
 
 // How many of the window's bytes its rows cover.
 pub fn Index.size(self) -> Int { totals.first(@rows[@rows.size - 1]) }
+
+pub fn Index.line_after(self) -> Int { @line + totals.lines(@rows[@rows.size - 1]) }
+
+pub inline fn Index.has_row(self) -> Bool { @front < @rows.size }
+
+// Takes the front row off the table. The methods below describe it until the next build.
+pub inline fn Index.pop_row(edit self) {
+  (@before, @after) = (@after, @rows[@front])
+  @front += 1
+}
+
+pub inline fn Index.pop_row_if_simple(edit self) -> Bool {
+  if not @has_row() or ((@rows[@front] -% @after) & @simple_bits) != @simple_value { return false }
+  @pop_row()
+  true
+}
+
+pub inline fn Index.row_position(self) -> Position {
+  Position {
+    start: @start + totals.first(@before),
+    end: @start + totals.first(@after),
+    line: @line + totals.lines(@before),
+  }
+}
+
+pub inline fn Index.row_bytes(self, window: [u8]) -> [u8] {
+  start = Int(totals.first(@before))
+  window[start..start + totals.first(@after -% @before)]
+}
+
+// Its values still have their doubled quotes.
+pub inline fn Index.row_spans(self) -> [Span] {
+  first = Int(totals.fields(@before))
+  @spans[first..first + totals.fields(@after -% @before)]
+}
+
+pub inline fn Index.row_has_escapes(self) -> Bool { totals.escapes(@after -% @before) != 0 }

@@ -21,7 +21,7 @@ test "rows are listed wherever the blocks, groups and batches end" {
   pad = any_padding()
   window = pad + ",\"a,\n\"\"\"\r\n\"\",\rb\nunfinished,\"\n"
   var index = Index.new(',')
-  expect index.build(window)
+  expect index.build(window, 0, 1)
   expect rows_of(index, window) == [
     Found { values: [pad, "a,\n\"\""], end: pad.size + 10, lines: 2, escapes: 1 },
     Found { values: ["", ""], end: pad.size + 14, lines: 3, escapes: 1 },
@@ -33,26 +33,26 @@ test "no row is listed at or after a misplaced quote" {
   pad = any_padding()
   window = pad + "\n" + each("b\"c\",\nd\n", "\"b\"c,\nd\n") + "e\n".repeat(each(0, 3000))
   var index = Index.new(',')
-  expect not index.build(window)
+  expect not index.build(window, 0, 1)
   expect rows_of(index, window) == [Found { values: [pad], end: pad.size + 1, lines: 1 }]
 }
 
 test "a row isn't listed until its line ending is known" {
   var index = Index.new(each(u8(','), 0))
   first_row = any_padding() + "\n"
-  expect index.build(first_row + each("b", "b\r", "\r", `"b"`))
+  expect index.build(first_row + each("b", "b\r", "\r", `"b"`), 0, 1)
   expect index.size() == first_row.size
 }
 
 test "every byte of the largest window can end a field or a row" {
   var index = Index.new(',')
   one_row = ",".repeat(max_window_size - 1) + "\n"
-  expect index.build(one_row)
+  expect index.build(one_row, 0, 1)
   expect rows_of(index, one_row)
     == [Found { values: List.filled(max_window_size, ""), end: max_window_size, lines: 1 }]
 
   blank_lines = "\n".repeat(max_window_size)
-  expect index.build(blank_lines)
+  expect index.build(blank_lines, 0, 1)
   expect rows_of(index, blank_lines)
     == List.filled_by(max_window_size, n => Found { values: [""], end: n + 1, lines: n + 1 })
 }

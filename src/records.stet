@@ -37,18 +37,26 @@ pub Reason is Shown {
 // An accepted record. `raw` has its bytes just as they came, line ending and all.
 pub type Row { pub readonly position: Position, pub readonly raw: [u8], fields: Fields }
 
-// A row's text, in which field i ends at `ends[i] - origin`.
-pub data Fields { text: [u8], ends: [Size], origin: Size }
+// Where a field's value is in some text, without its quotes.
+pub data Span { start: u16, size: u16 }
+
+// A row's text, and its fields in one of two forms. A row from the index has `spans`. One from the
+// scanner, which can be of any size, has `ends`, and its field i ends at `ends[i] - origin`.
+pub data Fields { text: [u8], spans: [Span] = [], ends: [Size] = [], origin: Size = 0 }
 
 pub fn new_row(position: Position, raw: [u8], take fields: Fields) -> Row {
   Row { position, raw, fields }
 }
 
-pub fn Row.field_count(self) -> Int { @fields.ends.size }
+pub fn Row.field_count(self) -> Int { @fields.spans.size + @fields.ends.size }
 
 // A field's value, without its quoting. The first field is 0. Nothing is copied.
 pub inline fn Row.field(self, index: Int) -> [u8] {
   require 0 <= index < @field_count()
+
+  if @fields.spans.get(index) is some(span) {
+    return @fields.text[Int(span.start)..Int(span.start) + Int(span.size)]
+  }
 
   start = if index == 0 { 0 } else { @fields.ends[index - 1] - @fields.origin + 1 }
   field = @fields.text[start..@fields.ends[index] - @fields.origin]
@@ -75,6 +83,3 @@ pub fn Record.raw(self) -> [u8] {
     :rejected(rejection) => rejection.raw
   }
 }
-
-// Where a field's value is in some text, without its quotes.
-pub data Span { start: u16, size: u16 }

@@ -1,6 +1,7 @@
 // Cuts the input into pieces, each of which is a row or a failed attempt at one. Each piece starts
 // where the one before it ended, which is why no byte is lost or given twice.
 
+import ./index { Index }
 import ./records { Fields, Position, Reason }
 import ./scanner { Scanner }
 
@@ -8,6 +9,11 @@ import ./scanner { Scanner }
 // A restart throws a batch away, so batches start small again after one, and double from there.
 const max_batch_size = 8192
 const min_batch_size = 64
+
+// The index costs more to start than the scanner does, so it isn't tried on less than this. If it
+// gets less far than this, the scanner has the next stretch to itself.
+const min_window_size = 512
+const index_pause = 4096
 
 const line_break = ascii_set("\r\n")
 const byte_order_mark: [u8; 3] = [0xEF, 0xBB, 0xBF]
@@ -29,6 +35,10 @@ pub type Splitter {
   buffer_start: Size = 0,
   mark_size: Int = 0,
   batch_size: Int = min_batch_size,
+
+  // The index isn't tried before this offset. It starts at 1 to leave a byte order mark to the
+  // scanner.
+  index_from: Int = 1,
 
   // What's known of the front piece so far.
   pub readonly start: Int = 0,
@@ -61,6 +71,8 @@ pub fn Splitter.bytes(self, start: Int, end: Int) -> [u8] {
   @buffer[start - @buffer_start..end - @buffer_start]
 }
 
+pub inline fn Splitter.bytes_from(self, start: Int) -> [u8] { @buffer[start - @buffer_start..] }
+
 fn Splitter.received(self) -> Int { @buffer_start + @buffer.size }
 
 pub fn Splitter.is_too_long(self, size: Int) -> Bool {
@@ -75,6 +87,37 @@ fn Splitter.horizon(self) -> Int {
   }
 
   @received()
+}
+
+// Moves past as many sound rows as `index` can list at once. Returns false if there are none.
+pub fn Splitter.advance_by_index(edit self, edit rows: Index) -> Bool {
+  if @start < @index_from or not @is_at_unread_row() { return false }
+
+  // No row in a window this small is over the limit.
+  size =
+    min(@received() - @start, min(index.max_window_size, @max_record_bytes else Int.max_value()))
+  if size < min_window_size { return false }
+
+  is_sound = rows.build(@bytes(@start, @start + size), @start, @line)
+  end = @start + rows.size()
+  @index_from = if rows.size() < min_window_size {
+    end + index_pause
+  } else {
+    end + Int(not is_sound)
+  }
+
+  if end == @start { return false }
+
+  @line = rows.line_after()
+  @scanner.restart(end, @line)
+  @batch_size = min_batch_size
+  @start = end
+  true
+}
+
+// Says that the scanner has found neither the front piece's end nor anything wrong with it.
+fn Splitter.is_at_unread_row(self) -> Bool {
+  not @scanner.has_row() and @scanner.fault is none and @shape is :sound
 }
 
 // Returns the front piece, or none if the input so far doesn't settle it.

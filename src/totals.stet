@@ -15,3 +15,8 @@ pub inline fn first(totals: Totals) -> u16 { u16.wrap(totals) }
 pub inline fn fields(totals: Totals) -> u16 { u16.wrap(totals >> 16) }
 pub inline fn lines(totals: Totals) -> u16 { u16.wrap(totals >> 32) }
 pub inline fn escapes(totals: Totals) -> u16 { u16.wrap(totals >> 48) }
+
+pub const field_bits: Totals = 0xFFFF << 16
+pub const escape_bits: Totals = u64(0xFFFF) << 48
+
+pub inline fn of_fields(count: u16) -> Totals { u64(count) << 16 }

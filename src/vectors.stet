@@ -71,12 +71,13 @@ const single_bits: Bytes64 = bytes(k => u8(1) << (k % 8))
 pub inline fn find_set_bits(
   mask: Words,
   below: Words,
-  first_numbers: [u16; lanes],
+  first_numbers: Words,
   wanted: u16,
 ) -> Places {
   // The numbers are moved so that lane k wants 64 + k. A word that starts outside 0 to 128 has no
   // wanted bit, so it can move to that range's edge, and then every number fits a byte.
-  word_numbers = bytes_of(words(k => u64((Int(first_numbers[k]) - Int(wanted) + 64).clamp(0, 128))))
+  moved = words(k => first_numbers[k] -% wanted +% 64)
+  word_numbers = bytes_of(words(k => u64(Int.wrap(moved[k]).clamp(0, 128))))
   below_bytes = bytes_of(below)
   numbers = bytes(k => word_numbers[k / 8 * 8] +% below_bytes[k])
 

@@ -24,11 +24,7 @@ test "every set bit is found, in masks from empty to full" (seed: u64, first_num
   }
 
   offsets = List.filled_by(512, k => k).filter(offset => is_set(mask, offset))
-  var first_numbers = [u16(0); lanes]
-  for k in 0..lanes {
-    first_numbers[k] = u16(first_number + offsets.count(at => at < 64 * k))
-  }
-
+  first_numbers = words(k => u64(first_number + offsets.count(at => at < 64 * k)))
   for skipped in 0..offsets.size by 64 {
     places = find_set_bits(mask, bits_below(mask), first_numbers, u16(first_number + skipped))
     for lane, offset in offsets[skipped..].first_items(64) {

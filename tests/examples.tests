@@ -1,5 +1,5 @@
 import quotedfields { Options, Position, Reader, Reason }
-import ./helpers { drain, read_in_chunks }
+import ./helpers { drain, keep, read_in_chunks }
 
 type Seen = row(List<Text>) | bad(Text, Reason)
 
@@ -79,6 +79,21 @@ test "the current record survives a push" {
   expect reader.next()
   reader.push("c,d\n")
   expect reader.record() is :accepted(row) and row.texts() == ["a", "b"]
+}
+
+test "each record of a long chunk survives a push" {
+  var reader = Reader.new()
+  rows = each("a,b\n", "\"a\"\"\",b\n", "a\n").repeat(200)
+  reader.push("h,h\n" + rows)
+  for _ in 0..each(2, 100, 201) { expect reader.next() }
+  before = keep(reader.record())
+  reader.push("c,d\n".repeat(1000))
+  expect keep(reader.record()) == before
+}
+
+test "no row has a width that's too large to count in 16 bits" {
+  records = read_in_chunks("a,b\n".repeat(500), 1000, Options { columns: :exactly(65_538) })
+  expect records.all(record => record.outcome == :rejected(:wrong_field_count(65_538, 2)))
 }
 
 test "a row of the wrong width is rejected whole, with the quoted lines in it" {

@@ -1,21 +1,21 @@
-import quotedfields { Options, Position, Reader, Reason }
+import quotedfields { Options, Position, Reader, Reason, Record }
 
 // A record that owns its contents, so that tests can keep and compare it.
 pub data Kept { position: Position, raw: List<u8>, outcome: Outcome }
 pub type Outcome = fields(List<List<u8>>) | rejected(Reason)
 
-pub fn drain(edit reader: Reader) -> List<Kept> {
-  var kept = List<Kept>()
-  while reader.next() {
-    record = reader.record()
-    outcome: Outcome = match record {
-      :accepted(row) => :fields(List.filled_by(row.field_count(), index => copy row.field(index)))
-      :rejected(rejection) => :rejected(rejection.reason)
-    }
-
-    kept.push(Kept { position: record.position(), raw: record.raw(), outcome })
+pub fn keep(record: Record) -> Kept {
+  outcome: Outcome = match record {
+    :accepted(row) => :fields(List.filled_by(row.field_count(), index => copy row.field(index)))
+    :rejected(rejection) => :rejected(rejection.reason)
   }
 
+  Kept { position: record.position(), raw: record.raw(), outcome }
+}
+
+pub fn drain(edit reader: Reader) -> List<Kept> {
+  var kept = List<Kept>()
+  while reader.next() { kept.push(keep(reader.record())) }
   kept
 }
 

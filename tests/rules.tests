@@ -45,9 +45,13 @@ fn written(edit rng: Rng, rows: [List<List<u8>>], separator: u8) -> List<u8> {
 }
 
 fn damaged_export(edit rng: Rng, height: Int, separator: u8) -> List<u8> {
+  export_with_slips(edit rng, height, rng.below(height), separator)
+}
+
+fn export_with_slips(edit rng: Rng, height: Int, slips: Int, separator: u8) -> List<u8> {
   rows = random_table(edit rng, height)
   var input = written(edit rng, rows, separator)
-  for _ in 0..rng.below(height) {
+  for _ in 0..slips {
     at = rng.below(input.size)
     if rng.chance(0.5) { input.remove(at) } else { input.insert(at, pick(edit rng, alphabet)) }
   }
@@ -57,10 +61,15 @@ fn damaged_export(edit rng: Rng, height: Int, separator: u8) -> List<u8> {
 }
 
 // Cuts the input at random, with some empty chunks, and doesn't always read between pushes.
-fn read_cut_at_random(edit rng: Rng, input: [u8], options: Options) -> List<Kept> {
+fn read_cut_at_random(
+  edit rng: Rng,
+  input: [u8],
+  options: Options,
+  longest: Int = 200,
+) -> List<Kept> {
   var reader = Reader.new(options), kept = List<Kept>(), at = 0
   while at < input.size {
-    chunk = input[at..].first_items(rng.below(if rng.chance(0.5) { 4 } else { 200 }))
+    chunk = input[at..].first_items(rng.below(if rng.chance(0.5) { 4 } else { longest }))
     reader.push(chunk)
     at += chunk.size
     if rng.chance(0.8) { kept.append(drain(edit reader)) }
@@ -127,6 +136,30 @@ test "a damaged export of many batches gives the plain reader's records" {
   options = random_options(edit rng)
   input = damaged_export(edit rng, 2000, options.separator)
   expect_plain_records(input, options, [1000, input.size])
+}
+
+// The index only reads long stretches of sound rows, under a limit that's large or absent.
+test "a lightly damaged export gives the plain reader's records, wherever it's cut" (seed: u64) {
+  var rng = random.new(seed), options = random_options(edit rng)
+  if options.max_record_bytes is not none { options.max_record_bytes = 500 + rng.below(5000) }
+  input = export_with_slips(edit rng, 300, rng.below(8), options.separator)
+  expected = plain.read_all(input, options)
+  expect read_in_chunks(input, input.size, options) == expected
+  expect read_cut_at_random(edit rng, input, options, longest: 3000) == expected
+}
+
+test "an export of many windows gives the plain reader's records" {
+  var rng = random.new(each(0..4))
+  options = Options { max_record_bytes: each(none, some(1_000_000)) }
+  input = export_with_slips(edit rng, 10_000, 5, ',')
+  expect_plain_records(input, options, [4096, 65_536, input.size])
+}
+
+test "rows about as long as a window or the limit give the plain reader's records" {
+  (size, limit) = each((65_024, none), (65_536, none), (1000, some(1000)))
+  long_row = "\"\"\"" + "x".repeat(size - each(3..9)) + "\",\r\n"
+  input = "a,b\n" + long_row + long_row + "c,d\n".repeat(300)
+  expect_plain_records(input, Options { max_record_bytes: limit }, [65_536, input.size])
 }
 
 test "any bytes give the plain reader's records" (input: List<u8>, options: Options) {
