@@ -109,7 +109,7 @@ simd fn Reader.next_with_care(edit self) -> Bool {
 // The record that `next` moved to. It panics unless the latest `next` returned true.
 pub inline fn Reader.record(self) -> Record {
   if @current is :indexed {
-    window = @splitter.bytes_from(@index.start)
+    window = @splitter.buffer.bytes_and_spare(@index.start)
     fields = Fields { text: window, spans: @index.row_spans() }
     return :accepted(records.new_row(@index.row_position(), @index.row_bytes(window), fields))
   }
@@ -127,7 +127,7 @@ fn Reader.can_index(self) -> Bool { @damage is none and @columns is not :like_fi
 
 fn Reader.take_indexed_row(edit self) -> Current {
   @index.pop_row()
-  window = @splitter.bytes_from(@index.start)
+  window = @splitter.buffer.bytes_and_spare(@index.start)
   raw = @index.row_bytes(window)
   piece = Piece {
     position: @index.row_position(),

@@ -1,6 +1,7 @@
 // Cuts the input into pieces, each of which is a row or a failed attempt at one. Each piece starts
 // where the one before it ended, which is why no byte is lost or given twice.
 
+import ./buffer { Buffer }
 import ./index { Index }
 import ./records { Fields, Position, Reason }
 import ./scanner { Scanner }
@@ -31,8 +32,7 @@ pub type Splitter {
   pub readonly scanner: Scanner,
   pub readonly is_finished: Bool = false,
   max_record_bytes: Int?,
-  buffer: List<u8> = [],
-  buffer_start: Size = 0,
+  pub readonly buffer: Buffer = Buffer.new(),
   mark_size: Int = 0,
   batch_size: Int = min_batch_size,
 
@@ -54,26 +54,15 @@ pub fn Splitter.new(separator: u8, max_record_bytes: Int?) -> Splitter {
 // Adds a chunk, and may forget the bytes before the offset `keep_from`.
 pub fn Splitter.push(edit self, chunk: [u8], keep_from: Int) {
   // The scanner can be one byte behind, when a batch ends between CR and LF.
-  unneeded = min(keep_from, @scanner.offset) - @buffer_start
-
-  // Moving no more bytes than are dropped keeps the total cost linear.
-  if unneeded >= @buffer.size - unneeded {
-    @buffer.remove_range(0, unneeded)
-    @buffer_start += unneeded
-  }
-
-  @buffer.extend(chunk)
+  @buffer.release(min(keep_from, @scanner.offset))
+  @buffer.add(chunk)
 }
 
 pub fn Splitter.finish(edit self) { @is_finished = true }
 
-pub fn Splitter.bytes(self, start: Int, end: Int) -> [u8] {
-  @buffer[start - @buffer_start..end - @buffer_start]
-}
+pub inline fn Splitter.bytes(self, start: Int, end: Int) -> [u8] { @buffer.bytes(start, end) }
 
-pub inline fn Splitter.bytes_from(self, start: Int) -> [u8] { @buffer[start - @buffer_start..] }
-
-fn Splitter.received(self) -> Int { @buffer_start + @buffer.size }
+fn Splitter.received(self) -> Int { @buffer.end }
 
 pub fn Splitter.is_too_long(self, size: Int) -> Bool {
   @max_record_bytes is some(limit) and size > limit
@@ -157,7 +146,7 @@ pub inline fn Splitter.advance_if_simple(edit self, field_count: Int) -> Positio
   row = @scanner.front_row()
   if row.field_count != field_count or row.has_escapes { return none }
 
-  is_cr_lf = try @buffer.be16(row.text_end - @buffer_start) == 0x0D0A
+  is_cr_lf = try @bytes(row.text_end, @received()).be16(0) == 0x0D0A
   position = Position { start: @start, end: row.text_end + 1 + Int(is_cr_lf), line: @line }
   @scanner.pop_row()
   @start = position.end
@@ -213,7 +202,7 @@ fn Splitter.scan_further(edit self, is_searching: Bool) -> Bool {
   } else if scanned < @received() {
     stop = min(@horizon(), scanned + @batch_size)
     @batch_size = min(2 * @batch_size, max_batch_size)
-    @scanner.scan(@buffer[scanned - @buffer_start..stop - @buffer_start])
+    @scanner.scan(@buffer.bytes(scanned, stop))
   } else if not @is_finished or @start == scanned {
     return false
   } else if @scanner.is_in_quotes() {
@@ -227,8 +216,9 @@ fn Splitter.scan_further(edit self, is_searching: Bool) -> Bool {
 
 // Returns false if too little has come to tell whether the input starts with a mark.
 fn Splitter.pass_byte_order_mark(edit self) -> Bool {
-  if not @buffer.starts_with(byte_order_mark) {
-    return @is_finished or not byte_order_mark.starts_with(@buffer)
+  input = @bytes(0, @received())
+  if not input.starts_with(byte_order_mark) {
+    return @is_finished or not byte_order_mark.starts_with(input)
   }
 
   @mark_size = byte_order_mark.size

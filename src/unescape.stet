@@ -3,7 +3,6 @@
 import masks
 import ./blocks { block_size }
 import ./records { Fields, Span }
-import ./vectors { Bytes64 }
 
 // Its lists are reused from row to row.
 pub type Unescaper { text: List<u8> = [], spans: List<Span> = [], ends: List<Size> = [] }
@@ -30,43 +29,60 @@ pub fn Unescaper.load(edit self, fields: Fields, escapes: [Size]) {
   }
 }
 
-// Does the same for a row from the index, which is `row_size` bytes long. Each quote in a sound
-// value is the first of a pair, so the byte after it is left out.
+// Does the same for a row from the index, which is `row_size` bytes long. Whole blocks are copied,
+// so it reads up to a block past the row's end, and each value overwrites what the last one
+// spilled.
 pub simd fn Unescaper.load_spans(edit self, text: [u8], spans: [Span], row_size: Size) {
   @ends.clear()
-  @spans.clear()
-  @spans.extend(spans)
+  @spans.truncate(spans.size)
+  @spans.grow_to(spans.size, Span { start: 0, size: 0 })
   @text.grow_to(row_size + block_size, 0)
 
-  // Whole blocks are copied, and what's copied past a value's end is then written over.
-  var written: Size = 0
-  for edit span in @spans {
-    var at: Size = span.start
-    end = at + span.size
-    start = written
-    loop {
-      block = block_at(text, at)
-      @text[written..written + block_size].copy_from(block)
-      run = masks.first_set_bit(masks.bitmask_x64(k => block[k] == '"'))
-      if run >= end - at { break }
-      if run == block_size {
-        (at, written) = (at + block_size, written + block_size)
-      } else {
-        (at, written) = (at + run + 2, written + run + 1)
-      }
+  var written: u16 = 0
+  for index, span in spans {
+    quotes = copy_block(text, span.start, edit @text, written)
+    is_copied = span.size <= masks.first_set_bit(quotes)
+    size = if is_copied {
+      span.size
+    } else {
+      u16(copy_value(text, span, edit @text, written) - written)
     }
 
-    written += end - at
-    span = Span { start: u16(start), size: u16(written - start) }
+    @spans[index] = Span { start: written, size }
+    written += size
   }
 }
 
-inline fn block_at(text: [u8], at: Size) -> Bytes64 {
-  if at + block_size <= text.size { return vectors.bytes(k => text[at + k]) }
+// Returns the block's quotes.
+inline fn copy_block(text: [u8], from: Size, edit out: [u8], to: Size) -> u64 {
+  block = text[from..from + block_size]
+  quotes = masks.bitmask_x64(k => block[k] == '"')
+  out[to..to + block_size].copy_from(block)
+  quotes
+}
 
-  var padded = [u8(0); block_size]
-  padded[..text.size - at].copy_from(text[at..])
-  padded
+// Copies a value to `out` at `to`, with its quotes made single, and returns where it ends there.
+inline fn copy_value(text: [u8], value: Span, edit out: [u8], to: Size) -> Size {
+  var at: Size = value.start, written = to
+  end = at + value.size
+  loop {
+    var quotes = copy_block(text, at, edit out, written)
+    if end - at < block_size { quotes &= (u64(1) << (end - at)) - 1 }
+
+    // A sound value's quotes come in pairs. The first of each is kept.
+    var from = at
+    while quotes != 0 {
+      second = at + masks.first_set_bit(quotes) + 1
+      written += second - from
+      from = second + 1
+      _ = copy_block(text, from, edit out, written)
+      quotes = masks.clear_first_set_bit(masks.clear_first_set_bit(quotes))
+    }
+
+    if at + block_size >= end { return written + end - from }
+    at = max(from, at + block_size)
+    written += at - from
+  }
 }
 
 pub inline fn Unescaper.fields(self) -> Fields {

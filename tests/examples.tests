@@ -184,3 +184,11 @@ test "a reason says what's wrong, and where" {
   expect "{Reason.too_long(9)}" == "the record doesn't end within max_record_bytes, which is 9"
   expect "{Reason.continued}" == "more of the damaged record before it"
 }
+
+test "doubled quotes are made single wherever they fall in a long row" {
+  value = "x".repeat(each(0..70)) + each(`"`, `"""`, `"y"`) + "z".repeat(each(0, 1, 63, 130))
+  line = "\"{value.replace(`"`, `""`)}\",\"\",{"w".repeat(600)},\"\"\"\"\n"
+  records = read_in_chunks("a,b,c,d\n" + line.repeat(2), 10_000)
+  fields: List<List<u8>> = [value.bytes, [], "w".repeat(600).bytes, ['"']]
+  expect records[1..].map(record => record.outcome) == [:fields(fields), :fields(fields)]
+}
