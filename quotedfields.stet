@@ -65,7 +65,14 @@ pub fn Reader.new(options: Options = Options {}) -> Reader {
 pub fn Reader.push(edit self, chunk: [u8]) {
   require not @is_finished()
 
-  @splitter.push(chunk, @oldest_needed())
+  @splitter.release(@oldest_needed())
+
+  // Indexing would disturb a record that the caller can still ask for.
+  if @current is :nothing and not @index.has_row() and @can_index() {
+    @splitter.push_and_index(chunk, edit @index)
+  } else {
+    @splitter.push(chunk)
+  }
 }
 
 fn Reader.oldest_needed(self) -> Int {
@@ -95,15 +102,19 @@ pub inline fn Reader.next(edit self) -> Bool {
 
 // Being `simd` keeps this out of the caller's loop.
 simd fn Reader.next_with_care(edit self) -> Bool {
-  @current = if @index.has_row() or (@can_index() and @splitter.advance_by_index(edit @index)) {
-    @take_indexed_row()
-  } else if @find_record() is some(record) {
-    :judged(record)
-  } else {
-    :nothing
+  @current = @find_current()
+  @current is not :nothing
+}
+
+fn Reader.find_current(edit self) -> Current {
+  if not @index.has_row() {
+    if @splitter.needs_input() { return :nothing }
+    if not (@can_index() and @splitter.advance_by_index(edit @index)) {
+      return if @find_record() is some(record) { :judged(record) } else { :nothing }
+    }
   }
 
-  @current is not :nothing
+  @take_indexed_row()
 }
 
 // The record that `next` moved to. It panics unless the latest `next` returned true.

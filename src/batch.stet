@@ -53,6 +53,14 @@ pub inline fn Batch.new() -> Batch {
   batch
 }
 
+// The next batch's bytes are fetched from memory while this one is worked on. Each stage asks for a
+// share of its blocks, in step with the time that it takes, because a burst would stall.
+inline fn prefetch(upcoming: [u8], first_block: Block, per_group: Group, group: Group) {
+  for k in 0..per_group {
+    upcoming.prefetch((first_block + group * per_group + k) * block_size)
+  }
+}
+
 inline fn Batch.set_matches(edit self, block: Block, found: Matches) {
   @quotes[margin + block] = found.quotes
   @separators[margin + block] = found.separators
@@ -69,23 +77,33 @@ inline fn Batch.matches_at(self, slot: Size) -> Matches {
   }
 }
 
-// Stage one compares the bytes of the batch that `text` starts with.
-pub inline fn Batch.match_text(edit self, text: [u8], separator: u8) {
+// Stage one compares the bytes of the batch that `text` starts with. It gives each block and its
+// offset to `keep`, since a block that's already loaded costs almost nothing to copy.
+pub inline fn Batch.match_text(
+  edit self,
+  text: [u8],
+  separator: u8,
+  upcoming: [u8],
+  keep: fn(Size, [u8]),
+) {
   size = min(text.size, batch_size)
   whole_blocks = size / block_size
   for block in 0..whole_blocks {
     at = block * block_size
-    @set_matches(block, blocks.match_bytes(text[at..at + block_size], separator))
+    if block % 4 == 0 { upcoming.prefetch(at / 4) }
+    bytes = vectors.bytes(k => text[at + k])
+    keep(at, bytes)
+    @set_matches(block, blocks.match_bytes(bytes, separator))
   }
+
+  rest = text[whole_blocks * block_size..size]
+  keep(whole_blocks * block_size, rest)
 
   // The padding has no line breaks, so it can't end a row.
   @group_count = size.ceil_div(group_size)
   for block in whole_blocks..@group_count * lanes {
     var padded = [u8(0); block_size]
-    if block == whole_blocks {
-      padded[..size % block_size].copy_from(text[block * block_size..size])
-    }
-
+    if block == whole_blocks { padded[..rest.size].copy_from(rest) }
     @set_matches(block, blocks.match_bytes(padded, separator))
   }
 
@@ -94,9 +112,10 @@ pub inline fn Batch.match_text(edit self, text: [u8], separator: u8) {
 
 // Stage two works out what the bytes mean. If it meets a misplaced quote, it ends the batch with
 // that group, and returns the fault's offset.
-pub inline fn Batch.mark(edit self) -> Int? {
+pub inline fn Batch.mark(edit self, upcoming: [u8]) -> Int? {
   var in_quotes = [@in_quotes; lanes], sum = [@sums[margin - 1]; lanes]
   for group in 0..@group_count {
+    prefetch(upcoming, 16, 2, group)
     first = group * lanes
     quote_counts = words(k => u64(@quotes[margin + first + k].count_ones()))
     quote_sums = vectors.running_sums(quote_counts)
@@ -159,9 +178,10 @@ inline fn offsets(value: fn(masks.Lane64) -> u16) -> [u16; spans_per_pass] {
 }
 
 // Stage three writes where each field's value is.
-pub inline fn Batch.list_fields(edit self, edit spans: [Span]) {
+pub inline fn Batch.list_fields(edit self, edit spans: [Span], upcoming: [u8]) {
   var field_start = @field_start
   for group in 0..@group_count {
+    prefetch(upcoming, 32, 3, group)
     before = margin + group * lanes - 1
     group_start = @start +% u16(group * group_size)
     var listed = Int(totals.fields(@sums[before]))
@@ -198,8 +218,9 @@ pub inline fn Batch.list_fields(edit self, edit spans: [Span]) {
 
 // Stage four writes the totals up to the end of row n at `rows[n + 1]`. Each pass takes one row
 // from every block, and a block that has none left writes nonsense at `rows[0]`.
-pub inline fn Batch.list_rows(self, edit rows: [Totals]) {
+pub inline fn Batch.list_rows(self, edit rows: [Totals], upcoming: [u8]) {
   for group in 0..@group_count {
+    prefetch(upcoming, 56, 1, group)
     first = group * lanes
     group_start = u64(@start) + u64(group * group_size)
     var left = words_at(@row_ends, group)

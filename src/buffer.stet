@@ -23,6 +23,13 @@ pub fn Buffer.release(edit self, offset: Size) {
   }
 }
 
+// Adds `size` bytes, which `fill` has to write. It's given all the bytes from `start` on.
+pub inline fn Buffer.add_by<R>(edit self, size: Size, start: Size, fill: fn(edit [u8]) -> R) -> R {
+  @end += size
+  @room.grow_to(@end - @start + spare_size, 0)
+  fill(edit @room[start - @start..@end - @start])
+}
+
 pub fn Buffer.add(edit self, chunk: [u8]) {
   used = @end - @start
   if used + chunk.size + spare_size <= @room.size {

@@ -34,26 +34,54 @@ pub fn Index.expect_width(edit self, field_count: Int) {
   @simple_value = totals.of_fields(u16.of(field_count) else 0)
 }
 
-// Lists the rows of a window that starts with one, up to the first misplaced quote. Returns whether
-// there was none.
-pub simd fn Index.build(edit self, window: [u8], start: Size, line: Size) -> Bool {
-  require 1 <= window.size <= max_window_size
+// How far ahead of a copy its target is brought into the cache.
+const target_lead = 1024
 
-  var batch = Batch.new(), at: Size = 0, sound_size = window.size
+// Lists the rows of a window that starts with one, up to the first misplaced quote. Returns whether
+// there was none. The window's last bytes are copied from `incoming` on the way, so that the wait
+// for them is spent working.
+pub simd fn Index.build(
+  edit self,
+  edit window: [u8],
+  incoming: [u8],
+  start: Size,
+  line: Size,
+) -> Bool {
+  require 1 <= window.size <= max_window_size, incoming.size <= window.size
+
+  present = window.size - incoming.size
+  var batch = Batch.new(), at: Size = 0, filled = present, sound_size = window.size
   (@start, @line, @front, @after) = (start, line, 1, 0)
   @rows.clear()
   loop {
-    batch.match_text(window[at..], @separator)
-    if batch.mark() is some(fault) { sound_size = min(fault, window.size) }
-    @spans.grow_to(Int(totals.fields(batch.sum())) + spans_per_pass, Span { start: 0, size: 0 })
-    batch.list_fields(edit @spans)
-    @rows.grow_to(Int(totals.first(batch.sum())) + 1, 0)
-    batch.list_rows(edit @rows)
+    end = min(at + batch_size, window.size)
+    upcoming = incoming[max(end - present, 0)..]
+    if at >= present {
+      edit target = window[at..end]
+      batch.match_text(incoming[at - present..], @separator, upcoming, (offset, bytes) => {
+        target.prefetch(offset + target_lead)
+        target[offset..offset + bytes.size].copy_from(bytes)
+      })
+    } else {
+      // A batch looks at the byte after it too.
+      needed = (end + 1).clamp(present, window.size)
+      window[present..needed].copy_from(incoming[..needed - present])
+      batch.match_text(window[at..], @separator, upcoming, (_, _) => {})
+    }
 
-    at += batch_size
-    if at >= window.size or sound_size < window.size { break }
+    filled = max(filled, end)
+    if batch.mark(upcoming) is some(fault) { sound_size = min(fault, window.size) }
+    @spans.grow_to(Int(totals.fields(batch.sum())) + spans_per_pass, Span { start: 0, size: 0 })
+    batch.list_fields(edit @spans, upcoming)
+    @rows.grow_to(Int(totals.first(batch.sum())) + 1, 0)
+    batch.list_rows(edit @rows, upcoming)
+
+    if end == window.size or sound_size < window.size { break }
     batch.advance()
+    at = end
   }
+
+  window[filled..].copy_from(incoming[filled - present..])
 
   // A CR at the window's end could be the first half of a CR LF.
   @rows[0] = 0

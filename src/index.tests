@@ -1,5 +1,14 @@
 data Found { values: List<Text>, end: Int, lines: Int, escapes: Int = 0 }
 
+// Some of the window, from none to all, has to be copied in as it's read.
+fn Index.load(edit self, text: [u8]) -> Bool {
+  present = min(each(0, 10, batch_size, max_window_size), text.size)
+  var window = concat([text[..present], List.filled(text.size - present, u8('"'))])
+  is_sound = @build(edit window, text[present..], 0, 1)
+  expect window == text
+  is_sound
+}
+
 // The values still have their doubled quotes.
 fn rows_of(index: Index, window: [u8]) -> List<Found> {
   List.filled_by(index.rows.size - 1, n => {
@@ -21,7 +30,7 @@ test "rows are listed wherever the blocks, groups and batches end" {
   pad = any_padding()
   window = pad + ",\"a,\n\"\"\"\r\n\"\",\rb\nunfinished,\"\n"
   var index = Index.new(',')
-  expect index.build(window, 0, 1)
+  expect index.load(window)
   expect rows_of(index, window) == [
     Found { values: [pad, "a,\n\"\""], end: pad.size + 10, lines: 2, escapes: 1 },
     Found { values: ["", ""], end: pad.size + 14, lines: 3, escapes: 1 },
@@ -33,26 +42,26 @@ test "no row is listed at or after a misplaced quote" {
   pad = any_padding()
   window = pad + "\n" + each("b\"c\",\nd\n", "\"b\"c,\nd\n") + "e\n".repeat(each(0, 3000))
   var index = Index.new(',')
-  expect not index.build(window, 0, 1)
+  expect not index.load(window)
   expect rows_of(index, window) == [Found { values: [pad], end: pad.size + 1, lines: 1 }]
 }
 
 test "a row isn't listed until its line ending is known" {
   var index = Index.new(each(u8(','), 0))
   first_row = any_padding() + "\n"
-  expect index.build(first_row + each("b", "b\r", "\r", `"b"`), 0, 1)
+  expect index.load(first_row + each("b", "b\r", "\r", `"b"`))
   expect index.size() == first_row.size
 }
 
 test "every byte of the largest window can end a field or a row" {
   var index = Index.new(',')
   one_row = ",".repeat(max_window_size - 1) + "\n"
-  expect index.build(one_row, 0, 1)
+  expect index.load(one_row)
   expect rows_of(index, one_row)
     == [Found { values: List.filled(max_window_size, ""), end: max_window_size, lines: 1 }]
 
   blank_lines = "\n".repeat(max_window_size)
-  expect index.build(blank_lines, 0, 1)
+  expect index.load(blank_lines)
   expect rows_of(index, blank_lines)
     == List.filled_by(max_window_size, n => Found { values: [""], end: n + 1, lines: n + 1 })
 }

@@ -36,9 +36,8 @@ pub type Splitter {
   mark_size: Int = 0,
   batch_size: Int = min_batch_size,
 
-  // The index isn't tried before this offset. It starts at 1 to leave a byte order mark to the
-  // scanner.
-  index_from: Int = 1,
+  index_from: Int = 0,     // The index isn't tried on a row before this, except on a push.
+  no_row_within: Int = 0,  // An input of just this size holds no piece past those in the index.
 
   // What's known of the front piece so far.
   pub readonly start: Int = 0,
@@ -51,11 +50,25 @@ pub fn Splitter.new(separator: u8, max_record_bytes: Int?) -> Splitter {
   Splitter { scanner: Scanner.new(separator), max_record_bytes }
 }
 
-// Adds a chunk, and may forget the bytes before the offset `keep_from`.
-pub fn Splitter.push(edit self, chunk: [u8], keep_from: Int) {
+// May forget the bytes before the offset `keep_from`.
+pub fn Splitter.release(edit self, keep_from: Int) {
   // The scanner can be one byte behind, when a batch ends between CR and LF.
   @buffer.release(min(keep_from, @scanner.offset))
-  @buffer.add(chunk)
+}
+
+pub fn Splitter.push(edit self, chunk: [u8]) { @buffer.add(chunk) }
+
+// Adds a chunk, and if that's worthwhile, moves past the rows that `rows` can list as it's copied.
+pub fn Splitter.push_and_index(edit self, chunk: [u8], edit rows: Index) {
+  // The bytes that are already here get read again, so there mustn't be more than in the chunk.
+  held = @received() - @start
+  size = @window_size(held + chunk.size)
+  if chunk.size < max(held, min_window_size) or size < held + min_window_size or not @can_index() {
+    return @push(chunk)
+  }
+
+  @index_window(edit rows, size, chunk[..size - held])
+  @push(chunk[size - held..])
 }
 
 pub fn Splitter.finish(edit self) { @is_finished = true }
@@ -78,36 +91,46 @@ fn Splitter.horizon(self) -> Int {
   @received()
 }
 
-// Moves past as many sound rows as `index` can list at once. Returns false if there are none.
+// Moves past as many sound rows as `rows` can list at once. Returns false if there are none.
 pub fn Splitter.advance_by_index(edit self, edit rows: Index) -> Bool {
-  if @start < @index_from or not @is_at_unread_row() { return false }
+  size = @window_size(@received() - @start)
+  if size < min_window_size or @start < @index_from or not @can_index() { return false }
 
-  // No row in a window this small is over the limit.
-  size =
-    min(@received() - @start, min(index.max_window_size, @max_record_bytes else Int.max_value()))
-  if size < min_window_size { return false }
+  @index_window(edit rows, size, [])
+  rows.has_row()
+}
 
-  is_sound = rows.build(@bytes(@start, @start + size), @start, @line)
-  end = @start + rows.size()
-  @index_from = if rows.size() < min_window_size {
-    end + index_pause
-  } else {
-    end + Int(not is_sound)
-  }
+// No row in a window is over the limit, since the whole window isn't.
+fn Splitter.window_size(self, available: Int) -> Int {
+  min(available, min(index.max_window_size, @max_record_bytes else Int.max_value()))
+}
 
-  if end == @start { return false }
+// The index leaves a byte order mark to the scanner, and also whatever that has already found.
+fn Splitter.can_index(self) -> Bool {
+  @start > 0 and not @scanner.has_row() and @scanner.fault is none and @shape is :sound
+}
+
+// The window is the `size` bytes at `start`, once `incoming` is added.
+fn Splitter.index_window(edit self, edit rows: Index, size: Size, incoming: [u8]) {
+  (start, line) = (@start, @line)
+  is_sound = @buffer.add_by(incoming.size, start, (edit bytes) => {
+    rows.build(edit bytes[..size], incoming, start, line)
+  })
+
+  // Another try at the row that stopped the index would stop there again.
+  end = start + rows.size()
+  @index_from = end + if rows.size() < min_window_size { index_pause } else { Int(not is_sound) }
+  if is_sound { @no_row_within = start + size }
+  if end == start { return }
 
   @line = rows.line_after()
   @scanner.restart(end, @line)
   @batch_size = min_batch_size
   @start = end
-  true
 }
 
-// Says that the scanner has found neither the front piece's end nor anything wrong with it.
-fn Splitter.is_at_unread_row(self) -> Bool {
-  not @scanner.has_row() and @scanner.fault is none and @shape is :sound
-}
+// Says that the index has seen all that's here, so that there's no need to scan for another row.
+pub fn Splitter.needs_input(self) -> Bool { @no_row_within == @received() and not @is_finished }
 
 // Returns the front piece, or none if the input so far doesn't settle it.
 //

@@ -46,6 +46,18 @@ test "a row is ready as soon as its line ending is known" {
   expect drain(edit reader).size == 1
 }
 
+test "a row of a long chunk is also ready as soon as its line ending is known" {
+  var reader = Reader.new()
+  reader.push("a\n")
+  expect drain(edit reader).size == 1
+  reader.push("b\n".repeat(1000) + "c\r")
+  expect drain(edit reader).size == 1000
+  reader.push("")
+  expect drain(edit reader).size == 0
+  if each(true, false) { reader.push("\n") } else { reader.finish() }
+  expect drain(edit reader).size == 1
+}
+
 test "fields are bytes, and only become text if they're UTF-8" {
   var reader = Reader.new()
   reader.push("é,b\nc,")
