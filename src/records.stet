@@ -44,17 +44,20 @@ pub data Span { start: u16, size: u16 }
 // scanner, which can be of any size, has `ends`, and its field i ends at `ends[i] - origin`.
 pub data Fields { text: [u8], spans: [Span] = [], ends: [Size] = [], origin: Size = 0 }
 
-pub fn new_row(position: Position, raw: [u8], take fields: Fields) -> Row {
+pub inline fn new_row(position: Position, raw: [u8], take fields: Fields) -> Row {
   Row { position, raw, fields }
 }
 
-pub fn Row.field_count(self) -> Int { @fields.spans.size + @fields.ends.size }
+pub inline fn Row.field_count(self) -> Int {
+  if @fields.ends.is_empty() { @fields.spans.size } else { @fields.ends.size }
+}
 
 // A field's value, without its quoting. The first field is 0. Nothing is copied.
 pub inline fn Row.field(self, index: Int) -> [u8] {
   require 0 <= index < @field_count()
 
-  if @fields.spans.get(index) is some(span) {
+  if @fields.ends.is_empty() {
+    span = @fields.spans[index]
     return @fields.text[Int(span.start)..Int(span.start) + Int(span.size)]
   }
 
@@ -70,14 +73,14 @@ pub fn Row.texts(self) -> List<Text>? {
   texts
 }
 
-pub fn Record.position(self) -> Position {
+pub inline fn Record.position(self) -> Position {
   match self {
     :accepted(row) => row.position
     :rejected(rejection) => rejection.position
   }
 }
 
-pub fn Record.raw(self) -> [u8] {
+pub inline fn Record.raw(self) -> [u8] {
   match self {
     :accepted(row) => row.raw
     :rejected(rejection) => rejection.raw
