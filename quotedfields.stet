@@ -62,7 +62,7 @@ pub fn Reader.new(options: Options = Options {}) -> Reader {
 }
 
 // Adds the next bytes of the input. They're copied, so the caller can reuse the chunk.
-pub fn Reader.push(edit self, chunk: [u8]) {
+pub inline fn Reader.push(edit self, chunk: [u8]) {
   require not @is_finished()
 
   @splitter.release(@oldest_needed())

@@ -222,8 +222,10 @@ pub inline fn Batch.list_rows(self, edit rows: [Totals], upcoming: [u8]) {
   for group in 0..@group_count {
     prefetch(upcoming, 56, 1, group)
     first = group * lanes
-    group_start = u64(@start) + u64(group * group_size)
     var left = words_at(@row_ends, group)
+    if not vectors.has_any(left) { continue }
+
+    group_start = u64(@start) + u64(group * group_size)
     var slots = words(k => @sums[margin + first + k - 1] & 0xFFFF)
     before =
       words(k => (@sums[margin + first + k - 1] & ~0xFFFF) +% group_start +% u64(k * block_size))

@@ -17,7 +17,7 @@ pub inline fn Buffer.bytes_and_spare(self, start: Size) -> [u8] { @room[start - 
 // May forget the bytes before `offset`.
 pub fn Buffer.release(edit self, offset: Size) {
   // Moving no more bytes than are dropped keeps the total cost linear.
-  if offset - @start >= @end - offset {
+  if offset > @start and offset - @start >= @end - offset {
     @room.copy_items(offset - @start, 0, @end - offset)
     @start = offset
   }

@@ -35,17 +35,18 @@ pub type Scanner {
 
 pub fn Scanner.new(separator: u8) -> Scanner { Scanner { separator } }
 
-// Scans the bytes that start at `offset`, as far as the first fault.
-pub simd fn Scanner.scan(edit self, bytes: [u8]) {
-  require @fault is none and not @has_row()
+// Scans the `size` bytes that start at `offset`, as far as the first fault. `bytes` goes on for a
+// block after them, so that a short block needn't be padded.
+pub simd fn Scanner.scan(edit self, bytes: [u8], size: Size) {
+  require @fault is none and not @has_row(), size + block_size <= bytes.size
 
   @forget_popped_rows()
-  @ends.grow_to(@found.ends + bytes.size + ends_per_pass, 0)
+  @ends.grow_to(@found.ends + size + ends_per_pass, 0)
 
   // Nearly all blocks are whole and have no fault.
   separator = @separator
   var at: Size = 0, carry = @carry, found = @found
-  while at + block_size <= bytes.size {
+  while at + block_size <= size {
     matches = blocks.match_bytes(bytes[at..at + block_size], separator)
     marks = blocks.mark(matches, carry, block_size - 1)
     if (marks.stray_quotes | marks.trailing_text) != 0 { break }
@@ -55,17 +56,17 @@ pub simd fn Scanner.scan(edit self, bytes: [u8]) {
   }
 
   (@offset, @carry, @found) = (@offset + at, carry, found)
-  if at < bytes.size { @scan_last_block(bytes[at..].first_items(block_size)) }
+  if at < size {
+    @scan_last_block(bytes[at..at + block_size], min(size - at, block_size))
+  }
 }
 
-// Scans a block that's short or has a fault.
-inline fn Scanner.scan_last_block(edit self, bytes: [u8]) {
-  require 1 <= bytes.size <= block_size
+// Scans a block that has a fault, or of which only the first `size` bytes count.
+inline fn Scanner.scan_last_block(edit self, block: [u8], size: Size) {
+  require block.size == block_size, 1 <= size <= block_size
 
-  var block = [u8(0); block_size]
-  block[..bytes.size].copy_from(bytes)
-  marks = blocks.mark(blocks.match_bytes(block, @separator), @carry, bytes.size - 1)
-  var trusted = u64.max_value() >> (block_size - bytes.size)
+  marks = blocks.mark(blocks.match_bytes(block, @separator), @carry, size - 1)
+  var trusted = u64.max_value() >> (block_size - size)
   faults = (marks.stray_quotes | marks.trailing_text) & trusted
   if faults != 0 {
     first = faults & (0 -% faults)

@@ -1,9 +1,14 @@
 data Found { field_ends: List<Size>, escapes: List<Size> = [], next_line: Int }
 
+// What follows a piece must never count, whatever it is.
+fn Scanner.scan_piece(edit self, piece: [u8]) {
+  @scan(concat([piece, "\"\n,\r".repeat(block_size / 4)]), piece.size)
+}
+
 fn scan_in_pieces(edit scanner: Scanner, text: [u8], piece_size: Int) -> List<Found> {
   var found = List<Found>()
   for piece in text.chunks(piece_size) {
-    if scanner.fault is none { scanner.scan(piece) }
+    if scanner.fault is none { scanner.scan_piece(piece) }
     while scanner.has_row() {
       next_line = scanner.front_row().next_line
       scanner.pop_row()
@@ -45,9 +50,9 @@ test "nothing after a fault is trusted" {
 
 test "the last row needs no line break" {
   var scanner = Scanner.new(',')
-  scanner.scan(`a,"b`)
+  scanner.scan_piece(`a,"b`)
   expect scanner.is_in_quotes()
-  scanner.scan(`"`)
+  scanner.scan_piece(`"`)
   expect not scanner.is_in_quotes()
   scanner.end_last_row()
   scanner.pop_row()

@@ -11,10 +11,13 @@ import ./scanner { Scanner }
 const max_batch_size = 8192
 const min_batch_size = 64
 
-// The index costs more to start than the scanner does, so it isn't tried on less than this. If it
-// gets less far than this, the scanner has the next stretch to itself.
+// The index costs more to start than the scanner does, so it isn't tried on less than this.
 const min_window_size = 512
-const index_pause = 4096
+
+// If damage stops the index this soon, there's probably more, so the scanner takes over for a
+// while.
+const min_useful_size = 1024
+const index_pause = 16_384
 
 const line_break = ascii_set("\r\n")
 const byte_order_mark: [u8; 3] = [0xEF, 0xBB, 0xBF]
@@ -51,7 +54,7 @@ pub fn Splitter.new(separator: u8, max_record_bytes: Int?) -> Splitter {
 }
 
 // May forget the bytes before the offset `keep_from`.
-pub fn Splitter.release(edit self, keep_from: Int) {
+pub inline fn Splitter.release(edit self, keep_from: Int) {
   // The scanner can be one byte behind, when a batch ends between CR and LF.
   @buffer.release(min(keep_from, @scanner.offset))
 }
@@ -59,7 +62,7 @@ pub fn Splitter.release(edit self, keep_from: Int) {
 pub fn Splitter.push(edit self, chunk: [u8]) { @buffer.add(chunk) }
 
 // Adds a chunk, and if that's worthwhile, moves past the rows that `rows` can list as it's copied.
-pub fn Splitter.push_and_index(edit self, chunk: [u8], edit rows: Index) {
+pub inline fn Splitter.push_and_index(edit self, chunk: [u8], edit rows: Index) {
   // The bytes that are already here get read again, so there mustn't be more than in the chunk.
   held = @received() - @start
   size = @window_size(held + chunk.size)
@@ -119,7 +122,11 @@ fn Splitter.index_window(edit self, edit rows: Index, size: Size, incoming: [u8]
 
   // Another try at the row that stopped the index would stop there again.
   end = start + rows.size()
-  @index_from = end + if rows.size() < min_window_size { index_pause } else { Int(not is_sound) }
+  @index_from = end + match is_sound {
+    true => Int(end == start)
+    false => if rows.size() < min_useful_size { index_pause } else { 1 }
+  }
+
   if is_sound { @no_row_within = start + size }
   if end == start { return }
 
@@ -137,7 +144,7 @@ pub fn Splitter.needs_input(self) -> Bool { @no_row_within == @received() and no
 // A caller that's trying each line in turn says `is_searching`, and then a stray quote breaks its
 // field. That keeps a search linear: an attempt can only run past its first line if that has an odd
 // number of quotes, and such a line ends any earlier attempt that reaches it.
-pub fn Splitter.peek(edit self, is_searching: Bool) -> Piece? {
+pub inline fn Splitter.peek(edit self, is_searching: Bool) -> Piece? {
   while not @scanner.has_row() and @shape is not :broken(_) {
     if not @scan_further(is_searching) { return none }
   }
@@ -210,7 +217,7 @@ pub inline fn Splitter.fields(self, position: Position) -> Fields {
 }
 
 // Takes one step toward the front piece's end. Returns false if the input has run out.
-fn Splitter.scan_further(edit self, is_searching: Bool) -> Bool {
+inline fn Splitter.scan_further(edit self, is_searching: Bool) -> Bool {
   if @scanner.offset == 0 and not @pass_byte_order_mark() { return false }
 
   scanned = @scanner.offset
@@ -225,7 +232,7 @@ fn Splitter.scan_further(edit self, is_searching: Bool) -> Bool {
   } else if scanned < @received() {
     stop = min(@horizon(), scanned + @batch_size)
     @batch_size = min(2 * @batch_size, max_batch_size)
-    @scanner.scan(@buffer.bytes(scanned, stop))
+    @scanner.scan(@buffer.bytes_and_spare(scanned), stop - scanned)
   } else if not @is_finished or @start == scanned {
     return false
   } else if @scanner.is_in_quotes() {
