@@ -36,7 +36,9 @@ pub fn Buffer.add(edit self, chunk: [u8]) {
     @room[used..used + chunk.size].copy_from(chunk)
   } else {
     @room.truncate(used)
-    @room.reserve(chunk.size + spare_size)
+
+    // The next chunk comes on top of an unfinished row, which shouldn't make the list double.
+    @room.reserve(chunk.size + chunk.size / 8 + spare_size)
     @room.extend(chunk)
     @room.grow_by(spare_size, 0)
   }

@@ -71,6 +71,7 @@ pub simd fn Index.build(
 
     filled = max(filled, end)
     if batch.mark(upcoming) is some(fault) { sound_size = min(fault, window.size) }
+    if @spans.is_empty() { @reserve_for(batch.sum(), window.size.ceil_div(batch_size)) }
     @spans.grow_to(Int(totals.fields(batch.sum())) + spans_per_pass, Span { start: 0, size: 0 })
     batch.list_fields(edit @spans, upcoming)
     @rows.grow_to(Int(totals.first(batch.sum())) + 1, 0)
@@ -88,6 +89,15 @@ pub simd fn Index.build(
   known_size = min(sound_size, window.size - Int(window.last() == '\r'))
   while @size() > known_size { @rows.pop() }
   sound_size == window.size
+}
+
+// Makes room for that many batches like the first, and an eighth more. Lists that grew by doubling
+// would leave as much again behind them in the heap.
+fn Index.reserve_for(edit self, first_batch: Totals, batch_count: Size) {
+  field_count = Int(totals.fields(first_batch)) * batch_count
+  row_count = Int(totals.first(first_batch)) * batch_count
+  @spans.reserve_exact(field_count + field_count / 8 + spans_per_pass)
+  @rows.reserve_exact(row_count + row_count / 8 + 1)
 }
 
 // How many of the window's bytes its rows cover.

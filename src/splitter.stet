@@ -8,7 +8,7 @@ import ./scanner { Scanner }
 
 // How much is scanned at a time, so that the bytes are still in the cache when they're handed out.
 // A restart throws a batch away, so batches start small again after one, and double from there.
-const max_batch_size = 8192
+const max_batch_size = 2048
 const min_batch_size = 64
 
 // The index costs more to start than the scanner does, so it isn't tried on less than this.
