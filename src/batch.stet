@@ -183,7 +183,7 @@ pub inline fn Batch.list_fields(edit self, edit spans: [Span], upcoming: [u8]) {
   for group in 0..@group_count {
     prefetch(upcoming, 32, 3, group)
     before = margin + group * lanes - 1
-    group_start = @start +% u16(group * group_size)
+    group_start = @start + u16(group * group_size)
     var listed = Int(totals.fields(@sums[before]))
     last = Int(totals.fields(@sums[before + lanes]))
     while listed < last {

@@ -99,6 +99,12 @@ pub inline fn mark(found: Matches, before: Carry, last: masks.Lane64) -> Marks {
 // The carry out of a whole block, given only whether it ends inside quotes. With that, many blocks
 // can be marked side by side.
 pub inline fn carry_after(found: Matches, in_quotes: Bit) -> Carry {
+  claim every before: Carry {
+    if mark(found, before, block_size - 1).carry.in_quotes == in_quotes {
+      result == mark(found, before, block_size - 1).carry
+    }
+  }
+
   Carry {
     in_quotes,
     may_open: (found.quotes | found.separators | found.returns | found.feeds) >> 63,

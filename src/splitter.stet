@@ -122,11 +122,9 @@ fn Splitter.index_window(edit self, edit rows: Index, size: Size, incoming: [u8]
 
   // Another try at the row that stopped the index would stop there again.
   end = start + rows.size()
-  @index_from = end + match is_sound {
-    true => Int(end == start)
-    false => if rows.size() < min_useful_size { index_pause } else { 1 }
-  }
-
+  is_stuck = not is_sound or end == start
+  is_badly_damaged = not is_sound and rows.size() < min_useful_size
+  @index_from = end + if is_badly_damaged { index_pause } else { Int(is_stuck) }
   if is_sound { @no_row_within = start + size }
   if end == start { return }
 

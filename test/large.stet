@@ -44,6 +44,8 @@ fn main() {
     Case { body: "a\",\"b\n", rejected: 1 },
     Case { head: "\"a\"b\n", body: "a\",\"b\n", rejected: 1 },
     Case { head: "\"a\"b\n", body: "\"\n", rejected: 1 },
+    Case { body: "a,b\nc\",d\n", accepted: copies, rejected: copies },
+    Case { head: "a,b\nc,", body: "dddddddddddddddd", accepted: 2 },
   ]
 
   options = Options { columns: :exactly(2) }
@@ -51,12 +53,12 @@ fn main() {
     input = case.head + case.body.repeat(copies) + case.tail
     expected = Tally { accepted: case.accepted, rejected: case.rejected, covered: input.size }
     start = Clock.monotonic()
-    for chunk_size in [1, 65_536, input.size] {
+    for chunk_size in [1, 512, 65_536, input.size] {
       if tally_of(input, chunk_size, options) != expected { panic("the records are wrong") }
       limited = tally_of(input, chunk_size, Options { ..options, max_record_bytes: 100_000 })
       if limited.covered != input.size { panic("bytes were lost under a limit") }
     }
 
-    Console.print("case {index}: {input.size} bytes, six times in {Clock.monotonic() - start}")
+    Console.print("case {index}: {input.size} bytes, eight times in {Clock.monotonic() - start}")
   }
 }

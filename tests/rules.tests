@@ -2,6 +2,7 @@
 
 import quotedfields { Columns, Options, Reader }
 import random { Rng }
+import ../bench/exports
 import ./helpers { Kept, Outcome, drain, read_in_chunks }
 import ./plain
 
@@ -153,6 +154,11 @@ test "an export of many windows gives the plain reader's records" {
   options = Options { max_record_bytes: each(none, some(1_000_000)) }
   input = export_with_slips(edit rng, 10_000, 5, ',')
   expect_plain_records(input, options, [4096, 65_536, input.size])
+}
+
+test "the benchmark's exports give the plain reader's records" {
+  input = exports.generate(each(exports.Kind.all), 400_000)
+  expect_plain_records(input, Options { max_record_bytes: each(none, some(1_000_000)) }, [65_536])
 }
 
 test "rows about as long as a window or the limit give the plain reader's records" {
