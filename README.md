@@ -63,18 +63,30 @@ A believable row starts a line, has sound quoting and has the right number of fi
     stet build demo/main.stet -o tmp/demo && tmp/demo < demo/customers.csv
     stet build bench/main.stet -o tmp/bench && tmp/bench
 
-The benchmark reads 100 MB in 64 KB chunks, and visits every field. One Xeon core with AVX-512 does about 1.7 GB/s on addresses, 1.0 GB/s on short numbers and 3.3 GB/s on long quoted notes. Stet's `csv` library, given the whole text at once, does 2.0, 1.2 and 3.3. Each chunk is copied, so very large ones cost memory and speed.
+The benchmark reads 100 MB exports in 64 KB chunks, and takes every record's position. These are its times on one Xeon core with AVX-512, and a 1 MB record limit doesn't change them.
+
+| Export | Adding up every field's bytes | Taking just the fields' sizes |
+|-|-|-|
+| Customers, one in a thousand damaged | 82 ms | 25 ms |
+| Every field quoted | 76 ms | 23 ms |
+| Short numbers | 290 ms | 48 ms |
+| Long quoted notes | 21 ms | 17 ms |
+
+The gap between the columns is the caller's own loop. The reader holds 80 to 150 KB for these, of which 64 KB is its copy of the chunk. So very large chunks cost memory and speed.
+
+There are two ways through the input. Stretches of sound rows go through an index (src/index.stet), which works on eight blocks at once and is built as `push` copies the chunk. The first row, damage, rows of over about 64 KB and chunks of under 512 bytes go through a scanner (src/scanner.stet) that takes a block at a time, at half the speed or less. A processor with only AVX2 gets about the scanner's speed from both.
 
 ## What's proved
 These are proved for one block of 64 bytes, given whether it starts inside quotes:
 - The comparisons mark exactly its quotes, separators, CRs and LFs.
 - The quote mask switches at each quote and nowhere else.
 - Nothing under that mask is marked as the end of a field or a row, and every separator outside it is marked as the end of a field.
+- What the next block needs to know about it is the same whether the blocks are marked in turn or side by side.
 
-Turning those marks into records is only tested:
-- The records match a plain byte-by-byte reader's, wherever the chunks are cut. That's tried on every input of up to seven letters, commas, quotes, CRs and LFs, and on generated exports with damage.
+Finding whether each block starts inside quotes, and turning the marks into records, are only tested:
+- The records match a plain byte-by-byte reader's, wherever the chunks are cut. That's tried on every input of up to seven letters, commas, quotes, CRs and LFs, and on generated exports with damage, some long and clean enough for the index.
 - Generated tables read back as they were written, whatever their fields hold.
 - Every byte is in exactly one record, and good rows survive a damaged neighbor.
 - Large hostile inputs finish quickly, even a byte at a time.
 
-Indexes and sums that the compiler can't prove safe are checked at run time. It's a panic to `push` after `finish`, to call `record` unless `next` returned true, or to ask for a field that a row doesn't have.
+Indexes and sums that the compiler can't prove safe are checked at run time, apart from the index's vector sums and the scanner's counts, which are only tested not to wrap where it matters. It's a panic to `push` after `finish`, to call `record` unless `next` returned true, or to ask for a field that a row doesn't have.
