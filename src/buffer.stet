@@ -3,7 +3,7 @@
 // There's always a block to spare after the input, so that it can be read in whole blocks.
 pub const spare_size = 64
 
-pub type Buffer { room: List<u8> = [], start: Size = 0, pub readonly end: Size = 0 }
+pub type Buffer { room: List<u8> = [], pub readonly start: Size = 0, pub readonly end: Size = 0 }
 
 pub fn Buffer.new() -> Buffer { Buffer {} }
 

@@ -1,0 +1,50 @@
+// How much of the input a reader holds. test/memory.stet measures all of its memory, in a build.
+
+// Feeds in `head` and many copies of `body`, and returns the most room that the input took.
+fn most_room(head: Str, body: Str, chunk_size: Int, options: Options) -> Int {
+  input = head + body.repeat(100_000 / body.size)
+  var reader = Reader.new(options), most = 0
+  for chunk in input.bytes.chunks(chunk_size) {
+    reader.push(chunk)
+    most = max(most, reader.room())
+    while reader.next() {}
+  }
+
+  most
+}
+
+fn Reader.room(self) -> Int {
+  @splitter.buffer.bytes_and_spare(@splitter.buffer.start).size
+}
+
+// Finished bytes are dropped once they outnumber those that are needed. A block is kept spare.
+fn room_for(needed: Int, chunk_size: Int) -> Int { 2 * needed + chunk_size + 64 }
+
+test "the reader lets go of the records that it has given" {
+  body = each("a,b\n", "a,b\r", "\"a\"\"\r\n\",b\r\n", "a\n", "\n", "a\"b,c\n", "\"a\"b\nc\nd,e\n")
+  chunk_size = each(1, 100, 512, 5000)
+  expect most_room("", body, chunk_size, Options { columns: :exactly(2) })
+    <= room_for(body.size, chunk_size)
+}
+
+test "a caller that stops at the last ready record doesn't make the reader hold more" {
+  rows = each(1, 200)
+  chunk = each("a,b\n", "\"a\"\"\",b\n").repeat(rows)
+  var reader = Reader.new()
+  for _ in 0..100 {
+    reader.push(chunk)
+    expect reader.room() <= room_for(chunk.size, chunk.size)
+    for _ in 0..rows { expect reader.next() }
+  }
+}
+
+test "under a limit, no record or damage makes the reader hold more than a few times that" {
+  head = each("", "a,b\n\"", "a,b\n\"a\"b", "a,b\nc\"")
+  body = each("x", ",", `"`, "\r", "a\n", "a,b\n", "a\",\"b\n", "a\n".repeat(499) + "\"")
+  limit = each(10, 1000)
+  chunk_size = each(7, 600, 5000)
+
+  // A rejection waits for the row after it, and each can reach the limit and have a CR LF.
+  expect most_room(head, body, chunk_size, Options { max_record_bytes: limit })
+    <= room_for(2 * (limit + 2), chunk_size)
+}
