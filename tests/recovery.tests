@@ -1,0 +1,92 @@
+// Damage costs no other row. The answers here come from the table that was written, and not from
+// the plain reader, which shares the package's idea of how to recover.
+
+import quotedfields { Columns, Options, Position }
+import random { Rng }
+import ./helpers { Kept, read_in_chunks }
+
+type Slip = lost_quote | added_quote | added_field | cut_short
+
+// A value starts with a letter, so that no opening quote can close a damaged field (NOTES.md).
+fn random_value(edit rng: Rng) -> List<u8> {
+  letters = if rng.chance(0.5) { "abc" } else { "abc ,,\"\r\n" }
+  size = rng.below(if rng.chance(0.05) { 200 } else { 12 })
+  concat(["v", List.filled_by(size, _ => letters[rng.below(letters.size)])])
+}
+
+// The first field is always quoted, so every row has a quote to lose, and one to end the damage
+// before it.
+fn written(values: [List<u8>]) -> List<u8> {
+  var text = List<u8>()
+  for column, value in values {
+    if column > 0 { text.push(',') }
+    if column == 0 or value.any(byte => byte is ',' | '"' | '\r' | '\n') {
+      text.extend(concat([`"`, value.replace(`"`, `""`), `"`]))
+    } else {
+      text.extend(value)
+    }
+  }
+
+  text
+}
+
+fn damage(edit rng: Rng, edit text: List<u8>) {
+  quotes = List.filled_by(text.size, at => at).filter(at => text[at] == '"')
+  match Slip.all[rng.below(Slip.all.size)] {
+    :lost_quote => text.remove(quotes[rng.below(quotes.size)])
+    :added_quote => text.insert(rng.below(text.size + 1), '"')
+    :added_field => text.extend(",v")
+    :cut_short => text.truncate(quotes[2 * rng.below(quotes.size / 2)] + 1)
+  }
+}
+
+// `good` has the record that each undamaged row should give.
+type Export { input: List<u8> = [], good: List<Kept> = [], damaged: List<Position> = [] }
+
+// Two slips in turn can cancel out (NOTES.md), so a good row comes before each damaged one.
+fn random_export(edit rng: Rng, width: Int, height: Int, damage_rate: F64) -> Export {
+  var made = Export {}, line = 1, follows_good_row = false
+  for _ in 0..height {
+    values = List.filled_by(width, _ => random_value(edit rng))
+    is_damaged = follows_good_row and rng.chance(damage_rate)
+    var raw = written(values)
+    if is_damaged { damage(edit rng, edit raw) }
+    raw.extend(["\n", "\r\n", "\r"][rng.below(3)])
+
+    position = Position { start: made.input.size, end: made.input.size + raw.size, line }
+    made.input.extend(raw)
+    line += raw.replace("\r\n", "\n").count(byte => byte is '\r' | '\n')
+    follows_good_row = not is_damaged
+    if is_damaged {
+      made.damaged.push(position)
+    } else {
+      made.good.push(Kept { position, raw, outcome: :fields(values) })
+    }
+  }
+
+  made
+}
+
+fn is_within(record: Kept, row: Position) -> Bool {
+  row.start <= record.position.start and record.position.end <= row.end
+}
+
+// Rare damage stops the index, and frequent damage keeps the reader on the scanner.
+test "every good row of a damaged export is read, and every damaged one is reported" (seed: u64) {
+  var rng = random.new(seed)
+  width = 2 + rng.below(5)
+  made = random_export(edit rng, width, 400, [0.005, 0.02, 0.5][rng.below(3)])
+  options = Options {
+    columns: [Columns.like_first, :exactly(width)][rng.below(2)],
+    max_record_bytes: if rng.chance(0.5) { 3000 } else { none },
+  }
+
+  for chunk_size in [1 + rng.below(511), 512 + rng.below(5000), made.input.size] {
+    records = read_in_chunks(made.input, chunk_size, options)
+    expect records.filter(record => not made.damaged.any(row => is_within(record, row)))
+      == made.good
+
+    rejections = records.filter(record => record.outcome is :rejected(_))
+    expect made.damaged.all(row => rejections.any(record => is_within(record, row)))
+  }
+}
