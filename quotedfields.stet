@@ -6,6 +6,7 @@ pub module
 import ./src/index { Index }
 import ./src/records { Fields }
 import ./src/splitter { BrokenField, Piece, Splitter }
+import ./src/syntax
 import ./src/unescape { Unescaper }
 
 pub type Record = records.Record
@@ -13,8 +14,7 @@ pub type Row = records.Row
 pub type Rejection = records.Rejection
 pub type Reason = records.Reason
 pub type Position = records.Position
-
-pub type Separator = u8 where it != '"' and it != '\r' and it != '\n'
+pub type Separator = syntax.Separator
 
 pub type Positive = Int where it >= 1
 

@@ -1,6 +1,9 @@
 // Finds the structure of 64 bytes at once. In every mask, bit k stands for the block's byte k.
 
+part proofs/blocks
+
 import masks
+import ./syntax { Kind, Source }
 
 pub const block_size = 64
 
@@ -72,6 +75,10 @@ pub inline fn mark(found: Matches, before: Carry, last: masks.Lane64) -> Marks {
   claim (found.separators & ~inside & ~result.field_ends) == 0
   claim (result.field_ends & ~(found.separators | found.returns | found.feeds)) == 0
   claim (result.carry.in_quotes == 1) == has_bit(inside, last)
+  claim (result.carry.may_open == 1) == found.is_special(last)
+  claim (result.carry.after_close == 1)
+    == (has_bit(found.quotes, last) and not has_bit(inside, last))
+  claim (result.carry.after_return == 1) == has_bit(found.returns, last)
 
   quoted = quoted_stretches(found.quotes, before.in_quotes)
   opens = found.quotes & quoted
@@ -105,10 +112,53 @@ pub inline fn carry_after(found: Matches, in_quotes: Bit) -> Carry {
     }
   }
 
+  // These let the proof go by the claims of `mark`, which is much quicker than by its bits.
+  prove ((found.quotes | found.separators | found.returns | found.feeds) >> 63 == 1)
+    == found.is_special(63)
+  prove (((found.quotes >> 63) & ~in_quotes) == 1) == (has_bit(found.quotes, 63) and in_quotes == 0)
+  prove (found.returns >> 63 == 1) == has_bit(found.returns, 63)
+
   Carry {
     in_quotes,
     may_open: (found.quotes | found.separators | found.returns | found.feeds) >> 63,
     after_close: (found.quotes >> 63) & ~in_quotes,
     after_return: found.returns >> 63,
   }
+}
+
+// Whether these are the matches of the block of `text` at `start`.
+pub spec fn Matches.are_of(self, text: Source, start: Int) -> Bool {
+  every k in 0..64 { @agree_at(k, text.byte(start + k), text.separator) }
+}
+
+pub spec fn Matches.agree_at(self, k: Int, byte: u8, separator: u8) -> Bool {
+  has_bit(@quotes, k) == (byte == '"')
+    and has_bit(@separators, k) == (byte == separator)
+    and has_bit(@returns, k) == (byte == '\r')
+    and has_bit(@feeds, k) == (byte == '\n')
+}
+
+// Whether this is what a byte-by-byte reader knows when it gets to `at`.
+pub spec fn Carry.is_at(self, text: Source, at: Int) -> Bool {
+  (@in_quotes == 1) == text.in_quotes(at)
+    and (@may_open == 1) == text.is_special(at - 1)
+    and (@after_close == 1) == (text.byte(at - 1) == '"' and not text.in_quotes(at))
+    and (@after_return == 1) == (text.byte(at - 1) == '\r')
+}
+
+pub spec fn is_mask_of(mask: u64, kind: Kind, text: Source, start: Int) -> Bool {
+  every k in 0..64 { has_bit(mask, k) == text.has(kind, start + k) }
+}
+
+pub spec fn Marks.are_of(self, text: Source, start: Int) -> Bool {
+  is_mask_of(@field_ends, :field_end, text, start)
+    and is_mask_of(@row_ends, :row_end, text, start)
+    and is_mask_of(@line_breaks, :line_break, text, start)
+    and is_mask_of(@escapes, :escape, text, start)
+    and is_mask_of(@stray_quotes, :stray_quote, text, start)
+    and is_mask_of(@trailing_text, :trailing_text, text, start)
+}
+
+pub spec fn Matches.is_special(self, k: Int) -> Bool {
+  has_bit(@quotes, k) or has_bit(@separators, k) or has_bit(@returns, k) or has_bit(@feeds, k)
 }

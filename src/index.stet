@@ -3,13 +3,14 @@
 
 import ./batch { Batch, batch_size, group_size, spans_per_pass }
 import ./records { Position, Span }
+import ./syntax { Separator }
 import ./totals { Totals }
 
 // The most whole groups whose offsets and totals fit in 16 bits.
 pub const max_window_size = 65_535 / group_size * group_size
 
 pub type Index {
-  separator: u8,
+  separator: Separator,
   pub readonly start: Size = 0,  // The window's offset and line in the whole input.
   line: Size = 1,
   rows: List<Totals> = [],  // Row n lies between the totals at n and n + 1.
@@ -24,7 +25,7 @@ pub type Index {
   simple_value: Totals = 0,
 }
 
-pub fn Index.new(separator: u8) -> Index { Index { separator } }
+pub fn Index.new(separator: Separator) -> Index { Index { separator } }
 
 // A simple row has no doubled quotes. After this, it must also have that many fields.
 pub fn Index.expect_width(edit self, field_count: Int) {

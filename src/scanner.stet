@@ -3,6 +3,7 @@
 
 import masks
 import ./blocks { Carry, Marks, block_size }
+import ./syntax { Separator }
 
 // Each holds the offset of the byte at fault.
 pub type Fault = stray_quote(Int) | trailing_text(Int)
@@ -18,7 +19,7 @@ type BlockStart = Int where 0 <= it < (1 << 56) - block_size
 const ends_per_pass = 8
 
 pub type Scanner {
-  separator: u8,
+  separator: Separator,
   pub readonly offset: Int = 0,       // The next byte to scan.
   pub readonly fault: Fault? = none,  // What stopped the scan, after all the queued rows.
   carry: Carry = Carry {},
@@ -33,7 +34,7 @@ pub type Scanner {
   front: Int = 0,
 }
 
-pub fn Scanner.new(separator: u8) -> Scanner { Scanner { separator } }
+pub fn Scanner.new(separator: Separator) -> Scanner { Scanner { separator } }
 
 // Scans the `size` bytes that start at `offset`, as far as the first fault. `bytes` goes on for a
 // block after them, so that a short block needn't be padded.

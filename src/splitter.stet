@@ -5,6 +5,7 @@ import ./buffer { Buffer }
 import ./index { Index }
 import ./records { Fields, Position, Reason }
 import ./scanner { Scanner }
+import ./syntax { Separator }
 
 // How much is scanned at a time, so that the bytes are still in the cache when they're handed out.
 // A restart throws a batch away, so batches start small again after one, and double from there.
@@ -49,7 +50,7 @@ pub type Splitter {
   searched_to: Int = 0,  // A broken field's line has no break before this offset.
 }
 
-pub fn Splitter.new(separator: u8, max_record_bytes: Int?) -> Splitter {
+pub fn Splitter.new(separator: Separator, max_record_bytes: Int?) -> Splitter {
   Splitter { scanner: Scanner.new(separator), max_record_bytes }
 }
 

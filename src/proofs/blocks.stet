@@ -1,0 +1,74 @@
+part of blocks
+
+// Every bit that `mark` gives, and its carry, are what a byte-by-byte reader finds.
+pub proof fn marks_are_plain(
+  found: Matches,
+  before: Carry,
+  last: masks.Lane64,
+  text: Source,
+  start: Int,
+) {
+  require text.start <= start, found.are_of(text, start), before.is_at(text, start)
+  claim mark(found, before, last).are_of(text, start)
+  claim mark(found, before, last).carry.is_at(text, start + last + 1)
+
+  marks = mark(found, before, last)
+  quoted = quoted_stretches(found.quotes, before.in_quotes)
+  stretches_are_plain(found.quotes, before.in_quotes, quoted, text, start)
+  prove every k in 0..64 { marks.agree_at(k, text, start + k) } by {
+    bit_of_marks(found, before, last, k)
+    prove found.agree_at(k, text.byte(start + k), text.separator)
+    prove has_bit(quoted, k) == text.in_quotes(start + k + 1)
+    if k > 0 {
+      prove found.agree_at(k - 1, text.byte(start + k - 1), text.separator)
+      prove has_bit(quoted, k - 1) == text.in_quotes(start + k)
+    }
+
+    prove text.in_quotes(start + k + 1)
+      == (text.in_quotes(start + k) != (text.byte(start + k) == '"'))
+  }
+}
+
+spec fn Marks.agree_at(self, k: Int, text: Source, at: Int) -> Bool {
+  has_bit(@field_ends, k) == text.has(:field_end, at)
+    and has_bit(@row_ends, k) == text.has(:row_end, at)
+    and has_bit(@line_breaks, k) == text.has(:line_break, at)
+    and has_bit(@escapes, k) == text.has(:escape, at)
+    and has_bit(@stray_quotes, k) == text.has(:stray_quote, at)
+    and has_bit(@trailing_text, k) == text.has(:trailing_text, at)
+}
+
+proof fn stretches_are_plain(quotes: u64, in_quotes: Bit, quoted: u64, text: Source, start: Int) {
+  require text.start <= start, (in_quotes == 1) == text.in_quotes(start)
+  require every k in 0..64 { has_bit(quotes, k) == (text.byte(start + k) == '"') }
+  require has_bit(quoted, 0) == ((in_quotes == 1) != has_bit(quotes, 0))
+  require every k in 1..64 {
+    has_bit(quoted, k) == (has_bit(quoted, k - 1) != has_bit(quotes, k))
+  }
+
+  claim every k in 0..64 { has_bit(quoted, k) == text.in_quotes(start + k + 1) }
+}
+
+proof fn bit_of_marks(found: Matches, before: Carry, last: masks.Lane64, k: masks.Lane64) {
+  spec marks = mark(found, before, last)
+  spec quoted = quoted_stretches(found.quotes, before.in_quotes)
+  spec opens = has_bit(found.quotes, k) and has_bit(quoted, k)
+  spec after_return = if k == 0 { before.after_return == 1 } else { has_bit(found.returns, k - 1) }
+  spec may_open = if k == 0 { before.may_open == 1 } else { found.is_special(k - 1) }
+  spec after_close = if k == 0 {
+    before.after_close == 1
+  } else {
+    has_bit(found.quotes, k - 1) and not has_bit(quoted, k - 1)
+  }
+
+  claim has_bit(marks.line_breaks, k)
+    == (has_bit(found.returns, k) or (has_bit(found.feeds, k) and not after_return)) by bits
+  claim has_bit(marks.row_ends, k)
+    == (has_bit(marks.line_breaks, k) and not has_bit(quoted, k)) by bits
+  claim has_bit(marks.field_ends, k)
+    == ((has_bit(marks.line_breaks, k) or has_bit(found.separators, k))
+      and not has_bit(quoted, k)) by bits
+  claim has_bit(marks.escapes, k) == (opens and after_close) by bits
+  claim has_bit(marks.stray_quotes, k) == (opens and not may_open) by bits
+  claim has_bit(marks.trailing_text, k) == (after_close and not found.is_special(k)) by bits
+}

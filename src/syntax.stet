@@ -1,0 +1,42 @@
+// What each byte of comma-separated text means, worked out a byte at a time. The claims measure the
+// masks, the scanner and the index against this.
+
+pub type Separator = u8 where it != '"' and it != '\r' and it != '\n'
+
+// Text that begins with a row, at the offset `start`.
+pub spec data Source { bytes: List<u8>, start: Int, separator: Separator }
+
+pub type Kind = field_end | row_end | line_break | escape | stray_quote | trailing_text
+
+// A line has just ended before the text, and zeros follow it.
+pub spec fn Source.byte(self, at: Int) -> u8 {
+  if at < @start { '\n' } else if at - @start < @bytes.size { @bytes[at - @start] } else { 0 }
+}
+
+// Whether a quote is open just before the byte at `at`.
+pub spec fn Source.in_quotes(self, at: Int) -> Bool {
+  decreases max(at - @start, 0)
+
+  at > @start and @in_quotes(at - 1) != (@byte(at - 1) == '"')
+}
+
+pub spec fn Source.is_special(self, at: Int) -> Bool {
+  @byte(at) == '"' or @byte(at) == @separator or @byte(at) == '\r' or @byte(at) == '\n'
+}
+
+// CR LF is one line break, at its CR.
+pub spec fn Source.breaks_line(self, at: Int) -> Bool {
+  @byte(at) == '\r' or (@byte(at) == '\n' and @byte(at - 1) != '\r')
+}
+
+pub spec fn Source.has(self, kind: Kind, at: Int) -> Bool {
+  is_outside = not @in_quotes(at)
+  match kind {
+    :field_end => is_outside and (@byte(at) == @separator or @breaks_line(at))
+    :row_end => is_outside and @breaks_line(at)
+    :line_break => @breaks_line(at)
+    :escape => is_outside and @byte(at) == '"' and @byte(at - 1) == '"'
+    :stray_quote => is_outside and @byte(at) == '"' and not @is_special(at - 1)
+    :trailing_text => is_outside and @byte(at - 1) == '"' and not @is_special(at)
+  }
+}
