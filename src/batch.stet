@@ -1,9 +1,12 @@
 // Lists the rows and fields of sound text, 4 KB at a time. Each stage is a short loop of its own
 // over groups of eight blocks, with a block in each lane, and none branches on a row or a field.
 
+part proofs/batch
+
 import masks
-import ./blocks { Matches, block_size }
+import ./blocks { Matches, block_size, is_mask_of }
 import ./records { Span }
+import ./syntax { Source }
 import ./totals { Totals }
 import ./vectors { Words, lanes, words }
 
@@ -23,8 +26,12 @@ type Masks = [u64; max_blocks]
 const margin = lanes
 type MasksWithMargins = [u64; max_blocks + 2 * margin]
 
+// The most whole groups whose offsets and totals fit in 16 bits.
+pub const max_window_size = 65_535 / group_size * group_size
+
 pub type Batch {
-  start: u16 = 0,  // Like every offset here, this counts from the first batch's start.
+  pub readonly source: ProofOnly<Source>,  // The text of all the batches.
+  pub readonly start: u16 = 0,  // Like every offset here, this counts from the first batch's start.
   group_count: GroupCount = 0,
   in_quotes: u64 = 0,
   field_start: u16 = 0,
@@ -46,9 +53,78 @@ pub type Batch {
   sums: MasksWithMargins = [0; max_blocks + 2 * margin],  // The totals up to each block's end.
 }
 
+// The plain counts of what comes before `at`, as `sums` has them.
+pub spec fn sum_at(source: Source, at: Int) -> Int {
+  totals.packed(
+    source.count(:row_end, at),
+    source.count(:field_end, at),
+    source.count(:line_break, at),
+    source.count(:escape, at),
+  )
+}
+
+spec fn Batch.offset_of(self, block: Int) -> Int { @start + block * block_size }
+
+// This is past the text's end if the last group is padded.
+pub spec fn Batch.end(self) -> Int { @start + @group_count * group_size }
+
+spec fn Batch.is_in_window(self) -> Bool {
+  @source.start == 0 and @start < @source.bytes.size <= max_window_size and @start % batch_size == 0
+}
+
+// What a batch has to know of the text before it.
+pub spec fn Batch.is_ready(self) -> Bool {
+  @is_in_window()
+    and @matches_at(margin - 1).agree_at(63, @source.byte(@start - 1), @source.separator)
+    and @in_quotes == Int(@source.in_quotes(@start))
+    and @sums[margin - 1] == sum_at(@source, @start)
+}
+
+// What stage one finds.
+pub spec fn Batch.is_matched(self) -> Bool {
+  1 <= @group_count
+    and @end() <= max_window_size
+    and (every block in 0..@group_count * lanes { @has_matches(block) })
+    and has_bit(@feeds[margin + @group_count * lanes], 0) == (@source.byte(@end()) == '\n')
+}
+
+spec fn Batch.has_matches(self, block: Block) -> Bool {
+  @matches_at(margin + block).are_of(@source, @offset_of(block))
+}
+
+// What stage two finds.
+pub spec fn Batch.is_marked(self) -> Bool {
+  @is_in_window()
+    and 1 <= @group_count
+    and @end() <= max_window_size
+    and (every block in 0..@group_count * lanes { @has_marks(block) })
+    and every block in 0..=@group_count * lanes { @has_sum_before(block) }
+}
+
+spec fn Batch.has_marks(self, block: Block) -> Bool {
+  is_mask_of(@field_ends[block], :field_end, @source, @offset_of(block))
+    and is_mask_of(@row_ends[block], :row_end, @source, @offset_of(block))
+    and is_mask_of(@line_breaks[block], :line_break, @source, @offset_of(block))
+    and is_mask_of(@escapes[block], :escape, @source, @offset_of(block))
+    and is_mask_of(@after_quotes[block], :after_quote, @source, @offset_of(block))
+    and is_mask_of(@cr_lfs[block], :cr_lf, @source, @offset_of(block))
+}
+
+spec fn Batch.has_sum_before(self, block: Int) -> Bool {
+  0 <= block <= max_blocks and @sums[margin + block - 1] == sum_at(@source, @offset_of(block))
+}
+
+spec fn is_fault_mask(mask: u64, source: Source, start: Int) -> Bool {
+  opaque
+  every k in 0..64 { has_bit(mask, k) == source.is_fault(start + k) }
+}
+
 // The first batch starts a row, as if a line had just ended.
-pub inline fn Batch.new() -> Batch {
-  var batch = Batch {}
+pub inline fn Batch.new(source: ProofOnly<Source>) -> Batch {
+  proved require source.start == 0 and 1 <= source.bytes.size <= max_window_size
+  claim result.source == source and result.start == 0 and result.is_ready()
+
+  var batch = Batch { source }
   batch.feeds[margin - 1] = 1 << 63
   batch
 }
@@ -61,7 +137,15 @@ inline fn prefetch(upcoming: [u8], first_block: Block, per_group: Group, group: 
   }
 }
 
-inline fn Batch.set_matches(edit self, block: Block, found: Matches) {
+inline fn Batch.match_block(edit self, block: Block, bytes: vectors.Bytes64, separator: u8) {
+  proved require @is_ready() and separator == @source.separator
+  proved require every k in 0..64 { bytes[k] == @source.byte(@offset_of(block) + k) }
+  proved require every done in 0..block { @has_matches(done) }
+  claim @is_ready()
+  claim every done in 0..=block { @has_matches(done) }
+
+  found = blocks.match_bytes(bytes, separator)
+  prove found.are_of(@source, @offset_of(block))
   @quotes[margin + block] = found.quotes
   @separators[margin + block] = found.separators
   @returns[margin + block] = found.returns
@@ -84,16 +168,28 @@ pub inline fn Batch.match_text(
   text: [u8],
   separator: u8,
   upcoming: [u8],
-  keep: fn(Size, [u8]),
+  keep: fn(Int, [u8]),
 ) {
+  proved require @is_ready() and separator == @source.separator
+  proved require text.size == @source.bytes.size - @start
+  proved require every k in 0..min(text.size, batch_size + 1) {
+    text[k] == @source.bytes[@start + k]
+  }
+
+  claim @is_ready() and @is_matched()
+  claim @end() >= min(@source.bytes.size, @start + batch_size)
+
   size = min(text.size, batch_size)
   whole_blocks = size / block_size
   for block in 0..whole_blocks {
+    invariant @is_ready()
+    invariant every done in 0..block { @has_matches(done) }
+
     at = block * block_size
     if block % 4 == 0 { upcoming.prefetch(at / 4) }
     bytes = vectors.bytes(k => text[at + k])
     keep(at, bytes)
-    @set_matches(block, blocks.match_bytes(bytes, separator))
+    @match_block(block, bytes, separator)
   }
 
   rest = text[whole_blocks * block_size..size]
@@ -102,9 +198,12 @@ pub inline fn Batch.match_text(
   // The padding has no line breaks, so it can't end a row.
   @group_count = size.ceil_div(group_size)
   for block in whole_blocks..@group_count * lanes {
+    invariant @is_ready()
+    invariant every done in 0..block { @has_matches(done) }
+
     var padded = [u8(0); block_size]
     if block == whole_blocks { padded[..rest.size].copy_from(rest) }
-    @set_matches(block, blocks.match_bytes(padded, separator))
+    @match_block(block, padded, separator)
   }
 
   @feeds[margin + @group_count * lanes] = if text.get(size) == '\n' { 1 } else { 0 }
@@ -113,28 +212,69 @@ pub inline fn Batch.match_text(
 // Stage two works out what the bytes mean. If it meets a misplaced quote, it ends the batch with
 // that group, and returns the fault's offset.
 pub inline fn Batch.mark(edit self, upcoming: [u8]) -> Int? {
+  proved require @is_ready() and @is_matched() and @source.is_sound_to(@start)
+  claim @is_marked() and @group_count <= old @group_count
+  claim if result is some(fault) {
+    @start <= fault < @end() and @source.is_fault(fault) and @source.is_sound_to(fault)
+  } else {
+    @group_count == old @group_count
+      and @source.is_sound_to(@end())
+      and @in_quotes == Int(@source.in_quotes(@end()))
+  }
+
   var in_quotes = [@in_quotes; lanes], sum = [@sums[margin - 1]; lanes]
   for group in 0..@group_count {
+    invariant @group_count == old @group_count
+    invariant every block in 0..group * lanes { @has_marks(block) }
+    invariant every block in 0..=group * lanes { @has_sum_before(block) }
+    invariant every k in 0..lanes { sum[k] == sum_at(@source, @offset_of(group * lanes)) }
+    invariant every k in 0..lanes {
+      has_bit(in_quotes[k], 0) == @source.in_quotes(@offset_of(group * lanes))
+    }
+
+    invariant @source.is_sound_to(@offset_of(group * lanes))
+
     prefetch(upcoming, 16, 2, group)
     first = group * lanes
     quote_counts = words(k => u64(@quotes[margin + first + k].count_ones()))
     quote_sums = vectors.running_sums(quote_counts)
+    spec group_start = @offset_of(first)
+    prove every k in 0..lanes {
+      flips_quotes(quote_counts[k], @source, group_start + k * block_size)
+    } by {
+      prove @has_matches(first + k)
+      odd_block_flips(@matches_at(margin + first + k), @source, @offset_of(first + k))
+    }
+
+    proof odd_sums_flip(quote_counts, quote_sums, @source, group_start)
 
     var faults = [u64(0); lanes], own = [u64(0); lanes]
     for k in 0..lanes {
+      invariant every block in 0..first + k { @has_marks(block) }
+      invariant every j in 0..k {
+        is_fault_mask(faults[j], @source, group_start + j * block_size)
+      }
+
+      invariant every j in 0..k { is_block_sum(own[j], @source, group_start + j * block_size) }
+
+      proof lowest_bits(in_quotes[k], quote_sums[k], quote_counts[k])
       (faults[k], own[k]) =
         @mark_block(first + k, (in_quotes[k] ^ quote_sums[k] ^ quote_counts[k]) & 1)
     }
 
     own_sums = vectors.running_sums(own)
+    proof sums_are_exact(own, own_sums, @source, group_start)
     ends_below = vectors.bits_below(words_at(@field_ends, group))
     for k in 0..lanes {
+      invariant every block in 0..=first + k { @has_sum_before(block) }
+
       @sums[margin + first + k] = sum[k] +% own_sums[k]
       @ends_below[first + k] = ends_below[k]
     }
 
     sum = words(k => sum[k] +% own_sums[lanes - 1])
     in_quotes = words(k => in_quotes[k] ^ quote_sums[lanes - 1])
+    proof first_fault(faults, @source, group_start)
     if vectors.has_any(faults) {
       @group_count = group + 1
       return @start + group * group_size + vectors.first_set_bit(faults)
@@ -147,9 +287,26 @@ pub inline fn Batch.mark(edit self, upcoming: [u8]) -> Int? {
 
 // Returns the block's faults and its totals.
 inline fn Batch.mark_block(edit self, block: Block, in_quotes: blocks.Bit) -> (u64, Totals) {
+  proved require @is_in_window() and @is_matched() and block < @group_count * lanes
+  proved require @matches_at(margin - 1).agree_at(63, @source.byte(@start - 1), @source.separator)
+  proved require (in_quotes == 1) == @source.in_quotes(@offset_of(block))
+  proved require every done in 0..block { @has_marks(done) }
+  claim every done in 0..=block { @has_marks(done) }
+  claim is_fault_mask(result.0, @source, @offset_of(block))
+  claim is_block_sum(result.1, @source, @offset_of(block))
+
   before = @matches_at(margin + block - 1)
   found = @matches_at(margin + block)
   marks = blocks.mark(found, blocks.carry_after(before, in_quotes), block_size - 1)
+  spec start = @offset_of(block)
+  proof {
+    neighbors_agree(self, block)
+    blocks.carry_is_plain(before, in_quotes, @source, start)
+    blocks.marks_are_plain(found, blocks.carry_after(before, in_quotes), 63, @source, start)
+    block_is_plain(marks, @source, start)
+    shifts_are_plain(found, before.quotes, @feeds[margin + block + 1], @source, start)
+  }
+
   @field_ends[block] = marks.field_ends
   @row_ends[block] = marks.row_ends
   @line_breaks[block] = marks.line_breaks
@@ -255,6 +412,17 @@ pub inline fn Batch.list_rows(self, edit rows: [Totals], upcoming: [u8]) {
 
 // Moves on from a full batch to the one after it.
 pub inline fn Batch.advance(edit self) {
+  proved require @is_matched() and @is_marked() and @in_quotes == Int(@source.in_quotes(@end()))
+  proved require @group_count == max_groups and @end() < @source.bytes.size
+  claim @start == old @start + batch_size and @is_ready()
+
+  prove @has_matches(max_blocks - 1) and @has_sum_before(max_blocks)
+  proof blocks.match_bit(
+    @matches_at(margin + max_blocks - 1),
+    @source,
+    @offset_of(max_blocks - 1),
+    63,
+  )
   last = margin + max_blocks - 1
   @quotes[margin - 1] = @quotes[last]
   @separators[margin - 1] = @separators[last]

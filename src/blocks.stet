@@ -3,6 +3,7 @@
 part proofs/blocks
 
 import masks
+import ./bits { ones_below }
 import ./syntax { Kind, Source }
 
 pub const block_size = 64
@@ -128,6 +129,7 @@ pub inline fn carry_after(found: Matches, in_quotes: Bit) -> Carry {
 
 // Whether these are the matches of the block of `text` at `start`.
 pub spec fn Matches.are_of(self, text: Source, start: Int) -> Bool {
+  opaque
   every k in 0..64 { @agree_at(k, text.byte(start + k), text.separator) }
 }
 
@@ -147,6 +149,7 @@ pub spec fn Carry.is_at(self, text: Source, at: Int) -> Bool {
 }
 
 pub spec fn is_mask_of(mask: u64, kind: Kind, text: Source, start: Int) -> Bool {
+  opaque
   every k in 0..64 { has_bit(mask, k) == text.has(kind, start + k) }
 }
 

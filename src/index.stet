@@ -1,13 +1,10 @@
 // A table of the sound rows in a window of the input, and of the fields in them. It's the fast way
 // to read, and stops at anything that's in doubt.
 
-import ./batch { Batch, batch_size, group_size, spans_per_pass }
+import ./batch { Batch, batch_size, max_window_size, spans_per_pass }
 import ./records { Position, Span }
-import ./syntax { Separator }
+import ./syntax { Separator, Source }
 import ./totals { Totals }
-
-// The most whole groups whose offsets and totals fit in 16 bits.
-pub const max_window_size = 65_535 / group_size * group_size
 
 pub type Index {
   separator: Separator,
@@ -51,15 +48,26 @@ pub simd fn Index.build(
   require 1 <= window.size <= max_window_size, incoming.size <= window.size
 
   present = window.size - incoming.size
-  var batch = Batch.new(), at: Size = 0, filled = present, sound_size = window.size
+  spec source = Source { bytes: window[..present] + incoming, start: 0, separator: @separator }
+  var batch = Batch.new(proof_only(source))
+  var at: Size = 0
+  var filled = present
+  var sound_size = window.size
   (@start, @line, @front, @after) = (start, line, 1, 0)
   @rows.clear()
   loop {
+    invariant batch.source == source and batch.start == at and batch.is_ready()
+    invariant sound_size == window.size and source.is_sound_to(at)
+    invariant filled == max(present, at)
+    invariant every k in 0..filled { window[k] == source.bytes[k] }
+
     end = min(at + batch_size, window.size)
     upcoming = incoming[max(end - present, 0)..]
     if at >= present {
       edit target = window[at..end]
       batch.match_text(incoming[at - present..], @separator, upcoming, (offset, bytes) => {
+        invariant every k in 0..min(offset, target.size) { target[k] == source.bytes[at + k] }
+
         target.prefetch(offset + target_lead)
         target[offset..offset + bytes.size].copy_from(bytes)
       })

@@ -1,3 +1,5 @@
+import ./batch { group_size }
+
 data Found { values: List<Text>, end: Int, lines: Int, escapes: Int = 0 }
 
 // Some of the window, from none to all, has to be copied in as it's read.

@@ -1,6 +1,7 @@
 // Cuts the input into pieces, each of which is a row or a failed attempt at one. Each piece starts
 // where the one before it ended, which is why no byte is lost or given twice.
 
+import ./batch { max_window_size }
 import ./buffer { Buffer }
 import ./index { Index }
 import ./records { Fields, Position, Reason }
@@ -106,7 +107,7 @@ pub fn Splitter.advance_by_index(edit self, edit rows: Index) -> Bool {
 
 // No row in a window is over the limit, since the whole window isn't.
 fn Splitter.window_size(self, available: Int) -> Int {
-  min(available, min(index.max_window_size, @max_record_bytes else Int.max_value()))
+  min(available, min(max_window_size, @max_record_bytes else Int.max_value()))
 }
 
 // The index leaves a byte order mark to the scanner, and also whatever that has already found.

@@ -1,12 +1,23 @@
 // What each byte of comma-separated text means, worked out a byte at a time. The claims measure the
 // masks, the scanner and the index against this.
 
+part proofs/syntax
+
 pub type Separator = u8 where it != '"' and it != '\r' and it != '\n'
 
 // Text that begins with a row, at the offset `start`.
 pub spec data Source { bytes: List<u8>, start: Int, separator: Separator }
 
-pub type Kind = field_end | row_end | line_break | escape | stray_quote | trailing_text
+pub type Kind =
+  | quote
+  | after_quote
+  | cr_lf
+  | field_end
+  | row_end
+  | line_break
+  | escape
+  | stray_quote
+  | trailing_text
 
 // A line has just ended before the text, and zeros follow it.
 pub spec fn Source.byte(self, at: Int) -> u8 {
@@ -32,6 +43,9 @@ pub spec fn Source.breaks_line(self, at: Int) -> Bool {
 pub spec fn Source.has(self, kind: Kind, at: Int) -> Bool {
   is_outside = not @in_quotes(at)
   match kind {
+    :quote => @byte(at) == '"'
+    :after_quote => @byte(at - 1) == '"'
+    :cr_lf => @byte(at) == '\r' and @byte(at + 1) == '\n'
     :field_end => is_outside and (@byte(at) == @separator or @breaks_line(at))
     :row_end => is_outside and @breaks_line(at)
     :line_break => @breaks_line(at)
@@ -39,4 +53,23 @@ pub spec fn Source.has(self, kind: Kind, at: Int) -> Bool {
     :stray_quote => is_outside and @byte(at) == '"' and not @is_special(at - 1)
     :trailing_text => is_outside and @byte(at - 1) == '"' and not @is_special(at)
   }
+}
+
+pub spec fn Source.is_fault(self, at: Int) -> Bool {
+  @has(:stray_quote, at) or @has(:trailing_text, at)
+}
+
+// Whether every quote before `end` is where a quote may be.
+pub spec fn Source.is_sound_to(self, end: Int) -> Bool {
+  every at in @start..end { not @is_fault(at) }
+}
+
+// How many bytes of that kind come before `at`.
+pub spec fn Source.count(self, kind: Kind, at: Int) -> Int {
+  opaque
+
+  decreases max(at - @start, 0)
+  claim 0 <= result <= max(at - @start, 0)
+
+  if at <= @start { 0 } else { @count(kind, at - 1) + Int(@has(kind, at - 1)) }
 }

@@ -5,9 +5,17 @@
 
 pub type Totals = u64
 
+// The sum that holds four counts. It's exact, so a claim that equals it rules out any wrapping.
+pub spec fn packed(first: Int, fields: Int, lines: Int, escapes: Int) -> Int {
+  first + fields * (1 << 16) + lines * (1 << 32) + escapes * (1 << 48)
+}
+
 // Counts the set bits of a mask for each. `first` counts rows in a block's totals, and bytes in a
 // row's.
 pub inline fn of_masks(first: u64, fields: u64, lines: u64, escapes: u64) -> Totals {
+  claim result
+    == packed(first.count_ones(), fields.count_ones(), lines.count_ones(), escapes.count_ones())
+
   ones(first) | (ones(fields) << 16) | (ones(lines) << 32) | (ones(escapes) << 48)
 }
 

@@ -29,17 +29,27 @@ inline fn bytes_of(source: Words) -> Bytes64 {
 }
 
 pub inline fn has_any(source: Words) -> Bool {
+  claim result == any k in 0..lanes { source[k] != 0 }
+
   masks.bitmask_x16(k => k < lanes and source[k % lanes] != 0) != 0
 }
 
 // The place of the first of all 512 bits that's set.
 pub inline fn first_set_bit(source: Words) -> Int {
+  proved require any k in 0..lanes { source[k] != 0 }
+  claim 0 <= result < 512 and has_bit(source[result / 64], result % 64)
+  claim every k in 0..result / 64 { source[k] == 0 }
+  claim every k in 0..result % 64 { not has_bit(source[result / 64], k) }
+
   lane = source.find_where(word => word != 0) else panic("no bit is set")
   lane * 64 + masks.first_set_bit(source[lane])
 }
 
 // Adds to each lane all those before it, modulo 2^64.
 pub inline fn running_sums(ones: Words) -> Words {
+  claim result[0] == ones[0]
+  claim every k in 1..lanes { result[k] == result[k - 1] +% ones[k] }
+
   twos = words(k => ones[k] +% if k < 1 { 0 } else { ones[k - 1] })
   fours = words(k => twos[k] +% if k < 2 { 0 } else { twos[k - 2] })
   words(k => fours[k] +% if k < 4 { 0 } else { fours[k - 4] })

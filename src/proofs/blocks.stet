@@ -72,3 +72,50 @@ proof fn bit_of_marks(found: Matches, before: Carry, last: masks.Lane64, k: mask
   claim has_bit(marks.stray_quotes, k) == (opens and not may_open) by bits
   claim has_bit(marks.trailing_text, k) == (after_close and not found.is_special(k)) by bits
 }
+
+pub proof fn mask_counts(mask: u64, kind: Kind, text: Source, start: Int, size: Int) {
+  require text.start <= start, is_mask_of(mask, kind, text, start), 0 <= size <= 64
+  decreases size
+  claim text.count(kind, start + size) == text.count(kind, start) + ones_below(mask, size)
+
+  if size > 0 {
+    mask_counts(mask, kind, text, start, size - 1)
+    bits.one_more_bit(mask, size - 1)
+    syntax.count_step(text, kind, start + size - 1)
+  }
+}
+
+pub proof fn carry_is_plain(found: Matches, in_quotes: Bit, text: Source, at: Int) {
+  require found.agree_at(63, text.byte(at - 1), text.separator),
+    (in_quotes == 1) == text.in_quotes(at)
+  claim carry_after(found, in_quotes).is_at(text, at)
+
+  carry = carry_after(found, in_quotes)
+  prove (carry.may_open == 1) == found.is_special(63) by bits
+  prove (carry.after_close == 1) == (has_bit(found.quotes, 63) and in_quotes == 0) by bits
+  prove (carry.after_return == 1) == has_bit(found.returns, 63) by bits
+}
+
+pub proof fn match_bit(found: Matches, text: Source, start: Int, k: masks.Lane64) {
+  require found.are_of(text, start)
+  claim found.agree_at(k, text.byte(start + k), text.separator)
+
+  unfold found.are_of(text, start)
+}
+
+pub proof fn mask_bit(mask: u64, kind: Kind, text: Source, start: Int, k: masks.Lane64) {
+  require is_mask_of(mask, kind, text, start)
+  claim has_bit(mask, k) == text.has(kind, start + k)
+
+  unfold is_mask_of(mask, kind, text, start)
+}
+
+pub proof fn fault_bit(marks: Marks, text: Source, start: Int, k: masks.Lane64) {
+  require marks.are_of(text, start)
+  claim has_bit(marks.stray_quotes | marks.trailing_text, k) == text.is_fault(start + k)
+
+  mask_bit(marks.stray_quotes, :stray_quote, text, start, k)
+  mask_bit(marks.trailing_text, :trailing_text, text, start, k)
+  prove has_bit(marks.stray_quotes | marks.trailing_text, k)
+    == (has_bit(marks.stray_quotes, k) or has_bit(marks.trailing_text, k)) by bits
+}
