@@ -1,9 +1,10 @@
 // Lists the rows and fields of sound text, 4 KB at a time. Each stage is a short loop of its own
 // over groups of eight blocks, with a block in each lane, and none branches on a row or a field.
 
-part proofs/batch
+part proofs/batch, proofs/batch_rows
 
 import masks
+import ./bits
 import ./blocks { Matches, block_size, is_mask_of }
 import ./records { Span }
 import ./syntax { Source }
@@ -323,7 +324,14 @@ inline fn Batch.mark_block(edit self, block: Block, in_quotes: blocks.Bit) -> (u
 inline fn words_at(source: Masks, group: Group) -> Words { words(k => source[group * lanes + k]) }
 
 // The totals of this batch and all those before it.
-pub inline fn Batch.sum(self) -> Totals { @sums[margin + @group_count * lanes - 1] }
+pub inline fn Batch.sum(self) -> Totals {
+  proved require @is_marked()
+  claim totals.first(result) == @source.count(:row_end, @end())
+  claim totals.fields(result) == @source.count(:field_end, @end())
+
+  proof sum_splits(self, @group_count * lanes)
+  @sums[margin + @group_count * lanes - 1]
+}
 
 // `list_fields` writes this many at a time, so it needs that much room after the last field.
 pub const spans_per_pass = 64
@@ -373,40 +381,140 @@ pub inline fn Batch.list_fields(edit self, edit spans: [Span], upcoming: [u8]) {
   @field_start = field_start
 }
 
-// Stage four writes the totals up to the end of row n at `rows[n + 1]`. Each pass takes one row
-// from every block, and a block that has none left writes nonsense at `rows[0]`.
+// Whether these are the plain totals of the text's first `n` rows. They count bytes, and not rows.
+pub spec fn sums_rows(source: Source, n: Int, sum: Totals) -> Bool {
+  opaque
+  end = Int(totals.first(sum))
+  source.starts_row(end)
+    and source.count(:row_end, end) == n
+    and sum == sum_at(source, end) - n + end
+}
+
+// Stage four writes the totals up to the end of row n at `rows[n + 1]`.
 pub inline fn Batch.list_rows(self, edit rows: [Totals], upcoming: [u8]) {
+  proved require @is_marked() and @source.count(:row_end, @end()) < rows.size
+  proved require lists_rows(rows, @source, @start)
+  claim lists_rows(rows, @source, @end())
+
   for group in 0..@group_count {
+    invariant lists_rows(rows, @source, @offset_of(group * lanes))
+
     prefetch(upcoming, 56, 1, group)
-    first = group * lanes
-    var left = words_at(@row_ends, group)
-    if not vectors.has_any(left) { continue }
+    proof syntax.count_grows(@source, :row_end, @offset_of(group * lanes + lanes), @end())
+    @list_group_rows(edit rows, group)
+  }
+}
 
-    group_start = u64(@start) + u64(group * group_size)
-    var slots = words(k => @sums[margin + first + k - 1] & 0xFFFF)
-    before =
-      words(k => (@sums[margin + first + k - 1] & ~0xFFFF) +% group_start +% u64(k * block_size))
-    loop {
-      after = words(k => {
-        block = first + k
-        part = left[k] ^ (left[k] -% 1)
-        own = totals.of_masks(
-          part,
-          @field_ends[block] & part,
-          @line_breaks[block] & part,
-          @escapes[block] & part,
-        )
+pub spec fn lists_rows(rows: [Totals], source: Source, end: Int) -> Bool {
+  source.count(:row_end, end) < rows.size
+    and every n in 1..=source.count(:row_end, end) { sums_rows(source, n, rows[n]) }
+}
 
-        before[k] +% own +% if (@cr_lfs[block] & part & left[k]) != 0 { 1 } else { 0 }
-      })
+// Each pass takes one row from every block, and a block that has none left writes nonsense at
+// `rows[0]`.
+inline fn Batch.list_group_rows(self, edit rows: [Totals], group: Group) {
+  proved require @is_marked()
+    and group < @group_count
+    and @rows_before(group * lanes + lanes) < rows.size
+  proved require lists_rows(rows, @source, @offset_of(group * lanes))
+  claim lists_rows(rows, @source, @offset_of(group * lanes + lanes))
 
-      slots = words(k => slots[k] +% 1)
-      targets = words(k => if left[k] != 0 { slots[k] } else { 0 })
-      for k in 0..lanes { rows[Int.wrap(targets[k])] = after[k] }
+  first = group * lanes
+  var left = words_at(@row_ends, group)
+  spec var passes = 0
+  prove every k in 0..lanes { bits.is_left(@row_ends[first + k], 0, left[k]) } by {
+    bits.all_is_left(left[k])
+  }
 
-      left = words(k => masks.clear_first_set_bit(left[k]))
-      if not vectors.has_any(left) { break }
+  if not vectors.has_any(left) {
+    proof no_row_is_left(self, rows, group, 0, left, lanes)
+    return
+  }
+
+  group_start = u64(@start) + u64(group * group_size)
+  var slots = words(k => @sums[margin + first + k - 1] & 0xFFFF)
+  before =
+    words(k => (@sums[margin + first + k - 1] & ~0xFFFF) +% group_start +% u64(k * block_size))
+  prove every k in 0..lanes {
+    slots[k] == @rows_before(first + k) and before[k] == @row_totals_before(first + k)
+  } by {
+    sum_splits(self, first + k)
+  }
+
+  loop {
+    invariant 0 <= passes < 64
+    invariant every k in 0..lanes { bits.is_left(@row_ends[first + k], passes, left[k]) }
+    invariant every k in 0..lanes { slots[k] == @rows_before(first + k) + passes }
+    invariant @lists_passes(rows, group, passes)
+    decreases 64 - passes
+
+    after = words(k => @through_first_row(first + k, left[k], before[k]))
+    slots = words(k => slots[k] +% 1)
+    targets = words(k => if left[k] != 0 { slots[k] } else { 0 })
+    prove every k in 0..lanes {
+      targets[k] == @target_of(first + k, passes)
+        and targets[k] < rows.size
+        and (targets[k] == 0 or sums_rows(@source, Int(targets[k]), after[k]))
+    } by {
+      next_row(self, first + k, passes, left[k], before[k])
+      syntax.count_grows(@source, :row_end, @offset_of(first + k + 1), @offset_of(first + lanes))
     }
+
+    spec earlier = rows
+    scatter(edit rows, targets, after, @source)
+    proof one_more_pass(self, earlier, rows, group, passes, targets)
+
+    spec was_left = left
+    left = words(k => masks.clear_first_set_bit(left[k]))
+    spec passes += 1
+    prove every k in 0..lanes {
+      bits.is_left(@row_ends[first + k], passes, left[k]) and (passes < 64 or left[k] == 0)
+    } by {
+      bits.next_bit(@row_ends[first + k], passes - 1, was_left[k])
+      bits.next_bit(@row_ends[first + k], passes, left[k])
+    }
+
+    if not vectors.has_any(left) { break }
+  }
+
+  proof no_row_is_left(self, rows, group, passes, left, lanes)
+}
+
+// The totals up to the end of the first row that's `left` in a block.
+inline fn Batch.through_first_row(self, block: Block, left: u64, before: Totals) -> Totals {
+  part = left ^ (left -% 1)
+  own = totals.of_masks(
+    part,
+    @field_ends[block] & part,
+    @line_breaks[block] & part,
+    @escapes[block] & part,
+  )
+  before +% own +% if (@cr_lfs[block] & part & left) != 0 { 1 } else { 0 }
+}
+
+inline fn scatter(edit rows: [Totals], targets: Words, sums: Words, source: ProofOnly<Source>) {
+  proved require every k in 0..lanes {
+    targets[k] < rows.size and (targets[k] == 0 or sums_rows(source, Int(targets[k]), sums[k]))
+  }
+
+  claim every n in 1..rows.size {
+    if sums_rows(source, n, (old rows)[n]) { sums_rows(source, n, rows[n]) }
+  }
+
+  claim every k in 0..lanes {
+    targets[k] == 0 or sums_rows(source, Int(targets[k]), rows[Int(targets[k])])
+  }
+
+  for k in 0..lanes {
+    invariant every n in 1..rows.size {
+      if sums_rows(source, n, (old rows)[n]) { sums_rows(source, n, rows[n]) }
+    }
+
+    invariant every j in 0..k {
+      targets[j] == 0 or sums_rows(source, Int(targets[j]), rows[Int(targets[j])])
+    }
+
+    rows[Int.wrap(targets[k])] = sums[k]
   }
 }
 

@@ -1,7 +1,7 @@
 // A table of the sound rows in a window of the input, and of the fields in them. It's the fast way
 // to read, and stops at anything that's in doubt.
 
-import ./batch { Batch, batch_size, max_window_size, spans_per_pass }
+import ./batch { Batch, batch_size, lists_rows, max_window_size, spans_per_pass }
 import ./records { Position, Span }
 import ./syntax { Separator, Source }
 import ./totals { Totals }
@@ -60,6 +60,11 @@ pub simd fn Index.build(
     invariant sound_size == window.size and source.is_sound_to(at)
     invariant filled == max(present, at)
     invariant every k in 0..filled { window[k] == source.bytes[k] }
+    invariant if at == 0 {
+      @rows.size == 0
+    } else {
+      @rows.size == source.count(:row_end, at) + 1 and lists_rows(@rows, source, at)
+    }
 
     end = min(at + batch_size, window.size)
     upcoming = incoming[max(end - present, 0)..]
@@ -80,6 +85,7 @@ pub simd fn Index.build(
 
     filled = max(filled, end)
     if batch.mark(upcoming) is some(fault) { sound_size = min(fault, window.size) }
+    proof syntax.count_grows(source, :row_end, at, batch.end())
     if @spans.is_empty() { @reserve_for(batch.sum(), window.size.ceil_div(batch_size)) }
     @spans.grow_to(Int(totals.fields(batch.sum())) + spans_per_pass, Span { start: 0, size: 0 })
     batch.list_fields(edit @spans, upcoming)

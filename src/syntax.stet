@@ -73,3 +73,8 @@ pub spec fn Source.count(self, kind: Kind, at: Int) -> Int {
 
   if at <= @start { 0 } else { @count(kind, at - 1) + Int(@has(kind, at - 1)) }
 }
+
+// A row starts just after a whole line ending that's outside quotes.
+pub spec fn Source.starts_row(self, at: Int) -> Bool {
+  @start <= at and @byte(at - 1) is '\r' | '\n' and not @has(:cr_lf, at - 1) and not @in_quotes(at)
+}

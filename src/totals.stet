@@ -30,3 +30,11 @@ pub const field_bits: Totals = 0xFFFF << 16
 pub const escape_bits: Totals = u64(0xFFFF) << 48
 
 pub inline fn of_fields(count: u16) -> Totals { u64(count) << 16 }
+
+// While each count fits in 16 bits, it's read back as it was.
+pub proof fn unpacks(totals: Totals, a: Int, b: Int, c: Int, d: Int) {
+  require 0 <= a <= 0xFFFF, 0 <= b <= 0xFFFF, 0 <= c <= 0xFFFF, 0 <= d <= 0xFFFF
+  require totals == packed(a, b, c, d)
+  claim first(totals) == a and fields(totals) == b and lines(totals) == c and escapes(totals) == d
+  claim (totals & 0xFFFF) == a and (totals & ~0xFFFF) == totals - a
+}

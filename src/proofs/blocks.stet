@@ -77,7 +77,9 @@ pub proof fn mask_counts(mask: u64, kind: Kind, text: Source, start: Int, size: 
   require text.start <= start, is_mask_of(mask, kind, text, start), 0 <= size <= 64
   decreases size
   claim text.count(kind, start + size) == text.count(kind, start) + ones_below(mask, size)
+  claim (mask & bits.low_bits(size)).count_ones() == ones_below(mask, size)
 
+  bits.masked_ones(mask, size)
   if size > 0 {
     mask_counts(mask, kind, text, start, size - 1)
     bits.one_more_bit(mask, size - 1)

@@ -17,3 +17,35 @@ pub proof fn quotes_are_odd_inside(text: Source, at: Int) {
     count_step(text, :quote, at - 1)
   }
 }
+
+pub proof fn count_grows(text: Source, kind: Kind, from: Int, to: Int) {
+  require text.start <= from <= to
+  decreases to - from
+  claim 0 <= text.count(kind, to) - text.count(kind, from) <= to - from
+  claim if from < to and text.has(kind, from) { text.count(kind, from) < text.count(kind, to) }
+
+  if from < to {
+    count_grows(text, kind, from, to - 1)
+    count_step(text, kind, to - 1)
+  }
+}
+
+// The next row starts after a row's line ending, whose second byte counts for nothing.
+pub proof fn row_follows(text: Source, at: Int) {
+  spec next = at + 1 + Int(text.has(:cr_lf, at))
+
+  require text.start <= at, text.has(:row_end, at)
+
+  claim text.starts_row(next)
+  claim text.count(:row_end, next) == text.count(:row_end, at) + 1
+  claim text.count(:field_end, next) == text.count(:field_end, at + 1)
+  claim text.count(:line_break, next) == text.count(:line_break, at + 1)
+  claim text.count(:escape, next) == text.count(:escape, at + 1)
+
+  count_step(text, :row_end, at)
+  count_step(text, :row_end, at + 1)
+  count_step(text, :field_end, at + 1)
+  count_step(text, :line_break, at + 1)
+  count_step(text, :escape, at + 1)
+  prove not text.in_quotes(at + 1)
+}
