@@ -1,7 +1,7 @@
 // Lists the rows and fields of sound text, 4 KB at a time. Each stage is a short loop of its own
 // over groups of eight blocks, with a block in each lane, and none branches on a row or a field.
 
-part proofs/batch, proofs/batch_rows
+part proofs/batch, proofs/batch_fields, proofs/batch_rows
 
 import masks
 import ./bits
@@ -9,7 +9,7 @@ import ./blocks { Matches, block_size, is_mask_of }
 import ./records { Span }
 import ./syntax { Source }
 import ./totals { Totals }
-import ./vectors { Words, lanes, words }
+import ./vectors { Words, counts_below, lanes, words }
 
 pub const group_size = lanes * block_size
 const max_groups = 8
@@ -35,7 +35,7 @@ pub type Batch {
   pub readonly start: u16 = 0,  // Like every offset here, this counts from the first batch's start.
   group_count: GroupCount = 0,
   in_quotes: u64 = 0,
-  field_start: u16 = 0,
+  pub readonly field_start: u16 = 0,
 
   // What `match_text` finds.
   quotes: MasksWithMargins = [0; max_blocks + 2 * margin],
@@ -99,6 +99,9 @@ pub spec fn Batch.is_marked(self) -> Bool {
     and 1 <= @group_count
     and @end() <= max_window_size
     and (every block in 0..@group_count * lanes { @has_marks(block) })
+    and (every block in 0..@group_count * lanes {
+      counts_below(@ends_below[block], @field_ends[block])
+    })
     and every block in 0..=@group_count * lanes { @has_sum_before(block) }
 }
 
@@ -123,7 +126,10 @@ spec fn is_fault_mask(mask: u64, source: Source, start: Int) -> Bool {
 // The first batch starts a row, as if a line had just ended.
 pub inline fn Batch.new(source: ProofOnly<Source>) -> Batch {
   proved require source.start == 0 and 1 <= source.bytes.size <= max_window_size
-  claim result.source == source and result.start == 0 and result.is_ready()
+  claim result.source == source
+    and result.start == 0
+    and result.field_start == 0
+    and result.is_ready()
 
   var batch = Batch { source }
   batch.feeds[margin - 1] = 1 << 63
@@ -227,6 +233,10 @@ pub inline fn Batch.mark(edit self, upcoming: [u8]) -> Int? {
   for group in 0..@group_count {
     invariant @group_count == old @group_count
     invariant every block in 0..group * lanes { @has_marks(block) }
+    invariant every block in 0..group * lanes {
+      counts_below(@ends_below[block], @field_ends[block])
+    }
+
     invariant every block in 0..=group * lanes { @has_sum_before(block) }
     invariant every k in 0..lanes { sum[k] == sum_at(@source, @offset_of(group * lanes)) }
     invariant every k in 0..lanes {
@@ -252,6 +262,7 @@ pub inline fn Batch.mark(edit self, upcoming: [u8]) -> Int? {
     var faults = [u64(0); lanes], own = [u64(0); lanes]
     for k in 0..lanes {
       invariant every block in 0..first + k { @has_marks(block) }
+      invariant every block in 0..first { counts_below(@ends_below[block], @field_ends[block]) }
       invariant every j in 0..k {
         is_fault_mask(faults[j], @source, group_start + j * block_size)
       }
@@ -268,6 +279,7 @@ pub inline fn Batch.mark(edit self, upcoming: [u8]) -> Int? {
     ends_below = vectors.bits_below(words_at(@field_ends, group))
     for k in 0..lanes {
       invariant every block in 0..=first + k { @has_sum_before(block) }
+      invariant every block in 0..first + k { counts_below(@ends_below[block], @field_ends[block]) }
 
       @sums[margin + first + k] = sum[k] +% own_sums[k]
       @ends_below[first + k] = ends_below[k]
@@ -293,6 +305,7 @@ inline fn Batch.mark_block(edit self, block: Block, in_quotes: blocks.Bit) -> (u
   proved require (in_quotes == 1) == @source.in_quotes(@offset_of(block))
   proved require every done in 0..block { @has_marks(done) }
   claim every done in 0..=block { @has_marks(done) }
+  claim every done in 0..block { @field_ends[done] == (old @field_ends)[done] }
   claim is_fault_mask(result.0, @source, @offset_of(block))
   claim is_block_sum(result.1, @source, @offset_of(block))
 
@@ -342,43 +355,146 @@ inline fn offsets(value: fn(masks.Lane64) -> u16) -> [u16; spans_per_pass] {
   filled
 }
 
+// Whether this is where field n's value is, without its quotes. It says nothing of the fields that
+// a separator of 0 makes of the padding, or of the size of one that's just a misplaced quote.
+pub spec fn spans_field(source: Source, n: Int, span: Span) -> Bool {
+  opaque
+  end = source.end_of_field(n)
+  quotes = Int(source.has(:after_quote, end))
+  n >= source.count(:field_end, source.end())
+    or (span.start == source.start_of_field(n) + quotes
+      and (span.start > end - quotes or span.start + span.size == end - quotes))
+}
+
+pub spec fn lists_fields(spans: [Span], source: Source, count: Int) -> Bool {
+  count <= spans.size and every n in 0..count { spans_field(source, n, spans[n]) }
+}
+
+pub spec fn starts_field(source: Source, n: Int, start: u16) -> Bool {
+  n > source.count(:field_end, source.end()) or start == source.start_of_field(n)
+}
+
 // Stage three writes where each field's value is.
 pub inline fn Batch.list_fields(edit self, edit spans: [Span], upcoming: [u8]) {
+  spec first = (old @source).count(:field_end, old @start)
+  spec total = (old @source).count(:field_end, (old self).end())
+  proved require @is_marked() and total + spans_per_pass <= spans.size
+  proved require lists_fields(spans, @source, first) and starts_field(@source, first, @field_start)
+  claim lists_fields(spans, @source, total) and starts_field(@source, total, @field_start)
+
   var field_start = @field_start
   for group in 0..@group_count {
+    invariant lists_fields(spans, @source, @fields_before(group * lanes))
+    invariant starts_field(@source, @fields_before(group * lanes), field_start)
+
     prefetch(upcoming, 32, 3, group)
     before = margin + group * lanes - 1
-    group_start = @start + u16(group * group_size)
     var listed = Int(totals.fields(@sums[before]))
     last = Int(totals.fields(@sums[before + lanes]))
+    proof group_has_fields(self, group)
     while listed < last {
-      ends = vectors.find_set_bits(
-        words_at(@field_ends, group),
-        words_at(@ends_below, group),
-        words(k => totals.fields(@sums[before + k])),
-        u16(listed),
-      )
-
-      // A sound field that ends with a quote starts with one too. The lanes past the last field
-      // hold nonsense, which may wrap.
-      is_quoted = ends.bits_of(words_at(@after_quotes, group))
-      is_cr_lf = ends.bits_of(words_at(@cr_lfs, group))
-      end_offsets = offsets(k => group_start +% ends.offset(k))
-      next_starts = offsets(k => end_offsets[k] +% 1 +% u16(is_cr_lf[k]))
-      starts =
-        offsets(k => (if k == 0 { field_start } else { next_starts[k - 1] }) +% u16(is_quoted[k]))
-      edit slots = spans[listed..listed + spans_per_pass]
-      for k in 0..spans_per_pass {
-        slots[k] = Span { start: starts[k], size: end_offsets[k] -% u16(is_quoted[k]) -% starts[k] }
-      }
+      invariant @fields_before(group * lanes) <= listed <= last
+      invariant lists_fields(spans, @source, listed) and starts_field(@source, listed, field_start)
 
       count = min(last - listed, spans_per_pass)
-      field_start = next_starts[count - 1]
+      field_start = @list_some_fields(edit spans, group, listed, count, field_start)
       listed += count
     }
   }
 
   @field_start = field_start
+}
+
+// Lists a group's next `count` fields, and returns where the one after them starts.
+inline fn Batch.list_some_fields(
+  self,
+  edit spans: [Span],
+  group: Group,
+  listed: Int,
+  count: Int,
+  field_start: u16,
+) -> u16 {
+  proved require @is_marked() and group < @group_count and 1 <= count <= spans_per_pass
+  proved require @fields_before(group * lanes)
+    <= listed
+    <= @fields_before(group * lanes + lanes) - count
+  proved require listed + spans_per_pass <= spans.size
+  proved require lists_fields(spans, @source, listed) and starts_field(@source, listed, field_start)
+  claim lists_fields(spans, @source, listed + count)
+    and starts_field(@source, listed + count, result)
+
+  ends = @find_field_ends(group, u16(listed))
+
+  // A sound field that ends with a quote starts with one too. The lanes past the last field hold
+  // nonsense, which may wrap.
+  is_quoted = ends.bits_of(words_at(@after_quotes, group))
+  is_cr_lf = ends.bits_of(words_at(@cr_lfs, group))
+  group_start = @start + u16(group * group_size)
+  end_offsets = offsets(k => group_start +% ends.offset(k))
+  next_starts = offsets(k => end_offsets[k] +% 1 +% u16(is_cr_lf[k]))
+  prove every k in 0..count {
+    ends_field(@source, listed + k, end_offsets[k], is_quoted[k], next_starts[k])
+  } by {
+    lane_ends_field(self, group, ends, k, listed + k, end_offsets[k], is_quoted[k], is_cr_lf[k])
+  }
+
+  starts =
+    offsets(k => (if k == 0 { field_start } else { next_starts[k - 1] }) +% u16(is_quoted[k]))
+  sizes = offsets(k => end_offsets[k] -% u16(is_quoted[k]) -% starts[k])
+  prove every k in 0..count {
+    spans_field(@source, listed + k, Span { start: starts[k], size: sizes[k] })
+  } by {
+    if k > 0 {
+      next_field_starts(
+        @source,
+        listed + k - 1,
+        end_offsets[k - 1],
+        is_quoted[k - 1],
+        next_starts[k - 1],
+      )
+    }
+
+    lane_spans_field(
+      @source,
+      listed + k,
+      if k == 0 { field_start } else { next_starts[k - 1] },
+      end_offsets[k],
+      is_quoted[k],
+      next_starts[k],
+    )
+  }
+
+  edit slots = spans[listed..listed + spans_per_pass]
+  for k in 0..spans_per_pass { slots[k] = Span { start: starts[k], size: sizes[k] } }
+  prove every n in listed..listed + count { spans_field(@source, n, spans[n]) } by {
+    prove spans[n] == Span { start: starts[n - listed], size: sizes[n - listed] }
+  }
+
+  next_starts[count - 1]
+}
+
+// Lane k finds the end of field `wanted + k`, if that's in the group.
+inline fn Batch.find_field_ends(self, group: Group, wanted: u16) -> vectors.Places {
+  proved require @is_marked() and group < @group_count and @fields_before(group * lanes) <= wanted
+  claim every k in 0..64 {
+    if wanted + k < @fields_before(group * lanes + lanes) {
+      @is_place_of(result, k, group, wanted + k)
+    }
+  }
+
+  mask = words_at(@field_ends, group)
+  first_numbers = words(k => totals.fields(@sums[margin + group * lanes + k - 1]))
+  proof fields_are_numbered(self, group, mask, first_numbers)
+  ends = vectors.find_set_bits(mask, words_at(@ends_below, group), first_numbers, wanted)
+  prove every k in 0..64 {
+    if wanted + k < @fields_before(group * lanes + lanes) {
+      @is_place_of(ends, k, group, wanted + k)
+    }
+  } by {
+    place_ends_field(self, group, ends, k, mask, first_numbers, wanted + k)
+  }
+
+  ends
 }
 
 // Whether these are the plain totals of the text's first `n` rows. They count bytes, and not rows.

@@ -1,7 +1,9 @@
 // A table of the sound rows in a window of the input, and of the fields in them. It's the fast way
 // to read, and stops at anything that's in doubt.
 
-import ./batch { Batch, batch_size, lists_rows, max_window_size, spans_per_pass }
+import ./batch {
+  Batch, batch_size, lists_fields, lists_rows, max_window_size, spans_per_pass, starts_field,
+}
 import ./records { Position, Span }
 import ./syntax { Separator, Source }
 import ./totals { Totals }
@@ -60,6 +62,8 @@ pub simd fn Index.build(
     invariant sound_size == window.size and source.is_sound_to(at)
     invariant filled == max(present, at)
     invariant every k in 0..filled { window[k] == source.bytes[k] }
+    invariant lists_fields(@spans, source, source.count(:field_end, at))
+    invariant starts_field(source, source.count(:field_end, at), batch.field_start)
     invariant if at == 0 {
       @rows.size == 0
     } else {

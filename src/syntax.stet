@@ -19,6 +19,8 @@ pub type Kind =
   | stray_quote
   | trailing_text
 
+pub spec fn Source.end(self) -> Int { @start + @bytes.size }
+
 // A line has just ended before the text, and zeros follow it.
 pub spec fn Source.byte(self, at: Int) -> u8 {
   if at < @start { '\n' } else if at - @start < @bytes.size { @bytes[at - @start] } else { 0 }
@@ -78,3 +80,23 @@ pub spec fn Source.count(self, kind: Kind, at: Int) -> Int {
 pub spec fn Source.starts_row(self, at: Int) -> Bool {
   @start <= at and @byte(at - 1) is '\r' | '\n' and not @has(:cr_lf, at - 1) and not @in_quotes(at)
 }
+
+// Fields are numbered from 0, across rows. Field n ends at the last offset that has no more than n
+// field ends before it.
+pub spec fn Source.end_of_field(self, n: Int) -> Int { @search_back(n, @end()) }
+
+spec fn Source.search_back(self, n: Int, at: Int) -> Int {
+  opaque
+
+  decreases max(at - @start, 0)
+  claim min(at, @start) <= result <= at
+
+  if at <= @start or @count(:field_end, at) <= n { at } else { @search_back(n, at - 1) }
+}
+
+pub spec fn Source.start_of_field(self, n: Int) -> Int {
+  if n <= 0 { @start } else { @step_over(@end_of_field(n - 1)) }
+}
+
+// The offset after the separator or the line ending at `at`.
+pub spec fn Source.step_over(self, at: Int) -> Int { at + 1 + Int(@has(:cr_lf, at)) }

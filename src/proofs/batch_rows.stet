@@ -80,7 +80,7 @@ proof fn next_row(batch: Batch, block: Block, passes: Int, left: u64, before: To
 }
 
 proof fn row_is_summed(source: Source, at: Int, sum: Totals) {
-  spec end = at + 1 + Int(source.has(:cr_lf, at))
+  spec end = source.step_over(at)
 
   require source.start == 0, 0 <= at < max_window_size, source.has(:row_end, at)
   require sum == totals.packed(

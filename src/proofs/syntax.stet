@@ -32,7 +32,7 @@ pub proof fn count_grows(text: Source, kind: Kind, from: Int, to: Int) {
 
 // The next row starts after a row's line ending, whose second byte counts for nothing.
 pub proof fn row_follows(text: Source, at: Int) {
-  spec next = at + 1 + Int(text.has(:cr_lf, at))
+  spec next = text.step_over(at)
 
   require text.start <= at, text.has(:row_end, at)
 
@@ -48,4 +48,21 @@ pub proof fn row_follows(text: Source, at: Int) {
   count_step(text, :line_break, at + 1)
   count_step(text, :escape, at + 1)
   prove not text.in_quotes(at + 1)
+}
+
+pub proof fn field_ends_at(text: Source, at: Int) {
+  require text.start <= at < text.end(), text.has(:field_end, at)
+  claim text.end_of_field(text.count(:field_end, at)) == at
+
+  search_stops_at(text, at, text.end())
+}
+
+proof fn search_stops_at(text: Source, at: Int, from: Int) {
+  require text.start <= at <= from, text.has(:field_end, at)
+  decreases from - at
+  claim text.search_back(text.count(:field_end, at), from) == at
+
+  unfold text.search_back(text.count(:field_end, at), from)
+  count_grows(text, :field_end, at, from)
+  if from > at { search_stops_at(text, at, from - 1) }
 }
