@@ -3,6 +3,8 @@
 
 part proofs/batch, proofs/batch_fields, proofs/batch_rows
 
+must only panic explicitly
+
 import masks
 import ./bits
 import ./blocks { Matches, block_size, is_mask_of }

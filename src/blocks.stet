@@ -2,6 +2,8 @@
 
 part proofs/blocks
 
+must only panic explicitly
+
 import masks
 import ./bits { ones_below }
 import ./syntax { Kind, Source }

@@ -1,16 +1,23 @@
 // A table of the sound rows in a window of the input, and of the fields in them. It's the fast way
 // to read, and stops at anything that's in doubt.
 
+part proofs/index
+
+must only panic explicitly
+
 import ./batch {
-  Batch, batch_size, lists_fields, lists_rows, max_window_size, spans_per_pass, starts_field,
+  Batch, batch_size, lists_fields, lists_rows, max_window_size, spans_field, spans_per_pass,
+  starts_field, sums_rows,
 }
 import ./records { Position, Span }
-import ./syntax { Separator, Source }
+import ./source_rows { SourceRow }
+import ./syntax { Separator, Source, max_input_size }
 import ./totals { Totals }
 
 pub type Index {
-  separator: Separator,
-  pub readonly start: Size = 0,  // The window's offset and line in the whole input.
+  pub readonly separator: Separator,
+  pub readonly source: ProofOnly<Source>,  // The window's bytes.
+  pub readonly start: Size = 0,            // The window's offset and line in the whole input.
   line: Size = 1,
   rows: List<Totals> = [],  // Row n lies between the totals at n and n + 1.
   spans: List<Span> = [],   // Past the last row's fields, this is spare room.
@@ -22,12 +29,68 @@ pub type Index {
   // A row is simple if these bits of its own totals have this value.
   simple_bits: Totals = totals.escape_bits,
   simple_value: Totals = 0,
+  pub readonly width: ProofOnly<Int?> = proof_only(none),
 }
 
-pub fn Index.new(separator: Separator) -> Index { Index { separator } }
+// Whether the lists have just the plain rows and fields of a sound stretch of the window.
+pub spec fn Index.is_valid(self) -> Bool {
+  opaque
+  @tests_width() and if @is_built() { @lists_window() and @is_in_step() } else { @front == 1 }
+}
+
+spec fn Index.tests_width(self) -> Bool {
+  if @width is some(width) {
+    @simple_bits == (totals.escape_bits | totals.field_bits)
+      and @simple_value == totals.of_fields(u16.of(width) else 0)
+  } else {
+    @simple_bits == totals.escape_bits and @simple_value == 0
+  }
+}
+
+spec fn Index.lists_window(self) -> Bool {
+  @is_built()
+    and @start <= max_input_size
+    and @line <= max_input_size + 1
+    and @source.start == 0
+    and @source.end() <= max_window_size
+    and @source.separator == @separator
+    and (every n in 0..@rows.size { sums_rows(@source, n, @rows[n]) })
+    and lists_fields(@spans, @source, @source.count(:field_end, @size()))
+    and @source.is_sound_to(@size())
+    and (@size() < @source.end() or @source.byte(@size() - 1) != '\r')
+}
+
+spec fn Index.is_in_step(self) -> Bool {
+  1 <= @front <= @rows.size
+    and @after == @rows[@front - 1]
+    and (@front == 1 or @before == @rows[@front - 2])
+}
+
+pub spec fn Index.is_built(self) -> Bool { @rows.size > 0 }
+pub spec fn Index.has_popped(self) -> Bool { @front > 1 }
+
+// Where the next row starts in the window.
+pub spec fn Index.cursor(self) -> Int { totals.first(@after) }
+
+pub spec fn Index.row(self) -> SourceRow {
+  SourceRow { text: @source, from: totals.first(@before), to: @source.step_back(@cursor()) }
+}
+
+pub fn Index.new(separator: Separator) -> Index {
+  claim result.is_valid()
+    and not result.is_built()
+    and result.width is none
+    and result.separator == separator
+
+  Index { separator, source: proof_only(Source { bytes: [], start: 0, separator }) }
+}
 
 // A simple row has no doubled quotes. After this, it must also have that many fields.
 pub fn Index.expect_width(edit self, field_count: Int) {
+  proved require @is_valid()
+  claim @is_valid() and @width == field_count
+
+  @width = proof_only(field_count)
   @simple_bits = totals.escape_bits | totals.field_bits
 
   // No row has no fields, and none in a window has more than a u16 holds.
@@ -48,6 +111,10 @@ pub simd fn Index.build(
   line: Size,
 ) -> Bool {
   require 1 <= window.size <= max_window_size, incoming.size <= window.size
+  proved require @is_valid() and start <= max_input_size and line <= max_input_size + 1
+  claim window == (old window)[..window.size - incoming.size] + incoming
+  claim @is_valid() and @is_built() and @source.bytes == window
+  claim @start == start and @line == line and @cursor() == 0
 
   present = window.size - incoming.size
   spec source = Source { bytes: window[..present] + incoming, start: 0, separator: @separator }
@@ -106,13 +173,26 @@ pub simd fn Index.build(
   // A CR at the window's end could be the first half of a CR LF.
   @rows[0] = 0
   known_size = min(sound_size, window.size - Int(window.last() == '\r'))
-  while @size() > known_size { @rows.pop() }
+  proof no_rows_sum_to_zero(source)
+  while @size() > known_size {
+    invariant 1 <= @rows.size <= source.count(:row_end, batch.end()) + 1 and @rows[0] == 0
+    invariant every n in 0..@rows.size { sums_rows(source, n, @rows[n]) }
+
+    @rows.pop()
+  }
+
+  proof syntax.count_grows(source, :field_end, @size(), batch.end())
+  @source = proof_only(source)
+  prove @tests_width() and @lists_window() and @is_in_step()
   sound_size == window.size
 }
 
 // Makes room for that many batches like the first, and an eighth more. Lists that grew by doubling
 // would leave as much again behind them in the heap.
 fn Index.reserve_for(edit self, first_batch: Totals, batch_count: Size) {
+  require batch_count <= max_window_size.ceil_div(batch_size)
+  claim @spans == old @spans and @rows == old @rows
+
   field_count = Int(totals.fields(first_batch)) * batch_count
   row_count = Int(totals.first(first_batch)) * batch_count
   @spans.reserve_exact(field_count + field_count / 8 + spans_per_pass)
@@ -120,25 +200,61 @@ fn Index.reserve_for(edit self, first_batch: Totals, batch_count: Size) {
 }
 
 // How many of the window's bytes its rows cover.
-pub fn Index.size(self) -> Int { totals.first(@rows[@rows.size - 1]) }
+pub fn Index.size(self) -> Int {
+  proved require @is_built()
 
-pub fn Index.line_after(self) -> Int { @line + totals.lines(@rows[@rows.size - 1]) }
+  totals.first(@rows[@rows.size - 1])
+}
+
+pub fn Index.line_after(self) -> Int {
+  proved require @is_built()
+
+  @line + totals.lines(@rows[@rows.size - 1])
+}
 
 pub inline fn Index.has_row(self) -> Bool { @front < @rows.size }
 
 // Takes the front row off the table. The methods below describe it until the next build.
 pub inline fn Index.pop_row(edit self) {
+  proved require @is_valid() and @has_row()
+  claim @is_valid() and @has_popped() and @row().from == (old self).cursor()
+
   (@before, @after) = (@after, @rows[@front])
   @front += 1
 }
 
 pub inline fn Index.pop_row_if_simple(edit self) -> Bool {
+  proved require @is_valid()
+  claim @is_valid()
+  claim if result {
+    (old self).has_row()
+      and @has_popped()
+      and @row().from == (old self).cursor()
+      and not @row().has_escapes()
+      and (@width is none or @width == @row().field_count())
+  } else {
+    identical(self, old self)
+  }
+
   if not @has_row() or ((@rows[@front] -% @after) & @simple_bits) != @simple_value { return false }
   @pop_row()
+  proof {
+    about_popped_row(self)
+    own_totals(self)
+    source_rows.row_has_fields(@row())
+    simple_totals(@after -% @before, u16.of(@width else 0) else 0)
+    prove @tests_width()
+  }
+
   true
 }
 
 pub inline fn Index.row_position(self) -> Position {
+  proved require @is_valid() and @has_popped()
+  claim result.start == @start + @row().from and result.end == @start + @cursor()
+  claim result.line == @line + @source.count(:line_break, @row().from)
+
+  proof own_totals(self)
   Position {
     start: @start + totals.first(@before),
     end: @start + totals.first(@after),
@@ -147,14 +263,40 @@ pub inline fn Index.row_position(self) -> Position {
 }
 
 pub inline fn Index.row_bytes(self, window: [u8]) -> [u8] {
+  proved require @is_valid() and @has_popped() and @source.end() <= window.size
+  claim @row().from <= @cursor() <= window.size and result == window[@row().from..@cursor()]
+
+  proof {
+    about_popped_row(self)
+    about_index(self)
+    own_totals(self)
+  }
+
   start = Int(totals.first(@before))
   window[start..start + totals.first(@after -% @before)]
 }
 
 // Its values still have their doubled quotes.
 pub inline fn Index.row_spans(self) -> [Span] {
+  proved require @is_valid() and @has_popped()
+  claim records.are_spans_of(result, @row())
+
   first = Int(totals.fields(@before))
+  proof {
+    about_popped_row(self)
+    own_totals(self)
+    prove every i in 0..@row().field_count() { @spans[first + i].is_value_of(@row(), i) } by {
+      span_is_value(@row(), i, @spans[first + i])
+    }
+  }
+
   @spans[first..first + totals.fields(@after -% @before)]
 }
 
-pub inline fn Index.row_has_escapes(self) -> Bool { totals.escapes(@after -% @before) != 0 }
+pub inline fn Index.row_has_escapes(self) -> Bool {
+  proved require @is_valid() and @has_popped()
+  claim result == @row().has_escapes()
+
+  proof own_totals(self)
+  totals.escapes(@after -% @before) != 0
+}

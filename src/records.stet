@@ -1,5 +1,7 @@
 // What a reader gives back.
 
+import ./source_rows { SourceRow }
+
 // The bytes from `start` up to `end`, counted from the start of the whole input, and the line that
 // they start on. Lines count from 1, and include those inside quotes, as in an editor.
 pub data Position { start: Int, end: Int, line: Int }
@@ -39,6 +41,14 @@ pub type Row { pub readonly position: Position, pub readonly raw: [u8], fields: 
 
 // Where a field's value is in some text, without its quotes.
 pub data Span { start: u16, size: u16 }
+
+pub spec fn Span.is_value_of(self, row: SourceRow, i: Int) -> Bool {
+  @start == row.value_start(i) and @start + @size == row.value_end(i)
+}
+
+pub spec fn are_spans_of(spans: [Span], row: SourceRow) -> Bool {
+  spans.size == row.field_count() and every i in 0..spans.size { spans[i].is_value_of(row, i) }
+}
 
 // A row's text, and its fields in one of two forms. A row from the index has `spans`. One from the
 // scanner, which can be of any size, has `ends`, and its field i ends at `ends[i] - origin`.

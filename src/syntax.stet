@@ -5,6 +5,9 @@ part proofs/syntax
 
 pub type Separator = u8 where it != '"' and it != '\r' and it != '\n'
 
+// About 36 petabytes. It leaves room to add to any offset or count.
+pub const max_input_size = 1 << 55
+
 // Text that begins with a row, at the offset `start`.
 pub spec data Source { bytes: List<u8>, start: Int, separator: Separator }
 
@@ -100,3 +103,10 @@ pub spec fn Source.start_of_field(self, n: Int) -> Int {
 
 // The offset after the separator or the line ending at `at`.
 pub spec fn Source.step_over(self, at: Int) -> Int { at + 1 + Int(@has(:cr_lf, at)) }
+
+// The offset of the separator or the line ending just before `at`.
+pub spec fn Source.step_back(self, at: Int) -> Int { at - 1 - Int(@has(:cr_lf, at - 2)) }
+
+pub spec fn Source.starts_field(self, at: Int) -> Bool {
+  @starts_row(at) or (@byte(at - 1) == @separator and not @in_quotes(at))
+}

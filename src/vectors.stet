@@ -3,6 +3,8 @@
 
 part proofs/vectors
 
+must only panic explicitly
+
 import masks { Lane64 }
 import ./bits { ones_below }
 

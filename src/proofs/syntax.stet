@@ -66,3 +66,76 @@ proof fn search_stops_at(text: Source, at: Int, from: Int) {
   count_grows(text, :field_end, at, from)
   if from > at { search_stops_at(text, at, from - 1) }
 }
+
+pub proof fn quote_step(text: Source, at: Int) {
+  require text.start <= at
+  claim text.in_quotes(at + 1) == (text.in_quotes(at) != (text.byte(at) == '"'))
+}
+
+pub proof fn none_between(text: Source, kind: Kind, from: Int, at: Int, to: Int) {
+  require text.start <= from <= at <= to, text.count(kind, to) == text.count(kind, from)
+  claim text.count(kind, at) == text.count(kind, from) and (at == to or not text.has(kind, at))
+
+  count_grows(text, kind, from, at)
+  count_grows(text, kind, at, to)
+}
+
+pub proof fn steps_back(text: Source, at: Int) {
+  spec end = text.step_back(at)
+
+  require text.starts_field(at), text.start < at
+
+  claim text.start <= end and text.has(:field_end, end) and text.step_over(end) == at
+  claim text.has(:row_end, end) == text.starts_row(at)
+
+  quote_step(text, at - 1)
+  quote_step(text, end)
+}
+
+pub proof fn field_starts_at(text: Source, at: Int) {
+  require text.starts_field(at), at <= text.end()
+  claim text.start_of_field(text.count(:field_end, at)) == at
+
+  if at > text.start {
+    end = text.step_back(at)
+    steps_back(text, at)
+    field_ends_at(text, end)
+    count_step(text, :field_end, end)
+    count_step(text, :field_end, end + 1)
+  }
+}
+
+proof fn search_finds(text: Source, n: Int, from: Int) {
+  spec end = text.search_back(n, from)
+
+  require 0 <= n < text.count(:field_end, from)
+  decreases max(from - text.start, 0)
+
+  claim text.start <= end < from and text.has(:field_end, end) and text.count(:field_end, end) == n
+
+  count_step(text, :field_end, from - 1)
+  unfold text.search_back(n, from)
+  unfold text.search_back(n, from - 1)
+  if n < text.count(:field_end, from - 1) { search_finds(text, n, from - 1) }
+}
+
+pub proof fn field_exists(text: Source, n: Int) {
+  spec (start, end) = (text.start_of_field(n), text.end_of_field(n))
+
+  require 0 <= n < text.count(:field_end, text.end())
+
+  claim text.start <= start <= end < text.end()
+  claim text.starts_field(start) and text.count(:field_end, start) == n
+  claim text.has(:field_end, end) and text.count(:field_end, end) == n
+
+  search_finds(text, n, text.end())
+  if n > 0 {
+    before = text.end_of_field(n - 1)
+    search_finds(text, n - 1, text.end())
+    count_step(text, :field_end, before)
+    count_step(text, :field_end, before + 1)
+    quote_step(text, before)
+    quote_step(text, before + 1)
+    if end < start { count_grows(text, :field_end, end, start) }
+  }
+}

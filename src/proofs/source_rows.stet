@@ -1,0 +1,93 @@
+part of source_rows
+
+pub proof fn unescaped_step(text: Source, from: Int, at: Int) {
+  require from <= at
+  claim unescaped(text, from, at + 1)
+    == unescaped(text, from, at) + if text.has(:escape, at) { [] } else { [text.byte(at)] }
+
+  unfold unescaped(text, from, at + 1)
+}
+
+// A sound field has no quotes at all, or is inside them everywhere but between a doubled pair.
+proof fn inside_field(text: Source, start: Int, at: Int) {
+  require text.starts_field(start), start < at, text.is_sound_to(at)
+  require text.count(:field_end, at) == text.count(:field_end, start)
+  decreases at - start
+  claim if text.byte(start) == '"' {
+    text.in_quotes(at) or text.byte(at - 1) == '"'
+  } else {
+    not text.in_quotes(at) and not text.is_special(at - 1)
+  }
+
+  syntax.none_between(text, :field_end, start, at - 1, at)
+  syntax.quote_step(text, at - 1)
+  prove not text.is_fault(at - 1)
+  if at - 1 > start { inside_field(text, start, at - 1) }
+}
+
+// Where a sound row's field is, and how it's quoted.
+pub proof fn field_of_row(row: SourceRow, i: Int) {
+  spec (text, start, end) = (row.text, row.field_start(i), row.field_end(i))
+
+  require row.is_sound(), 0 <= i < row.field_count()
+
+  claim row.first_field() + i < text.count(:field_end, text.end())
+  claim row.from <= start and row.value_start(i) <= row.value_end(i) and end <= row.to
+  claim start == if i == 0 { row.from } else { row.field_end(i - 1) + 1 }
+  claim row.is_quoted(i) == (text.byte(start) == '"')
+  claim text.starts_field(start) and text.has(:field_end, end)
+
+  n = row.first_field() + i
+  syntax.count_grows(text, :field_end, row.to, text.end())
+  syntax.field_exists(text, n)
+  syntax.field_starts_at(text, row.from)
+  if row.to < end { syntax.count_grows(text, :field_end, row.to, end) }
+  if i > 0 {
+    before = row.field_end(i - 1)
+    syntax.field_exists(text, n - 1)
+    if before < row.from { syntax.count_grows(text, :field_end, before, row.from) }
+    syntax.none_between(text, :row_end, row.from, before, row.to)
+  }
+
+  if start < end {
+    inside_field(text, start, end)
+    syntax.quote_step(text, start)
+  }
+}
+
+pub proof fn value_has_pairs(row: SourceRow, i: Int) {
+  require row.is_sound(), 0 <= i < row.field_count()
+  claim has_pairs(row.text, row.value_start(i), row.value_end(i))
+
+  (text, start, end) = (row.text, row.field_start(i), row.field_end(i))
+  field_of_row(row, i)
+  syntax.field_exists(text, row.first_field() + i)
+  syntax.quote_step(text, start)
+  if row.is_quoted(i) { syntax.quote_step(text, end - 1) }
+  prove every at in row.value_start(i)..row.value_end(i) { is_paired(text, at) } by {
+    quote_is_paired(text, start, at, end)
+  }
+}
+
+proof fn quote_is_paired(text: Source, start: Int, at: Int, end: Int) {
+  require text.starts_field(start), start <= at < end, text.is_sound_to(end)
+  require text.count(:field_end, end) == text.count(:field_end, start)
+  require if text.byte(start) == '"' { start < at < end - 1 }
+  claim is_paired(text, at)
+
+  syntax.none_between(text, :field_end, start, at + 1, end)
+  inside_field(text, start, at + 1)
+  if text.byte(start) == '"' {
+    syntax.none_between(text, :field_end, start, at, end)
+    inside_field(text, start, at)
+    syntax.quote_step(text, at)
+    prove not text.is_fault(at + 1)
+  }
+}
+
+pub proof fn row_has_fields(row: SourceRow) {
+  require row.is_sound()
+  claim 1 <= row.field_count() <= row.to - row.from + 1
+
+  syntax.count_grows(row.text, :field_end, row.from, row.to)
+}
