@@ -113,3 +113,26 @@ pub proof fn masked_ones(mask: u64, size: Int) {
 
   claim low_bits(size).count_ones() == size
 }
+
+pub proof fn masked_bit(mask: u64, size: Int, k: masks.Lane64) {
+  spec masked = mask & low_bits(size)
+
+  require 0 <= size <= 64
+
+  claim has_bit(masked, k) == (k < size and has_bit(mask, k)) by bits
+  claim if k < size { ones_below(masked, k) == ones_below(mask, k) }
+
+  prove if k < size { (masked & low_bits(k)) == (mask & low_bits(k)) } by bits
+  masked_ones(mask, k)
+  masked_ones(masked, k)
+}
+
+// The usual way to keep just the first bit that's set.
+pub proof fn only_first(mask: u64, other: u64) {
+  spec bit = mask & (0 -% mask)
+
+  require mask != 0
+
+  claim bit != 0 and bit -% 1 == low_bits(masks.first_set_bit(mask)) by bits
+  claim ((other & bit) != 0) == has_bit(other, masks.first_set_bit(mask)) by bits
+}

@@ -110,3 +110,25 @@ pub spec fn Source.step_back(self, at: Int) -> Int { at - 1 - Int(@has(:cr_lf, a
 pub spec fn Source.starts_field(self, at: Int) -> Bool {
   @starts_row(at) or (@byte(at - 1) == @separator and not @in_quotes(at))
 }
+
+// Whether `at` has a byte of that kind, with n others before it.
+pub spec fn Source.is_nth(self, kind: Kind, n: Int, at: Int) -> Bool {
+  opaque
+  @start <= at and @has(kind, at) and @count(kind, at) == n
+}
+
+// Whether the first `size` items are the offsets of the bytes of that kind, from number `first` on.
+pub spec fn Source.is_listed(self, kind: Kind, first: Int, items: [Size], size: Int) -> Bool {
+  0 <= size <= items.size and every i in 0..size { @is_nth(kind, first + i, items[i]) }
+}
+
+pub spec fn Source.is_same_to(self, other: Source, end: Int) -> Bool {
+  @start == other.start
+    and @separator == other.separator
+    and every at in @start..end { @byte(at) == other.byte(at) }
+}
+
+// Whether a quote at `at` would have been a stray one, and an ordinary byte is there.
+pub spec fn Source.is_ordinary_outside(self, at: Int) -> Bool {
+  not @in_quotes(at) and not @is_special(at - 1) and not @is_special(at)
+}

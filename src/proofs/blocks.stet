@@ -121,3 +121,61 @@ pub proof fn fault_bit(marks: Marks, text: Source, start: Int, k: masks.Lane64) 
   prove has_bit(marks.stray_quotes | marks.trailing_text, k)
     == (has_bit(marks.stray_quotes, k) or has_bit(marks.trailing_text, k)) by bits
 }
+
+// One pass of a loop over the marks in a block's first `size` bytes.
+pub proof fn next_mark(
+  mask: u64,
+  kind: Kind,
+  text: Source,
+  start: Int,
+  size: Int,
+  n: Int,
+  left: u64,
+) {
+  spec first = masks.first_set_bit(left)
+
+  require text.start <= start, is_mask_of(mask, kind, text, start), 0 <= size <= 64
+  require bits.is_left(mask & bits.low_bits(size), n, left)
+
+  claim bits.is_left(mask & bits.low_bits(size), n + 1, masks.clear_first_set_bit(left))
+  claim (left != 0) == (text.count(kind, start) + n < text.count(kind, start + size))
+  claim if left != 0 {
+    first < size and text.is_nth(kind, text.count(kind, start) + n, start + first)
+  }
+
+  bits.next_bit(mask & bits.low_bits(size), n, left)
+  mask_counts(mask, kind, text, start, size)
+  if left != 0 {
+    bits.masked_bit(mask, size, first)
+    mask_bit(mask, kind, text, start, first)
+    mask_counts(mask, kind, text, start, first)
+    unfold text.is_nth(kind, text.count(kind, start) + n, start + first)
+  }
+}
+
+// The text is sound up to the first fault in a block's first `size` bytes.
+pub proof fn first_fault(marks: Marks, text: Source, start: Int, size: Int) {
+  spec faults = (marks.stray_quotes | marks.trailing_text) & bits.low_bits(size)
+  spec first = masks.first_set_bit(faults)
+
+  require marks.are_of(text, start), text.is_sound_to(start), 0 <= size <= 64
+
+  claim text.is_sound_to(start + min(first, size))
+  claim if faults != 0 {
+    first < size
+      and text.is_fault(start + first)
+      and has_bit(marks.stray_quotes, first) == text.has(:stray_quote, start + first)
+  }
+
+  prove every at in start..start + min(first, size) { not text.is_fault(at) } by {
+    fault_bit(marks, text, start, at - start)
+    bits.masked_bit(marks.stray_quotes | marks.trailing_text, size, at - start)
+    prove not has_bit(faults, at - start)
+  }
+
+  if faults != 0 {
+    fault_bit(marks, text, start, first)
+    bits.masked_bit(marks.stray_quotes | marks.trailing_text, size, first)
+    mask_bit(marks.stray_quotes, :stray_quote, text, start, first)
+  }
+}

@@ -139,3 +139,60 @@ pub proof fn field_exists(text: Source, n: Int) {
     if end < start { count_grows(text, :field_end, end, start) }
   }
 }
+
+// The nth byte of a kind comes before just those offsets that have more than n before them.
+pub proof fn nth_is_before(text: Source, kind: Kind, n: Int, at: Int, other: Int) {
+  require text.is_nth(kind, n, at), text.start <= other
+  claim text.start <= at and text.has(kind, at) and text.count(kind, at) == n
+  claim (at < other) == (n < text.count(kind, other))
+  claim if text.has(kind, other) and text.count(kind, other) == n { at == other }
+
+  unfold text.is_nth(kind, n, at)
+  if at < other { count_grows(text, kind, at, other) } else { count_grows(text, kind, other, at) }
+}
+
+// What a byte means doesn't depend on those after it, so it doesn't matter where chunks are cut.
+pub proof fn same_meaning(a: Source, b: Source, end: Int, kind: Kind, at: Int) {
+  require a.is_same_to(b, end), a.start <= at <= end, kind != :cr_lf
+  decreases at - a.start
+  claim a.in_quotes(at) == b.in_quotes(at) and a.byte(at - 1) == b.byte(at - 1)
+  claim a.count(kind, at) == b.count(kind, at)
+  claim at == end or a.has(kind, at) == b.has(kind, at)
+
+  if at > a.start {
+    same_meaning(a, b, end, kind, at - 1)
+    count_step(a, kind, at - 1)
+    count_step(b, kind, at - 1)
+  }
+}
+
+pub proof fn same_list(
+  a: Source,
+  b: Source,
+  end: Int,
+  kind: Kind,
+  first: Int,
+  items: [Size],
+  size: Int,
+) {
+  require a.is_same_to(b, end), a.start <= end, kind != :cr_lf
+  require a.is_listed(kind, first, items, size), first + size <= a.count(kind, end)
+  claim b.is_listed(kind, first, items, size)
+
+  prove every i in 0..size { b.is_nth(kind, first + i, items[i]) } by {
+    nth_is_before(a, kind, first + i, items[i], end)
+    same_meaning(a, b, end, kind, items[i])
+    unfold b.is_nth(kind, first + i, items[i])
+  }
+}
+
+pub proof fn same_soundness(a: Source, b: Source, end: Int) {
+  require a.is_same_to(b, end), a.is_sound_to(end)
+  claim b.is_sound_to(end)
+
+  prove every at in b.start..end { not b.is_fault(at) } by {
+    same_meaning(a, b, end, :stray_quote, at)
+    same_meaning(a, b, end, :trailing_text, at)
+    prove not a.is_fault(at)
+  }
+}

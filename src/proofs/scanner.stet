@@ -1,0 +1,247 @@
+part of scanner
+
+// What can be known of a scanner without looking into its lists.
+pub proof fn about_scanner(scanner: Scanner) {
+  spec (text, cut) = (scanner.text, scanner.front_cut())
+  spec end = if scanner.has_row() { scanner.next_cut() - 1 } else { scanner.scanned() }
+
+  require scanner.is_valid()
+
+  claim 0 <= scanner.front < scanner.bounds.size == scanner.cuts.size
+  claim text.separator == scanner.separator and 1 <= scanner.first_line <= text.start + 1
+  claim 0 <= text.start <= cut <= end <= scanner.scanned() <= text.end()
+  claim scanner.offset <= max_input_size
+    and scanner.has_true_fault()
+    and text.is_sound_to(scanner.scanned())
+  claim cut == text.start or text.has(:row_end, cut - 1)
+  claim text.count(:row_end, end) == text.count(:row_end, cut)
+  claim if scanner.has_row() { end < scanner.scanned() and text.has(:row_end, end) }
+
+  unfold scanner.is_valid()
+  about_bound(scanner, scanner.front)
+  if scanner.has_row() { about_row(scanner, scanner.front) }
+}
+
+proof fn about_bound(scanner: Scanner, r: Int) {
+  spec (text, cut, bound) = (scanner.text, scanner.cuts[r], scanner.bounds[r])
+
+  require scanner.is_valid(), r == 0 or 0 <= r < scanner.bounds.size
+
+  claim scanner.lists_to(scanner.scanned(), scanner.found)
+  claim scanner.base() <= cut <= scanner.scanned()
+    and (cut == text.start or text.has(:row_end, cut - 1))
+  claim r == scanner.listed(:row_end, cut)
+  claim bound.ends == scanner.listed(:field_end, cut) and 0 <= bound.ends <= scanner.found.ends
+  claim bound.escapes == scanner.listed(:escape, cut)
+    and 0 <= bound.escapes <= scanner.found.escapes
+
+  unfold scanner.is_valid()
+  prove scanner.has_bound(r, scanner.scanned())
+  unfold is_bound(text, scanner.base(), r, cut, bound)
+  counts_grow(text, scanner.base(), cut)
+  counts_grow(text, cut, scanner.scanned())
+}
+
+proof fn about_row(scanner: Scanner, r: Int) {
+  spec (before, after) = (scanner.bounds[r], scanner.bounds[r + 1])
+  spec (text, cut, next) = (scanner.text, scanner.cuts[r], scanner.cuts[r + 1])
+
+  require scanner.is_valid(), 0 <= r < scanner.bounds.size - 1
+
+  claim scanner.lists_to(scanner.scanned(), scanner.found)
+  claim cut < next <= scanner.scanned() and text.has(:row_end, next - 1)
+  claim text.count(:row_end, next - 1) == text.count(:row_end, cut)
+  claim before.ends == scanner.listed(:field_end, cut)
+    and after.ends == scanner.listed(:field_end, next)
+  claim before.escapes == scanner.listed(:escape, cut)
+    and after.escapes == scanner.listed(:escape, next)
+  claim 0 <= before.ends < after.ends <= scanner.found.ends
+  claim 0 <= before.escapes <= after.escapes <= scanner.found.escapes
+  claim scanner.ends[after.ends - 1] == next - 1 and scanner.has_bound(r + 1, scanner.scanned())
+
+  about_bound(scanner, r)
+  about_bound(scanner, r + 1)
+  if next <= cut { counts_grow(text, next, cut) }
+  counts_grow(text, cut, next - 1)
+  one_more_byte(text, next - 1)
+  syntax.nth_is_before(
+    text,
+    :field_end,
+    text.count(:field_end, next - 1),
+    scanner.ends[after.ends - 1],
+    next - 1,
+  )
+}
+
+proof fn counts_grow(text: Source, from: Int, to: Int) {
+  require text.start <= from <= to
+  claim 0 <= text.count(:field_end, to) - text.count(:field_end, from) <= to - from
+  claim text.count(:escape, from) <= text.count(:escape, to)
+  claim text.count(:row_end, from) <= text.count(:row_end, to)
+
+  syntax.count_grows(text, :field_end, from, to)
+  syntax.count_grows(text, :escape, from, to)
+  syntax.count_grows(text, :row_end, from, to)
+}
+
+pub proof fn one_more_byte(text: Source, at: Int) {
+  require text.start <= at
+  claim text.count(:field_end, at + 1) == text.count(:field_end, at) + Int(text.has(:field_end, at))
+  claim text.count(:escape, at + 1) == text.count(:escape, at) + Int(text.has(:escape, at))
+  claim text.count(:row_end, at + 1) == text.count(:row_end, at) + Int(text.has(:row_end, at))
+  claim text.count(:line_break, at + 1) == text.count(:line_break, at) + Int(text.breaks_line(at))
+  claim text.in_quotes(at + 1) == (text.in_quotes(at) != (text.byte(at) == '"'))
+
+  syntax.count_step(text, :field_end, at)
+  syntax.count_step(text, :escape, at)
+  syntax.count_step(text, :row_end, at)
+  syntax.count_step(text, :line_break, at)
+}
+
+// Changing the text past `offset` leaves the lists true.
+proof fn lists_survive(before: Scanner, after: Scanner) {
+  spec (a, b, end) = (before.text, after.text, before.offset)
+
+  require before.is_valid(), not before.is_closed, a.is_same_to(b, end)
+  require identical(after, Scanner { ..before, text: after.text })
+
+  claim after.lists_to(end, after.found) and b.is_sound_to(end)
+  claim a.in_quotes(end) == b.in_quotes(end) and a.byte(end - 1) == b.byte(end - 1)
+  claim after.fault is not none or after.carry.is_at(b, end)
+
+  unfold before.is_valid()
+  same_counts(a, b, end, end)
+  same_counts(a, b, end, before.base())
+  syntax.same_soundness(a, b, end)
+  syntax.same_list(
+    a,
+    b,
+    end,
+    :field_end,
+    a.count(:field_end, before.base()),
+    before.ends,
+    before.found.ends,
+  )
+  syntax.same_list(
+    a,
+    b,
+    end,
+    :escape,
+    a.count(:escape, before.base()),
+    before.escapes,
+    before.found.escapes,
+  )
+  prove every r in 0..after.bounds.size { after.has_bound(r, end) } by {
+    cut = before.cuts[r]
+    about_bound(before, r)
+    prove before.has_bound(r, end)
+    same_counts(a, b, end, cut)
+    if cut > a.start { syntax.same_meaning(a, b, end, :row_end, cut - 1) }
+    unfold is_bound(b, before.base(), r, cut, before.bounds[r])
+  }
+}
+
+pub proof fn same_counts(a: Source, b: Source, end: Int, at: Int) {
+  require a.is_same_to(b, end), a.start <= at <= end
+  claim a.in_quotes(at) == b.in_quotes(at) and a.byte(at - 1) == b.byte(at - 1)
+  claim a.count(:field_end, at) == b.count(:field_end, at)
+    and a.count(:escape, at) == b.count(:escape, at)
+  claim a.count(:row_end, at) == b.count(:row_end, at)
+    and a.count(:line_break, at) == b.count(:line_break, at)
+
+  syntax.same_meaning(a, b, end, :field_end, at)
+  syntax.same_meaning(a, b, end, :escape, at)
+  syntax.same_meaning(a, b, end, :row_end, at)
+  syntax.same_meaning(a, b, end, :line_break, at)
+}
+
+proof fn totals_after(scanner: Scanner, marks: Marks, start: Int, size: Int, before: Totals) {
+  spec after = before.after(marks, low_bits(size))
+
+  require marks.are_of(scanner.text, start), 0 <= size <= 64, scanner.are_totals_at(before, start)
+  require 0 <= scanner.text.start <= scanner.base() <= start <= max_input_size,
+    1 <= scanner.first_line <= scanner.text.start + 1
+
+  claim scanner.are_totals_at(after, start + size)
+    and before.ends <= after.ends <= before.ends + size
+
+  blocks.mask_counts(marks.field_ends, :field_end, scanner.text, start, size)
+  blocks.mask_counts(marks.escapes, :escape, scanner.text, start, size)
+  blocks.mask_counts(marks.line_breaks, :line_break, scanner.text, start, size)
+  counts_grow(scanner.text, start, start + size)
+}
+
+proof fn next_bound(
+  scanner: Scanner,
+  marks: Marks,
+  start: Int,
+  size: Int,
+  before: Totals,
+  n: Int,
+  left: u64,
+) {
+  spec (text, first) = (scanner.text, masks.first_set_bit(left))
+  spec after = before.after(marks, left ^ (left -% 1))
+
+  require 0 <= size <= 64,
+    scanner.can_queue(marks, low_bits(size), start),
+    scanner.are_totals_at(before, start)
+  require is_left(marks.row_ends & low_bits(size), n, left), left != 0
+
+  claim is_left(marks.row_ends & low_bits(size), n + 1, masks.clear_first_set_bit(left))
+  claim first < size and text.count(:row_end, start) + n < text.count(:row_end, start + size)
+  claim is_bound(
+    text,
+    scanner.base(),
+    scanner.listed(:row_end, start) + n + 1,
+    start + first + 1,
+    after,
+  )
+  claim after.line == scanner.first_line + text.count(:line_break, start + first + 1)
+
+  blocks.next_mark(marks.row_ends, :row_end, text, start, size, n, left)
+  syntax.nth_is_before(text, :row_end, text.count(:row_end, start) + n, start + first, start)
+  syntax.count_step(text, :row_end, start + first)
+  bits.through_first(left, 0)
+  totals_after(scanner, marks, start, first + 1, before)
+  unfold is_bound(
+    text,
+    scanner.base(),
+    scanner.listed(:row_end, start) + n + 1,
+    start + first + 1,
+    after,
+  )
+}
+
+// What `forget_popped_rows` leaves is the unfinished row's share of the lists.
+proof fn rest_is_listed(before: Scanner, after: Scanner) {
+  spec popped = before.bounds[before.front]
+
+  require before.is_valid(), before.front == before.bounds.size - 1 >= 0
+  require identical(after, Scanner {
+    ..before,
+    ends: after.ends,
+    escapes: after.escapes,
+    found: after.found,
+    bounds: after.bounds,
+    cuts: after.cuts,
+    front: 0,
+  })
+
+  require after.bounds == before.bounds[..1], after.cuts == [before.front_cut()]
+  require after.found.ends == before.found.ends - popped.ends, after.found.line == before.found.line
+  require after.found.escapes == before.found.escapes - popped.escapes
+  require 0 <= popped.escapes <= before.escapes.size,
+    after.escapes == before.escapes[popped.escapes..]
+  require 0 <= popped.ends <= before.found.ends <= before.ends.size == after.ends.size
+  require every i in 0..after.found.ends { after.ends[i] == before.ends[popped.ends + i] }
+
+  claim after.is_valid()
+
+  unfold before.is_valid()
+  about_bound(before, 0)
+  about_bound(before, before.front)
+  prove is_bound(after.text, after.base(), 0, after.base(), after.bounds[0])
+  prove after.lists_to(after.scanned(), after.found)
+  unfold after.is_valid()
+}
