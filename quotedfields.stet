@@ -4,9 +4,9 @@
 pub module
 
 import ./src/index { Index }
+import ./src/options as settings
 import ./src/records { Fields }
 import ./src/splitter { BrokenField, Piece, Splitter }
-import ./src/syntax
 import ./src/unescape { Unescaper }
 
 pub type Record = records.Record
@@ -14,20 +14,11 @@ pub type Row = records.Row
 pub type Rejection = records.Rejection
 pub type Reason = records.Reason
 pub type Position = records.Position
-pub type Separator = syntax.Separator
 
-pub type Positive = Int where it >= 1
-
-// How many fields a row must have. With `like_first`, the first accepted row decides.
-pub type Columns = like_first | exactly(Positive) | ragged
-
-pub data Options {
-  separator: Separator = ',',
-  columns: Columns = :like_first,
-
-  // Bounds the reader's memory. A record's line ending and a byte order mark aren't counted.
-  max_record_bytes: Positive? = none,
-}
+pub type Options = settings.Options
+pub type Separator = settings.Separator
+pub type Columns = settings.Columns
+pub type Positive = settings.Positive
 
 pub type Reader {
   index: Index,  // Its rows come before the splitter's.
@@ -122,14 +113,23 @@ pub inline fn Reader.record(self) -> Record {
   if @current is :indexed {
     window = @splitter.buffer.bytes_and_spare(@index.start)
     fields = Fields { text: window, spans: @index.row_spans() }
-    return :accepted(records.new_row(@index.row_position(), @index.row_bytes(window), fields))
+    return :accepted(
+      records.new_row(
+        @index.row_position(),
+        @index.row_bytes(window),
+        fields,
+        proof_only(@index.row().values()),
+      )
+    )
   }
 
   :judged(Judged { position, verdict }) = @current else panic("`next` hasn't found a record")
   raw = @splitter.bytes(position.start, position.end)
   match verdict {
-    :in_place => :accepted(records.new_row(position, raw, @splitter.fields(position)))
-    :unescaped => :accepted(records.new_row(position, raw, @unescaper.fields()))
+    :in_place => :accepted(
+      records.new_row(position, raw, @splitter.fields(position), proof_only(@splitter.row.values()))
+    )
+    :unescaped => :accepted(records.new_row(position, raw, @unescaper.fields(), @unescaper.values))
     :rejected(reason) => :rejected(Rejection { position, raw, reason })
   }
 }
@@ -152,7 +152,7 @@ fn Reader.take_indexed_row(edit self) -> Current {
   }
 
   if not @index.row_has_escapes() { return :indexed }
-  @unescaper.load_spans(window, @index.row_spans(), raw.size)
+  @unescaper.load_spans(window, @index.row_spans(), raw.size, proof_only(@index.row()))
   :judged(Judged { position: piece.position, verdict: :unescaped })
 }
 
@@ -240,6 +240,6 @@ fn Reader.accept(edit self, row: Piece) -> Verdict {
 
   escapes = @splitter.scanner.row_escapes()
   if escapes.is_empty() { return :in_place }
-  @unescaper.load(@splitter.fields(row.position), escapes)
+  @unescaper.load(@splitter.fields(row.position), escapes, @splitter.row)
   :unescaped
 }

@@ -9,9 +9,10 @@ import ./batch {
   Batch, batch_size, lists_fields, lists_rows, max_window_size, spans_field, spans_per_pass,
   starts_field, sums_rows,
 }
+import ./options { Separator, max_input_size }
 import ./records { Position, Span }
 import ./source_rows { SourceRow }
-import ./syntax { Separator, Source, max_input_size }
+import ./syntax { Source }
 import ./totals { Totals }
 
 pub type Index {

@@ -1,6 +1,11 @@
 // What a reader gives back.
 
-import ./source_rows { SourceRow }
+part proofs/records
+
+must only panic explicitly
+
+import ./source_rows { SourceRow, has_copy, unescaped }
+import ./syntax
 
 // The bytes from `start` up to `end`, counted from the start of the whole input, and the line that
 // they start on. Lines count from 1, and include those inside quotes, as in an editor.
@@ -37,7 +42,15 @@ pub Reason is Shown {
 }
 
 // An accepted record. `raw` has its bytes just as they came, line ending and all.
-pub type Row { pub readonly position: Position, pub readonly raw: [u8], fields: Fields }
+pub type Row {
+  pub readonly position: Position,
+  pub readonly raw: [u8],
+  fields: Fields,
+  pub readonly values: ProofOnly<Values>,
+}
+  claim @fields.holds(@values)
+
+pub type Values = List<List<u8>>
 
 // Where a field's value is in some text, without its quotes.
 pub data Span { start: u16, size: u16 }
@@ -54,17 +67,56 @@ pub spec fn are_spans_of(spans: [Span], row: SourceRow) -> Bool {
 // scanner, which can be of any size, has `ends`, and its field i ends at `ends[i] - origin`.
 pub data Fields { text: [u8], spans: [Span] = [], ends: [Size] = [], origin: Size = 0 }
 
-pub inline fn new_row(position: Position, raw: [u8], take fields: Fields) -> Row {
-  Row { position, raw, fields }
+pub spec fn Fields.holds(self, values: [List<u8>]) -> Bool {
+  if @ends.size == 0 {
+    spans_hold(@text, @spans, values)
+  } else {
+    ends_hold(@text, @ends, @origin, values)
+  }
+}
+
+pub spec fn spans_hold(text: [u8], spans: [Span], values: [List<u8>]) -> Bool {
+  spans.size == values.size and every i in 0..spans.size { spans[i].holds(text, values[i]) }
+}
+
+pub spec fn Span.holds(self, text: [u8], value: [u8]) -> Bool {
+  @start + @size <= text.size and text[@start..@start + @size] == value
+}
+
+pub spec fn ends_hold(text: [u8], ends: [Size], origin: Int, values: [List<u8>]) -> Bool {
+  ends.size == values.size and every i in 0..ends.size {
+    spells(text, if i == 0 { 0 } else { ends[i - 1] - origin + 1 }, ends[i] - origin, values[i])
+  }
+}
+
+// Whether that part of the text is the value, bare or in quotes.
+spec fn spells(text: [u8], start: Int, end: Int, value: [u8]) -> Bool {
+  0 <= start <= end <= text.size
+    and (text[start..end] == ['"'] + value + ['"']
+      or (text[start..end] == value and value.first() != '"'))
+}
+
+pub inline fn new_row(
+  position: Position,
+  raw: [u8],
+  take fields: Fields,
+  values: ProofOnly<Values>,
+) -> Row {
+  proved require fields.holds(values)
+
+  Row { position, raw, fields, values }
 }
 
 pub inline fn Row.field_count(self) -> Int {
+  claim result == @values.size
+
   if @fields.ends.is_empty() { @fields.spans.size } else { @fields.ends.size }
 }
 
 // A field's value, without its quoting. The first field is 0. Nothing is copied.
 pub inline fn Row.field(self, index: Int) -> [u8] {
   require 0 <= index < @field_count()
+  claim result == @values[index]
 
   if @fields.ends.is_empty() {
     span = @fields.spans[index]

@@ -8,7 +8,8 @@ must only panic explicitly
 import masks
 import ./bits { is_left, low_bits }
 import ./blocks { Carry, Marks, block_size }
-import ./syntax { Kind, Separator, Source, max_input_size }
+import ./options { Separator, max_input_size }
+import ./syntax { Kind, Source }
 
 // Each holds the offset of the byte at fault.
 pub type Fault = stray_quote(Int) | trailing_text(Int)

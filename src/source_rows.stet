@@ -3,7 +3,7 @@
 
 part proofs/source_rows
 
-import ./syntax { Source }
+import ./syntax { Kind, Source }
 
 // The row from `from` up to its line break at `to`.
 pub spec data SourceRow { text: Source, from: Int, to: Int }
@@ -48,7 +48,16 @@ pub spec fn SourceRow.escapes_before(self, at: Int) -> Int {
   @text.count(:escape, at) - @text.count(:escape, @from)
 }
 
+pub spec fn SourceRow.kept_before(self, at: Int) -> Int { at - @from - @escapes_before(at) }
+
 pub spec fn SourceRow.has_escapes(self) -> Bool { @escapes_before(@to) != 0 }
+
+// Whether these are the offsets of all the row's bytes of that kind, up to its line break.
+pub spec fn SourceRow.has_list(self, kind: Kind, items: [Size]) -> Bool {
+  first = @text.count(kind, @from)
+  items.size == @text.count(kind, @to + 1) - first
+    and @text.is_listed(kind, first, items, items.size)
+}
 
 // Those bytes, without the second quote of each doubled pair.
 pub spec fn unescaped(text: Source, from: Int, to: Int) -> [u8] {
@@ -70,4 +79,10 @@ pub spec fn has_pairs(text: Source, from: Int, to: Int) -> Bool {
 
 pub spec fn is_paired(text: Source, at: Int) -> Bool {
   text.byte(at) != '"' or text.has(:escape, at) or text.has(:escape, at + 1)
+}
+
+// Whether `bytes` has that part of the text, when its first byte is the one at `origin`.
+pub spec fn has_copy(bytes: [u8], origin: Int, text: Source, from: Int, to: Int) -> Bool {
+  origin <= from <= to <= origin + bytes.size
+    and every at in from..to { bytes[at - origin] == text.byte(at) }
 }

@@ -4,9 +4,10 @@
 import ./batch { max_window_size }
 import ./buffer { Buffer }
 import ./index { Index }
+import ./options { Separator }
 import ./records { Fields, Position, Reason }
 import ./scanner { Scanner }
-import ./syntax { Separator }
+import ./source_rows { SourceRow }
 
 // How much is scanned at a time, so that the bytes are still in the cache when they're handed out.
 // A restart throws a batch away, so batches start small again after one, and double from there.
@@ -49,10 +50,14 @@ pub type Splitter {
   line: Int = 1,
   shape: Shape = :sound,
   searched_to: Int = 0,  // A broken field's line has no break before this offset.
+
+  pub readonly row: ProofOnly<SourceRow>,  // The one that `advance` last moved past.
 }
 
 pub fn Splitter.new(separator: Separator, max_record_bytes: Int?) -> Splitter {
-  Splitter { scanner: Scanner.new(separator), max_record_bytes }
+  scanner = Scanner.new(separator)
+  row: ProofOnly<SourceRow> = proof_only(SourceRow { text: scanner.text, from: 0, to: 0 })
+  Splitter { scanner, max_record_bytes, row }
 }
 
 // May forget the bytes before the offset `keep_from`.
@@ -118,7 +123,7 @@ fn Splitter.can_index(self) -> Bool {
 // The window is the `size` bytes at `start`, once `incoming` is added.
 fn Splitter.index_window(edit self, edit rows: Index, size: Size, incoming: [u8]) {
   (start, line) = (@start, @line)
-  is_sound = @buffer.add_by(incoming.size, start, (edit bytes) => {
+  is_sound = @buffer.add_by(incoming, start, (edit bytes) => {
     rows.build(edit bytes[..size], incoming, start, line)
   })
 

@@ -3,10 +3,7 @@
 
 part proofs/syntax
 
-pub type Separator = u8 where it != '"' and it != '\r' and it != '\n'
-
-// About 36 petabytes. It leaves room to add to any offset or count.
-pub const max_input_size = 1 << 55
+import ./options { Separator }
 
 // Text that begins with a row, at the offset `start`.
 pub spec data Source { bytes: List<u8>, start: Int, separator: Separator }

@@ -91,3 +91,59 @@ pub proof fn row_has_fields(row: SourceRow) {
 
   syntax.count_grows(row.text, :field_end, row.from, row.to)
 }
+
+pub proof fn unescaped_join(text: Source, from: Int, at: Int, to: Int) {
+  require from <= at <= to
+  decreases to - at
+  claim unescaped(text, from, to) == unescaped(text, from, at) + unescaped(text, at, to)
+
+  if at < to {
+    unescaped_join(text, from, at, to - 1)
+    unescaped_step(text, from, to - 1)
+    unescaped_step(text, at, to - 1)
+  }
+}
+
+pub proof fn unescaped_size(text: Source, from: Int, to: Int) {
+  require text.start <= from <= to
+  decreases to - from
+  claim unescaped(text, from, to).size
+    == to - from - text.count(:escape, to) + text.count(:escape, from)
+
+  if from < to {
+    unescaped_size(text, from, to - 1)
+    unescaped_step(text, from, to - 1)
+    syntax.count_step(text, :escape, to - 1)
+  }
+}
+
+pub proof fn nothing_to_unescape(bytes: [u8], origin: Int, text: Source, from: Int, to: Int) {
+  require has_copy(bytes, origin, text, from, to),
+    every at in from..to { not text.has(:escape, at) }
+  decreases to - from
+  claim unescaped(text, from, to) == bytes[from - origin..to - origin]
+
+  if from < to {
+    nothing_to_unescape(bytes, origin, text, from, to - 1)
+    unescaped_step(text, from, to - 1)
+  }
+}
+
+pub proof fn no_escape_in(row: SourceRow) {
+  require row.is_sound(), not row.has_escapes()
+  claim every at in row.from..row.to { not row.text.has(:escape, at) } by {
+    syntax.none_between(row.text, :escape, row.from, at, row.to)
+  }
+}
+
+pub proof fn ends_are_listed(row: SourceRow, ends: [Size]) {
+  require row.is_sound(), row.has_list(:field_end, ends)
+  claim ends.size == row.field_count() by { syntax.count_step(row.text, :field_end, row.to) }
+  claim every i in 0..ends.size {
+    ends[i] == row.field_end(i) and row.from <= ends[i] <= row.to
+  } by {
+    syntax.nth_is_before(row.text, :field_end, row.first_field() + i, ends[i], row.from)
+    syntax.nth_is_before(row.text, :field_end, row.first_field() + i, ends[i], row.to + 1)
+    syntax.field_ends_at(row.text, ends[i])
+  }
+}

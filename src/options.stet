@@ -1,0 +1,20 @@
+// What a caller can choose.
+
+pub type Separator = u8 where it != '"' and it != '\r' and it != '\n'
+
+pub type Positive = Int where it >= 1
+
+// How many fields a row must have. With `like_first`, the first accepted row decides.
+pub type Columns = like_first | exactly(Positive) | ragged
+
+pub data Options {
+  separator: Separator = ',',
+  columns: Columns = :like_first,
+
+  // Bounds the reader's memory. A record's line ending and a byte order mark aren't counted.
+  max_record_bytes: Positive? = none,
+}
+
+// The most that one reader can be given, which is 36 petabytes. It leaves room to add to any
+// offset.
+pub const max_input_size = 1 << 55

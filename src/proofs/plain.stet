@@ -1,0 +1,47 @@
+part of plain
+
+pub proof fn records_cover(file: File, at: Int, columns: Columns, damage: Damage?) {
+  require 0 <= at <= file.bytes.size, if damage is some(open) { open.start < at }
+  decreases file.bytes.size - at
+  claim cover(file.records(at, columns, damage), damage?.start else at, file.bytes.size)
+
+  unfold file.records(at, columns, damage)
+  if at == file.bytes.size { return }
+
+  piece = file.piece(at)
+  size = file.bytes.size
+  if damage is some(open) and piece.outcome(columns) is :rejected(_) {
+    end = file.line_end(file.text_start(at), file.text_start(at))
+    rest = Damage { start: at, field_start: at, reason: :continued }
+    records_cover(file, end, columns, damage)
+    records_cover(file, end, columns, rest)
+    covers_join(file.rejection(damage, at), file.records(end, columns, rest), open.start, at, size)
+  } else {
+    if piece.shape is :broken(field_start, reason) {
+      records_cover(file, piece.end, columns, Damage { start: at, field_start, reason })
+    } else {
+      record = Record {
+        start: at,
+        end: piece.end,
+        line: line_at(file.bytes, at),
+        outcome: piece.outcome(columns),
+      }
+
+      later = file.records(piece.end, piece.columns_after(columns), none)
+      records_cover(file, piece.end, piece.columns_after(columns), none)
+      covers_join(file.rejection(damage, at), [record], damage?.start else at, at, piece.end)
+      covers_join(
+        file.rejection(damage, at) + [record],
+        later,
+        damage?.start else at,
+        piece.end,
+        size,
+      )
+    }
+  }
+}
+
+proof fn covers_join(first: [Record], second: [Record], start: Int, at: Int, end: Int) {
+  require cover(first, start, at), cover(second, at, end)
+  claim cover(first + second, start, end)
+}
