@@ -45,3 +45,29 @@ proof fn covers_join(first: [Record], second: [Record], start: Int, at: Int, end
   require cover(first, start, at), cover(second, at, end)
   claim cover(first + second, start, end)
 }
+
+// Lines can be counted in any part of the input that doesn't start inside a CR LF.
+pub proof fn lines_of_part(input: [u8], part: [u8], start: Int, at: Int) {
+  require 0 <= start, 0 <= at <= part.size, start + part.size <= input.size
+  require part == input[start..start + part.size], not is_inside_cr_lf(input, start)
+  decreases at
+  claim line_at(input, start + at) == line_at(input, start) + line_at(part, at) - 1
+
+  if at > 0 {
+    lines_of_part(input, part, start, at - 1)
+    unfold line_at(input, start + at)
+    unfold line_at(part, at)
+  }
+}
+
+pub proof fn line_goes_on(file: File, from: Int, at: Int, to: Int) {
+  require 0 <= from <= at <= to <= file.bytes.size, not file.is_too_long(to - 1 - from)
+  require every other in at..to { not is_line_break(file.bytes[other]) }
+  decreases to - at
+  claim file.line_end(from, at) == file.line_end(from, to)
+
+  if at < to {
+    line_goes_on(file, from, at + 1, to)
+    unfold file.line_end(from, at)
+  }
+}
