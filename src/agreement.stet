@@ -184,6 +184,39 @@ pub proof fn row_is_plain(mirror: Mirror, file: File, row: SourceRow, start: Int
   unfold file.piece(start)
 }
 
+// The plain reader finds the same fault in a row that's read as far as `at`.
+pub proof fn damage_is_plain(mirror: Mirror, file: File, from: Int, at: Int, start: Int) {
+  spec (text, piece) = (mirror.text, file.piece(start))
+  spec field_start = text.start_of_field(text.count(:field_end, at))
+  spec is_unclosed = at == file.bytes.size and text.in_quotes(at)
+  spec is_trailing = file.bytes.get(at) == text.byte(at) and text.has(:trailing_text, at)
+
+  require mirror.reads(file, from, at), mirror.shift == 0
+  require 0 <= start < file.bytes.size,
+    file.text_start(start) == from,
+    start == 0 or is_line_break(file.bytes[start - 1])
+
+  claim if mirror.stray is some(first) and first < at { piece.shape is not :sound(_, _) }
+  claim if file.is_too_long(at - from) or is_unclosed or is_trailing {
+    piece.shape is :broken(field, reason)
+      and field == field_start
+      and from <= field <= at
+      and piece.end == file.line_end(from, field)
+      and if file.limit is some(limit) and at - from > limit {
+        reason == :too_long(limit)
+      } else if is_unclosed {
+        reason == :unclosed_quote(field)
+      } else {
+        reason == :text_after_quote(at)
+      }
+  }
+
+  progress_agrees(mirror, file, from, at)
+  plain.stray_stays(file, from, at, file.stop(from, at))
+  unfold file.stop(from, at)
+  unfold file.piece(start)
+}
+
 pub proof fn lines_agree(mirror: Mirror, input: [u8], from: Int, at: Int) {
   spec text = mirror.text
 

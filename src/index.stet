@@ -19,7 +19,7 @@ pub type Index {
   pub readonly separator: Separator,
   pub readonly source: ProofOnly<Source>,  // The window's bytes.
   pub readonly start: Size = 0,            // The window's offset and line in the whole input.
-  line: Size = 1,
+  pub readonly line: Size = 1,
   rows: List<Totals> = [],  // Row n lies between the totals at n and n + 1.
   spans: List<Span> = [],   // Past the last row's fields, this is spare room.
 

@@ -1,18 +1,27 @@
 // Cuts the input into pieces, each of which is a row or a failed attempt at one. Each piece starts
 // where the one before it ended, which is why no byte is lost or given twice.
 
+part splitter_rules, proofs/splitter
+
+must only panic explicitly
+
+import ./agreement { Mirror }
 import ./batch { max_window_size }
 import ./buffer { Buffer }
 import ./index { Index }
-import ./options { Separator }
+import ./options { Positive, Separator, max_input_size }
+import ./plain { File, ending_size, is_inside_cr_lf, is_line_break, line_at }
 import ./records { Fields, Position, Reason }
 import ./scanner { Scanner }
-import ./source_rows { SourceRow }
+import ./source_rows { SourceRow, has_copy }
+import ./syntax { Source }
 
 // How much is scanned at a time, so that the bytes are still in the cache when they're handed out.
 // A restart throws a batch away, so batches start small again after one, and double from there.
 const max_batch_size = 2048
 const min_batch_size = 64
+
+type BatchSize = Int where min_batch_size <= it <= max_batch_size
 
 // The index costs more to start than the scanner does, so it isn't tried on less than this.
 const min_window_size = 512
@@ -37,10 +46,10 @@ pub data BrokenField { start: Int, reason: Reason }
 pub type Splitter {
   pub readonly scanner: Scanner,
   pub readonly is_finished: Bool = false,
-  max_record_bytes: Int?,
+  pub readonly max_record_bytes: Positive?,
   pub readonly buffer: Buffer = Buffer.new(),
   mark_size: Int = 0,
-  batch_size: Int = min_batch_size,
+  batch_size: BatchSize = min_batch_size,
 
   index_from: Int = 0,     // The index isn't tried on a row before this, except on a push.
   no_row_within: Int = 0,  // An input of just this size holds no piece past those in the index.
@@ -50,11 +59,20 @@ pub type Splitter {
   line: Int = 1,
   shape: Shape = :sound,
   searched_to: Int = 0,  // A broken field's line has no break before this offset.
+  first_stray: ProofOnly<Int?> = proof_only(none),
+  strays_end: ProofOnly<Int> = proof_only(0),
 
   pub readonly row: ProofOnly<SourceRow>,  // The one that `advance` last moved past.
 }
 
-pub fn Splitter.new(separator: Separator, max_record_bytes: Int?) -> Splitter {
+pub fn Splitter.new(separator: Separator, max_record_bytes: Positive?) -> Splitter {
+  claim result.is_valid()
+    and result.start == 0
+    and result.input() == []
+    and not result.is_finished
+    and not result.gave_up()
+  claim result.scanner.separator == separator and result.max_record_bytes == max_record_bytes
+
   scanner = Scanner.new(separator)
   row: ProofOnly<SourceRow> = proof_only(SourceRow { text: scanner.text, from: 0, to: 0 })
   Splitter { scanner, max_record_bytes, row }
@@ -62,14 +80,53 @@ pub fn Splitter.new(separator: Separator, max_record_bytes: Int?) -> Splitter {
 
 // May forget the bytes before the offset `keep_from`.
 pub inline fn Splitter.release(edit self, keep_from: Int) {
+  proved require @is_valid() and 0 <= keep_from <= @start
+  claim @is_valid() and @buffer.start <= max(keep_from, old @buffer.start)
+  claim @input().size - @buffer.start <= 2 * (@input().size - keep_from + 1)
+
+  proof open(self)
+
   // The scanner can be one byte behind, when a batch ends between CR and LF.
   @buffer.release(min(keep_from, @scanner.offset))
 }
 
-pub fn Splitter.push(edit self, chunk: [u8]) { @buffer.add(chunk) }
+pub fn Splitter.push(edit self, chunk: [u8]) {
+  proved require @can_take(chunk)
+  claim @is_valid() and @input() == (old self).input() + chunk
+
+  proof about_splitter(self)
+  @buffer.add(chunk)
+  proof stays_valid(old self, self)
+}
+
+pub spec fn Splitter.can_take(self, chunk: [u8]) -> Bool {
+  @is_valid()
+    and (chunk.size == 0 or not @is_finished)
+    and @input().size + chunk.size <= max_input_size
+}
+
+// Whether `rows` has been read to its end, and can be built again.
+pub spec fn is_spent(rows: Index) -> Bool { rows.is_valid() and not rows.has_row() }
+
+// Whether the input from `start` up to the front piece is all in `rows`, and none of it is read
+// yet.
+pub spec fn Splitter.has_listed(self, start: Int, rows: Index) -> Bool {
+  @is_valid()
+    and rows.is_valid()
+    and if rows.has_row() {
+      @follows(rows) and rows.start == start and rows.cursor() == 0
+    } else {
+      @start == start
+    }
+}
 
 // Adds a chunk, and if that's worthwhile, moves past the rows that `rows` can list as it's copied.
 pub inline fn Splitter.push_and_index(edit self, chunk: [u8], edit rows: Index) {
+  proved require @can_take(chunk) and is_spent(rows)
+  claim @has_listed(old @start, rows) and @input() == (old self).input() + chunk
+
+  proof about_splitter(self)
+
   // The bytes that are already here get read again, so there mustn't be more than in the chunk.
   held = @received() - @start
   size = @window_size(held + chunk.size)
@@ -81,9 +138,19 @@ pub inline fn Splitter.push_and_index(edit self, chunk: [u8], edit rows: Index) 
   @push(chunk[size - held..])
 }
 
-pub fn Splitter.finish(edit self) { @is_finished = true }
+pub fn Splitter.finish(edit self) {
+  proved require @is_valid()
+  claim @is_valid() and @is_finished
 
-pub inline fn Splitter.bytes(self, start: Int, end: Int) -> [u8] { @buffer.bytes(start, end) }
+  proof open(self)
+  @is_finished = true
+}
+
+pub inline fn Splitter.bytes(self, start: Int, end: Int) -> [u8] {
+  proved require @buffer.is_valid() and @buffer.start <= start <= end <= @input().size
+
+  @buffer.bytes(start, end)
+}
 
 fn Splitter.received(self) -> Int { @buffer.end }
 
@@ -94,6 +161,8 @@ pub fn Splitter.is_too_long(self, size: Int) -> Bool {
 // How far the front piece may be read. The byte just past the limit could still be its line break.
 // Nothing later may count, or the outcome would depend on how much had been pushed.
 fn Splitter.horizon(self) -> Int {
+  proved require 0 <= @text_start()
+
   if @max_record_bytes is some(limit) and @received() - @text_start() > limit {
     return @text_start() + limit + 1
   }
@@ -103,6 +172,12 @@ fn Splitter.horizon(self) -> Int {
 
 // Moves past as many sound rows as `rows` can list at once. Returns false if there are none.
 pub fn Splitter.advance_by_index(edit self, edit rows: Index) -> Bool {
+  proved require @is_valid() and is_spent(rows)
+  claim @has_listed(old @start, rows)
+    and @input() == (old self).input()
+    and result == rows.has_row()
+
+  proof about_splitter(self)
   size = @window_size(@received() - @start)
   if size < min_window_size or @start < @index_from or not @can_index() { return false }
 
@@ -122,10 +197,21 @@ fn Splitter.can_index(self) -> Bool {
 
 // The window is the `size` bytes at `start`, once `incoming` is added.
 fn Splitter.index_window(edit self, edit rows: Index, size: Size, incoming: [u8]) {
-  (start, line) = (@start, @line)
-  is_sound = @buffer.add_by(incoming, start, (edit bytes) => {
-    rows.build(edit bytes[..size], incoming, start, line)
-  })
+  proved require @can_take(incoming)
+    and @can_index()
+    and rows.is_valid()
+    and not @exceeds_limit(size)
+  proved require fits_window(@input().size - @start, size, incoming)
+  claim @has_listed(old @start, rows) and @input() == (old self).input() + incoming
+
+  start = @start
+  proof open(self)
+  is_sound = add_and_index(edit @buffer, edit rows, start, @line, size, incoming)
+  proof {
+    stays_valid(old self, self)
+    index.about_index(rows)
+    window_ends(self, rows)
+  }
 
   // Another try at the row that stopped the index would stop there again.
   end = start + rows.size()
@@ -139,6 +225,37 @@ fn Splitter.index_window(edit self, edit rows: Index, size: Size, incoming: [u8]
   @scanner.restart(end, @line)
   @batch_size = min_batch_size
   @start = end
+  @strays_end = proof_only(0)
+  proof starts_afresh(self)
+}
+
+spec fn fits_window(held: Int, size: Int, incoming: [u8]) -> Bool {
+  1 <= size <= max_window_size
+    and if incoming.size == 0 { size <= held } else { size == held + incoming.size }
+}
+
+fn add_and_index(
+  edit buffer: Buffer,
+  edit rows: Index,
+  start: Size,
+  line: Size,
+  size: Size,
+  incoming: [u8],
+) -> Bool {
+  proved require buffer.is_valid() and buffer.start <= start <= buffer.end and line <= start + 1
+  proved require buffer.end + incoming.size <= max_input_size
+  proved require rows.is_valid() and fits_window(buffer.end - start, size, incoming)
+  claim buffer.is_valid() and buffer.input == old buffer.input + incoming
+  claim rows.is_valid()
+    and rows.is_built()
+    and rows.source.bytes == buffer.input[start..start + size]
+  claim rows.start == start and rows.line == line and rows.cursor() == 0
+
+  buffer.add_by(
+    incoming,
+    start,
+    (edit bytes) => rows.build(edit bytes[..size], incoming, start, line),
+  )
 }
 
 // Says that the index has seen all that's here, so that there's no need to scan for another row.
@@ -150,47 +267,119 @@ pub fn Splitter.needs_input(self) -> Bool { @no_row_within == @received() and no
 // field. That keeps a search linear: an attempt can only run past its first line if that has an odd
 // number of quotes, and such a line ends any earlier attempt that reaches it.
 pub inline fn Splitter.peek(edit self, is_searching: Bool) -> Piece? {
+  proved require @is_valid()
+  claim @is_valid() and (is_searching or (old self).gave_up() or not @gave_up())
+  claim if result is some(piece) {
+    @has_piece(piece) and @start < piece.position.end <= @input().size
+  } else {
+    not @is_finished or (@start == @input().size and not @gave_up())
+  }
+
   while not @scanner.has_row() and @shape is not :broken(_) {
+    invariant @is_valid() and (is_searching or (old self).gave_up() or not @gave_up())
+    decreases @steps_left()
+
     if not @scan_further(is_searching) { return none }
   }
 
+  proof open(self)
   (text_end, field_count) = if @shape is :broken(_) {
     (try @find_line_end(), 0)
   } else {
+    proof front_row_ends(self)
     row = @scanner.front_row()
     (Int(row.text_end), row.field_count)
   }
 
+  proof open(self)
   position = Position { start: @start, end: try @after_line_break(text_end), line: @line }
   Piece { position, shape: @shape, field_count, is_blank: text_end == @text_start() }
 }
 
 // Moves past the piece that `peek` returned, which ends at `end`.
 pub fn Splitter.advance(edit self, end: Int) {
+  proved require @is_valid() and @ends_at(end)
+  claim @is_valid() and @start == end and not @gave_up()
+  claim if old @shape is :sound {
+    @has_passed(old @start, end) and @row == (old self).front_row()
+  }
+
+  proof open(self)
   if @shape is :broken(_) { return @restart(end) }
-  @line = @scanner.front_row().next_line
+  @pass_row(end, @scanner.front_row().next_line)
+}
+
+inline fn Splitter.pass_row(edit self, end: Int, next_line: Int) {
+  proved require @is_valid() and @scanner.has_row() and @ends_line(@front_row().to, end)
+  proved require @scanner.is_closed
+    or next_line == @scanner.first_line + @scanner.text.count(:line_break, @scanner.next_cut())
+  claim @is_valid() and @start == end and @shape is :sound and @row == (old self).front_row()
+  claim if old @shape is :sound { @has_passed(old @start, end) }
+
+  proof {
+    open(self)
+    front_row_starts(self)
+    front_row_ends(self)
+  }
+
+  @row = proof_only(@front_row())
   @scanner.pop_row()
   @start = end
+  @line = next_line
   @shape = :sound
+  @first_stray = proof_only(none)
+  proof scanner.about_scanner(@scanner)
+  prove @is_in_bounds() and @knows_start() and @is_in_step() and @has_true_shape()
 }
 
 // A shortcut for `peek` and `advance` that suits most rows. It moves past the front piece only if
 // that's already scanned, is sound, has `field_count` fields and has no doubled quotes.
 pub inline fn Splitter.advance_if_simple(edit self, field_count: Int) -> Position? {
+  proved require @is_valid()
+  claim if result is some(position) {
+    @is_valid()
+      and @start == position.end
+      and not @gave_up()
+      and old @start < @start
+      and @has_passed(position.start, position.end)
+      and @row == (old self).front_row()
+      and not @row.has_escapes()
+      and (old self).has_piece(Piece {
+        position,
+        shape: :sound,
+        field_count,
+        is_blank: @row.from == @row.to,
+      })
+  } else {
+    identical(self, old self)
+  }
+
   if not @scanner.has_row() or @shape is not :sound { return none }
+  proof {
+    about_splitter(self)
+    front_row_ends(self)
+  }
+
   row = @scanner.front_row()
   if row.field_count != field_count or row.has_escapes { return none }
 
   is_cr_lf = try @bytes(row.text_end, @received()).be16(0) == 0x0D0A
   position = Position { start: @start, end: row.text_end + 1 + Int(is_cr_lf), line: @line }
-  @scanner.pop_row()
-  @start = position.end
-  @line = row.next_line
+  @pass_row(position.end, row.next_line)
   position
 }
 
 // Moves past just the first line of that piece, and returns where the line ends.
 pub fn Splitter.advance_one_line(edit self, end: Int) -> Int {
+  proved require @is_valid() and @ends_at(end) and @start > 0
+  claim @is_valid() and old @start < @start and @start == result and not @gave_up()
+  claim every file: File {
+    if @could_read(file) {
+      old @start <= file.bytes.size and result == file.line_end(old @start, old @start)
+    }
+  }
+
+  proof open(self)
   piece = @bytes(@start, end)
   line_end = if piece.find_in(line_break) is some(at) {
     @start + at + line_break_size(piece[at..])
@@ -198,59 +387,161 @@ pub fn Splitter.advance_one_line(edit self, end: Int) -> Int {
     end
   }
 
+  spec text_end = @start + (piece.find_in(line_break) else piece.size)
+  prove every at in @start..text_end { not is_line_break(@input()[at]) } by {
+    prove not line_break.has(piece[at - @start])
+  }
+
+  prove @ends_line(text_end, line_end)
+  prove every file: File {
+    if @could_read(file) { line_end == file.line_end(@start, @start) }
+  } by {
+    line_end_is_plain(self, file, @start, text_end, line_end)
+  }
+
   if line_end == end { @advance(end) } else { @restart(line_end) }
   line_end
 }
 
 fn Splitter.restart(edit self, start: Int) {
+  proved require @is_valid() and @knows_mark() and @start < start and @may_start_at(start)
+  claim @is_valid() and @start == start and not @gave_up()
+
+  proof open(self)
   passed = @bytes(@start, start)
+  proof plain.lines_of_part(@input(), passed, @start, passed.size)
   is_mid_line = start < @received() and passed is not [.., '\r' | '\n']
   @line += count_line_breaks(passed)
   @scanner.restart(start, @line)
   @batch_size = min_batch_size
   @start = start
   @shape = :sound
+  (@first_stray, @strays_end) = (proof_only(none), proof_only(0))
 
   // The rest of a line that the limit cut must never pass for a row.
   if is_mid_line { @break_field(:continued) }
+  proof starts_afresh(self)
 }
 
 // The fields of the row that `advance` has just moved past, with their doubled quotes.
 pub inline fn Splitter.fields(self, position: Position) -> Fields {
+  proved require @is_valid() and @has_passed(position.start, position.end)
+  proved require @buffer.start <= position.start and position.end <= @input().size
+  claim result.origin == @row.from and @row.has_list(:field_end, result.ends)
+  claim has_copy(result.text, @row.from, @row.text, @row.from, @row.to)
+
+  proof about_splitter(self)
   origin = max(position.start, @mark_size)
   Fields { text: @bytes(origin, position.end), ends: @scanner.field_ends(), origin }
 }
 
 // Takes one step toward the front piece's end. Returns false if the input has run out.
 inline fn Splitter.scan_further(edit self, is_searching: Bool) -> Bool {
+  proved require @is_valid() and not @has_ending()
+  claim @is_valid() and (is_searching or not @gave_up())
+  claim if result {
+    @steps_left() < (old self).steps_left()
+  } else {
+    not @gave_up() and (not @is_finished or @start == @input().size)
+  }
+
   if @scanner.offset == 0 and not @pass_byte_order_mark() { return false }
 
+  proof open(self)
   scanned = @scanner.offset
   if @scanner.fault is some(:stray_quote(at)) {
-    if is_searching { @break_field(:stray_quote(at)) }
-    if @shape is :sound { @shape = :stray_quote(at) }
-    @scanner.pass_stray_quote()
+    @pass_stray_quote(at, is_searching)
   } else if @scanner.fault is some(:trailing_text(at)) {
+    proof field_start_is_true(self)
     @break_field(:text_after_quote(at))
   } else if @max_record_bytes is some(limit) and scanned - @text_start() > limit {
+    proof field_start_is_true(self)
     @break_field(:too_long(limit))
   } else if scanned < @received() {
-    stop = min(@horizon(), scanned + @batch_size)
-    @batch_size = min(2 * @batch_size, max_batch_size)
-    @scanner.scan(@buffer.bytes_and_spare(scanned), stop - scanned)
+    @scan_batch()
   } else if not @is_finished or @start == scanned {
     return false
   } else if @scanner.is_in_quotes() {
+    proof {
+      last_row_is_open(self)
+      field_start_is_true(self)
+    }
+
     @break_field(:unclosed_quote(@field_start()))
   } else {
-    @scanner.end_last_row()
+    @end_last_row()
   }
 
   true
 }
 
+inline fn Splitter.pass_stray_quote(edit self, at: Int, is_searching: Bool) {
+  proved require @is_valid() and not @has_ending() and @scanner.fault == :stray_quote(at)
+  claim @is_valid() and (is_searching or not @gave_up()) and @steps_left() < (old self).steps_left()
+
+  proof {
+    open(self)
+    field_start_is_true(self)
+  }
+
+  if is_searching { @break_field(:stray_quote(at)) }
+  if @shape is :sound { @shape = :stray_quote(at) }
+  @scanner.pass_stray_quote()
+  (@first_stray, @strays_end) = (proof_only(@first_stray else at), proof_only(at + 1))
+  proof scanner.same_counts(old @scanner.text, @scanner.text, at, @scanner.front_cut())
+  prove @scans_input()
+  prove @is_in_bounds() and @knows_start() and @is_in_step() and @has_true_shape()
+}
+
+inline fn Splitter.scan_batch(edit self) {
+  proved require @can_scan() and @scanner.offset < @input().size
+  claim @is_valid() and @steps_left() < (old self).steps_left()
+
+  proof {
+    open(self)
+    scanner.about_scanner(@scanner)
+  }
+
+  scanned = @scanner.offset
+  stop = min(@horizon(), scanned + @batch_size)
+  @batch_size = min(2 * @batch_size, max_batch_size)
+  @scanner.scan(@buffer.bytes_and_spare(scanned), stop - scanned)
+  proof scan_goes_on(old @scanner, @scanner)
+  prove @scans_input()
+  prove @is_in_bounds() and @knows_start() and @is_in_step() and @has_true_shape()
+}
+
+spec fn Splitter.can_scan(self) -> Bool {
+  @is_valid()
+    and @knows_mark()
+    and not @has_ending()
+    and @scanner.fault is none
+    and not @exceeds_limit(@scanner.offset - @text_start())
+}
+
+inline fn Splitter.end_last_row(edit self) {
+  proved require @can_scan() and @is_finished and not @scanner.text.in_quotes(@scanner.offset)
+  proved require @start < @scanner.offset and @scanner.offset == @input().size
+  claim @is_valid() and @has_ending()
+
+  proof {
+    open(self)
+    last_row_is_open(self)
+  }
+
+  @scanner.end_last_row()
+  proof scan_goes_on(old @scanner, @scanner)
+  prove @scans_input()
+  prove @is_in_bounds() and @knows_start() and @is_in_step() and @has_true_shape()
+}
+
 // Returns false if too little has come to tell whether the input starts with a mark.
 fn Splitter.pass_byte_order_mark(edit self) -> Bool {
+  proved require @is_valid() and @scanner.offset == 0
+  claim @is_valid() and not @has_ending() and @steps_left() <= (old self).steps_left()
+  claim if result { @knows_mark() } else { not @is_finished }
+
+  proof open(self)
   input = @bytes(0, @received())
   if not input.starts_with(byte_order_mark) {
     return @is_finished or not byte_order_mark.starts_with(input)
@@ -258,25 +549,44 @@ fn Splitter.pass_byte_order_mark(edit self) -> Bool {
 
   @mark_size = byte_order_mark.size
   @scanner.restart(@mark_size, @line)
+  prove @is_in_bounds() and @knows_start() and @is_in_step() and @has_true_shape()
   true
 }
 
 // A byte order mark is part of the first piece, but not of its first field.
 fn Splitter.text_start(self) -> Int { max(@start, @mark_size) }
 
+spec fn Splitter.is_in_a_field(self) -> Bool {
+  @scanner.is_valid() and not @scanner.has_row() and not @scanner.is_closed
+}
+
 // Where the field that's being scanned starts.
 fn Splitter.field_start(self) -> Int {
+  proved require @is_in_a_field()
+
   @scanner.last_separator().map(at => at + 1) else @text_start()
 }
 
 fn Splitter.break_field(edit self, reason: Reason) {
+  proved require @is_in_a_field()
+
   @searched_to = @field_start()
   @shape = :broken(BrokenField { start: @searched_to, reason })
 }
 
 // Finds the end of a broken field's line, or the place where the limit cuts it.
 fn Splitter.find_line_end(edit self) -> Int? {
+  proved require @is_valid() and @shape is :broken(_)
+  claim @is_valid()
+    and if result is some(at) { at == @text_end() and @stops_text(at) } else { not @is_finished }
+
+  proof open(self)
   rest = @bytes(@searched_to, @horizon())
+  spec found = @searched_to + (rest.find_in(line_break) else rest.size)
+  prove every at in @searched_to..found { not is_line_break(@input()[at]) } by {
+    prove not line_break.has(rest[at - @searched_to])
+  }
+
   @searched_to += rest.find_in(line_break) else rest.size
   if @is_too_long(@searched_to - @text_start()) { return @searched_to - 1 }
   if @searched_to < @received() or @is_finished { @searched_to } else { none }
@@ -284,6 +594,9 @@ fn Splitter.find_line_end(edit self) -> Int? {
 
 // Steps over the line break at `at`, if there's one. A CR has to wait for the byte after it.
 fn Splitter.after_line_break(self, at: Int) -> Int? {
+  proved require @buffer.is_valid() and @buffer.start <= at and @stops_text(at)
+  claim if result is some(end) { @ends_line(at, end) } else { not @is_finished }
+
   rest = @bytes(at, @received())
   if rest is ['\r'] and not @is_finished { none } else { at + line_break_size(rest) }
 }
@@ -297,8 +610,13 @@ fn line_break_size(bytes: [u8]) -> Int {
 }
 
 fn count_line_breaks(bytes: [u8]) -> Int {
+  claim result == line_at(bytes, bytes.size) - 1
+
   var count = 0
   for at, byte in bytes {
+    invariant count + Int(is_inside_cr_lf(bytes, at)) == line_at(bytes, at) - 1
+
+    proof unfold line_at(bytes, at + 1)
     if byte == '\n' or (byte == '\r' and bytes.get(at + 1) != '\n') { count += 1 }
   }
 

@@ -71,3 +71,14 @@ pub proof fn line_goes_on(file: File, from: Int, at: Int, to: Int) {
     unfold file.line_end(from, at)
   }
 }
+
+pub proof fn stray_stays(file: File, from: Int, at: Int, to: Int) {
+  require 0 <= from <= at <= to <= file.bytes.size
+  decreases to - at
+  claim if file.progress(from, at).stray is not none { file.progress(from, to).stray is not none }
+
+  if at < to {
+    stray_stays(file, from, at, to - 1)
+    unfold file.progress(from, to)
+  }
+}

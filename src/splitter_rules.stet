@@ -1,0 +1,222 @@
+// What holds of a splitter between its calls. None of it is built.
+
+part of splitter
+
+pub spec fn Splitter.is_valid(self) -> Bool {
+  opaque
+  @buffer.is_valid()
+    and @scanner.is_valid()
+    and @is_in_bounds()
+    and @knows_start()
+    and @is_in_step()
+    and @has_true_shape()
+}
+
+pub spec fn Splitter.input(self) -> [u8] { @buffer.input }
+
+// Whether that could be the whole input, of which the splitter has seen the start.
+pub spec fn Splitter.could_read(self, file: File) -> Bool {
+  file.separator == @scanner.separator
+    and file.limit == @max_record_bytes
+    and @input().is_prefix_of(file.bytes)
+    and (not @is_finished or file.bytes.size == @input().size)
+}
+
+spec fn Splitter.exceeds_limit(self, size: Int) -> Bool {
+  @max_record_bytes is some(limit) and size > limit
+}
+
+// The scanner has looked at the byte at fault too.
+spec fn Splitter.seen(self) -> Int { @scanner.offset + Int(@scanner.fault is not none) }
+
+spec fn Splitter.is_in_bounds(self) -> Bool {
+  @buffer.start <= min(@start, @scanner.offset)
+    and max(@text_start(), @seen()) <= @input().size
+    and not @exceeds_limit(@seen() + Int(@scanner.is_closed) - 1 - @text_start())
+    and (@start < @input().size or not @has_ending())
+}
+
+spec fn Splitter.has_ending(self) -> Bool { @scanner.has_row() or @shape is :broken(_) }
+
+spec fn Splitter.knows_start(self) -> Bool {
+  (@start == 0 or @may_start_at(@start))
+    and if @scanner.offset == 0 {
+      @start == 0
+        and @mark_size == 0
+        and @shape is :sound
+        and not @scanner.is_closed
+        and @scanner.fault is none
+    } else {
+      @knows_mark()
+    }
+}
+
+spec fn Splitter.knows_mark(self) -> Bool {
+  input = @input()
+  may_grow_into_one =
+    input.size < 3 and (input.size < 1 or input[0] == 0xEF) and (input.size < 2 or input[1] == 0xBB)
+  @mark_size == 3 * Int(plain.has_mark(input)) and (@is_finished or not may_grow_into_one)
+}
+
+// A piece never ends inside a CR LF, or where more input could make it longer.
+spec fn Splitter.may_start_at(self, at: Int) -> Bool {
+  max(1, @mark_size) <= at <= @input().size
+    and not is_inside_cr_lf(@input(), at)
+    and (at < @input().size or @is_finished or @input()[at - 1] == '\n')
+}
+
+// Whether the scanner's front row is the splitter's front piece.
+spec fn Splitter.is_in_step(self) -> Bool {
+  if @scanner.is_closed {
+    if not @is_finished or @scanner.offset != @input().size { return false }
+    if not @scanner.has_row() { return @start == @input().size }
+    if @scanner.next_cut() != @scanner.scanned() { return false }
+  }
+
+  (text, cut) = (@scanner.text, @scanner.front_cut())
+  @line == line_at(@input(), @start)
+    and @line == @scanner.first_line + text.count(:line_break, cut)
+    and (@text_start() == cut
+      or (@text_start() == cut + 1 and text.start < cut and is_inside_cr_lf(@input(), cut)))
+    and (cut == text.start or @input().get(cut - 1) == text.byte(cut - 1))
+    and @scans_input()
+}
+
+spec fn Splitter.mirror(self) -> Mirror {
+  Mirror { text: @scanner.text, shift: 0, stray: @first_stray }
+}
+
+// Whether the scanner has seen the input's own bytes, apart from the front piece's stray quotes.
+spec fn Splitter.scans_input(self) -> Bool {
+  cut = @scanner.front_cut()
+  @mirror().shows(@input(), cut, @seen())
+    and has_copy(@input(), 0, @scanner.text, max(cut, @strays_end), @seen())
+    and @strays_end <= @front_row().to
+    and if @first_stray is some(at) { @text_start() <= at < @strays_end }
+}
+
+// As much of the front piece as has been scanned.
+pub spec fn Splitter.front_row(self) -> SourceRow {
+  to = if @scanner.has_row() { @scanner.next_cut() - 1 } else { @scanner.offset }
+  SourceRow { text: @scanner.text, from: @text_start(), to }
+}
+
+spec fn Splitter.has_true_shape(self) -> Bool {
+  is_mid_line = 0 < @start < @input().size and not is_line_break(@input()[@start - 1])
+  match @shape {
+    :sound => not is_mid_line and @first_stray is none
+    :stray_quote(at) => not is_mid_line and @first_stray == at
+    :broken(field) => is_mid_line == (field.reason is :continued)
+      and not @scanner.has_row()
+      and @has_searched(field)
+      and @has_true_reason(field)
+  }
+}
+
+spec fn Splitter.has_searched(self, field: BrokenField) -> Bool {
+  0 <= @text_start() <= field.start <= @searched_to <= @input().size
+    and not @exceeds_limit(@searched_to - 1 - @text_start())
+    and (field.start == @text_start() or @input()[field.start - 1] == @scanner.separator)
+    and every at in field.start..@searched_to { not is_line_break(@input()[at]) }
+}
+
+spec fn Splitter.has_true_reason(self, field: BrokenField) -> Bool {
+  (text, offset) = (@scanner.text, @scanner.offset)
+  is_latest = field.start == text.start_of_field(text.count(:field_end, offset))
+  is_over_limit = @exceeds_limit(offset - @text_start())
+  match field.reason {
+    :continued => field.start == @start
+    :stray_quote(_) => @first_stray is not none
+    :text_after_quote(at) => is_latest and @scanner.fault == :trailing_text(at)
+    :too_long(limit) => is_latest and is_over_limit and @max_record_bytes == limit
+    :unclosed_quote(at) => is_latest
+      and at == field.start
+      and not is_over_limit
+      and @is_finished
+      and @text_start() < offset
+      and offset == @input().size
+      and text.in_quotes(offset)
+    :wrong_field_count(_, _) | :blank_line => false
+  }
+}
+
+// Only a search for a believable row gives up on a piece at its stray quote.
+pub spec fn Splitter.gave_up(self) -> Bool {
+  @shape is :broken(field) and field.reason is :stray_quote(_)
+}
+
+// Whether `peek` has settled that the front piece ends there.
+pub spec fn Splitter.ends_at(self, end: Int) -> Bool {
+  @has_ending() and @ends_line(@text_end(), end)
+}
+
+spec fn Splitter.text_end(self) -> Int {
+  if @shape is not :broken(_) { return @front_row().to }
+  @searched_to - Int(@exceeds_limit(@searched_to - @text_start()))
+}
+
+// Whether a line's text stops at `at`, and its line ending, if it has one, at `end`.
+spec fn Splitter.ends_line(self, at: Int, end: Int) -> Bool {
+  @stops_text(at)
+    and end == at + ending_size(@input(), at)
+    and (@is_finished or at + 1 < @input().size or @input().get(at) != '\r')
+}
+
+spec fn Splitter.stops_text(self, at: Int) -> Bool {
+  0 <= @text_start() <= at <= @input().size
+    and not @exceeds_limit(at - @text_start())
+    and if at == @input().size {
+      @is_finished
+    } else {
+      is_line_break(@input()[at]) or @exceeds_limit(at + 1 - @text_start())
+    }
+}
+
+pub spec fn Splitter.has_piece(self, piece: Piece) -> Bool {
+  @ends_at(piece.position.end)
+    and piece.position.start == @start
+    and piece.position.line == @line
+    and piece.shape == @shape
+    and if @shape is :sound {
+      piece.field_count == @front_row().field_count()
+        and piece.is_blank == (@front_row().from == @front_row().to)
+    }
+}
+
+// Whether `fields` can still give the sound row that was there.
+pub spec fn Splitter.has_passed(self, start: Int, end: Int) -> Bool {
+  @row.is_sound()
+    and @row.text == @scanner.text
+    and @scanner.has_popped()
+    and @row.from == max(start, @mark_size)
+    and @row.to + 1 == @scanner.front_cut()
+    and @row.to <= end
+    and counts_alike(@row.text, @scanner.popped_cut(), @row.from)
+    and has_copy(@input(), 0, @row.text, @row.from, @row.to)
+}
+
+spec fn counts_alike(text: Source, a: Int, b: Int) -> Bool {
+  text.count(:field_end, a) == text.count(:field_end, b)
+    and text.count(:escape, a) == text.count(:escape, b)
+    and text.count(:row_end, a) == text.count(:row_end, b)
+    and text.count(:line_break, a) == text.count(:line_break, b)
+}
+
+// Whether the index's window is the input's own bytes, from the start of a line, and its rows lead
+// up to the front piece.
+pub spec fn Splitter.follows(self, rows: Index) -> Bool {
+  size = rows.source.end()
+  rows.is_built()
+    and @start == rows.start + rows.size()
+    and max(1, @buffer.start) <= rows.start < @input().size
+    and not @exceeds_limit(size)
+    and has_copy(@input(), -rows.start, rows.source, 0, size)
+    and is_line_break(@input()[rows.start - 1])
+    and not is_inside_cr_lf(@input(), rows.start)
+    and rows.line == line_at(@input(), rows.start)
+}
+
+// Each step of `peek` makes this smaller.
+spec fn Splitter.steps_left(self) -> Int {
+  if @has_ending() { 0 } else { 1 + max(2 * @input().size - @scanner.offset - @seen(), 0) }
+}
