@@ -3,10 +3,17 @@
 
 pub module
 
+part src/reader_rules, src/proofs/reader
+
+must only panic explicitly
+
 import ./src/index { Index }
-import ./src/options as settings
+import ./src/options as settings { max_input_size }
+import ./src/plain { File, line_at }
 import ./src/records { Fields }
+import ./src/source_rows
 import ./src/splitter { BrokenField, Piece, Splitter }
+import ./src/syntax
 import ./src/unescape { Unescaper }
 
 pub type Record = records.Record
@@ -28,6 +35,7 @@ pub type Reader {
   current: Current = :nothing,
   damage: Damage? = none,
 }
+  claim @is_valid()
 
 // Most records are rows that the index describes just as they are.
 type Current = indexed | judged(Judged) | nothing
@@ -41,29 +49,52 @@ data Damage { position: Position, field: BrokenField }
 type Verdict = in_place | unescaped | rejected(Reason)
 
 pub fn Reader.new(options: Options = Options {}) -> Reader {
-  var reader = Reader {
-    index: Index.new(options.separator),
+  claim result.input() == [] and not result.is_finished()
+  claim every file: File {
+    result.could_read(file)
+        == (file.separator == options.separator and file.limit == options.max_record_bytes)
+      and result.remaining(file) == file.records(0, options.columns, none)
+  }
+
+  var rows = Index.new(options.separator)
+  if options.columns is :exactly(count) { rows.expect_width(count) }
+  Reader {
+    index: rows,
     splitter: Splitter.new(options.separator, options.max_record_bytes),
     unescaper: Unescaper.new(),
     columns: options.columns,
   }
-
-  if options.columns is :exactly(count) { reader.index.expect_width(count) }
-  reader
 }
 
 // Adds the next bytes of the input. They're copied, so the caller can reuse the chunk.
 pub inline fn Reader.push(edit self, chunk: [u8]) {
-  require not @is_finished()
+  require not @is_finished(), @pushed_size() + chunk.size <= max_input_size
+  claim @input() == (old self).input() + chunk and @shown() == (old self).shown()
+  claim every file: File { @remaining(file) == (old self).remaining(file) }
 
-  @splitter.release(@oldest_needed())
+  proof about_reader(self)
 
   // Indexing would disturb a record that the caller can still ask for.
-  if @current is :nothing and not @index.has_row() and @can_index() {
+  may_index = @current is :nothing and not @index.has_row() and @can_index()
+  @splitter.release(@oldest_needed())
+  if may_index {
     @splitter.push_and_index(chunk, edit @index)
   } else {
     @splitter.push(chunk)
+    proof if @index.has_row() or @current is :indexed {
+      splitter.still_follows(old @splitter, @splitter, @index)
+    }
   }
+
+  proof plain.lines_of_part(@input(), (old self).input(), 0, (old self).given_size())
+}
+
+// How many bytes have been pushed.
+pub fn Reader.pushed_size(self) -> Size {
+  claim result == @input().size
+
+  proof about_reader(self)
+  @splitter.buffer.end
 }
 
 fn Reader.oldest_needed(self) -> Int {
@@ -76,14 +107,38 @@ fn Reader.oldest_needed(self) -> Int {
 }
 
 // Says that the input has ended, so that `next` can give its last records.
-pub fn Reader.finish(edit self) { @splitter.finish() }
+pub fn Reader.finish(edit self) {
+  claim @is_finished() and @shown() == (old self).shown()
+  claim every file: File { @remaining(file) == (old self).remaining(file) }
+
+  @splitter.finish()
+}
 
 pub fn Reader.is_finished(self) -> Bool { @splitter.is_finished }
 
 // Moves to the next record. False means that more input is needed, or after `finish`, that there
 // are no more records.
 pub inline fn Reader.next(edit self) -> Bool {
+  // It moves to the plain reader's next record, whatever input is still to come.
+  claim every file: File {
+    if @could_read(file) { (old self).remaining(file) == @shown() + @remaining(file) }
+  }
+
+  claim @shown().size == Int(result) and @input() == (old self).input()
+  claim if @is_finished() and not result {
+    every file: File {
+      if @could_read(file) { @remaining(file) == [] }
+    }
+  }
+
+  claim terminates
+
   if @index.pop_row_if_simple() {
+    proof {
+      about_popped(@index)
+      indexed_row_is_next(old self, @index)
+    }
+
     @current = :indexed
     return true
   }
@@ -93,26 +148,46 @@ pub inline fn Reader.next(edit self) -> Bool {
 
 // Being `simd` keeps this out of the caller's loop.
 simd fn Reader.next_with_care(edit self) -> Bool {
+  claim finds(old self, @current, self) and @input() == (old self).input()
+
+  @current = :nothing
   @current = @find_current()
   @current is not :nothing
 }
 
 fn Reader.find_current(edit self) -> Current {
+  proved require @current is :nothing
+  claim finds(old self, result, self) and @input() == (old self).input()
+
   if not @index.has_row() {
     if @splitter.needs_input() { return :nothing }
     if not (@can_index() and @splitter.advance_by_index(edit @index)) {
-      return if @find_record() is some(record) { :judged(record) } else { :nothing }
+      return current_of(@find_record())
     }
   }
 
   @take_indexed_row()
 }
 
+fn current_of(found: Judged?) -> Current {
+  if found is some(record) { :judged(record) } else { :nothing }
+}
+
 // The record that `next` moved to. It panics unless the latest `next` returned true.
 pub inline fn Reader.record(self) -> Record {
+  claim [as_plain(result)] == @shown()
+  claim 0 <= result.position().start < result.position().end <= @input().size
+    and result.raw() == @input()[result.position().start..result.position().end]
+
+  proof about_reader(self)
   if @current is :indexed {
     window = @splitter.buffer.bytes_and_spare(@index.start)
     fields = Fields { text: window, spans: @index.row_spans() }
+    proof {
+      about_popped(@index)
+      records.spans_hold_values(@index.row(), window, fields.spans)
+    }
+
     return :accepted(
       records.new_row(
         @index.row_position(),
@@ -126,9 +201,11 @@ pub inline fn Reader.record(self) -> Record {
   :judged(Judged { position, verdict }) = @current else panic("`next` hasn't found a record")
   raw = @splitter.bytes(position.start, position.end)
   match verdict {
-    :in_place => :accepted(
-      records.new_row(position, raw, @splitter.fields(position), proof_only(@splitter.row.values()))
-    )
+    :in_place => {
+      fields = @splitter.fields(position)
+      proof records.ends_hold_in_place(@splitter.row, fields.text, fields.ends)
+      :accepted(records.new_row(position, raw, fields, proof_only(@splitter.row.values())))
+    }
     :unescaped => :accepted(records.new_row(position, raw, @unescaper.fields(), @unescaper.values))
     :rejected(reason) => :rejected(Rejection { position, raw, reason })
   }
@@ -137,7 +214,16 @@ pub inline fn Reader.record(self) -> Record {
 fn Reader.can_index(self) -> Bool { @damage is none and @columns is not :like_first }
 
 fn Reader.take_indexed_row(edit self) -> Current {
+  proved require @current is :nothing and @index.has_row()
+  claim finds(old self, result, self)
+
+  proof about_reader(self)
   @index.pop_row()
+  proof {
+    about_popped(@index)
+    indexed_row_is_next(old self, @index)
+  }
+
   window = @splitter.buffer.bytes_and_spare(@index.start)
   raw = @index.row_bytes(window)
   piece = Piece {
@@ -157,12 +243,32 @@ fn Reader.take_indexed_row(edit self) -> Current {
 }
 
 fn Reader.find_record(edit self) -> Judged? {
+  proved require @is_scanning()
+  claim finds(old self, current_of(result), self)
+
   if @damage is not none { return @find_end_of_damage() }
   if @columns is :exactly(count) and @splitter.advance_if_simple(count) is some(position) {
+    proof {
+      row = Piece {
+        position,
+        shape: :sound,
+        field_count: count,
+        is_blank: @splitter.row.from == @splitter.row.to,
+      }
+
+      splitter.about_piece(old @splitter, row)
+      piece_is_next(old self, row)
+    }
+
     return Judged { position, verdict: :in_place }
   }
 
   piece = try @splitter.peek(is_searching: false)
+  proof {
+    splitter.about_piece(@splitter, piece)
+    piece_is_next(self, piece)
+  }
+
   @splitter.advance(piece.position.end)
   if piece.shape is :broken(field) {
     @damage = Damage { position: piece.position, field }
@@ -180,27 +286,66 @@ fn Reader.find_record(edit self) -> Judged? {
 
 // The believable row that ends the damage stays in the splitter, for the next call.
 fn Reader.find_end_of_damage(edit self) -> Judged? {
-  edit damage = @damage else panic("there's no damage to end")
+  proved require @is_scanning() and @damage is not none
+  claim finds(old self, current_of(result), self)
+
+  proof about_reader(self)
   loop {
+    invariant @damage is not none and @splitter.start <= @input().size
+    invariant every file: File {
+      if @could_read(file) { @remaining(file) == (old self).remaining(file) }
+    }
+
+    decreases @splitter.buffer.end - @splitter.start
+
+    damage = @damage else never
     piece = @splitter.peek(is_searching: true) else {
-      if @splitter.is_finished { break }
-      return none
+      if not @splitter.is_finished { return none }
+      proof input_ends_damage(self, damage)
+      break
     }
 
-    if flaw(piece, @columns) is none { break }
-    end = @splitter.advance_one_line(piece.position.end)
-    if @splitter.is_too_long(end - damage.position.start) {
-      field = BrokenField { start: piece.position.start, reason: :continued }
-      rest = Damage { position: Position { ..piece.position, end }, field }
-      return replace(edit damage, rest).rejection()
+    if flaw(piece, @columns) is none {
+      proof row_ends_damage(self, damage, piece)
+      break
     }
 
-    damage.position.end = end
+    if @add_line_to_damage(piece) is some(part) { return part }
+    proof about_reader(self)
   }
 
-  rejection = damage.rejection()
-  @damage = none
-  rejection
+  (@damage.take() else never).rejection()
+}
+
+// If the piece's first line would take the damage over the limit, it starts the next part, and this
+// returns the part before it.
+fn Reader.add_line_to_damage(edit self, piece: Piece) -> Judged? {
+  proved require @is_scanning() and @damage is not none
+  proved require @splitter.has_piece(piece) and flaw(piece, @columns) is not none
+  claim @damage is not none and old @splitter.start < @splitter.start
+  claim if result is some(part) {
+    finds(old self, :judged(part), self)
+  } else {
+    every file: File {
+      if @could_read(file) { @remaining(file) == (old self).remaining(file) }
+    }
+  }
+
+  proof splitter.about_piece(@splitter, piece)
+  damage = @damage else never
+  end = @splitter.advance_one_line(piece.position.end)
+  proof line_is_damage(old self, damage, piece, end)
+  if @splitter.is_too_long(end - damage.position.start) {
+    @damage = continuation(Position { ..piece.position, end })
+    return damage.rejection()
+  }
+
+  @damage = Damage { ..damage, position: Position { ..damage.position, end } }
+  none
+}
+
+fn continuation(position: Position) -> Damage {
+  Damage { position, field: BrokenField { start: position.start, reason: :continued } }
 }
 
 fn Damage.rejection(self) -> Judged {
@@ -233,6 +378,23 @@ fn flaw(piece: Piece, columns: Columns) -> Reason? {
 
 // Prepares the row that the splitter has just moved past.
 fn Reader.accept(edit self, row: Piece) -> Verdict {
+  proved require @is_scanning() and @damage is none and row.field_count >= 1
+  proved require @splitter.buffer.start <= row.position.start < row.position.end
+    and row.position.end == @splitter.start
+  proved require @splitter.has_passed(row.position.start, row.position.end)
+  claim @columns
+    == if old @columns is :like_first { :exactly(row.field_count) } else { old @columns }
+  claim if @splitter.row.has_escapes() {
+    result is :unescaped and @unescaper.values == @splitter.row.values()
+  } else {
+    result is :in_place
+  }
+
+  proof {
+    about_reader(self)
+    syntax.count_step(@splitter.row.text, :escape, @splitter.row.to)
+  }
+
   if @columns is :like_first {
     @columns = :exactly(row.field_count)
     @index.expect_width(row.field_count)

@@ -242,8 +242,9 @@ fn add_and_index(
   size: Size,
   incoming: [u8],
 ) -> Bool {
-  proved require buffer.is_valid() and buffer.start <= start <= buffer.end and line <= start + 1
-  proved require buffer.end + incoming.size <= max_input_size
+  require buffer.start <= start <= buffer.end, buffer.end + incoming.size <= max_input_size
+  require 1 <= size <= max_window_size, incoming.size <= size <= buffer.end + incoming.size - start
+  proved require buffer.is_valid() and line <= start + 1
   proved require rows.is_valid() and fits_window(buffer.end - start, size, incoming)
   claim buffer.is_valid() and buffer.input == old buffer.input + incoming
   claim rows.is_valid()

@@ -73,3 +73,18 @@ proof fn field_wraps_value(row: SourceRow, i: Int) {
     source_rows.unescaped_step(text, start + 1, end - 1)
   }
 }
+
+pub proof fn ends_hold_in_place(row: SourceRow, text: [u8], ends: [Size]) {
+  require row.is_sound(), not row.has_escapes(), row.has_list(:field_end, ends)
+  require has_copy(text, row.from, row.text, row.from, row.to)
+  claim ends.size > 0 and ends_hold(text, ends, row.from, row.values())
+
+  source_rows.no_escape_in(row)
+  source_rows.ends_are_listed(row, ends)
+  source_rows.nothing_to_unescape(text, row.from, row.text, row.from, row.to)
+  prove every i in 0..ends.size { row.escapes_before(ends[i]) == 0 } by {
+    syntax.none_between(row.text, :escape, row.from, ends[i], row.to)
+  }
+
+  ends_hold_values(row, text, ends, row.from)
+}

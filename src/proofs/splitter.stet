@@ -357,3 +357,21 @@ proof fn window_ends(splitter: Splitter, rows: Index) {
   prove size == text.end() or input[start + size] == text.byte(size)
   agreement.lines_agree(Mirror { text, shift: start, stray: none }, input, 0, size)
 }
+
+pub proof fn about_piece(splitter: Splitter, piece: Piece) {
+  require splitter.is_valid(), splitter.has_piece(piece)
+  claim splitter.buffer.start
+    <= splitter.start
+    < piece.position.end
+    <= splitter.input().size
+    <= max_input_size
+  claim piece.position.line == line_at(splitter.input(), splitter.start)
+  claim if piece.shape is :broken(field) { 0 <= field.start <= max_input_size }
+  claim if piece.shape is :sound { 1 <= piece.field_count <= max_input_size + 1 }
+
+  open(splitter)
+  if splitter.scanner.has_row() {
+    front_row_starts(splitter)
+    source_rows.row_has_fields(splitter.front_row())
+  }
+}

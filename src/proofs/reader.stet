@@ -1,0 +1,199 @@
+part of quotedfields
+
+proof fn about_reader(reader: Reader) {
+  spec (rows, buffer) = (reader.index, reader.splitter.buffer)
+  claim buffer.is_valid() and reader.splitter.scanner.is_valid()
+  claim buffer.start <= reader.given_size() <= reader.splitter.start <= buffer.end
+  claim if rows.is_built() { rows.cursor() <= rows.size() <= rows.source.end() }
+
+  splitter.about_splitter(reader.splitter)
+  if rows.is_built() { index.about_index(rows) }
+}
+
+proof fn about_popped(rows: Index) {
+  spec row = rows.row()
+
+  require rows.is_valid(), rows.has_popped()
+
+  claim rows.is_built()
+    and row.is_sound()
+    and 0 <= row.from <= row.to < rows.cursor() <= rows.size() <= rows.source.end()
+  claim rows.has_row() == (rows.cursor() < rows.size())
+  claim (row.from == row.to) == plain.is_line_break(row.text.byte(row.from))
+
+  index.about_popped_row(rows)
+  index.about_index(rows)
+  syntax.none_between(row.text, :row_end, row.from, row.from, row.to)
+}
+
+spec fn outcome_of(piece: Piece, columns: Columns, values: [List<u8>]) -> plain.Outcome {
+  if flaw(piece, columns) is some(reason) { :rejected(reason) } else { :accepted(values) }
+}
+
+proof fn flaw_is_plain(piece: Piece, columns: Columns, values: [List<u8>], end: Int) {
+  require piece.shape is :sound,
+    piece.field_count == values.size,
+    1 <= values.size <= max_input_size + 1
+  require if piece.is_blank { values.size == 1 }
+  claim plain.Piece { end, shape: :sound(values, piece.is_blank) }.outcome(columns)
+    == outcome_of(piece, columns, values)
+}
+
+spec fn popped_piece(rows: Index) -> Piece {
+  require rows.is_valid(), rows.has_popped()
+
+  is_blank = rows.row().from == rows.row().to
+  Piece {
+    position: rows.row_position(),
+    shape: :sound,
+    field_count: rows.row_spans().size,
+    is_blank,
+  }
+}
+
+proof fn indexed_row_is_next(reader: Reader, rows: Index) {
+  spec (row, columns) = (rows.row(), reader.columns)
+
+  require reader.index.has_row(), reader.splitter.follows(rows), rows.is_valid(), rows.has_popped()
+  require rows.start + row.from == reader.next_line_start(),
+    rows.separator == reader.index.separator
+
+  claim every file: File {
+    if reader.could_read(file) {
+      reader.remaining(file)
+        == [indexed_record(rows, outcome_of(popped_piece(rows), columns, row.values()))]
+          + file.records(rows.start + rows.cursor(), columns, none)
+    }
+  } by {
+    about_popped(rows)
+    source_rows.row_has_fields(row)
+    splitter.indexed_row_is_plain(reader.splitter, rows, file)
+    flaw_is_plain(popped_piece(rows), columns, row.values(), rows.start + rows.cursor())
+    unfold file.records(rows.start + row.from, columns, none)
+  }
+}
+
+proof fn piece_is_judged(reader: Reader, piece: Piece, file: File) {
+  spec (columns, start) = (reader.columns, reader.splitter.start)
+
+  require reader.splitter.has_piece(piece), reader.could_read(file), 0 <= start < file.bytes.size
+
+  claim if reader.splitter.gave_up() {
+    file.piece(start).outcome(columns) is :rejected(_)
+  } else {
+    file.piece(start).outcome(columns)
+      == outcome_of(piece, columns, reader.splitter.front_row().values())
+  }
+
+  splitter.about_piece(reader.splitter, piece)
+  splitter.piece_is_plain(reader.splitter, piece, file)
+  if piece.shape is :sound {
+    flaw_is_plain(piece, columns, reader.splitter.front_row().values(), piece.position.end)
+  }
+}
+
+// Outside damage, a piece either opens some or is the next record.
+proof fn piece_is_next(reader: Reader, piece: Piece) {
+  spec (columns, position) = (reader.columns, piece.position)
+  spec outcome = outcome_of(piece, columns, reader.splitter.front_row().values())
+
+  require reader.is_scanning(), reader.damage is none, reader.splitter.has_piece(piece)
+
+  claim every file: File {
+    if reader.could_read(file) {
+      reader.remaining(file)
+        == if piece.shape is :broken(field) {
+          file.records(position.end, columns, plain_damage(Damage { position, field }))
+        } else {
+          [plain_record(position, outcome)]
+            + file.records(position.end, columns_after(piece, columns), none)
+        }
+    }
+  } by {
+    splitter.about_piece(reader.splitter, piece)
+    splitter.piece_is_plain(reader.splitter, piece, file)
+    piece_is_judged(reader, piece, file)
+    unfold file.records(position.start, columns, none)
+  }
+}
+
+spec fn columns_after(piece: Piece, columns: Columns) -> Columns {
+  if columns is :like_first and flaw(piece, columns) is none {
+    :exactly(max(piece.field_count, 1))
+  } else {
+    columns
+  }
+}
+
+proof fn rejection_is_plain(reader: Reader, damage: Damage, file: File) {
+  require reader.damage == damage, reader.could_read(file)
+  claim file.rejection(plain_damage(damage), damage.position.end)
+    == reader.records_of(:judged(damage.rejection()))
+
+  about_reader(reader)
+  plain.lines_of_part(file.bytes, reader.input(), 0, damage.position.start)
+}
+
+spec fn Reader.ends_damage(self, damage: Damage, file: File) -> Bool {
+  @remaining(file)
+    == @records_of(:judged(damage.rejection())) + file.records(@splitter.start, @columns, none)
+}
+
+proof fn input_ends_damage(reader: Reader, damage: Damage) {
+  require reader.damage == damage,
+    reader.splitter.is_finished,
+    reader.splitter.start == reader.input().size
+  claim every file: File {
+    if reader.could_read(file) { reader.ends_damage(damage, file) }
+  } by {
+    rejection_is_plain(reader, damage, file)
+    unfold file.records(reader.splitter.start, reader.columns, plain_damage(damage))
+    unfold file.records(reader.splitter.start, reader.columns, none)
+  }
+}
+
+proof fn row_ends_damage(reader: Reader, damage: Damage, piece: Piece) {
+  require reader.damage == damage,
+    reader.splitter.has_piece(piece),
+    flaw(piece, reader.columns) is none
+  claim every file: File {
+    if reader.could_read(file) { reader.ends_damage(damage, file) }
+  } by {
+    splitter.about_piece(reader.splitter, piece)
+    piece_is_judged(reader, piece, file)
+    rejection_is_plain(reader, damage, file)
+    unfold file.records(reader.splitter.start, reader.columns, plain_damage(damage))
+    unfold file.records(reader.splitter.start, reader.columns, none)
+  }
+}
+
+// A line that isn't a believable row joins the damage, or starts its next part.
+proof fn line_is_damage(reader: Reader, damage: Damage, piece: Piece, end: Int) {
+  spec (columns, start) = (reader.columns, reader.splitter.start)
+
+  require reader.damage == damage,
+    reader.splitter.has_piece(piece),
+    flaw(piece, columns) is not none
+  require every file: File {
+    if reader.could_read(file) {
+      0 <= start <= file.bytes.size and end == file.line_end(start, start)
+    }
+  }
+
+  claim every file: File {
+    if reader.could_read(file) {
+      reader.remaining(file)
+        == if file.is_too_long(end - damage.position.start) {
+          reader.records_of(:judged(damage.rejection()))
+            + file.records(end, columns, plain_damage(continuation(piece.position)))
+        } else {
+          file.records(end, columns, plain_damage(damage))
+        }
+    }
+  } by {
+    splitter.about_piece(reader.splitter, piece)
+    piece_is_judged(reader, piece, file)
+    rejection_is_plain(reader, damage, file)
+    unfold file.records(start, columns, plain_damage(damage))
+  }
+}

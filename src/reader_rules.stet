@@ -1,0 +1,117 @@
+// What holds of a reader between its calls, and the words that its claims use. None of it is built.
+
+part of quotedfields
+
+// All that has been pushed.
+internal spec fn Reader.input(self) -> [u8] { @splitter.input() }
+
+// Whether that could be the whole input: it has this reader's separator and limit, it starts with
+// what has been pushed, and after `finish` it has no more.
+internal spec fn Reader.could_read(self, file: File) -> Bool { @splitter.could_read(file) }
+
+// The plain reader's records of that file, from where this reader has got to.
+internal spec fn Reader.remaining(self, file: File) -> [plain.Record] {
+  file.records(@next_line_start(), @columns, plain_damage(@damage))
+}
+
+// The record that `next` moved to, or no record.
+internal spec fn Reader.shown(self) -> [plain.Record] { @records_of(@current) }
+
+spec fn Reader.records_of(self, current: Current) -> [plain.Record] {
+  match current {
+    :nothing => []
+    :judged(Judged { position, verdict }) => [
+      plain_record(position, match verdict {
+        :in_place => :accepted(@splitter.row.values())
+        :unescaped => :accepted(@unescaper.values)
+        :rejected(reason) => :rejected(reason)
+      }),
+    ]
+    :indexed => [indexed_record(@index, :accepted(@index.row().values()))]
+  }
+}
+
+spec fn indexed_record(rows: Index, outcome: plain.Outcome) -> plain.Record {
+  from = rows.row().from
+  line = rows.line + rows.source.count(:line_break, from)
+  plain.Record { start: rows.start + from, end: rows.start + rows.cursor(), line, outcome }
+}
+
+spec fn plain_record(position: Position, outcome: plain.Outcome) -> plain.Record {
+  plain.Record { start: position.start, end: position.end, line: position.line, outcome }
+}
+
+internal spec fn as_plain(record: Record) -> plain.Record {
+  match record {
+    :accepted(row) => plain_record(row.position, :accepted(row.values))
+    :rejected(rejection) => plain_record(rejection.position, :rejected(rejection.reason))
+  }
+}
+
+spec fn plain_damage(damage: Damage?) -> plain.Damage? {
+  Damage { position, field } = try damage
+  plain.Damage {
+    start: position.start,
+    field_start: try Size.of(field.start),
+    reason: field.reason,
+  }
+}
+
+spec fn Reader.next_line_start(self) -> Int {
+  if @index.has_row() { @index.start + @index.cursor() } else { @splitter.start }
+}
+
+// How much of the input is in the records that have been given.
+internal spec fn Reader.given_size(self) -> Int { @damage?.position.start else @next_line_start() }
+
+spec fn Reader.is_valid(self) -> Bool {
+  @splitter.is_valid()
+    and @index.is_valid()
+    and @index.separator == @splitter.scanner.separator
+    and (if @columns is :exactly(count) { @index.width == count } else { @index.width is none })
+    and (not @index.has_row()
+      or (@splitter.follows(@index) and @damage is none and @columns is not :like_first))
+    and (if @damage is some(damage) { @holds_damage(damage) } else { not @splitter.gave_up() })
+    and @can_show(@current)
+}
+
+spec fn Reader.holds_damage(self, damage: Damage) -> Bool {
+  Damage { position, field } = damage
+  @splitter.buffer.start <= position.start < position.end
+    and position.end == @splitter.start
+    and position.line == line_at(@input(), position.start)
+    and 0 <= field.start <= max_input_size
+}
+
+spec fn Reader.can_show(self, current: Current) -> Bool {
+  match current {
+    :nothing => true
+    :indexed => @splitter.follows(@index)
+      and @index.has_popped()
+      and not @index.row().has_escapes()
+      and @damage is none
+    :judged(Judged { position, verdict }) => @splitter.buffer.start <= position.start < position.end
+      and position.end == @given_size()
+      and (not @index.has_row() or @index.start <= position.start)
+      and (verdict is not :in_place
+        or (@splitter.has_passed(position.start, position.end) and not @splitter.row.has_escapes()))
+  }
+}
+
+// Whether `found` is all that the plain reader finds between two states of a reader.
+spec fn finds(before: Reader, found: Current, after: Reader) -> Bool {
+  after.can_show(found)
+    and (found is not :nothing or after.is_out_of_records())
+    and every file: File {
+      if before.could_read(file) {
+        before.remaining(file) == after.records_of(found) + after.remaining(file)
+      }
+    }
+}
+
+spec fn Reader.is_out_of_records(self) -> Bool {
+  not @index.has_row()
+    and (not @splitter.is_finished or (@damage is none and @splitter.start == @input().size))
+}
+
+spec fn Reader.is_scanning(self) -> Bool { @current is :nothing and not @index.has_row() }
