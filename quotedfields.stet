@@ -72,6 +72,13 @@ pub inline fn Reader.push(edit self, chunk: [u8]) {
   claim @input() == (old self).input() + chunk and @shown() == (old self).shown()
   claim every file: File { @remaining(file) == (old self).remaining(file) }
 
+  // It lets go of what it has given, all but about as much as is still pending.
+  claim if (old self).is_drained() {
+    @held_size() <= 2 * (old self).pending_size() + 2 + chunk.size
+  }
+
+  claim terminates
+
   proof about_reader(self)
 
   // Indexing would disturb a record that the caller can still ask for.
@@ -129,6 +136,11 @@ pub inline fn Reader.next(edit self) -> Bool {
     every file: File {
       if @could_read(file) { @remaining(file) == [] }
     }
+  }
+
+  // Under a limit, all that can be left pending is some damage and the row that may end it.
+  claim if not result {
+    @is_drained() and if @limit() is some(limit) { @pending_size() <= 2 * (limit + 5) }
   }
 
   claim terminates
@@ -243,7 +255,7 @@ fn Reader.take_indexed_row(edit self) -> Current {
 }
 
 fn Reader.find_record(edit self) -> Judged? {
-  proved require @is_scanning()
+  proved require @is_drained()
   claim finds(old self, current_of(result), self)
 
   if @damage is not none { return @find_end_of_damage() }
@@ -286,7 +298,7 @@ fn Reader.find_record(edit self) -> Judged? {
 
 // The believable row that ends the damage stays in the splitter, for the next call.
 fn Reader.find_end_of_damage(edit self) -> Judged? {
-  proved require @is_scanning() and @damage is not none
+  proved require @is_drained() and @damage is not none
   claim finds(old self, current_of(result), self)
 
   proof about_reader(self)
@@ -320,7 +332,7 @@ fn Reader.find_end_of_damage(edit self) -> Judged? {
 // If the piece's first line would take the damage over the limit, it starts the next part, and this
 // returns the part before it.
 fn Reader.add_line_to_damage(edit self, piece: Piece) -> Judged? {
-  proved require @is_scanning() and @damage is not none
+  proved require @is_drained() and @damage is not none
   proved require @splitter.has_piece(piece) and flaw(piece, @columns) is not none
   claim @damage is not none and old @splitter.start < @splitter.start
   claim if result is some(part) {
@@ -378,7 +390,7 @@ fn flaw(piece: Piece, columns: Columns) -> Reason? {
 
 // Prepares the row that the splitter has just moved past.
 fn Reader.accept(edit self, row: Piece) -> Verdict {
-  proved require @is_scanning() and @damage is none and row.field_count >= 1
+  proved require @is_drained() and @damage is none and row.field_count >= 1
   proved require @splitter.buffer.start <= row.position.start < row.position.end
     and row.position.end == @splitter.start
   proved require @splitter.has_passed(row.position.start, row.position.end)

@@ -64,6 +64,13 @@ spec fn Reader.next_line_start(self) -> Int {
 // How much of the input is in the records that have been given.
 internal spec fn Reader.given_size(self) -> Int { @damage?.position.start else @next_line_start() }
 
+internal spec fn Reader.pending_size(self) -> Int { @input().size - @given_size() }
+
+// How much of the input is still kept.
+internal spec fn Reader.held_size(self) -> Int { @input().size - @splitter.buffer.start }
+
+internal spec fn Reader.limit(self) -> Int? { @splitter.max_record_bytes }
+
 spec fn Reader.is_valid(self) -> Bool {
   @splitter.is_valid()
     and @index.is_valid()
@@ -81,6 +88,7 @@ spec fn Reader.holds_damage(self, damage: Damage) -> Bool {
     and position.end == @splitter.start
     and position.line == line_at(@input(), position.start)
     and 0 <= field.start <= max_input_size
+    and not @splitter.exceeds_any_piece(position.end - position.start)
 }
 
 spec fn Reader.can_show(self, current: Current) -> Bool {
@@ -111,7 +119,9 @@ spec fn finds(before: Reader, found: Current, after: Reader) -> Bool {
 
 spec fn Reader.is_out_of_records(self) -> Bool {
   not @index.has_row()
+    and @splitter.holds_one_piece_at_most()
     and (not @splitter.is_finished or (@damage is none and @splitter.start == @input().size))
 }
 
-spec fn Reader.is_scanning(self) -> Bool { @current is :nothing and not @index.has_row() }
+// Whether no record is shown, and none is waiting in the index.
+internal spec fn Reader.is_drained(self) -> Bool { @current is :nothing and not @index.has_row() }

@@ -270,6 +270,7 @@ pub fn Splitter.needs_input(self) -> Bool { @no_row_within == @received() and no
 pub inline fn Splitter.peek(edit self, is_searching: Bool) -> Piece? {
   proved require @is_valid()
   claim @is_valid() and (is_searching or (old self).gave_up() or not @gave_up())
+  claim if result is none { @holds_one_piece_at_most() }
   claim if result is some(piece) {
     @has_piece(piece) and @start < piece.position.end <= @input().size
   } else {
@@ -374,6 +375,7 @@ pub inline fn Splitter.advance_if_simple(edit self, field_count: Int) -> Positio
 pub fn Splitter.advance_one_line(edit self, end: Int) -> Int {
   proved require @is_valid() and @ends_at(end) and @start > 0
   claim @is_valid() and old @start < @start and @start == result and not @gave_up()
+  claim not @exceeds_any_piece(result - old @start)
   claim every file: File {
     if @could_read(file) {
       old @start <= file.bytes.size and result == file.line_end(old @start, old @start)
@@ -440,6 +442,7 @@ pub inline fn Splitter.fields(self, position: Position) -> Fields {
 inline fn Splitter.scan_further(edit self, is_searching: Bool) -> Bool {
   proved require @is_valid() and not @has_ending()
   claim @is_valid() and (is_searching or not @gave_up())
+  claim result or @holds_one_piece_at_most()
   claim if result {
     @steps_left() < (old self).steps_left()
   } else {
@@ -540,7 +543,7 @@ inline fn Splitter.end_last_row(edit self) {
 fn Splitter.pass_byte_order_mark(edit self) -> Bool {
   proved require @is_valid() and @scanner.offset == 0
   claim @is_valid() and not @has_ending() and @steps_left() <= (old self).steps_left()
-  claim if result { @knows_mark() } else { not @is_finished }
+  claim if result { @knows_mark() } else { not @is_finished and @input().size < 3 }
 
   proof open(self)
   input = @bytes(0, @received())

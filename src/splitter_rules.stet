@@ -34,6 +34,7 @@ spec fn Splitter.is_in_bounds(self) -> Bool {
     and max(@text_start(), @seen()) <= @input().size
     and not @exceeds_limit(@seen() + Int(@scanner.is_closed) - 1 - @text_start())
     and (@start < @input().size or not @has_ending())
+    and not @exceeds_limit(@no_row_within - @start)
 }
 
 spec fn Splitter.has_ending(self) -> Bool { @scanner.has_row() or @shape is :broken(_) }
@@ -214,6 +215,13 @@ pub spec fn Splitter.follows(self, rows: Index) -> Bool {
     and is_line_break(@input()[rows.start - 1])
     and not is_inside_cr_lf(@input(), rows.start)
     and rows.line == line_at(@input(), rows.start)
+}
+
+// Whether that's more than the limit, a byte order mark and a CR LF.
+pub spec fn Splitter.exceeds_any_piece(self, size: Int) -> Bool { @exceeds_limit(size - 5) }
+
+pub spec fn Splitter.holds_one_piece_at_most(self) -> Bool {
+  not @exceeds_any_piece(@input().size - @start)
 }
 
 // Each step of `peek` makes this smaller.

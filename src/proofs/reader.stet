@@ -97,7 +97,7 @@ proof fn piece_is_next(reader: Reader, piece: Piece) {
   spec (columns, position) = (reader.columns, piece.position)
   spec outcome = outcome_of(piece, columns, reader.splitter.front_row().values())
 
-  require reader.is_scanning(), reader.damage is none, reader.splitter.has_piece(piece)
+  require reader.is_drained(), reader.damage is none, reader.splitter.has_piece(piece)
 
   claim every file: File {
     if reader.could_read(file) {

@@ -5,6 +5,7 @@ pub proof fn about_splitter(splitter: Splitter) {
   claim splitter.buffer.is_valid() and splitter.scanner.is_valid()
   claim splitter.buffer.start <= splitter.start <= splitter.input().size
   claim splitter.start - 1 <= splitter.scanner.offset
+  claim if splitter.needs_input() { splitter.holds_one_piece_at_most() }
 
   open(splitter)
 }
@@ -328,6 +329,7 @@ proof fn starts_afresh(splitter: Splitter) {
     splitter.line == line_at(splitter.input(), start)
   require splitter.first_stray is none, splitter.strays_end == 0, splitter.has_true_shape()
   require start < splitter.input().size or splitter.shape is :sound
+  require not splitter.exceeds_limit(splitter.no_row_within - start)
 
   claim splitter.is_valid()
 
@@ -366,6 +368,7 @@ pub proof fn about_piece(splitter: Splitter, piece: Piece) {
     <= splitter.input().size
     <= max_input_size
   claim piece.position.line == line_at(splitter.input(), splitter.start)
+  claim not splitter.exceeds_any_piece(piece.position.end - splitter.start)
   claim if piece.shape is :broken(field) { 0 <= field.start <= max_input_size }
   claim if piece.shape is :sound { 1 <= piece.field_count <= max_input_size + 1 }
 
