@@ -82,3 +82,25 @@ pub proof fn stray_stays(file: File, from: Int, at: Int, to: Int) {
     unfold file.progress(from, to)
   }
 }
+
+pub proof fn covers_are_short(records: [Record], start: Int, end: Int, count: Int) {
+  require cover(records, start, end), 0 <= count <= records.size
+  decreases count
+  claim start + count <= end and (count == 0 or start + count <= records[count - 1].end)
+
+  if count > 0 { covers_are_short(records, start, end, count - 1) }
+}
+
+pub proof fn reads_a_byte(file: File, from: Int, at: Int) {
+  spec read = file.progress(from, at)
+
+  require 0 <= from <= at < file.bytes.size, not file.is_too_long(at - from)
+
+  claim file.progress(from, at + 1) == read.after(file.bytes[at], at, file.separator)
+  claim if read.state is :quoted or file.bytes[at] == '"' {
+    file.stop(from, at) == file.stop(from, at + 1)
+  }
+
+  unfold file.progress(from, at + 1)
+  unfold file.stop(from, at)
+}

@@ -1,0 +1,190 @@
+// The package's main rules, claimed of a caller that reads a whole input through the public calls.
+
+import ./quotedfields { Options, Position, Reader, Reason, Record }
+import ./src/plain { File, Progress }
+
+// Push that many bytes, and then read at most that many records.
+pub data Step { chunk_size: Size, most_records: Size }
+
+// A copy of all that a record says.
+pub data Kept { position: Position, raw: List<u8>, outcome: Outcome }
+pub type Outcome = fields(List<List<u8>>) | rejected(Reason)
+
+// Takes the steps, pushes what's left of the input, and reads to its end.
+pub fn read_in_steps(input: [u8], steps: [Step], options: Options) -> List<Kept> {
+  spec file = File { bytes: input, separator: options.separator, limit: options.max_record_bytes }
+  spec expected = file.records(0, options.columns, none)
+
+  // The records are the plain reader's, wherever the chunks are cut.
+  claim result.size == expected.size and are_first_of(result, expected, input)
+
+  // Every byte comes back in exactly one record, in order and with its true position.
+  claim joined(result) == input
+  claim every i, record in result {
+    record.position.start == joined(result[..i]).size
+      and record.raw.size > 0
+      and record.position.end == record.position.start + record.raw.size
+  }
+
+  // No input crashes or hangs the reader.
+  claim never panics
+  claim terminates
+
+  var reader = Reader.new(options), kept = List<Kept>(), at: Size = 0
+  for step in steps {
+    invariant at <= input.size and reader.input() == input[..at] and not reader.is_finished()
+    invariant reader.could_read(file) and has_read(reader, kept, file, expected)
+
+    end = min(at + step.chunk_size, input.size)
+    reader.push(input[at..end])
+    at = end
+    read_some(edit reader, edit kept, step.most_records, proof_only(file), proof_only(expected))
+  }
+
+  reader.push(input[at..])
+  reader.finish()
+
+  // No input has more records than bytes.
+  read_some(edit reader, edit kept, input.size, proof_only(file), proof_only(expected))
+  proof {
+    plain.records_cover(file, 0, options.columns, none)
+    plain.covers_are_short(expected, 0, input.size, expected.size)
+    raws_join(kept, expected, input, kept.size)
+    prove every i in 0..kept.size { kept[i].position.start == joined(kept[..i]).size } by {
+      raws_join(kept, expected, input, i)
+    }
+  }
+
+  kept
+}
+
+spec fn are_first_of(kept: [Kept], expected: [plain.Record], input: [u8]) -> Bool {
+  kept.size <= expected.size and every i, record in kept { record.is_copy_of(expected[i], input) }
+}
+
+spec fn Kept.is_copy_of(self, record: plain.Record, input: [u8]) -> Bool {
+  Position { start, end, line } = @position
+  start == record.start
+    and end == record.end
+    and line == record.line
+    and 0 <= start < end <= input.size
+    and @raw == input[start..end]
+    and match @outcome {
+      :fields(values) => record.outcome == :accepted(values)
+      :rejected(reason) => record.outcome == :rejected(reason)
+    }
+}
+
+spec fn joined(kept: [Kept]) -> [u8] {
+  last = kept.last() else return []
+  joined(kept[..kept.size - 1]) + last.raw
+}
+
+spec fn has_read(reader: Reader, kept: [Kept], file: File, expected: [plain.Record]) -> Bool {
+  are_first_of(kept, expected, file.bytes) and reader.remaining(file) == expected[kept.size..]
+}
+
+fn read_some(
+  edit reader: Reader,
+  edit kept: List<Kept>,
+  most: Size,
+  file: ProofOnly<File>,
+  expected: ProofOnly<List<plain.Record>>,
+) {
+  proved require reader.could_read(file) and has_read(reader, kept, file, expected)
+  claim has_read(reader, kept, file, expected) and reader.input() == (old reader).input()
+  claim if reader.is_finished() { kept.size == min((old kept).size + most, expected.size) }
+
+  for count in 0..most {
+    invariant has_read(reader, kept, file, expected) and reader.input() == (old reader).input()
+    invariant kept.size == (old kept).size + count
+
+    if not reader.next() { return }
+    prove reader.shown() + reader.remaining(file) == expected[kept.size..]
+    prove reader.shown()[0] == expected[kept.size]
+      and reader.remaining(file) == expected[kept.size + 1..]
+    record = keep(reader.record())
+    prove record.is_copy_of(expected[kept.size], file.bytes)
+    kept.push(record)
+  }
+}
+
+pub fn keep(record: Record) -> Kept {
+  claim result.position == record.position() and result.raw == record.raw()
+  claim match record {
+    :accepted(row) => result.outcome is :fields(values) and values == row.values
+    :rejected(rejection) => result.outcome == :rejected(rejection.reason)
+  }
+
+  outcome: Outcome = match record {
+    :accepted(row) => :fields(List.filled_by(row.field_count(), index => copy row.field(index)))
+    :rejected(rejection) => :rejected(rejection.reason)
+  }
+
+  Kept { position: record.position(), raw: record.raw(), outcome }
+}
+
+proof fn raws_join(kept: [Kept], expected: [plain.Record], input: [u8], count: Int) {
+  require kept.size == expected.size, are_first_of(kept, expected, input)
+  require plain.cover(expected, 0, input.size), 0 <= count <= kept.size
+  decreases count
+  claim joined(kept[..count])
+    == input[..if count < kept.size { expected[count].start } else { input.size }]
+
+  if count > 0 {
+    raws_join(kept, expected, input, count - 1)
+    prove kept[count - 1].is_copy_of(expected[count - 1], input)
+    prove joined(kept[..count]) == joined(kept[..count - 1]) + kept[count - 1].raw
+  }
+}
+
+// How a spreadsheet writes a value between its quotes.
+spec fn doubled(value: [u8]) -> [u8] {
+  last = value.last() else return []
+  doubled(value[..value.size - 1]) + if last == '"' { ['"', '"'] } else { [last] }
+}
+
+// Whatever a quoted field holds, it's read as one value, and nothing in it ends a field or the row.
+// The row starts at `from`, and the field at `start`.
+pub proof fn quoted_field_is_whole(file: File, from: Int, start: Int, value: [u8]) {
+  spec end = start + doubled(value).size + 2
+
+  require opens_field(file, from, start, value),
+    file.bytes.get(end - 1) == '"',
+    not file.is_too_long(end - from)
+
+  claim file.progress(from, end)
+    == Progress { ..file.progress(from, start), state: :after_quote, value }
+  claim file.stop(from, start) == file.stop(from, end)
+
+  stays_in_quotes(file, from, start, value)
+  plain.reads_a_byte(file, from, end - 1)
+}
+
+spec fn opens_field(file: File, from: Int, start: Int, value: [u8]) -> Bool {
+  end = start + 1 + doubled(value).size
+  0 <= from <= start
+    and end <= file.bytes.size
+    and file.progress(from, start).state is :field_start
+    and file.bytes[start] == '"'
+    and file.bytes[start + 1..end] == doubled(value)
+}
+
+proof fn stays_in_quotes(file: File, from: Int, start: Int, value: [u8]) {
+  spec end = start + 1 + doubled(value).size
+
+  require opens_field(file, from, start, value), not file.is_too_long(end - from)
+  decreases value.size
+
+  claim file.progress(from, end) == Progress { ..file.progress(from, start), state: :quoted, value }
+  claim file.stop(from, start) == file.stop(from, end)
+
+  plain.reads_a_byte(file, from, end - 1)
+  if value.last() is some(last) {
+    prove file.bytes[end - 1] == last and (last != '"' or file.bytes[end - 2] == '"')
+    stays_in_quotes(file, from, start, value[..value.size - 1])
+    if last == '"' { plain.reads_a_byte(file, from, end - 2) }
+  } else {
+    unfold file.progress(from, start)
+  }
+}
