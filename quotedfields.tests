@@ -1,4 +1,5 @@
-// How much of the input a reader holds. test/memory.stet measures all of its memory, in a build.
+// What the records don't show: how much of the input a reader holds, and which way it reads.
+// test/memory.stet measures all of its memory, in a build.
 
 // Feeds in `head` and many copies of `body`, and returns the most room that the input took.
 fn most_room(head: Str, body: Str, chunk_size: Int, options: Options) -> Int {
@@ -47,4 +48,20 @@ test "under a limit, no record or damage makes the reader hold more than a few t
   // A rejection waits for the row after it, and each can reach the limit and have a CR LF.
   expect most_room(head, body, chunk_size, Options { max_record_bytes: limit })
     <= room_for(2 * (limit + 2), chunk_size)
+}
+
+// A reader that gave up on the index would only be slower, so no claim would notice.
+test "rows go through the index, except at the start and just after damage" {
+  row = "Ann,\"4 High St, York\"\r\n"
+  damage = each("", "\"Bo,Hull\n", "B\"o,Hull\n")
+  input = List.filled(5, row.repeat(2000)).join(damage)
+  var reader = Reader.new(Options { max_record_bytes: each(none, some(5000)) }), indexed = 0
+  for chunk in input.bytes.chunks(each(4096, 65_536, input.size)) {
+    reader.push(chunk)
+    while reader.next() { indexed += Int(reader.current is :indexed) }
+  }
+
+  // The scanner reads 2 KB at a time, and damage early in a window rests the index for 16 KB.
+  most_scanned = 2048 + if damage.is_empty() { 0 } else { 4 * (16_384 + 2048) }
+  expect reader.pushed_size() == input.size and input.size - indexed * row.size <= most_scanned
 }
