@@ -77,6 +77,7 @@ pub inline fn Reader.push(edit self, chunk: [u8]) {
     @held_size() <= 2 * (old self).pending_size() + 2 + chunk.size
   }
 
+  claim never panics
   claim terminates
 
   proof about_reader(self)
@@ -96,8 +97,7 @@ pub inline fn Reader.push(edit self, chunk: [u8]) {
   proof plain.lines_of_part(@input(), (old self).input(), 0, (old self).given_size())
 }
 
-// How many bytes have been pushed.
-pub fn Reader.pushed_size(self) -> Size {
+internal fn Reader.pushed_size(self) -> Size {
   claim result == @input().size
 
   proof about_reader(self)
@@ -143,6 +143,7 @@ pub inline fn Reader.next(edit self) -> Bool {
     @is_drained() and if @limit() is some(limit) { @pending_size() <= 2 * (limit + 5) }
   }
 
+  claim never panics
   claim terminates
 
   if @index.pop_row_if_simple() {
@@ -162,6 +163,7 @@ pub inline fn Reader.next(edit self) -> Bool {
 simd fn Reader.next_with_care(edit self) -> Bool {
   claim finds(old self, @current, self) and @input() == (old self).input()
 
+  // Looking for a record overwrites what the last one needs.
   @current = :nothing
   @current = @find_current()
   @current is not :nothing
