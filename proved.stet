@@ -50,9 +50,6 @@ pub fn read_in_steps(input: [u8], steps: [Step], options: Options) -> List<Kept>
     plain.records_cover(file, 0, options.columns, none)
     plain.covers_are_short(expected, 0, input.size, expected.size)
     raws_join(kept, expected, input, kept.size)
-    prove every i in 0..kept.size { kept[i].position.start == joined(kept[..i]).size } by {
-      raws_join(kept, expected, input, i)
-    }
   }
 
   kept
@@ -100,7 +97,6 @@ fn read_some(
     invariant kept.size == (old kept).size + count
 
     if not reader.next() { return }
-    prove reader.shown() + reader.remaining(file) == expected[kept.size..]
     prove reader.shown()[0] == expected[kept.size]
       and reader.remaining(file) == expected[kept.size + 1..]
     record = keep(reader.record())
@@ -131,11 +127,7 @@ proof fn raws_join(kept: [Kept], expected: [plain.Record], input: [u8], count: I
   claim joined(kept[..count])
     == input[..if count < kept.size { expected[count].start } else { input.size }]
 
-  if count > 0 {
-    raws_join(kept, expected, input, count - 1)
-    prove kept[count - 1].is_copy_of(expected[count - 1], input)
-    prove joined(kept[..count]) == joined(kept[..count - 1]) + kept[count - 1].raw
-  }
+  if count > 0 { raws_join(kept, expected, input, count - 1) }
 }
 
 // How a spreadsheet writes a value between its quotes.
@@ -158,7 +150,6 @@ pub proof fn quoted_field_is_whole(file: File, from: Int, start: Int, value: [u8
   claim file.stop(from, start) == file.stop(from, end)
 
   stays_in_quotes(file, from, start, value)
-  plain.reads_a_byte(file, from, end - 1)
 }
 
 spec fn opens_field(file: File, from: Int, start: Int, value: [u8]) -> Bool {
@@ -184,7 +175,5 @@ proof fn stays_in_quotes(file: File, from: Int, start: Int, value: [u8]) {
     prove file.bytes[end - 1] == last and (last != '"' or file.bytes[end - 2] == '"')
     stays_in_quotes(file, from, start, value[..value.size - 1])
     if last == '"' { plain.reads_a_byte(file, from, end - 2) }
-  } else {
-    unfold file.progress(from, start)
   }
 }

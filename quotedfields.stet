@@ -100,7 +100,6 @@ pub inline fn Reader.push(edit self, chunk: [u8]) {
 internal fn Reader.pushed_size(self) -> Size {
   claim result == @input().size
 
-  proof about_reader(self)
   @splitter.buffer.end
 }
 
@@ -147,10 +146,7 @@ pub inline fn Reader.next(edit self) -> Bool {
   claim terminates
 
   if @index.pop_row_if_simple() {
-    proof {
-      about_popped(@index)
-      indexed_row_is_next(old self, @index)
-    }
+    proof indexed_row_is_next(old self, @index)
 
     @current = :indexed
     return true
@@ -193,7 +189,6 @@ pub inline fn Reader.record(self) -> Record {
   claim 0 <= result.position().start < result.position().end <= @input().size
     and result.raw() == @input()[result.position().start..result.position().end]
 
-  proof about_reader(self)
   if @current is :indexed {
     window = @splitter.buffer.bytes_and_spare(@index.start)
     fields = Fields { text: window, spans: @index.row_spans() }
@@ -231,7 +226,6 @@ fn Reader.take_indexed_row(edit self) -> Current {
   proved require @current is :nothing and @index.has_row()
   claim finds(old self, result, self)
 
-  proof about_reader(self)
   @index.pop_row()
   proof {
     about_popped(@index)
@@ -270,7 +264,6 @@ fn Reader.find_record(edit self) -> Judged? {
         is_blank: @splitter.row.from == @splitter.row.to,
       }
 
-      splitter.about_piece(old @splitter, row)
       piece_is_next(old self, row)
     }
 
@@ -278,10 +271,7 @@ fn Reader.find_record(edit self) -> Judged? {
   }
 
   piece = try @splitter.peek(is_searching: false)
-  proof {
-    splitter.about_piece(@splitter, piece)
-    piece_is_next(self, piece)
-  }
+  proof piece_is_next(self, piece)
 
   @splitter.advance(piece.position.end)
   if piece.shape is :broken(field) {
@@ -303,7 +293,6 @@ fn Reader.find_end_of_damage(edit self) -> Judged? {
   proved require @is_drained() and @damage is not none
   claim finds(old self, current_of(result), self)
 
-  proof about_reader(self)
   loop {
     invariant @damage is not none and @splitter.start <= @input().size
     invariant every file: File {
@@ -325,7 +314,6 @@ fn Reader.find_end_of_damage(edit self) -> Judged? {
     }
 
     if @add_line_to_damage(piece) is some(part) { return part }
-    proof about_reader(self)
   }
 
   (@damage.take() else never).rejection()
@@ -345,7 +333,6 @@ fn Reader.add_line_to_damage(edit self, piece: Piece) -> Judged? {
     }
   }
 
-  proof splitter.about_piece(@splitter, piece)
   damage = @damage else never
   end = @splitter.advance_one_line(piece.position.end)
   proof line_is_damage(old self, damage, piece, end)
@@ -402,11 +389,6 @@ fn Reader.accept(edit self, row: Piece) -> Verdict {
     result is :unescaped and @unescaper.values == @splitter.row.values()
   } else {
     result is :in_place
-  }
-
-  proof {
-    about_reader(self)
-    syntax.count_step(@splitter.row.text, :escape, @splitter.row.to)
   }
 
   if @columns is :like_first {

@@ -63,15 +63,10 @@ pub proof fn progress_agrees(mirror: Mirror, file: File, from: Int, at: Int) {
   claim mirror.agrees(file.progress(start, mirror.shift + at), from, at)
   claim file.stop(start, start) == file.stop(start, mirror.shift + at)
 
-  unfold file.progress(start, mirror.shift + at)
   if at == from {
     syntax.field_starts_at(mirror.text, from)
   } else {
-    last = mirror.shift + at - 1
-    reads_less(mirror, file, from, at)
     progress_agrees(mirror, file, from, at - 1)
-    step_agrees(mirror, file.progress(start, last), from, at - 1, file.bytes[last])
-    unfold file.stop(start, last)
   }
 }
 
@@ -87,21 +82,7 @@ proof fn reads_less(mirror: Mirror, file: File, from: Int, at: Int) {
   claim mirror.reads(file, from, at - 1) and goes_on(mirror.text, at - 1)
   claim mirror.shows_byte(at - 1, file.bytes[mirror.shift + at - 1])
 
-  syntax.none_between(mirror.text, :row_end, from, at - 1, at)
-  if from < at - 1 {
-    syntax.none_between(mirror.text, :row_end, from, at - 2, at)
-    syntax.quote_step(mirror.text, at - 2)
-  }
-}
-
-proof fn step_agrees(mirror: Mirror, read: Progress, from: Int, at: Int, byte: u8) {
-  require 0 <= mirror.shift + at < options.max_input_size
-  require mirror.agrees(read, from, at), goes_on(mirror.text, at), mirror.shows_byte(at, byte)
-  claim mirror.agrees(read.after(byte, mirror.shift + at, mirror.text.separator), from, at + 1)
-
-  syntax.quote_step(mirror.text, at)
-  syntax.count_step(mirror.text, :field_end, at)
-  if mirror.text.has(:field_end, at) { syntax.field_ends_at(mirror.text, at) }
+  if from < at - 1 { syntax.none_between(mirror.text, :row_end, from, at - 2, at) }
 }
 
 // Whether the plain reader has the row's values, as far as `at`.
@@ -121,10 +102,7 @@ proof fn values_agree(mirror: Mirror, file: File, row: SourceRow, at: Int) {
 
   claim has_values(file.progress(start, mirror.shift + at), row, at)
 
-  unfold file.progress(start, mirror.shift + at)
-  if at == row.from {
-    syntax.field_starts_at(row.text, row.from)
-  } else {
+  if at == row.from {} else {
     reads_less(mirror, file, row.from, at)
     progress_agrees(mirror, file, row.from, at - 1)
     values_agree(mirror, file, row, at - 1)
@@ -140,13 +118,6 @@ proof fn step_has_values(mirror: Mirror, read: Progress, row: SourceRow, at: Int
     row,
     at + 1,
   )
-
-  start = row.field_start(read.values.size) + Int(read.state is :quoted | :after_quote)
-  source_rows.unescaped_step(row.text, start, at)
-  if read.state is :after_quote {
-    syntax.quote_step(row.text, at - 1)
-    source_rows.unescaped_step(row.text, start, at - 1)
-  }
 
   if row.text.has(:field_end, at) { syntax.field_ends_at(row.text, at) }
 }
@@ -178,10 +149,6 @@ pub proof fn row_is_plain(mirror: Mirror, file: File, row: SourceRow, start: Int
     values_agree(clean, file, row, row.to)
     prove read.values + [read.value] == row.values()
   }
-
-  unfold file.stop(from, end)
-  unfold file.line_end(from, end)
-  unfold file.piece(start)
 }
 
 // The plain reader finds the same fault in a row that's read as far as `at`.
@@ -213,8 +180,6 @@ pub proof fn damage_is_plain(mirror: Mirror, file: File, from: Int, at: Int, sta
 
   progress_agrees(mirror, file, from, at)
   plain.stray_stays(file, from, at, file.stop(from, at))
-  unfold file.stop(from, at)
-  unfold file.piece(start)
 }
 
 pub proof fn lines_agree(mirror: Mirror, input: [u8], from: Int, at: Int) {
@@ -227,14 +192,5 @@ pub proof fn lines_agree(mirror: Mirror, input: [u8], from: Int, at: Int) {
   claim line_at(input, mirror.shift + at) - line_at(input, mirror.shift + from)
     == text.count(:line_break, at) - text.count(:line_break, from)
 
-  if from < at {
-    lines_agree(mirror, input, from, at - 1)
-    prove mirror.shows_byte(at - 1, input[mirror.shift + at - 1])
-    if from < at - 1 {
-      prove mirror.shows_byte(at - 2, input[mirror.shift + at - 2])
-    }
-
-    syntax.count_step(text, :line_break, at - 1)
-    unfold line_at(input, mirror.shift + at)
-  }
+  if from < at { lines_agree(mirror, input, from, at - 1) }
 }

@@ -154,7 +154,6 @@ inline fn Batch.match_block(edit self, block: Block, bytes: vectors.Bytes64, sep
   claim every done in 0..=block { @has_matches(done) }
 
   found = blocks.match_bytes(bytes, separator)
-  prove found.are_of(@source, @offset_of(block))
   @quotes[margin + block] = found.quotes
   @separators[margin + block] = found.separators
   @returns[margin + block] = found.returns
@@ -233,8 +232,10 @@ pub inline fn Batch.mark(edit self, upcoming: [u8]) -> Int? {
 
   var in_quotes = [@in_quotes; lanes], sum = [@sums[margin - 1]; lanes]
   for group in 0..@group_count {
-    invariant @group_count == old @group_count
+    // The groups so far have their true marks, and no fault.
     invariant every block in 0..group * lanes { @has_marks(block) }
+    invariant @source.is_sound_to(@offset_of(group * lanes))
+
     invariant every block in 0..group * lanes {
       counts_below(@ends_below[block], @field_ends[block])
     }
@@ -245,8 +246,6 @@ pub inline fn Batch.mark(edit self, upcoming: [u8]) -> Int? {
       has_bit(in_quotes[k], 0) == @source.in_quotes(@offset_of(group * lanes))
     }
 
-    invariant @source.is_sound_to(@offset_of(group * lanes))
-
     prefetch(upcoming, 16, 2, group)
     first = group * lanes
     quote_counts = words(k => u64(@quotes[margin + first + k].count_ones()))
@@ -255,7 +254,6 @@ pub inline fn Batch.mark(edit self, upcoming: [u8]) -> Int? {
     prove every k in 0..lanes {
       flips_quotes(quote_counts[k], @source, group_start + k * block_size)
     } by {
-      prove @has_matches(first + k)
       odd_block_flips(@matches_at(margin + first + k), @source, @offset_of(first + k))
     }
 
@@ -264,12 +262,9 @@ pub inline fn Batch.mark(edit self, upcoming: [u8]) -> Int? {
     var faults = [u64(0); lanes], own = [u64(0); lanes]
     for k in 0..lanes {
       invariant every block in 0..first + k { @has_marks(block) }
-      invariant every block in 0..first { counts_below(@ends_below[block], @field_ends[block]) }
       invariant every j in 0..k {
         is_fault_mask(faults[j], @source, group_start + j * block_size)
       }
-
-      invariant every j in 0..k { is_block_sum(own[j], @source, group_start + j * block_size) }
 
       proof lowest_bits(in_quotes[k], quote_sums[k], quote_counts[k])
       (faults[k], own[k]) =
@@ -280,7 +275,6 @@ pub inline fn Batch.mark(edit self, upcoming: [u8]) -> Int? {
     proof sums_are_exact(own, own_sums, @source, group_start)
     ends_below = vectors.bits_below(words_at(@field_ends, group))
     for k in 0..lanes {
-      invariant every block in 0..=first + k { @has_sum_before(block) }
       invariant every block in 0..first + k { counts_below(@ends_below[block], @field_ends[block]) }
 
       @sums[margin + first + k] = sum[k] +% own_sums[k]
@@ -344,7 +338,6 @@ pub inline fn Batch.sum(self) -> Totals {
   claim totals.first(result) == @source.count(:row_end, @end())
   claim totals.fields(result) == @source.count(:field_end, @end())
 
-  proof sum_splits(self, @group_count * lanes)
   @sums[margin + @group_count * lanes - 1]
 }
 
@@ -395,7 +388,6 @@ pub inline fn Batch.list_fields(edit self, edit spans: [Span], upcoming: [u8]) {
     last = Int(totals.fields(@sums[before + lanes]))
     proof group_has_fields(self, group)
     while listed < last {
-      invariant @fields_before(group * lanes) <= listed <= last
       invariant lists_fields(spans, @source, listed) and starts_field(@source, listed, field_start)
 
       count = min(last - listed, spans_per_pass)
@@ -468,9 +460,6 @@ inline fn Batch.list_some_fields(
 
   edit slots = spans[listed..listed + spans_per_pass]
   for k in 0..spans_per_pass { slots[k] = Span { start: starts[k], size: sizes[k] } }
-  prove every n in listed..listed + count { spans_field(@source, n, spans[n]) } by {
-    prove spans[n] == Span { start: starts[n - listed], size: sizes[n - listed] }
-  }
 
   next_starts[count - 1]
 }
@@ -515,10 +504,7 @@ pub inline fn Batch.list_rows(self, edit rows: [Totals], upcoming: [u8]) {
   claim lists_rows(rows, @source, @end())
 
   for group in 0..@group_count {
-    invariant lists_rows(rows, @source, @offset_of(group * lanes))
-
     prefetch(upcoming, 56, 1, group)
-    proof syntax.count_grows(@source, :row_end, @offset_of(group * lanes + lanes), @end())
     @list_group_rows(edit rows, group)
   }
 }
@@ -560,9 +546,10 @@ inline fn Batch.list_group_rows(self, edit rows: [Totals], group: Group) {
   }
 
   loop {
-    invariant 0 <= passes < 64
     invariant every k in 0..lanes { bits.is_left(@row_ends[first + k], passes, left[k]) }
     invariant every k in 0..lanes { slots[k] == @rows_before(first + k) + passes }
+
+    // Each block has listed a row on each pass, for as long as it had one.
     invariant @lists_passes(rows, group, passes)
     decreases 64 - passes
 
@@ -623,17 +610,7 @@ inline fn scatter(edit rows: [Totals], targets: Words, sums: Words, source: Proo
     targets[k] == 0 or sums_rows(source, Int(targets[k]), rows[Int(targets[k])])
   }
 
-  for k in 0..lanes {
-    invariant every n in 1..rows.size {
-      if sums_rows(source, n, (old rows)[n]) { sums_rows(source, n, rows[n]) }
-    }
-
-    invariant every j in 0..k {
-      targets[j] == 0 or sums_rows(source, Int(targets[j]), rows[Int(targets[j])])
-    }
-
-    rows[Int.wrap(targets[k])] = sums[k]
-  }
+  for k in 0..lanes { rows[Int.wrap(targets[k])] = sums[k] }
 }
 
 // Moves on from a full batch to the one after it.
@@ -642,13 +619,6 @@ pub inline fn Batch.advance(edit self) {
   proved require @group_count == max_groups and @end() < @source.bytes.size
   claim @start == old @start + batch_size and @is_ready()
 
-  prove @has_matches(max_blocks - 1) and @has_sum_before(max_blocks)
-  proof blocks.match_bit(
-    @matches_at(margin + max_blocks - 1),
-    @source,
-    @offset_of(max_blocks - 1),
-    63,
-  )
   last = margin + max_blocks - 1
   @quotes[margin - 1] = @quotes[last]
   @separators[margin - 1] = @separators[last]

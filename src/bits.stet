@@ -21,12 +21,8 @@ pub spec fn ones_below(mask: u64, k: Int) -> Int {
 pub proof fn one_more_bit(mask: u64, k: masks.Lane64) {
   claim ones_below(mask, k + 1) == ones_below(mask, k) + Int(has_bit(mask, k))
 
-  unfold ones_below(mask, k)
-  unfold ones_below(mask, k + 1)
   prove (mask & low_bits(k + 1)).count_ones()
-      == (mask & low_bits(k)).count_ones() + Int(has_bit(mask, k)) by {
-    cases k
-  }
+    == (mask & low_bits(k)).count_ones() + Int(has_bit(mask, k))
 }
 
 pub proof fn ones_grow(mask: u64, from: Int, to: Int) {
@@ -52,8 +48,6 @@ pub proof fn all_is_left(mask: u64) {
 
   first = masks.first_set_bit(mask)
   prove (mask & low_bits(first)) == 0 and mask == (mask & ~low_bits(first)) by bits
-  unfold ones_below(mask, first)
-  unfold is_left(mask, 0, mask)
 }
 
 // One pass of a loop over the set bits.
@@ -71,15 +65,11 @@ pub proof fn next_bit(mask: u64, n: Int, left: u64) {
   rest = masks.clear_first_set_bit(left)
   second = masks.first_set_bit(rest)
   unfold is_left(mask, n, left)
-  unfold is_left(mask, n + 1, rest)
   if left != 0 {
     bits_after_first(mask, left)
     one_more_bit(mask, first)
     ones_grow(mask, first + 1, 64)
-    prove ones_below(mask, second) == ones_below(mask, first + 1) by {
-      unfold ones_below(mask, second)
-      unfold ones_below(mask, first + 1)
-    }
+    prove ones_below(mask, second) == ones_below(mask, first + 1)
   }
 }
 
@@ -107,9 +97,7 @@ pub proof fn through_first(left: u64, other: u64) {
 
 pub proof fn masked_ones(mask: u64, size: Int) {
   require 0 <= size <= 64
-  claim (mask & low_bits(size)).count_ones() == ones_below(mask, size) by {
-    unfold ones_below(mask, size)
-  }
+  claim (mask & low_bits(size)).count_ones() == ones_below(mask, size)
 
   claim low_bits(size).count_ones() == size
 }
@@ -123,8 +111,6 @@ pub proof fn masked_bit(mask: u64, size: Int, k: masks.Lane64) {
   claim if k < size { ones_below(masked, k) == ones_below(mask, k) }
 
   prove if k < size { (masked & low_bits(k)) == (mask & low_bits(k)) } by bits
-  masked_ones(mask, k)
-  masked_ones(masked, k)
 }
 
 // The usual way to keep just the first bit that's set.

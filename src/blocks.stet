@@ -115,11 +115,9 @@ pub inline fn carry_after(found: Matches, in_quotes: Bit) -> Carry {
     }
   }
 
-  // These let the proof go by the claims of `mark`, which is much quicker than by its bits.
+  // This lets the proof go by the claims of `mark`, which is much quicker than by its bits.
   prove ((found.quotes | found.separators | found.returns | found.feeds) >> 63 == 1)
     == found.is_special(63)
-  prove (((found.quotes >> 63) & ~in_quotes) == 1) == (has_bit(found.quotes, 63) and in_quotes == 0)
-  prove (found.returns >> 63 == 1) == has_bit(found.returns, 63)
 
   Carry {
     in_quotes,

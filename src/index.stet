@@ -131,7 +131,6 @@ pub simd fn Index.build(
     invariant filled == max(present, at)
     invariant every k in 0..filled { window[k] == source.bytes[k] }
     invariant lists_fields(@spans, source, source.count(:field_end, at))
-    invariant starts_field(source, source.count(:field_end, at), batch.field_start)
     invariant if at == 0 {
       @rows.size == 0
     } else {
@@ -174,7 +173,6 @@ pub simd fn Index.build(
   // A CR at the window's end could be the first half of a CR LF.
   @rows[0] = 0
   known_size = min(sound_size, window.size - Int(window.last() == '\r'))
-  proof no_rows_sum_to_zero(source)
   while @size() > known_size {
     invariant 1 <= @rows.size <= source.count(:row_end, batch.end()) + 1 and @rows[0] == 0
     invariant every n in 0..@rows.size { sums_rows(source, n, @rows[n]) }
@@ -242,9 +240,7 @@ pub inline fn Index.pop_row_if_simple(edit self) -> Bool {
   proof {
     about_popped_row(self)
     own_totals(self)
-    source_rows.row_has_fields(@row())
     simple_totals(@after -% @before, u16.of(@width else 0) else 0)
-    prove @tests_width()
   }
 
   true
@@ -255,7 +251,6 @@ pub inline fn Index.row_position(self) -> Position {
   claim result.start == @start + @row().from and result.end == @start + @cursor()
   claim result.line == @line + @source.count(:line_break, @row().from)
 
-  proof own_totals(self)
   Position {
     start: @start + totals.first(@before),
     end: @start + totals.first(@after),
@@ -267,11 +262,7 @@ pub inline fn Index.row_bytes(self, window: [u8]) -> [u8] {
   proved require @is_valid() and @has_popped() and @source.end() <= window.size
   claim @row().from <= @cursor() <= window.size and result == window[@row().from..@cursor()]
 
-  proof {
-    about_popped_row(self)
-    about_index(self)
-    own_totals(self)
-  }
+  proof about_popped_row(self)
 
   start = Int(totals.first(@before))
   window[start..start + totals.first(@after -% @before)]

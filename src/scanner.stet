@@ -152,7 +152,6 @@ inline fn Scanner.note_bytes(edit self, bytes: ProofOnly<List<u8>>) {
   claim @text.byte(@offset - 1) == (old @text).byte(@offset - 1)
   claim @fault is not none or @carry.is_at(@text, @offset)
 
-  proof about_scanner(self)
   @text = proof_only(Source { ..@text, bytes: @text.bytes[..@offset - @text.start] + bytes })
   proof lists_survive(old self, self)
 }
@@ -176,8 +175,6 @@ pub simd fn Scanner.scan(edit self, bytes: [u8], size: Size) {
   var at: Size = 0, carry = @carry, found = @found
   while at + block_size <= size {
     invariant at <= size and carry.is_at(@text, @offset + at) and @text.is_sound_to(@offset + at)
-    invariant @lists_to(@offset + at, found) and @front_cut() == (old self).front_cut()
-    invariant found.ends + size - at + ends_per_pass <= @ends.size
 
     marks = mark_block(
       bytes[at..at + block_size],
@@ -187,7 +184,6 @@ pub simd fn Scanner.scan(edit self, bytes: [u8], size: Size) {
       @text,
       proof_only(@offset + at),
     )
-    proof blocks.first_fault(marks, @text, @offset + at, block_size)
     if (marks.stray_quotes | marks.trailing_text) != 0 { break }
     found = @queue(marks, u64.max_value(), @offset + at, found)
     carry = marks.carry
@@ -321,8 +317,6 @@ inline fn Scanner.queue_ends(
   spec first = @text.count(:field_end, @base())
   proof bits.all_is_left(field_ends)
   while field_ends != 0 {
-    invariant first_slot <= slot
-      and is_left(marks.field_ends & trusted, slot - first_slot, field_ends)
     invariant @lists(:field_end, @ends, min(slot, total))
 
     proof blocks.next_mark(
@@ -382,13 +376,9 @@ inline fn Scanner.queue_rows(
   claim (old @cuts).is_prefix_of(@cuts)
 
   var row_ends = marks.row_ends & trusted
-  proof {
-    bits.all_is_left(row_ends)
-    syntax.count_grows(@text, :row_end, start, start + size)
-  }
+  proof bits.all_is_left(row_ends)
 
   while row_ends != 0 {
-    invariant is_left(marks.row_ends & trusted, @bounds.size - (old @bounds).size, row_ends)
     invariant (old @cuts).is_prefix_of(@cuts) and @lists_rows(start + size)
     invariant @bounds.size <= @listed(:row_end, start + size) + 1
 
@@ -423,10 +413,6 @@ inline fn Scanner.queue_escapes(edit self, marks: Marks, trusted: u64, start: Bl
   }
 
   while escapes != 0 {
-    invariant is_left(marks.escapes & trusted, @escapes.size - (old @escapes).size, escapes)
-    invariant @lists(:escape, @escapes, @escapes.size)
-      and @escapes.size <= @listed(:escape, start + size)
-
     proof blocks.next_mark(
       marks.escapes,
       :escape,
@@ -457,10 +443,7 @@ fn Scanner.forget_popped_rows(edit self) {
   claim @is_valid() and @front_cut() == (old self).front_cut()
 
   if @front == 0 { return }
-  proof {
-    about_scanner(self)
-    about_bound(self, @front)
-  }
+  proof about_bound(self, @front)
 
   popped = @bounds[@front]
   @found.ends -= popped.ends
@@ -470,7 +453,6 @@ fn Scanner.forget_popped_rows(edit self) {
   @bounds.truncate(1)
   @cuts = proof_only([@front_cut()])
   @front = 0
-  proof rest_is_listed(old self, self)
 }
 
 pub fn Scanner.has_row(self) -> Bool { @front < @bounds.size - 1 }
@@ -487,10 +469,7 @@ pub inline fn Scanner.front_row(self) -> Outline {
     == (@text.count(:escape, @next_cut()) != @text.count(:escape, @front_cut()))
   claim @is_closed or result.next_line == @first_line + @text.count(:line_break, @next_cut())
 
-  proof {
-    about_scanner(self)
-    about_row(self, @front)
-  }
+  proof about_row(self, @front)
 
   before = @bounds[@front]
   after = @bounds[@front + 1]
@@ -524,10 +503,7 @@ pub inline fn Scanner.field_ends(self) -> [Size] {
   proved require @is_valid() and @has_popped()
   claim @are_popped(:field_end, result)
 
-  proof {
-    about_scanner(self)
-    about_row(self, @front - 1)
-  }
+  proof about_row(self, @front - 1)
 
   @ends[@bounds[@front - 1].ends..@bounds[@front].ends]
 }
@@ -537,10 +513,7 @@ pub fn Scanner.row_escapes(self) -> [Size] {
   proved require @is_valid() and @has_popped()
   claim @are_popped(:escape, result)
 
-  proof {
-    about_scanner(self)
-    about_row(self, @front - 1)
-  }
+  proof about_row(self, @front - 1)
 
   @escapes[@bounds[@front - 1].escapes..@bounds[@front].escapes]
 }
@@ -566,9 +539,6 @@ pub fn Scanner.end_last_row(edit self) {
   @bounds.push(@found)
   @cuts = proof_only(@cuts + [@offset + 1])
   @is_closed = proof_only(true)
-  prove @text.is_nth(:field_end, @text.count(:field_end, @offset), @offset)
-  prove is_bound(@text, @base(), @bounds.size - 1, @offset + 1, @found)
-  prove @lists_to(@offset + 1, @found) and @text.is_sound_to(@offset + 1)
 }
 
 // The offset of the unfinished row's latest separator.
@@ -582,10 +552,8 @@ pub fn Scanner.last_separator(self) -> Int? {
   }
 
   proof {
-    about_scanner(self)
     about_bound(self, @front)
     if @found.ends > @bounds[@front].ends {
-      syntax.nth_is_before(@text, :field_end, count - 1, @ends[@found.ends - 1], @offset)
       syntax.nth_is_before(@text, :field_end, count - 1, @ends[@found.ends - 1], @front_cut())
     }
   }
@@ -600,13 +568,11 @@ pub fn Scanner.pass_stray_quote(edit self) {
   claim @is_valid() and @fault is none and @offset == old @offset + 1
   claim (old @text).is_same_to(@text, old @offset) and @text.is_ordinary_outside(old @offset)
 
-  proof about_scanner(self)
   @note_bytes(proof_only([if @separator == 'x' { 'y' } else { 'x' }]))
   proof one_more_byte(@text, @offset)
   @offset += 1
   @fault = none
   @carry = Carry { may_open: 0 }
-  prove @lists_to(@offset, @found) and @text.is_sound_to(@offset)
 }
 
 // Forgets what was found, and expects a row to start at `offset`.
@@ -614,7 +580,6 @@ pub fn Scanner.restart(edit self, offset: Int, line: Int) {
   proved require @is_valid() and 1 <= line <= offset + 1 and offset <= max_input_size
   claim @is_new_at(offset, line)
 
-  proof about_bound(self, 0)
   @text = proof_only(Source { bytes: [], start: offset, separator: @separator })
   (@first_line, @is_closed, @cuts) = (proof_only(line), proof_only(false), proof_only([offset]))
   @offset = offset

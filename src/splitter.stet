@@ -84,8 +84,6 @@ pub inline fn Splitter.release(edit self, keep_from: Int) {
   claim @is_valid() and @buffer.start <= max(keep_from, old @buffer.start)
   claim @input().size - @buffer.start <= 2 * (@input().size - keep_from + 1)
 
-  proof open(self)
-
   // The scanner can be one byte behind, when a batch ends between CR and LF.
   @buffer.release(min(keep_from, @scanner.offset))
 }
@@ -94,9 +92,7 @@ pub fn Splitter.push(edit self, chunk: [u8]) {
   proved require @can_take(chunk)
   claim @is_valid() and @input() == (old self).input() + chunk
 
-  proof about_splitter(self)
   @buffer.add(chunk)
-  proof stays_valid(old self, self)
 }
 
 pub spec fn Splitter.can_take(self, chunk: [u8]) -> Bool {
@@ -125,8 +121,6 @@ pub inline fn Splitter.push_and_index(edit self, chunk: [u8], edit rows: Index) 
   proved require @can_take(chunk) and is_spent(rows)
   claim @has_listed(old @start, rows) and @input() == (old self).input() + chunk
 
-  proof about_splitter(self)
-
   // The bytes that are already here get read again, so there mustn't be more than in the chunk.
   held = @received() - @start
   size = @window_size(held + chunk.size)
@@ -142,7 +136,6 @@ pub fn Splitter.finish(edit self) {
   proved require @is_valid()
   claim @is_valid() and @is_finished
 
-  proof open(self)
   @is_finished = true
 }
 
@@ -177,7 +170,6 @@ pub fn Splitter.advance_by_index(edit self, edit rows: Index) -> Bool {
     and @input() == (old self).input()
     and result == rows.has_row()
 
-  proof about_splitter(self)
   size = @window_size(@received() - @start)
   if size < min_window_size or @start < @index_from or not @can_index() { return false }
 
@@ -278,7 +270,6 @@ pub inline fn Splitter.peek(edit self, is_searching: Bool) -> Piece? {
   }
 
   while not @scanner.has_row() and @shape is not :broken(_) {
-    invariant @is_valid() and (is_searching or (old self).gave_up() or not @gave_up())
     decreases @steps_left()
 
     if not @scan_further(is_searching) { return none }
@@ -306,7 +297,6 @@ pub fn Splitter.advance(edit self, end: Int) {
     @has_passed(old @start, end) and @row == (old self).front_row()
   }
 
-  proof open(self)
   if @shape is :broken(_) { return @restart(end) }
   @pass_row(end, @scanner.front_row().next_line)
 }
@@ -331,7 +321,6 @@ inline fn Splitter.pass_row(edit self, end: Int, next_line: Int) {
   @shape = :sound
   @first_stray = proof_only(none)
   proof scanner.about_scanner(@scanner)
-  prove @is_in_bounds() and @knows_start() and @is_in_step() and @has_true_shape()
 }
 
 // A shortcut for `peek` and `advance` that suits most rows. It moves past the front piece only if
@@ -357,10 +346,7 @@ pub inline fn Splitter.advance_if_simple(edit self, field_count: Int) -> Positio
   }
 
   if not @scanner.has_row() or @shape is not :sound { return none }
-  proof {
-    about_splitter(self)
-    front_row_ends(self)
-  }
+  proof front_row_ends(self)
 
   row = @scanner.front_row()
   if row.field_count != field_count or row.has_escapes { return none }
@@ -382,7 +368,6 @@ pub fn Splitter.advance_one_line(edit self, end: Int) -> Int {
     }
   }
 
-  proof open(self)
   piece = @bytes(@start, end)
   line_end = if piece.find_in(line_break) is some(at) {
     @start + at + line_break_size(piece[at..])
@@ -391,11 +376,7 @@ pub fn Splitter.advance_one_line(edit self, end: Int) -> Int {
   }
 
   spec text_end = @start + (piece.find_in(line_break) else piece.size)
-  prove every at in @start..text_end { not is_line_break(@input()[at]) } by {
-    prove not line_break.has(piece[at - @start])
-  }
 
-  prove @ends_line(text_end, line_end)
   prove every file: File {
     if @could_read(file) { line_end == file.line_end(@start, @start) }
   } by {
@@ -410,7 +391,6 @@ fn Splitter.restart(edit self, start: Int) {
   proved require @is_valid() and @knows_mark() and @start < start and @may_start_at(start)
   claim @is_valid() and @start == start and not @gave_up()
 
-  proof open(self)
   passed = @bytes(@start, start)
   proof plain.lines_of_part(@input(), passed, @start, passed.size)
   is_mid_line = start < @received() and passed is not [.., '\r' | '\n']
@@ -423,7 +403,6 @@ fn Splitter.restart(edit self, start: Int) {
 
   // The rest of a line that the limit cut must never pass for a row.
   if is_mid_line { @break_field(:continued) }
-  proof starts_afresh(self)
 }
 
 // The fields of the row that `advance` has just moved past, with their doubled quotes.
@@ -433,7 +412,6 @@ pub inline fn Splitter.fields(self, position: Position) -> Fields {
   claim result.origin == @row.from and @row.has_list(:field_end, result.ends)
   claim has_copy(result.text, @row.from, @row.text, @row.from, @row.to)
 
-  proof about_splitter(self)
   origin = max(position.start, @mark_size)
   Fields { text: @bytes(origin, position.end), ends: @scanner.field_ends(), origin }
 }
@@ -545,7 +523,6 @@ fn Splitter.pass_byte_order_mark(edit self) -> Bool {
   claim @is_valid() and not @has_ending() and @steps_left() <= (old self).steps_left()
   claim if result { @knows_mark() } else { not @is_finished and @input().size < 3 }
 
-  proof open(self)
   input = @bytes(0, @received())
   if not input.starts_with(byte_order_mark) {
     return @is_finished or not byte_order_mark.starts_with(input)
@@ -553,7 +530,6 @@ fn Splitter.pass_byte_order_mark(edit self) -> Bool {
 
   @mark_size = byte_order_mark.size
   @scanner.restart(@mark_size, @line)
-  prove @is_in_bounds() and @knows_start() and @is_in_step() and @has_true_shape()
   true
 }
 
@@ -584,12 +560,9 @@ fn Splitter.find_line_end(edit self) -> Int? {
   claim @is_valid()
     and if result is some(at) { at == @text_end() and @stops_text(at) } else { not @is_finished }
 
-  proof open(self)
   rest = @bytes(@searched_to, @horizon())
   spec found = @searched_to + (rest.find_in(line_break) else rest.size)
-  prove every at in @searched_to..found { not is_line_break(@input()[at]) } by {
-    prove not line_break.has(rest[at - @searched_to])
-  }
+  prove every at in @searched_to..found { not is_line_break(@input()[at]) }
 
   @searched_to += rest.find_in(line_break) else rest.size
   if @is_too_long(@searched_to - @text_start()) { return @searched_to - 1 }
@@ -620,7 +593,6 @@ fn count_line_breaks(bytes: [u8]) -> Int {
   for at, byte in bytes {
     invariant count + Int(is_inside_cr_lf(bytes, at)) == line_at(bytes, at) - 1
 
-    proof unfold line_at(bytes, at + 1)
     if byte == '\n' or (byte == '\r' and bytes.get(at + 1) != '\n') { count += 1 }
   }
 

@@ -38,7 +38,6 @@ pub fn Unescaper.load(edit self, fields: Fields, escapes: [Size], row: ProofOnly
   @text.clear()
   var copied = 0
   for done, escape in escapes {
-    invariant 0 <= copied <= row.to - row.from and row.escapes_before(row.from + copied) == done
     invariant @text == unescaped(row.text, row.from, row.from + copied)
 
     proof copy_to_escape(row, fields.text, copied, escapes, done)
@@ -139,10 +138,6 @@ inline fn copy_span(
 
   quotes = copy_block(text, value.start, edit out, to)
   if value.size <= masks.first_set_bit(quotes) {
-    prove every at in Int(value.start)..value.start + value.size { text[at] != '"' } by {
-      prove not has_bit(quotes, at - value.start)
-    }
-
     proof copy_run(text, source, value.start, value.start, value.start + value.size)
     return value.size
   }

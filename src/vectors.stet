@@ -181,13 +181,8 @@ inline fn search(numbers: Bytes64) -> Bytes64 {
 
   var byte = [u8(0); 64]
   for done, step in [u8(32), 16, 8, 4, 2, 1] {
+    // Each pass halves the range that a lane's answer is in.
     invariant every k in 0..64 { brackets(numbers, byte[k], u8(64) >> done, 64 + k) }
-
-    prove step == u8(64) >> (done + 1)
-        and (u8(64) >> done) == 2 * step
-        and step is 32 | 16 | 8 | 4 | 2 | 1 by {
-      cases done
-    }
 
     prove every k in 0..64 {
       brackets(numbers, halved(numbers, byte[k], step, k), step, 64 + k)
@@ -229,9 +224,6 @@ pub inline fn Places.bits_of(self, mask: Words) -> Bytes64 {
       min(1, mask_bytes[Int(@byte[k] & 63)] & single_bits[Int(@bit[k] & 63)])
         == Int(has_bit(mask[@word(k)], @bit_in_word(k)))
     }
-  } by {
-    bit_of_byte(mask[@word(k)], Int(@byte[k]) % 8, @bit[k])
-    single_bit(mask_bytes[Int(@byte[k])], @bit[k])
   }
 
   bytes(k => min(1, mask_bytes[Int(@byte[k] & 63)] & single_bits[Int(@bit[k] & 63)]))

@@ -24,12 +24,6 @@ proof fn odd_sums_flip(counts: Words, sums: Words, source: Source, start: Int) {
     has_bit(sums[k], 0)
       == (source.in_quotes(start) != source.in_quotes(start + k * block_size + block_size))
   }
-
-  prove every k in 1..lanes {
-    has_bit(sums[k], 0) == (has_bit(sums[k - 1], 0) != has_bit(counts[k], 0))
-  } by {
-    lowest_bits(sums[k - 1], counts[k], 0)
-  }
 }
 
 proof fn lowest_bits(a: u64, b: u64, c: u64) {
@@ -59,23 +53,7 @@ proof fn first_fault(faults: Words, source: Source, start: Int) {
 
   prove every at in start..start + group_size {
     source.is_fault(at) == has_bit(faults[(at - start) / 64], (at - start) % 64)
-  } by {
-    fault_bit(
-      faults[(at - start) / 64],
-      source,
-      start + (at - start) / 64 * block_size,
-      (at - start) % 64,
-    )
   }
-
-  zero_has_no_bits()
-}
-
-proof fn fault_bit(mask: u64, source: Source, start: Int, k: masks.Lane64) {
-  require is_fault_mask(mask, source, start)
-  claim has_bit(mask, k) == source.is_fault(start + k)
-
-  unfold is_fault_mask(mask, source, start)
 }
 
 proof fn neighbors_agree(batch: Batch, block: Block) {
@@ -89,16 +67,6 @@ proof fn neighbors_agree(batch: Batch, block: Block) {
     .agree_at(63, source.byte(batch.offset_of(block) - 1), source.separator)
   claim has_bit(batch.feeds[margin + block + 1], 0)
     == (source.byte(batch.offset_of(block) + block_size) == '\n')
-
-  if block > 0 {
-    prove batch.has_matches(block - 1)
-    blocks.match_bit(batch.matches_at(margin + block - 1), source, batch.offset_of(block - 1), 63)
-  }
-
-  if block + 1 < batch.group_count * lanes {
-    prove batch.has_matches(block + 1)
-    blocks.match_bit(batch.matches_at(margin + block + 1), source, batch.offset_of(block + 1), 0)
-  }
 }
 
 proof fn block_is_plain(marks: blocks.Marks, source: Source, start: Int) {
@@ -116,11 +84,7 @@ proof fn block_is_plain(marks: blocks.Marks, source: Source, start: Int) {
   blocks.mask_counts(marks.escapes, :escape, source, start, block_size)
   prove every k in 0..64 {
     has_bit(marks.stray_quotes | marks.trailing_text, k) == source.is_fault(start + k)
-  } by {
-    blocks.fault_bit(marks, source, start, k)
   }
-
-  unfold is_fault_mask(marks.stray_quotes | marks.trailing_text, source, start)
 }
 
 proof fn shifts_are_plain(
@@ -139,23 +103,4 @@ proof fn shifts_are_plain(
 
   claim is_mask_of(after_quotes, :after_quote, source, start)
   claim is_mask_of(cr_lfs, :cr_lf, source, start)
-
-  prove every k in 0..64 {
-    has_bit(after_quotes, k) == source.has(:after_quote, start + k)
-  } by {
-    prove has_bit(after_quotes, k)
-      == if k == 0 { has_bit(quotes_before, 63) } else { has_bit(found.quotes, k - 1) } by bits
-    if k > 0 { blocks.match_bit(found, source, start, k - 1) }
-  }
-
-  prove every k in 0..64 { has_bit(cr_lfs, k) == source.has(:cr_lf, start + k) } by {
-    prove has_bit(cr_lfs, k)
-      == (has_bit(found.returns, k)
-        and if k == 63 { has_bit(feeds_after, 0) } else { has_bit(found.feeds, k + 1) }) by bits
-    blocks.match_bit(found, source, start, k)
-    if k < 63 { blocks.match_bit(found, source, start, k + 1) }
-  }
-
-  unfold is_mask_of(after_quotes, :after_quote, source, start)
-  unfold is_mask_of(cr_lfs, :cr_lf, source, start)
 }

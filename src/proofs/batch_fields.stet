@@ -35,16 +35,6 @@ proof fn group_has_fields(batch: Batch, group: Group) {
   claim batch.fields_before(first)
     <= batch.fields_before(first + lanes)
     <= batch.source.count(:field_end, batch.end())
-
-  sum_splits(batch, first)
-  sum_splits(batch, first + lanes)
-  syntax.count_grows(
-    batch.source,
-    :field_end,
-    batch.offset_of(first),
-    batch.offset_of(first + lanes),
-  )
-  syntax.count_grows(batch.source, :field_end, batch.offset_of(first + lanes), batch.end())
 }
 
 proof fn fields_are_numbered(batch: Batch, group: Group, mask: Words, first_numbers: Words) {
@@ -65,7 +55,6 @@ proof fn fields_are_numbered(batch: Batch, group: Group, mask: Words, first_numb
       and first_numbers[k] + mask[k].count_ones() == batch.fields_before(first + k + 1)
   } by {
     sum_splits(batch, first + k)
-    prove batch.has_marks(first + k)
     blocks.mask_counts(mask[k], :field_end, batch.source, batch.offset_of(first + k), block_size)
   }
 }
@@ -86,10 +75,7 @@ proof fn place_ends_field(
 
   block = group * lanes + ends.word(lane)
   (start, bit) = (batch.offset_of(block), ends.bit_in_word(lane))
-  prove batch.has_marks(block)
-  blocks.mask_bit(batch.field_ends[block], :field_end, batch.source, start, bit)
   blocks.mask_counts(batch.field_ends[block], :field_end, batch.source, start, bit)
-  unfold batch.is_place_of(ends, lane, group, n)
 }
 
 proof fn lane_ends_field(
@@ -115,24 +101,12 @@ proof fn lane_ends_field(
   claim ends_field(batch.source, n, end, is_quoted, end +% 1 +% u16(is_cr_lf))
 
   (source, start) = (batch.source, batch.offset_of(block))
-  unfold batch.is_place_of(ends, lane, group, n)
-  prove batch.has_marks(block) and end == start + bit
-  blocks.mask_bit(batch.after_quotes[block], :after_quote, source, start, bit)
-  blocks.mask_bit(batch.cr_lfs[block], :cr_lf, source, start, bit)
-  if end < source.end() {
-    syntax.field_ends_at(source, end)
-  } else {
-    syntax.count_grows(source, :field_end, source.end(), end)
-  }
-
-  unfold ends_field(source, n, end, is_quoted, end +% 1 +% u16(is_cr_lf))
+  if end < source.end() { syntax.field_ends_at(source, end) }
 }
 
 proof fn next_field_starts(source: Source, n: Int, end: u16, is_quoted: u8, next_start: u16) {
   require n >= 0, ends_field(source, n, end, is_quoted, next_start)
   claim starts_field(source, n + 1, next_start)
-
-  unfold ends_field(source, n, end, is_quoted, next_start)
 }
 
 proof fn lane_spans_field(
@@ -149,7 +123,4 @@ proof fn lane_spans_field(
   require source.start == 0, source.end() <= max_window_size
 
   claim spans_field(source, n, Span { start, size: end -% u16(is_quoted) -% start })
-
-  unfold ends_field(source, n, end, is_quoted, next_start)
-  unfold spans_field(source, n, Span { start, size: end -% u16(is_quoted) -% start })
 }

@@ -37,15 +37,7 @@ proof fn sum_splits(batch: Batch, block: Int) {
   claim (sum & ~0xFFFF) + batch.offset_of(block) == batch.row_totals_before(block)
   claim batch.row_totals_before(block) <= u64.max_value()
 
-  (source, at) = (batch.source, batch.offset_of(block))
   prove batch.has_sum_before(block)
-  totals.unpacks(
-    sum,
-    source.count(:row_end, at),
-    source.count(:field_end, at),
-    source.count(:line_break, at),
-    source.count(:escape, at),
-  )
 }
 
 proof fn next_row(batch: Batch, block: Block, passes: Int, left: u64, before: Totals) {
@@ -91,16 +83,6 @@ proof fn row_is_summed(source: Source, at: Int, sum: Totals) {
   )
 
   claim sums_rows(source, source.count(:row_end, at) + 1, sum)
-
-  totals.unpacks(
-    sum,
-    end,
-    source.count(:field_end, at + 1),
-    source.count(:line_break, at + 1),
-    source.count(:escape, at + 1),
-  )
-  syntax.row_follows(source, at)
-  unfold sums_rows(source, source.count(:row_end, at) + 1, sum)
 }
 
 proof fn one_more_pass(
@@ -127,11 +109,6 @@ proof fn one_more_pass(
   }
 
   claim batch.lists_passes(rows, group, passes + 1)
-
-  prove every k in 0..lanes { batch.lists_block(rows, group * lanes + k, passes + 1) } by {
-    prove batch.lists_block(earlier, group * lanes + k, passes)
-    prove targets[k] == batch.target_of(group * lanes + k, passes)
-  }
 }
 
 // The rows of the group's first `size` blocks are all listed.
@@ -158,7 +135,6 @@ proof fn no_row_is_left(
   if size > 0 {
     k = size - 1
     prove batch.has_marks(first + k) and batch.lists_block(rows, first + k, passes)
-    bits.next_bit(batch.row_ends[first + k], passes, left[k])
     blocks.mask_counts(
       batch.row_ends[first + k],
       :row_end,

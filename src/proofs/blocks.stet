@@ -18,14 +18,9 @@ pub proof fn marks_are_plain(
   prove every k in 0..64 { marks.agree_at(k, text, start + k) } by {
     bit_of_marks(found, before, last, k)
     prove found.agree_at(k, text.byte(start + k), text.separator)
-    prove has_bit(quoted, k) == text.in_quotes(start + k + 1)
     if k > 0 {
       prove found.agree_at(k - 1, text.byte(start + k - 1), text.separator)
-      prove has_bit(quoted, k - 1) == text.in_quotes(start + k)
     }
-
-    prove text.in_quotes(start + k + 1)
-      == (text.in_quotes(start + k) != (text.byte(start + k) == '"'))
   }
 }
 
@@ -79,11 +74,9 @@ pub proof fn mask_counts(mask: u64, kind: Kind, text: Source, start: Int, size: 
   claim text.count(kind, start + size) == text.count(kind, start) + ones_below(mask, size)
   claim (mask & bits.low_bits(size)).count_ones() == ones_below(mask, size)
 
-  bits.masked_ones(mask, size)
   if size > 0 {
     mask_counts(mask, kind, text, start, size - 1)
     bits.one_more_bit(mask, size - 1)
-    syntax.count_step(text, kind, start + size - 1)
   }
 }
 
@@ -94,32 +87,21 @@ pub proof fn carry_is_plain(found: Matches, in_quotes: Bit, text: Source, at: In
 
   carry = carry_after(found, in_quotes)
   prove (carry.may_open == 1) == found.is_special(63) by bits
-  prove (carry.after_close == 1) == (has_bit(found.quotes, 63) and in_quotes == 0) by bits
-  prove (carry.after_return == 1) == has_bit(found.returns, 63) by bits
 }
 
 pub proof fn match_bit(found: Matches, text: Source, start: Int, k: masks.Lane64) {
   require found.are_of(text, start)
   claim found.agree_at(k, text.byte(start + k), text.separator)
-
-  unfold found.are_of(text, start)
 }
 
 pub proof fn mask_bit(mask: u64, kind: Kind, text: Source, start: Int, k: masks.Lane64) {
   require is_mask_of(mask, kind, text, start)
   claim has_bit(mask, k) == text.has(kind, start + k)
-
-  unfold is_mask_of(mask, kind, text, start)
 }
 
 pub proof fn fault_bit(marks: Marks, text: Source, start: Int, k: masks.Lane64) {
   require marks.are_of(text, start)
   claim has_bit(marks.stray_quotes | marks.trailing_text, k) == text.is_fault(start + k)
-
-  mask_bit(marks.stray_quotes, :stray_quote, text, start, k)
-  mask_bit(marks.trailing_text, :trailing_text, text, start, k)
-  prove has_bit(marks.stray_quotes | marks.trailing_text, k)
-    == (has_bit(marks.stray_quotes, k) or has_bit(marks.trailing_text, k)) by bits
 }
 
 // One pass of a loop over the marks in a block's first `size` bytes.
@@ -149,7 +131,6 @@ pub proof fn next_mark(
     bits.masked_bit(mask, size, first)
     mask_bit(mask, kind, text, start, first)
     mask_counts(mask, kind, text, start, first)
-    unfold text.is_nth(kind, text.count(kind, start) + n, start + first)
   }
 }
 
@@ -168,14 +149,6 @@ pub proof fn first_fault(marks: Marks, text: Source, start: Int, size: Int) {
   }
 
   prove every at in start..start + min(first, size) { not text.is_fault(at) } by {
-    fault_bit(marks, text, start, at - start)
     bits.masked_bit(marks.stray_quotes | marks.trailing_text, size, at - start)
-    prove not has_bit(faults, at - start)
-  }
-
-  if faults != 0 {
-    fault_bit(marks, text, start, first)
-    bits.masked_bit(marks.stray_quotes | marks.trailing_text, size, first)
-    mask_bit(marks.stray_quotes, :stray_quote, text, start, first)
   }
 }

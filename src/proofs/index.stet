@@ -10,22 +10,6 @@ proof fn read_totals(source: Source, n: Int, sum: Totals) {
   claim totals.lines(sum) == source.count(:line_break, end)
   claim totals.escapes(sum) == source.count(:escape, end)
   claim sum == totals.packed(end, totals.fields(sum), totals.lines(sum), totals.escapes(sum))
-
-  unfold sums_rows(source, n, sum)
-  totals.unpacks(
-    sum,
-    end,
-    source.count(:field_end, end),
-    source.count(:line_break, end),
-    source.count(:escape, end),
-  )
-}
-
-proof fn no_rows_sum_to_zero(source: Source) {
-  require source.start == 0
-  claim sums_rows(source, 0, 0)
-
-  unfold sums_rows(source, 0, 0)
 }
 
 // What can be known of an index that has been built, without looking into its lists.
@@ -43,11 +27,6 @@ pub proof fn about_index(index: Index) {
   claim index.line_after() == index.line + source.count(:line_break, index.size())
 
   unfold index.is_valid()
-  read_totals(source, index.front - 1, index.after)
-  read_totals(source, index.rows.size - 1, index.rows[index.rows.size - 1])
-  if index.size() <= index.cursor() {
-    syntax.count_grows(source, :row_end, index.size(), index.cursor())
-  }
 }
 
 pub proof fn about_popped_row(index: Index) {
@@ -59,15 +38,9 @@ pub proof fn about_popped_row(index: Index) {
 
   unfold index.is_valid()
   about_index(index)
-  read_totals(index.source, index.front - 2, index.before)
   read_totals(index.source, index.front - 1, index.after)
-  if index.cursor() <= row.from {
-    syntax.count_grows(row.text, :row_end, index.cursor(), row.from)
-  }
 
   syntax.steps_back(row.text, index.cursor())
-  syntax.row_follows(row.text, row.to)
-  if row.to < row.from { syntax.count_grows(row.text, :row_end, row.to, row.from) }
 }
 
 // No count borrows from the next when the totals on each side of a row are subtracted.
@@ -91,7 +64,6 @@ proof fn own_totals(index: Index) {
   read_totals(text, index.front - 1, index.after)
   syntax.row_follows(text, row.to)
   syntax.count_step(text, :field_end, row.to)
-  syntax.count_step(text, :escape, row.to)
   syntax.count_grows(text, :field_end, from, end)
   syntax.count_grows(text, :line_break, from, end)
   syntax.count_grows(text, :escape, from, end)
@@ -112,7 +84,6 @@ proof fn span_is_value(row: SourceRow, i: Int, span: Span) {
   claim span.is_value_of(row, i)
 
   source_rows.field_of_row(row, i)
-  unfold spans_field(row.text, row.first_field() + i, span)
 }
 
 proof fn simple_totals(own: Totals, width: u16) {

@@ -5,45 +5,21 @@ pub proof fn records_cover(file: File, at: Int, columns: Columns, damage: Damage
   decreases file.bytes.size - at
   claim cover(file.records(at, columns, damage), damage?.start else at, file.bytes.size)
 
-  unfold file.records(at, columns, damage)
   if at == file.bytes.size { return }
 
   piece = file.piece(at)
-  size = file.bytes.size
   if damage is some(open) and piece.outcome(columns) is :rejected(_) {
     end = file.line_end(file.text_start(at), file.text_start(at))
     rest = Damage { start: at, field_start: at, reason: :continued }
     records_cover(file, end, columns, damage)
     records_cover(file, end, columns, rest)
-    covers_join(file.rejection(damage, at), file.records(end, columns, rest), open.start, at, size)
   } else {
     if piece.shape is :broken(field_start, reason) {
       records_cover(file, piece.end, columns, Damage { start: at, field_start, reason })
     } else {
-      record = Record {
-        start: at,
-        end: piece.end,
-        line: line_at(file.bytes, at),
-        outcome: piece.outcome(columns),
-      }
-
-      later = file.records(piece.end, piece.columns_after(columns), none)
       records_cover(file, piece.end, piece.columns_after(columns), none)
-      covers_join(file.rejection(damage, at), [record], damage?.start else at, at, piece.end)
-      covers_join(
-        file.rejection(damage, at) + [record],
-        later,
-        damage?.start else at,
-        piece.end,
-        size,
-      )
     }
   }
-}
-
-proof fn covers_join(first: [Record], second: [Record], start: Int, at: Int, end: Int) {
-  require cover(first, start, at), cover(second, at, end)
-  claim cover(first + second, start, end)
 }
 
 // Lines can be counted in any part of the input that doesn't start inside a CR LF.
@@ -53,11 +29,7 @@ pub proof fn lines_of_part(input: [u8], part: [u8], start: Int, at: Int) {
   decreases at
   claim line_at(input, start + at) == line_at(input, start) + line_at(part, at) - 1
 
-  if at > 0 {
-    lines_of_part(input, part, start, at - 1)
-    unfold line_at(input, start + at)
-    unfold line_at(part, at)
-  }
+  if at > 0 { lines_of_part(input, part, start, at - 1) }
 }
 
 pub proof fn line_goes_on(file: File, from: Int, at: Int, to: Int) {
@@ -66,10 +38,7 @@ pub proof fn line_goes_on(file: File, from: Int, at: Int, to: Int) {
   decreases to - at
   claim file.line_end(from, at) == file.line_end(from, to)
 
-  if at < to {
-    line_goes_on(file, from, at + 1, to)
-    unfold file.line_end(from, at)
-  }
+  if at < to { line_goes_on(file, from, at + 1, to) }
 }
 
 pub proof fn stray_stays(file: File, from: Int, at: Int, to: Int) {
@@ -77,10 +46,7 @@ pub proof fn stray_stays(file: File, from: Int, at: Int, to: Int) {
   decreases to - at
   claim if file.progress(from, at).stray is not none { file.progress(from, to).stray is not none }
 
-  if at < to {
-    stray_stays(file, from, at, to - 1)
-    unfold file.progress(from, to)
-  }
+  if at < to { stray_stays(file, from, at, to - 1) }
 }
 
 pub proof fn covers_are_short(records: [Record], start: Int, end: Int, count: Int) {
@@ -100,7 +66,4 @@ pub proof fn reads_a_byte(file: File, from: Int, at: Int) {
   claim if read.state is :quoted or file.bytes[at] == '"' {
     file.stop(from, at) == file.stop(from, at + 1)
   }
-
-  unfold file.progress(from, at + 1)
-  unfold file.stop(from, at)
 }

@@ -6,7 +6,6 @@ proof fn about_reader(reader: Reader) {
   claim buffer.start <= reader.given_size() <= reader.splitter.start <= buffer.end
   claim if rows.is_built() { rows.cursor() <= rows.size() <= rows.source.end() }
 
-  splitter.about_splitter(reader.splitter)
   if rows.is_built() { index.about_index(rows) }
 }
 
@@ -28,15 +27,6 @@ proof fn about_popped(rows: Index) {
 
 spec fn outcome_of(piece: Piece, columns: Columns, values: [List<u8>]) -> plain.Outcome {
   if flaw(piece, columns) is some(reason) { :rejected(reason) } else { :accepted(values) }
-}
-
-proof fn flaw_is_plain(piece: Piece, columns: Columns, values: [List<u8>], end: Int) {
-  require piece.shape is :sound,
-    piece.field_count == values.size,
-    1 <= values.size <= max_input_size + 1
-  require if piece.is_blank { values.size == 1 }
-  claim plain.Piece { end, shape: :sound(values, piece.is_blank) }.outcome(columns)
-    == outcome_of(piece, columns, values)
 }
 
 spec fn popped_piece(rows: Index) -> Piece {
@@ -65,11 +55,7 @@ proof fn indexed_row_is_next(reader: Reader, rows: Index) {
           + file.records(rows.start + rows.cursor(), columns, none)
     }
   } by {
-    about_popped(rows)
-    source_rows.row_has_fields(row)
     splitter.indexed_row_is_plain(reader.splitter, rows, file)
-    flaw_is_plain(popped_piece(rows), columns, row.values(), rows.start + rows.cursor())
-    unfold file.records(rows.start + row.from, columns, none)
   }
 }
 
@@ -85,11 +71,7 @@ proof fn piece_is_judged(reader: Reader, piece: Piece, file: File) {
       == outcome_of(piece, columns, reader.splitter.front_row().values())
   }
 
-  splitter.about_piece(reader.splitter, piece)
   splitter.piece_is_plain(reader.splitter, piece, file)
-  if piece.shape is :sound {
-    flaw_is_plain(piece, columns, reader.splitter.front_row().values(), piece.position.end)
-  }
 }
 
 // Outside damage, a piece either opens some or is the next record.
@@ -113,7 +95,6 @@ proof fn piece_is_next(reader: Reader, piece: Piece) {
     splitter.about_piece(reader.splitter, piece)
     splitter.piece_is_plain(reader.splitter, piece, file)
     piece_is_judged(reader, piece, file)
-    unfold file.records(position.start, columns, none)
   }
 }
 
@@ -129,9 +110,6 @@ proof fn rejection_is_plain(reader: Reader, damage: Damage, file: File) {
   require reader.damage == damage, reader.could_read(file)
   claim file.rejection(plain_damage(damage), damage.position.end)
     == reader.records_of(:judged(damage.rejection()))
-
-  about_reader(reader)
-  plain.lines_of_part(file.bytes, reader.input(), 0, damage.position.start)
 }
 
 spec fn Reader.ends_damage(self, damage: Damage, file: File) -> Bool {
@@ -145,10 +123,6 @@ proof fn input_ends_damage(reader: Reader, damage: Damage) {
     reader.splitter.start == reader.input().size
   claim every file: File {
     if reader.could_read(file) { reader.ends_damage(damage, file) }
-  } by {
-    rejection_is_plain(reader, damage, file)
-    unfold file.records(reader.splitter.start, reader.columns, plain_damage(damage))
-    unfold file.records(reader.splitter.start, reader.columns, none)
   }
 }
 
@@ -159,11 +133,8 @@ proof fn row_ends_damage(reader: Reader, damage: Damage, piece: Piece) {
   claim every file: File {
     if reader.could_read(file) { reader.ends_damage(damage, file) }
   } by {
-    splitter.about_piece(reader.splitter, piece)
     piece_is_judged(reader, piece, file)
     rejection_is_plain(reader, damage, file)
-    unfold file.records(reader.splitter.start, reader.columns, plain_damage(damage))
-    unfold file.records(reader.splitter.start, reader.columns, none)
   }
 }
 
@@ -191,9 +162,7 @@ proof fn line_is_damage(reader: Reader, damage: Damage, piece: Piece, end: Int) 
         }
     }
   } by {
-    splitter.about_piece(reader.splitter, piece)
     piece_is_judged(reader, piece, file)
     rejection_is_plain(reader, damage, file)
-    unfold file.records(start, columns, plain_damage(damage))
   }
 }

@@ -19,7 +19,6 @@ pub proof fn ends_hold_values(row: SourceRow, text: [u8], ends: [Size], origin: 
   require every i in 0..ends.size { ends[i] - origin == row.kept_before(row.field_end(i)) }
   claim ends.size > 0 and ends_hold(text, ends, origin, row.values())
 
-  source_rows.row_has_fields(row)
   prove every i in 0..ends.size {
     spells(
       text,
@@ -30,10 +29,6 @@ pub proof fn ends_hold_values(row: SourceRow, text: [u8], ends: [Size], origin: 
   } by {
     source_rows.field_of_row(row, i)
     field_is_spelled(row, text, i)
-    if i > 0 {
-      source_rows.field_of_row(row, i - 1)
-      syntax.count_step(row.text, :escape, row.field_end(i - 1))
-    }
   }
 }
 
@@ -49,8 +44,6 @@ proof fn field_is_spelled(row: SourceRow, text: [u8], i: Int) {
   source_rows.unescaped_join(row.text, row.from, start, end)
   source_rows.unescaped_join(row.text, row.from, end, row.to)
   source_rows.unescaped_size(row.text, row.from, start)
-  source_rows.unescaped_size(row.text, row.from, end)
-  prove text[row.kept_before(start)..row.kept_before(end)] == unescaped(row.text, start, end)
   field_wraps_value(row, i)
 }
 
@@ -66,12 +59,7 @@ proof fn field_wraps_value(row: SourceRow, i: Int) {
   }
 
   source_rows.field_of_row(row, i)
-  source_rows.unescaped_step(text, start, start)
   if start < end { source_rows.unescaped_join(text, start, start + 1, end) }
-  if row.is_quoted(i) {
-    syntax.quote_step(text, end - 1)
-    source_rows.unescaped_step(text, start + 1, end - 1)
-  }
 }
 
 pub proof fn ends_hold_in_place(row: SourceRow, text: [u8], ends: [Size]) {
@@ -82,9 +70,7 @@ pub proof fn ends_hold_in_place(row: SourceRow, text: [u8], ends: [Size]) {
   source_rows.no_escape_in(row)
   source_rows.ends_are_listed(row, ends)
   source_rows.nothing_to_unescape(text, row.from, row.text, row.from, row.to)
-  prove every i in 0..ends.size { row.escapes_before(ends[i]) == 0 } by {
-    syntax.none_between(row.text, :escape, row.from, ends[i], row.to)
-  }
+  prove every i in 0..ends.size { row.escapes_before(ends[i]) == 0 }
 
   ends_hold_values(row, text, ends, row.from)
 }

@@ -16,10 +16,6 @@ pub proof fn about_scanner(scanner: Scanner) {
   claim cut == text.start or text.has(:row_end, cut - 1)
   claim text.count(:row_end, end) == text.count(:row_end, cut)
   claim if scanner.has_row() { end < scanner.scanned() and text.has(:row_end, end) }
-
-  unfold scanner.is_valid()
-  about_bound(scanner, scanner.front)
-  if scanner.has_row() { about_row(scanner, scanner.front) }
 }
 
 proof fn about_bound(scanner: Scanner, r: Int) {
@@ -34,12 +30,6 @@ proof fn about_bound(scanner: Scanner, r: Int) {
   claim bound.ends == scanner.listed(:field_end, cut) and 0 <= bound.ends <= scanner.found.ends
   claim bound.escapes == scanner.listed(:escape, cut)
     and 0 <= bound.escapes <= scanner.found.escapes
-
-  unfold scanner.is_valid()
-  prove scanner.has_bound(r, scanner.scanned())
-  unfold is_bound(text, scanner.base(), r, cut, bound)
-  counts_grow(text, scanner.base(), cut)
-  counts_grow(text, cut, scanner.scanned())
 }
 
 proof fn about_row(scanner: Scanner, r: Int) {
@@ -62,8 +52,6 @@ proof fn about_row(scanner: Scanner, r: Int) {
   about_bound(scanner, r)
   about_bound(scanner, r + 1)
   if next <= cut { counts_grow(text, next, cut) }
-  counts_grow(text, cut, next - 1)
-  one_more_byte(text, next - 1)
   syntax.nth_is_before(
     text,
     :field_end,
@@ -78,10 +66,6 @@ proof fn counts_grow(text: Source, from: Int, to: Int) {
   claim 0 <= text.count(:field_end, to) - text.count(:field_end, from) <= to - from
   claim text.count(:escape, from) <= text.count(:escape, to)
   claim text.count(:row_end, from) <= text.count(:row_end, to)
-
-  syntax.count_grows(text, :field_end, from, to)
-  syntax.count_grows(text, :escape, from, to)
-  syntax.count_grows(text, :row_end, from, to)
 }
 
 pub proof fn one_more_byte(text: Source, at: Int) {
@@ -91,11 +75,6 @@ pub proof fn one_more_byte(text: Source, at: Int) {
   claim text.count(:row_end, at + 1) == text.count(:row_end, at) + Int(text.has(:row_end, at))
   claim text.count(:line_break, at + 1) == text.count(:line_break, at) + Int(text.breaks_line(at))
   claim text.in_quotes(at + 1) == (text.in_quotes(at) != (text.byte(at) == '"'))
-
-  syntax.count_step(text, :field_end, at)
-  syntax.count_step(text, :escape, at)
-  syntax.count_step(text, :row_end, at)
-  syntax.count_step(text, :line_break, at)
 }
 
 // Changing the text past `offset` leaves the lists true.
@@ -109,7 +88,6 @@ proof fn lists_survive(before: Scanner, after: Scanner) {
   claim a.in_quotes(end) == b.in_quotes(end) and a.byte(end - 1) == b.byte(end - 1)
   claim after.fault is not none or after.carry.is_at(b, end)
 
-  unfold before.is_valid()
   same_counts(a, b, end, end)
   same_counts(a, b, end, before.base())
   syntax.same_soundness(a, b, end)
@@ -134,10 +112,7 @@ proof fn lists_survive(before: Scanner, after: Scanner) {
   prove every r in 0..after.bounds.size { after.has_bound(r, end) } by {
     cut = before.cuts[r]
     about_bound(before, r)
-    prove before.has_bound(r, end)
     same_counts(a, b, end, cut)
-    if cut > a.start { syntax.same_meaning(a, b, end, :row_end, cut - 1) }
-    unfold is_bound(b, before.base(), r, cut, before.bounds[r])
   }
 }
 
@@ -148,11 +123,6 @@ pub proof fn same_counts(a: Source, b: Source, end: Int, at: Int) {
     and a.count(:escape, at) == b.count(:escape, at)
   claim a.count(:row_end, at) == b.count(:row_end, at)
     and a.count(:line_break, at) == b.count(:line_break, at)
-
-  syntax.same_meaning(a, b, end, :field_end, at)
-  syntax.same_meaning(a, b, end, :escape, at)
-  syntax.same_meaning(a, b, end, :row_end, at)
-  syntax.same_meaning(a, b, end, :line_break, at)
 }
 
 proof fn totals_after(scanner: Scanner, marks: Marks, start: Int, size: Int, before: Totals) {
@@ -204,44 +174,4 @@ proof fn next_bound(
   syntax.count_step(text, :row_end, start + first)
   bits.through_first(left, 0)
   totals_after(scanner, marks, start, first + 1, before)
-  unfold is_bound(
-    text,
-    scanner.base(),
-    scanner.listed(:row_end, start) + n + 1,
-    start + first + 1,
-    after,
-  )
-}
-
-// What `forget_popped_rows` leaves is the unfinished row's share of the lists.
-proof fn rest_is_listed(before: Scanner, after: Scanner) {
-  spec popped = before.bounds[before.front]
-
-  require before.is_valid(), before.front == before.bounds.size - 1 >= 0
-  require identical(after, Scanner {
-    ..before,
-    ends: after.ends,
-    escapes: after.escapes,
-    found: after.found,
-    bounds: after.bounds,
-    cuts: after.cuts,
-    front: 0,
-  })
-
-  require after.bounds == before.bounds[..1], after.cuts == [before.front_cut()]
-  require after.found.ends == before.found.ends - popped.ends, after.found.line == before.found.line
-  require after.found.escapes == before.found.escapes - popped.escapes
-  require 0 <= popped.escapes <= before.escapes.size,
-    after.escapes == before.escapes[popped.escapes..]
-  require 0 <= popped.ends <= before.found.ends <= before.ends.size == after.ends.size
-  require every i in 0..after.found.ends { after.ends[i] == before.ends[popped.ends + i] }
-
-  claim after.is_valid()
-
-  unfold before.is_valid()
-  about_bound(before, 0)
-  about_bound(before, before.front)
-  prove is_bound(after.text, after.base(), 0, after.base(), after.bounds[0])
-  prove after.lists_to(after.scanned(), after.found)
-  unfold after.is_valid()
 }

@@ -4,8 +4,6 @@ pub proof fn unescaped_step(text: Source, from: Int, at: Int) {
   require from <= at
   claim unescaped(text, from, at + 1)
     == unescaped(text, from, at) + if text.has(:escape, at) { [] } else { [text.byte(at)] }
-
-  unfold unescaped(text, from, at + 1)
 }
 
 // A sound field has no quotes at all, or is inside them everywhere but between a doubled pair.
@@ -19,9 +17,6 @@ proof fn inside_field(text: Source, start: Int, at: Int) {
     not text.in_quotes(at) and not text.is_special(at - 1)
   }
 
-  syntax.none_between(text, :field_end, start, at - 1, at)
-  syntax.quote_step(text, at - 1)
-  prove not text.is_fault(at - 1)
   if at - 1 > start { inside_field(text, start, at - 1) }
 }
 
@@ -38,21 +33,16 @@ pub proof fn field_of_row(row: SourceRow, i: Int) {
   claim text.starts_field(start) and text.has(:field_end, end)
 
   n = row.first_field() + i
-  syntax.count_grows(text, :field_end, row.to, text.end())
   syntax.field_exists(text, n)
   syntax.field_starts_at(text, row.from)
   if row.to < end { syntax.count_grows(text, :field_end, row.to, end) }
   if i > 0 {
     before = row.field_end(i - 1)
-    syntax.field_exists(text, n - 1)
     if before < row.from { syntax.count_grows(text, :field_end, before, row.from) }
     syntax.none_between(text, :row_end, row.from, before, row.to)
   }
 
-  if start < end {
-    inside_field(text, start, end)
-    syntax.quote_step(text, start)
-  }
+  if start < end { inside_field(text, start, end) }
 }
 
 pub proof fn value_has_pairs(row: SourceRow, i: Int) {
@@ -62,8 +52,6 @@ pub proof fn value_has_pairs(row: SourceRow, i: Int) {
   (text, start, end) = (row.text, row.field_start(i), row.field_end(i))
   field_of_row(row, i)
   syntax.field_exists(text, row.first_field() + i)
-  syntax.quote_step(text, start)
-  if row.is_quoted(i) { syntax.quote_step(text, end - 1) }
   prove every at in row.value_start(i)..row.value_end(i) { is_paired(text, at) } by {
     quote_is_paired(text, start, at, end)
   }
@@ -77,12 +65,6 @@ proof fn quote_is_paired(text: Source, start: Int, at: Int, end: Int) {
 
   syntax.none_between(text, :field_end, start, at + 1, end)
   inside_field(text, start, at + 1)
-  if text.byte(start) == '"' {
-    syntax.none_between(text, :field_end, start, at, end)
-    inside_field(text, start, at)
-    syntax.quote_step(text, at)
-    prove not text.is_fault(at + 1)
-  }
 }
 
 pub proof fn row_has_fields(row: SourceRow) {
@@ -97,11 +79,7 @@ pub proof fn unescaped_join(text: Source, from: Int, at: Int, to: Int) {
   decreases to - at
   claim unescaped(text, from, to) == unescaped(text, from, at) + unescaped(text, at, to)
 
-  if at < to {
-    unescaped_join(text, from, at, to - 1)
-    unescaped_step(text, from, to - 1)
-    unescaped_step(text, at, to - 1)
-  }
+  if at < to { unescaped_join(text, from, at, to - 1) }
 }
 
 pub proof fn unescaped_size(text: Source, from: Int, to: Int) {
@@ -110,11 +88,7 @@ pub proof fn unescaped_size(text: Source, from: Int, to: Int) {
   claim unescaped(text, from, to).size
     == to - from - text.count(:escape, to) + text.count(:escape, from)
 
-  if from < to {
-    unescaped_size(text, from, to - 1)
-    unescaped_step(text, from, to - 1)
-    syntax.count_step(text, :escape, to - 1)
-  }
+  if from < to { unescaped_size(text, from, to - 1) }
 }
 
 pub proof fn nothing_to_unescape(bytes: [u8], origin: Int, text: Source, from: Int, to: Int) {
@@ -123,17 +97,12 @@ pub proof fn nothing_to_unescape(bytes: [u8], origin: Int, text: Source, from: I
   decreases to - from
   claim unescaped(text, from, to) == bytes[from - origin..to - origin]
 
-  if from < to {
-    nothing_to_unescape(bytes, origin, text, from, to - 1)
-    unescaped_step(text, from, to - 1)
-  }
+  if from < to { nothing_to_unescape(bytes, origin, text, from, to - 1) }
 }
 
 pub proof fn no_escape_in(row: SourceRow) {
   require row.is_sound(), not row.has_escapes()
-  claim every at in row.from..row.to { not row.text.has(:escape, at) } by {
-    syntax.none_between(row.text, :escape, row.from, at, row.to)
-  }
+  claim every at in row.from..row.to { not row.text.has(:escape, at) }
 }
 
 pub proof fn ends_are_listed(row: SourceRow, ends: [Size]) {
@@ -142,7 +111,6 @@ pub proof fn ends_are_listed(row: SourceRow, ends: [Size]) {
   claim every i in 0..ends.size {
     ends[i] == row.field_end(i) and row.from <= ends[i] <= row.to
   } by {
-    syntax.nth_is_before(row.text, :field_end, row.first_field() + i, ends[i], row.from)
     syntax.nth_is_before(row.text, :field_end, row.first_field() + i, ends[i], row.to + 1)
     syntax.field_ends_at(row.text, ends[i])
   }

@@ -6,8 +6,6 @@ pub proof fn about_splitter(splitter: Splitter) {
   claim splitter.buffer.start <= splitter.start <= splitter.input().size
   claim splitter.start - 1 <= splitter.scanner.offset
   claim if splitter.needs_input() { splitter.holds_one_piece_at_most() }
-
-  open(splitter)
 }
 
 proof fn open(splitter: Splitter) {
@@ -21,9 +19,6 @@ proof fn open(splitter: Splitter) {
   claim if splitter.scanner.has_row() {
     cut < splitter.scanner.next_cut() <= splitter.scanner.scanned()
   }
-
-  unfold splitter.is_valid()
-  scanner.about_scanner(splitter.scanner)
 }
 
 // More input changes nothing that's known.
@@ -36,11 +31,6 @@ proof fn stays_valid(before: Splitter, after: Splitter) {
   claim after.is_valid()
 
   open(before)
-  plain.lines_of_part(after.input(), before.input(), 0, before.start)
-  prove after.is_in_bounds() and after.knows_start()
-  prove after.is_in_step()
-  prove after.has_true_shape()
-  unfold after.is_valid()
 }
 
 pub proof fn still_follows(before: Splitter, after: Splitter, rows: Index) {
@@ -49,8 +39,6 @@ pub proof fn still_follows(before: Splitter, after: Splitter, rows: Index) {
     after.buffer.start <= rows.start
   require after.start == before.start, after.max_record_bytes == before.max_record_bytes
   claim after.follows(rows)
-
-  plain.lines_of_part(after.input(), before.input(), 0, rows.start)
 }
 
 spec fn Splitter.has_begun(self) -> Bool {
@@ -72,11 +60,7 @@ proof fn front_row_starts(splitter: Splitter) {
   cut = splitter.scanner.front_cut()
   open(splitter)
   scanner.about_scanner(splitter.scanner)
-  scanner.one_more_byte(text, cut)
   if cut > text.start { syntax.quote_step(text, cut - 1) }
-  if cut < splitter.seen() {
-    prove splitter.mirror().shows_byte(cut, splitter.input()[cut])
-  }
 }
 
 proof fn field_start_is_true(splitter: Splitter) {
@@ -90,21 +74,10 @@ proof fn field_start_is_true(splitter: Splitter) {
   claim start == splitter.text_start()
     or splitter.input().get(start - 1) == splitter.scanner.separator
 
-  open(splitter)
-  scanner.about_scanner(splitter.scanner)
   front_row_starts(splitter)
   if splitter.scanner.last_separator() is some(at) {
-    syntax.count_grows(text, :field_end, splitter.text_start(), offset)
-    syntax.nth_is_before(
-      text,
-      :field_end,
-      text.count(:field_end, offset) - 1,
-      at,
-      splitter.text_start(),
-    )
     syntax.none_between(text, :row_end, splitter.text_start(), at, offset)
     syntax.field_ends_at(text, at)
-    prove splitter.mirror().shows_byte(at, splitter.input()[at])
   } else {
     syntax.field_starts_at(text, splitter.text_start())
   }
@@ -126,8 +99,6 @@ proof fn last_row_is_open(splitter: Splitter) {
   }
 
   cut = splitter.scanner.front_cut()
-  open(splitter)
-  scanner.about_scanner(splitter.scanner)
   if text.start < offset { syntax.quote_step(text, offset - 1) }
   if cut < offset { syntax.none_between(text, :row_end, cut, offset - 1, offset) }
 }
@@ -152,20 +123,15 @@ proof fn front_row_ends(splitter: Splitter) {
 
   open(splitter)
   front_row_starts(splitter)
-  scanner.one_more_byte(row.text, row.to)
   if not scanned.is_closed {
-    prove input[row.to] == row.text.byte(row.to)
     agreement.lines_agree(splitter.mirror(), input, row.from, row.to + 1)
     if row.from != splitter.start { mark_is_on_first_line(input) }
-    if is_inside_cr_lf(input, row.to + 1) { unfold line_at(input, row.to + 2) }
   }
 }
 
 proof fn mark_is_on_first_line(input: [u8]) {
   require plain.has_mark(input)
   claim line_at(input, 3) == 1
-
-  unfold line_at(input, 3) 4
 }
 
 // A line that ends among the bytes so far ends there whatever follows them.
@@ -175,10 +141,6 @@ proof fn line_end_is_plain(splitter: Splitter, file: File, from: Int, at: Int, e
     0 <= splitter.text_start() <= from <= at
   require every other in from..at { not is_line_break(splitter.input()[other]) }
   claim file.line_end(splitter.text_start(), from) == end
-
-  plain.line_goes_on(file, splitter.text_start(), from, at)
-  unfold file.line_end(splitter.text_start(), at)
-  if at < file.bytes.size { unfold file.line_end(splitter.text_start(), at + 1) }
 }
 
 proof fn front_row_is_read(splitter: Splitter, file: File) {
@@ -191,7 +153,6 @@ proof fn front_row_is_read(splitter: Splitter, file: File) {
 
   open(splitter)
   scanner.about_scanner(splitter.scanner)
-  front_row_starts(splitter)
 }
 
 // The piece that `peek` gives is the plain reader's, whatever input is still to come.
@@ -221,7 +182,6 @@ pub proof fn piece_is_plain(splitter: Splitter, piece: Piece, file: File) {
   } else {
     front_row_starts(splitter)
     front_row_ends(splitter)
-    front_row_is_read(splitter, file)
     agreement.row_is_plain(splitter.mirror(), file, splitter.front_row(), splitter.start)
   }
 }
@@ -232,12 +192,6 @@ proof fn broken_piece_ends(splitter: Splitter, field: BrokenField, end: Int, fil
     splitter.ends_at(end),
     splitter.could_read(file)
   claim file.line_end(splitter.text_start(), field.start) == end
-
-  if field.start <= splitter.text_end() {
-    line_end_is_plain(splitter, file, field.start, splitter.text_end(), end)
-  } else {
-    unfold file.line_end(splitter.text_start(), field.start)
-  }
 }
 
 proof fn broken_piece_is_plain(splitter: Splitter, field: BrokenField, file: File) {
@@ -254,13 +208,9 @@ proof fn broken_piece_is_plain(splitter: Splitter, field: BrokenField, file: Fil
   }
 
   row = splitter.front_row()
-  open(splitter)
   if field.reason is not :continued {
     front_row_is_read(splitter, file)
-    prove splitter.seen() == row.to or file.bytes[row.to] == row.text.byte(row.to)
     agreement.damage_is_plain(splitter.mirror(), file, row.from, row.to, splitter.start)
-  } else {
-    unfold file.piece(splitter.start)
   }
 }
 
@@ -283,12 +233,6 @@ pub proof fn indexed_row_is_plain(splitter: Splitter, rows: Index, file: File) {
   mirror = Mirror { text: row.text, shift: rows.start, stray: none }
   index.about_popped_row(rows)
   index.about_index(rows)
-  prove has_copy(file.bytes, -rows.start, row.text, 0, row.text.end())
-  prove mirror.shows(file.bytes, 0, row.text.end())
-  prove file.bytes[rows.start + row.to] == row.text.byte(row.to)
-  prove row.from == 0 or file.bytes[start - 1] == row.text.byte(row.from - 1)
-  prove row.to + 1 == row.text.end()
-    or file.bytes[rows.start + row.to + 1] == row.text.byte(row.to + 1)
   agreement.row_is_plain(mirror, file, row, start)
   agreement.lines_agree(mirror, file.bytes, 0, row.from)
   plain.lines_of_part(file.bytes, splitter.input(), 0, rows.start)
@@ -309,7 +253,6 @@ proof fn scan_goes_on(before: Scanner, after: Scanner) {
       and after.text.has(:row_end, after.next_cut() - 1)
   }
 
-  scanner.about_scanner(before)
   scanner.about_scanner(after)
   scanner.same_counts(before.text, after.text, before.offset, cut)
   scanner.same_counts(before.text, after.text, before.offset, before.offset)
@@ -332,8 +275,6 @@ proof fn starts_afresh(splitter: Splitter) {
   require not splitter.exceeds_limit(splitter.no_row_within - start)
 
   claim splitter.is_valid()
-
-  unfold splitter.is_valid()
 }
 
 // The splitter can go on from the end of the rows that an index has just listed.
@@ -353,10 +294,7 @@ proof fn window_ends(splitter: Splitter, rows: Index) {
   claim rows.line_after() == line_at(input, start + rows.size())
 
   (text, size) = (rows.source, rows.size())
-  open(splitter)
   index.about_index(rows)
-  prove size == 0 or input[start + size - 1] == text.byte(size - 1)
-  prove size == text.end() or input[start + size] == text.byte(size)
   agreement.lines_agree(Mirror { text, shift: start, stray: none }, input, 0, size)
 }
 
@@ -371,10 +309,4 @@ pub proof fn about_piece(splitter: Splitter, piece: Piece) {
   claim not splitter.exceeds_any_piece(piece.position.end - splitter.start)
   claim if piece.shape is :broken(field) { 0 <= field.start <= max_input_size }
   claim if piece.shape is :sound { 1 <= piece.field_count <= max_input_size + 1 }
-
-  open(splitter)
-  if splitter.scanner.has_row() {
-    front_row_starts(splitter)
-    source_rows.row_has_fields(splitter.front_row())
-  }
 }

@@ -3,8 +3,6 @@ part of syntax
 pub proof fn count_step(text: Source, kind: Kind, at: Int) {
   require text.start <= at
   claim text.count(kind, at + 1) == text.count(kind, at) + Int(text.has(kind, at))
-
-  unfold text.count(kind, at + 1)
 }
 
 pub proof fn quotes_are_odd_inside(text: Source, at: Int) {
@@ -12,10 +10,7 @@ pub proof fn quotes_are_odd_inside(text: Source, at: Int) {
   decreases at - text.start
   claim text.count(:quote, at) % 2 == Int(text.in_quotes(at))
 
-  if at > text.start {
-    quotes_are_odd_inside(text, at - 1)
-    count_step(text, :quote, at - 1)
-  }
+  if at > text.start { quotes_are_odd_inside(text, at - 1) }
 }
 
 pub proof fn count_grows(text: Source, kind: Kind, from: Int, to: Int) {
@@ -24,10 +19,7 @@ pub proof fn count_grows(text: Source, kind: Kind, from: Int, to: Int) {
   claim 0 <= text.count(kind, to) - text.count(kind, from) <= to - from
   claim if from < to and text.has(kind, from) { text.count(kind, from) < text.count(kind, to) }
 
-  if from < to {
-    count_grows(text, kind, from, to - 1)
-    count_step(text, kind, to - 1)
-  }
+  if from < to { count_grows(text, kind, from, to - 1) }
 }
 
 // The next row starts after a row's line ending, whose second byte counts for nothing.
@@ -41,13 +33,6 @@ pub proof fn row_follows(text: Source, at: Int) {
   claim text.count(:field_end, next) == text.count(:field_end, at + 1)
   claim text.count(:line_break, next) == text.count(:line_break, at + 1)
   claim text.count(:escape, next) == text.count(:escape, at + 1)
-
-  count_step(text, :row_end, at)
-  count_step(text, :row_end, at + 1)
-  count_step(text, :field_end, at + 1)
-  count_step(text, :line_break, at + 1)
-  count_step(text, :escape, at + 1)
-  prove not text.in_quotes(at + 1)
 }
 
 pub proof fn field_ends_at(text: Source, at: Int) {
@@ -62,8 +47,6 @@ proof fn search_stops_at(text: Source, at: Int, from: Int) {
   decreases from - at
   claim text.search_back(text.count(:field_end, at), from) == at
 
-  unfold text.search_back(text.count(:field_end, at), from)
-  count_grows(text, :field_end, at, from)
   if from > at { search_stops_at(text, at, from - 1) }
 }
 
@@ -75,9 +58,6 @@ pub proof fn quote_step(text: Source, at: Int) {
 pub proof fn none_between(text: Source, kind: Kind, from: Int, at: Int, to: Int) {
   require text.start <= from <= at <= to, text.count(kind, to) == text.count(kind, from)
   claim text.count(kind, at) == text.count(kind, from) and (at == to or not text.has(kind, at))
-
-  count_grows(text, kind, from, at)
-  count_grows(text, kind, at, to)
 }
 
 pub proof fn steps_back(text: Source, at: Int) {
@@ -87,22 +67,13 @@ pub proof fn steps_back(text: Source, at: Int) {
 
   claim text.start <= end and text.has(:field_end, end) and text.step_over(end) == at
   claim text.has(:row_end, end) == text.starts_row(at)
-
-  quote_step(text, at - 1)
-  quote_step(text, end)
 }
 
 pub proof fn field_starts_at(text: Source, at: Int) {
   require text.starts_field(at), at <= text.end()
   claim text.start_of_field(text.count(:field_end, at)) == at
 
-  if at > text.start {
-    end = text.step_back(at)
-    steps_back(text, at)
-    field_ends_at(text, end)
-    count_step(text, :field_end, end)
-    count_step(text, :field_end, end + 1)
-  }
+  if at > text.start { steps_back(text, at) }
 }
 
 proof fn search_finds(text: Source, n: Int, from: Int) {
@@ -113,9 +84,6 @@ proof fn search_finds(text: Source, n: Int, from: Int) {
 
   claim text.start <= end < from and text.has(:field_end, end) and text.count(:field_end, end) == n
 
-  count_step(text, :field_end, from - 1)
-  unfold text.search_back(n, from)
-  unfold text.search_back(n, from - 1)
   if n < text.count(:field_end, from - 1) { search_finds(text, n, from - 1) }
 }
 
@@ -129,15 +97,6 @@ pub proof fn field_exists(text: Source, n: Int) {
   claim text.has(:field_end, end) and text.count(:field_end, end) == n
 
   search_finds(text, n, text.end())
-  if n > 0 {
-    before = text.end_of_field(n - 1)
-    search_finds(text, n - 1, text.end())
-    count_step(text, :field_end, before)
-    count_step(text, :field_end, before + 1)
-    quote_step(text, before)
-    quote_step(text, before + 1)
-    if end < start { count_grows(text, :field_end, end, start) }
-  }
 }
 
 // The nth byte of a kind comes before just those offsets that have more than n before them.
@@ -146,9 +105,6 @@ pub proof fn nth_is_before(text: Source, kind: Kind, n: Int, at: Int, other: Int
   claim text.start <= at and text.has(kind, at) and text.count(kind, at) == n
   claim (at < other) == (n < text.count(kind, other))
   claim if text.has(kind, other) and text.count(kind, other) == n { at == other }
-
-  unfold text.is_nth(kind, n, at)
-  if at < other { count_grows(text, kind, at, other) } else { count_grows(text, kind, other, at) }
 }
 
 // What a byte means doesn't depend on those after it, so it doesn't matter where chunks are cut.
@@ -159,11 +115,7 @@ pub proof fn same_meaning(a: Source, b: Source, end: Int, kind: Kind, at: Int) {
   claim a.count(kind, at) == b.count(kind, at)
   claim at == end or a.has(kind, at) == b.has(kind, at)
 
-  if at > a.start {
-    same_meaning(a, b, end, kind, at - 1)
-    count_step(a, kind, at - 1)
-    count_step(b, kind, at - 1)
-  }
+  if at > a.start { same_meaning(a, b, end, kind, at - 1) }
 }
 
 pub proof fn same_list(
@@ -180,9 +132,7 @@ pub proof fn same_list(
   claim b.is_listed(kind, first, items, size)
 
   prove every i in 0..size { b.is_nth(kind, first + i, items[i]) } by {
-    nth_is_before(a, kind, first + i, items[i], end)
     same_meaning(a, b, end, kind, items[i])
-    unfold b.is_nth(kind, first + i, items[i])
   }
 }
 
@@ -190,9 +140,5 @@ pub proof fn same_soundness(a: Source, b: Source, end: Int) {
   require a.is_same_to(b, end), a.is_sound_to(end)
   claim b.is_sound_to(end)
 
-  prove every at in b.start..end { not b.is_fault(at) } by {
-    same_meaning(a, b, end, :stray_quote, at)
-    same_meaning(a, b, end, :trailing_text, at)
-    prove not a.is_fault(at)
-  }
+  prove every at in b.start..end { not b.is_fault(at) }
 }

@@ -8,12 +8,7 @@ proof fn copy_without_escapes(row: SourceRow, text: [u8], copied: Int, end: Int)
     == unescaped(row.text, row.from, row.from + copied) + text[copied..end - row.from]
 
   from = row.from + copied
-  prove every at in from..end { not row.text.has(:escape, at) } by {
-    syntax.none_between(row.text, :escape, from, at, end)
-  }
-
-  source_rows.nothing_to_unescape(text, row.from, row.text, from, end)
-  source_rows.unescaped_join(row.text, row.from, from, end)
+  prove every at in from..end { not row.text.has(:escape, at) }
 }
 
 proof fn copy_to_escape(row: SourceRow, text: [u8], copied: Int, escapes: [Size], n: Int) {
@@ -26,10 +21,7 @@ proof fn copy_to_escape(row: SourceRow, text: [u8], copied: Int, escapes: [Size]
 
   number = row.text.count(:escape, row.from) + n
   syntax.nth_is_before(row.text, :escape, number, escapes[n], row.from + copied)
-  syntax.nth_is_before(row.text, :escape, number, escapes[n], row.to + 1)
-  syntax.count_step(row.text, :escape, escapes[n])
   copy_without_escapes(row, text, copied, escapes[n])
-  source_rows.unescaped_step(row.text, row.from, escapes[n])
 }
 
 proof fn copy_the_rest(row: SourceRow, text: [u8], copied: Int) {
@@ -39,7 +31,6 @@ proof fn copy_the_rest(row: SourceRow, text: [u8], copied: Int) {
   claim unescaped(row.text, row.from, row.to)
     .is_prefix_of(unescaped(row.text, row.from, row.from + copied) + text[copied..])
 
-  syntax.count_step(row.text, :escape, row.to)
   copy_without_escapes(row, text, copied, row.to)
 }
 
@@ -64,13 +55,7 @@ proof fn escapes_before_end(row: SourceRow, ends: [Size], escapes: [Size], i: In
   }
 
   source_rows.ends_are_listed(row, ends)
-  source_rows.field_of_row(row, i)
   syntax.count_grows(row.text, :escape, row.from, ends[i])
-  syntax.count_grows(row.text, :escape, ends[i], row.to + 1)
-  if i > 0 {
-    syntax.count_grows(row.text, :escape, row.from, ends[i - 1])
-    syntax.count_grows(row.text, :escape, ends[i - 1], ends[i])
-  }
 }
 
 // Whether `out` has the value from `start` up to `at`, after what was there before it.
@@ -112,18 +97,12 @@ proof fn quotes_in_value(quotes: u64, text: [u8], at: Int, end: Int) {
   } by {
     bits.masked_bit(quotes, size, k)
   }
-
-  unfold marks_quotes(quotes & bits.low_bits(size), text, at, at, end)
 }
 
 proof fn no_quote_before_first(quotes: u64, text: [u8], at: Int, from: Int, end: Int) {
   require marks_quotes(quotes, text, at, from, end), at <= from
   claim 0 <= at and at + block_size <= text.size
-  claim every other in from..min(end, at + masks.first_set_bit(quotes)) { text[other] != '"' } by {
-    prove not has_bit(quotes, other - at)
-  }
-
-  unfold marks_quotes(quotes, text, at, from, end)
+  claim every other in from..min(end, at + masks.first_set_bit(quotes)) { text[other] != '"' }
 }
 
 proof fn next_pair(
@@ -149,15 +128,11 @@ proof fn next_pair(
 
   first = masks.first_set_bit(quotes)
   unfold marks_quotes(quotes, text, at, from, end)
-  no_quote_before_first(quotes, text, at, from, end)
   prove has_bit(quotes, first) and source_rows.is_paired(source, second - 1)
   prove source.has(:escape, second)
-  syntax.quote_step(source, second)
   prove if first < 63 {
     has_bit(rest, first + 1) and masks.first_set_bit(rest) == first + 1
   }
-
-  unfold marks_quotes(masks.clear_first_set_bit(rest), text, at, second + 1, end)
 }
 
 // Bytes are kept as they are up to the first quote.
@@ -165,9 +140,6 @@ proof fn copy_run(text: [u8], source: Source, start: Int, from: Int, to: Int) {
   require start <= from, has_copy(text, 0, source, from, to), not source.has(:escape, from)
   require every at in from..to - 1 { text[at] != '"' }
   claim unescaped(source, start, to) == unescaped(source, start, from) + text[from..to]
-
-  source_rows.nothing_to_unescape(text, 0, source, from, to)
-  source_rows.unescaped_join(source, start, from, to)
 }
 
 proof fn copy_more(
@@ -186,7 +158,4 @@ proof fn copy_more(
   require written + block_size <= out.size,
     out[written..written + block_size] == text[from..from + block_size]
   claim is_copied(out, written + to - from, lead, source, start, to)
-
-  copy_run(text, source, start, from, to)
-  prove out[..written + to - from] == out[..written] + text[from..to]
 }

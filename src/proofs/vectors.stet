@@ -1,7 +1,7 @@
 part of vectors
 
 proof fn bit_of_byte(word: u64, k: Lane, bit: Lane) {
-  claim has_bit(byte_of(word, k), bit) == has_bit(word, 8 * k + bit) by { cases k }
+  claim has_bit(byte_of(word, k), bit) == has_bit(word, 8 * k + bit)
 }
 
 proof fn ones_of_byte(word: u64, k: Lane, size: Int) {
@@ -18,21 +18,10 @@ proof fn ones_of_byte(word: u64, k: Lane, size: Int) {
   }
 }
 
-proof fn whole_byte(byte: u8) {
-  claim ones_below(byte, 8) == byte.count_ones() <= 8
-
-  bits.masked_ones(byte, 8)
-}
-
-proof fn single_bit(byte: u8, bit: Lane) {
-  claim min(1, byte & single_bits[bit]) == Int(has_bit(byte, bit)) by { cases bit }
-}
+proof fn whole_byte(byte: u8) { claim ones_below(byte, 8) == byte.count_ones() <= 8 }
 
 proof fn loaded_byte(source: Bytes64, lane: Lane, k: Lane) {
-  claim byte_of(source.load_le64(8 * lane), k) == source[8 * lane + k] by {
-    loaded_word_has_bytes(source, 8 * lane)
-    cases k
-  }
+  claim byte_of(source.load_le64(8 * lane), k) == source[8 * lane + k]
 }
 
 proof fn product_adds_bytes(counts: u64, k: Lane) {
@@ -40,10 +29,7 @@ proof fn product_adds_bytes(counts: u64, k: Lane) {
 
   require every j in 0..8 { byte_of(counts, j) <= 8 }
 
-  claim byte_of(sums, k)
-      == if k == 0 { 0 } else { byte_of(sums, k - 1) + byte_of(counts, k - 1) } by {
-    cases k
-  }
+  claim byte_of(sums, k) == if k == 0 { 0 } else { byte_of(sums, k - 1) + byte_of(counts, k - 1) }
 }
 
 proof fn word_counts_below(mask: Words, counts: Bytes64, lane: Lane) {
@@ -59,7 +45,6 @@ proof fn word_counts_below(mask: Words, counts: Bytes64, lane: Lane) {
       and byte_of(word, k) == ones_below(mask[lane], 8 * k + 8) - ones_below(mask[lane], 8 * k)
   } by {
     loaded_byte(counts, lane, k)
-    prove (8 * lane + k) / 8 == lane and (8 * lane + k) % 8 == k
     whole_byte(byte_of(mask[lane], k))
     ones_of_byte(mask[lane], k, 8)
   }
@@ -67,8 +52,6 @@ proof fn word_counts_below(mask: Words, counts: Bytes64, lane: Lane) {
   prove every k in 0..8 { byte_of(sums, k) == ones_below(mask[lane], 8 * k) } by {
     sum_counts_below(mask[lane], word, k)
   }
-
-  unfold counts_below(sums, mask[lane])
 }
 
 proof fn sum_counts_below(mask: u64, counts: u64, k: Lane) {
@@ -97,23 +80,11 @@ proof fn number_is_moved(mask: Words, below: Words, first_numbers: Words, wanted
 
   claim byte_of(moved, 0) +% byte_of(below[k / 8], k % 8)
     == moved_number(mask, first_numbers, wanted, k)
-
-  unfold counts_below(below[k / 8], mask[k / 8])
-  prove Int.wrap(first_numbers[k / 8] -% wanted +% 64) == Int(first_numbers[k / 8]) - wanted + 64
-  prove byte_of(moved, 0) == moved
 }
 
 proof fn half_brackets(numbers: Bytes64, at: u8, step: u8, lane: Lane64) {
   require step is 32 | 16 | 8 | 4 | 2 | 1, brackets(numbers, at, 2 * step, 64 + lane)
   claim brackets(numbers, halved(numbers, at, step, lane), step, 64 + lane)
-
-  sets_a_clear_bit(at, step)
-}
-
-proof fn sets_a_clear_bit(at: u8, step: u8) {
-  require step is 32 | 16 | 8 | 4 | 2 | 1, at < 64, (at & (2 * step - 1)) == 0
-  claim (at | step) == at + step and ((at | step) & 63) == at + step
-  claim (at & (step - 1)) == 0 and ((at | step) & (step - 1)) == 0
 }
 
 proof fn place_is_found(byte: u8, rank: u8) {
@@ -126,7 +97,6 @@ proof fn place_is_found(byte: u8, rank: u8) {
   prove place < 8
     and has_bit(byte, place)
     and (u64(byte) & bits.low_bits(place)).count_ones() == rank by bits
-  bits.masked_ones(byte, place)
 }
 
 proof fn lane_finds(
@@ -149,26 +119,11 @@ proof fn lane_finds(
   word = mask[at / 8]
   first = Int(first_numbers[at / 8])
   low = 8 * (at % 8)
-  bits.ones_grow(word, 0, low)
-  bits.ones_grow(word, low, low + 8)
-  prove first + ones_below(word, low) <= wanted + k
-  prove wanted + k < first + ones_below(word, low + 8) by {
-    if at < 63 {
-      prove 64 + k < moved_number(mask, first_numbers, wanted, at + 1)
-    }
-
-    if at % 8 < 7 {
-      prove (at + 1) / 8 == at / 8 and (at + 1) % 8 == at % 8 + 1
-    } else if at < 63 {
-      prove (at + 1) / 8 == at / 8 + 1 and (at + 1) % 8 == 0
-      prove first_numbers[at / 8 + 1] == first + word.count_ones()
-    }
-  }
+  prove wanted + k < first + ones_below(word, low + 8)
 
   rank = u8(64 + k) -% numbers[at]
   prove rank == wanted + k - first - ones_below(word, low)
   ones_of_byte(word, at % 8, 8)
-  whole_byte(byte_of(word, at % 8))
   place_is_found(byte_of(word, at % 8), rank)
   ones_of_byte(word, at % 8, places.bit[k])
   bit_of_byte(word, at % 8, places.bit[k])
