@@ -14,6 +14,7 @@ SPEC.md leaves these open. Each has the answer that the package gives today.
 3. Every byte that I feed in comes back in exactly one record, accepted or rejected, in order and with its true position.
 4. A damaged record is set aside with a reason, and the good rows after it still reach me.
 5. No input, however damaged or finely cut, crashes the reader or takes time out of proportion to its size.
+6. If I read the records as they become ready, the reader lets go of them, and `max_record_bytes` bounds its memory however long the input is.
 
 ## Other rules
 - Fields are bytes. Nothing is trimmed or checked as UTF-8, so Windows-1252 passes through, and UTF-16 has to be converted first. A space before an opening quote or after a closing one is damage.

@@ -77,16 +77,21 @@ The gap between the columns is the caller's own loop. The reader holds 80 to 150
 There are two ways through the input. Stretches of sound rows go through an index (src/index.stet), which works on eight blocks at once and is built as `push` copies the chunk. The first row, damage, rows of over about 64 KB and chunks of under 512 bytes go through a scanner (src/scanner.stet) that takes a block at a time, at half the speed or less. A processor with only AVX2 gets about the scanner's speed from both.
 
 ## What's proved
-These are proved for one block of 64 bytes, given whether it starts inside quotes:
-- The comparisons mark exactly its quotes, separators, CRs and LFs.
-- The quote mask switches at each quote and nowhere else.
-- Nothing under that mask is marked as the end of a field or a row, and every separator outside it is marked as the end of a field.
-- What the next block needs to know about it is the same whether the blocks are marked in turn or side by side.
+These hold for every input and all options, through both the index and the scanner. proved.stet states the first four, and `push` and `next` state the last.
+- **The records are a plain byte-by-byte reader's,** wherever the chunks are cut and however many records you read between them. That covers their positions, lines, bytes, field values and reasons.
+- **Every byte comes back in exactly one record,** in order and with its true position.
+- **A separator or a line break inside quotes never splits a field.** Any bytes that are written as a quoted field are read as that one value, if the row is sound and within the limit.
+- **No input crashes or hangs the reader,** short of running out of memory.
+- **The reader lets go of input.** If you read until `next` is false, the next `push` keeps the chunk and at most twice what hasn't yet come back in a record, plus 2 bytes. Under a limit, that's at most the chunk and `4 * max_record_bytes + 22` bytes.
 
-Finding whether each block starts inside quotes, and turning the marks into records, are only tested:
-- The records match a plain byte-by-byte reader's, wherever the chunks are cut. That's tried on every input of up to seven letters, commas, quotes, CRs and LFs, and on generated exports with damage, some long and clean enough for the index.
-- Generated tables read back as they were written, whatever their fields hold.
-- Every byte is in exactly one record, and good rows survive a damaged neighbor.
-- Large hostile inputs finish quickly, even a byte at a time.
+The plain reader is src/plain.stet, which is the file to read if you doubt a rule. On the way to it, src/syntax.stet says what each byte means, and the scanner and the index are each proved to find just that: the quote state that each block starts with, the ends of fields and rows, and the doubled and misplaced quotes. None of their counts wraps or carries into another. The lemmas are in src/proofs/ and src/agreement.stet.
 
-Indexes and sums that the compiler can't prove safe are checked at run time, apart from the index's vector sums and the scanner's counts, which are only tested not to wrap where it matters. It's a panic to `push` after `finish`, to call `record` unless `next` returned true, or to ask for a field that a row doesn't have.
+These are only tested:
+- **That recovery saves the good rows.** The proof shows that it follows the plain reader's rule, and not that the rule is a good one. tests/recovery.tests damages long generated tables, and expects every other row back. It leaves out slips that cancel out (NOTES.md).
+- **All of the reader's memory.** The proof counts the input that's kept, and not spare room or the lists of rows and fields. test/memory.stet streams 32 MB at a time, and allows the process 4 MB of growth.
+- **Time.** Large hostile inputs finish quickly, even a byte at a time, and sound rows do go through the index.
+- That a record is ready as soon as its end is known, `texts()`, and the wording of the reasons.
+
+The tests also compare the built reader with a second plain one, in tests/plain.tests.
+
+A caller's mistakes are checked at run time. It's a panic to `push` after `finish` or past 2^55 bytes in all, to call `record` unless `next` returned true, or to ask for a field that a row doesn't have.
