@@ -80,7 +80,7 @@ There are two ways through the input. Stretches of sound rows go through an inde
 These hold for every input and all options, through both the index and the scanner. proved.stet states the first four, and `push` and `next` state the last.
 - **The records are a plain byte-by-byte reader's,** wherever the chunks are cut and however many records you read between them. That covers their positions, lines, bytes, field values and reasons.
 - **Every byte comes back in exactly one record,** in order and with its true position.
-- **A separator or a line break inside quotes never splits a field.** Any bytes that are written as a quoted field are read as that one value, if the row is sound and within the limit.
+- **A separator or a line break inside quotes never splits a field.** Once a field of a row opens with a quote, all up to its closing quote goes into that one value, with doubled quotes made single, unless the row passes the limit first. After damage, though, each line is tried as a new row.
 - **No input crashes or hangs the reader,** short of running out of memory.
 - **The reader lets go of input.** If you read until `next` is false, the next `push` keeps the chunk and at most twice what hasn't yet come back in a record, plus 2 bytes. Under a limit, that's at most the chunk and `4 * max_record_bytes + 22` bytes.
 
