@@ -68,7 +68,7 @@ pub fn Reader.new(options: Options = Options {}) -> Reader {
 
 // Adds the next bytes of the input. They're copied, so the caller can reuse the chunk.
 pub inline fn Reader.push(edit self, chunk: [u8]) {
-  require not @is_finished(), @pushed_size() + chunk.size <= max_input_size
+  require not @is_finished()
   claim @input() == (old self).input() + chunk and @shown() == (old self).shown()
   claim every file: File { @remaining(file) == (old self).remaining(file) }
 
@@ -77,9 +77,10 @@ pub inline fn Reader.push(edit self, chunk: [u8]) {
     @held_size() <= 2 * (old self).pending_size() + 2 + chunk.size
   }
 
-  claim never panics
+  claim never panics except [check_input_size]
   claim terminates
 
+  check_input_size(@pushed_size() + chunk.size)
   proof about_reader(self)
 
   // Indexing would disturb a record that the caller can still ask for.
@@ -97,7 +98,12 @@ pub inline fn Reader.push(edit self, chunk: [u8]) {
   proof plain.lines_of_part(@input(), (old self).input(), 0, (old self).given_size())
 }
 
-internal fn Reader.pushed_size(self) -> Size {
+// This isn't in `push`'s `require`, since a caller that streams could never prove it.
+inline fn check_input_size(size: Int) {
+  if size > max_input_size { panic("a reader can't be given more than 2^55 bytes") }
+}
+
+fn Reader.pushed_size(self) -> Size {
   claim result == @input().size
 
   @splitter.buffer.end
