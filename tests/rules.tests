@@ -149,6 +149,37 @@ test "a lightly damaged export gives the plain reader's records, wherever it's c
   expect read_cut_at_random(edit rng, input, options, longest: 3000) == expected
 }
 
+// A record that comes late is still the right record, so no claim would notice.
+test "a sound row is ready as soon as its line ending is known" (seed: u64) {
+  var rng = random.new(seed), reader = Reader.new(), pushed = 0, given = 0
+  rows = random_table(edit rng, 300)
+  input = written(edit rng, rows, ',')
+  ends = plain.read_all(input, Options {}).map(record => record.position.end)
+  for chunk in input.chunks(1 + rng.below(2000)) {
+    reader.push(chunk)
+    pushed += chunk.size
+    given += drain(edit reader).size
+    expect given == ends.count(end => end + Int(input[end - 1] == '\r') <= pushed)
+  }
+}
+
+test "a long chunk makes the same records ready as its bytes do one at a time" (seed: u64) {
+  var rng = random.new(seed), options = random_options(edit rng)
+  if options.max_record_bytes is not none { options.max_record_bytes = 500 + rng.below(5000) }
+  input = export_with_slips(edit rng, 300, rng.below(8), options.separator)
+  var by_chunks = Reader.new(options), by_bytes = Reader.new(options)
+  for chunk in input.chunks(512 + rng.below(3000)) {
+    var ready = List<Kept>()
+    for byte in chunk {
+      by_bytes.push([byte])
+      ready.append(drain(edit by_bytes))
+    }
+
+    by_chunks.push(chunk)
+    expect drain(edit by_chunks) == ready
+  }
+}
+
 test "an export of many windows gives the plain reader's records" {
   var rng = random.new(each(0..4))
   options = Options { max_record_bytes: each(none, some(1_000_000)) }
