@@ -49,7 +49,10 @@ data Damage { position: Position, field: BrokenField }
 type Verdict = in_place | unescaped | rejected(Reason)
 
 pub fn Reader.new(options: Options = Options {}) -> Reader {
-  claim result.input() == [] and not result.is_finished()
+  // An importer needs this to call `push`, and can't use it if it's joined to a spec function.
+  claim not result.is_finished()
+
+  claim result.input() == []
   claim every file: File {
     result.could_read(file)
         == (file.separator == options.separator and file.limit == options.max_record_bytes)
