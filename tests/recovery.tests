@@ -1,5 +1,5 @@
-// Damage costs no other row. The answers here come from the table that was written, and not from
-// the plain reader, which shares the package's idea of how to recover.
+// When damage costs no other row, and when it does. The answers here come from the table that was
+// written, and not from the plain reader, which shares the package's idea of how to recover.
 
 import quotedfields { Columns, Options, Position }
 import random { Rng }
@@ -7,11 +7,10 @@ import ./helpers { Kept, read_in_chunks }
 
 type Slip = lost_quote | added_quote | added_field | cut_short
 
-// A value starts with a letter, so that no opening quote can close a damaged field (NOTES.md).
 fn random_value(edit rng: Rng) -> List<u8> {
   letters = if rng.chance(0.5) { "abc" } else { "abc ,,\"\r\n" }
   size = rng.below(if rng.chance(0.05) { 200 } else { 12 })
-  concat(["v", List.filled_by(size, _ => letters[rng.below(letters.size)])])
+  List.filled_by(size, _ => letters[rng.below(letters.size)])
 }
 
 // The first field is always quoted, so every row has a quote to lose, and one to end the damage
@@ -47,7 +46,12 @@ type Export { input: List<u8> = [], good: List<Kept> = [], damaged: List<Positio
 fn random_export(edit rng: Rng, width: Int, height: Int, damage_rate: F64) -> Export {
   var made = Export {}, line = 1, follows_good_row = false
   for _ in 0..height {
-    values = List.filled_by(width, _ => random_value(edit rng))
+    var values = List.filled_by(width, _ => random_value(edit rng))
+
+    // Without this letter, the row's first quote could close a damaged field before it, as in the
+    // tests below. And if the row lost that quote, it could start with the LF of a CR LF.
+    values[0].insert(0, 'v')
+
     is_damaged = follows_good_row and rng.chance(damage_rate)
     var raw = written(values)
     if is_damaged { damage(edit rng, edit raw) }
@@ -89,4 +93,47 @@ test "every good row of a damaged export is read, and every damaged one is repor
     rejections = records.filter(record => record.outcome is :rejected(_))
     expect made.damaged.all(row => rejections.any(record => is_within(record, row)))
   }
+}
+
+// The rest are the cases that NOTES.md puts to the owner. They show what happens today.
+
+// The bytes of each record, marked with + if it's accepted and - if it isn't.
+fn verdicts(input: Str, options: Options = Options {}) -> List<Text> {
+  read_in_chunks(input, 7, options).map(
+    record => "{if record.outcome is :fields(_) { "+" } else { "-" }}{record.raw.utf8_lossy()}"
+  )
+}
+
+test "one lost quote takes good rows with it if the next quoted value starts with a comma" {
+  lost_quote = "1,\"York,x\n" + "2,Hull,y\n" + "3,Bath,\",z\"\n"
+  expect verdicts("a,b,c\n{lost_quote}4,Ely,w\n") == ["+a,b,c\n", "-{lost_quote}", "+4,Ely,w\n"]
+
+  // A single row with a quote added at its end has the same bytes, and mustn't be split.
+  one_row = lost_quote.replace("z\"", "z")
+  expect verdicts("a,b,c\n{one_row}") == ["+a,b,c\n", "+{one_row}"]
+}
+
+test "rows can be accepted as one if the next quoted value starts with a line break" {
+  merged = "1,\"York\n2,Hull\n3,\"\n"
+  expect verdicts("a,b\n{merged}Bath\"\n") == ["+a,b\n", "+{merged}", "-Bath\"\n"]
+}
+
+test "lines of a sound field that's over the limit can be accepted as rows" {
+  expect verdicts("1,\"a long note\n8,x\n9,y\nend\"\n", Options { max_record_bytes: 15 })
+    == ["-1,\"a long note\n", "+8,x\n", "+9,y\n", "-end\"\n"]
+}
+
+test "lines of a sound field that follows a broken one can be accepted as rows" {
+  expect verdicts("a,b,c\n1,\"Bo\" Lee,\"Flat 2\nHigh St,York,UK\nYO1\"\n")
+    == ["+a,b,c\n", "-1,\"Bo\" Lee,\"Flat 2\n", "+High St,York,UK\n", "-YO1\"\n"]
+}
+
+test "a field that lost its opening quote can be accepted cut short, before the rejection" {
+  expect verdicts("a,b\n1,Flat 2\nYork\"\n") == ["+a,b\n", "+1,Flat 2\n", "-York\"\n"]
+}
+
+test "a line of a damaged first row can set the width, unless the caller gives it" {
+  input = "1,\"Flat 2\nYork\n2,Hull\n"
+  expect verdicts(input) == ["-1,\"Flat 2\n", "+York\n", "-2,Hull\n"]
+  expect verdicts(input, Options { columns: :exactly(2) }) == ["-1,\"Flat 2\nYork\n", "+2,Hull\n"]
 }
