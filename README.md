@@ -43,7 +43,7 @@ Pass options as in `Reader.new(Options { separator: ';' })`.
 |-|-|-|
 | `separator` | `','` | Any byte but a quote, CR or LF. |
 | `columns` | `:like_first` | How many fields a row needs: as many as the first accepted row, `:exactly(n)`, or `:ragged` for any number. Give the number if you know it, since recovery relies on it. |
-| `max_record_bytes` | none | Rejects longer records. Set it for input that you don't trust, or one unclosed quote can make the reader hold all that follows. |
+| `max_record_bytes` | none | Rejects longer records. Set it for input that you don't trust, or one unclosed quote can make the reader hold all that follows. Allow about 20 times the limit for its memory, and see the warning under Damage. |
 
 Rows end at LF, CR LF or CR. A UTF-8 byte order mark is kept out of the first field.
 
@@ -57,7 +57,12 @@ Rows end at LF, CR LF or CR. A UTF-8 byte order mark is kept out of the first fi
 | `too_long` | | The same |
 | `continued` | | The next part of a rejection that's over `max_record_bytes` |
 
-A believable row starts a line, has sound quoting and has the right number of fields. A line from inside a damaged or overlong field can meet that test, so give a second look to a row that follows a rejection.
+A believable row starts a line, has sound quoting and has the right number of fields.
+
+Recovery is a guess, so an accepted row isn't always a real one:
+- **Lines inside a damaged or overlong record can be accepted as rows,** any number of them. Under a limit that can happen in a valid file, so whoever can write one long value can forge rows. If that matters, stop at the first rejection.
+- **A lost closing quote can take good rows with it,** if the next quote is followed by a separator or a line break, as in `", York"`. Those rows become part of one field, in a record that may be rejected or accepted.
+- **A field of several lines that lost its opening quote can be accepted cut short.** The rejection only comes at its last line.
 
 ## Demo and speed
     stet build demo/main.stet -o tmp/demo && tmp/demo < demo/customers.csv
@@ -80,18 +85,19 @@ There are two ways through the input. Stretches of sound rows go through an inde
 These hold for every input and all options, through both the index and the scanner. proved.stet states the first four, and `push` and `next` state the last.
 - **The records are a plain byte-by-byte reader's,** wherever the chunks are cut and however many records you read between them. That covers their positions, lines, bytes, field values and reasons.
 - **Every byte comes back in exactly one record,** in order and with its true position.
-- **A separator or a line break inside quotes never splits a field.** Once a field of a row opens with a quote, all up to its closing quote goes into that one value, with doubled quotes made single, unless the row passes the limit first. After damage, though, each line is tried as a new row.
+- **A separator or a line break inside quotes never splits a field.** Once a field opens with a quote, all up to its closing quote is read as one value, with doubled quotes made single. This doesn't hold in a record that has a broken field or is over the limit, or during the search that follows one, since then each line is tried as a new row.
 - **No input crashes or hangs the reader,** short of running out of memory.
 - **The reader lets go of input.** If you read until `next` is false, the next `push` keeps the chunk and at most twice what hasn't yet come back in a record, plus 2 bytes. Under a limit, that's at most the chunk and `4 * max_record_bytes + 22` bytes.
 
 The plain reader is src/plain.stet, which is the file to read if you doubt a rule. On the way to it, src/syntax.stet says what each byte means, and the scanner and the index are each proved to find just that: the quote state that each block starts with, the ends of fields and rows, and the doubled and misplaced quotes. None of their counts wraps or carries into another. The lemmas are in src/proofs/ and src/agreement.stet.
 
 These are only tested:
-- **That recovery saves the good rows.** The proof shows that it follows the plain reader's rule, and not that the rule is a good one. tests/recovery.tests damages long generated tables, and expects every other row back. It leaves out slips that cancel out (NOTES.md).
+- **That a valid table reads back as it was written.** The proof shows that the reader accepts just the rows that the plain reader does, and not that those are all the valid ones.
+- **That recovery saves the good rows.** The proof shows that it follows the plain reader's rule, and not that the rule is a good one. tests/recovery.tests damages long generated tables, and expects every other row back. It leaves out damage in the first row or in two rows running, and a row after damage that starts with a quoted separator or line break.
 - **All of the reader's memory.** The proof counts the input that's kept, and not spare room or the lists of rows and fields. test/memory.stet streams 32 MB at a time, and allows the process 4 MB of growth.
 - **Time.** Large hostile inputs finish quickly, even a byte at a time, and sound rows do go through the index.
 - That a record is ready as soon as its end is known, `texts()`, and the wording of the reasons.
 
-The tests also compare the built reader with a second plain one, in tests/plain.tests.
+The tests also compare the built reader with a second plain one, in tests/plain.tests. test/importer.sh checks that a project with `must only panic explicitly` can import the package and use every public function.
 
 A caller's mistakes are checked at run time. It's a panic to `push` after `finish` or past 2^55 bytes in all, to call `record` unless `next` returned true, or to ask for a field that a row doesn't have.
