@@ -1,0 +1,82 @@
+// A record that's over `max_record_bytes` is rejected whole. The answers here don't come from the
+// plain reader, and don't say where the parts are cut.
+
+import quotedfields { Options, Position, Reason }
+import ./helpers { Kept, read_in_chunks }
+
+// Joins each `continued` part to the rejection before it.
+fn joined(records: [Kept]) -> List<Kept> {
+  var wholes = List<Kept>()
+  for record in records {
+    if record.outcome == :rejected(:continued) {
+      edit whole = wholes[wholes.size - 1]
+      expect whole.outcome is :rejected(_) and whole.position.end == record.position.start
+      whole.position.end = record.position.end
+      whole.raw.extend(record.raw)
+    } else {
+      wholes.push(record)
+    }
+  }
+
+  wholes
+}
+
+type Seen = row(Text, Position) | bad(Reason, Position)
+
+// Reads two columns under a limit of 15, in chunks of every size.
+fn seen(input: Str) -> List<Seen> {
+  options = Options { columns: :exactly(2), max_record_bytes: 15 }
+  records = read_in_chunks(input, input.size, options)
+  for size in 1..input.size { expect read_in_chunks(input, size, options) == records }
+  joined(records).map(record => match record.outcome {
+    :fields(fields) => Seen.row(fields.map(field => field.utf8_lossy()).join("|"), record.position)
+    :rejected(reason) => Seen.bad(reason, record.position)
+  })
+}
+
+fn at(start: Int, end: Int, line: Int) -> Position { Position { start, end, line } }
+
+fn too_long(start: Int, end: Int, line: Int) -> Seen { :bad(:too_long(15), at(start, end, line)) }
+
+const long_note = "1,\"a long note\n8,x\n9,y\nend\"\n"
+
+test "no line of a long note is a row" {
+  expect seen("{long_note}2,Hull\n") == [too_long(0, 28, 1), :row("2|Hull", at(28, 35, 5))]
+}
+
+test "a second long record is kept whole too" {
+  expect seen("{long_note}{long_note}2,Hull\n")
+    == [too_long(0, 28, 1), too_long(28, 56, 5), :row("2|Hull", at(56, 63, 9))]
+}
+
+test "a quoted field can open after the limit" {
+  expect seen("1234567890123456,\"a\n8,x\nb\"\n2,Hull\n")
+    == [too_long(0, 27, 1), :row("2|Hull", at(27, 34, 4))]
+}
+
+test "a doubled quote doesn't end a long note" {
+  expect seen("1,\"a long note\"\"\n8,x\n\"\"\n9,y\n\"\n2,Hull\n")
+    == [too_long(0, 30, 1), :row("2|Hull", at(30, 37, 6))]
+}
+
+test "a wrong row after a long record gets its own reason" {
+  expect seen("1,{"a".repeat(20)}\n3\n2,Hull\n") == [
+    too_long(0, 23, 1),
+    :bad(:wrong_field_count(2, 1), at(23, 25, 2)),
+    :row("2|Hull", at(25, 32, 3)),
+  ]
+}
+
+test "a field that breaks within the limit costs no other row" {
+  expect seen("1,\"York\n2,\"Hull\"\n3,Ely\n") == [
+    :bad(:unclosed_quote(2), at(0, 8, 1)),
+    :row("2|Hull", at(8, 17, 2)),
+    :row("3|Ely", at(17, 23, 3)),
+  ]
+}
+
+test "a lost quote with no other within the limit costs the rows through the next quote's line" {
+  input = "1,\"York\n2,Hull\n3,Ely\n4,\"Bath\"\n5,Rye\n"
+  expect seen(input) == [too_long(0, 30, 1), :row("5|Rye", at(30, 36, 5))]
+  expect seen(input[..21]) == [too_long(0, 21, 1)]
+}
