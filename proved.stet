@@ -1,6 +1,6 @@
 // The package's main rules, claimed of a caller that reads a whole input through the public calls.
 
-import ./quotedfields { Options, Position, Reader, Reason, Record }
+import ./quotedfields { Columns, Options, Position, Reader, Reason, Record }
 import ./src/plain { File, Progress }
 
 // Push that many bytes, and then read at most that many records.
@@ -176,4 +176,37 @@ proof fn stays_in_quotes(file: File, from: Int, start: Int, value: [u8]) {
     stays_in_quotes(file, from, start, value[..value.size - 1])
     if last == '"' { plain.reads_a_byte(file, from, end - 2) }
   }
+}
+
+// In a file with sound quoting, a limit makes up no row, and costs none that fits it. The accepted
+// records are just those of the table's own rows that fit the limit and have the expected width.
+pub proof fn limit_only_drops_long_rows(file: File, at: Int, columns: Columns) {
+  require is_sound_from(file.unlimited(), at)
+  claim accepted(file.records(at, columns, none)) == rows_that_fit(file, at, columns)
+}
+
+spec fn accepted(records: [plain.Record]) -> [plain.Record] {
+  records.filter(record => record.outcome is :accepted(_))
+}
+
+// Whether a row starts at `at`, and all the quoting from there on is sound.
+spec fn is_sound_from(file: File, at: Int) -> Bool {
+  decreases max(file.bytes.size - at, 0)
+
+  if at < 0 or at >= file.bytes.size { return true }
+  file.piece(at).shape is :sound(_, _) and is_sound_from(file, file.piece(at).end)
+}
+
+// The rows are found with no limit, and only then measured.
+spec fn rows_that_fit(file: File, at: Int, columns: Columns) -> [plain.Record] {
+  decreases max(file.bytes.size - at, 0)
+
+  if at < 0 or at >= file.bytes.size { return [] }
+  (row, from) = (file.unlimited().piece(at), file.text_start(at))
+  size = file.unlimited().stop(from, from) - from
+  if file.is_too_long(size) { return rows_that_fit(file, row.end, columns) }
+
+  line = plain.line_at(file.bytes, at)
+  accepted([plain.Record { start: at, end: row.end, line, outcome: row.outcome(columns) }])
+    + rows_that_fit(file, row.end, row.columns_after(columns))
 }

@@ -187,6 +187,8 @@ pub spec fn File.line_end(self, from: Int, at: Int) -> Int {
 
 pub spec fn File.is_too_long(self, size: Int) -> Bool { @limit is some(limit) and size > limit }
 
+pub spec fn File.unlimited(self) -> File { File { ..self, limit: none } }
+
 pub spec fn File.text_start(self, start: Int) -> Int {
   if start == 0 and has_mark(@bytes) { 3 } else { start }
 }

@@ -1,8 +1,9 @@
 // A record that's over `max_record_bytes` is rejected whole. The answers here don't come from the
 // plain reader, and don't say where the parts are cut.
 
-import quotedfields { Options, Position, Reason }
-import ./helpers { Kept, read_in_chunks }
+import quotedfields { Columns, Options, Position, Reason }
+import random { Rng }
+import ./helpers { Kept, Outcome, read_in_chunks }
 
 // Joins each `continued` part to the rejection before it.
 fn joined(records: [Kept]) -> List<Kept> {
@@ -79,4 +80,72 @@ test "a lost quote with no other within the limit costs the rows through the nex
   input = "1,\"York\n2,Hull\n3,Ely\n4,\"Bath\"\n5,Rye\n"
   expect seen(input) == [too_long(0, 30, 1), :row("5|Rye", at(30, 36, 5))]
   expect seen(input[..21]) == [too_long(0, 21, 1)]
+}
+
+// Most long values have lines that look like rows.
+fn random_value(edit rng: Rng) -> List<u8> {
+  scraps = ["a", "bc", ",", `"`, "\n", "\r", "\r\n", "\n8,x\n"]
+  size = rng.below(if rng.chance(0.02) { 600 } else { 8 })
+  if rng.chance(0.4) { return List.filled(size, u8('a')) }
+  List.filled_by(size, _ => scraps[rng.below(scraps.size)]).join("").into_bytes()
+}
+
+fn written(values: [List<u8>]) -> List<u8> {
+  values
+    .map(value => if value.is_empty() or value.any(byte => byte is ',' | '"' | '\r' | '\n') {
+      concat([`"`, value.replace(`"`, `""`), `"`])
+    } else {
+      value
+    })
+    .join([','])
+}
+
+// `records` has what each row of the table should give, with its parts joined.
+type Export { input: List<u8> = [], records: List<Kept> = [] }
+
+fn valid_export(edit rng: Rng, height: Int, limit: Int, take columns: Columns) -> Export {
+  var made = Export {}, line = 1
+  for row in 0..height {
+    width = if rng.chance(0.9) { 2 } else { 1 + rng.below(3) }
+    values = List.filled_by(width, _ => random_value(edit rng))
+    text = written(values)
+    outcome: Outcome = match columns {
+      _ if text.size > limit => :rejected(:too_long(limit))
+      :exactly(expected) if width != expected => :rejected(:wrong_field_count(expected, width))
+      else => :fields(values)
+    }
+
+    if columns is :like_first and outcome is :fields(_) { columns = :exactly(width) }
+    mark = if row == 0 and rng.chance(0.3) { "\u{FEFF}" } else { "" }
+    ending = ["\n", "\r\n", "\r", ""][rng.below(if row == height - 1 { 4 } else { 3 })]
+    raw = concat([mark, text, ending])
+    position = at(made.input.size, made.input.size + raw.size, line)
+    made.records.push(Kept { position, raw, outcome })
+    made.input.extend(raw)
+    line += raw.replace("\r\n", "\n").count(byte => byte is '\r' | '\n')
+  }
+
+  made
+}
+
+// The index only reads under the largest of these limits.
+test "under any limit, each row of a valid table is one record, and those that fit are read" (
+  seed: u64,
+) {
+  var rng = random.new(seed)
+  limit = [1 + rng.below(8), 1 + rng.below(60), 512 + rng.below(500)][rng.below(3)]
+  columns = [Columns.like_first, :ragged, :exactly(2)][rng.below(3)]
+  height = 1 + rng.below(200)
+  made = valid_export(edit rng, height, limit, columns)
+  for chunk_size in [1, 2 + rng.below(510), 512 + rng.below(3000), made.input.size] {
+    records = read_in_chunks(made.input, chunk_size, Options { columns, max_record_bytes: limit })
+    expect joined(records) == made.records
+    expect records.all(record => text_size(record.raw) <= limit)
+  }
+}
+
+// What the limit counts, which leaves out a byte order mark and one line ending.
+fn text_size(raw: [u8]) -> Int {
+  ending = if raw.ends_with("\r\n") { 2 } else { Int(raw is [.., '\r' | '\n']) }
+  raw.size - ending - if raw.starts_with("\u{FEFF}") { 3 } else { 0 }
 }
