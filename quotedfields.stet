@@ -7,6 +7,7 @@ part src/reader_rules, src/proofs/reader
 
 must only panic explicitly
 
+import ./src/cursor { Cursor }
 import ./src/index { Index }
 import ./src/options as settings { max_input_size }
 import ./src/plain { File, line_at }
@@ -34,6 +35,7 @@ pub type Reader {
   columns: Columns,
   current: Current = :nothing,
   damage: Damage? = none,
+  overlong: Overlong? = none,
 }
   claim @is_valid()
 
@@ -44,6 +46,10 @@ data Judged { position: Position, verdict: Verdict }
 
 // A record with a broken field, which takes in each line after it until a believable row turns up.
 data Damage { position: Position, field: BrokenField }
+
+// A record that passed the limit with no field broken. Its quotes still say where it ends, so none
+// of its lines is tried as a row. `reason` is for its next part.
+data Overlong { cursor: Cursor, reason: Reason }
 
 // Only a row with doubled quotes is copied out of the input.
 type Verdict = in_place | unescaped | rejected(Reason)
@@ -229,7 +235,9 @@ pub inline fn Reader.record(self) -> Record {
   }
 }
 
-fn Reader.can_index(self) -> Bool { @damage is none and @columns is not :like_first }
+fn Reader.can_index(self) -> Bool {
+  @damage is none and @overlong is none and @columns is not :like_first
+}
 
 fn Reader.take_indexed_row(edit self) -> Current {
   proved require @current is :nothing and @index.has_row()
@@ -264,6 +272,7 @@ fn Reader.find_record(edit self) -> Judged? {
   claim finds(old self, current_of(result), self)
 
   if @damage is not none { return @find_end_of_damage() }
+  if @overlong is not none { return @find_overlong_part() }
   if @columns is :exactly(count) and @splitter.advance_if_simple(count) is some(position) {
     proof {
       row = Piece {
@@ -282,6 +291,11 @@ fn Reader.find_record(edit self) -> Judged? {
   piece = try @splitter.peek(is_searching: false)
   proof piece_is_next(self, piece)
 
+  if piece.shape is :broken(field) and field.reason is :too_long(_) {
+    @overlong = Overlong { cursor: Cursor { at: @splitter.text_start() }, reason: field.reason }
+    return @find_overlong_part()
+  }
+
   @splitter.advance(piece.position.end)
   if piece.shape is :broken(field) {
     @damage = Damage { position: piece.position, field }
@@ -295,6 +309,14 @@ fn Reader.find_record(edit self) -> Judged? {
   }
 
   Judged { position: piece.position, verdict }
+}
+
+fn Reader.find_overlong_part(edit self) -> Judged? {
+  edit overlong = @overlong else never
+  part = try @splitter.advance_by_part(edit overlong.cursor)
+  reason = replace(edit overlong.reason, :continued)
+  if part.is_last { @overlong = none }
+  Judged { position: part.position, verdict: :rejected(reason) }
 }
 
 // The believable row that ends the damage stays in the splitter, for the next call.

@@ -8,6 +8,7 @@ must only panic explicitly
 import ./agreement { Mirror }
 import ./batch { max_window_size }
 import ./buffer { Buffer }
+import ./cursor { Cursor }
 import ./index { Index }
 import ./options { Positive, Separator, max_input_size }
 import ./plain { File, ending_size, is_inside_cr_lf, is_line_break, line_at }
@@ -42,6 +43,9 @@ pub data Piece { position: Position, shape: Shape, field_count: Int, is_blank: B
 pub type Shape = sound | stray_quote(at: Int) | broken(BrokenField)
 
 pub data BrokenField { start: Int, reason: Reason }
+
+// Some of a record that's over the limit.
+pub data Part { position: Position, is_last: Bool }
 
 pub type Splitter {
   pub readonly scanner: Scanner,
@@ -387,6 +391,23 @@ pub fn Splitter.advance_one_line(edit self, end: Int) -> Int {
   line_end
 }
 
+// Moves past the next part of a record that's over the limit, or returns none if the input so far
+// doesn't settle it. `cursor` says how much of the record has been read.
+pub fn Splitter.advance_by_part(edit self, edit cursor: Cursor) -> Part? {
+  if @start == @received() { return none }
+
+  cursor = cursor.after(@bytes(cursor.at, @horizon()), @scanner.separator)
+  is_last = not @is_too_long(cursor.at - @text_start())
+  if is_last and cursor.at == @received() and not @is_finished { return none }
+
+  // Text after a closing quote is left as the rest of a line, which starts a search.
+  end = try @after_line_break(if is_last { cursor.at } else { cursor.at - 1 })
+  position = Position { start: @start, end, line: @line }
+  cursor.at = max(cursor.at, end)
+  @restart(end)
+  Part { position, is_last }
+}
+
 fn Splitter.restart(edit self, start: Int) {
   proved require @is_valid() and @knows_mark() and @start < start and @may_start_at(start)
   claim @is_valid() and @start == start and not @gave_up()
@@ -534,7 +555,7 @@ fn Splitter.pass_byte_order_mark(edit self) -> Bool {
 }
 
 // A byte order mark is part of the first piece, but not of its first field.
-fn Splitter.text_start(self) -> Int { max(@start, @mark_size) }
+pub fn Splitter.text_start(self) -> Int { max(@start, @mark_size) }
 
 spec fn Splitter.is_in_a_field(self) -> Bool {
   @scanner.is_valid() and not @scanner.has_row() and not @scanner.is_closed

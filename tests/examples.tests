@@ -172,17 +172,23 @@ test "a row can be as long as the limit, and no part of a longer one is a row" {
     :row(["ab", "cd"]),
     :bad("ab,cd", :too_long(5)),
     :bad("e\n", :continued),
-    :bad("xxxxx", :continued),
+    :bad("xxxxx", :too_long(5)),
     :bad("ab,cd\n", :continued),
     :row(["f", "g"]),
   ]
 }
 
-test "with a limit, an unclosed quote doesn't hold rows back until the end" {
+test "with a limit, an unclosed quote comes back in parts, without waiting for its end" {
   var reader = Reader.new(Options { max_record_bytes: 20 })
   reader.push("a,\"b\n" + "c,d\n".repeat(10))
-  records = drain(edit reader)
-  expect records.size == 11 and records[0].outcome == :rejected(:too_long(20))
+  expect drain(edit reader).map(record => (record.outcome, record.position.end))
+    == [(:rejected(:too_long(20)), 21), (:rejected(:continued), 41)]
+
+  // The last part is ready as soon as its line ending is known.
+  reader.push("\"\r")
+  expect drain(edit reader) == []
+  reader.push("\n")
+  expect drain(edit reader).map(record => record.position.end) == [48]
 }
 
 test "the largest limit is as good as none" {

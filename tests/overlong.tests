@@ -82,6 +82,26 @@ test "a lost quote with no other within the limit costs the rows through the nex
   expect seen(input[..21]) == [too_long(0, 21, 1)]
 }
 
+test "text after a quote that's past the limit starts a search on the next line" {
+  expect seen("1,\"a long note\n8,x\n\"y,\"z\n3\n\n2,Hull\n")
+    == [too_long(0, 28, 1), :row("2|Hull", at(28, 35, 6))]
+}
+
+test "a field breaks within the limit if its closing quote is within it" {
+  expect seen("1,\"a\n8,x\nbbbbb\"c\n") == [
+    :bad(:unclosed_quote(2), at(0, 5, 1)),
+    :row("8|x", at(5, 9, 2)),
+    :bad(:stray_quote(14), at(9, 17, 3)),
+  ]
+
+  expect seen("1,\"a\n8,x\nbbbbbb\"c\n") == [too_long(0, 18, 1)]
+}
+
+test "a stray quote opens nothing in a long record, before the limit or after it" {
+  record = each("5\" disk and so on,\"a\n8,x\n\"\n", "and so on 3 or 5\",\"a\n8,x\n\"\n")
+  expect seen("{record}2,Hull\n") == [too_long(0, 27, 1), :row("2|Hull", at(27, 34, 4))]
+}
+
 // Most long values have lines that look like rows.
 fn random_value(edit rng: Rng) -> List<u8> {
   scraps = ["a", "bc", ",", `"`, "\n", "\r", "\r\n", "\n8,x\n"]

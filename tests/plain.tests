@@ -30,11 +30,25 @@ pub fn read_all(input: [u8], options: Options) -> List<Kept> {
   records
 }
 
-// Reads one record, which comes in several parts if it's damage that's over the limit.
+// Reads one record, which comes in several parts if it's over the limit.
 fn records_at(input: [u8], start: Int, options: Options) -> List<Attempt> {
   var parts = List<Attempt>(), part = attempt(input, text_start(input, start), options)
   field_start = part.broken_field else return [part]
   var part_start = start
+  if part.outcome is :rejected(:too_long(limit)) {
+    whole = attempt(input, text_start(input, start), Options { ..options, max_record_bytes: none })
+    :rejected(:text_after_quote(text)) = whole.outcome else return parts_of(
+      input,
+      start,
+      if whole.broken_field is none { whole.end } else { input.size },
+      limit,
+    )
+
+    parts = parts_of(input, start, text, limit)
+    part_start = text
+    part = Attempt { end: cut(input, text, text, options), outcome: :rejected(:continued) }
+  }
+
   while part.end < input.size and not is_believable(input, part.end, options) {
     end = cut(input, part.end, part.end, options)
     if options.max_record_bytes is some(limit) and end - part_start > limit {
@@ -49,6 +63,19 @@ fn records_at(input: [u8], start: Int, options: Options) -> List<Attempt> {
   parts.push(part)
   if parts[0].outcome is :rejected(:text_after_quote(at)) and at - 1 >= parts[0].end {
     parts[0].outcome = :rejected(:unclosed_quote(field_start))
+  }
+
+  parts
+}
+
+// Each part has as much as the limit allows, and the line ending that follows, if one does.
+fn parts_of(input: [u8], start: Int, end: Int, limit: Int) -> List<Attempt> {
+  var parts = List<Attempt>(), at = text_start(input, start)
+  while at < end {
+    at += min(limit, end - at)
+    if at < end and input[at] is '\r' | '\n' { at += 1 + Int(input[at..].starts_with("\r\n")) }
+    reason: Reason = if parts.is_empty() { :too_long(limit) } else { :continued }
+    parts.push(Attempt { end: at, outcome: :rejected(reason) })
   }
 
   parts

@@ -95,7 +95,7 @@ test "every good row of a damaged export is read, and every damaged one is repor
   }
 }
 
-// The rest are the cases that NOTES.md puts to the owner. They show what happens today.
+// The rest are the limits of recovery that README.md gives.
 
 // The bytes of each record, marked with + if it's accepted and - if it isn't.
 fn verdicts(input: Str, options: Options = Options {}) -> List<Text> {
@@ -118,9 +118,9 @@ test "rows can be accepted as one if the next quoted value starts with a line br
   expect verdicts("a,b\n{merged}Bath\"\n") == ["+a,b\n", "+{merged}", "-Bath\"\n"]
 }
 
-test "lines of a sound field that's over the limit can be accepted as rows" {
-  expect verdicts("1,\"a long note\n8,x\n9,y\nend\"\n", Options { max_record_bytes: 15 })
-    == ["-1,\"a long note\n", "+8,x\n", "+9,y\n", "-end\"\n"]
+test "lines of an overlong field can be accepted as rows if it's met during a search" {
+  expect verdicts("\"a\"b\n1,\"a long note\n8,x\nend\"\n", Options { max_record_bytes: 15 })
+    == ["-\"a\"b\n", "-1,\"a long note\n", "+8,x\n", "-end\"\n"]
 }
 
 test "lines of a sound field that follows a broken one can be accepted as rows" {
