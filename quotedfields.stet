@@ -312,6 +312,9 @@ fn Reader.find_record(edit self) -> Judged? {
 }
 
 fn Reader.find_overlong_part(edit self) -> Judged? {
+  proved require @is_drained() and @overlong is not none
+  claim finds(old self, current_of(result), self)
+
   edit overlong = @overlong else never
   part = try @splitter.advance_by_part(edit overlong.cursor)
   reason = replace(edit overlong.reason, :continued)

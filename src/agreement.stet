@@ -1,6 +1,7 @@
 // Shows that the rows and faults of a `Source` are the ones that the plain reader finds. None of it
 // is built.
 
+import ./cursor { State }
 import ./options
 import ./plain { File, Progress, ending_size, is_inside_cr_lf, is_line_break, line_at }
 import ./source_rows { SourceRow, unescaped }
@@ -48,7 +49,7 @@ pub spec fn Mirror.agrees(self, read: Progress, from: Int, at: Int) -> Bool {
     }
 }
 
-spec fn state_at(text: Source, at: Int) -> plain.State {
+spec fn state_at(text: Source, at: Int) -> State {
   if text.in_quotes(at) { return :quoted }
   if text.byte(at - 1) == '"' { return :after_quote }
   if text.is_special(at - 1) { :field_start } else { :unquoted }

@@ -4,6 +4,7 @@
 
 part proofs/plain
 
+import ./cursor { State }
 import ./options { Columns, Positive, Separator, max_input_size }
 import ./records { Reason }
 
@@ -34,6 +35,12 @@ pub spec fn File.records(self, at: Int, columns: Columns, damage: Damage?) -> [R
     return @rejection(damage, at) + @records(end, columns, rest)
   }
 
+  // None of an overlong record's lines is tried as a row.
+  if piece.shape is :broken(_, :too_long(limit)) {
+    end = @record_end(@text_start(at), :field_start)
+    return @parts(at, end, :too_long(limit)) + @records(end, columns, none)
+  }
+
   if piece.shape is :broken(field_start, reason) {
     return @records(piece.end, columns, Damage { start: at, field_start, reason })
   }
@@ -48,6 +55,41 @@ pub spec fn File.rejection(self, damage: Damage?, end: Int) -> [Record] {
   is_unclosed = reason is :text_after_quote(at) and at - 1 >= end
   outcome = Outcome.rejected(if is_unclosed { :unclosed_quote(field_start) } else { reason })
   [Record { start, end, line: line_at(@bytes, start), outcome }]
+}
+
+// Where an overlong record ends, if it's in that state at `at`. If text follows a closing quote, it
+// ends before that text, and the rest of the line is damage.
+pub spec fn File.record_end(self, at: Int, state: State) -> Int {
+  opaque
+
+  require 0 <= at <= @bytes.size
+  decreases @bytes.size - at
+  claim at <= result <= @bytes.size and (at < result or at == @bytes.size or state is :after_quote)
+
+  if at == @bytes.size or stops_row(state, @bytes[at], @separator) {
+    return at + ending_size(@bytes, at)
+  }
+
+  @record_end(at + 1, state_after(state, @bytes[at], @separator))
+}
+
+// The rejections that an overlong record comes back in. Only the first has the reason.
+pub spec fn File.parts(self, start: Int, end: Int, reason: Reason) -> [Record] {
+  opaque
+
+  decreases max(end - start, 0)
+
+  if start >= end { return [] }
+  cut = @part_end(start, end)
+  [Record { start, end: cut, line: line_at(@bytes, start), outcome: :rejected(reason) }]
+    + @parts(cut, end, :continued)
+}
+
+// A part has as much as the limit allows, and the line ending that follows, if one does.
+pub spec fn File.part_end(self, start: Int, end: Int) -> Int {
+  limit = @limit else return end
+  full = @text_start(start) + limit
+  min(end, full + ending_size(@bytes, full))
 }
 
 // A row, or a failed attempt at one.
@@ -125,13 +167,15 @@ pub spec fn File.stop(self, from: Int, at: Int) -> Int {
   claim at <= result <= @bytes.size
 
   if at == @bytes.size or @is_too_long(at - from) { return at }
-  (state, byte) = (@progress(from, at).state, @bytes[at])
-  if state is not :quoted and is_line_break(byte) { return at }
-  if state is :after_quote and byte != '"' and byte != @separator { return at }
+  if stops_row(@progress(from, at).state, @bytes[at], @separator) { return at }
   @stop(from, at + 1)
 }
 
-pub spec type State = field_start | unquoted | quoted | after_quote
+// Whether the byte is a line break outside quotes, or text after a closing quote.
+pub spec fn stops_row(state: State, byte: u8, separator: u8) -> Bool {
+  (state is not :quoted and is_line_break(byte))
+    or (state is :after_quote and byte != '"' and byte != separator)
+}
 
 // What has been read of a row.
 pub spec data Progress {
@@ -170,6 +214,11 @@ pub spec fn Progress.after(self, byte: u8, at: Int, separator: u8) -> Progress {
   } else {
     Progress { ..self, state: :unquoted, value }
   }
+}
+
+// The state after a byte doesn't depend on the rest of what has been read.
+pub spec fn state_after(state: State, byte: u8, separator: u8) -> State {
+  Progress { state, field_start: 0 }.after(byte, 0, separator).state
 }
 
 // The end of the line that `at` is on, or the limit of a record at `from` if that's sooner.

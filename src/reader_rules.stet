@@ -11,6 +11,11 @@ internal spec fn Reader.could_read(self, file: File) -> Bool { @splitter.could_r
 
 // The plain reader's records of that file, from where this reader has got to.
 internal spec fn Reader.remaining(self, file: File) -> [plain.Record] {
+  if @overlong is some(Overlong { cursor, reason }) and 0 <= cursor.at <= file.bytes.size {
+    end = file.record_end(cursor.at, cursor.state)
+    return file.parts(@splitter.start, end, reason) + file.records(end, @columns, none)
+  }
+
   file.records(@next_line_start(), @columns, plain_damage(@damage))
 }
 
@@ -79,6 +84,9 @@ spec fn Reader.is_valid(self) -> Bool {
     and (not @index.has_row()
       or (@splitter.follows(@index) and @damage is none and @columns is not :like_first))
     and (if @damage is some(damage) { @holds_damage(damage) } else { not @splitter.gave_up() })
+    and (if @overlong is some(overlong) {
+      @splitter.can_resume(overlong.cursor) and @damage is none and not @index.has_row()
+    })
     and @can_show(@current)
 }
 

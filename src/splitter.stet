@@ -394,6 +394,22 @@ pub fn Splitter.advance_one_line(edit self, end: Int) -> Int {
 // Moves past the next part of a record that's over the limit, or returns none if the input so far
 // doesn't settle it. `cursor` says how much of the record has been read.
 pub fn Splitter.advance_by_part(edit self, edit cursor: Cursor) -> Part? {
+  proved require @is_valid() and @can_resume(cursor) and not @gave_up()
+  claim @is_valid() and not @gave_up() and @input() == (old self).input()
+  claim (result is some(part) and part.is_last) or @can_resume(cursor)
+  claim if result is some(part) {
+    part.position.start == old @start and old @start < @start and @start == part.position.end
+  } else {
+    identical(self, old self)
+      and @holds_one_piece_at_most()
+      and (not @is_finished or @start == @input().size)
+  }
+
+  claim every file: File {
+    if @could_read(file) { is_plain_part(file, old cursor, result, cursor) }
+  }
+
+  proof open(self)
   if @start == @received() { return none }
 
   cursor = cursor.after(@bytes(cursor.at, @horizon()), @scanner.separator)
@@ -592,8 +608,12 @@ fn Splitter.find_line_end(edit self) -> Int? {
 
 // Steps over the line break at `at`, if there's one. A CR has to wait for the byte after it.
 fn Splitter.after_line_break(self, at: Int) -> Int? {
-  proved require @buffer.is_valid() and @buffer.start <= at and @stops_text(at)
-  claim if result is some(end) { @ends_line(at, end) } else { not @is_finished }
+  proved require @buffer.is_valid() and @buffer.start <= at <= @input().size
+  claim if result is some(end) {
+    end == at + ending_size(@input(), at) and @knows_ending(at)
+  } else {
+    not @is_finished and at + 1 == @input().size
+  }
 
   rest = @bytes(at, @received())
   if rest is ['\r'] and not @is_finished { none } else { at + line_break_size(rest) }

@@ -158,9 +158,12 @@ spec fn Splitter.text_end(self) -> Int {
 
 // Whether a line's text stops at `at`, and its line ending, if it has one, at `end`.
 spec fn Splitter.ends_line(self, at: Int, end: Int) -> Bool {
-  @stops_text(at)
-    and end == at + ending_size(@input(), at)
-    and (@is_finished or at + 1 < @input().size or @input().get(at) != '\r')
+  @stops_text(at) and end == at + ending_size(@input(), at) and @knows_ending(at)
+}
+
+// Whether the byte at `at` isn't a CR whose LF could be still to come.
+spec fn Splitter.knows_ending(self, at: Int) -> Bool {
+  @is_finished or at + 1 < @input().size or @input().get(at) != '\r'
 }
 
 spec fn Splitter.stops_text(self, at: Int) -> Bool {
@@ -182,6 +185,30 @@ pub spec fn Splitter.has_piece(self, piece: Piece) -> Bool {
       piece.field_count == @front_row().field_count()
         and piece.is_blank == (@front_row().from == @front_row().to)
     }
+}
+
+// Whether the cursor is in the part that's at the front, or one byte past it. That part isn't empty
+// unless the input ends.
+pub spec fn Splitter.can_resume(self, cursor: Cursor) -> Bool {
+  @knows_mark()
+    and @text_start() <= cursor.at <= @input().size
+    and not @exceeds_limit(cursor.at - 1 - @text_start())
+    and if @text_start() == cursor.at {
+      cursor.state is not :after_quote
+    } else {
+      not is_line_break(@input()[cursor.at - 1]) or cursor.state is :quoted
+    }
+}
+
+// Whether that's the plain reader's next part, and the cursor is still in the same record.
+pub spec fn is_plain_part(file: File, before: Cursor, found: Part?, after: Cursor) -> Bool {
+  if not 0 <= before.at <= file.bytes.size or not 0 <= after.at <= file.bytes.size { return false }
+  end = file.record_end(before.at, before.state)
+  goes_on = file.record_end(after.at, after.state) == end
+  Part { position, is_last } = found else return goes_on
+  position.line == line_at(file.bytes, position.start)
+    and position.end == file.part_end(position.start, end)
+    and if is_last { position.end == end } else { goes_on }
 }
 
 // Whether `fields` can still give the sound row that was there.

@@ -13,12 +13,26 @@ pub proof fn records_cover(file: File, at: Int, columns: Columns, damage: Damage
     rest = Damage { start: at, field_start: at, reason: :continued }
     records_cover(file, end, columns, damage)
     records_cover(file, end, columns, rest)
+  } else if piece.shape is :broken(_, :too_long(limit)) {
+    end = file.record_end(file.text_start(at), :field_start)
+    parts_cover(file, at, end, :too_long(limit))
+    records_cover(file, end, columns, none)
   } else {
     if piece.shape is :broken(field_start, reason) {
       records_cover(file, piece.end, columns, Damage { start: at, field_start, reason })
     } else {
       records_cover(file, piece.end, piece.columns_after(columns), none)
     }
+  }
+}
+
+proof fn parts_cover(file: File, start: Int, end: Int, reason: Reason) {
+  require start <= end
+  decreases end - start
+  claim cover(file.parts(start, end, reason), start, end)
+
+  if start < end {
+    parts_cover(file, file.part_end(start, end), end, :continued)
   }
 }
 

@@ -74,17 +74,21 @@ proof fn piece_is_judged(reader: Reader, piece: Piece, file: File) {
   splitter.piece_is_plain(reader.splitter, piece, file)
 }
 
-// Outside damage, a piece either opens some or is the next record.
+// Outside damage, a piece opens some, starts an overlong record, or is the next record.
 proof fn piece_is_next(reader: Reader, piece: Piece) {
   spec (columns, position) = (reader.columns, piece.position)
   spec outcome = outcome_of(piece, columns, reader.splitter.front_row().values())
 
-  require reader.is_drained(), reader.damage is none, reader.splitter.has_piece(piece)
+  require reader.is_drained(), reader.damage is none, reader.overlong is none
+  require reader.splitter.has_piece(piece)
 
   claim every file: File {
     if reader.could_read(file) {
       reader.remaining(file)
-        == if piece.shape is :broken(field) {
+        == if piece.shape is :broken(field) and field.reason is :too_long(_) {
+          end = file.record_end(file.text_start(position.start), :field_start)
+          file.parts(position.start, end, field.reason) + file.records(end, columns, none)
+        } else if piece.shape is :broken(field) {
           file.records(position.end, columns, plain_damage(Damage { position, field }))
         } else {
           [plain_record(position, outcome)]
