@@ -182,7 +182,28 @@ proof fn stays_in_quotes(file: File, from: Int, start: Int, value: [u8]) {
 // records are just those of the table's own rows that fit the limit and have the expected width.
 pub proof fn limit_only_drops_long_rows(file: File, at: Int, columns: Columns) {
   require is_sound_from(file.unlimited(), at)
+  decreases max(file.bytes.size - at, 0)
   claim accepted(file.records(at, columns, none)) == rows_that_fit(file, at, columns)
+
+  if at < 0 or at >= file.bytes.size { return }
+
+  row = file.unlimited().piece(at)
+  plain.row_under_limit(file, at)
+  if file.piece(at).shape is :broken(_, reason) {
+    no_part_is_accepted(file, at, row.end, reason)
+    limit_only_drops_long_rows(file, row.end, columns)
+  } else {
+    limit_only_drops_long_rows(file, row.end, row.columns_after(columns))
+  }
+}
+
+proof fn no_part_is_accepted(file: File, start: Int, end: Int, reason: Reason) {
+  decreases max(end - start, 0)
+  claim accepted(file.parts(start, end, reason)) == []
+
+  if start < end {
+    no_part_is_accepted(file, file.part_end(start, end), end, :continued)
+  }
 }
 
 spec fn accepted(records: [plain.Record]) -> [plain.Record] {

@@ -81,3 +81,61 @@ pub proof fn reads_a_byte(file: File, from: Int, at: Int) {
     file.stop(from, at) == file.stop(from, at + 1)
   }
 }
+
+// A limit changes nothing about a sound row that fits it, and a longer one still has the same end.
+pub proof fn row_under_limit(file: File, start: Int) {
+  spec (row, from) = (file.unlimited().piece(start), file.text_start(start))
+  spec stop = file.unlimited().stop(from, from)
+
+  require 0 <= start < file.bytes.size, row.shape is :sound(_, _)
+
+  claim if file.is_too_long(stop - from) {
+    file.piece(start).shape is :broken(_, :too_long(_))
+      and file.record_end(from, :field_start) == row.end
+  } else {
+    file.piece(start) == row
+  }
+
+  same_progress(file, from, stop)
+  stop_under_limit(file, from, from)
+  record_ends_at_stop(file, from, from)
+}
+
+proof fn same_progress(file: File, from: Int, at: Int) {
+  require 0 <= from <= at <= file.bytes.size
+  decreases at - from
+  claim file.progress(from, at) == file.unlimited().progress(from, at)
+
+  if from < at { same_progress(file, from, at - 1) }
+}
+
+proof fn stop_under_limit(file: File, from: Int, at: Int) {
+  spec stop = file.unlimited().stop(from, at)
+
+  require 0 <= from <= at <= file.bytes.size
+  decreases file.bytes.size - at
+
+  claim if file.is_too_long(stop - from) {
+    file.is_too_long(file.stop(from, at) - from)
+  } else {
+    file.stop(from, at) == stop
+  }
+
+  same_progress(file, from, at)
+  if at < file.bytes.size { stop_under_limit(file, from, at + 1) }
+}
+
+proof fn record_ends_at_stop(file: File, from: Int, at: Int) {
+  spec stop = file.unlimited().stop(from, at)
+
+  require 0 <= from <= at <= file.bytes.size
+  decreases file.bytes.size - at
+
+  claim file.record_end(at, file.unlimited().progress(from, at).state)
+    == stop + ending_size(file.bytes, stop)
+
+  if at < file.bytes.size {
+    reads_a_byte(file.unlimited(), from, at)
+    record_ends_at_stop(file, from, at + 1)
+  }
+}
