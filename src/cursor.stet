@@ -28,13 +28,6 @@ pub fn Cursor.after(self, bytes: [u8], separator: Separator) -> Cursor {
 
   var state = @state
   for index, byte in bytes {
-    invariant @may_become(state, bytes[..index])
-    invariant every file: File {
-      if @is_at(bytes, file, separator) {
-        file.record_end(@at + index, state) == file.record_end(@at, @state)
-      }
-    }
-
     state = state.after(byte, separator) else return Cursor { at: @at + index, state }
   }
 

@@ -288,7 +288,6 @@ pub inline fn Splitter.peek(edit self, is_searching: Bool) -> Piece? {
     (Int(row.text_end), row.field_count)
   }
 
-  proof open(self)
   position = Position { start: @start, end: try @after_line_break(text_end), line: @line }
   Piece { position, shape: @shape, field_count, is_blank: text_end == @text_start() }
 }
@@ -409,7 +408,6 @@ pub fn Splitter.advance_by_part(edit self, edit cursor: Cursor) -> Part? {
     if @could_read(file) { is_plain_part(file, old cursor, result, cursor) }
   }
 
-  proof open(self)
   if @start == @received() { return none }
 
   cursor = cursor.after(@bytes(cursor.at, @horizon()), @scanner.separator)

@@ -96,17 +96,8 @@ pub proof fn row_under_limit(file: File, start: Int) {
     file.piece(start) == row
   }
 
-  same_progress(file, from, stop)
   stop_under_limit(file, from, from)
   record_ends_at_stop(file, from, from)
-}
-
-proof fn same_progress(file: File, from: Int, at: Int) {
-  require 0 <= from <= at <= file.bytes.size
-  decreases at - from
-  claim file.progress(from, at) == file.unlimited().progress(from, at)
-
-  if from < at { same_progress(file, from, at - 1) }
 }
 
 proof fn stop_under_limit(file: File, from: Int, at: Int) {
@@ -121,7 +112,6 @@ proof fn stop_under_limit(file: File, from: Int, at: Int) {
     file.stop(from, at) == stop
   }
 
-  same_progress(file, from, at)
   if at < file.bytes.size { stop_under_limit(file, from, at + 1) }
 }
 
@@ -134,8 +124,5 @@ proof fn record_ends_at_stop(file: File, from: Int, at: Int) {
   claim file.record_end(at, file.unlimited().progress(from, at).state)
     == stop + ending_size(file.bytes, stop)
 
-  if at < file.bytes.size {
-    reads_a_byte(file.unlimited(), from, at)
-    record_ends_at_stop(file, from, at + 1)
-  }
+  if at < file.bytes.size { record_ends_at_stop(file, from, at + 1) }
 }

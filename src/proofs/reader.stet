@@ -98,7 +98,6 @@ proof fn piece_is_next(reader: Reader, piece: Piece) {
   } by {
     splitter.about_piece(reader.splitter, piece)
     splitter.piece_is_plain(reader.splitter, piece, file)
-    piece_is_judged(reader, piece, file)
   }
 }
 
