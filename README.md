@@ -43,7 +43,7 @@ Pass options as in `Reader.new(Options { separator: ';' })`.
 |-|-|-|
 | `separator` | `','` | Any byte but a quote, CR or LF. |
 | `columns` | `:like_first` | How many fields a row needs: as many as the first accepted row, `:exactly(n)`, or `:ragged` for any number. Give the number if you know it, since recovery relies on it. |
-| `max_record_bytes` | none | Rejects longer records. Set it for input that you don't trust, or one unclosed quote can make the reader hold all that follows. Allow about 20 times the limit for its memory, and see the warning under Damage. |
+| `max_record_bytes` | none | Rejects longer records. There's no limit unless you set one, so set it for input that you don't trust, or one unclosed quote can make the reader hold all that follows. Allow about 20 times the limit for its memory, and see its cost under Damage. |
 
 Rows end at LF, CR LF or CR. A UTF-8 byte order mark is kept out of the first field.
 
@@ -54,15 +54,20 @@ Rows end at LF, CR LF or CR. A UTF-8 byte order mark is kept out of the first fi
 | `stray_quote` | `5" disk` | That row |
 | `text_after_quote` | `"The "Oaks"` | Everything up to the next believable row |
 | `unclosed_quote` | `"9 Mill Lane` | The same |
-| `too_long` | | The same |
+| `too_long` | | That whole record, to its first line ending outside quotes |
 | `continued` | | The next part of a rejection that's over `max_record_bytes` |
 
-A believable row starts a line, has sound quoting and has the right number of fields.
+A believable row is one row that starts a line, has sound quoting and has the expected number of fields. A quote in a field that doesn't start with one, as in `5" disk`, is always damage.
 
-Recovery is a guess, so an accepted row isn't always a real one:
-- **Lines inside a damaged or overlong record can be accepted as rows,** any number of them. Under a limit that can happen in a valid file, so whoever can write one long value can forge rows. If that matters, stop at the first rejection.
-- **A lost closing quote can take good rows with it,** if the next quote is followed by a separator or a line break, as in `", York"`. Those rows become part of one field, in a record that may be rejected or accepted.
+A record that passes the limit before any of its fields has broken ends where it would with no limit, and none of its lines is tried as a row. It comes back in parts, each of at most the limit and a line ending. So in a file with sound quoting, every row that you're given is a real one, whatever the limit. If text follows a closing quote past the limit, the search for a believable row starts on the next line.
+
+That has a cost. **If a closing quote is really lost and no other quote comes within the limit, the rows up to and including the next quote's line are rejected,** or all the rest if there's no next quote. The bytes can't tell that from one long value.
+
+In a damaged file, recovery is a guess, so an accepted row isn't always a real one:
+- **After a broken field, lines inside a record can be accepted as rows,** any number of them. That goes for the damaged record, and for any damaged or overlong ones that the search meets before it ends. If that matters, stop at the first rejection.
+- **A lost closing quote can take good rows with it,** if the next quote is followed by a separator or a line break, as in `", York"`. Those rows become part of one field, in a record that may be rejected or accepted, since a soundly quoted row is never searched.
 - **A field of several lines that lost its opening quote can be accepted cut short.** The rejection only comes at its last line.
+- **The default width is the first accepted row's,** even if that's a title or a line of a damaged first row. Every good row may then be rejected, so give `columns` if you can.
 
 ## Demo and speed
     stet build demo/main.stet -o tmp/demo && tmp/demo < demo/customers.csv
@@ -79,22 +84,23 @@ The benchmark reads 100 MB exports in 64 KB chunks, and takes every record's pos
 
 The gap between the columns is the caller's own loop. The reader holds 80 to 150 KB for these, of which 64 KB is its copy of the chunk. So very large chunks cost memory and speed.
 
-There are two ways through the input. Stretches of sound rows go through an index (src/index.stet), which works on eight blocks at once and is built as `push` copies the chunk. The first row, damage, rows of over about 64 KB and chunks of under 512 bytes go through a scanner (src/scanner.stet) that takes a block at a time, at half the speed or less. A processor with only AVX2 gets about the scanner's speed from both.
+There are two ways through the input. Stretches of sound rows go through an index (src/index.stet), which works on eight blocks at once and is built as `push` copies the chunk. The first row, damage, rows of over about 64 KB and chunks of under 512 bytes go through a scanner (src/scanner.stet) that takes a block at a time, at half the speed or less. A processor with only AVX2 gets about the scanner's speed from both. A record that's over the limit is skipped a byte at a time (src/cursor.stet), at 300 to 600 MB a second.
 
 ## What's proved
-These hold for every input and all options, through both the index and the scanner. proved.stet states the first four, and `push` and `next` state the last.
+These hold for every input and all options, through both the index and the scanner. proved.stet states the first five, and `push` and `next` state the last.
 - **The records are a plain byte-by-byte reader's,** wherever the chunks are cut and however many records you read between them. That covers their positions, lines, bytes, field values and reasons.
 - **Every byte comes back in exactly one record,** in order and with its true position.
-- **A separator or a line break inside quotes never splits a field.** Once a field opens with a quote, all up to its closing quote is read as one value, with doubled quotes made single. This doesn't hold in a record that has a broken field or is over the limit, or during the search that follows one, since then each line is tried as a new row.
+- **A separator or a line break inside quotes never splits a field.** Once a field opens with a quote, all up to its closing quote is read as one value, with doubled quotes made single. This is about records within the limit. It doesn't hold in one that has a broken field, or during the search that follows, since then each line is tried as a new row.
+- **In a file with sound quoting, a limit makes up no row and costs none that fits.** The accepted records are just those of the table's rows that fit the limit and have the expected width. The table's rows, and whether its quoting is sound, are what the plain reader finds with no limit.
 - **No input crashes or hangs the reader,** short of running out of memory.
 - **The reader lets go of input.** If you read until `next` is false, the next `push` keeps the chunk and at most twice what hasn't yet come back in a record, plus 2 bytes. Under a limit, that's at most the chunk and `4 * max_record_bytes + 22` bytes.
 
 The plain reader is src/plain.stet, which is the file to read if you doubt a rule. On the way to it, src/syntax.stet says what each byte means, and the scanner and the index are each proved to find just that: the quote state that each block starts with, the ends of fields and rows, and the doubled and misplaced quotes. None of their counts wraps or carries into another. The lemmas are in src/proofs/ and src/agreement.stet.
 
 These are only tested:
-- **That a valid table reads back as it was written.** The proof shows that the reader accepts just the rows that the plain reader does, and not that those are all the valid ones.
+- **That a valid table reads back as it was written.** The proof shows that the reader accepts just the rows that the plain reader does, and not that those are all the valid ones. tests/overlong.tests also writes tables and reads them under a limit, and expects each overlong row back as one `too_long` part and then `continued` ones.
 - **That recovery saves the good rows.** The proof shows that it follows the plain reader's rule, and not that the rule is a good one. tests/recovery.tests damages long generated tables, and expects every other row back. It leaves out damage in the first row or in two rows running, and a row after damage that starts with a quoted separator or line break.
-- **All of the reader's memory.** The proof counts the input that's kept, and not spare room or the lists of rows and fields. test/memory.stet streams 32 MB at a time, and allows the process 4 MB of growth.
+- **All of the reader's memory.** The proof counts the input that's kept, and not spare room or the lists of rows and fields. test/memory.stet streams 32 MB at a time, and allows the process 4 MB of growth. test/long_note.stet streams one record of 100 MB under a 1 MB limit, and allows 20 MB.
 - **Time.** Large hostile inputs finish quickly, even a byte at a time, and sound rows do go through the index.
 - That a record is ready as soon as its end is known, `texts()`, and the wording of the reasons.
 

@@ -1,5 +1,5 @@
 // Follows a record that's over the limit to its end. Such a record's fields are never given, so
-// this keeps no lists of them, as the scanner does, and its memory doesn't grow.
+// unlike the scanner, this keeps no lists of them, and its memory doesn't grow.
 
 must only panic explicitly
 
