@@ -1,5 +1,6 @@
 // A streaming reader for comma-separated text. Give it each chunk with `push`, say `finish` after
 // the last, and after either call go through the records that are ready with `next` and `record`.
+// A `NamedReader` works the same way, and also finds the header and gives columns by name.
 
 pub module
 
@@ -9,6 +10,8 @@ must only panic explicitly
 
 import ./src/cursor { Cursor }
 import ./src/index { Index }
+import ./src/named
+import ./src/names
 import ./src/options as settings { max_input_size }
 import ./src/plain { File, line_at }
 import ./src/records { Fields }
@@ -27,6 +30,14 @@ pub type Options = settings.Options
 pub type Separator = settings.Separator
 pub type Columns = settings.Columns
 pub type Positive = settings.Positive
+
+pub type NamedReader = named.NamedReader
+pub type NamedRecord = named.NamedRecord
+pub type NamedRow = named.NamedRow
+pub type NamedRejection = named.NamedRejection
+pub type NamedReason = named.NamedReason
+pub type Wanted = names.Wanted
+pub type ListError = names.ListError
 
 pub type Reader {
   index: Index,  // Its rows come before the splitter's.
@@ -136,6 +147,12 @@ pub fn Reader.finish(edit self) {
 }
 
 pub fn Reader.is_finished(self) -> Bool { @splitter.is_finished }
+
+// The rows after the current record need that many fields.
+internal fn Reader.expect_width(edit self, width: Positive) {
+  @columns = :exactly(width)
+  @index.expect_width(width)
+}
 
 // Moves to the next record. False means that more input is needed, or after `finish`, that there
 // are no more records.

@@ -39,6 +39,7 @@ pub data Column { name: List<u8>, is_required: Bool }
 
 pub type WantedList {
   pub readonly columns: List<Column>,
+  pub readonly required_count: Size,
   places: Map<List<u8>, Size>,  // By each name's key.
 }
 
@@ -52,8 +53,9 @@ pub fn WantedList.new(wanted: [Wanted]) -> WantedList fails ListError {
     places[name_key] = place
   }
 
-  if not columns.any(column => column.is_required) { fail :no_required_name }
-  WantedList { columns, places }
+  required_count = columns.count(column => column.is_required)
+  if required_count == 0 { fail :no_required_name }
+  WantedList { columns, required_count, places }
 }
 
 // Where the list has a name that matches this one.

@@ -1,0 +1,67 @@
+// Says which rows are headers, and where the latest one has each wanted column.
+
+must only panic explicitly
+
+import ./names { WantedList }
+import ./options { Columns }
+import ./records { Row }
+
+// What a soundly quoted row turns out to be. `place` is a place in the wanted list.
+pub type Role =
+  | data_row
+  | header
+  | before_header
+  | wrong_width(expected: Int)
+  | duplicate(place: Size)
+
+pub type Headers {
+  pub readonly wanted: WantedList,
+  pub readonly columns: Columns,
+  is_found: Bool = false,
+
+  // The number of each wanted column's field, if the latest header has it.
+  pub readonly fields: List<Size?> = [],
+}
+
+pub fn Headers.new(take wanted: WantedList, columns: Columns) -> Headers {
+  Headers { wanted, columns }
+}
+
+// Takes the input's next accepted row.
+pub inline fn Headers.judge(edit self, row: Row) -> Role {
+  if @is_found { :data_row } else { @try_as_first(row) }
+}
+
+fn Headers.try_as_first(edit self, row: Row) -> Role {
+  found = find_wanted(@wanted, row)
+  if found.required_count < @wanted.required_count { return :before_header }
+  if @columns is :exactly(width) and row.field_count() != width { return :wrong_width(width) }
+  if found.first_repeated is some(place) { return :duplicate(place) }
+
+  @is_found = true
+  @fields = List.filled_by(@wanted.columns.size, place => found.fields.get(place))
+  :header
+}
+
+// The wanted names that a row has. It only lists those, so a short row is quick however long the
+// wanted list is.
+data Found {
+  fields: Map<Size, Size> = Map(),  // From a place in the list to its first field in the row.
+  required_count: Int = 0,
+  first_repeated: Size? = none,  // The first in the list, and not in the row.
+}
+
+fn find_wanted(wanted: WantedList, row: Row) -> Found {
+  var found = Found {}
+  for field in 0..row.field_count() {
+    place = wanted.place_of(row.field(field)) else continue
+    if found.fields.has(place) {
+      found.first_repeated = min(place, found.first_repeated else place)
+    } else {
+      found.fields[place] = field
+      found.required_count += Int(wanted.columns[place].is_required)
+    }
+  }
+
+  found
+}

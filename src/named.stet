@@ -1,0 +1,120 @@
+// A reader that finds the header, and gives columns by name. A `Reader` divides the input, so
+// reading without names pays nothing for this.
+
+must only panic explicitly
+
+import ../quotedfields { Reader }
+import ./headers { Headers, Role }
+import ./names { ListError, Wanted, WantedList }
+import ./options { Options }
+import ./records { Position, Reason, Row }
+
+// A record borrows from its reader. A header's fields are its names, as they were written.
+pub type NamedRecord = header(Row) | accepted(NamedRow) | rejected(NamedRejection)
+
+pub data NamedRejection { position: Position, raw: [u8], reason: NamedReason }
+
+// `damaged` has any reason that a `Reader` could give. `name` is spelled as in the wanted list.
+pub type NamedReason = before_header | duplicate_column(name: List<u8>) | damaged(Reason)
+
+pub NamedReason is Shown {
+  fn text(self) -> LogLine {
+    match self {
+      :before_header => "a row before the header"
+      :duplicate_column(name) => "more than one column is named {name.utf8_lossy()}"
+      :damaged(reason) => "{reason}"
+    }
+  }
+}
+
+// A data row. `row` has its position, its bytes and its fields by number.
+pub type NamedRow { pub readonly row: Row, headers: read Headers }
+
+// The value of the column at that place in the wanted list, whose first is 0. It's none if the
+// header lacks that column, or if a ragged row is too short. Nothing is copied.
+pub inline fn NamedRow.value_at(self, place: Int) -> [u8]? {
+  if not 0 <= place < @headers.fields.size { panic("the list of columns has no such place") }
+  field = try @headers.fields[place]
+  if field < @row.field_count() { @row.field(field) } else { none }
+}
+
+// The same, for the wanted column that has this name. It panics if there's none.
+pub inline fn NamedRow.value(self, name: [u8]) -> [u8]? {
+  from self
+
+  @value_at(@headers.wanted.place_of(name) else panic("the list of columns has no such name"))
+}
+
+pub inline fn NamedRecord.position(self) -> Position {
+  match self {
+    :header(row) => row.position
+    :accepted(named) => named.row.position
+    :rejected(rejection) => rejection.position
+  }
+}
+
+pub inline fn NamedRecord.raw(self) -> [u8] {
+  match self {
+    :header(row) => row.raw
+    :accepted(named) => named.row.raw
+    :rejected(rejection) => rejection.raw
+  }
+}
+
+// Its `push`, `finish`, `is_finished`, `next` and `record` are used just as a `Reader`'s are.
+pub type NamedReader {
+  reader: Reader,
+  headers: Headers,
+  role: Role = :before_header,  // Of the latest row that `reader` accepted.
+}
+
+pub fn NamedReader.new(wanted: [Wanted], options: Options = Options {}) -> NamedReader
+    fails ListError {
+  NamedReader {
+    reader: Reader.new(Options { ..options, columns: :ragged }),
+    headers: Headers.new(WantedList.new(wanted), options.columns),
+  }
+}
+
+pub inline fn NamedReader.push(edit self, chunk: [u8]) {
+  require not @is_finished()
+
+  @reader.push(chunk)
+}
+
+pub fn NamedReader.finish(edit self) { @reader.finish() }
+
+pub fn NamedReader.is_finished(self) -> Bool { @reader.is_finished() }
+
+pub inline fn NamedReader.next(edit self) -> Bool {
+  if not @reader.next() { return false }
+  :accepted(row) = @reader.record() else return true
+  @role = @headers.judge(row)
+  if @role is :header and @headers.columns is not :ragged {
+    width = row.field_count()
+    @reader.expect_width(width)
+  }
+
+  true
+}
+
+pub inline fn NamedReader.record(self) -> NamedRecord {
+  row = match @reader.record() {
+    :accepted(sound) => sound
+    :rejected(bad) => return rejected(bad.position, bad.raw, :damaged(bad.reason))
+  }
+
+  reason: NamedReason = match @role {
+    :data_row => return :accepted(NamedRow { row, headers: @headers })
+    :header => return :header(row)
+    :before_header => :before_header
+    :wrong_width(expected) => :damaged(:wrong_field_count(expected, row.field_count()))
+    :duplicate(place) => :duplicate_column(@headers.wanted.columns[place].name)
+  }
+
+  rejected(row.position, row.raw, reason)
+}
+
+inline fn rejected(position: Position, raw: [u8], take reason: NamedReason) -> NamedRecord {
+  :rejected(NamedRejection { position, raw, reason })
+}

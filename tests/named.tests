@@ -1,0 +1,147 @@
+// Examples of reading by name.
+
+import quotedfields { Columns, NamedReader, NamedReason, NamedRecord, Options, Reason, Wanted }
+import sim
+import tasks
+
+// Each has its record's start and end. A data row has its id, name and email, with - if absent.
+type Seen = header(Int, Int, Text) | row(Int, Int, Text) | bad(Int, Int, NamedReason)
+
+fn new_reader(options: Options = Options {}) -> NamedReader {
+  NamedReader.new([:required("id"), :required("name"), :optional("email")], options)
+}
+
+fn see(record: NamedRecord) -> Seen {
+  (start, end) = (record.position().start, record.position().end)
+  match record {
+    :header(row) => :header(start, end, (row.texts() else panic("not UTF-8")).join("|"))
+    :rejected(rejection) => :bad(start, end, rejection.reason)
+    :accepted(row) => {
+      for place, name in ["id", "name", "email"] { expect row.value(name) == row.value_at(place) }
+      values = List.filled_by(3, place => row.value_at(place)?.utf8_lossy() else "-")
+      :row(start, end, values.join("|"))
+    }
+  }
+}
+
+fn read(edit reader: NamedReader, input: Str, chunk_size: Int) -> List<Seen> {
+  var records = List<Seen>()
+  for chunk in input.bytes.chunks(chunk_size) {
+    reader.push(chunk)
+    while reader.next() { records.push(see(reader.record())) }
+  }
+
+  reader.finish()
+  while reader.next() { records.push(see(reader.record())) }
+  records
+}
+
+// Reads the input in chunks of every size, which all have to give the same records.
+fn seen(input: Str, options: Options = Options {}) -> List<Seen> {
+  var reader = new_reader(options)
+  whole = read(edit reader, input, input.size + 1)
+  for size in 1..input.size {
+    reader = new_reader(options)
+    expect read(edit reader, input, size) == whole
+  }
+
+  whole
+}
+
+fn before(start: Int, end: Int) -> Seen { :bad(start, end, :before_header) }
+
+fn damaged(start: Int, end: Int, reason: Reason) -> Seen { :bad(start, end, :damaged(reason)) }
+
+fn header_line(input: Str) -> Int? {
+  var reader = new_reader()
+  reader.push(input)
+  while reader.next() {
+    if reader.record() is :header(row) { return row.position.line }
+  }
+
+  none
+}
+
+test "the header is found under a title, and sets the width" {
+  input = "Customer export\nPeriod,Jan\n\n Name ,city,ID\nAnn,\"York, UK\",1\nBo,2\n,Ely,3\n"
+  expect header_line(input) == 4
+  expect seen(input) == [
+    before(0, 16),
+    before(16, 27),
+    before(27, 28),
+    :header(28, 43, " Name |city|ID"),
+    :row(43, 60, "1|Ann|-"),
+    damaged(60, 65, :wrong_field_count(3, 2)),
+    :row(65, 72, "3||-"),
+  ]
+}
+
+test "a bad list is refused" {
+  expect NamedReader.new([:required("id"), :optional(" ID")]) fails :same_name(0, 1)
+  expect NamedReader.new([:optional("id"), :optional("name")]) fails :no_required_name
+}
+
+test "a header can't have a wanted name twice, though others may repeat or be empty" {
+  expect seen("id,name,NAME\n1,a,b\nid,,name,\n2,x,Bo,y\n") == [
+    :bad(0, 13, :duplicate_column("name".bytes)),
+    before(13, 19),
+    :header(19, 29, "id||name|"),
+    :row(29, 38, "2|Bo|-"),
+  ]
+}
+
+test "the repeated name that's given is the first in the list, and may be optional" {
+  expect seen("email,email,name,name,ID,ID") == [:bad(0, 27, :duplicate_column("id".bytes))]
+  expect seen("id,name,email,email") == [:bad(0, 19, :duplicate_column("email".bytes))]
+  expect seen("id,id") == [before(0, 5)]
+}
+
+test "no line inside a quoted value is a header, whatever the limit" {
+  input = "\"Notes\nid,name\nend\"\nname,id\nAnn,1\n"
+  rest: List<Seen> = [:header(20, 28, "name|id"), :row(28, 34, "1|Ann|-")]
+  expect header_line(input) == 4
+  expect seen(input) == [before(0, 20)] + rest
+  expect seen(input, Options { max_record_bytes: 10 })
+    == [damaged(0, 10, :too_long(10)), damaged(10, 20, :continued)] + rest
+}
+
+test "a header needs the exact number of columns, if there is one" {
+  expect seen("id,name\n1\nid,name,email\n2,Bo,b@x\n", Options { columns: :exactly(3) }) == [
+    damaged(0, 8, :wrong_field_count(3, 2)),
+    before(8, 10),
+    :header(10, 24, "id|name|email"),
+    :row(24, 33, "2|Bo|b@x"),
+  ]
+}
+
+test "a wrong width comes before a repeated name" {
+  expect seen("id,name,id,x\nid,name,id\n", Options { columns: :exactly(3) })
+    == [damaged(0, 13, :wrong_field_count(3, 4)), :bad(13, 24, :duplicate_column("id".bytes))]
+}
+
+test "a ragged row that's too short has absent values" {
+  expect seen("id,name\n1\n2,Bo,x\n", Options { columns: :ragged })
+    == [:header(0, 8, "id|name"), :row(8, 10, "1|-|-"), :row(10, 17, "2|Bo|-")]
+}
+
+fn at_first_row() -> NamedReader {
+  var reader = new_reader(Options { separator: ';' })
+  reader.push("city;\"name\";id\nEly;\"A\"\"nn\";1\n")
+  expect reader.next() and reader.next()
+  reader
+}
+
+test "a row gives a value by any matching name, and its fields by number" {
+  reader = at_first_row()
+  :accepted(named) = reader.record() else panic("not a data row")
+  expect named.value(" NAME") == `A"nn`.bytes
+  expect named.row.field_count() == 3 and named.row.field(0) == "Ely".bytes
+}
+
+test "a name or a place that isn't in the list is a mistake, and not an absent value" {
+  sim.allow_panics(2)
+  reader = at_first_row()
+  :accepted(named) = reader.record() else panic("not a data row")
+  expect tasks.isolated(() => named.value("city") is none) fails tasks.StopReport { .. }
+  expect tasks.isolated(() => named.value_at(each(-1, 3)) is none) fails tasks.StopReport { .. }
+}
