@@ -9,6 +9,7 @@ part src/reader_rules, src/proofs/reader
 must only panic explicitly
 
 import ./src/cursor { Cursor }
+import ./src/headers
 import ./src/index { Index }
 import ./src/named
 import ./src/names
@@ -38,6 +39,7 @@ pub type NamedRejection = named.NamedRejection
 pub type NamedReason = named.NamedReason
 pub type Wanted = names.Wanted
 pub type ListError = names.ListError
+pub type MissingHeader = headers.MissingHeader
 
 pub type Reader {
   index: Index,  // Its rows come before the splitter's.

@@ -14,10 +14,24 @@ pub type Role =
   | wrong_width(expected: Int)
   | duplicate(place: Size)
 
+// Why there's no header: the line of the row that came nearest, and the required names that it
+// lacks, in the list's order. If no row has any of them, there's no line.
+pub data MissingHeader { line: Int?, names: List<List<u8>> }
+
+pub MissingHeader is Shown {
+  fn text(self) -> LogLine {
+    lacking = @names.map(name => name.utf8_lossy()).join(", ")
+    line = @line else return "no row has any of the columns {lacking}"
+    if @names.is_empty() { return "line {line} has every required column, but was rejected" }
+    "line {line} is the nearest to a header, and lacks {lacking}"
+  }
+}
+
 pub type Headers {
   pub readonly wanted: WantedList,
   pub readonly columns: Columns,
   is_found: Bool = false,
+  nearest: Found? = none,
 
   // The number of each wanted column's field, if the latest header has it.
   pub readonly fields: List<Size?> = [],
@@ -34,6 +48,7 @@ pub inline fn Headers.judge(edit self, row: Row) -> Role {
 
 fn Headers.try_as_first(edit self, row: Row) -> Role {
   found = find_wanted(@wanted, row)
+  if found.required_count > (@nearest?.required_count else 0) { @nearest = found }
   if found.required_count < @wanted.required_count { return :before_header }
   if @columns is :exactly(width) and row.field_count() != width { return :wrong_width(width) }
   if found.first_repeated is some(place) { return :duplicate(place) }
@@ -43,16 +58,29 @@ fn Headers.try_as_first(edit self, row: Row) -> Role {
   :header
 }
 
+pub fn Headers.missing(self) -> MissingHeader? {
+  if @is_found { return none }
+
+  var lacking = List<List<u8>>()
+  for place, column in @wanted.columns {
+    is_present = @nearest is some(found) and found.fields.has(place)
+    if column.is_required and not is_present { lacking.push(column.name) }
+  }
+
+  MissingHeader { line: @nearest?.line, names: lacking }
+}
+
 // The wanted names that a row has. It only lists those, so a short row is quick however long the
 // wanted list is.
 data Found {
+  line: Int,
   fields: Map<Size, Size> = Map(),  // From a place in the list to its first field in the row.
   required_count: Int = 0,
   first_repeated: Size? = none,  // The first in the list, and not in the row.
 }
 
 fn find_wanted(wanted: WantedList, row: Row) -> Found {
-  var found = Found {}
+  var found = Found { line: row.position.line }
   for field in 0..row.field_count() {
     place = wanted.place_of(row.field(field)) else continue
     if found.fields.has(place) {

@@ -4,7 +4,7 @@
 must only panic explicitly
 
 import ../quotedfields { Reader }
-import ./headers { Headers, Role }
+import ./headers { Headers, MissingHeader, Role }
 import ./names { ListError, Wanted, WantedList }
 import ./options { Options }
 import ./records { Position, Reason, Row }
@@ -118,3 +118,7 @@ pub inline fn NamedReader.record(self) -> NamedRecord {
 inline fn rejected(position: Position, raw: [u8], take reason: NamedReason) -> NamedRecord {
   :rejected(NamedRejection { position, raw, reason })
 }
+
+// Says why no header has turned up, or returns none if one has. It goes by the records so far, so
+// ask once `next` has returned false after `finish`.
+pub fn NamedReader.missing_header(self) -> MissingHeader? { @headers.missing() }

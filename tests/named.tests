@@ -145,3 +145,48 @@ test "a name or a place that isn't in the list is a mistake, and not an absent v
   expect tasks.isolated(() => named.value("city") is none) fails tasks.StopReport { .. }
   expect tasks.isolated(() => named.value_at(each(-1, 3)) is none) fails tasks.StopReport { .. }
 }
+
+// The nearest row's line, and the names that it lacks.
+fn missing(input: Str, options: Options = Options {}) -> (Int?, Text)? {
+  var reader = new_reader(options)
+  _ = read(edit reader, input, each(1, input.size + 1))
+  why = try reader.missing_header()
+  (why.line, why.names.join(['|']).utf8_lossy())
+}
+
+test "with no header, the nearest row is the earliest of those that lack the fewest names" {
+  input = "Report\nid,surname\n1,Lee\nname,x\n"
+  expect seen(input) == [before(0, 7), before(7, 18), before(18, 24), before(24, 31)]
+  expect missing(input) == (2, "name")
+  expect missing("name\nid,ID,email\n") == (1, "id")
+}
+
+test "if no row has a required name, they're all missing and there's no line" {
+  expect seen("") == []
+  expect missing(each("", "Report\nemail\n")) == (none, "id|name")
+}
+
+test "a damaged or overlong row is never the nearest" {
+  expect missing("id,name,5\"\nid,name,and more\nname\n", Options { max_record_bytes: 12 })
+    == (3, "id")
+}
+
+test "a row that was passed over is the nearest, and lacks nothing" {
+  expect missing("id\nid,name,name\n") == (2, "")
+  expect missing("id\nid,name\n", Options { columns: :exactly(3) }) == (2, "")
+}
+
+test "nothing is missing once there's a header" { expect missing("id\nname,id") is none }
+
+// A LogLine puts quotes around text that isn't one plain word.
+test "a missing header is explained in words" {
+  (input, words) = each(
+    ("x", `no row has any of the columns "id, name"`),
+    ("x\nid", "line 2 is the nearest to a header, and lacks name"),
+    ("id,name,id", "line 1 has every required column, but was rejected"),
+  )
+
+  var reader = new_reader()
+  _ = read(edit reader, input, 1)
+  expect "{try reader.missing_header()}" == words
+}
