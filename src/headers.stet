@@ -2,6 +2,7 @@
 
 must only panic explicitly
 
+import ./header_names { HeaderNames }
 import ./names { WantedList }
 import ./options { Columns }
 import ./records { Row }
@@ -22,7 +23,10 @@ pub MissingHeader is Shown {
   fn text(self) -> LogLine {
     lacking = @names.map(name => name.utf8_lossy()).join(", ")
     line = @line else return "no row has any of the columns {lacking}"
-    if @names.is_empty() { return "line {line} has every required column, but was rejected" }
+    if @names.is_empty() {
+      return "line {line} has every required column, but was rejected"
+    }
+
     "line {line} is the nearest to a header, and lacks {lacking}"
   }
 }
@@ -30,7 +34,7 @@ pub MissingHeader is Shown {
 pub type Headers {
   pub readonly wanted: WantedList,
   pub readonly columns: Columns,
-  is_found: Bool = false,
+  header_names: HeaderNames? = none,  // The first header's, which every later one shares.
   nearest: Found? = none,
 
   // The number of each wanted column's field, if the latest header has it.
@@ -43,7 +47,11 @@ pub fn Headers.new(take wanted: WantedList, columns: Columns) -> Headers {
 
 // Takes the input's next accepted row.
 pub inline fn Headers.judge(edit self, row: Row) -> Role {
-  if @is_found { :data_row } else { @try_as_first(row) }
+  known = @header_names else return @try_as_first(row)
+  if not known.are_those_of(row) { return :data_row }
+
+  @follow(find_wanted(@wanted, row))
+  :header
 }
 
 fn Headers.try_as_first(edit self, row: Row) -> Role {
@@ -53,13 +61,17 @@ fn Headers.try_as_first(edit self, row: Row) -> Role {
   if @columns is :exactly(width) and row.field_count() != width { return :wrong_width(width) }
   if found.first_repeated is some(place) { return :duplicate(place) }
 
-  @is_found = true
-  @fields = List.filled_by(@wanted.columns.size, place => found.fields.get(place))
+  @header_names = HeaderNames.new(row)
+  @follow(found)
   :header
 }
 
+fn Headers.follow(edit self, header: Found) {
+  @fields = List.filled_by(@wanted.columns.size, place => header.fields.get(place))
+}
+
 pub fn Headers.missing(self) -> MissingHeader? {
-  if @is_found { return none }
+  if @header_names is not none { return none }
 
   var lacking = List<List<u8>>()
   for place, column in @wanted.columns {

@@ -124,6 +124,50 @@ test "a ragged row that's too short has absent values" {
     == [:header(0, 8, "id|name"), :row(8, 10, "1|-|-"), :row(10, 17, "2|Bo|-")]
 }
 
+test "the rows after a later header follow its order" {
+  expect seen("id,name,email\n1,Ann,a@x\n\u{FEFF}Email,ID,Name\nb@x,2,Bo\nc@x,name,id\n") == [
+    :header(0, 14, "id|name|email"),
+    :row(14, 24, "1|Ann|a@x"),
+    :header(24, 41, "\u{FEFF}Email|ID|Name"),
+    :row(41, 50, "2|Bo|b@x"),
+    :row(50, 62, "name|id|c@x"),
+  ]
+}
+
+test "a header can end a search after damage" {
+  expect seen("\"Report\nid,name\n1,\"Ann\nname,id\n\"Bo\",2\n") == [
+    damaged(0, 8, :unclosed_quote(0)),
+    :header(8, 16, "id|name"),
+    damaged(16, 23, :unclosed_quote(18)),
+    :header(23, 31, "name|id"),
+    :row(31, 38, "2|Bo|-"),
+  ]
+}
+
+test "a later header has just the first one's names, each as often" {
+  (line, is_header) = each(
+    (`B,"a", ,A,name,id`, true),
+    ("id,name,a,b,b,", false),
+    ("id,name,a,a,c,", false),
+    ("id,name,aa,,b,", false),
+    ("id,name,a,a,b", false),
+    ("id,name,a,a,b,,", false),
+  )
+
+  records = seen("id,name,a,a,b,\n{line}", Options { columns: :ragged })
+  expect if is_header { records[1] is :header(_, _, _) } else { records[1] is :row(_, _, _) }
+}
+
+test "a byte order mark before a quote is damage, except at the start" {
+  expect seen("\u{FEFF}\"id\",name\n\u{FEFF}\"name\",id\nBo,2\n")
+    == [:header(0, 13, "id|name"), damaged(13, 26, :stray_quote(16)), :row(26, 31, "Bo|2|-")]
+}
+
+test "a joined export with different names isn't noticed" {
+  expect seen("id,name,town\nname,id,city\n")
+    == [:header(0, 13, "id|name|town"), :row(13, 26, "name|id|-")]
+}
+
 fn at_first_row() -> NamedReader {
   var reader = new_reader(Options { separator: ';' })
   reader.push("city;\"name\";id\nEly;\"A\"\"nn\";1\n")

@@ -1,0 +1,124 @@
+// All of a header's names, for telling whether a later row has just the same ones in any order. A
+// header can have a name for each of its bytes, so nothing here keeps a number or a list for each.
+
+must only panic explicitly
+
+import ./names { trimmed }
+import ./records { Row }
+
+// A list of keys is one run of bytes, with this after each. No key has a capital letter.
+const key_end: u8 = 'A'
+
+// With a narrow header, this lets only about one field in a hundred through the filter.
+const min_filter_size = 1024
+
+pub type HeaderNames {
+  width: Int,
+  keys: List<u8>,  // Sorted.
+
+  // These rule out nearly every data row at its first field.
+  longest: Size,
+  filter: List<Bool>,  // True at each name's slot.
+} where filter.size > 0
+
+pub fn HeaderNames.new(header: Row) -> HeaderNames {
+  keys = sorted(keys_of(header))
+  var filter = List.filled(max(keys.size, min_filter_size), false), longest: Size = 0
+  for field in 0..header.field_count() {
+    name = trimmed(header.field(field))
+    longest = max(longest, name.size)
+    filter[slot(name, filter.size)] = true
+  }
+
+  HeaderNames { width: header.field_count(), keys, longest, filter }
+}
+
+// Whether the row has just these names, each as often.
+pub inline fn HeaderNames.are_those_of(self, row: Row) -> Bool {
+  if row.field_count() != @width { return false }
+  for field in 0..row.field_count() {
+    name = trimmed(row.field(field))
+    if name.size > @longest or not @filter[slot(name, @filter.size)] { return false }
+  }
+
+  keys = keys_of(row)
+  keys.size == @keys.size and sorted(keys) == @keys
+}
+
+// A hash that ignores case. A collision only costs time.
+inline fn slot(name: [u8], slot_count: Size) -> Size {
+  require slot_count > 0
+  claim result < slot_count
+
+  var hash: u64 = 0
+  for byte in name { hash = (hash +% u64(byte | 0x20)) *% 0x9E37_79B9_7F4A_7C15 }
+  Int(hash >> 32) % slot_count
+}
+
+fn keys_of(row: Row) -> List<u8> {
+  var keys = List<u8>()
+  keys.reserve_exact(row.raw.size + 1)
+  for field in 0..row.field_count() {
+    for byte in trimmed(row.field(field)) { keys.push(byte.lower_ascii()) }
+    keys.push(key_end)
+  }
+
+  keys
+}
+
+// A merge sort, which needs only one more copy of the bytes.
+fn sorted(take keys: List<u8>) -> List<u8> {
+  count = keys.count(byte => byte == key_end)
+  var merged = List<u8>(), run = 1
+  merged.reserve_exact(keys.size)
+  while run < count {
+    merged.clear()
+    var rest = keys[..]
+    for _ in 0..count.ceil_div(2 * run) {
+      (left, after_left) = cut_after(rest, run)
+      (right, after_right) = cut_after(after_left, run)
+      merge(left, right, edit merged)
+      rest = after_right
+    }
+
+    swap(edit keys, edit merged)
+    run *= 2
+  }
+
+  keys
+}
+
+// The first `count` keys, or as many as there are, and the rest.
+inline fn cut_after(keys: [u8], count: Int) -> ([u8], [u8]) {
+  var passed = 0
+  for at, byte in keys {
+    passed += Int(byte == key_end)
+    if passed == count { return (keys[..at + 1], keys[at + 1..]) }
+  }
+
+  (keys, [])
+}
+
+fn merge(first_run: [u8], second_run: [u8], edit merged: List<u8>) {
+  var left = first_run, right = second_run
+  while not left.is_empty() and not right.is_empty() {
+    if starts_lower(right, left) { (left, right) = (right, left) }
+    (key, rest) = cut_after(left, 1)
+    merged.extend(key)
+    left = rest
+  }
+
+  merged.extend(left)
+  merged.extend(right)
+}
+
+// Compares the first key of each. It stops at the shorter one's end, so that one long key can't
+// make a merge slow.
+inline fn starts_lower(keys: [u8], others: [u8]) -> Bool {
+  for at in 0..min(keys.size, others.size) {
+    if keys[at] != others[at] { return keys[at] < others[at] }
+    if keys[at] == key_end { break }
+  }
+
+  false
+}
