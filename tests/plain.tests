@@ -8,8 +8,11 @@ type State = field_start | unquoted | quoted | after_quote
 
 data Attempt { end: Int, outcome: Outcome, broken_field: Int? = none }
 
-pub fn read_all(input: [u8], options: Options) -> List<Kept> {
-  var records = List<Kept>(), start = 0, line = 1, columns = options.columns
+pub fn read_all(input: [u8], options: Options) -> List<Kept> { read_from(input, 0, 1, options) }
+
+// The records from one that starts at that byte and on that line.
+pub fn read_from(input: [u8], take start: Int, take line: Int, options: Options) -> List<Kept> {
+  var records = List<Kept>(), columns = options.columns
   while start < input.size {
     for Attempt { end, outcome, .. } in records_at(input, start, Options { ..options, columns }) {
       if columns is :like_first and outcome is :fields(fields) { columns = :exactly(fields.size) }
