@@ -26,11 +26,15 @@ const sentences: List<Text> = [
   "Paid in full.\r\n",
 ]
 
+pub fn column_names(kind: Kind) -> List<Text> {
+  width = if kind is :long_notes | :json_cells { 3 } else { 12 }
+  List.filled_by(width, column => "column {column}")
+}
+
 pub fn generate(kind: Kind, size: Int) -> Text {
   var rng = random.new(1), text = ""
-  width = if kind is :long_notes | :json_cells { 3 } else { 12 }
   ending = if kind is :numbers { "\n" } else { "\r\n" }
-  text.add(List.filled_by(width, column => "column {column}").join(",") + ending)
+  text.add(column_names(kind).join(",") + ending)
   while text.size < size { text.add(cells(kind, edit rng).join(",") + ending) }
   text
 }

@@ -1,6 +1,6 @@
 // Times the reader on generated exports. Name some of the cases to time just those.
 
-import quotedfields { Options, Reader }
+import quotedfields { NamedReader, NamedRow, Options, Reader, Wanted }
 import ./exports { Kind }
 
 const export_size = 100_000_000
@@ -36,6 +36,38 @@ fn read_all(input: [u8], cut: Int, options: Options, weigh: fn([u8]) -> Int) -> 
   total + add_ready(edit reader, weigh)
 }
 
+// The same by name, with `weigh` giving each data row's share.
+inline fn add_named(edit reader: NamedReader, weigh: fn(NamedRow) -> Int) -> Int {
+  var total = 0
+  while reader.next() {
+    record = reader.record()
+    position = record.position()
+    total += position.start + position.end + position.line
+    total += if record is :accepted(row) { weigh(row) } else { record.raw().size }
+  }
+
+  total
+}
+
+fn read_named(input: [u8], names: [Text], weigh: fn(NamedRow) -> Int) -> Int {
+  wanted = names.map(name => Wanted.required(name))
+  var reader = NamedReader.new(wanted) catch _ { panic("the names are refused") }
+  var total = 0
+  for chunk in input.chunks(chunk_size) {
+    reader.push(chunk)
+    total += add_named(edit reader, weigh)
+  }
+
+  reader.finish()
+  total + add_named(edit reader, weigh)
+}
+
+inline fn add_values(count: Int, weigh: fn(Int) -> Int) -> Int {
+  var total = 0
+  for place in 0..count { total += weigh(place) }
+  total
+}
+
 fn byte_sum(field: [u8]) -> Int {
   var sum = 0
   for byte in field { sum += byte }
@@ -65,6 +97,25 @@ fn report(name: Str, input: [u8], cut: Int, repeats: Int = 1) {
   Console.print(line)
 }
 
+// Wants every column, so that the first two times compare with those of `report`.
+fn report_named(input: [u8], names: [Text]) {
+  count = names.size
+  every_byte = timed(() => read_named(input, names, row => {
+    add_values(count, place => byte_sum(row.value_at(place) else []))
+  }))
+
+  sizes = timed(() => read_named(input, names, row => {
+    add_values(count, place => row.value_at(place)?.size else 0)
+  }))
+
+  sizes_by_name = timed(() => read_named(input, names, row => {
+    add_values(count, place => row.value(names[place])?.size else 0)
+  }))
+
+  Console.print("{"  by place".pad_end(14)}{every_byte}{sizes}")
+  Console.print("{"  by name".pad_end(14 + every_byte.size)}{sizes_by_name}")
+}
+
 fn repeated(repeats: Int, run: fn() -> Int) -> Int {
   var total = 0
   for _ in 0..repeats { total += run() }
@@ -77,7 +128,9 @@ fn main() {
   Console.print("                    every byte      only sizes   the same, with a 1 MB limit")
   for kind in Kind.all {
     if is_wanted(kind.name) {
-      report(kind.name, exports.generate(kind, export_size), chunk_size)
+      input = exports.generate(kind, export_size)
+      report(kind.name, input, chunk_size)
+      report_named(input, exports.column_names(kind))
     }
   }
 
