@@ -3,7 +3,7 @@
 
 must only panic explicitly
 
-import ./names { trimmed }
+import ./names { slot, trimmed }
 import ./records { Row }
 
 // A list of keys is one run of bytes, with this after each. No key has a capital letter.
@@ -16,43 +16,29 @@ pub type HeaderNames {
   width: Int,
   keys: List<u8>,  // Sorted.
 
-  // These rule out nearly every data row at its first field.
-  longest: Size,
-  filter: List<Bool>,  // True at each name's slot.
+  // True at each name's slot, which rules out nearly every data row at its first field.
+  filter: List<Bool>,
 } where filter.size > 0
 
 pub fn HeaderNames.new(header: Row) -> HeaderNames {
   keys = sorted(keys_of(header))
-  var filter = List.filled(max(keys.size, min_filter_size), false), longest: Size = 0
+  var filter = List.filled(max(keys.size, min_filter_size), false)
   for field in 0..header.field_count() {
-    name = trimmed(header.field(field))
-    longest = max(longest, name.size)
-    filter[slot(name, filter.size)] = true
+    filter[slot(trimmed(header.field(field)), filter.size)] = true
   }
 
-  HeaderNames { width: header.field_count(), keys, longest, filter }
+  HeaderNames { width: header.field_count(), keys, filter }
 }
 
 // Whether the row has just these names, each as often.
 pub inline fn HeaderNames.are_those_of(self, row: Row) -> Bool {
   if row.field_count() != @width { return false }
   for field in 0..row.field_count() {
-    name = trimmed(row.field(field))
-    if name.size > @longest or not @filter[slot(name, @filter.size)] { return false }
+    if not @filter[slot(trimmed(row.field(field)), @filter.size)] { return false }
   }
 
   keys = keys_of(row)
   keys.size == @keys.size and sorted(keys) == @keys
-}
-
-// A hash that ignores case. A collision only costs time.
-inline fn slot(name: [u8], slot_count: Size) -> Size {
-  require slot_count > 0
-  claim result < slot_count
-
-  var hash: u64 = 0
-  for byte in name { hash = (hash +% u64(byte | 0x20)) *% 0x9E37_79B9_7F4A_7C15 }
-  Int(hash >> 32) % slot_count
 }
 
 fn keys_of(row: Row) -> List<u8> {

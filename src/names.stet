@@ -6,11 +6,29 @@ const padding = ascii_set(" \t")
 
 // The part of a name that counts, still in its own case.
 pub inline fn trimmed(name: [u8]) -> [u8] {
+  if name is [first, .., last] and ' ' < first < 0xEF and last > ' ' { return name }
   (name.strip_prefix("\u{FEFF}") else name).trim_chars(padding)
 }
 
 // Two names match if they have the same key.
 pub fn key(name: [u8]) -> List<u8> { trimmed(name).lower_ascii() }
+
+// A quick hash of a name's size and its two ends, which ignores case. A collision only costs time.
+pub inline fn slot(name: [u8], slot_count: Size) -> Size {
+  require slot_count > 0
+  claim result < slot_count
+
+  ends: u64 = if name.le32(0) is some(head) and name.le32(name.size - 4) is some(tail) {
+    (u64(head) << 32) | u64(tail)
+  } else if name.is_empty() {
+    0
+  } else {
+    (u64(name[0]) << 16) | (u64(name[name.size / 2]) << 8) | u64(name[name.size - 1])
+  }
+
+  hash = ((ends | 0x2020_2020_2020_2020) ^ (u64(name.size) <<% 27)) *% 0x9E37_79B9_7F4A_7C15
+  Int(hash.mul_high(u64(slot_count)))
+}
 
 // A column to read, by its name. That's bytes, as fields are, and text can be passed for it.
 pub type Wanted = required([u8]) | optional([u8])
@@ -41,7 +59,10 @@ pub type WantedList {
   pub readonly columns: List<Column>,
   pub readonly required_count: Size,
   places: Map<List<u8>, Size>,  // By each name's key.
-}
+  guesses: List<Size>,          // By each name's slot. Only one of those that share a slot is here.
+} where guesses.size > 0
+
+const slots_per_name = 64
 
 pub fn WantedList.new(wanted: [Wanted]) -> WantedList fails ListError {
   columns = wanted.map(one => one.column())
@@ -55,8 +76,17 @@ pub fn WantedList.new(wanted: [Wanted]) -> WantedList fails ListError {
 
   required_count = columns.count(column => column.is_required)
   if required_count == 0 { fail :no_required_name }
-  WantedList { columns, required_count, places }
+
+  var guesses: List<Size> = List.filled(slots_per_name * columns.size, 0)
+  for place, column in columns { guesses[slot(column.name, guesses.size)] = place }
+  WantedList { columns, required_count, places, guesses }
 }
 
 // Where the list has a name that matches this one.
 pub fn WantedList.place_of(self, name: [u8]) -> Size? { @places.get(key(name)) }
+
+// The same, and much quicker for a name that's spelled just as in the list.
+pub inline fn WantedList.place_of_listed(self, name: [u8]) -> Size? {
+  guess = @guesses[slot(name, @guesses.size)]
+  if @columns[guess].name == name { guess } else { @place_of(name) }
+}

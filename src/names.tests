@@ -27,3 +27,10 @@ test "a list can't have an empty name, or two that match" {
   ]) fails :empty_name(1)
   expect WantedList.new([:required("id"), :required("a"), :optional(" ID")]) fails :same_name(0, 2)
 }
+
+test "names that share a slot keep their own places" {
+  list = WantedList.new([:required("item 1 price"), :required("item 2 price")])
+  expect slot("item 1 price", 1000) == slot("item 2 price", 1000)
+  expect list.place_of_listed("item 1 price") == 0 and list.place_of_listed("item 2 price") == 1
+  expect list.place_of_listed("item 3 price") is none
+}
