@@ -11,10 +11,11 @@ const key_end: u8 = 'A'
 
 // With a narrow header, this lets only about one field in a hundred through the filter.
 const min_filter_size = 1024
+const max_filter_size = 65_536
 
 pub type HeaderNames {
   width: Int,
-  keys: List<u8>,  // Sorted.
+  keys: List<u8>,  // Sorted. The empty ones are left out, since the width settles their number.
 
   // True at each name's slot, which rules out nearly every data row at its first field.
   filter: List<Bool>,
@@ -22,7 +23,7 @@ pub type HeaderNames {
 
 pub fn HeaderNames.new(header: Row) -> HeaderNames {
   keys = sorted(keys_of(header))
-  var filter = List.filled(max(keys.size, min_filter_size), false)
+  var filter = List.filled(keys.size.clamp(min_filter_size, max_filter_size), false)
   for field in 0..header.field_count() {
     filter[slot(trimmed(header.field(field)), filter.size)] = true
   }
@@ -45,8 +46,9 @@ fn keys_of(row: Row) -> List<u8> {
   var keys = List<u8>()
   keys.reserve_exact(row.raw.size + 1)
   for field in 0..row.field_count() {
-    for byte in trimmed(row.field(field)) { keys.push(byte.lower_ascii()) }
-    keys.push(key_end)
+    name = trimmed(row.field(field))
+    for byte in name { keys.push(byte.lower_ascii()) }
+    if not name.is_empty() { keys.push(key_end) }
   }
 
   keys

@@ -42,7 +42,9 @@ pub inline fn NamedRow.value_at(self, place: Int) -> [u8]? {
 pub inline fn NamedRow.value(self, name: [u8]) -> [u8]? {
   from self
 
-  @value_at(@headers.wanted.place_of_listed(name) else panic("the list of columns has no such name"))
+  @value_at(
+    @headers.wanted.place_of_listed(name) else panic("the list of columns has no such name")
+  )
 }
 
 pub inline fn NamedRecord.position(self) -> Position {
