@@ -220,6 +220,7 @@ fn current_of(found: Judged?) -> Current {
 // The record that `next` moved to. It panics unless the latest `next` returned true.
 pub inline fn Reader.record(self) -> Record {
   claim [as_plain(result)] == @shown()
+  claim if result is :accepted(row) { row.values.size >= 1 }
   claim 0 <= result.position().start < result.position().end <= @input().size
     and result.raw() == @input()[result.position().start..result.position().end]
 

@@ -5,7 +5,8 @@ must only panic explicitly
 import ./header_names { HeaderNames }
 import ./names { WantedList }
 import ./options { Columns }
-import ./records { Row }
+import ./plain_names { is_field_of }
+import ./records { Row, Values }
 
 // What a soundly quoted row turns out to be. `place` is a place in the wanted list.
 pub type Role =
@@ -39,6 +40,19 @@ pub type Headers {
 
   // The number of each wanted column's field, if the latest header has it.
   pub readonly fields: List<Size?> = [],
+  pub readonly latest: ProofOnly<Values?> = proof_only(none),
+}
+  claim (@latest is none) == (@header_names is none)
+  claim if @latest is some(header) { are_fields_of(@wanted, header, @fields) }
+
+spec fn are_fields_of(wanted: WantedList, header: [List<u8>], fields: [Size?]) -> Bool {
+  fields.size == wanted.columns.size
+    and every place, column in wanted.columns { is_field_of(column.name, header, fields[place]) }
+}
+
+pub spec fn Headers.allows(self, role: Role) -> Bool {
+  (role is not :data_row or @latest is not none)
+    and if role is :duplicate(place) { place < @wanted.columns.size }
 }
 
 pub fn Headers.new(take wanted: WantedList, columns: Columns) -> Headers {
@@ -47,14 +61,19 @@ pub fn Headers.new(take wanted: WantedList, columns: Columns) -> Headers {
 
 // Takes the input's next accepted row.
 pub inline fn Headers.judge(edit self, row: Row) -> Role {
+  claim @allows(result) and @latest == if result is :header { row.values } else { old @latest }
+
   known = @header_names else return @try_as_first(row)
   if not known.are_those_of(row) { return :data_row }
 
-  @follow(find_wanted(@wanted, row))
+  @fields = find_wanted(@wanted, row).by_place(@wanted)
+  @latest = proof_only(row.values)
   :header
 }
 
 fn Headers.try_as_first(edit self, row: Row) -> Role {
+  claim @allows(result) and @latest == if result is :header { row.values } else { old @latest }
+
   found = find_wanted(@wanted, row)
   if found.required_count > (@nearest?.required_count else 0) { @nearest = found }
   if found.required_count < @wanted.required_count { return :before_header }
@@ -62,12 +81,9 @@ fn Headers.try_as_first(edit self, row: Row) -> Role {
   if found.first_repeated is some(place) { return :duplicate(place) }
 
   @header_names = HeaderNames.new(row)
-  @follow(found)
+  @fields = found.by_place(@wanted)
+  @latest = proof_only(row.values)
   :header
-}
-
-fn Headers.follow(edit self, header: Found) {
-  @fields = List.filled_by(@wanted.columns.size, place => header.fields.get(place))
 }
 
 pub fn Headers.missing(self) -> MissingHeader? {
@@ -91,9 +107,21 @@ data Found {
   first_repeated: Size? = none,  // The first in the list, and not in the row.
 }
 
+spec fn Found.is_of(self, wanted: WantedList, row: [List<u8>]) -> Bool {
+  every place, column in wanted.columns { is_field_of(column.name, row, @fields.get(place)) }
+}
+
+fn Found.by_place(self, wanted: WantedList) -> List<Size?> {
+  List.filled_by(wanted.columns.size, place => @fields.get(place))
+}
+
 fn find_wanted(wanted: WantedList, row: Row) -> Found {
+  claim result.is_of(wanted, row.values)
+
   var found = Found { line: row.position.line }
   for field in 0..row.field_count() {
+    invariant found.is_of(wanted, row.values[..field]) and 0 <= found.required_count <= field
+
     place = wanted.place_of(row.field(field)) else continue
     if found.fields.has(place) {
       found.first_repeated = min(place, found.first_repeated else place)

@@ -7,6 +7,7 @@ import ../quotedfields { Reader }
 import ./headers { Headers, MissingHeader, Role }
 import ./names { ListError, Wanted, WantedList }
 import ./options { Options }
+import ./plain_names { value_under }
 import ./records { Position, Reason, Row }
 
 // A record borrows from its reader. A header's fields are its names, as they were written.
@@ -29,11 +30,25 @@ pub NamedReason is Shown {
 
 // A data row. `row` has its position, its bytes and its fields by number.
 pub type NamedRow { pub readonly row: Row, headers: read Headers }
+  claim @headers.latest is not none
+
+// The latest header's names.
+pub spec fn NamedRow.header(self) -> [List<u8>] { @headers.latest else [] }
+
+pub spec fn NamedRow.wanted(self) -> [List<u8>] { @headers.wanted.spellings() }
 
 // The value of the column at that place in the wanted list, whose first is 0. It's none if the
 // header lacks that column, or if a ragged row is too short. Nothing is copied.
 pub inline fn NamedRow.value_at(self, place: Int) -> [u8]? {
+  claim 0 <= place < @wanted().size
+    and result == value_under(@wanted()[place], @header(), @row.values)
+
   if not 0 <= place < @headers.fields.size { panic("the list of columns has no such place") }
+  proof {
+    name = @wanted()[place]
+    plain_names.value_is_in_field(name, @header(), @headers.fields[place], @row.values)
+  }
+
   field = try @headers.fields[place]
   if field < @row.field_count() { @row.field(field) } else { none }
 }
@@ -41,6 +56,7 @@ pub inline fn NamedRow.value_at(self, place: Int) -> [u8]? {
 // The same, for the wanted column that has this name. It panics if there's none.
 pub inline fn NamedRow.value(self, name: [u8]) -> [u8]? {
   from self
+  claim result == value_under(name, @header(), @row.values)
 
   @value_at(
     @headers.wanted.place_of_listed(name) else panic("the list of columns has no such name")
@@ -69,6 +85,7 @@ pub type NamedReader {
   headers: Headers,
   role: Role = :before_header,  // Of the latest row that `reader` accepted.
 }
+  claim @headers.allows(@role)
 
 pub fn NamedReader.new(wanted: [Wanted], options: Options = Options {}) -> NamedReader
     fails ListError {

@@ -2,6 +2,8 @@
 
 must only panic explicitly
 
+import ./plain_names { folded, matches }
+
 const padding = ascii_set(" \t")
 
 // The part of a name that counts, still in its own case.
@@ -11,7 +13,11 @@ pub inline fn trimmed(name: [u8]) -> [u8] {
 }
 
 // Two names match if they have the same key.
-pub fn key(name: [u8]) -> List<u8> { trimmed(name).lower_ascii() }
+pub fn key(name: [u8]) -> List<u8> {
+  claim result == folded(name)
+
+  trimmed(name).lower_ascii()
+}
 
 // A quick hash of a name's size and its two ends, which ignores case. A collision only costs time.
 pub inline fn slot(name: [u8], slot_count: Size) -> Size {
@@ -32,6 +38,12 @@ pub inline fn slot(name: [u8], slot_count: Size) -> Size {
 
 // A column to read, by its name. That's bytes, as fields are, and text can be passed for it.
 pub type Wanted = required([u8]) | optional([u8])
+
+pub spec fn Wanted.spelling(self) -> List<u8> {
+  match self {
+    :required(name) | :optional(name) => name
+  }
+}
 
 fn Wanted.column(self) -> Column {
   match self {
@@ -61,13 +73,23 @@ pub type WantedList {
   places: Map<List<u8>, Size>,  // By each name's key.
   guesses: List<Size>,          // By each name's slot. Only one of those that share a slot is here.
 } where guesses.size > 0
+  claim every name_key, place in @places {
+    place < @columns.size and folded(@columns[place].name) == name_key
+  }
+  claim every place, column in @columns { @places.get(folded(column.name)) == place }
+  claim every place in @guesses { place < @columns.size }
 
 const slots_per_name = 64
 
 pub fn WantedList.new(wanted: [Wanted]) -> WantedList fails ListError {
+  claim if succeeds { result.spellings() == wanted.map(one => one.spelling()) }
+
   columns = wanted.map(one => one.column())
   var places = Map<List<u8>, Size>()
   for place, column in columns {
+    invariant every known, at in places { at < place and folded(columns[at].name) == known }
+    invariant every at in 0..place { places.get(folded(columns[at].name)) == at }
+
     name_key = key(column.name)
     if name_key.is_empty() { fail :empty_name(place) }
     if places.get(name_key) is some(first) { fail :same_name(first, place) }
@@ -82,11 +104,26 @@ pub fn WantedList.new(wanted: [Wanted]) -> WantedList fails ListError {
   WantedList { columns, required_count, places, guesses }
 }
 
+pub spec fn WantedList.spellings(self) -> [List<u8>] { @columns.map(column => column.name) }
+
+// Whether that's the one place whose name matches, or is none and no name does.
+pub spec fn WantedList.is_place_of(self, name: [u8], found: Int?) -> Bool {
+  (if found is some(place) {
+    0 <= place < @columns.size and matches(name, @columns[place].name)
+  }) and every place, column in @columns { matches(name, column.name) == (found == place) }
+}
+
 // Where the list has a name that matches this one.
-pub fn WantedList.place_of(self, name: [u8]) -> Size? { @places.get(key(name)) }
+pub fn WantedList.place_of(self, name: [u8]) -> Size? {
+  claim @is_place_of(name, result)
+
+  @places.get(key(name))
+}
 
 // The same, and much quicker for a name that's spelled just as in the list.
 pub inline fn WantedList.place_of_listed(self, name: [u8]) -> Size? {
+  claim @is_place_of(name, result)
+
   guess = @guesses[slot(name, @guesses.size)]
   if @columns[guess].name == name { guess } else { @place_of(name) }
 }

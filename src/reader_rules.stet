@@ -109,6 +109,7 @@ spec fn Reader.can_show(self, current: Current) -> Bool {
     :judged(Judged { position, verdict }) => @splitter.buffer.start <= position.start < position.end
       and position.end == @given_size()
       and (not @index.has_row() or @index.start <= position.start)
+      and (verdict is not :unescaped or @unescaper.values.size >= 1)
       and (verdict is not :in_place
         or (@splitter.has_passed(position.start, position.end) and not @splitter.row.has_escapes()))
   }

@@ -1,0 +1,31 @@
+// The words that the claims on reading by name use. None of it is built.
+
+import ./plain
+
+const padding = ascii_set(" \t")
+
+// A name with no leading byte order mark, then no spaces or tabs at either end, in lower case.
+pub spec fn folded(name: [u8]) -> [u8] {
+  opaque
+  (if plain.has_mark(name) { name[3..] } else { name }).trim_chars(padding).lower_ascii()
+}
+
+pub spec fn matches(name: [u8], other: [u8]) -> Bool { folded(name) == folded(other) }
+
+// Whether `field` is the header's first that has the name, or is none and no field has it.
+pub spec fn is_field_of(name: [u8], header: [List<u8>], field: Int?) -> Bool {
+  end = field else header.size
+  (field is none or (0 <= end < header.size and matches(header[end], name)))
+    and every other in 0..end { not matches(header[other], name) }
+}
+
+// The row's field under that name, unless the header lacks the name or the row is too short.
+pub spec fn value_under(name: [u8], header: [List<u8>], row: [List<u8>]) -> List<u8>? {
+  opaque
+  row.get(try header.find_where(other => matches(other, name)))
+}
+
+pub proof fn value_is_in_field(name: [u8], header: [List<u8>], field: Int?, row: [List<u8>]) {
+  require is_field_of(name, header, field)
+  claim value_under(name, header, row) == if field is some(at) { row.get(at) } else { none }
+}
