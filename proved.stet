@@ -1,7 +1,13 @@
 // The package's main rules, claimed of a caller that reads a whole input through the public calls.
 
-import ./quotedfields { Columns, Options, Position, Reader, Reason, Record }
+part src/proved_by_name
+
+import ./quotedfields {
+  Columns, ListError, NamedReader, NamedRecord, Options, Position, Positive, Reader, Reason, Record,
+  Row, Wanted,
+}
 import ./src/plain { File, Progress }
+import ./src/plain_names { value_under }
 
 // Push that many bytes, and then read at most that many records.
 pub data Step { chunk_size: Size, most_records: Size }

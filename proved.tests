@@ -10,3 +10,13 @@ test "a caller that leaves records unread between pushes loses none" (seed: u64)
   expect records.size == 1005
   expect records.count(record => record.outcome == :fields(["a".bytes, "b,\"\r\nc".bytes])) == 1000
 }
+
+test "a caller that reads by name gets each row's values" {
+  steps = [Step { chunk_size: 9, most_records: 1 }]
+  records = read_by_name("title\nb,a\n1,2\n", [:required("a"), :optional("c")], steps, Options {})
+  expect records.map(record => record.outcome) == [
+    :rejected,
+    :header(["b".bytes, "a".bytes]),
+    :row(["1".bytes, "2".bytes], [some("2".bytes), none]),
+  ]
+}

@@ -78,6 +78,8 @@ fn sorted(take keys: List<u8>) -> List<u8> {
 
 // The first `count` keys, or as many as there are, and the rest.
 inline fn cut_after(keys: [u8], count: Int) -> ([u8], [u8]) {
+  claim keys.is_empty() or result.1.size < keys.size
+
   var passed = 0
   for at, byte in keys {
     passed += Int(byte == key_end)
@@ -88,8 +90,12 @@ inline fn cut_after(keys: [u8], count: Int) -> ([u8], [u8]) {
 }
 
 fn merge(first_run: [u8], second_run: [u8], edit merged: List<u8>) {
+  claim terminates
+
   var left = first_run, right = second_run
   while not left.is_empty() and not right.is_empty() {
+    decreases left.size + right.size
+
     if starts_lower(right, left) { (left, right) = (right, left) }
     (key, rest) = cut_after(left, 1)
     merged.extend(key)

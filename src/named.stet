@@ -7,8 +7,9 @@ import ../quotedfields { Reader }
 import ./headers { Headers, MissingHeader, Role }
 import ./names { ListError, Wanted, WantedList }
 import ./options { Options }
-import ./plain_names { value_under }
-import ./records { Position, Reason, Row }
+import ./plain { File }
+import ./plain_names { is_step, value_under }
+import ./records { Position, Reason, Row, Values }
 
 // A record borrows from its reader. A header's fields are its names, as they were written.
 pub type NamedRecord = header(Row) | accepted(NamedRow) | rejected(NamedRejection)
@@ -87,8 +88,30 @@ pub type NamedReader {
 }
   claim @headers.allows(@role)
 
+pub spec fn NamedReader.inner(self) -> Reader { @reader }
+pub spec fn NamedReader.wanted(self) -> [List<u8>] { @headers.wanted.spellings() }
+pub spec fn NamedReader.latest_header(self) -> Values? { @headers.latest }
+
+// The names in the record that `next` moved to, if that's a header.
+pub spec fn NamedReader.shown_header(self) -> Values? {
+  shown = try @reader.shown().first()
+  if @role is :header and shown.outcome is :accepted(values) { values } else { none }
+}
+
 pub fn NamedReader.new(wanted: [Wanted], options: Options = Options {}) -> NamedReader
     fails ListError {
+  claim if succeeds { not result.is_finished() }
+  claim if succeeds {
+    result.inner().input() == []
+      and result.wanted() == wanted.map(one => one.spelling())
+      and result.latest_header() is none
+      and every file: File {
+        result.inner().could_read(file)
+            == (file.separator == options.separator and file.limit == options.max_record_bytes)
+          and result.inner().remaining(file) == file.records(0, :ragged, none)
+      }
+  }
+
   NamedReader {
     reader: Reader.new(Options { ..options, columns: :ragged }),
     headers: Headers.new(WantedList.new(wanted), options.columns),
@@ -97,6 +120,11 @@ pub fn NamedReader.new(wanted: [Wanted], options: Options = Options {}) -> Named
 
 pub inline fn NamedReader.push(edit self, chunk: [u8]) {
   require not @is_finished()
+  claim @reader.input() == (old @reader).input() + chunk
+  claim every file: File { @reader.remaining(file) == (old @reader).remaining(file) }
+  claim if (old @reader).is_drained() {
+    @reader.held_size() <= 2 * (old @reader).pending_size() + 2 + chunk.size
+  }
 
   @reader.push(chunk)
 }
@@ -106,6 +134,20 @@ pub fn NamedReader.finish(edit self) { @reader.finish() }
 pub fn NamedReader.is_finished(self) -> Bool { @reader.is_finished() }
 
 pub inline fn NamedReader.next(edit self) -> Bool {
+  claim @latest_header() == (@shown_header() else (old self).latest_header())
+  claim @reader.shown().size == Int(result) and @reader.input() == (old @reader).input()
+  claim every file: File {
+    if @reader.could_read(file) {
+      is_step(file, (old @reader).remaining(file), @reader.shown(), @reader.remaining(file))
+        and (result or not @is_finished() or @reader.remaining(file) == [])
+    }
+  }
+
+  claim if not result {
+    @reader.is_drained()
+      and if @reader.limit() is some(limit) { @reader.pending_size() <= 2 * (limit + 5) }
+  }
+
   if not @reader.next() { return false }
   :accepted(row) = @reader.record() else return true
   @role = @headers.judge(row)
@@ -118,6 +160,20 @@ pub inline fn NamedReader.next(edit self) -> Bool {
 }
 
 pub inline fn NamedReader.record(self) -> NamedRecord {
+  claim @reader.shown() is [shown]
+    and result.position().start == shown.start
+    and result.position().end == shown.end
+    and 0 <= shown.start < shown.end <= @reader.input().size
+    and result.raw() == @reader.input()[shown.start..shown.end]
+    and match result {
+      :header(row) => shown.outcome == :accepted(row.values) and @shown_header() == row.values
+      :accepted(named) => shown.outcome == :accepted(named.row.values)
+        and @shown_header() is none
+        and @latest_header() == named.header()
+        and named.wanted() == @wanted()
+      :rejected(_) => @shown_header() is none
+    }
+
   row = match @reader.record() {
     :accepted(sound) => sound
     :rejected(bad) => return rejected(bad.position, bad.raw, :damaged(bad.reason))

@@ -1,6 +1,7 @@
 // The words that the claims on reading by name use. None of it is built.
 
-import ./plain
+import ./options { Positive }
+import ./plain { File }
 
 const padding = ascii_set(" \t")
 
@@ -28,4 +29,15 @@ pub spec fn value_under(name: [u8], header: [List<u8>], row: [List<u8>]) -> List
 pub proof fn value_is_in_field(name: [u8], header: [List<u8>], field: Int?, row: [List<u8>]) {
   require is_field_of(name, header, field)
   claim value_under(name, header, row) == if field is some(at) { row.get(at) } else { none }
+}
+
+// Whether `shown` is the first of the plain reader's records, and `after` is those that follow it.
+// A row may change the width that they need.
+pub spec fn is_step(file: File, before: [plain.Record], shown: [plain.Record], after: [plain.Record]) -> Bool {
+  before == shown + after
+    or (shown is [row]
+      and before.first() == row
+      and row.outcome is :accepted(values)
+      and Positive.of(values.size) is some(width)
+      and after == file.records(row.end, :exactly(width), none))
 }

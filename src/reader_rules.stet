@@ -106,9 +106,11 @@ spec fn Reader.can_show(self, current: Current) -> Bool {
       and @index.has_popped()
       and not @index.row().has_escapes()
       and @damage is none
+      and @overlong is none
     :judged(Judged { position, verdict }) => @splitter.buffer.start <= position.start < position.end
       and position.end == @given_size()
       and (not @index.has_row() or @index.start <= position.start)
+      and (verdict is :rejected(_) or (@damage is none and @overlong is none))
       and (verdict is not :unescaped or @unescaper.values.size >= 1)
       and (verdict is not :in_place
         or (@splitter.has_passed(position.start, position.end) and not @splitter.row.has_escapes()))

@@ -1,0 +1,186 @@
+// The main rules of reading by name, claimed of a caller that reads a whole input.
+
+part of proved
+
+pub data NamedKept { position: Position, raw: List<u8>, outcome: NamedOutcome }
+
+pub type NamedOutcome =
+  | header(names: List<List<u8>>)
+  | row(fields: List<List<u8>>, values: List<List<u8>?>)
+  | rejected
+
+// Takes the steps, pushes what's left of the input, and reads to its end.
+pub fn read_by_name(
+  input: [u8],
+  wanted: [Wanted],
+  steps: [Step],
+  options: Options,
+) -> List<NamedKept> fails ListError {
+  spec file = File { bytes: input, separator: options.separator, limit: options.max_record_bytes }
+  spec names = wanted.map(one => one.spelling())
+
+  // Each data row comes after a header, and its values are under their names in the latest one.
+  claim if succeeds { follow_headers(result, names) }
+
+  // Every byte comes back in exactly one record, in order and with its true position.
+  claim if succeeds { are_in_order(result, input) and end_of(result) == input.size }
+
+  // No input crashes or hangs the reader.
+  claim never panics
+  claim terminates
+
+  var reader = NamedReader.new(wanted, options), kept = List<NamedKept>(), at: Size = 0
+  proof plain.records_cover(file, 0, :ragged, none)
+  for step in steps {
+    invariant at <= input.size
+      and reader.inner().input() == input[..at]
+      and not reader.is_finished()
+    invariant reader.wanted() == names and has_read_by_name(reader, kept, file)
+
+    end = min(at + step.chunk_size, input.size)
+    reader.push(input[at..end])
+    at = end
+    read_some_by_name(edit reader, edit kept, wanted.size, step.most_records, proof_only(file))
+  }
+
+  reader.push(input[at..])
+  reader.finish()
+
+  // No input has more records than bytes.
+  read_some_by_name(edit reader, edit kept, wanted.size, input.size, proof_only(file))
+  kept
+}
+
+spec fn follow_headers(kept: [NamedKept], wanted: [List<u8>]) -> Bool {
+  last = kept.last() else return true
+  earlier = kept[..kept.size - 1]
+  follow_headers(earlier, wanted)
+    and if last.outcome is :row(fields, values) {
+      latest_header(earlier) is some(header) and are_values(values, wanted, header, fields)
+    }
+}
+
+spec fn are_values(
+  values: [List<u8>?],
+  wanted: [List<u8>],
+  header: [List<u8>],
+  fields: [List<u8>],
+) -> Bool {
+  values.size == wanted.size
+    and every place, value in values { value == value_under(wanted[place], header, fields) }
+}
+
+spec fn latest_header(kept: [NamedKept]) -> List<List<u8>>? {
+  last = try kept.last()
+  if last.outcome is :header(names) { names } else { latest_header(kept[..kept.size - 1]) }
+}
+
+spec fn are_in_order(kept: [NamedKept], input: [u8]) -> Bool {
+  last = kept.last() else return true
+  (earlier, start, end) = (kept[..kept.size - 1], last.position.start, last.position.end)
+  are_in_order(earlier, input)
+    and start == end_of(earlier)
+    and 0 <= start < end <= input.size
+    and last.raw == input[start..end]
+}
+
+spec fn end_of(kept: [NamedKept]) -> Int { kept.last()?.position.end else 0 }
+
+spec fn has_read_by_name(reader: NamedReader, kept: [NamedKept], file: File) -> Bool {
+  reader.inner().could_read(file)
+    and reader.latest_header() == latest_header(kept)
+    and follow_headers(kept, reader.wanted())
+    and are_in_order(kept, file.bytes)
+    and plain.cover(reader.inner().remaining(file), end_of(kept), file.bytes.size)
+}
+
+fn read_some_by_name(
+  edit reader: NamedReader,
+  edit kept: List<NamedKept>,
+  wanted_count: Size,
+  most: Size,
+  file: ProofOnly<File>,
+) {
+  proved require has_read_by_name(reader, kept, file) and wanted_count == reader.wanted().size
+  claim has_read_by_name(reader, kept, file) and is_same_stream(old reader, reader)
+  claim if reader.is_finished() { end_of(kept) >= min(most, file.bytes.size) }
+
+  for count in 0..most {
+    invariant has_read_by_name(reader, kept, file) and is_same_stream(old reader, reader)
+    invariant end_of(kept) >= count
+
+    spec before = reader.inner().remaining(file)
+    if not reader.next() { return }
+    record = keep_by_name(reader.record(), wanted_count)
+    proof step_covers(
+      file,
+      before,
+      reader.inner().shown()[0],
+      reader.inner().remaining(file),
+      end_of(kept),
+    )
+    kept.push(record)
+  }
+}
+
+spec fn is_same_stream(before: NamedReader, after: NamedReader) -> Bool {
+  after.inner().input() == before.inner().input() and after.wanted() == before.wanted()
+}
+
+fn keep_by_name(record: NamedRecord, wanted_count: Size) -> NamedKept {
+  proved require if record is :accepted(named) { wanted_count == named.wanted().size }
+  claim result.position == record.position() and result.raw == record.raw()
+  claim match record {
+    :header(row) => result.outcome is :header(names) and names == row.values
+    :accepted(named) => result.outcome is :row(fields, values)
+      and fields == named.row.values
+      and are_values(values, named.wanted(), named.header(), fields)
+    :rejected(_) => result.outcome is :rejected
+  }
+
+  outcome: NamedOutcome = match record {
+    :header(row) => :header(fields_of(row))
+    :accepted(named) => {
+      values = List.filled_by(wanted_count, place => named.value_at(place).map(value => copy value))
+      :row(fields_of(named.row), values)
+    }
+    :rejected(_) => :rejected
+  }
+
+  NamedKept { position: record.position(), raw: record.raw(), outcome }
+}
+
+fn fields_of(row: Row) -> List<List<u8>> {
+  claim result == row.values
+
+  List.filled_by(row.field_count(), index => copy row.field(index))
+}
+
+proof fn step_covers(
+  file: File,
+  before: [plain.Record],
+  shown: plain.Record,
+  after: [plain.Record],
+  start: Int,
+) {
+  require plain.cover(before, start, file.bytes.size), 0 <= start
+  require plain_names.is_step(file, before, [shown], after)
+  claim shown.start == start and plain.cover(after, shown.end, file.bytes.size)
+
+  prove before[0] == shown
+  prove every i in 1..before.size { shown.end <= before[i].start } by {
+    starts_after_first(before, start, file.bytes.size, i)
+  }
+
+  if shown.outcome is :accepted(values) and Positive.of(values.size) is some(width) {
+    plain.records_cover(file, shown.end, :exactly(width), none)
+  }
+}
+
+proof fn starts_after_first(records: [plain.Record], start: Int, end: Int, i: Int) {
+  require plain.cover(records, start, end), 1 <= i < records.size
+  decreases i
+  claim records[0].end <= records[i].start
+
+  if i > 1 { starts_after_first(records, start, end, i - 1) }
+}
