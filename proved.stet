@@ -6,6 +6,7 @@ import ./quotedfields {
   Columns, ListError, NamedReader, NamedRecord, Options, Position, Positive, Reader, Reason, Record,
   Row, Wanted,
 }
+import ./src/options as settings { max_input_size }
 import ./src/plain { File, Progress }
 import ./src/plain_names { value_under }
 

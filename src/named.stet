@@ -148,6 +148,9 @@ pub inline fn NamedReader.next(edit self) -> Bool {
       and if @reader.limit() is some(limit) { @reader.pending_size() <= 2 * (limit + 5) }
   }
 
+  claim never panics
+  claim terminates
+
   if not @reader.next() { return false }
   :accepted(row) = @reader.record() else return true
   @role = @headers.judge(row)

@@ -22,6 +22,10 @@ pub fn read_by_name(
   // Each data row comes after a header, and its values are under their names in the latest one.
   claim if succeeds { follow_headers(result, names) }
 
+  // With sound quoting, whatever the limit, each header and data row is a whole row of the table,
+  // and so is never a line inside a value.
+  claim if succeeds and is_sound_from(file.unlimited(), 0) { are_table_rows(result, file) }
+
   // Every byte comes back in exactly one record, in order and with its true position.
   claim if succeeds { are_in_order(result, input) and end_of(result) == input.size }
 
@@ -30,7 +34,11 @@ pub fn read_by_name(
   claim terminates
 
   var reader = NamedReader.new(wanted, options), kept = List<NamedKept>(), at: Size = 0
-  proof plain.records_cover(file, 0, :ragged, none)
+  proof {
+    plain.records_cover(file, 0, :ragged, none)
+    if is_sound_from(file.unlimited(), 0) { only_table_rows_are_accepted(file, 0, :ragged) }
+  }
+
   for step in steps {
     invariant at <= input.size
       and reader.inner().input() == input[..at]
@@ -38,12 +46,12 @@ pub fn read_by_name(
     invariant reader.wanted() == names and has_read_by_name(reader, kept, file)
 
     end = min(at + step.chunk_size, input.size)
-    reader.push(input[at..end])
+    push_chunk(edit reader, input[at..end])
     at = end
     read_some_by_name(edit reader, edit kept, wanted.size, step.most_records, proof_only(file))
   }
 
-  reader.push(input[at..])
+  push_chunk(edit reader, input[at..])
   reader.finish()
 
   // No input has more records than bytes.
@@ -86,12 +94,40 @@ spec fn are_in_order(kept: [NamedKept], input: [u8]) -> Bool {
 
 spec fn end_of(kept: [NamedKept]) -> Int { kept.last()?.position.end else 0 }
 
+spec fn are_table_rows(kept: [NamedKept], file: File) -> Bool {
+  opaque
+  every record in kept {
+    record.outcome is :rejected or is_table_row(file, 0, record.position.start, record.position.end)
+  }
+}
+
+// Whether one of the rows from `at` on has that start and end. The rows are found with no limit.
+spec fn is_table_row(file: File, at: Int, start: Int, end: Int) -> Bool {
+  opaque
+
+  decreases max(file.bytes.size - at, 0)
+
+  if at < 0 or at >= file.bytes.size { return false }
+  next = file.unlimited().piece(at).end
+  (start == at and end == next) or is_table_row(file, next, start, end)
+}
+
+spec fn accept_table_rows(records: [plain.Record], file: File, at: Int) -> Bool {
+  opaque
+  every record in records {
+    record.outcome is :rejected(_) or is_table_row(file, at, record.start, record.end)
+  }
+}
+
 spec fn has_read_by_name(reader: NamedReader, kept: [NamedKept], file: File) -> Bool {
   reader.inner().could_read(file)
     and reader.latest_header() == latest_header(kept)
     and follow_headers(kept, reader.wanted())
     and are_in_order(kept, file.bytes)
     and plain.cover(reader.inner().remaining(file), end_of(kept), file.bytes.size)
+    and if is_sound_from(file.unlimited(), 0) {
+      are_table_rows(kept, file) and accept_table_rows(reader.inner().remaining(file), file, 0)
+    }
 }
 
 fn read_some_by_name(
@@ -104,6 +140,8 @@ fn read_some_by_name(
   proved require has_read_by_name(reader, kept, file) and wanted_count == reader.wanted().size
   claim has_read_by_name(reader, kept, file) and is_same_stream(old reader, reader)
   claim if reader.is_finished() { end_of(kept) >= min(most, file.bytes.size) }
+  claim never panics
+  claim terminates
 
   for count in 0..most {
     invariant has_read_by_name(reader, kept, file) and is_same_stream(old reader, reader)
@@ -111,16 +149,31 @@ fn read_some_by_name(
 
     spec before = reader.inner().remaining(file)
     if not reader.next() { return }
-    record = keep_by_name(reader.record(), wanted_count)
-    proof step_covers(
-      file,
-      before,
-      reader.inner().shown()[0],
-      reader.inner().remaining(file),
-      end_of(kept),
-    )
+    record = keep_by_name(shown_record(reader), wanted_count)
+    proof {
+      (shown, after) = (reader.inner().shown()[0], reader.inner().remaining(file))
+      step_covers(file, before, shown, after, end_of(kept))
+      if is_sound_from(file.unlimited(), 0) { step_stays_in_table(file, before, shown, after) }
+    }
+
     kept.push(record)
   }
+}
+
+// These two say when a call can't panic, which is far quicker to prove apart from the other rules.
+fn push_chunk(edit reader: NamedReader, chunk: [u8]) {
+  proved require not reader.is_finished()
+  proved require reader.inner().input().size + chunk.size <= max_input_size
+  claim never panics
+
+  reader.push(chunk)
+}
+
+fn shown_record(reader: NamedReader) -> NamedRecord {
+  proved require reader.inner().shown().size == 1
+  claim never panics
+
+  reader.record()
 }
 
 spec fn is_same_stream(before: NamedReader, after: NamedReader) -> Bool {
@@ -183,4 +236,58 @@ proof fn starts_after_first(records: [plain.Record], start: Int, end: Int, i: In
   claim records[0].end <= records[i].start
 
   if i > 1 { starts_after_first(records, start, end, i - 1) }
+}
+
+proof fn step_stays_in_table(
+  file: File,
+  before: [plain.Record],
+  shown: plain.Record,
+  after: [plain.Record],
+) {
+  require is_sound_from(file.unlimited(), 0), accept_table_rows(before, file, 0)
+  require plain_names.is_step(file, before, [shown], after)
+  claim shown.outcome is :rejected(_) or is_table_row(file, 0, shown.start, shown.end)
+  claim accept_table_rows(after, file, 0)
+
+  prove before[0] == shown
+
+  if before == [shown] + after {
+    prove every i, record in after { record == before[i + 1] }
+  } else if shown.outcome is :accepted(values) and Positive.of(values.size) is some(width) {
+    table_goes_on(file, 0, shown.start, shown.end, after)
+    only_table_rows_are_accepted(file, shown.end, :exactly(width))
+  }
+}
+
+proof fn table_goes_on(file: File, at: Int, start: Int, end: Int, later: [plain.Record]) {
+  require is_sound_from(file.unlimited(), at), is_table_row(file, at, start, end)
+  decreases max(file.bytes.size - at, 0)
+  claim is_sound_from(file.unlimited(), end)
+  claim if accept_table_rows(later, file, end) { accept_table_rows(later, file, at) }
+
+  next = file.unlimited().piece(at).end
+  if start != at or end != next { table_goes_on(file, next, start, end, later) }
+}
+
+proof fn only_table_rows_are_accepted(file: File, at: Int, columns: Columns) {
+  require is_sound_from(file.unlimited(), at)
+  decreases max(file.bytes.size - at, 0)
+  claim accept_table_rows(file.records(at, columns, none), file, at)
+
+  if at < 0 or at >= file.bytes.size { return }
+
+  row = file.unlimited().piece(at)
+  plain.row_under_limit(file, at)
+  prove is_table_row(file, at, at, row.end)
+  prove every from: Int, to: Int {
+    if is_table_row(file, row.end, from, to) { is_table_row(file, at, from, to) }
+  }
+
+  if file.piece(at).shape is :broken(_, reason) {
+    no_part_is_accepted(file, at, row.end, reason)
+    prove every record in file.parts(at, row.end, reason) { record.outcome is :rejected(_) }
+    only_table_rows_are_accepted(file, row.end, columns)
+  } else {
+    only_table_rows_are_accepted(file, row.end, row.columns_after(columns))
+  }
 }
