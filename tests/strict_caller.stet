@@ -3,7 +3,7 @@
 
 must only panic explicitly
 
-import quotedfields { Options, Reader, Record }
+import quotedfields { NamedReader, NamedRecord, Options, Reader, Record }
 
 type Call = push(Text) | next | finish
 
@@ -49,3 +49,36 @@ fn lines_of_records(chunks: [Text]) -> List<Int> {
 }
 
 expect lines_of_records(["\"a\n", "b\"\nc\n"]) == [1, 3]
+
+// The same by name, with every public function.
+fn read_by_name(chunks: [Text]) -> List<Text> {
+  var reader = NamedReader.new([:required("id"), :optional("name")]) catch e { return ["{e}"] }
+  var lines = List<Text>()
+  for chunk in chunks {
+    reader.push(chunk)
+    while reader.next() { lines.push(described_by_name(reader.record())) }
+  }
+
+  reader.finish()
+  while reader.next() { lines.push(described_by_name(reader.record())) }
+  if reader.is_finished() and reader.missing_header() is some(why) { lines.push("{why}") }
+  lines
+}
+
+fn described_by_name(record: NamedRecord) -> Text {
+  outcome = match record {
+    :header(row) => "{row.field_count()} names"
+    :accepted(row) => "{row.value("id")?.utf8_lossy() else "-"} {row.value_at(1) is none}"
+    :rejected(rejection) => "{rejection.reason}"
+  }
+
+  "line {record.position().line}, {record.raw().size} bytes: {outcome}"
+}
+
+expect read_by_name(["x\nid,ID\nx,i", "d\n7\ny,8"]) == [
+  "line 1, 2 bytes: a row before the header",
+  "line 2, 6 bytes: more than one column is named id",
+  "line 3, 5 bytes: 2 names",
+  "line 4, 2 bytes: the number of fields is 1, and not 2",
+  "line 5, 3 bytes: 8 true",
+]
