@@ -35,7 +35,7 @@ fn print_ready(edit reader: Reader) {
 4: Bath
 ```
 
-Every record has its `raw` bytes and a `position`, with `start` and `end` in bytes and a `line`. A row also has `field_count()`, `field(i)` for a value's bytes, and `texts()` for a copy of them all as text. A header is a row like any other. Records borrow from the reader, so copy what you keep.
+Every record has its `raw` bytes and a `position`, with `start` and `end` in bytes and a `line`. A row also has `field_count()`, `field(i)` for a value's bytes, and `texts()` for a copy of them all as text. To a `Reader`, a header is a row like any other. Records borrow from the reader, so copy what you keep.
 
 Pass options as in `Reader.new(Options { separator: ';' })`.
 
@@ -46,6 +46,48 @@ Pass options as in `Reader.new(Options { separator: ';' })`.
 | `max_record_bytes` | none | Rejects longer records. There's no limit unless you set one, so set it for input that you don't trust, or one unclosed quote can make the reader hold all that follows. Allow about 20 times the limit for its memory, and see its cost under Damage. |
 
 Rows end at LF, CR LF or CR. A UTF-8 byte order mark is kept out of the first field.
+
+## Reading by name
+A `NamedReader` finds the header under any titles, and follows the columns when exports are joined end to end. Give it the columns that you want, and then any options.
+
+```stet
+import local/quotedfields { NamedReader }
+
+fn main() {
+  var reader = NamedReader.new([:required("id"), :required("name"), :optional("email")])
+  reader.push("Customer export\n Name ,city,ID\nAnn,York,1\nid,name,city\n2,Bo,Ely\n")
+  reader.finish()
+  while reader.next() {
+    match reader.record() {
+      :header(names) => Console.print("a header on line {names.position.line}")
+      :accepted(row) => Console.print("{shown(row.value("name"))}, {shown(row.value("email"))}")
+      :rejected(bad) => Console.print("{bad.position.line}: {bad.reason}")
+    }
+  }
+
+  if reader.missing_header() is some(why) { fail why }
+}
+
+fn shown(value: [u8]?) -> Text { value?.utf8_lossy() else "absent" }
+```
+```text
+1: a row before the header
+a header on line 2
+Ann, absent
+a header on line 4
+Bo, absent
+```
+
+- **Names** match when their bytes are equal, ignoring a leading byte order mark, then spaces and tabs at either end, and ASCII case. `new` fails with a `ListError` if your list has no required name, an empty one or two that match.
+- **The header** is the first soundly quoted row within the limit that has every required name. Looking goes on past one that isn't as wide as `:exactly(n)` says (`wrong_field_count`), or that has a wanted name twice (`duplicate_column`). Other sound rows before it are `before_header`. The reasons under Damage come inside `:damaged(…)`, and that includes `wrong_field_count`.
+- **A data row** needs the header's width, unless you chose `:ragged`. `value(name)` gives a value's bytes without a copy, and `value_at(place)` does so by its place in your list, from 0. They give none if the header lacks that optional column or a ragged row is too short. Its field `row` has the position, the bytes and the fields by number.
+- **A later header** is a row that would be accepted and has just the header's names, each as often, in any order. The rows after it follow its order.
+- **If no header turns up,** `missing_header()` gives the `line` of the nearest row and the required `names` that it lacks. Ask once you've read the last record.
+
+It has these limits:
+- **A joined export with different names isn't noticed.** If its width fits, its header comes back as data, and its rows are read in the earlier order.
+- **Nor is one whose header is damaged or over the limit.** That header is rejected, and its rows are read in the earlier order. A byte order mark before a quote is damage except at the input's start, so strip the marks when you join exports that quote their names.
+- **After a broken field, a line inside a value can be taken for a header,** and the rows after it then follow that line's order.
 
 ## Damage
 | Reason | Example | What's set aside |
@@ -84,6 +126,8 @@ The benchmark reads 100 MB exports in 64 KB chunks, and takes every record's pos
 
 The gap between the columns is the caller's own loop. The reader holds 80 to 150 KB for these, of which 64 KB is its copy of the chunk. So very large chunks cost memory and speed.
 
+The benchmark also reads every column through a `NamedReader`. By place, that takes up to a quarter longer than the first column here. With just the sizes it takes up to 1.4 times as long, or twice for the short numbers. Asking by name adds about 3 ns a value, and about 20 if the name isn't spelled as in your list, or shares a hash with another there. Rows before the header take about 100 ns each if they're short. A row that may be a later header has its names sorted, which takes 60 ms for 100,000.
+
 There are two ways through the input. Stretches of sound rows go through an index (src/index.stet), which works on eight blocks at once and is built as `push` copies the chunk. The first row, damage, rows of over about 64 KB and chunks of under 512 bytes go through a scanner (src/scanner.stet) that takes a block at a time, at half the speed or less. A processor with only AVX2 gets about the scanner's speed from both. A record that's over the limit is skipped a byte at a time (src/cursor.stet), at 300 to 600 MB a second.
 
 ## What's proved
@@ -95,15 +139,21 @@ These hold for every input and all options, through both the index and the scann
 - **No input crashes or hangs the reader,** short of running out of memory.
 - **The reader lets go of input.** If you read until `next` is false, the next `push` keeps the chunk and at most twice what hasn't yet come back in a record, plus 2 bytes. Under a limit, that's at most the chunk and `4 * max_record_bytes + 22` bytes.
 
+For a `NamedReader`, src/proved_by_name.stet states these, in the words of src/plain_names.stet. Its `value`, `push` and `next` state the rest.
+- **A value is the field under its name in the latest header before its row,** whether you ask by name or by place. No data row comes before a header.
+- **In a file with sound quoting, every header and data row is a whole row of the table,** whatever the limit. So no line inside a quoted value is taken for one.
+- **Every byte comes back in exactly one record, no input crashes or hangs it, and it lets go of input** just as a `Reader` does.
+
 The plain reader is src/plain.stet, which is the file to read if you doubt a rule. On the way to it, src/syntax.stet says what each byte means, and the scanner and the index are each proved to find just that: the quote state that each block starts with, the ends of fields and rows, and the doubled and misplaced quotes. None of their counts wraps or carries into another. The lemmas are in src/proofs/ and src/agreement.stet.
 
 These are only tested:
 - **That a valid table reads back as it was written.** The proof shows that the reader accepts just the rows that the plain reader does, and not that those are all the valid ones. tests/overlong.tests also writes tables and reads them under a limit, and expects each overlong row back as one `too_long` part and then `continued` ones.
 - **That recovery saves the good rows.** The proof shows that it follows the plain reader's rule, and not that the rule is a good one. tests/recovery.tests damages long generated tables, and expects every other row back. It leaves out damage in the first row or in two rows running, and a row after damage that starts with a quoted separator or line break.
-- **All of the reader's memory.** The proof counts the input that's kept, and not spare room or the lists of rows and fields. test/memory.stet streams 32 MB at a time, and allows the process 4 MB of growth. test/long_note.stet streams one record of 100 MB under a 1 MB limit, and allows 20 MB.
+- **Which rows a `NamedReader` takes for headers, accepts or rejects,** and that this doesn't depend on the chunks. The same goes for its reasons, `missing_header()` and which lists it refuses. tests/named_rules.tests compares it with a plain model on generated exports.
+- **All of the reader's memory.** The proof counts the input that's kept, and not spare room or the lists of rows and fields. test/memory.stet streams 32 MB at a time, and allows the process 4 MB of growth. test/long_note.stet streams one record of 100 MB under a 1 MB limit, and allows 20 MB. test/headers.stet allows the same for headers of up to a million names, and for one that never comes.
 - **Time.** Large hostile inputs finish quickly, even a byte at a time, and sound rows do go through the index.
 - That a record is ready as soon as its end is known, `texts()`, and the wording of the reasons.
 
 The tests also compare the built reader with a second plain one, in tests/plain.tests. test/importer.sh checks that a project with `must only panic explicitly` can import the package and use every public function.
 
-A caller's mistakes are checked at run time. It's a panic to `push` after `finish` or past 2^55 bytes in all, to call `record` unless `next` returned true, or to ask for a field that a row doesn't have.
+A caller's mistakes are checked at run time. It's a panic to `push` after `finish` or past 2^55 bytes in all, to call `record` unless `next` returned true, or to ask for a field that a row doesn't have, or for a name or a place that isn't in your list.
