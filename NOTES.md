@@ -1,7 +1,7 @@
 # Notes
 
 ## Open questions
-None.
+- Is 23 times the limit still "about 20" for memory? Reading by name takes that when the header has a name that fills the limit, and another row fills it with commas and a doubled quote. That row alone already takes 19 times. I took it to be, since the cure is to change how rows are read without names too.
 
 ## Rules that must always hold
 1. I get the records that a plain byte-by-byte reader would give, wherever my chunks are cut.

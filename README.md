@@ -88,6 +88,7 @@ It has these limits:
 - **A joined export with different names isn't noticed.** If its width fits, its header comes back as data, and its rows are read in the earlier order.
 - **Nor is one whose header is damaged or over the limit.** That header is rejected, and its rows are read in the earlier order. A byte order mark before a quote is damage except at the input's start, so strip the marks when you join exports that quote their names.
 - **After a broken field, a line inside a value can be taken for a header,** and the rows after it then follow that line's order.
+- **It keeps a copy of the header's names.** Any one header fits in 20 times the limit. An input that's built to be the worst, with both a name and a row of commas that fill the limit, takes 23 times.
 
 ## Damage
 | Reason | Example | What's set aside |

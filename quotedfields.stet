@@ -154,7 +154,9 @@ pub fn Reader.is_finished(self) -> Bool { @splitter.is_finished }
 internal fn Reader.expect_width(edit self, width: Positive) {
   claim @shown() == (old self).shown()
   claim if @shown() is [row] and row.outcome is :accepted(_) {
-    every file: File { @remaining(file) == file.records(row.end, :exactly(width), none) }
+    every file: File {
+      @remaining(file) == file.records(row.end, :exactly(width), none)
+    }
   }
 
   proof if @current is :indexed { about_popped(@index) }

@@ -33,7 +33,12 @@ pub proof fn value_is_in_field(name: [u8], header: [List<u8>], field: Int?, row:
 
 // Whether `shown` is the first of the plain reader's records, and `after` is those that follow it.
 // A row may change the width that they need.
-pub spec fn is_step(file: File, before: [plain.Record], shown: [plain.Record], after: [plain.Record]) -> Bool {
+pub spec fn is_step(
+  file: File,
+  before: [plain.Record],
+  shown: [plain.Record],
+  after: [plain.Record],
+) -> Bool {
   before == shown + after
     or (shown is [row]
       and before.first() == row
