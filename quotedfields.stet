@@ -159,7 +159,6 @@ internal fn Reader.expect_width(edit self, width: Positive) {
     }
   }
 
-  proof if @current is :indexed { about_popped(@index) }
   @columns = :exactly(width)
   @index.expect_width(width)
 }

@@ -120,6 +120,7 @@ fn find_wanted(wanted: WantedList, row: Row) -> Found {
 
   var found = Found { line: row.position.line }
   for field in 0..row.field_count() {
+    // It's right about the fields so far.
     invariant found.is_of(wanted, row.values[..field]) and 0 <= found.required_count <= field
 
     place = wanted.place_of(row.field(field)) else continue

@@ -45,10 +45,6 @@ pub inline fn NamedRow.value_at(self, place: Int) -> [u8]? {
     and result == value_under(@wanted()[place], @header(), @row.values)
 
   if not 0 <= place < @headers.fields.size { panic("the list of columns has no such place") }
-  proof {
-    name = @wanted()[place]
-    plain_names.value_is_in_field(name, @header(), @headers.fields[place], @row.values)
-  }
 
   field = try @headers.fields[place]
   if field < @row.field_count() { @row.field(field) } else { none }

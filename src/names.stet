@@ -87,9 +87,6 @@ pub fn WantedList.new(wanted: [Wanted]) -> WantedList fails ListError {
   columns = wanted.map(one => one.column())
   var places = Map<List<u8>, Size>()
   for place, column in columns {
-    invariant every known, at in places { at < place and folded(columns[at].name) == known }
-    invariant every at in 0..place { places.get(folded(columns[at].name)) == at }
-
     name_key = key(column.name)
     if name_key.is_empty() { fail :empty_name(place) }
     if places.get(name_key) is some(first) { fail :same_name(first, place) }

@@ -26,11 +26,6 @@ pub spec fn value_under(name: [u8], header: [List<u8>], row: [List<u8>]) -> List
   row.get(try header.find_where(other => matches(other, name)))
 }
 
-pub proof fn value_is_in_field(name: [u8], header: [List<u8>], field: Int?, row: [List<u8>]) {
-  require is_field_of(name, header, field)
-  claim value_under(name, header, row) == if field is some(at) { row.get(at) } else { none }
-}
-
 // Whether `shown` is the first of the plain reader's records, and `after` is those that follow it.
 // A row may change the width that they need.
 pub spec fn is_step(

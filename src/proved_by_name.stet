@@ -220,22 +220,9 @@ proof fn step_covers(
   require plain_names.is_step(file, before, [shown], after)
   claim shown.start == start and plain.cover(after, shown.end, file.bytes.size)
 
-  prove before[0] == shown
-  prove every i in 1..before.size { shown.end <= before[i].start } by {
-    starts_after_first(before, start, file.bytes.size, i)
-  }
-
   if shown.outcome is :accepted(values) and Positive.of(values.size) is some(width) {
     plain.records_cover(file, shown.end, :exactly(width), none)
   }
-}
-
-proof fn starts_after_first(records: [plain.Record], start: Int, end: Int, i: Int) {
-  require plain.cover(records, start, end), 1 <= i < records.size
-  decreases i
-  claim records[0].end <= records[i].start
-
-  if i > 1 { starts_after_first(records, start, end, i - 1) }
 }
 
 proof fn step_stays_in_table(
@@ -249,11 +236,8 @@ proof fn step_stays_in_table(
   claim shown.outcome is :rejected(_) or is_table_row(file, 0, shown.start, shown.end)
   claim accept_table_rows(after, file, 0)
 
-  prove before[0] == shown
-
-  if before == [shown] + after {
-    prove every i, record in after { record == before[i + 1] }
-  } else if shown.outcome is :accepted(values) and Positive.of(values.size) is some(width) {
+  if before == [shown] + after {} else if shown.outcome is :accepted(values)
+      and Positive.of(values.size) is some(width) {
     table_goes_on(file, 0, shown.start, shown.end, after)
     only_table_rows_are_accepted(file, shown.end, :exactly(width))
   }
@@ -278,14 +262,9 @@ proof fn only_table_rows_are_accepted(file: File, at: Int, columns: Columns) {
 
   row = file.unlimited().piece(at)
   plain.row_under_limit(file, at)
-  prove is_table_row(file, at, at, row.end)
-  prove every from: Int, to: Int {
-    if is_table_row(file, row.end, from, to) { is_table_row(file, at, from, to) }
-  }
 
   if file.piece(at).shape is :broken(_, reason) {
     no_part_is_accepted(file, at, row.end, reason)
-    prove every record in file.parts(at, row.end, reason) { record.outcome is :rejected(_) }
     only_table_rows_are_accepted(file, row.end, columns)
   } else {
     only_table_rows_are_accepted(file, row.end, row.columns_after(columns))
