@@ -151,7 +151,7 @@ These are only tested:
 - **That a valid table reads back as it was written.** The proof shows that the reader accepts just the rows that the plain reader does, and not that those are all the valid ones. tests/overlong.tests also writes tables and reads them under a limit, and expects each overlong row back as one `too_long` part and then `continued` ones.
 - **That recovery saves the good rows.** The proof shows that it follows the plain reader's rule, and not that the rule is a good one. tests/recovery.tests damages long generated tables, and expects every other row back. It leaves out damage in the first row or in two rows running, and a row after damage that starts with a quoted separator or line break.
 - **Which rows a `NamedReader` takes for headers, accepts or rejects,** and that this doesn't depend on the chunks. The same goes for its reasons, `missing_header()` and which lists it refuses. tests/named_rules.tests compares it with a plain model on generated exports.
-- **All of the reader's memory.** The proof counts the input that's kept, and not spare room or the lists of rows and fields. test/memory.stet streams 32 MB at a time, and allows the process 4 MB of growth. test/long_note.stet streams one record of 100 MB under a 1 MB limit, and allows 20 MB. test/headers.stet allows the same for headers of up to a million names, and for one that never comes.
+- **All of the reader's memory.** The proof counts the input that's kept, and not spare room or the lists of rows and fields. test/memory.stet streams 32 MB at a time, and allows the process 4 MB of growth. test/long_note.stet streams one record of 100 MB under a 1 MB limit, and allows 20 MB. test/headers.sh allows the same for headers of up to a million names, and for one that never comes.
 - **Time.** Large hostile inputs finish quickly, even a byte at a time, and sound rows do go through the index.
 - That a record is ready as soon as its end is known, `texts()`, and the wording of the reasons.
 

@@ -1,6 +1,7 @@
 // Reads very wide headers, and inputs whose header never comes, under a limit of 1 MB. README.md
 // says to allow 20 times the limit for the reader's memory. A reader that compared each name with
-// every other would take hours. Give a case's name to run just that one.
+// every other would take hours. It runs the case that it's given, and test/headers.sh gives it
+// each.
 
 import clock { Timer }
 import quotedfields { MissingHeader, NamedReader, Options }
@@ -47,7 +48,7 @@ fn Feed.flush(edit self, is_last: Bool = false) {
 }
 
 fn check(name: Str, at_first: Int, expected: Tally, write: fn(edit Feed)) {
-  if Env.args().any(arg => arg != name) { return }
+  if not Env.args().any(arg => arg == name) { return }
 
   start = Clock.monotonic()
   options = Options { max_record_bytes: limit }
