@@ -1,7 +1,7 @@
 # Notes
 
 ## Open questions
-- Is 23 times the limit still "about 20" for memory? Reading by name takes that when the header has a name that fills the limit, and another row fills it with commas and a doubled quote. That row alone already takes 19 times. I took it to be, since the cure is to change how rows are read without names too.
+- Should each part of a comment that's over `max_record_bytes` say `comment`? Rule 6 means that it can't come back whole. I made its first part `comment` and the rest `continued`, as for any long rejection, so that one long comment can be told from several short ones.
 
 ## Rules that must always hold
 1. I get the records that a plain byte-by-byte reader would give, wherever my chunks are cut.
@@ -14,6 +14,9 @@
 8. A value that I get by name is the field under that name in the latest header before its row. I never get a data row before a header.
 9. In a file with sound quoting, whatever the limit, no line inside a quoted value is taken for a header.
 10. Rules 1 to 7 hold when I read by name too, even if the header is very wide or never comes.
+11. A comment never reaches me as a row or a header.
+12. Putting comments between the rows of an undamaged file changes none of the rows that I get, except for their positions.
+13. If I give no comment byte, no line is a comment, and the option costs me no speed.
 
 ## Other rules
 - Fields are bytes. Nothing is trimmed or checked as UTF-8, so Windows-1252 passes through, and UTF-16 has to be converted first. A space before an opening quote or after a closing one is damage.
@@ -21,7 +24,7 @@
 - A record that ends in CR waits for the next byte or for `finish`, in case an LF follows.
 - `5" disk` in a field without quotes is damage, since it looks just like the end of a field that lost its opening quote.
 - Without a list of names, the default width is the first accepted row's, even if that's a title or a line of a damaged first row.
-- A believable row is one row that starts a line, has sound quoting and has the expected number of fields. So after a broken field, a line of an address can be taken for a row.
+- A believable row is one row that starts a line, isn't a comment, has sound quoting and has the expected number of fields. So after a broken field, a line of an address can be taken for a row.
 - The search for a believable row starts on the line after the one that the broken field starts on. Damaged or overlong rows that it passes join that rejection a line at a time, and it's only given once the search ends.
 - A soundly quoted row is never searched. So one lost quote may cost good rows, when the next quote is followed by a separator or a line break.
 - A field of several lines that lost its opening quote is read as separate rows, each judged by itself. So its row can be accepted with the value cut short.
@@ -36,3 +39,6 @@
 - With an exact number of columns, a row of that width that has every required name, and a wanted one twice, is `duplicate_column`.
 - A row that was passed over as `wrong_field_count` or `duplicate_column` can be the nearest row, and then it lacks no name.
 - Errors give a name as I spelled it in my list. I can ask for a value by any spelling that matches. Asking for a name or a place that isn't in my list is a panic, so that a slip can't pass for an absent value.
+- A line inside a quoted value is never a comment, by rule 2. That goes for an overlong or rejected record too. So after a lost closing quote, a quote in what was meant as a comment can close the field, or be the one that `text_after_quote` points at.
+- A comment that's over the limit still ends at its first line ending, and is cut into parts as an overlong record is. What follows is read as usual, with no search.
+- A comment's CR and an LF just after it are one line ending, as a row's are, so that LF isn't a blank line.
