@@ -48,7 +48,7 @@ pub type Reader {
   columns: Columns,
   current: Current = :nothing,
   damage: Damage? = none,
-  overlong: Overlong? = none,
+  skipped: Skipped? = none,
 }
   claim @is_valid()
 
@@ -62,7 +62,7 @@ data Damage { position: Position, field: BrokenField }
 
 // A record that passed the limit with no field broken. Its quotes still say where it ends, so none
 // of its lines is tried as a row. `reason` is for its next part.
-data Overlong { cursor: Cursor, reason: Reason }
+data Skipped { cursor: Cursor, reason: Reason }
 
 // Only a row with doubled quotes is copied out of the input.
 type Verdict = in_place | unescaped | rejected(Reason)
@@ -263,7 +263,7 @@ pub inline fn Reader.record(self) -> Record {
 }
 
 fn Reader.can_index(self) -> Bool {
-  @damage is none and @overlong is none and @columns is not :like_first
+  @damage is none and @skipped is none and @columns is not :like_first
 }
 
 fn Reader.take_indexed_row(edit self) -> Current {
@@ -299,7 +299,7 @@ fn Reader.find_record(edit self) -> Judged? {
   claim finds(old self, current_of(result), self)
 
   if @damage is not none { return @find_end_of_damage() }
-  if @overlong is not none { return @find_overlong_part() }
+  if @skipped is not none { return @find_skipped_part() }
   if @columns is :exactly(count) and @splitter.advance_if_simple(count) is some(position) {
     proof {
       row = Piece {
@@ -319,8 +319,8 @@ fn Reader.find_record(edit self) -> Judged? {
   proof piece_is_next(self, piece)
 
   if piece.shape is :broken(field) and field.reason is :too_long(_) {
-    @overlong = Overlong { cursor: Cursor { at: @splitter.text_start() }, reason: field.reason }
-    return @find_overlong_part()
+    @skipped = Skipped { cursor: Cursor { at: @splitter.text_start() }, reason: field.reason }
+    return @find_skipped_part()
   }
 
   @splitter.advance(piece.position.end)
@@ -338,14 +338,14 @@ fn Reader.find_record(edit self) -> Judged? {
   Judged { position: piece.position, verdict }
 }
 
-fn Reader.find_overlong_part(edit self) -> Judged? {
-  proved require @is_drained() and @overlong is not none
+fn Reader.find_skipped_part(edit self) -> Judged? {
+  proved require @is_drained() and @skipped is not none
   claim finds(old self, current_of(result), self)
 
-  edit overlong = @overlong else never
-  part = try @splitter.advance_by_part(edit overlong.cursor)
-  reason = replace(edit overlong.reason, :continued)
-  if part.is_last { @overlong = none }
+  edit skipped = @skipped else never
+  part = try @splitter.advance_by_part(edit skipped.cursor)
+  reason = replace(edit skipped.reason, :continued)
+  if part.is_last { @skipped = none }
   Judged { position: part.position, verdict: :rejected(reason) }
 }
 

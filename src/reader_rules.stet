@@ -11,7 +11,7 @@ internal spec fn Reader.could_read(self, file: File) -> Bool { @splitter.could_r
 
 // The plain reader's records of that file, from where this reader has got to.
 internal spec fn Reader.remaining(self, file: File) -> [plain.Record] {
-  if @overlong is some(Overlong { cursor, reason }) and 0 <= cursor.at <= file.bytes.size {
+  if @skipped is some(Skipped { cursor, reason }) and 0 <= cursor.at <= file.bytes.size {
     end = file.record_end(cursor.at, cursor.state)
     return file.parts(@splitter.start, end, reason) + file.records(end, @columns, none)
   }
@@ -84,8 +84,8 @@ spec fn Reader.is_valid(self) -> Bool {
     and (not @index.has_row()
       or (@splitter.follows(@index) and @damage is none and @columns is not :like_first))
     and (if @damage is some(damage) { @holds_damage(damage) } else { not @splitter.gave_up() })
-    and (if @overlong is some(overlong) {
-      @splitter.can_resume(overlong.cursor) and @damage is none and not @index.has_row()
+    and (if @skipped is some(skipped) {
+      @splitter.can_resume(skipped.cursor) and @damage is none and not @index.has_row()
     })
     and @can_show(@current)
 }
@@ -106,11 +106,11 @@ spec fn Reader.can_show(self, current: Current) -> Bool {
       and @index.has_popped()
       and not @index.row().has_escapes()
       and @damage is none
-      and @overlong is none
+      and @skipped is none
     :judged(Judged { position, verdict }) => @splitter.buffer.start <= position.start < position.end
       and position.end == @given_size()
       and (not @index.has_row() or @index.start <= position.start)
-      and (verdict is :rejected(_) or (@damage is none and @overlong is none))
+      and (verdict is :rejected(_) or (@damage is none and @skipped is none))
       and (verdict is not :unescaped or @unescaper.values.size >= 1)
       and (verdict is not :in_place
         or (@splitter.has_passed(position.start, position.end) and not @splitter.row.has_escapes()))

@@ -79,7 +79,7 @@ proof fn piece_is_next(reader: Reader, piece: Piece) {
   spec (columns, position) = (reader.columns, piece.position)
   spec outcome = outcome_of(piece, columns, reader.splitter.front_row().values())
 
-  require reader.is_drained(), reader.damage is none, reader.overlong is none
+  require reader.is_drained(), reader.damage is none, reader.skipped is none
   require reader.splitter.has_piece(piece)
 
   claim every file: File {
