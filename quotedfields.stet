@@ -8,7 +8,7 @@ part src/reader_rules, src/proofs/reader
 
 must only panic explicitly
 
-import ./src/cursor { Cursor }
+import ./src/cursor { Cursor, State }
 import ./src/headers
 import ./src/index { Index }
 import ./src/named
@@ -29,6 +29,7 @@ pub type Position = records.Position
 
 pub type Options = settings.Options
 pub type Separator = settings.Separator
+pub type CommentByte = settings.CommentByte
 pub type Columns = settings.Columns
 pub type Positive = settings.Positive
 
@@ -60,8 +61,8 @@ data Judged { position: Position, verdict: Verdict }
 // A record with a broken field, which takes in each line after it until a believable row turns up.
 data Damage { position: Position, field: BrokenField }
 
-// A record that passed the limit with no field broken. Its quotes still say where it ends, so none
-// of its lines is tried as a row. `reason` is for its next part.
+// A comment, or a record that passed the limit with no field broken. The cursor can tell where it
+// ends, so none of its lines is tried as a row. `reason` is for its next part.
 data Skipped { cursor: Cursor, reason: Reason }
 
 // Only a row with doubled quotes is copied out of the input.
@@ -82,7 +83,7 @@ pub fn Reader.new(options: Options = Options {}) -> Reader {
   if options.columns is :exactly(count) { rows.expect_width(count) }
   Reader {
     index: rows,
-    splitter: Splitter.new(options.separator, options.max_record_bytes),
+    splitter: Splitter.new(options),
     unescaper: Unescaper.new(),
     columns: options.columns,
   }
@@ -318,8 +319,9 @@ fn Reader.find_record(edit self) -> Judged? {
   piece = try @splitter.peek(is_searching: false)
   proof piece_is_next(self, piece)
 
-  if piece.shape is :broken(field) and field.reason is :too_long(_) {
-    @skipped = Skipped { cursor: Cursor { at: @splitter.text_start() }, reason: field.reason }
+  if piece.shape is :broken(field) and skipping_state(field.reason) is some(state) {
+    cursor = Cursor { at: @splitter.text_start(), state }
+    @skipped = Skipped { cursor, reason: field.reason }
     return @find_skipped_part()
   }
 
@@ -336,6 +338,13 @@ fn Reader.find_record(edit self) -> Judged? {
   }
 
   Judged { position: piece.position, verdict }
+}
+
+// The state that a cursor starts in, if a record with that reason is skipped and not searched.
+table skipping_state(reason: Reason) -> State? {
+  :too_long(_) => :field_start
+  :comment     => :comment
+  else         => none
 }
 
 fn Reader.find_skipped_part(edit self) -> Judged? {

@@ -1,4 +1,4 @@
-// Follows a record that's over the limit to its end. Such a record's fields are never given, so
+// Follows a comment, or a record that's over the limit, to its end. Neither has fields to give, so
 // unlike the scanner, this keeps no lists of them, and its memory doesn't grow.
 
 must only panic explicitly
@@ -6,7 +6,7 @@ must only panic explicitly
 import ./options { Separator, max_input_size }
 import ./plain { File }
 
-pub type State = field_start | unquoted | quoted | after_quote
+pub type State = field_start | unquoted | quoted | after_quote | comment
 
 // `at` is the offset of the next byte to read.
 pub data Cursor { at: Int, state: State = :field_start }
@@ -54,6 +54,7 @@ inline fn State.after(self, byte: u8, separator: Separator) -> State? {
 
   match self {
     :quoted => if byte == '"' { :after_quote } else { :quoted }
+    :comment => if byte is '\r' | '\n' { none } else { :comment }
     _ if byte == separator => :field_start
     _ if byte is '\r' | '\n' => none
     :field_start | :after_quote if byte == '"' => :quoted

@@ -2,6 +2,8 @@
 
 pub type Separator = u8 where it != '"' and it != '\r' and it != '\n'
 
+pub type CommentByte = u8 where it < 128 and it != '"' and it != '\r' and it != '\n'
+
 pub type Positive = Int where it >= 1
 
 // How many fields a row must have. With `like_first`, the first accepted row decides.
@@ -13,7 +15,10 @@ pub data Options {
 
   // Bounds the reader's memory. A record's line ending and a byte order mark aren't counted.
   max_record_bytes: Positive? = none,
-}
+
+  // A line that starts with this, outside a quoted value, is rejected as a `comment`.
+  comment_byte: CommentByte? = none,
+} where comment_byte != separator
 
 // The most that one reader can be given, which is 36 petabytes. It leaves room to add to any
 // offset.

@@ -14,7 +14,7 @@ pub data Position { start: Int, end: Int, line: Int }
 // A record borrows from its reader, so copy whatever has to outlast the reader's next call.
 pub type Record = accepted(Row) | rejected(Rejection)
 
-// A damaged record. `raw` has its bytes just as they came, line ending and all.
+// A damaged record, or a comment. `raw` has its bytes just as they came, line ending and all.
 pub data Rejection { position: Position, raw: [u8], reason: Reason }
 
 // Each `at` is the offset in the whole input of the byte to look at.
@@ -26,6 +26,7 @@ pub type Reason =
   | blank_line
   | too_long(max_record_bytes: Int)
   | continued  // More of the rejection before it, which `max_record_bytes` cut short.
+  | comment
 
 pub Reason is Shown {
   fn text(self) -> LogLine {
@@ -37,6 +38,7 @@ pub Reason is Shown {
       :blank_line => "a blank line"
       :too_long(limit) => "the record doesn't end within max_record_bytes, which is {limit}"
       :continued => "more of the damaged record before it"
+      :comment => "a comment"
     }
   }
 }

@@ -10,7 +10,7 @@ import ./batch { max_window_size }
 import ./buffer { Buffer }
 import ./cursor { Cursor }
 import ./index { Index }
-import ./options { Positive, Separator, max_input_size }
+import ./options { CommentByte, Options, Positive, max_input_size }
 import ./plain { File, ending_size, is_inside_cr_lf, is_line_break, line_at }
 import ./records { Fields, Position, Reason }
 import ./scanner { Scanner }
@@ -39,18 +39,20 @@ const byte_order_mark: [u8; 3] = [0xEF, 0xBB, 0xBF]
 pub data Piece { position: Position, shape: Shape, field_count: Int, is_blank: Bool }
 
 // A stray quote opens nothing, so its row still has a known end. A broken field leaves that
-// unknown, and its piece is cut at the end of the line that the field starts on.
+// unknown, and its piece is cut at the end of the line that the field starts on. A comment
+// counts as a first field that's broken from its start, so its piece is just its line.
 pub type Shape = sound | stray_quote(at: Int) | broken(BrokenField)
 
 pub data BrokenField { start: Int, reason: Reason }
 
-// Some of a record that's over the limit.
+// Some or all of a record that a cursor follows.
 pub data Part { position: Position, is_last: Bool }
 
 pub type Splitter {
   pub readonly scanner: Scanner,
   pub readonly is_finished: Bool = false,
   pub readonly max_record_bytes: Positive?,
+  pub readonly comment_byte: CommentByte?,
   pub readonly buffer: Buffer = Buffer.new(),
   mark_size: Int = 0,
   batch_size: BatchSize = min_batch_size,
@@ -69,17 +71,20 @@ pub type Splitter {
   pub readonly row: ProofOnly<SourceRow>,  // The one that `advance` last moved past.
 }
 
-pub fn Splitter.new(separator: Separator, max_record_bytes: Positive?) -> Splitter {
+pub fn Splitter.new(options: Options) -> Splitter {
   claim result.is_valid()
     and result.start == 0
     and result.input() == []
     and not result.is_finished
     and not result.gave_up()
-  claim result.scanner.separator == separator and result.max_record_bytes == max_record_bytes
+  claim result.scanner.separator == options.separator
+    and result.max_record_bytes == options.max_record_bytes
+    and result.comment_byte == options.comment_byte
 
+  Options { separator, max_record_bytes, comment_byte, .. } = options
   scanner = Scanner.new(separator)
   row: ProofOnly<SourceRow> = proof_only(SourceRow { text: scanner.text, from: 0, to: 0 })
-  Splitter { scanner, max_record_bytes, row }
+  Splitter { scanner, max_record_bytes, comment_byte, row }
 }
 
 // May forget the bytes before the offset `keep_from`.
@@ -188,7 +193,11 @@ fn Splitter.window_size(self, available: Int) -> Int {
 
 // The index leaves a byte order mark to the scanner, and also whatever that has already found.
 fn Splitter.can_index(self) -> Bool {
-  @start > 0 and not @scanner.has_row() and @scanner.fault is none and @shape is :sound
+  @comment_byte is none
+    and @start > 0
+    and not @scanner.has_row()
+    and @scanner.fault is none
+    and @shape is :sound
 }
 
 // The window is the `size` bytes at `start`, once `incoming` is added.
@@ -273,6 +282,9 @@ pub inline fn Splitter.peek(edit self, is_searching: Bool) -> Piece? {
     not @is_finished or (@start == @input().size and not @gave_up())
   }
 
+  if @scanner.offset == 0 and @shape is :sound and not @pass_byte_order_mark() { return none }
+  if @is_at_comment_byte() and @shape is :sound { @start_comment() }
+
   while not @scanner.has_row() and @shape is not :broken(_) {
     decreases @steps_left()
 
@@ -348,7 +360,7 @@ pub inline fn Splitter.advance_if_simple(edit self, field_count: Int) -> Positio
     identical(self, old self)
   }
 
-  if not @scanner.has_row() or @shape is not :sound { return none }
+  if not @scanner.has_row() or @shape is not :sound or @is_at_comment_byte() { return none }
   proof front_row_ends(self)
 
   row = @scanner.front_row()
@@ -390,7 +402,7 @@ pub fn Splitter.advance_one_line(edit self, end: Int) -> Int {
   line_end
 }
 
-// Moves past the next part of a record that's over the limit, or returns none if the input so far
+// Moves past the next part of a comment or an overlong record, or returns none if the input so far
 // doesn't settle it. `cursor` says how much of the record has been read.
 pub fn Splitter.advance_by_part(edit self, edit cursor: Cursor) -> Part? {
   proved require @is_valid() and @can_resume(cursor) and not @gave_up()
@@ -461,8 +473,6 @@ inline fn Splitter.scan_further(edit self, is_searching: Bool) -> Bool {
   } else {
     not @gave_up() and (not @is_finished or @start == @input().size)
   }
-
-  if @scanner.offset == 0 and not @pass_byte_order_mark() { return false }
 
   proof open(self)
   scanned = @scanner.offset
@@ -570,6 +580,18 @@ fn Splitter.pass_byte_order_mark(edit self) -> Bool {
 
 // A byte order mark is part of the first piece, but not of its first field.
 pub fn Splitter.text_start(self) -> Int { max(@start, @mark_size) }
+
+inline fn Splitter.is_at_comment_byte(self) -> Bool {
+  proved require @is_valid()
+
+  @comment_byte is some(byte) and @bytes(@text_start(), @received()).first() == byte
+}
+
+// The scanner may have gone on into the comment, and taken its quotes for real ones.
+fn Splitter.start_comment(edit self) {
+  @scanner.restart(@text_start(), @line)
+  @break_field(:comment)
+}
 
 spec fn Splitter.is_in_a_field(self) -> Bool {
   @scanner.is_valid() and not @scanner.has_row() and not @scanner.is_closed

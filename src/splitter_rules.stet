@@ -127,6 +127,7 @@ spec fn Splitter.has_true_reason(self, field: BrokenField) -> Bool {
   is_over_limit = @exceeds_limit(offset - @text_start())
   match field.reason {
     :continued => field.start == @start
+    :comment => field.start == @text_start()
     :stray_quote(_) => @first_stray is not none
     :text_after_quote(at) => is_latest and @scanner.fault == :trailing_text(at)
     :too_long(limit) => is_latest and is_over_limit and @max_record_bytes == limit

@@ -35,6 +35,11 @@ pub fn read_from(input: [u8], take start: Int, take line: Int, options: Options)
 
 // Reads one record, which comes in several parts if it's over the limit.
 fn records_at(input: [u8], start: Int, options: Options) -> List<Attempt> {
+  if input.get(text_start(input, start)) is some(first) and first == options.comment_byte {
+    end = cut(input, start, start, Options {})
+    return parts_of(input, start, end, options.max_record_bytes else end, :comment)
+  }
+
   var parts = List<Attempt>(), part = attempt(input, text_start(input, start), options)
   field_start = part.broken_field else return [part]
   var part_start = start
@@ -45,9 +50,10 @@ fn records_at(input: [u8], start: Int, options: Options) -> List<Attempt> {
       start,
       if whole.broken_field is none { whole.end } else { input.size },
       limit,
+      :too_long(limit),
     )
 
-    parts = parts_of(input, start, text, limit)
+    parts = parts_of(input, start, text, limit, :too_long(limit))
     part_start = text
     part = Attempt { end: cut(input, text, text, options), outcome: :rejected(:continued) }
   }
@@ -72,12 +78,12 @@ fn records_at(input: [u8], start: Int, options: Options) -> List<Attempt> {
 }
 
 // Each part has as much as the limit allows, and the line ending that follows, if one does.
-fn parts_of(input: [u8], start: Int, end: Int, limit: Int) -> List<Attempt> {
+fn parts_of(input: [u8], start: Int, end: Int, limit: Int, first: Reason) -> List<Attempt> {
   var parts = List<Attempt>(), at = text_start(input, start)
   while at < end {
     at += min(limit, end - at)
     if at < end and input[at] is '\r' | '\n' { at += 1 + Int(input[at..].starts_with("\r\n")) }
-    reason: Reason = if parts.is_empty() { :too_long(limit) } else { :continued }
+    reason: Reason = if parts.is_empty() { first } else { :continued }
     parts.push(Attempt { end: at, outcome: :rejected(reason) })
   }
 
@@ -85,7 +91,9 @@ fn parts_of(input: [u8], start: Int, end: Int, limit: Int) -> List<Attempt> {
 }
 
 fn is_believable(input: [u8], start: Int, options: Options) -> Bool {
-  input[start - 1] is '\r' | '\n' and attempt(input, start, options).outcome is :fields(_)
+  input[start - 1] is '\r' | '\n'
+    and input[start] != options.comment_byte
+    and attempt(input, start, options).outcome is :fields(_)
 }
 
 fn text_start(input: [u8], start: Int) -> Int {
