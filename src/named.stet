@@ -16,8 +16,8 @@ pub type NamedRecord = header(Row) | accepted(NamedRow) | rejected(NamedRejectio
 
 pub data NamedRejection { position: Position, raw: [u8], reason: NamedReason }
 
-// `damaged` has any reason that a `Reader` could give. `name` is spelled as in the wanted list.
-pub type NamedReason = before_header | duplicate_column(name: List<u8>) | damaged(Reason)
+// `damaged` has any of a `Reader`'s reasons but `comment`. `name` is spelled as in the wanted list.
+pub type NamedReason = before_header | duplicate_column(name: List<u8>) | damaged(Reason) | comment
 
 pub NamedReason is Shown {
   fn text(self) -> LogLine {
@@ -25,6 +25,7 @@ pub NamedReason is Shown {
       :before_header => "a row before the header"
       :duplicate_column(name) => "more than one column is named {name.utf8_lossy()}"
       :damaged(reason) => "{reason}"
+      :comment => "{Reason.comment}"
     }
   }
 }
@@ -175,6 +176,7 @@ pub inline fn NamedReader.record(self) -> NamedRecord {
 
   row = match @reader.record() {
     :accepted(sound) => sound
+    :rejected(bad) if bad.reason is :comment => return rejected(bad.position, bad.raw, :comment)
     :rejected(bad) => return rejected(bad.position, bad.raw, :damaged(bad.reason))
   }
 

@@ -234,3 +234,30 @@ test "a missing header is explained in words" {
   _ = read(edit reader, input, 1)
   expect "{try reader.missing_header()}" == words
 }
+
+test "a comment has the same reason on each side of the header, and is never one" {
+  input = "#id,name\nReport\nname,id\nAnn,1\n#id,name\nBo,2\n"
+  expect seen(input, Options { comment_byte: '#' }) == [
+    :bad(0, 9, :comment),
+    before(9, 16),
+    :header(16, 24, "name|id"),
+    :row(24, 30, "1|Ann|-"),
+    :bad(30, 39, :comment),
+    :row(39, 44, "2|Bo|-"),
+  ]
+}
+
+test "a comment isn't a header even if its names would match" {
+  expect seen(" id,name\nname,id\n id,name\nBo,2\n", Options { comment_byte: ' ' }) == [
+    :bad(0, 9, :comment),
+    :header(9, 17, "name|id"),
+    :bad(17, 26, :comment),
+    :row(26, 31, "2|Bo|-"),
+  ]
+}
+
+test "a comment is never the nearest row" {
+  expect missing("#,id,name\nid,x\n", Options { comment_byte: '#' }) == (2, "name")
+}
+
+expect "{NamedReason.comment}" == "a comment"

@@ -89,6 +89,7 @@ fn model(input: [u8], options: Options) -> Answer {
   var nearest = MissingHeader { line: none, names: lacking([]) }
   while todo.pop() is some(record) {
     outcome: Outcome = match record.outcome {
+      :rejected(:comment) => :rejected(:comment)
       :rejected(reason) => :rejected(:damaged(reason))
       :fields(fields) if latest is some(header) => after_header(fields, header)
       :fields(fields) => before_header(fields, options.columns)
@@ -150,6 +151,13 @@ fn joined_exports(edit rng: Rng, height: Int) -> List<u8> {
   input
 }
 
+fn expect_models_answer(edit rng: Rng, input: [u8], options: Options) {
+  expected = model(input, options)
+  for chunk_size in [1, 2 + rng.below(50), 600 + rng.below(1000), input.size] {
+    expect read(edit rng, input, chunk_size, options) == expected
+  }
+}
+
 // Only the long inputs reach the index.
 test "joined and damaged exports give the model's answer, wherever they're cut" (seed: u64) {
   set_time_limit(120s)
@@ -161,10 +169,10 @@ test "joined and damaged exports give the model's answer, wherever they're cut" 
       max_record_bytes: if rng.chance(0.3) { 5 + rng.below(40) } else { none },
     }
 
-    expected = model(input, options)
-    for chunk_size in [1, 2 + rng.below(50), 600 + rng.below(1000), input.size] {
-      expect read(edit rng, input, chunk_size, options) == expected
-    }
+    expect_models_answer(edit rng, input, options)
+
+    // A space strikes out some of the headers, whose names would still match.
+    expect_models_answer(edit rng, input, Options { ..options, comment_byte: ' ' })
   }
 }
 
