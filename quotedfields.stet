@@ -79,7 +79,7 @@ pub fn Reader.new(options: Options = Options {}) -> Reader {
       and result.remaining(file) == file.records(0, options.columns, none)
   }
 
-  var rows = Index.new(options.separator)
+  var rows = Index.new(options.separator, options.comment_byte)
   if options.columns is :exactly(count) { rows.expect_width(count) }
   Reader {
     index: rows,

@@ -65,3 +65,22 @@ test "rows go through the index, except at the start and just after damage" {
   most_scanned = 2048 + if damage.is_empty() { 0 } else { 4 * (16_384 + 2048) }
   expect reader.pushed_size() == input.size and input.size - indexed * row.size <= most_scanned
 }
+
+test "with a comment byte, the rows between comments still go through the index" {
+  row = "Ann,\"Flat\n#4, York\"\r\n"
+  input = List.filled(5, row.repeat(2000)).join(each("#\n", "#,\"\n#\n"))
+  var reader = Reader.new(Options { comment_byte: '#' }), indexed = 0
+  for chunk in input.bytes.chunks(each(4096, 65_536, input.size)) {
+    reader.push(chunk)
+    while reader.next() { indexed += Int(reader.current is :indexed) }
+  }
+
+  expect input.size - indexed * row.size <= 2048 + 4 * (16_384 + 2048)
+}
+
+test "under a limit, no comment makes the reader hold more than a few times that" {
+  options = Options { max_record_bytes: 1000, comment_byte: '#' }
+  chunk_size = each(7, 5000)
+  expect most_room(each("#", "\"a\"b\n#"), each("x", `,"`, "\n#"), chunk_size, options)
+    <= room_for(2 * (1000 + 2), chunk_size)
+}

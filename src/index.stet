@@ -9,7 +9,7 @@ import ./batch {
   Batch, batch_size, lists_fields, lists_rows, max_window_size, spans_field, spans_per_pass,
   starts_field, sums_rows,
 }
-import ./options { Separator, max_input_size }
+import ./options { CommentByte, Separator, max_input_size }
 import ./records { Position, Span }
 import ./source_rows { SourceRow }
 import ./syntax { Source }
@@ -17,6 +17,7 @@ import ./totals { Totals }
 
 pub type Index {
   pub readonly separator: Separator,
+  pub readonly comment_byte: CommentByte?,
   pub readonly source: ProofOnly<Source>,  // The window's bytes.
   pub readonly start: Size = 0,            // The window's offset and line in the whole input.
   pub readonly line: Size = 1,
@@ -77,13 +78,14 @@ pub spec fn Index.row(self) -> SourceRow {
   SourceRow { text: @source, from: totals.first(@before), to: @source.step_back(@cursor()) }
 }
 
-pub fn Index.new(separator: Separator) -> Index {
+pub fn Index.new(separator: Separator, comment_byte: CommentByte? = none) -> Index {
   claim result.is_valid()
     and not result.is_built()
     and result.width is none
     and result.separator == separator
+    and result.comment_byte == comment_byte
 
-  Index { separator, source: proof_only(Source { bytes: [], start: 0, separator }) }
+  Index { separator, comment_byte, source: proof_only(Source { bytes: [], start: 0, separator }) }
 }
 
 // A simple row has no doubled quotes. After this, it must also have that many fields.
@@ -101,9 +103,9 @@ pub fn Index.expect_width(edit self, field_count: Int) {
 // How far ahead of a copy its target is brought into the cache.
 const target_lead = 1024
 
-// Lists the rows of a window that starts with one, up to the first misplaced quote. Returns whether
-// there was none. The window's last bytes are copied from `incoming` on the way, so that the wait
-// for them is spent working.
+// Lists the rows of a window that starts with one, up to the first misplaced quote or comment.
+// Returns whether there was none. The window's last bytes are copied from `incoming` on the way, so
+// that the wait for them is spent working.
 pub simd fn Index.build(
   edit self,
   edit window: [u8],
@@ -160,8 +162,13 @@ pub simd fn Index.build(
     if @spans.is_empty() { @reserve_for(batch.sum(), window.size.ceil_div(batch_size)) }
     @spans.grow_to(Int(totals.fields(batch.sum())) + spans_per_pass, Span { start: 0, size: 0 })
     batch.list_fields(edit @spans, upcoming)
+    open_row = max(@rows.size - 1, 0)
     @rows.grow_to(Int(totals.first(batch.sum())) + 1, 0)
     batch.list_rows(edit @rows, upcoming)
+    @rows[0] = 0
+    if @find_comment(window[..end], open_row) is some(comment) {
+      sound_size = min(sound_size, comment)
+    }
 
     if end == window.size or sound_size < window.size { break }
     batch.advance()
@@ -171,7 +178,6 @@ pub simd fn Index.build(
   window[filled..].copy_from(incoming[filled - present..])
 
   // A CR at the window's end could be the first half of a CR LF.
-  @rows[0] = 0
   known_size = min(sound_size, window.size - Int(window.last() == '\r'))
   while @size() > known_size {
     invariant 1 <= @rows.size <= source.count(:row_end, batch.end()) + 1 and @rows[0] == 0
@@ -184,6 +190,18 @@ pub simd fn Index.build(
   @source = proof_only(source)
   prove @tests_width() and @lists_window() and @is_in_step()
   sound_size == window.size
+}
+
+// Where the first comment starts in the text, looking at the rows from number `first_row` on. The
+// unfinished row counts too, since it may only be a comment's quote that keeps it open.
+inline fn Index.find_comment(self, text: [u8], first_row: Size) -> Size? {
+  comment_byte = try @comment_byte
+  for n in first_row..@rows.size {
+    start = totals.first(@rows[n])
+    if text.get(start) == comment_byte { return start }
+  }
+
+  none
 }
 
 // Makes room for that many batches like the first, and an eighth more. Lists that grew by doubling

@@ -48,6 +48,20 @@ test "no row is listed at or after a misplaced quote" {
   expect rows_of(index, window) == [Found { values: [pad], end: pad.size + 1, lines: 1 }]
 }
 
+test "no row is listed at or after a comment" {
+  first_row = each("", any_padding() + each("\n", "\r\n"))
+  var index = Index.new(',', '#')
+  expect not index.load(first_row + each("#", "#b\n", "#,\"b\n") + "e\n".repeat(each(0, 3000)))
+  expect index.size() == first_row.size
+}
+
+test "a comment byte that doesn't start a row doesn't stop the index" {
+  window = "a#,#\n\"#\n#\"\n".repeat(1000)
+  var index = Index.new(',', '#')
+  expect index.load(window)
+  expect index.size() == window.size
+}
+
 test "a row isn't listed until its line ending is known" {
   var index = Index.new(each(u8(','), 0))
   first_row = any_padding() + "\n"

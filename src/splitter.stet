@@ -27,8 +27,8 @@ type BatchSize = Int where min_batch_size <= it <= max_batch_size
 // The index costs more to start than the scanner does, so it isn't tried on less than this.
 const min_window_size = 512
 
-// If damage stops the index this soon, there's probably more, so the scanner takes over for a
-// while.
+// If damage or a comment stops the index this soon, there's probably more, so the scanner takes
+// over for a while.
 const min_useful_size = 1024
 const index_pause = 16_384
 
@@ -193,11 +193,7 @@ fn Splitter.window_size(self, available: Int) -> Int {
 
 // The index leaves a byte order mark to the scanner, and also whatever that has already found.
 fn Splitter.can_index(self) -> Bool {
-  @comment_byte is none
-    and @start > 0
-    and not @scanner.has_row()
-    and @scanner.fault is none
-    and @shape is :sound
+  @start > 0 and not @scanner.has_row() and @scanner.fault is none and @shape is :sound
 }
 
 // The window is the `size` bytes at `start`, once `incoming` is added.
