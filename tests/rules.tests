@@ -203,9 +203,9 @@ test "any bytes give the plain reader's records" (input: List<u8>, options: Opti
   expect_plain_records(input, options, [1, input.size + 1])
 }
 
-// The text whose bytes are the digits of `number`, written with `alphabet`.
-fn spelled(number: Int, size: Int) -> List<u8> {
-  List.filled_by(size, place => alphabet[number / alphabet.size.pow(place) % alphabet.size])
+// The text whose bytes are the digits of `number`, written with `digits`.
+fn spelled(number: Int, size: Int, digits: [u8] = alphabet) -> List<u8> {
+  List.filled_by(size, place => digits[number / digits.size.pow(place) % digits.size])
 }
 
 test "every short input gives the plain reader's records" {
@@ -261,4 +261,73 @@ test "a quote that's lost or added costs no other row" {
   made_up = lookalikes.filter(line => damaged.ends_with(line))
   expect accepted == rows[..victim] + made_up + rows[victim + 1..]
   expect concat([rejected, made_up.join("")]) == damaged
+}
+
+test "every short input with comments gives the plain reader's records" {
+  set_time_limit(120s)
+  options = Options { max_record_bytes: each(none, some(1), some(3)), comment_byte: '#' }
+  (lead, digits) = (each("", "\u{FEFF}"), alphabet + ['#'])
+  for number in 0..digits.size.pow(6) {
+    expect_plain_records(concat([lead, spelled(number, 6, digits)]), options, [1, 9])
+  }
+}
+
+fn random_comment(edit rng: Rng, comment_byte: u8) -> List<u8> {
+  text = random_value(edit rng).filter(byte => byte is not '\r' | '\n')
+  concat([[comment_byte], text, ["\n", "\r\n", "\r"][rng.below(3)]])
+}
+
+// Some of the limits are large enough for the index.
+fn options_with_comments(edit rng: Rng) -> Options {
+  var options = random_options(edit rng)
+  options.comment_byte = if options.separator != 0 and rng.chance(0.3) { 0 } else { '#' }
+  if rng.chance(0.2) { options.max_record_bytes = 500 + rng.below(5000) }
+  options
+}
+
+// Joins the pieces, with a few comments or many after them.
+fn with_comments(edit rng: Rng, pieces: [List<u8>], options: Options) -> List<u8> {
+  comment_byte = options.comment_byte else panic("there's no comment byte")
+  rate = if rng.chance(0.5) { 0.01 } else { 0.4 }
+  var out = List<u8>()
+  for piece in pieces {
+    out.extend(piece)
+    while rng.chance(rate) { out.extend(random_comment(edit rng, comment_byte)) }
+  }
+
+  out
+}
+
+// Comments can follow any LF, so some are inside values, and some are in damage.
+test "a damaged export with comments gives the plain reader's records" (seed: u64) {
+  var rng = random.new(seed)
+  options = options_with_comments(edit rng)
+  slips = rng.below(if rng.chance(0.5) { 8 } else { 300 })
+  export = export_with_slips(edit rng, 300, slips, options.separator)
+  input = with_comments(edit rng, export.split('\n').map(line => concat([line, "\n"])), options)
+  expect_plain_records(input, options, [1, input.size])
+  expect read_cut_at_random(edit rng, input, options, longest: 3000)
+    == plain.read_all(input, options)
+}
+
+// This doesn't use the plain reader.
+test "comments between the rows of an undamaged file change none of its rows" (seed: u64) {
+  var rng = random.new(seed)
+  options = options_with_comments(edit rng)
+  export = export_with_slips(edit rng, 300, 0, options.separator)
+  table = read_in_chunks(export, export.size, Options { separator: options.separator })
+
+  // The export may have been cut short in one of its last rows. And a row that happens to start
+  // with the comment byte isn't one, and would leave its later lines behind as damage.
+  lines = table[..280]
+    .map(record => record.raw)
+    .filter(raw => (raw.strip_prefix("\u{FEFF}") else raw)[0] != options.comment_byte)
+  bare = read_in_chunks(lines.join([]), 1000, options)
+  expect bare.filter(record => record.outcome == :rejected(:comment)) == []
+  commented = with_comments(edit rng, lines, options)
+  expect rows_of(read_cut_at_random(edit rng, commented, options, longest: 3000)) == rows_of(bare)
+}
+
+fn rows_of(records: [Kept]) -> List<Outcome> {
+  records.map(record => record.outcome).filter(outcome => outcome is :fields(_))
 }
