@@ -39,6 +39,16 @@ pub fn generate(kind: Kind, size: Int) -> Text {
   text
 }
 
+pub fn with_comments(rows_per_comment: Int, size: Int) -> Text {
+  var rng = random.new(1), text = ""
+  while text.size < size {
+    if rng.below(rows_per_comment) == 0 { text.add("# checked by hand\r\n") }
+    text.add(cells(:customers, edit rng).join(",") + "\r\n")
+  }
+
+  text
+}
+
 fn cells(kind: Kind, edit rng: Rng) -> List<Text> {
   match kind {
     :customers => customer_cells(edit rng, damage_rate: 0.001)

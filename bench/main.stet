@@ -87,9 +87,9 @@ fn timed(run: fn() -> Int) -> Text {
 }
 
 // Most of the time to read every byte is the caller's own, so the reader is also timed without it.
-fn report(name: Str, input: [u8], cut: Int, repeats: Int = 1) {
+fn report(name: Str, input: [u8], cut: Int, repeats: Int = 1, base: Options = Options {}) {
   var line = name.pad_end(14)
-  for options in [Options {}, Options { max_record_bytes: 1_000_000 }] {
+  for options in [base, Options { ..base, max_record_bytes: 1_000_000 }] {
     line.add(timed(() => repeated(repeats, () => read_all(input, cut, options, byte_sum))))
     line.add(timed(() => repeated(repeats, () => read_all(input, cut, options, f => f.size))))
   }
@@ -131,6 +131,14 @@ fn main() {
       input = exports.generate(kind, export_size)
       report(kind.name, input, chunk_size)
       report_named(input, exports.column_names(kind))
+    }
+  }
+
+  // Each line says how many rows there are to a comment.
+  if is_wanted("comments") {
+    for rows in [10_000, 100, 10] {
+      input = exports.with_comments(rows, export_size)
+      report("comments {rows}", input, chunk_size, base: Options { comment_byte: '#' })
     }
   }
 

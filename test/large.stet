@@ -31,6 +31,21 @@ fn tally_of(input: [u8], chunk_size: Int, options: Options) -> Tally {
   tally
 }
 
+fn run(cases: [Case], options: Options) {
+  for index, case in cases {
+    input = case.head + case.body.repeat(copies) + case.tail
+    expected = Tally { accepted: case.accepted, rejected: case.rejected, covered: input.size }
+    start = Clock.monotonic()
+    for chunk_size in [1, 512, 65_536, input.size] {
+      if tally_of(input, chunk_size, options) != expected { panic("the records are wrong") }
+      limited = tally_of(input, chunk_size, Options { ..options, max_record_bytes: 100_000 })
+      if limited.covered != input.size { panic("bytes were lost under a limit") }
+    }
+
+    Console.print("case {index}: {input.size} bytes, eight times in {Clock.monotonic() - start}")
+  }
+}
+
 fn main() {
   cases = [
     Case { body: "a,\"b,\"\"\r\nc\"\r\n", accepted: copies },
@@ -48,17 +63,15 @@ fn main() {
     Case { head: "a,b\nc,", body: "dddddddddddddddd", accepted: 2 },
   ]
 
-  options = Options { columns: :exactly(2) }
-  for index, case in cases {
-    input = case.head + case.body.repeat(copies) + case.tail
-    expected = Tally { accepted: case.accepted, rejected: case.rejected, covered: input.size }
-    start = Clock.monotonic()
-    for chunk_size in [1, 512, 65_536, input.size] {
-      if tally_of(input, chunk_size, options) != expected { panic("the records are wrong") }
-      limited = tally_of(input, chunk_size, Options { ..options, max_record_bytes: 100_000 })
-      if limited.covered != input.size { panic("bytes were lost under a limit") }
-    }
+  comment_cases = [
+    Case { body: "#\n", rejected: copies },
+    Case { head: "#", body: `,"cc`, tail: "\na,b", accepted: 1, rejected: 1 },
+    Case { body: "#,\"\na,b\n", accepted: copies, rejected: copies },
+    Case { head: "#,\"\n", body: "a,b\n", accepted: copies, rejected: 1 },
+    Case { head: "\"a\"b\n", body: "#,\"\n", rejected: 1 },
+  ]
 
-    Console.print("case {index}: {input.size} bytes, eight times in {Clock.monotonic() - start}")
-  }
+  options = Options { columns: :exactly(2) }
+  run(cases, options)
+  run(cases[..] + comment_cases, Options { ..options, comment_byte: '#' })
 }

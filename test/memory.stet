@@ -9,7 +9,7 @@ const stream_size = 32_000_000
 const max_growth = 4_000_000
 
 // The stream is `head`, and then `body` over and over.
-data Case { head: Str = "", body: Str, limit: Int? = none }
+data Case { head: Str = "", body: Str, limit: Int? = none, comment_byte: u8? = none }
 
 fn resident_bytes() -> Int {
   _ = Timer.sleep(20ms)  // The runtime's figure can be 10 ms old.
@@ -19,7 +19,12 @@ fn resident_bytes() -> Int {
 // Returns the process's memory at the stream's end, while the reader is still alive.
 fn memory_after(case: Case, chunk_size: Int) -> Int {
   chunk = case.body.repeat(chunk_size / case.body.size)
-  var reader = Reader.new(Options { columns: :exactly(2), max_record_bytes: case.limit })
+  var reader = Reader.new(Options {
+    columns: :exactly(2),
+    max_record_bytes: case.limit,
+    comment_byte: case.comment_byte,
+  })
+
   reader.push(case.head)
   for _ in 0..stream_size / chunk.size {
     reader.push(chunk)
@@ -44,6 +49,9 @@ fn main() {
     Case { head: "a", body: `"`, limit },
     Case { head: "\"\n", body: "a,b\n", limit },
     Case { head: "\"a\"b\n", body: "a line that isn't a row\n", limit },
+    Case { body: "# checked by hand,\"\n", comment_byte: '#' },
+    Case { head: "#,\"\n", body: "a,b\n", comment_byte: '#' },
+    Case { head: "#", body: `,"`, limit, comment_byte: '#' },
   ]
 
   at_first = resident_bytes()

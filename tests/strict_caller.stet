@@ -3,7 +3,7 @@
 
 must only panic explicitly
 
-import quotedfields { NamedReader, NamedRecord, Options, Reader, Record }
+import quotedfields { CommentByte, NamedReader, NamedRecord, Options, Reader, Record, Separator }
 
 type Call = push(Text) | next | finish
 
@@ -36,6 +36,18 @@ fn described(record: Record) -> Text {
 
 expect transcript(Options {}, [:push("\na,"), :next, :next, :push("b"), :finish, :push("c"), :next])
   == ["line 1, 1 bytes: a blank line", "line 2, 3 bytes: a|b"]
+
+// A comment byte from outside has to be checked, and options without one need no check.
+fn options_for(separator: Separator, wanted: u8) -> Options {
+  comment_byte = CommentByte.of(wanted)
+  if comment_byte == separator {
+    Options { separator }
+  } else {
+    Options { separator, comment_byte }
+  }
+}
+
+expect transcript(options_for(';', '#'), [:push("#a\n"), :next]) == ["line 1, 3 bytes: a comment"]
 
 // The usual loop needs no test at all, however many chunks there are.
 fn lines_of_records(chunks: [Text]) -> List<Int> {
