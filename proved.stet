@@ -19,7 +19,7 @@ pub type Outcome = fields(List<List<u8>>) | rejected(Reason)
 
 // Takes the steps, pushes what's left of the input, and reads to its end.
 pub fn read_in_steps(input: [u8], steps: [Step], options: Options) -> List<Kept> {
-  spec file = File { bytes: input, separator: options.separator, limit: options.max_record_bytes }
+  spec file = plain.file_of(input, options)
   spec expected = file.records(0, options.columns, none)
 
   // The records are the plain reader's, wherever the chunks are cut.
@@ -217,12 +217,13 @@ spec fn accepted(records: [plain.Record]) -> [plain.Record] {
   records.filter(record => record.outcome is :accepted(_))
 }
 
-// Whether a row starts at `at`, and all the quoting from there on is sound.
+// Whether a line starts at `at`, and there are only comments and soundly quoted rows from there on.
 spec fn is_sound_from(file: File, at: Int) -> Bool {
   decreases max(file.bytes.size - at, 0)
 
   if at < 0 or at >= file.bytes.size { return true }
-  file.piece(at).shape is :sound(_, _) and is_sound_from(file, file.piece(at).end)
+  file.piece(at).shape is :sound(_, _) | :broken(_, :comment)
+    and is_sound_from(file, file.piece(at).end)
 }
 
 // The rows are found with no limit, and only then measured.

@@ -74,8 +74,7 @@ pub fn Reader.new(options: Options = Options {}) -> Reader {
 
   claim result.input() == []
   claim every file: File {
-    result.could_read(file)
-        == (file.separator == options.separator and file.limit == options.max_record_bytes)
+    result.could_read(file) == (file == plain.file_of(file.bytes, options))
       and result.remaining(file) == file.records(0, options.columns, none)
   }
 

@@ -133,6 +133,7 @@ pub proof fn row_is_plain(mirror: Mirror, file: File, row: SourceRow, start: Int
     not file.is_too_long(row.to - row.from)
   require 0 <= start < file.bytes.size, file.text_start(start) == mirror.shift + row.from
   require start == 0 or is_line_break(file.bytes[start - 1])
+  require not plain.has_comment_byte(file.bytes, file.text_start(start), file.comment_byte)
   require row.is_sound(), end == file.bytes.size or is_line_break(file.bytes[end])
 
   claim piece.end == end + ending_size(file.bytes, end)
@@ -163,6 +164,7 @@ pub proof fn damage_is_plain(mirror: Mirror, file: File, from: Int, at: Int, sta
   require 0 <= start < file.bytes.size,
     file.text_start(start) == from,
     start == 0 or is_line_break(file.bytes[start - 1])
+  require not plain.has_comment_byte(file.bytes, from, file.comment_byte)
 
   claim if mirror.stray is some(first) and first < at { piece.shape is not :sound(_, _) }
   claim if file.is_too_long(at - from) or is_unclosed or is_trailing {

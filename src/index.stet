@@ -11,7 +11,7 @@ import ./batch {
 }
 import ./options { CommentByte, Separator, max_input_size }
 import ./records { Position, Span }
-import ./source_rows { SourceRow }
+import ./source_rows { SourceRow, has_copy }
 import ./syntax { Source }
 import ./totals { Totals }
 
@@ -59,7 +59,13 @@ spec fn Index.lists_window(self) -> Bool {
     and (every n in 0..@rows.size { sums_rows(@source, n, @rows[n]) })
     and lists_fields(@spans, @source, @source.count(:field_end, @size()))
     and @source.is_sound_to(@size())
+    and @has_no_comment(@size())
     and (@size() < @source.end() or @source.byte(@size() - 1) != '\r')
+}
+
+// Whether none of the rows that start before `end` is a comment.
+spec fn Index.has_no_comment(self, end: Int) -> Bool {
+  every at in 0..end { not @source.starts_comment(at, @comment_byte) }
 }
 
 spec fn Index.is_in_step(self) -> Bool {
@@ -126,10 +132,11 @@ pub simd fn Index.build(
   var filled = present
   var sound_size = window.size
   (@start, @line, @front, @after) = (start, line, 1, 0)
+  @source = proof_only(source)
   @rows.clear()
   loop {
     invariant batch.source == source and batch.start == at and batch.is_ready()
-    invariant sound_size == window.size and source.is_sound_to(at)
+    invariant sound_size == window.size and source.is_sound_to(at) and @has_no_comment(at)
     invariant filled == max(present, at)
     invariant every k in 0..filled { window[k] == source.bytes[k] }
     invariant lists_fields(@spans, source, source.count(:field_end, at))
@@ -166,9 +173,10 @@ pub simd fn Index.build(
     @rows.grow_to(Int(totals.first(batch.sum())) + 1, 0)
     batch.list_rows(edit @rows, upcoming)
     @rows[0] = 0
-    if @find_comment(window[..end], open_row) is some(comment) {
-      sound_size = min(sound_size, comment)
-    }
+
+    sound = window[..min(end, sound_size)]
+    proof syntax.count_grows(source, :row_end, sound.size, batch.end())
+    if @find_comment(sound, open_row, proof_only(at)) is some(comment) { sound_size = comment }
 
     if end == window.size or sound_size < window.size { break }
     batch.advance()
@@ -187,17 +195,40 @@ pub simd fn Index.build(
   }
 
   proof syntax.count_grows(source, :field_end, @size(), batch.end())
-  @source = proof_only(source)
   prove @tests_width() and @lists_window() and @is_in_step()
   sound_size == window.size
 }
 
 // Where the first comment starts in the text, looking at the rows from number `first_row` on. The
 // unfinished row counts too, since it may only be a comment's quote that keeps it open.
-inline fn Index.find_comment(self, text: [u8], first_row: Size) -> Size? {
+inline fn Index.find_comment(self, text: [u8], first_row: Size, checked: ProofOnly<Int>) -> Size? {
+  proved require @source.start == 0 and has_copy(text, 0, @source, 0, text.size)
+  proved require @source.count(:row_end, text.size) < @rows.size
+    and every n in 0..@rows.size { sums_rows(@source, n, @rows[n]) }
+  proved require 0 <= checked
+    and @has_no_comment(checked)
+    and first_row == @source.count(:row_end, checked)
+  claim @has_no_comment(result else text.size) and if result is some(at) { at < text.size }
+
   comment_byte = try @comment_byte
+  prove every at in checked..text.size { first_row <= @source.count(:row_end, at) } by {
+    syntax.count_grows(@source, :row_end, checked, at)
+  }
+
   for n in first_row..@rows.size {
+    invariant every at in 0..text.size {
+      if @source.starts_comment(at, comment_byte) { n <= @source.count(:row_end, at) }
+    }
+
     start = totals.first(@rows[n])
+    prove every at in 0..text.size {
+      if @source.starts_comment(at, comment_byte) {
+        start <= at and (start == at or n < @source.count(:row_end, at))
+      }
+    } by {
+      syntax.rows_are_in_order(@source, start, at)
+    }
+
     if text.get(start) == comment_byte { return start }
   }
 

@@ -103,8 +103,7 @@ pub fn NamedReader.new(wanted: [Wanted], options: Options = Options {}) -> Named
       and result.wanted() == wanted.map(one => one.spelling())
       and result.latest_header() is none
       and every file: File {
-        result.inner().could_read(file)
-            == (file.separator == options.separator and file.limit == options.max_record_bytes)
+        result.inner().could_read(file) == (file == plain.file_of(file.bytes, options))
           and result.inner().remaining(file) == file.records(0, :ragged, none)
       }
   }

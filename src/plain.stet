@@ -5,11 +5,22 @@
 part proofs/plain
 
 import ./cursor { State }
-import ./options { Columns, Positive, Separator, max_input_size }
+import ./options { Columns, CommentByte, Options, Positive, Separator, max_input_size }
 import ./records { Reason }
 
-pub spec data File { bytes: List<u8>, separator: Separator, limit: Positive? }
-  where bytes.size <= max_input_size
+pub spec data File {
+  bytes: List<u8>,
+  separator: Separator,
+  limit: Positive?,
+  comment_byte: CommentByte?,
+} where bytes.size <= max_input_size
+
+pub spec fn file_of(bytes: [u8], options: Options) -> File {
+  require bytes.size <= max_input_size
+
+  Options { separator, max_record_bytes, comment_byte, .. } = options
+  File { bytes, separator, limit: max_record_bytes, comment_byte }
+}
 
 pub spec data Record { start: Int, end: Int, line: Int, outcome: Outcome }
 pub spec type Outcome = accepted(List<List<u8>>) | rejected(Reason)
@@ -35,6 +46,11 @@ pub spec fn File.records(self, at: Int, columns: Columns, damage: Damage?) -> [R
     return @rejection(damage, at) + @records(end, columns, rest)
   }
 
+  if piece.shape is :broken(_, :comment) {
+    end = @record_end(@text_start(at), :comment)
+    return @parts(at, end, :comment) + @records(end, columns, none)
+  }
+
   // None of an overlong record's lines is tried as a row.
   if piece.shape is :broken(_, :too_long(limit)) {
     end = @record_end(@text_start(at), :field_start)
@@ -57,8 +73,8 @@ pub spec fn File.rejection(self, damage: Damage?, end: Int) -> [Record] {
   [Record { start, end, line: line_at(@bytes, start), outcome }]
 }
 
-// Where an overlong record ends, if it's in that state at `at`. If text follows a closing quote, it
-// ends before that text, and the rest of the line is damage.
+// Where a comment or an overlong record ends, if it's in that state at `at`. If text follows a
+// closing quote, it ends before that text, and the rest of the line is damage.
 pub spec fn File.record_end(self, at: Int, state: State) -> Int {
   opaque
 
@@ -73,7 +89,7 @@ pub spec fn File.record_end(self, at: Int, state: State) -> Int {
   @record_end(at + 1, state_after(state, @bytes[at], @separator))
 }
 
-// The rejections that an overlong record comes back in. Only the first has the reason.
+// The rejections that such a record comes back in. Only the first has the reason.
 pub spec fn File.parts(self, start: Int, end: Int, reason: Reason) -> [Record] {
   opaque
 
@@ -141,6 +157,10 @@ pub spec fn File.piece(self, start: Int) -> Piece {
   }
 
   from = @text_start(start)
+  if has_comment_byte(@bytes, from, @comment_byte) {
+    return Piece { end: @line_end(from, from), shape: :broken(from, :comment) }
+  }
+
   at = @stop(from, from)
   read = @progress(from, at)
   reason: Reason = if @limit is some(limit) and at - from > limit {
@@ -200,6 +220,8 @@ pub spec fn File.progress(self, from: Int, at: Int) -> Progress {
 pub spec fn Progress.after(self, byte: u8, at: Int, separator: u8) -> Progress {
   require 0 <= at < max_input_size
 
+  if @state is :comment { return self }
+
   value = @value + [byte]
   if @state is :quoted {
     if byte == '"' { Progress { ..self, state: :after_quote } } else { Progress { ..self, value } }
@@ -245,6 +267,10 @@ pub spec fn File.text_start(self, start: Int) -> Int {
 // Whether the bytes start with UTF-8's byte order mark.
 pub spec fn has_mark(bytes: [u8]) -> Bool {
   bytes.size >= 3 and bytes[0] == 0xEF and bytes[1] == 0xBB and bytes[2] == 0xBF
+}
+
+pub spec fn has_comment_byte(bytes: [u8], at: Int, comment_byte: u8?) -> Bool {
+  0 <= at < bytes.size and bytes[at] == comment_byte
 }
 
 pub spec fn is_line_break(byte: u8) -> Bool { byte == '\r' or byte == '\n' }

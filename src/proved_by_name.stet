@@ -16,7 +16,7 @@ pub fn read_by_name(
   steps: [Step],
   options: Options,
 ) -> List<NamedKept> fails ListError {
-  spec file = File { bytes: input, separator: options.separator, limit: options.max_record_bytes }
+  spec file = plain.file_of(input, options)
   spec names = wanted.map(one => one.spelling())
 
   // Each data row comes after a header, and its values are under their names in the latest one.

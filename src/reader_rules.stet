@@ -5,8 +5,8 @@ part of quotedfields
 // All that has been pushed.
 internal spec fn Reader.input(self) -> [u8] { @splitter.input() }
 
-// Whether that could be the whole input: it has this reader's separator and limit, it starts with
-// what has been pushed, and after `finish` it has no more.
+// Whether that could be the whole input: it has this reader's separator, limit and comment byte, it
+// starts with what has been pushed, and after `finish` it has no more.
 internal spec fn Reader.could_read(self, file: File) -> Bool { @splitter.could_read(file) }
 
 // The plain reader's records of that file, from where this reader has got to.
@@ -80,6 +80,7 @@ spec fn Reader.is_valid(self) -> Bool {
   @splitter.is_valid()
     and @index.is_valid()
     and @index.separator == @splitter.scanner.separator
+    and @index.comment_byte == @splitter.comment_byte
     and (if @columns is :exactly(count) { @index.width == count } else { @index.width is none })
     and (not @index.has_row()
       or (@splitter.follows(@index) and @damage is none and @columns is not :like_first))

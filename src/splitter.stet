@@ -461,7 +461,7 @@ pub inline fn Splitter.fields(self, position: Position) -> Fields {
 
 // Takes one step toward the front piece's end. Returns false if the input has run out.
 inline fn Splitter.scan_further(edit self, is_searching: Bool) -> Bool {
-  proved require @is_valid() and not @has_ending()
+  proved require @is_valid() and @knows_mark() and not @has_ending() and not @starts_comment()
   claim @is_valid() and (is_searching or not @gave_up())
   claim result or @holds_one_piece_at_most()
   claim if result {
@@ -500,6 +500,7 @@ inline fn Splitter.scan_further(edit self, is_searching: Bool) -> Bool {
 
 inline fn Splitter.pass_stray_quote(edit self, at: Int, is_searching: Bool) {
   proved require @is_valid() and not @has_ending() and @scanner.fault == :stray_quote(at)
+  proved require not @starts_comment()
   claim @is_valid() and (is_searching or not @gave_up()) and @steps_left() < (old self).steps_left()
 
   proof {
@@ -560,7 +561,7 @@ inline fn Splitter.end_last_row(edit self) {
 
 // Returns false if too little has come to tell whether the input starts with a mark.
 fn Splitter.pass_byte_order_mark(edit self) -> Bool {
-  proved require @is_valid() and @scanner.offset == 0
+  proved require @is_valid() and @scanner.offset == 0 and @shape is :sound
   claim @is_valid() and not @has_ending() and @steps_left() <= (old self).steps_left()
   claim if result { @knows_mark() } else { not @is_finished and @input().size < 3 }
 
@@ -579,13 +580,19 @@ pub fn Splitter.text_start(self) -> Int { max(@start, @mark_size) }
 
 inline fn Splitter.is_at_comment_byte(self) -> Bool {
   proved require @is_valid()
+  claim result == @starts_comment()
 
   @comment_byte is some(byte) and @bytes(@text_start(), @received()).first() == byte
 }
 
 // The scanner may have gone on into the comment, and taken its quotes for real ones.
 fn Splitter.start_comment(edit self) {
+  proved require @is_valid() and @knows_mark() and @starts_comment() and @shape is :sound
+  claim @is_valid() and @shape is :broken(field) and field.reason is :comment
+
+  proof open(self)
   @scanner.restart(@text_start(), @line)
+  @strays_end = proof_only(0)
   @break_field(:comment)
 }
 

@@ -18,6 +18,7 @@ pub spec fn Splitter.input(self) -> [u8] { @buffer.input }
 pub spec fn Splitter.could_read(self, file: File) -> Bool {
   file.separator == @scanner.separator
     and file.limit == @max_record_bytes
+    and file.comment_byte == @comment_byte
     and @input().is_prefix_of(file.bytes)
     and (not @is_finished or file.bytes.size == @input().size)
 }
@@ -41,7 +42,7 @@ spec fn Splitter.has_ending(self) -> Bool { @scanner.has_row() or @shape is :bro
 
 spec fn Splitter.knows_start(self) -> Bool {
   (@start == 0 or @may_start_at(@start))
-    and if @scanner.offset == 0 {
+    and if @scanner.offset == 0 and @shape is not :broken(_) {
       @start == 0
         and @mark_size == 0
         and @shape is :sound
@@ -102,12 +103,18 @@ pub spec fn Splitter.front_row(self) -> SourceRow {
   SourceRow { text: @scanner.text, from: @text_start(), to }
 }
 
+spec fn Splitter.starts_comment(self) -> Bool {
+  plain.has_comment_byte(@input(), @text_start(), @comment_byte)
+}
+
+// A piece that's still `sound` may be a comment that `peek` hasn't looked at yet.
 spec fn Splitter.has_true_shape(self) -> Bool {
   is_mid_line = 0 < @start < @input().size and not is_line_break(@input()[@start - 1])
   match @shape {
     :sound => not is_mid_line and @first_stray is none
-    :stray_quote(at) => not is_mid_line and @first_stray == at
+    :stray_quote(at) => not is_mid_line and not @starts_comment() and @first_stray == at
     :broken(field) => is_mid_line == (field.reason is :continued)
+      and (is_mid_line or @starts_comment() == (field.reason is :comment))
       and not @scanner.has_row()
       and @has_searched(field)
       and @has_true_reason(field)
@@ -183,7 +190,8 @@ pub spec fn Splitter.has_piece(self, piece: Piece) -> Bool {
     and piece.position.line == @line
     and piece.shape == @shape
     and if @shape is :sound {
-      piece.field_count == @front_row().field_count()
+      not @starts_comment()
+        and piece.field_count == @front_row().field_count()
         and piece.is_blank == (@front_row().from == @front_row().to)
     }
 }

@@ -81,6 +81,11 @@ pub spec fn Source.starts_row(self, at: Int) -> Bool {
   @start <= at and @byte(at - 1) is '\r' | '\n' and not @has(:cr_lf, at - 1) and not @in_quotes(at)
 }
 
+pub spec fn Source.starts_comment(self, at: Int, comment_byte: u8?) -> Bool {
+  opaque
+  @starts_row(at) and @byte(at) == comment_byte
+}
+
 // Fields are numbered from 0, across rows. Field n ends at the last offset that has no more than n
 // field ends before it.
 pub spec fn Source.end_of_field(self, n: Int) -> Int { @search_back(n, @end()) }

@@ -35,6 +35,7 @@ pub proof fn about_popped_row(index: Index) {
   require index.is_valid(), index.has_popped()
 
   claim index.is_built() and row.is_sound() and row.text.step_over(row.to) == index.cursor()
+  claim row.text.byte(row.from) != index.comment_byte
 
   unfold index.is_valid()
   about_index(index)

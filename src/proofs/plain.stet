@@ -13,6 +13,10 @@ pub proof fn records_cover(file: File, at: Int, columns: Columns, damage: Damage
     rest = Damage { start: at, field_start: at, reason: :continued }
     records_cover(file, end, columns, damage)
     records_cover(file, end, columns, rest)
+  } else if piece.shape is :broken(_, :comment) {
+    end = file.record_end(file.text_start(at), :comment)
+    parts_cover(file, at, end, :comment)
+    records_cover(file, end, columns, none)
   } else if piece.shape is :broken(_, :too_long(limit)) {
     end = file.record_end(file.text_start(at), :field_start)
     parts_cover(file, at, end, :too_long(limit))
@@ -83,21 +87,34 @@ pub proof fn reads_a_byte(file: File, from: Int, at: Int) {
 }
 
 // A limit changes nothing about a sound row that fits it, and a longer one still has the same end.
+// So does a comment.
 pub proof fn row_under_limit(file: File, start: Int) {
   spec (row, from) = (file.unlimited().piece(start), file.text_start(start))
   spec stop = file.unlimited().stop(from, from)
 
-  require 0 <= start < file.bytes.size, row.shape is :sound(_, _)
+  require 0 <= start < file.bytes.size, row.shape is :sound(_, _) | :broken(_, :comment)
 
-  claim if file.is_too_long(stop - from) {
+  claim if row.shape is :broken(_, :comment) {
+    file.piece(start).shape is :broken(_, :comment) and file.record_end(from, :comment) == row.end
+  } else if file.is_too_long(stop - from) {
     file.piece(start).shape is :broken(_, :too_long(_))
       and file.record_end(from, :field_start) == row.end
   } else {
     file.piece(start) == row
   }
 
+  comment_ends_with_line(file, from, from)
   stop_under_limit(file, from, from)
   record_ends_at_stop(file, from, from)
+}
+
+// Whatever the limit, a comment ends where its line does.
+pub proof fn comment_ends_with_line(file: File, from: Int, at: Int) {
+  require 0 <= from <= at <= file.bytes.size
+  decreases file.bytes.size - at
+  claim file.record_end(at, :comment) == file.unlimited().line_end(from, at)
+
+  if at < file.bytes.size { comment_ends_with_line(file, from, at + 1) }
 }
 
 proof fn stop_under_limit(file: File, from: Int, at: Int) {

@@ -46,7 +46,8 @@ proof fn indexed_row_is_next(reader: Reader, rows: Index) {
 
   require reader.index.has_row(), reader.splitter.follows(rows), rows.is_valid(), rows.has_popped()
   require rows.start + row.from == reader.next_line_start(),
-    rows.separator == reader.index.separator
+    rows.separator == reader.index.separator,
+    rows.comment_byte == reader.index.comment_byte
 
   claim every file: File {
     if reader.could_read(file) {
@@ -74,7 +75,7 @@ proof fn piece_is_judged(reader: Reader, piece: Piece, file: File) {
   splitter.piece_is_plain(reader.splitter, piece, file)
 }
 
-// Outside damage, a piece opens some, starts an overlong record, or is the next record.
+// Outside damage, a piece opens some, starts a record that's skipped, or is the next record.
 proof fn piece_is_next(reader: Reader, piece: Piece) {
   spec (columns, position) = (reader.columns, piece.position)
   spec outcome = outcome_of(piece, columns, reader.splitter.front_row().values())
@@ -85,8 +86,8 @@ proof fn piece_is_next(reader: Reader, piece: Piece) {
   claim every file: File {
     if reader.could_read(file) {
       reader.remaining(file)
-        == if piece.shape is :broken(field) and field.reason is :too_long(_) {
-          end = file.record_end(file.text_start(position.start), :field_start)
+        == if piece.shape is :broken(field) and skipping_state(field.reason) is some(state) {
+          end = file.record_end(file.text_start(position.start), state)
           file.parts(position.start, end, field.reason) + file.records(end, columns, none)
         } else if piece.shape is :broken(field) {
           file.records(position.end, columns, plain_damage(Damage { position, field }))

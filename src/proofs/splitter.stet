@@ -208,7 +208,7 @@ proof fn broken_piece_is_plain(splitter: Splitter, field: BrokenField, file: Fil
   }
 
   row = splitter.front_row()
-  if field.reason is not :continued {
+  if field.reason is not :continued | :comment {
     front_row_is_read(splitter, file)
     agreement.damage_is_plain(splitter.mirror(), file, row.from, row.to, splitter.start)
   }
@@ -220,7 +220,7 @@ pub proof fn indexed_row_is_plain(splitter: Splitter, rows: Index, file: File) {
   spec start = rows.start + row.from
 
   require splitter.follows(rows), splitter.could_read(file), rows.is_valid(), rows.has_popped()
-  require rows.separator == file.separator
+  require rows.separator == file.separator, rows.comment_byte == file.comment_byte
 
   claim start < file.bytes.size
     and file.piece(start) == plain.Piece {

@@ -69,6 +69,19 @@ pub proof fn steps_back(text: Source, at: Int) {
   claim text.has(:row_end, end) == text.starts_row(at)
 }
 
+pub proof fn rows_are_in_order(text: Source, a: Int, b: Int) {
+  require text.starts_row(a), text.starts_row(b)
+  claim (a < b) == (text.count(:row_end, a) < text.count(:row_end, b))
+  claim (a == b) == (text.count(:row_end, a) == text.count(:row_end, b))
+
+  if a == b { return }
+
+  (earlier, later) = (min(a, b), max(a, b))
+  steps_back(text, later)
+  count_grows(text, :row_end, earlier, text.step_back(later))
+  count_grows(text, :row_end, text.step_back(later), later)
+}
+
 pub proof fn field_starts_at(text: Source, at: Int) {
   require text.starts_field(at), at <= text.end()
   claim text.start_of_field(text.count(:field_end, at)) == at
