@@ -1,6 +1,6 @@
 // The package's main rules, claimed of a caller that reads a whole input through the public calls.
 
-part src/proved_by_name
+part src/proved_by_name, src/proved_comments
 
 import ./quotedfields {
   Columns, ListError, NamedReader, NamedRecord, Options, Position, Positive, Reader, Reason, Record,
@@ -33,6 +33,11 @@ pub fn read_in_steps(input: [u8], steps: [Step], options: Options) -> List<Kept>
       and record.position.end == record.position.start + record.raw.size
   }
 
+  // No comment, or piece of one, comes back as a row.
+  claim every record in result {
+    record.outcome is :rejected(_) or starts_data_line(file, record.position.start)
+  }
+
   // No input crashes or hangs the reader.
   claim never panics
   claim terminates
@@ -55,6 +60,7 @@ pub fn read_in_steps(input: [u8], steps: [Step], options: Options) -> List<Kept>
   read_some(edit reader, edit kept, input.size, proof_only(file), proof_only(expected))
   proof {
     plain.records_cover(file, 0, options.columns, none)
+    no_comment_is_accepted(file, 0, options.columns, none)
     plain.covers_are_short(expected, 0, input.size, expected.size)
     raws_join(kept, expected, input, kept.size)
   }

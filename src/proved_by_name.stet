@@ -29,6 +29,9 @@ pub fn read_by_name(
   // Every byte comes back in exactly one record, in order and with its true position.
   claim if succeeds { are_in_order(result, input) and end_of(result) == input.size }
 
+  // No comment, or piece of one, comes back as a header or a data row.
+  claim if succeeds { are_data_lines(result, file) }
+
   // No input crashes or hangs the reader.
   claim never panics
   claim terminates
@@ -36,6 +39,7 @@ pub fn read_by_name(
   var reader = NamedReader.new(wanted, options), kept = List<NamedKept>(), at: Size = 0
   proof {
     plain.records_cover(file, 0, :ragged, none)
+    no_comment_is_accepted(file, 0, :ragged, none)
     if is_sound_from(file.unlimited(), 0) { only_table_rows_are_accepted(file, 0, :ragged) }
   }
 
@@ -101,7 +105,14 @@ spec fn are_table_rows(kept: [NamedKept], file: File) -> Bool {
   }
 }
 
-// Whether one of the rows from `at` on has that start and end. The rows are found with no limit.
+spec fn are_data_lines(kept: [NamedKept], file: File) -> Bool {
+  opaque
+  every record in kept {
+    record.outcome is :rejected or starts_data_line(file, record.position.start)
+  }
+}
+
+// Whether a row or a comment from `at` on has that start and end. They're found with no limit.
 spec fn is_table_row(file: File, at: Int, start: Int, end: Int) -> Bool {
   opaque
 
@@ -125,6 +136,8 @@ spec fn has_read_by_name(reader: NamedReader, kept: [NamedKept], file: File) -> 
     and follow_headers(kept, reader.wanted())
     and are_in_order(kept, file.bytes)
     and plain.cover(reader.inner().remaining(file), end_of(kept), file.bytes.size)
+    and are_data_lines(kept, file)
+    and accept_no_comment(reader.inner().remaining(file), file)
     and if is_sound_from(file.unlimited(), 0) {
       are_table_rows(kept, file) and accept_table_rows(reader.inner().remaining(file), file, 0)
     }
@@ -153,6 +166,7 @@ fn read_some_by_name(
     proof {
       (shown, after) = (reader.inner().shown()[0], reader.inner().remaining(file))
       step_covers(file, before, shown, after, end_of(kept))
+      step_accepts_no_comment(file, before, shown, after)
       if is_sound_from(file.unlimited(), 0) { step_stays_in_table(file, before, shown, after) }
     }
 
@@ -222,6 +236,21 @@ proof fn step_covers(
 
   if shown.outcome is :accepted(values) and Positive.of(values.size) is some(width) {
     plain.records_cover(file, shown.end, :exactly(width), none)
+  }
+}
+
+proof fn step_accepts_no_comment(
+  file: File,
+  before: [plain.Record],
+  shown: plain.Record,
+  after: [plain.Record],
+) {
+  require accept_no_comment(before, file), plain_names.is_step(file, before, [shown], after)
+  claim shown.outcome is :rejected(_) or starts_data_line(file, shown.start)
+  claim accept_no_comment(after, file)
+
+  if shown.outcome is :accepted(values) and Positive.of(values.size) is some(width) {
+    no_comment_is_accepted(file, shown.end, :exactly(width), none)
   }
 }
 
