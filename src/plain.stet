@@ -2,7 +2,7 @@
 // at a time, and shares only types with the package. None of it is built, so tests/plain.tests has
 // another for the tests to run.
 
-part proofs/plain
+part proofs/plain, proofs/plain_moves
 
 import ./cursor { State }
 import ./options { Columns, CommentByte, Options, Positive, Separator, max_input_size }

@@ -50,3 +50,112 @@ proof fn parts_are_rejected(file: File, start: Int, end: Int, reason: Reason) {
     parts_are_rejected(file, file.part_end(start, end), end, :continued)
   }
 }
+
+// Putting a comment after a row or another comment changes none of the accepted rows' values,
+// whatever the limit. The quoting stays sound, so that holds for any number of comments.
+pub proof fn comment_changes_no_row(
+  file: File,
+  commented: File,
+  added: Insertion,
+  columns: Columns,
+) {
+  require is_sound_from(file.unlimited(), 0), is_table_row(file, 0, added.row_start, added.at)
+  require adds_comment(file, commented, added)
+  claim outcomes(accepted(commented.records(0, columns, none)))
+    == outcomes(accepted(file.records(0, columns, none)))
+  claim is_sound_from(commented.unlimited(), 0)
+
+  rows_stay(file, commented, added, 0, columns)
+  limit_only_drops_long_rows(file, 0, columns)
+  limit_only_drops_long_rows(commented, 0, columns)
+}
+
+// A comment's line, and its place, which is the end of the row or comment at `row_start`.
+pub spec data Insertion { row_start: Int, at: Int, line: List<u8> }
+
+spec fn Insertion.shift(self, at: Int) -> Int {
+  if at < @at { 0 } else { @line.size }
+}
+
+// A comment that ends in CR can't go just before an LF, since the two would be one line ending.
+spec fn adds_comment(file: File, commented: File, added: Insertion) -> Bool {
+  0 < added.at < file.bytes.size
+    and commented == File { ..file, bytes: commented.bytes }
+    and commented.bytes == file.bytes[..added.at] + added.line + file.bytes[added.at..]
+    and is_comment_line(added.line, file.comment_byte)
+    and not (added.line.last() == '\r' and file.bytes[added.at] == '\n')
+}
+
+spec fn is_comment_line(line: [u8], comment_byte: u8?) -> Bool {
+  line.size >= 2
+    and line[0] == comment_byte
+    and line[line.size - 1] is '\r' | '\n'
+    and every at in 0..text_size(line) { line[at] is not '\r' | '\n' }
+}
+
+spec fn text_size(line: [u8]) -> Int {
+  line.size - if line is [.., '\r', '\n'] { 2 } else { 1 }
+}
+
+spec fn outcomes(records: [plain.Record]) -> [plain.Outcome] {
+  records.map(record => record.outcome)
+}
+
+proof fn rows_stay(file: File, commented: File, added: Insertion, at: Int, columns: Columns) {
+  spec moved = at + added.shift(at)
+
+  require adds_comment(file, commented, added), 0 <= at, is_sound_from(file.unlimited(), at)
+  require at >= added.at or is_table_row(file, at, added.row_start, added.at)
+  decreases max(file.bytes.size - at, 0)
+
+  claim outcomes(rows_that_fit(commented, moved, columns))
+    == outcomes(rows_that_fit(file, at, columns))
+  claim is_sound_from(commented.unlimited(), moved)
+
+  if at >= file.bytes.size { return }
+
+  row = file.unlimited().piece(at)
+  if at < added.at { table_row_is_later(file, at, added.row_start, added.at) }
+  row_stays(file, commented, added, at)
+  if row.end == added.at { comment_is_passed(file, commented, added) }
+  rows_stay(file, commented, added, row.end, columns)
+  rows_stay(file, commented, added, row.end, row.columns_after(columns))
+}
+
+proof fn table_row_is_later(file: File, at: Int, start: Int, end: Int) {
+  require is_sound_from(file.unlimited(), at), is_table_row(file, at, start, end)
+  decreases max(file.bytes.size - at, 0)
+  claim 0 <= at < file.bytes.size and file.unlimited().piece(at).end <= end
+  claim end == file.bytes.size or plain.follows_line_ending(file.bytes, end)
+
+  next = file.unlimited().piece(at).end
+  plain.whole_piece_ends(file.unlimited(), at)
+  if start != at or end != next { table_row_is_later(file, next, start, end) }
+}
+
+proof fn row_stays(file: File, commented: File, added: Insertion, at: Int) {
+  require adds_comment(file, commented, added), 0 <= at < file.bytes.size
+  require is_sound_from(file.unlimited(), at)
+  require at >= added.at
+    or (file.unlimited().piece(at).end <= added.at
+      and plain.follows_line_ending(file.bytes, added.at))
+  claim plain.is_same_piece(file.unlimited(), commented.unlimited(), at, added.shift(at))
+
+  end = if at < added.at { added.at } else { file.bytes.size }
+  plain.piece_moves(file.unlimited(), commented.unlimited(), at, end, added.shift(at))
+}
+
+proof fn comment_is_passed(file: File, commented: File, added: Insertion) {
+  spec end = added.at + added.line.size
+
+  require adds_comment(file, commented, added), plain.follows_line_ending(file.bytes, added.at)
+
+  claim is_sound_from(commented.unlimited(), added.at) == is_sound_from(commented.unlimited(), end)
+  claim every columns: Columns {
+    rows_that_fit(commented, added.at, columns) == rows_that_fit(commented, end, columns)
+  }
+
+  plain.line_goes_on(commented.unlimited(), added.at, added.at, added.at + text_size(added.line))
+  prove commented.unlimited().piece(added.at)
+    == plain.Piece { end, shape: :broken(added.at, :comment) }
+}
