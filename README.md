@@ -44,8 +44,17 @@ Pass options as in `Reader.new(Options { separator: ';' })`.
 | `separator` | `','` | Any byte but a quote, CR or LF. |
 | `columns` | `:like_first` | How many fields a row needs: as many as the first accepted row, `:exactly(n)`, or `:ragged` for any number. Give the number if you know it, since recovery relies on it. |
 | `max_record_bytes` | none | Rejects longer records. There's no limit unless you set one, so set it for input that you don't trust, or one unclosed quote can make the reader hold all that follows. Allow about 20 times the limit for its memory, and see its cost under Damage. |
+| `comment_byte` | none | Sets aside the lines that start with it. Any ASCII byte but a quote, CR, LF or the separator. |
 
 Rows end at LF, CR LF or CR. A UTF-8 byte order mark is kept out of the first field.
+
+## Comments
+With `Options { comment_byte: '#' }`, a line that starts with `#` is a comment, up to and including its line ending. Each comes back by itself, rejected with the reason `comment`. Its quotes and separators mean nothing, and it never sets the width. Only a byte order mark at the input's start may come before the byte, so ` #1`, `"#2"` and `3,#z` are data.
+
+- **A header such as `#id,name` or a row such as `#1042,Ann` is then a comment too.** Quote that first field, or choose another byte.
+- **A line inside a quoted value is never a comment,** so an address can have a line such as `#4, High St`.
+- **A comment that's over `max_record_bytes` comes in parts,** the first `comment` and the rest `continued`. So `continued` is only damage if what it continues is.
+- **A comment is never a believable row.** A search after damage takes it into that rejection, and goes on.
 
 ## Reading by name
 A `NamedReader` finds the header under any titles, and follows the columns when exports are joined end to end. Give it the columns that you want, and then any options.
@@ -80,6 +89,7 @@ Bo, absent
 
 - **Names** match when their bytes are equal, ignoring a leading byte order mark, then spaces and tabs at either end, and ASCII case. `new` fails with a `ListError` if your list has no required name, an empty one or two that match.
 - **The header** is the first soundly quoted row within the limit that has every required name. Looking goes on past one that isn't as wide as `:exactly(n)` says (`wrong_field_count`), or that has a wanted name twice (`duplicate_column`). Other sound rows before it are `before_header`. The reasons under Damage come inside `:damaged(…)`, and that includes `wrong_field_count`.
+- **A comment** has the reason `:comment`, outside `:damaged(…)`, both before the header and after it. It's never a header or the nearest row. The later parts of one that's over the limit are `:damaged(:continued)`.
 - **A data row** needs the header's width, unless you chose `:ragged`. `value(name)` gives a value's bytes without a copy, and `value_at(place)` does so by its place in your list, from 0. They give none if the header lacks that optional column or a ragged row is too short. Its field `row` has the position, the bytes and the fields by number.
 - **A later header** is a row that would be accepted and has just the header's names, each as often, in any order. The rows after it follow its order.
 - **If no header turns up,** `missing_header()` gives the `line` of the nearest row and the required `names` that it lacks. Ask once you've read the last record.
@@ -100,7 +110,7 @@ It has these limits:
 | `too_long` | | That whole record, to its first line ending outside quotes |
 | `continued` | | The next part of a rejection that's over `max_record_bytes` |
 
-A believable row is one row that starts a line, has sound quoting and has the expected number of fields. A quote in a field that doesn't start with one, as in `5" disk`, is always damage.
+A believable row is one row that starts a line, isn't a comment, has sound quoting and has the expected number of fields. A quote in a field that doesn't start with one, as in `5" disk`, is always damage.
 
 A record that passes the limit before any of its fields has broken ends where it would with no limit, and none of its lines is tried as a row. It comes back in parts, each of at most the limit and a line ending. So in a file with sound quoting, every row that you're given is a real one, whatever the limit. If text follows a closing quote past the limit, the search for a believable row starts on the next line.
 
@@ -129,20 +139,25 @@ The gap between the columns is the caller's own loop. The reader holds 80 to 150
 
 The benchmark also reads every column through a `NamedReader`. By place, that takes up to a quarter longer than the first column here. With just the sizes it takes up to 1.4 times as long, or twice for the short numbers. Asking by name adds about 3 ns a value, and about 20 if the name isn't spelled as in your list, or shares a hash with another there. Rows before the header take about 100 ns each if they're short. A row that may be a later header has its names sorted, which takes 60 ms for 100,000.
 
-There are two ways through the input. Stretches of sound rows go through an index (src/index.stet), which works on eight blocks at once and is built as `push` copies the chunk. The first row, damage, rows of over about 64 KB and chunks of under 512 bytes go through a scanner (src/scanner.stet) that takes a block at a time, at half the speed or less. A processor with only AVX2 gets about the scanner's speed from both. A record that's over the limit is skipped a byte at a time (src/cursor.stet), at 300 to 600 MB a second.
+With a comment byte, the customers' sizes take the same 25 ms if one line in 10,000 is a comment. They take 36 ms at one in 100, and 75 ms at one in 10.
+
+There are two ways through the input. Stretches of sound rows go through an index (src/index.stet), which works on eight blocks at once and is built as `push` copies the chunk. The first row, damage, rows among frequent comments, rows of over about 64 KB and chunks of under 512 bytes go through a scanner (src/scanner.stet) that takes a block at a time, at half the speed or less. A processor with only AVX2 gets about the scanner's speed from both. A record that's over the limit is skipped a byte at a time (src/cursor.stet), at 300 to 600 MB a second. Comments go that way too.
 
 ## What's proved
-These hold for every input and all options, through both the index and the scanner. proved.stet states the first five, and `push` and `next` state the last.
+These hold for every input and all options, through both the index and the scanner. `push` and `next` state the last, and proved.stet and src/proved_comments.stet state the rest.
 - **The records are a plain byte-by-byte reader's,** wherever the chunks are cut and however many records you read between them. That covers their positions, lines, bytes, field values and reasons.
 - **Every byte comes back in exactly one record,** in order and with its true position.
 - **A separator or a line break inside quotes never splits a field.** Once a field opens with a quote, all up to its closing quote is read as one value, with doubled quotes made single. This is about records within the limit. It doesn't hold in one that has a broken field, or during the search that follows, since then each line is tried as a new row.
-- **In a file with sound quoting, a limit makes up no row and costs none that fits.** The accepted records are just those of the table's rows that fit the limit and have the expected width. The table's rows, and whether its quoting is sound, are what the plain reader finds with no limit.
+- **In a file with sound quoting, a limit makes up no row and costs none that fits.** The accepted records are just those of the table's rows that fit the limit and have the expected width. The table's rows, and whether its quoting is sound, are what the plain reader finds with no limit. It may have comments between its rows.
+- **No comment, or piece of one, comes back as a row.** Every accepted row starts a line, and not with the comment byte.
+- **Putting comments between the rows of a file with sound quoting changes no accepted row's values,** and adds or loses no row, whatever the limit. The one exception is a comment that ends in CR just before a blank line's LF, since those two bytes are then one line ending.
 - **No input crashes or hangs the reader,** short of running out of memory.
 - **The reader lets go of input.** If you read until `next` is false, the next `push` keeps the chunk and at most twice what hasn't yet come back in a record, plus 2 bytes. Under a limit, that's at most the chunk and `4 * max_record_bytes + 22` bytes.
 
 For a `NamedReader`, src/proved_by_name.stet states these, in the words of src/plain_names.stet. Its `value`, `push` and `next` state the rest.
 - **A value is the field under its name in the latest header before its row,** whether you ask by name or by place. No data row comes before a header.
 - **In a file with sound quoting, every header and data row is a whole row of the table,** whatever the limit. So no line inside a quoted value is taken for one.
+- **No comment, or piece of one, is a header or a data row.**
 - **Every byte comes back in exactly one record, no input crashes or hangs it, and it lets go of input** just as a `Reader` does.
 
 The plain reader is src/plain.stet, which is the file to read if you doubt a rule. On the way to it, src/syntax.stet says what each byte means, and the scanner and the index are each proved to find just that: the quote state that each block starts with, the ends of fields and rows, and the doubled and misplaced quotes. None of their counts wraps or carries into another. The lemmas are in src/proofs/ and src/agreement.stet.
@@ -153,7 +168,7 @@ These are only tested:
 - **Which rows a `NamedReader` takes for headers, accepts or rejects,** and that this doesn't depend on the chunks. The same goes for its reasons, `missing_header()` and which lists it refuses. tests/named_rules.tests compares it with a plain model on generated exports.
 - **All of the reader's memory.** The proof counts the input that's kept, and not spare room or the lists of rows and fields. test/memory.stet streams 32 MB at a time, and allows the process 4 MB of growth. test/long_note.stet streams one record of 100 MB under a 1 MB limit, and allows 20 MB. test/headers.sh allows the same for headers of up to a million names, and for one that never comes.
 - **Time.** Large hostile inputs finish quickly, even a byte at a time, and sound rows do go through the index.
-- That a record is ready as soon as its end is known, `texts()`, and the wording of the reasons.
+- That a record is ready as soon as its end is known, which comment bytes are refused, `texts()`, and the wording of the reasons.
 
 The tests also compare the built reader with a second plain one, in tests/plain.tests. test/importer.sh checks that a project with `must only panic explicitly` can import the package and use every public function.
 
