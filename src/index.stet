@@ -211,10 +211,6 @@ inline fn Index.find_comment(self, text: [u8], first_row: Size, checked: ProofOn
   claim @has_no_comment(result else text.size) and if result is some(at) { at < text.size }
 
   comment_byte = try @comment_byte
-  prove every at in checked..text.size { first_row <= @source.count(:row_end, at) } by {
-    syntax.count_grows(@source, :row_end, checked, at)
-  }
-
   for n in first_row..@rows.size {
     invariant every at in 0..text.size {
       if @source.starts_comment(at, comment_byte) { n <= @source.count(:row_end, at) }

@@ -65,6 +65,7 @@ pub proof fn comment_changes_no_row(
     == outcomes(accepted(file.records(0, columns, none)))
   claim is_sound_from(commented.unlimited(), 0)
 
+  // Both tables have the same rows that fit, and those are each file's accepted records.
   rows_stay(file, commented, added, 0, columns)
   limit_only_drops_long_rows(file, 0, columns)
   limit_only_drops_long_rows(commented, 0, columns)
@@ -129,7 +130,6 @@ proof fn table_row_is_later(file: File, at: Int, start: Int, end: Int) {
   claim end == file.bytes.size or plain.follows_line_ending(file.bytes, end)
 
   next = file.unlimited().piece(at).end
-  plain.whole_piece_ends(file.unlimited(), at)
   if start != at or end != next { table_row_is_later(file, next, start, end) }
 }
 
@@ -156,6 +156,4 @@ proof fn comment_is_passed(file: File, commented: File, added: Insertion) {
   }
 
   plain.line_goes_on(commented.unlimited(), added.at, added.at, added.at + text_size(added.line))
-  prove commented.unlimited().piece(added.at)
-    == plain.Piece { end, shape: :broken(added.at, :comment) }
 }

@@ -590,7 +590,6 @@ fn Splitter.start_comment(edit self) {
   proved require @is_valid() and @knows_mark() and @starts_comment() and @shape is :sound
   claim @is_valid() and @shape is :broken(field) and field.reason is :comment
 
-  proof open(self)
   @scanner.restart(@text_start(), @line)
   @strays_end = proof_only(0)
   @break_field(:comment)

@@ -58,7 +58,7 @@ spec fn File.text_end(self, start: Int) -> Int {
   if has_comment_byte(@bytes, from, @comment_byte) { @next_break(from) } else { @stop(from, from) }
 }
 
-pub proof fn whole_piece_ends(file: File, start: Int) {
+proof fn whole_piece_ends(file: File, start: Int) {
   spec (from, to) = (file.text_start(start), file.text_end(start))
 
   require file.is_whole_piece(start)
@@ -80,11 +80,8 @@ pub proof fn piece_moves(a: File, b: File, start: Int, end: Int, shift: Int) {
 
   (from, to) = (a.text_start(start), a.text_end(start))
   whole_piece_ends(a, start)
-  prove has_moved_through(a, b, from, to, shift)
   prove ending_size(b.bytes, to + shift) == ending_size(a.bytes, to)
-  if has_comment_byte(a.bytes, from, a.comment_byte) {
-    line_goes_on(b, from + shift, from + shift, to + shift)
-  } else {
+  if not has_comment_byte(a.bytes, from, a.comment_byte) {
     stop_moves(a, b, from, from, shift)
     progress_moves(a, b, from, to, shift)
   }

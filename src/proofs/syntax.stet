@@ -74,12 +74,7 @@ pub proof fn rows_are_in_order(text: Source, a: Int, b: Int) {
   claim (a < b) == (text.count(:row_end, a) < text.count(:row_end, b))
   claim (a == b) == (text.count(:row_end, a) == text.count(:row_end, b))
 
-  if a == b { return }
-
-  (earlier, later) = (min(a, b), max(a, b))
-  steps_back(text, later)
-  count_grows(text, :row_end, earlier, text.step_back(later))
-  count_grows(text, :row_end, text.step_back(later), later)
+  if a != b { steps_back(text, max(a, b)) }
 }
 
 pub proof fn field_starts_at(text: Source, at: Int) {
