@@ -144,29 +144,33 @@ With a comment byte, the customers' sizes take the same 25 ms if one line in 10,
 There are two ways through the input. Stretches of sound rows go through an index (src/index.stet), which works on eight blocks at once and is built as `push` copies the chunk. The first row, damage, rows among frequent comments, rows of over about 64 KB and chunks of under 512 bytes go through a scanner (src/scanner.stet) that takes a block at a time, at half the speed or less. A processor with only AVX2 gets about the scanner's speed from both. A record that's over the limit is skipped a byte at a time (src/cursor.stet), at 300 to 600 MB a second. Comments go that way too.
 
 ## What's proved
-These hold for every input and all options, through both the index and the scanner. `push` and `next` state the last, and proved.stet and src/proved_comments.stet state the rest.
-- **The records are a plain byte-by-byte reader's,** wherever the chunks are cut and however many records you read between them. That covers their positions, lines, bytes, field values and reasons.
+These hold for every input and all options. The *plain reader* is src/plain.stet, which reads a byte at a time, and is the file to read if you doubt a rule.
+- **The records are the plain reader's,** wherever the chunks are cut and however many records you read between them. That covers their positions, lines, bytes, field values and reasons.
 - **Every byte comes back in exactly one record,** in order and with its true position.
-- **A separator or a line break inside quotes never splits a field.** Once a field opens with a quote, all up to its closing quote is read as one value, with doubled quotes made single. This is about records within the limit. It doesn't hold in one that has a broken field, or during the search that follows, since then each line is tried as a new row.
-- **In a file with sound quoting, a limit makes up no row and costs none that fits.** The accepted records are just those of the table's rows that fit the limit and have the expected width. The table's rows, and whether its quoting is sound, are what the plain reader finds with no limit. It may have comments between its rows.
-- **No comment, or piece of one, comes back as a row.** Every accepted row starts a line, and not with the comment byte.
-- **Putting comments between the rows of a file with sound quoting changes no accepted row's values,** and adds or loses no row, whatever the limit. The one exception is a comment that ends in CR just before a blank line's LF, since those two bytes are then one line ending.
+- **A separator or a line break inside quotes never splits a field.** Once a field opens with a quote, all up to its closing quote is one value, with doubled quotes made single. This is about records within the limit. It doesn't hold in one that has a broken field, or during the search that follows, since then each line is tried as a new row.
+- **In a file with sound quoting, you get just the table's rows that fit the limit and have the expected width.** So a limit makes up no row. But if the first row is over the limit, a later one sets the default width.
+- **No accepted row starts with a comment, or inside one.** After a lost closing quote, a comment can still end up inside a value.
+- **Putting comments between the rows of a file with sound quoting changes no accepted row's values,** and adds or loses no row, whatever the limit. The exception is a comment that ends in CR just before a blank line's LF, since those two bytes are then one line ending.
 - **No input crashes or hangs the reader,** short of running out of memory.
-- **The reader lets go of input.** If you read until `next` is false, the next `push` keeps the chunk and at most twice what hasn't yet come back in a record, plus 2 bytes. Under a limit, that's at most the chunk and `4 * max_record_bytes + 22` bytes.
+- **The reader lets go of input.** If you read until `next` is false, then after the next `push` it keeps that chunk, and at most twice the input that hadn't yet come back in a record, plus 2 bytes. Under a limit, that's at most the chunk and `4 * max_record_bytes + 22` bytes.
 
-For a `NamedReader`, src/proved_by_name.stet states these, in the words of src/plain_names.stet. Its `value`, `push` and `next` state the rest.
+These hold for a `NamedReader`. A header here is a row that it gave you as one, so they don't say that it notices every header.
 - **A value is the field under its name in the latest header before its row,** whether you ask by name or by place. No data row comes before a header.
 - **In a file with sound quoting, every header and data row is a whole row of the table,** whatever the limit. So no line inside a quoted value is taken for one.
-- **No comment, or piece of one, is a header or a data row.**
-- **Every byte comes back in exactly one record, no input crashes or hangs it, and it lets go of input** just as a `Reader` does.
+- **No header or data row starts with a comment, or inside one.**
+- **Every byte comes back in exactly one record,** in order and with its true `start` and `end`.
+- **No input crashes or hangs it, and it lets go of input** just as a `Reader` does.
 
-The plain reader is src/plain.stet, which is the file to read if you doubt a rule. On the way to it, src/syntax.stet says what each byte means, and the scanner and the index are each proved to find just that: the quote state that each block starts with, the ends of fields and rows, and the doubled and misplaced quotes. None of their counts wraps or carries into another. The lemmas are in src/proofs/ and src/agreement.stet.
+A file has *sound quoting* if the plain reader, with no limit, finds no misplaced or unclosed quote in it. The rows that it then finds are *the table's rows*. **Quotes in a comment don't count, so with a comment byte, those may not be the rows that were exported.** If the row `#1042,"hi` goes on for more lines, it's a comment of one line, and the lines after it can be accepted as rows or headers, even with no damage reported.
+
+The claims are in proved.stet, src/proved_comments.stet and src/proved_by_name.stet, and on each reader's `push` and `next`, and on `value`. They cover both the index and the scanner. The lemmas are in src/proofs/ and src/agreement.stet.
 
 These are only tested:
 - **That a valid table reads back as it was written.** The proof shows that the reader accepts just the rows that the plain reader does, and not that those are all the valid ones. tests/overlong.tests also writes tables and reads them under a limit, and expects each overlong row back as one `too_long` part and then `continued` ones.
 - **That recovery saves the good rows.** The proof shows that it follows the plain reader's rule, and not that the rule is a good one. tests/recovery.tests damages long generated tables, and expects every other row back. It leaves out damage in the first row or in two rows running, and a row after damage that starts with a quoted separator or line break.
-- **Which rows a `NamedReader` takes for headers, accepts or rejects,** and that this doesn't depend on the chunks. The same goes for its reasons, `missing_header()` and which lists it refuses. tests/named_rules.tests compares it with a plain model on generated exports.
-- **All of the reader's memory.** The proof counts the input that's kept, and not spare room or the lists of rows and fields. test/memory.stet streams 32 MB at a time, and allows the process 4 MB of growth. test/long_note.stet streams one record of 100 MB under a 1 MB limit, and allows 20 MB. test/headers.sh allows the same for headers of up to a million names, and for one that never comes.
+- **Which rows a `NamedReader` takes for headers, accepts or rejects,** and that this doesn't depend on the chunks. The same goes for its reasons, its line numbers, `missing_header()` and which lists it refuses. tests/named_rules.tests compares it with a plain model on generated exports.
+- **That a comment changes no row if it's before the first row or after the last,** or if you read by name.
+- **All of the reader's memory.** The proof counts the input that's kept, and not spare room or the lists of rows and fields. test/memory.stet streams 32 MB at a time, and allows the process 4 MB of growth. test/long_note.stet streams one record of 100 MB under a 1 MB limit, and allows 20 MB. test/headers.sh allows the same, under that limit, for headers of up to a million names and for one that never comes.
 - **Time.** Large hostile inputs finish quickly, even a byte at a time, and sound rows do go through the index.
 - That a record is ready as soon as its end is known, which comment bytes are refused, `texts()`, and the wording of the reasons.
 
