@@ -48,3 +48,43 @@ README.md or NOTES.md already gave these, and I saw each:
 5. **A later header that isn't noticed puts values in the wrong columns.** `id,name,city\n1,Ann,York\nname,id,town\nBo,2,Ely\n` gives the id `Bo`, and rejects nothing. A byte order mark before `"name","id"` does the same after one rejection, and so does joining to an export that has no last line ending.
 6. **A lost quote can give a wrong row.** `a,b\n1,"Ann\n# 5"\n2,Bo\n` accepts a value with the comment in it, and rejects nothing. `a,b\n1,4 High St\nFlat 2,York"\n` accepts the address cut short.
 7. **A long comment looks like damage.** With a limit of 10, the second part of `# checked by hand\n` prints as "more of the damaged record before it". This bears on the open question in NOTES.md.
+
+## 2027-01-07, at 245157b
+A second review, of what the first left out. One small bug, in time. No record broke a rule, and nothing crashed. The first review's bug is still open.
+
+### What I tried
+All of it went through projects that added the package with `stet add`. They aren't committed.
+- 3,000 generated inputs (184 MB), each with six random orders of calls. These had empty pushes, `record` again after `push` or `finish`, `finish` twice, and a reader that was copied midway. Every record matched a reading a byte at a time, and was ready just as early.
+- The same inputs in a build without AVX-512, and 375 of them in JavaScript. All agreed.
+- One stream of 5.4 GB and 5.4 billion lines. Its positions stayed right, and its memory stayed level.
+- Time for callers that read nothing until the end, or one record a push, in all three builds. Also lists of up to 5,000 names, and the benchmark.
+- 19,399 small tables with one quote taken out, to see which good rows were lost.
+- By hand: README.md's examples, importers with proved guards, an importer's release, the demo piped into itself, data that looks like a header, and the wording of the reasons.
+
+### Bugs
+**1. With a long list of names, a file of repeated headers takes a minute where other files take a second.** It's minor, since the input is contrived and few lists are that long. The time still grows in step with the input. But anyone who can upload a file can cause it, and `max_record_bytes` doesn't help.
+
+The list requires `id`, and has `c0`, `c1` and so on as optional. The limit is 1,000,000, and the chunks are 64 KB. The input is `id\n` over and over.
+
+The right time is about that of the same input with a short list. Rules 5 and 10 in NOTES.md say that no input takes time out of proportion to its size, and README.md gives no cost for a long list.
+
+| Size | Optional names | `id\n` over and over | One `id\n`, then `77\n` over and over |
+|-|-|-|-|
+| 100 MB | 0 | 2.8 s | 0.6 s |
+| 100 MB | 1,000 | 65 s | 0.8 s |
+| 8 MB | 5,000 | 25 s | 0.05 s |
+
+### For the owner to decide
+Each of these follows the rules as they're written, but could hurt a user.
+
+README.md doesn't warn of these:
+1. **In a valid file, one data row can swap the values of every row after it.** With both names required, `name,email\nAnn,a@x\nEmail,Name\nBo,b@x\n` gives the name `b@x` and the email `Bo`, and rejects nothing. The third line is a later header, and anyone who fills in those two fields of a form could write it. It happens by chance too. `0,1\n1,0\n0,1\n1,0\n` is four headers and no data, and `word\nsword\nWord\nward\n` loses the row `Word`.
+2. **A line of account details can be taken for the header.** With only `date` required, `Date,2027-01-07\namount,date\n12.50,2027-01-05\n` gives the dates `amount` and `12.50`, and rejects nothing. If the widths differ, every row is rejected. Requiring more names avoids it.
+3. **A lost opening quote can cost good rows too,** if its value ends with a separator or a line break. README.md only says so of a closing quote. With a limit of 15, `id,note\n1,York\n"\n2,Hull\n3,Ely\n4,Rye\n5,Bath\n` accepts `1,York` and loses the other four rows.
+4. **An empty sheet can give a row.** A byte order mark alone is accepted as one empty field with ragged columns or exactly one, and is otherwise a `blank_line`.
+5. **Two messages can mislead.** With `id` and `name` required, `id,5" size,name\n1,2,3\n` says that "no row has any of the columns", as does a header that's over the limit. With a limit of 15, `a,b\n1,"x\ny"zzzzzzzzzzzzzzz\n` says that the quote at byte 6 isn't closed, though it is. With no limit, that's `text_after_quote`.
+
+NOTES.md gives these, and I saw each:
+
+6. **With ragged columns, a blank line is a data row.** By name, `id,name\n1,Ann\n\n` ends with a row whose required `id` is empty and whose required `name` is absent.
+7. **UTF-16 is accepted as rows.** `id,name\n1,Ann\n2,Bo\n` in UTF-16 gives a `Reader` three rows with NULs in their values, and only the last byte is rejected.
