@@ -163,6 +163,26 @@ test "a byte order mark before a quote is damage, except at the start" {
     == [:header(0, 13, "id|name"), damaged(13, 26, :stray_quote(16)), :row(26, 31, "Bo|2|-")]
 }
 
+test "a joined export's header can have a mark before its opening quote" {
+  input = "\u{FEFF}\"id\",\"name\"\n\"1\",\"Ann\"\n\u{FEFF}\"name\",\"id\"\n\"Bo\",\"2\"\n"
+  expect seen(input) == [
+    :header(0, 15, "id|name"),
+    :row(15, 25, "1|Ann|-"),
+    :header(25, 40, "name|id"),
+    :row(40, 49, "2|Bo|-"),
+  ]
+}
+
+test "a joined log's opening comment isn't data after its mark" {
+  input = "id,name\n1,Ann\n\u{FEFF}# Logger 7, rev 2\n2,Bo\n"
+  expect seen(input, Options { comment_byte: '#' }) == [
+    :header(0, 8, "id|name"),
+    :row(8, 14, "1|Ann|-"),
+    :bad(14, 35, :comment),
+    :row(35, 40, "2|Bo|-"),
+  ]
+}
+
 test "a joined export with different names isn't noticed" {
   expect seen("id,name,town\nname,id,city\n")
     == [:header(0, 13, "id|name|town"), :row(13, 26, "name|id|-")]
