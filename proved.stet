@@ -1,6 +1,6 @@
 // The package's main rules, claimed of a caller that reads a whole input through the public calls.
 
-part src/proved_by_name, src/proved_comments
+part src/proved_by_name, src/proved_comments, src/proved_joins
 
 import ./quotedfields {
   Columns, ListError, NamedReader, NamedRecord, Options, Position, Positive, Reader, Reason, Record,

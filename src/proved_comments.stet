@@ -2,11 +2,14 @@
 
 part of proved
 
-// Whether a line starts there, and not with the comment byte.
+// Whether a line starts there, and not with the comment byte or with a mark and then that byte.
 spec fn starts_data_line(file: File, start: Int) -> Bool {
   0 <= start < file.bytes.size
     and (start == 0 or file.bytes[start - 1] is '\r' | '\n')
-    and if file.bytes.get(file.text_start(start)) is some(first) { first != file.comment_byte }
+    and file.bytes[start] != file.comment_byte
+    and if file.bytes[start..] is [0xEF, 0xBB, 0xBF, next, ..] and next == file.comment_byte {
+      start > 0 and file.separator is 0xEF | 0xBB | 0xBF
+    }
 }
 
 spec fn accept_no_comment(records: [plain.Record], file: File) -> Bool {

@@ -1,8 +1,9 @@
 // Byte order marks after the input's start, where exports are joined. The answers here don't come
 // from the plain reader.
 
-import quotedfields { Options, Reason }
-import ./helpers { read_in_chunks }
+import quotedfields { NamedReader, Options, Reason }
+import random { Rng }
+import ./helpers { Outcome, read_in_chunks }
 
 // Each has its record's start and end.
 type Seen = row(Int, Int, Text) | bad(Int, Int, Reason)
@@ -53,4 +54,79 @@ test "a mark is data before other bytes, inside a value and in a later field" {
     :row(11, 21, "2|x\n{mark}"),
     :bad(21, 30, :stray_quote(26)),
   ]
+}
+
+// `outcomes` has what each record should give.
+type Exports { input: Text = "", outcomes: List<Outcome> = [] }
+
+fn Exports.add_line(edit self, edit rng: Rng, text: Str, take outcome: Outcome) {
+  @input.add(text + ["\n", "\r\n", "\r"][rng.below(3)])
+  @outcomes.push(outcome)
+}
+
+fn Exports.add_row(edit self, edit rng: Rng, values: [Text], quotes_first: Bool) {
+  var cells = List<Text>()
+  for place, value in values {
+    is_quoted = (place == 0 and quotes_first) or value.contains("\n") or rng.chance(0.3)
+    cells.push(if is_quoted { `"` + value.replace(`"`, `""`) + `"` } else { value })
+  }
+
+  @add_line(edit rng, cells.join(","), :fields(values.map(value => copy value.bytes)))
+}
+
+// Each export opens with a comment or a quoted name, and most have a mark before that. Each value
+// ends with its column's name, and many have marks that have to stay.
+fn joined_exports(edit rng: Rng) -> Exports {
+  var made = Exports {}, names: List<Text> = ["id", "name", "note"]
+  leads = ["", "", mark, "a\n{mark}", "\n{mark}#", "\n{mark}\"", "{mark}\"\n"]
+  for _ in 0..6 {
+    if rng.chance(0.8) { made.input.add(mark) }
+    has_comment = rng.chance(0.5)
+    if has_comment {
+      made.add_line(edit rng, any_comment(edit rng), :rejected(:comment))
+    }
+
+    rng.shuffle(edit names)
+    made.add_row(edit rng, names, quotes_first: not has_comment)
+    for _ in 0..rng.below(if rng.chance(0.5) { 3 } else { 150 }) {
+      values = names.map(name => "{leads[rng.below(leads.size)]}my {name}")
+      made.add_row(edit rng, values, quotes_first: false)
+    }
+  }
+
+  made
+}
+
+fn any_comment(edit rng: Rng) -> Text { ["#", "#a,b,c", "#,\"", "# 5\" disk"][rng.below(4)] }
+
+// The long exports reach the index.
+test "joined exports read back as they were written, wherever they're cut" (seed: u64) {
+  var rng = random.new(seed)
+  made = joined_exports(edit rng)
+  options = Options { ..hash_comments, max_record_bytes: [none, some(60), some(900)][rng.below(3)] }
+  for chunk_size in [1, 2 + rng.below(50), 512 + rng.below(3000), made.input.size] {
+    expect read_in_chunks(made.input, chunk_size, options).map(record => record.outcome)
+      == made.outcomes
+  }
+}
+
+test "by name, the values of joined exports stay in their columns" (seed: u64) {
+  var rng = random.new(seed), headers = 0
+  var reader = NamedReader.new([:required("id"), :required("name")], hash_comments)
+
+  // The last byte shows that a CR before it has no LF to wait for.
+  input = joined_exports(edit rng).input + "#"
+  for chunk in input.bytes.chunks(1 + rng.below(2000)) {
+    reader.push(chunk)
+    while reader.next() {
+      match reader.record() {
+        :header(_) => headers += 1
+        :accepted(row) =>
+          expect ["id", "name"].all(name => (row.value(name) else []).ends_with(name))
+        :rejected(bad) => expect bad.reason == :comment
+      }
+    }
+  }
+
+  expect headers == 6
 }

@@ -1,0 +1,51 @@
+// The rule for joined exports, claimed of the plain reader. `read_in_steps` gives just its records.
+
+part of proved
+
+// An export with sound quoting gives the same rows after other lines as it does alone, whatever the
+// limit. If it starts with a byte order mark, a quote or a comment has to come next.
+pub proof fn joining_changes_no_row(export: File, joined: File, join: Int, columns: Columns) {
+  require is_sound_from(export.unlimited(), 0), is_joined_at(export, joined, join)
+  claim outcomes(accepted(joined.records(join, columns, none)))
+    == outcomes(accepted(export.records(0, columns, none)))
+  claim is_sound_from(joined.unlimited(), join)
+
+  joined_rows_stay(export, joined, join, 0, columns)
+  limit_only_drops_long_rows(export, 0, columns)
+  limit_only_drops_long_rows(joined, join, columns)
+}
+
+spec fn is_joined_at(export: File, joined: File, join: Int) -> Bool {
+  joined == File { ..export, bytes: joined.bytes }
+    and plain.follows_line_ending(joined.bytes, join)
+    and joined.bytes[join..] == export.bytes
+    and if export.bytes is [0xEF, 0xBB, 0xBF, ..] {
+      export.separator is not 0xEF | 0xBB | 0xBF
+        and export.bytes.get(3) is some(next)
+        and (next == '"' or next == export.comment_byte)
+    }
+}
+
+proof fn joined_rows_stay(export: File, joined: File, join: Int, at: Int, columns: Columns) {
+  require is_joined_at(export, joined, join), 0 <= at, is_sound_from(export.unlimited(), at)
+  decreases max(export.bytes.size - at, 0)
+
+  claim outcomes(rows_that_fit(joined, join + at, columns))
+    == outcomes(rows_that_fit(export, at, columns))
+  claim is_sound_from(joined.unlimited(), join + at)
+
+  if at >= export.bytes.size { return }
+
+  row = export.unlimited().piece(at)
+  joined_row_stays(export, joined, join, at)
+  joined_rows_stay(export, joined, join, row.end, columns)
+  joined_rows_stay(export, joined, join, row.end, row.columns_after(columns))
+}
+
+proof fn joined_row_stays(export: File, joined: File, join: Int, at: Int) {
+  require is_joined_at(export, joined, join), 0 <= at < export.bytes.size
+  require is_sound_from(export.unlimited(), at)
+  claim plain.is_same_piece(export.unlimited(), joined.unlimited(), at, join)
+
+  plain.piece_moves(export.unlimited(), joined.unlimited(), at, export.bytes.size, join)
+}
