@@ -17,6 +17,7 @@
 11. A comment never reaches me as a row or a header.
 12. Putting comments between the rows of an undamaged file changes none of the rows that I get, except for their positions.
 13. If I give no comment byte, no line is a comment, and the option costs me no speed.
+14. A joined export's opening quote or comment is read as one, with or without a byte order mark before it. A mark inside a quoted value stays in it.
 
 ## Other rules
 - Fields are bytes. Nothing is trimmed or checked as UTF-8, so Windows-1252 passes through, and UTF-16 has to be converted first. A space before an opening quote or after a closing one is damage.
@@ -29,7 +30,8 @@
 - A soundly quoted row is never searched. So one lost quote may cost good rows, when the next quote is followed by a separator or a line break.
 - A field of several lines that lost its opening quote is read as separate rows, each judged by itself. So its row can be accepted with the value cut short.
 - There's no default limit. Without one, a quote that never closes holds back what follows, until the next quote or the end of the input.
-- `max_record_bytes` doesn't count a row's line ending, or a byte order mark at the input's start. The mark of a joined export does count, and stays in its header's first name as written.
+- `max_record_bytes` doesn't count a row's line ending, or a byte order mark that's in no field. Any other mark does count, so one before a joined export's unquoted name counts, and stays in that name as written.
+- A line that a search tries starts a record, for the rule on marks. A later part of an overlong record or of a line that the limit cut doesn't.
 - A record that passes the limit before any of its fields has broken ends where it would with no limit, and all of it is rejected. It comes back in parts, the first `too_long` and the rest `continued`. Each has at most the limit's bytes and a line ending, wherever the chunks are cut. What follows is read as usual, with no search.
 - A stray quote doesn't break its field, so an overlong record that has one is `too_long` and is kept whole.
 - Text after a closing quote breaks the field within the limit if that quote is within it. Otherwise the search starts on the line after that quote's, and what it passes is `continued`.

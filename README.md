@@ -46,10 +46,10 @@ Pass options as in `Reader.new(Options { separator: ';' })`.
 | `max_record_bytes` | none | Rejects longer records. There's no limit unless you set one, so set it for input that you don't trust, or one unclosed quote can make the reader hold all that follows. Allow about 20 times the limit for its memory, and see its cost under Damage. |
 | `comment_byte` | none | Sets aside the lines that start with it. Any ASCII byte but a quote, CR, LF or the separator. |
 
-Rows end at LF, CR LF or CR. A UTF-8 byte order mark is kept out of the first field.
+Rows end at LF, CR LF or CR. A UTF-8 byte order mark at the input's start is in that record's bytes, but in no field. So is one that starts a later record just before a quote or the comment byte, as where exports are joined, unless the separator is one of the mark's three bytes. Any other mark is data.
 
 ## Comments
-With `Options { comment_byte: '#' }`, a line that starts with `#` is a comment, up to and including its line ending. Each comes back by itself, rejected with the reason `comment`. Its quotes and separators mean nothing, and it never sets the width. Only a byte order mark at the input's start may come before the byte, so ` #1`, `"#2"` and `3,#z` are data.
+With `Options { comment_byte: '#' }`, a line that starts with `#` is a comment, up to and including its line ending. Each comes back by itself, rejected with the reason `comment`. Its quotes and separators mean nothing, and it never sets the width. Only a byte order mark may come before the byte, so ` #1`, `"#2"` and `3,#z` are data.
 
 - **A header such as `#id,name` or a row such as `#1042,Ann` is then a comment too.** Quote that first field, or choose another byte.
 - **A line inside a quoted value is never a comment,** so an address can have a line such as `#4, High St`.
@@ -96,7 +96,7 @@ Bo, absent
 
 It has these limits:
 - **A joined export with different names isn't noticed.** If its width fits, its header comes back as data, and its rows are read in the earlier order.
-- **Nor is one whose header is damaged or over the limit.** That header is rejected, and its rows are read in the earlier order. A byte order mark before a quote is damage except at the input's start, so strip the marks when you join exports that quote their names.
+- **Nor is one whose header is damaged or over the limit.** That header is rejected, and its rows are read in the earlier order.
 - **After a broken field, a line inside a value can be taken for a header,** and the rows after it then follow that line's order.
 - **It keeps a copy of the header's names.** Any one header fits in 20 times the limit. An input that's built to be the worst, with both a name and a row of commas that fill the limit, takes 23 times.
 
@@ -149,8 +149,9 @@ These hold for every input and all options. The *plain reader* is src/plain.stet
 - **Every byte comes back in exactly one record,** in order and with its true position.
 - **A separator or a line break inside quotes never splits a field.** Once a field opens with a quote, all up to its closing quote is one value, with doubled quotes made single. This is about records within the limit. It doesn't hold in one that has a broken field, or during the search that follows, since then each line is tried as a new row.
 - **In a file with sound quoting, you get just the table's rows that fit the limit and have the expected width.** So a limit makes up no row. But if the first row is over the limit, a later one sets the default width.
-- **No accepted row starts with a comment, or inside one.** After a lost closing quote, a comment can still end up inside a value.
+- **No accepted row starts with a comment, or inside one,** even if the comment follows a byte order mark. After a lost closing quote, a comment can still end up inside a value.
 - **Putting comments between the rows of a file with sound quoting changes no accepted row's values,** and adds or loses no row, whatever the limit. The exception is a comment that ends in CR just before a blank line's LF, since those two bytes are then one line ending.
+- **An export with sound quoting gives the same rows when it's joined after other lines as it does alone,** whatever the limit, if the reader comes to it at the start of a record and expects the same width. If it has a byte order mark, a quote or the comment byte has to come next.
 - **No input crashes or hangs the reader,** short of running out of memory.
 - **The reader lets go of input.** If you read until `next` is false, then after the next `push` it keeps that chunk, and at most twice the input that hadn't yet come back in a record, plus 2 bytes. Under a limit, that's at most the chunk and `4 * max_record_bytes + 22` bytes.
 
@@ -163,7 +164,7 @@ These hold for a `NamedReader`. A header here is a row that it gave you as one, 
 
 A file has *sound quoting* if the plain reader, with no limit, finds no misplaced or unclosed quote in it. The rows that it then finds are *the table's rows*. **Quotes in a comment don't count, so with a comment byte, those may not be the rows that were exported.** If the row `#1042,"hi` goes on for more lines, it's a comment of one line, and the lines after it can be accepted as rows or headers, even with no damage reported.
 
-The claims are in proved.stet, src/proved_comments.stet and src/proved_by_name.stet, and on each reader's `push` and `next`, and on `value`. They cover both the index and the scanner. The lemmas are in src/proofs/ and src/agreement.stet.
+The claims are in proved.stet, src/proved_comments.stet, src/proved_joins.stet and src/proved_by_name.stet, and on each reader's `push` and `next`, and on `value`. They cover both the index and the scanner. The lemmas are in src/proofs/ and src/agreement.stet.
 
 These are only tested:
 - **That a valid table reads back as it was written.** The proof shows that the reader accepts just the rows that the plain reader does, and not that those are all the valid ones. tests/overlong.tests also writes tables and reads them under a limit, and expects each overlong row back as one `too_long` part and then `continued` ones.

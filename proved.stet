@@ -203,20 +203,20 @@ pub proof fn limit_only_drops_long_rows(file: File, at: Int, columns: Columns) {
   row = file.unlimited().piece(at)
   plain.row_under_limit(file, at)
   if file.piece(at).shape is :broken(_, reason) {
-    no_part_is_accepted(file, at, row.end, reason)
+    no_part_is_accepted(file, at, file.text_start(at), row.end, reason)
     limit_only_drops_long_rows(file, row.end, columns)
   } else {
     limit_only_drops_long_rows(file, row.end, row.columns_after(columns))
   }
 }
 
-proof fn no_part_is_accepted(file: File, start: Int, end: Int, reason: Reason) {
+proof fn no_part_is_accepted(file: File, start: Int, from: Int, end: Int, reason: Reason) {
+  require start <= from
   decreases max(end - start, 0)
-  claim accepted(file.parts(start, end, reason)) == []
+  claim accepted(file.parts(start, from, end, reason)) == []
 
-  if start < end {
-    no_part_is_accepted(file, file.part_end(start, end), end, :continued)
-  }
+  cut = file.part_end(from, end)
+  if start < end { no_part_is_accepted(file, cut, cut, end, :continued) }
 }
 
 spec fn accepted(records: [plain.Record]) -> [plain.Record] {

@@ -200,7 +200,8 @@ pub simd fn Index.build(
 }
 
 // Where the first comment starts in the text, looking at the rows from number `first_row` on. The
-// unfinished row counts too, since it may only be a comment's quote that keeps it open.
+// unfinished row counts too, since it may only be a comment's quote that keeps it open. A comment
+// may start with a byte order mark, which is EF BB BF.
 inline fn Index.find_comment(self, text: [u8], first_row: Size, checked: ProofOnly<Int>) -> Size? {
   proved require @source.start == 0 and has_copy(text, 0, @source, 0, text.size)
   proved require @source.count(:row_end, text.size) < @rows.size
@@ -219,13 +220,19 @@ inline fn Index.find_comment(self, text: [u8], first_row: Size, checked: ProofOn
     start = totals.first(@rows[n])
     prove every at in 0..text.size {
       if @source.starts_comment(at, comment_byte) {
-        start <= at and (start == at or n < @source.count(:row_end, at))
+        start <= at
+          and (at == start
+            or (at == start + 3 and @source.has_mark(start))
+            or n < @source.count(:row_end, at))
       }
     } by {
-      syntax.rows_are_in_order(@source, start, at)
+      syntax.comment_is_in_row(@source, at, comment_byte)
+      syntax.rows_are_in_order(@source, start, if @source.starts_row(at) { at } else { at - 3 })
     }
 
-    if text.get(start) == comment_byte { return start }
+    first = text.get(start) else break
+    if first == comment_byte { return start }
+    if first == 0xEF and text.be32(start) == 0xEFBB_BF00 + u32(comment_byte) { return start }
   }
 
   none

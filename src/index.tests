@@ -51,12 +51,13 @@ test "no row is listed at or after a misplaced quote" {
 test "no row is listed at or after a comment" {
   first_row = each("", any_padding() + each("\n", "\r\n"))
   var index = Index.new(',', '#')
-  expect not index.load(first_row + each("#", "#b\n", "#,\"b\n") + "e\n".repeat(each(0, 3000)))
+  comment = each("#", "#b\n", "#,\"b\n", "\u{FEFF}#b\n")
+  expect not index.load(first_row + comment + "e\n".repeat(each(0, 3000)))
   expect index.size() == first_row.size
 }
 
 test "a comment byte that doesn't start a row doesn't stop the index" {
-  window = "a#,#\n\"#\n#\"\n".repeat(1000)
+  window = each("a#,#\n\"#\n#\"\n", "\u{FEFF}a#\n\"\n\u{FEFF}#\"\n").repeat(1000)
   var index = Index.new(',', '#')
   expect index.load(window)
   expect index.size() == window.size

@@ -13,7 +13,8 @@ pub data Options {
   separator: Separator = ',',
   columns: Columns = :like_first,
 
-  // Bounds the reader's memory. A record's line ending and a byte order mark aren't counted.
+  // Bounds the reader's memory. A record's line ending isn't counted, nor is a byte order mark
+  // that's in no field.
   max_record_bytes: Positive? = none,
 
   // A line that starts with this, outside a quoted value, is rejected as a `comment`.

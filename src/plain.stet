@@ -35,26 +35,26 @@ pub spec fn File.records(self, at: Int, columns: Columns, damage: Damage?) -> [R
   decreases max(@bytes.size - at, 0)
 
   if at < 0 or at >= @bytes.size { return @rejection(damage, at) }
-  piece = @piece(at)
+  (piece, from) = (@piece(at), @text_start(at))
   outcome = piece.outcome(columns)
 
   // Damage takes in each line until a believable row, and is given in parts if it's over the limit.
   if damage is some(open) and outcome is :rejected(_) {
-    end = @line_end(@text_start(at), @text_start(at))
+    end = @line_end(from, from)
     if not @is_too_long(end - open.start) { return @records(end, columns, damage) }
     rest = Damage { start: at, field_start: at, reason: :continued }
     return @rejection(damage, at) + @records(end, columns, rest)
   }
 
   if piece.shape is :broken(_, :comment) {
-    end = @record_end(@text_start(at), :comment)
-    return @parts(at, end, :comment) + @records(end, columns, none)
+    end = @record_end(from, :comment)
+    return @parts(at, from, end, :comment) + @records(end, columns, none)
   }
 
   // None of an overlong record's lines is tried as a row.
   if piece.shape is :broken(_, :too_long(limit)) {
-    end = @record_end(@text_start(at), :field_start)
-    return @parts(at, end, :too_long(limit)) + @records(end, columns, none)
+    end = @record_end(from, :field_start)
+    return @parts(at, from, end, :too_long(limit)) + @records(end, columns, none)
   }
 
   if piece.shape is :broken(field_start, reason) {
@@ -89,22 +89,24 @@ pub spec fn File.record_end(self, at: Int, state: State) -> Int {
   @record_end(at + 1, state_after(state, @bytes[at], @separator))
 }
 
-// The rejections that such a record comes back in. Only the first has the reason.
-pub spec fn File.parts(self, start: Int, end: Int, reason: Reason) -> [Record] {
+// The rejections that such a record comes back in. Only the first has the reason. Its text starts
+// at `from`, after any mark.
+pub spec fn File.parts(self, start: Int, from: Int, end: Int, reason: Reason) -> [Record] {
   opaque
 
+  require start <= from
   decreases max(end - start, 0)
 
   if start >= end { return [] }
-  cut = @part_end(start, end)
+  cut = @part_end(from, end)
   [Record { start, end: cut, line: line_at(@bytes, start), outcome: :rejected(reason) }]
-    + @parts(cut, end, :continued)
+    + @parts(cut, cut, end, :continued)
 }
 
 // A part has as much as the limit allows, and the line ending that follows, if one does.
-pub spec fn File.part_end(self, start: Int, end: Int) -> Int {
+pub spec fn File.part_end(self, from: Int, end: Int) -> Int {
   limit = @limit else return end
-  full = @text_start(start) + limit
+  full = from + limit
   min(end, full + ending_size(@bytes, full))
 }
 
@@ -261,12 +263,29 @@ pub spec fn File.is_too_long(self, size: Int) -> Bool { @limit is some(limit) an
 pub spec fn File.unlimited(self) -> File { File { ..self, limit: none } }
 
 pub spec fn File.text_start(self, start: Int) -> Int {
-  if start == 0 and has_mark(@bytes) { 3 } else { start }
+  if skips_mark(@bytes, start, @separator, @comment_byte) { start + 3 } else { start }
 }
 
-// Whether the bytes start with UTF-8's byte order mark.
-pub spec fn has_mark(bytes: [u8]) -> Bool {
-  bytes.size >= 3 and bytes[0] == 0xEF and bytes[1] == 0xBB and bytes[2] == 0xBF
+// Whether there's a mark at `at` that's in no field. That's one at the input's start, or one that
+// starts a line and has a quote or the comment byte after it.
+pub spec fn skips_mark(bytes: [u8], at: Int, separator: u8, comment_byte: u8?) -> Bool {
+  opaque
+
+  claim if result { has_mark(bytes, at) }
+
+  has_mark(bytes, at)
+    and (at == 0
+      or (is_line_break(bytes[at - 1])
+        and separator is not 0xEF | 0xBB | 0xBF
+        and (bytes.get(at + 3) == '"' or has_comment_byte(bytes, at + 3, comment_byte))))
+}
+
+// Whether UTF-8's byte order mark is at `at`.
+pub spec fn has_mark(bytes: [u8], at: Int) -> Bool {
+  0 <= at <= bytes.size - 3
+    and bytes[at] == 0xEF
+    and bytes[at + 1] == 0xBB
+    and bytes[at + 2] == 0xBF
 }
 
 pub spec fn has_comment_byte(bytes: [u8], at: Int, comment_byte: u8?) -> Bool {

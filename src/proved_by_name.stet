@@ -293,7 +293,7 @@ proof fn only_table_rows_are_accepted(file: File, at: Int, columns: Columns) {
   plain.row_under_limit(file, at)
 
   if file.piece(at).shape is :broken(_, reason) {
-    no_part_is_accepted(file, at, row.end, reason)
+    no_part_is_accepted(file, at, file.text_start(at), row.end, reason)
     only_table_rows_are_accepted(file, row.end, columns)
   } else {
     only_table_rows_are_accepted(file, row.end, row.columns_after(columns))

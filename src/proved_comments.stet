@@ -32,7 +32,7 @@ proof fn no_comment_is_accepted(file: File, at: Int, columns: Columns, damage: p
     no_comment_is_accepted(file, file.line_end(from, from), columns, rest)
   } else if piece.shape is :broken(_, reason) and reason is :comment | :too_long(_) {
     end = file.record_end(from, if reason is :comment { :comment } else { :field_start })
-    parts_are_rejected(file, at, end, reason)
+    parts_are_rejected(file, at, from, end, reason)
     no_comment_is_accepted(file, end, columns, none)
   } else if piece.shape is :broken(field_start, reason) {
     no_comment_is_accepted(file, piece.end, columns, plain.Damage {
@@ -45,13 +45,13 @@ proof fn no_comment_is_accepted(file: File, at: Int, columns: Columns, damage: p
   }
 }
 
-proof fn parts_are_rejected(file: File, start: Int, end: Int, reason: Reason) {
+proof fn parts_are_rejected(file: File, start: Int, from: Int, end: Int, reason: Reason) {
+  require start <= from
   decreases max(end - start, 0)
-  claim every record in file.parts(start, end, reason) { record.outcome is :rejected(_) }
+  claim every record in file.parts(start, from, end, reason) { record.outcome is :rejected(_) }
 
-  if start < end {
-    parts_are_rejected(file, file.part_end(start, end), end, :continued)
-  }
+  cut = file.part_end(from, end)
+  if start < end { parts_are_rejected(file, cut, cut, end, :continued) }
 }
 
 // Putting a comment after a row or another comment changes none of the accepted rows' values,

@@ -13,7 +13,8 @@ internal spec fn Reader.could_read(self, file: File) -> Bool { @splitter.could_r
 internal spec fn Reader.remaining(self, file: File) -> [plain.Record] {
   if @skipped is some(Skipped { cursor, reason }) and 0 <= cursor.at <= file.bytes.size {
     end = file.record_end(cursor.at, cursor.state)
-    return file.parts(@splitter.start, end, reason) + file.records(end, @columns, none)
+    return file.parts(@splitter.start, @splitter.text_start(), end, reason)
+      + file.records(end, @columns, none)
   }
 
   file.records(@next_line_start(), @columns, plain_damage(@damage))

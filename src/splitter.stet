@@ -33,7 +33,7 @@ const min_useful_size = 1024
 const index_pause = 16_384
 
 const line_break = ascii_set("\r\n")
-const byte_order_mark: [u8; 3] = [0xEF, 0xBB, 0xBF]
+const mark_size = 3
 
 // A broken piece has no fields.
 pub data Piece { position: Position, shape: Shape, field_count: Int, is_blank: Bool }
@@ -54,7 +54,7 @@ pub type Splitter {
   pub readonly max_record_bytes: Positive?,
   pub readonly comment_byte: CommentByte?,
   pub readonly buffer: Buffer = Buffer.new(),
-  mark_size: Int = 0,
+  mark_end: Int = 0,  // Of the latest byte order mark that's in no field.
   batch_size: BatchSize = min_batch_size,
 
   index_from: Int = 0,     // The index isn't tried on a row before this, except on a push.
@@ -193,7 +193,7 @@ fn Splitter.window_size(self, available: Int) -> Int {
 
 // The index leaves a byte order mark to the scanner, and also whatever that has already found.
 fn Splitter.can_index(self) -> Bool {
-  @start > 0 and not @scanner.has_row() and @scanner.fault is none and @shape is :sound
+  @start > @mark_end and not @scanner.has_row() and @scanner.fault is none and @shape is :sound
 }
 
 // The window is the `size` bytes at `start`, once `incoming` is added.
@@ -278,7 +278,7 @@ pub inline fn Splitter.peek(edit self, is_searching: Bool) -> Piece? {
     not @is_finished or (@start == @input().size and not @gave_up())
   }
 
-  if @scanner.offset == 0 and @shape is :sound and not @pass_byte_order_mark() { return none }
+  if @shape is :sound and not @pass_byte_order_mark() { return none }
   if @is_at_comment_byte() and @shape is :sound { @start_comment() }
 
   while not @scanner.has_row() and @shape is not :broken(_) {
@@ -356,7 +356,8 @@ pub inline fn Splitter.advance_if_simple(edit self, field_count: Int) -> Positio
     identical(self, old self)
   }
 
-  if not @scanner.has_row() or @shape is not :sound or @is_at_comment_byte() { return none }
+  if not @scanner.has_row() or @shape is not :sound { return none }
+  if @starts_with_mark() != false or @is_at_comment_byte() { return none }
   proof front_row_ends(self)
 
   row = @scanner.front_row()
@@ -370,28 +371,29 @@ pub inline fn Splitter.advance_if_simple(edit self, field_count: Int) -> Positio
 
 // Moves past just the first line of that piece, and returns where the line ends.
 pub fn Splitter.advance_one_line(edit self, end: Int) -> Int {
-  proved require @is_valid() and @ends_at(end) and @start > 0
+  spec from = (old self).text_start()
+  proved require @is_valid() and @ends_at(end)
   claim @is_valid() and old @start < @start and @start == result and not @gave_up()
   claim not @exceeds_any_piece(result - old @start)
   claim every file: File {
     if @could_read(file) {
-      old @start <= file.bytes.size and result == file.line_end(old @start, old @start)
+      0 <= from <= file.bytes.size and result == file.line_end(from, from)
     }
   }
 
-  piece = @bytes(@start, end)
+  piece = @bytes(@text_start(), end)
   line_end = if piece.find_in(line_break) is some(at) {
-    @start + at + line_break_size(piece[at..])
+    @text_start() + at + line_break_size(piece[at..])
   } else {
     end
   }
 
-  spec text_end = @start + (piece.find_in(line_break) else piece.size)
+  spec text_end = from + (piece.find_in(line_break) else piece.size)
 
   prove every file: File {
-    if @could_read(file) { line_end == file.line_end(@start, @start) }
+    if @could_read(file) { line_end == file.line_end(from, from) }
   } by {
-    line_end_is_plain(self, file, @start, text_end, line_end)
+    line_end_is_plain(self, file, from, text_end, line_end)
   }
 
   if line_end == end { @advance(end) } else { @restart(line_end) }
@@ -413,7 +415,9 @@ pub fn Splitter.advance_by_part(edit self, edit cursor: Cursor) -> Part? {
   }
 
   claim every file: File {
-    if @could_read(file) { is_plain_part(file, old cursor, result, cursor) }
+    if @could_read(file) {
+      is_plain_part(file, (old self).text_start(), old cursor, result, cursor)
+    }
   }
 
   if @start == @received() { return none }
@@ -431,7 +435,7 @@ pub fn Splitter.advance_by_part(edit self, edit cursor: Cursor) -> Part? {
 }
 
 fn Splitter.restart(edit self, start: Int) {
-  proved require @is_valid() and @knows_mark() and @start < start and @may_start_at(start)
+  proved require @is_valid() and @start < start and @mark_end <= start and @may_start_at(start)
   claim @is_valid() and @start == start and not @gave_up()
 
   passed = @bytes(@start, start)
@@ -455,7 +459,7 @@ pub inline fn Splitter.fields(self, position: Position) -> Fields {
   claim result.origin == @row.from and @row.has_list(:field_end, result.ends)
   claim has_copy(result.text, @row.from, @row.text, @row.from, @row.to)
 
-  origin = max(position.start, @mark_size)
+  origin = max(position.start, @mark_end)
   Fields { text: @bytes(origin, position.end), ends: @scanner.field_ends(), origin }
 }
 
@@ -500,7 +504,7 @@ inline fn Splitter.scan_further(edit self, is_searching: Bool) -> Bool {
 
 inline fn Splitter.pass_stray_quote(edit self, at: Int, is_searching: Bool) {
   proved require @is_valid() and not @has_ending() and @scanner.fault == :stray_quote(at)
-  proved require not @starts_comment()
+  proved require @knows_mark() and not @starts_comment()
   claim @is_valid() and (is_searching or not @gave_up()) and @steps_left() < (old self).steps_left()
 
   proof {
@@ -559,24 +563,45 @@ inline fn Splitter.end_last_row(edit self) {
   prove @is_in_bounds() and @knows_start() and @is_in_step() and @has_true_shape()
 }
 
-// Returns false if too little has come to tell whether the input starts with a mark.
-fn Splitter.pass_byte_order_mark(edit self) -> Bool {
-  proved require @is_valid() and @scanner.offset == 0 and @shape is :sound
-  claim @is_valid() and not @has_ending() and @steps_left() <= (old self).steps_left()
-  claim if result { @knows_mark() } else { not @is_finished and @input().size < 3 }
-
-  input = @bytes(0, @received())
-  if not input.starts_with(byte_order_mark) {
-    return @is_finished or not byte_order_mark.starts_with(input)
+// Whether the front piece starts with a byte order mark that's in no field, or none if too little
+// has come to tell. After the input's start, a quote or the comment byte has to follow the mark.
+inline fn Splitter.starts_with_mark(self) -> Bool? {
+  proved require @is_valid() and @shape is :sound
+  claim if result is some(is_mark) {
+    @can_tell_mark() and is_mark == @skips_mark()
+  } else {
+    not @is_finished and @input().size - @start <= 3
   }
 
-  @mark_size = byte_order_mark.size
-  @scanner.restart(@mark_size, @line)
+  match @bytes(@start, @received()) {
+    [first, ..] if first != 0xEF => false
+    _ if @start > 0 and @scanner.separator is 0xEF | 0xBB | 0xBF => false
+    [0xEF, 0xBB, 0xBF, ..] if @start == 0 => true
+    [0xEF, 0xBB, 0xBF, next, ..] => next == '"' or next == @comment_byte
+    [] | [0xEF] | [0xEF, 0xBB] | [0xEF, 0xBB, 0xBF] if not @is_finished => none
+    else => false
+  }
+}
+
+// Returns false if too little has come to tell whether there's a mark to pass. The scanner may have
+// gone on past one, and taken the quote after it for a stray.
+inline fn Splitter.pass_byte_order_mark(edit self) -> Bool {
+  proved require @is_valid() and @shape is :sound
+  claim @is_valid() and @shape is :sound
+  claim if result { @knows_mark() } else { not @is_finished and @input().size - @start <= 3 }
+
+  is_mark = @starts_with_mark() else return false
+  if is_mark and @mark_end <= @start {
+    @mark_end = @start + mark_size
+    @scanner.restart(@mark_end, @line)
+    @strays_end = proof_only(0)
+  }
+
   true
 }
 
-// A byte order mark is part of the first piece, but not of its first field.
-pub fn Splitter.text_start(self) -> Int { max(@start, @mark_size) }
+// A byte order mark that was passed is part of its piece, but not of the first field.
+pub fn Splitter.text_start(self) -> Int { max(@start, @mark_end) }
 
 inline fn Splitter.is_at_comment_byte(self) -> Bool {
   proved require @is_valid()

@@ -40,29 +40,38 @@ spec fn Splitter.is_in_bounds(self) -> Bool {
 
 spec fn Splitter.has_ending(self) -> Bool { @scanner.has_row() or @shape is :broken(_) }
 
+// A piece that's still `sound` may have a mark that `peek` hasn't looked at yet.
 spec fn Splitter.knows_start(self) -> Bool {
-  (@start == 0 or @may_start_at(@start))
-    and if @scanner.offset == 0 and @shape is not :broken(_) {
-      @start == 0
-        and @mark_size == 0
-        and @shape is :sound
-        and not @scanner.is_closed
-        and @scanner.fault is none
-    } else {
-      @knows_mark()
-    }
+  0 <= @mark_end
+    and (@start == 0 or @may_start_at(@start))
+    and (@knows_mark() or (@shape is :sound and @mark_end <= @start))
 }
 
+// Whether the front piece's text starts where the plain reader's does, whatever is still to come.
 spec fn Splitter.knows_mark(self) -> Bool {
-  input = @input()
-  may_grow_into_one =
-    input.size < 3 and (input.size < 1 or input[0] == 0xEF) and (input.size < 2 or input[1] == 0xBB)
-  @mark_size == 3 * Int(plain.has_mark(input)) and (@is_finished or not may_grow_into_one)
+  @can_tell_mark() and @text_start() == @start + mark_size * Int(@skips_mark())
+}
+
+spec fn Splitter.skips_mark(self) -> Bool {
+  plain.skips_mark(@input(), @start, @scanner.separator, @comment_byte)
+}
+
+// Whether more input couldn't change `skips_mark`.
+spec fn Splitter.can_tell_mark(self) -> Bool {
+  (input, size) = (@input(), @input().size - @start)
+  is_cut_short = 0 <= @start
+    and size < mark_size + Int(@start > 0)
+    and (size < 1 or input[@start] == 0xEF)
+    and (size < 2 or input[@start + 1] == 0xBB)
+    and (size < 3 or input[@start + 2] == 0xBF)
+  may_have_one = @start == 0
+    or (input.get(@start - 1) is some('\r' | '\n') and @scanner.separator is not 0xEF | 0xBB | 0xBF)
+  @is_finished or not (is_cut_short and may_have_one)
 }
 
 // A piece never ends inside a CR LF, or where more input could make it longer.
 spec fn Splitter.may_start_at(self, at: Int) -> Bool {
-  max(1, @mark_size) <= at <= @input().size
+  1 <= at <= @input().size
     and not is_inside_cr_lf(@input(), at)
     and (at < @input().size or @is_finished or @input()[at - 1] == '\n')
 }
@@ -186,6 +195,7 @@ spec fn Splitter.stops_text(self, at: Int) -> Bool {
 
 pub spec fn Splitter.has_piece(self, piece: Piece) -> Bool {
   @ends_at(piece.position.end)
+    and @knows_mark()
     and piece.position.start == @start
     and piece.position.line == @line
     and piece.shape == @shape
@@ -199,8 +209,7 @@ pub spec fn Splitter.has_piece(self, piece: Piece) -> Bool {
 // Whether the cursor is in the part that's at the front, or one byte past it. That part isn't empty
 // unless the input ends.
 pub spec fn Splitter.can_resume(self, cursor: Cursor) -> Bool {
-  @knows_mark()
-    and @text_start() <= cursor.at <= @input().size
+  0 <= @text_start() <= cursor.at <= @input().size
     and not @exceeds_limit(cursor.at - 1 - @text_start())
     and if @text_start() == cursor.at {
       cursor.state is not :after_quote
@@ -209,14 +218,21 @@ pub spec fn Splitter.can_resume(self, cursor: Cursor) -> Bool {
     }
 }
 
-// Whether that's the plain reader's next part, and the cursor is still in the same record.
-pub spec fn is_plain_part(file: File, before: Cursor, found: Part?, after: Cursor) -> Bool {
+// Whether that's the plain reader's next part, whose text starts at `from`, and the cursor is still
+// in the same record.
+pub spec fn is_plain_part(
+  file: File,
+  from: Int,
+  before: Cursor,
+  found: Part?,
+  after: Cursor,
+) -> Bool {
   if not 0 <= before.at <= file.bytes.size or not 0 <= after.at <= file.bytes.size { return false }
   end = file.record_end(before.at, before.state)
   goes_on = file.record_end(after.at, after.state) == end
   Part { position, is_last } = found else return goes_on
   position.line == line_at(file.bytes, position.start)
-    and position.end == file.part_end(position.start, end)
+    and position.end == file.part_end(from, end)
     and if is_last { position.end == end } else { goes_on }
 }
 
@@ -225,7 +241,7 @@ pub spec fn Splitter.has_passed(self, start: Int, end: Int) -> Bool {
   @row.is_sound()
     and @row.text == @scanner.text
     and @scanner.has_popped()
-    and @row.from == max(start, @mark_size)
+    and @row.from == max(start, @mark_end)
     and @row.to + 1 == @scanner.front_cut()
     and @row.to <= end
     and counts_alike(@row.text, @scanner.popped_cut(), @row.from)

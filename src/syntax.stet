@@ -81,9 +81,14 @@ pub spec fn Source.starts_row(self, at: Int) -> Bool {
   @start <= at and @byte(at - 1) is '\r' | '\n' and not @has(:cr_lf, at - 1) and not @in_quotes(at)
 }
 
+// Whether the comment byte is at `at`, first in its row or just after a mark that is.
 pub spec fn Source.starts_comment(self, at: Int, comment_byte: u8?) -> Bool {
   opaque
-  @starts_row(at) and @byte(at) == comment_byte
+  @byte(at) == comment_byte and (@starts_row(at) or (@starts_row(at - 3) and @has_mark(at - 3)))
+}
+
+pub spec fn Source.has_mark(self, at: Int) -> Bool {
+  @byte(at) == 0xEF and @byte(at + 1) == 0xBB and @byte(at + 2) == 0xBF
 }
 
 // Fields are numbered from 0, across rows. Field n ends at the last offset that has no more than n

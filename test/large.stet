@@ -61,10 +61,13 @@ fn main() {
     Case { head: "\"a\"b\n", body: "\"\n", rejected: 1 },
     Case { body: "a,b\nc\",d\n", accepted: copies, rejected: copies },
     Case { head: "a,b\nc,", body: "dddddddddddddddd", accepted: 2 },
+    Case { body: "\u{FEFF}\"a\",b\n", accepted: copies },
+    Case { head: "\"a\"b\n", body: "\u{FEFF}\"a\n", rejected: 1 },
   ]
 
   comment_cases = [
     Case { body: "#\n", rejected: copies },
+    Case { body: "\u{FEFF}#\n", rejected: copies },
     Case { head: "#", body: `,"cc`, tail: "\na,b", accepted: 1, rejected: 1 },
     Case { body: "#,\"\na,b\n", accepted: copies, rejected: copies },
     Case { head: "#,\"\n", body: "a,b\n", accepted: copies, rejected: 1 },

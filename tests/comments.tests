@@ -70,10 +70,11 @@ test "a comment can follow a byte order mark, and ends at any line ending or the
     == [comment(0, 7), comment(7, 9), comment(9, 12), :row(12, 16, "a|b"), comment(16, 20)]
 }
 
-test "nothing else may come before the comment byte" {
+test "nothing but one mark may come before the comment byte" {
   expect seen("a,b\n #1,x\n\"#2\",y\n3,#z\n")
     == [:row(0, 4, "a|b"), :row(4, 10, " #1|x"), :row(10, 17, "#2|y"), :row(17, 22, "3|#z")]
-  expect seen("a\n\u{FEFF}#b\n") == [:row(0, 2, "a"), :row(2, 8, "\u{FEFF}#b")]
+  expect seen("a\n\u{FEFF}#b\n") == [:row(0, 2, "a"), comment(2, 8)]
+  expect seen("a\n\u{FEFF}\u{FEFF}#b\n") == [:row(0, 2, "a"), :row(2, 11, "\u{FEFF}\u{FEFF}#b")]
 }
 
 test "a search after damage takes a comment in, and goes on" {

@@ -56,6 +56,48 @@ test "a mark is data before other bytes, inside a value and in a later field" {
   ]
 }
 
+test "only one whole mark is passed" {
+  expect seen("a\n{mark}{mark}\"b\"\n") == [:row(0, 2, "a"), :bad(2, 12, :stray_quote(8))]
+  expect seen(concat(["a\n", mark.bytes[..2], "\"b\"\n"]))
+    == [:row(0, 2, "a"), :bad(2, 8, :stray_quote(4))]
+  expect seen("a\n{mark}") == [:row(0, 2, "a"), :row(2, 5, mark)]
+}
+
+test "a later mark is ordinary bytes if the separator is one of them" {
+  separator = mark.bytes[each(0..3)]
+  options = Options { ..hash_comments, separator, columns: :ragged }
+  records = read_in_chunks("{mark}#\n{mark}#\n{mark}\"a\"\n", each(1, 20), options)
+  (before, after) = mark.bytes.cut(separator)
+  rest = after else panic("the separator isn't in the mark")
+  expect records.map(record => record.outcome) == [
+    :rejected(:comment),
+    :fields([before, concat([rest, "#"])]),
+    if rest.is_empty() { :fields([before, ['a']]) } else { :rejected(:stray_quote(13)) },
+  ]
+}
+
+test "the limit doesn't count a mark that's in no field" {
+  options = Options { ..hash_comments, max_record_bytes: 4 }
+  expect seen("a\n{mark}\"bc\"\n{mark}#345\n{mark}\"bcd\"\n{mark}bc\n", options) == [
+    :row(0, 2, "a"),
+    :row(2, 10, "bc"),
+    :bad(10, 18, :comment),
+    :bad(18, 25, :too_long(4)),
+    :bad(25, 27, :continued),
+    :bad(27, 31, :too_long(4)),
+    :bad(31, 33, :continued),
+  ]
+}
+
+test "a mark that starts a later part of an overlong record is counted" {
+  expect seen("\"abc\n{mark}\"\"\"\nd\n", Options { max_record_bytes: 4 }) == [
+    :bad(0, 5, :too_long(4)),
+    :bad(5, 9, :continued),
+    :bad(9, 12, :continued),
+    :row(12, 14, "d"),
+  ]
+}
+
 // `outcomes` has what each record should give.
 type Exports { input: Text = "", outcomes: List<Outcome> = [] }
 

@@ -158,9 +158,9 @@ test "a later header has just the first one's names, each as often" {
   expect if is_header { records[1] is :header(_, _, _) } else { records[1] is :row(_, _, _) }
 }
 
-test "a byte order mark before a quote is damage, except at the start" {
+test "a joined export's mark can come before a quote even if only its first name has one" {
   expect seen("\u{FEFF}\"id\",name\n\u{FEFF}\"name\",id\nBo,2\n")
-    == [:header(0, 13, "id|name"), damaged(13, 26, :stray_quote(16)), :row(26, 31, "Bo|2|-")]
+    == [:header(0, 13, "id|name"), :header(13, 26, "name|id"), :row(26, 31, "2|Bo|-")]
 }
 
 test "a joined export's header can have a mark before its opening quote" {

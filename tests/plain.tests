@@ -35,31 +35,33 @@ pub fn read_from(input: [u8], take start: Int, take line: Int, options: Options)
 
 // Reads one record, which comes in several parts if it's over the limit.
 fn records_at(input: [u8], start: Int, options: Options) -> List<Attempt> {
-  if input.get(text_start(input, start)) is some(first) and first == options.comment_byte {
+  from = text_start(input, start, options)
+  if input.get(from) is some(first) and first == options.comment_byte {
     end = cut(input, start, start, Options {})
-    return parts_of(input, start, end, options.max_record_bytes else end, :comment)
+    return parts_of(input, from, end, options.max_record_bytes else end, :comment)
   }
 
-  var parts = List<Attempt>(), part = attempt(input, text_start(input, start), options)
+  var parts = List<Attempt>(), part = attempt(input, from, options)
   field_start = part.broken_field else return [part]
   var part_start = start
   if part.outcome is :rejected(:too_long(limit)) {
-    whole = attempt(input, text_start(input, start), Options { ..options, max_record_bytes: none })
+    whole = attempt(input, from, Options { ..options, max_record_bytes: none })
     :rejected(:text_after_quote(text)) = whole.outcome else return parts_of(
       input,
-      start,
+      from,
       if whole.broken_field is none { whole.end } else { input.size },
       limit,
       :too_long(limit),
     )
 
-    parts = parts_of(input, start, text, limit, :too_long(limit))
+    parts = parts_of(input, from, text, limit, :too_long(limit))
     part_start = text
     part = Attempt { end: cut(input, text, text, options), outcome: :rejected(:continued) }
   }
 
   while part.end < input.size and not is_believable(input, part.end, options) {
-    end = cut(input, part.end, part.end, options)
+    line = text_start(input, part.end, options)
+    end = cut(input, line, line, options)
     if options.max_record_bytes is some(limit) and end - part_start > limit {
       parts.push(part)
       part_start = part.end
@@ -78,8 +80,8 @@ fn records_at(input: [u8], start: Int, options: Options) -> List<Attempt> {
 }
 
 // Each part has as much as the limit allows, and the line ending that follows, if one does.
-fn parts_of(input: [u8], start: Int, end: Int, limit: Int, first: Reason) -> List<Attempt> {
-  var parts = List<Attempt>(), at = text_start(input, start)
+fn parts_of(input: [u8], from: Int, end: Int, limit: Int, first: Reason) -> List<Attempt> {
+  var parts = List<Attempt>(), at = from
   while at < end {
     at += min(limit, end - at)
     if at < end and input[at] is '\r' | '\n' { at += 1 + Int(input[at..].starts_with("\r\n")) }
@@ -91,13 +93,20 @@ fn parts_of(input: [u8], start: Int, end: Int, limit: Int, first: Reason) -> Lis
 }
 
 fn is_believable(input: [u8], start: Int, options: Options) -> Bool {
+  from = text_start(input, start, options)
   input[start - 1] is '\r' | '\n'
-    and input[start] != options.comment_byte
-    and attempt(input, start, options).outcome is :fields(_)
+    and input[from] != options.comment_byte
+    and attempt(input, from, options).outcome is :fields(_)
 }
 
-fn text_start(input: [u8], start: Int) -> Int {
-  if start == 0 and input.starts_with("\u{FEFF}") { 3 } else { start }
+// Steps over a mark that starts the input, or that starts a line just before a quote or a comment.
+fn text_start(input: [u8], start: Int, options: Options) -> Int {
+  mark = "\u{FEFF}".bytes
+  rest = input[start..].strip_prefix(mark) else return start
+  starts_line = input.get(start - 1) is some('\r' | '\n')
+  opens = rest is [next, ..] and (next == '"' or next == options.comment_byte)
+  is_joined = starts_line and opens and not mark.has(options.separator)
+  if start == 0 or is_joined { start + mark.size } else { start }
 }
 
 fn attempt(input: [u8], start: Int, options: Options) -> Attempt {

@@ -331,3 +331,33 @@ test "comments between the rows of an undamaged file change none of its rows" (s
 fn rows_of(records: [Kept]) -> List<Outcome> {
   records.map(record => record.outcome).filter(outcome => outcome is :fields(_))
 }
+
+test "every short input with marks gives the plain reader's records" {
+  set_time_limit(120s)
+  limit = each(none, some(1), some(4))
+  options = Options { max_record_bytes: limit, columns: :ragged, comment_byte: '#' }
+  digits: List<u8> = ['M', '#', ',', '"', '\n']
+  for number in 0..digits.size.pow(6) {
+    expect_plain_records(spelled(number, 6, digits).replace("M", "\u{FEFF}"), options, [1, 18])
+  }
+}
+
+// Marks, and pieces of them, can follow any LF. So some are inside values, and some are in damage.
+test "a damaged export with marks gives the plain reader's records" (seed: u64) {
+  var rng = random.new(seed), options = options_with_comments(edit rng)
+  mark = "\u{FEFF}".bytes
+  if rng.chance(0.2) { options.separator = pick(edit rng, mark) }
+  slips = rng.below(if rng.chance(0.5) { 8 } else { 300 })
+  export = export_with_slips(edit rng, 300, slips, options.separator)
+  commented = with_comments(edit rng, export.split('\n').map(line => concat([line, "\n"])), options)
+  rate = if rng.chance(0.5) { 0.02 } else { 0.5 }
+  var input = List<u8>()
+  for byte in commented {
+    input.push(byte)
+    while byte == '\n' and rng.chance(rate) { input.extend(mark.first_items(1 + rng.below(8))) }
+  }
+
+  expect_plain_records(input, options, [1, input.size])
+  expect read_cut_at_random(edit rng, input, options, longest: 3000)
+    == plain.read_all(input, options)
+}

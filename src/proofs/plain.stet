@@ -7,19 +7,19 @@ pub proof fn records_cover(file: File, at: Int, columns: Columns, damage: Damage
 
   if at == file.bytes.size { return }
 
-  piece = file.piece(at)
+  (piece, from) = (file.piece(at), file.text_start(at))
   if damage is some(open) and piece.outcome(columns) is :rejected(_) {
-    end = file.line_end(file.text_start(at), file.text_start(at))
+    end = file.line_end(from, from)
     rest = Damage { start: at, field_start: at, reason: :continued }
     records_cover(file, end, columns, damage)
     records_cover(file, end, columns, rest)
   } else if piece.shape is :broken(_, :comment) {
-    end = file.record_end(file.text_start(at), :comment)
-    parts_cover(file, at, end, :comment)
+    end = file.record_end(from, :comment)
+    parts_cover(file, at, from, end, :comment)
     records_cover(file, end, columns, none)
   } else if piece.shape is :broken(_, :too_long(limit)) {
-    end = file.record_end(file.text_start(at), :field_start)
-    parts_cover(file, at, end, :too_long(limit))
+    end = file.record_end(from, :field_start)
+    parts_cover(file, at, from, end, :too_long(limit))
     records_cover(file, end, columns, none)
   } else {
     if piece.shape is :broken(field_start, reason) {
@@ -30,14 +30,13 @@ pub proof fn records_cover(file: File, at: Int, columns: Columns, damage: Damage
   }
 }
 
-proof fn parts_cover(file: File, start: Int, end: Int, reason: Reason) {
-  require start <= end
+proof fn parts_cover(file: File, start: Int, from: Int, end: Int, reason: Reason) {
+  require start <= from <= end
   decreases end - start
-  claim cover(file.parts(start, end, reason), start, end)
+  claim cover(file.parts(start, from, end, reason), start, end)
 
-  if start < end {
-    parts_cover(file, file.part_end(start, end), end, :continued)
-  }
+  cut = file.part_end(from, end)
+  if start < end { parts_cover(file, cut, cut, end, :continued) }
 }
 
 // Lines can be counted in any part of the input that doesn't start inside a CR LF.

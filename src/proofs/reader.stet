@@ -87,8 +87,9 @@ proof fn piece_is_next(reader: Reader, piece: Piece) {
     if reader.could_read(file) {
       reader.remaining(file)
         == if piece.shape is :broken(field) and skipping_state(field.reason) is some(state) {
-          end = file.record_end(file.text_start(position.start), state)
-          file.parts(position.start, end, field.reason) + file.records(end, columns, none)
+          from = reader.splitter.text_start()
+          end = file.record_end(from, state)
+          file.parts(position.start, from, end, field.reason) + file.records(end, columns, none)
         } else if piece.shape is :broken(field) {
           file.records(position.end, columns, plain_damage(Damage { position, field }))
         } else {
@@ -144,14 +145,14 @@ proof fn row_ends_damage(reader: Reader, damage: Damage, piece: Piece) {
 
 // A line that isn't a believable row joins the damage, or starts its next part.
 proof fn line_is_damage(reader: Reader, damage: Damage, piece: Piece, end: Int) {
-  spec (columns, start) = (reader.columns, reader.splitter.start)
+  spec (columns, from) = (reader.columns, reader.splitter.text_start())
 
   require reader.damage == damage,
     reader.splitter.has_piece(piece),
     flaw(piece, columns) is not none
   require every file: File {
     if reader.could_read(file) {
-      0 <= start <= file.bytes.size and end == file.line_end(start, start)
+      0 <= from <= file.bytes.size and end == file.line_end(from, from)
     }
   }
 

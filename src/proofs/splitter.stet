@@ -54,7 +54,7 @@ proof fn front_row_starts(splitter: Splitter) {
   claim text.starts_row(row.from) and row.from <= row.to <= min(splitter.scanner.offset, text.end())
   claim counts_alike(text, splitter.scanner.front_cut(), row.from)
   claim text.count(:row_end, row.to) == text.count(:row_end, row.from) and text.is_sound_to(row.to)
-  claim splitter.knows_mark() and splitter.scans_input()
+  claim splitter.scans_input()
   claim if splitter.scanner.has_row() { row.is_sound() }
 
   cut = splitter.scanner.front_cut()
@@ -125,13 +125,13 @@ proof fn front_row_ends(splitter: Splitter) {
   front_row_starts(splitter)
   if not scanned.is_closed {
     agreement.lines_agree(splitter.mirror(), input, row.from, row.to + 1)
-    if row.from != splitter.start { mark_is_on_first_line(input) }
+    if row.from != splitter.start { mark_is_on_its_line(input, splitter.start) }
   }
 }
 
-proof fn mark_is_on_first_line(input: [u8]) {
-  require plain.has_mark(input)
-  claim line_at(input, 3) == 1
+proof fn mark_is_on_its_line(input: [u8], at: Int) {
+  require plain.has_mark(input, at)
+  claim line_at(input, at + mark_size) == line_at(input, at)
 }
 
 // A line that ends among the bytes so far ends there whatever follows them.
@@ -146,7 +146,10 @@ proof fn line_end_is_plain(splitter: Splitter, file: File, from: Int, at: Int, e
 proof fn front_row_is_read(splitter: Splitter, file: File) {
   spec row = splitter.front_row()
 
-  require splitter.is_valid(), splitter.has_begun(), splitter.could_read(file)
+  require splitter.is_valid(),
+    splitter.has_begun(),
+    splitter.knows_mark(),
+    splitter.could_read(file)
 
   claim splitter.mirror().reads(file, row.from, row.to)
     and file.text_start(splitter.start) == row.from
@@ -266,12 +269,12 @@ proof fn starts_afresh(splitter: Splitter) {
 
   require splitter.buffer.is_valid(),
     splitter.buffer.start <= start,
-    splitter.knows_mark(),
+    0 <= splitter.mark_end <= start,
     splitter.may_start_at(start)
   require splitter.scanner.is_new_at(start, splitter.line),
     splitter.line == line_at(splitter.input(), start)
   require splitter.first_stray is none, splitter.strays_end == 0, splitter.has_true_shape()
-  require start < splitter.input().size or splitter.shape is :sound
+  require splitter.shape is :sound
   require not splitter.exceeds_limit(splitter.no_row_within - start)
 
   claim splitter.is_valid()
@@ -286,7 +289,7 @@ proof fn window_ends(splitter: Splitter, rows: Index) {
   require rows.source.bytes == input[start..start + rows.source.bytes.size],
     rows.line == splitter.line
 
-  claim has_copy(input, -start, rows.source, 0, rows.source.end()) and splitter.knows_mark()
+  claim has_copy(input, -start, rows.source, 0, rows.source.end())
   claim is_line_break(input[start - 1])
     and not is_inside_cr_lf(input, start)
     and rows.line == line_at(input, start)

@@ -77,6 +77,14 @@ pub proof fn rows_are_in_order(text: Source, a: Int, b: Int) {
   if a != b { steps_back(text, max(a, b)) }
 }
 
+pub proof fn comment_is_in_row(text: Source, at: Int, comment_byte: u8) {
+  require text.starts_comment(at, comment_byte)
+  claim text.starts_row(at)
+    or (text.starts_row(at - 3)
+      and text.has_mark(at - 3)
+      and text.count(:row_end, at) == text.count(:row_end, at - 3))
+}
+
 pub proof fn field_starts_at(text: Source, at: Int) {
   require text.starts_field(at), at <= text.end()
   claim text.start_of_field(text.count(:field_end, at)) == at
