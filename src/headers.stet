@@ -35,6 +35,7 @@ pub MissingHeader is Shown {
 pub type Headers {
   pub readonly wanted: WantedList,
   pub readonly columns: Columns,
+  pub readonly is_single_export: Bool,
   header_names: HeaderNames? = none,  // The first header's, which every later one shares.
   nearest: Found? = none,
 
@@ -55,8 +56,8 @@ pub spec fn Headers.allows(self, role: Role) -> Bool {
     and if role is :duplicate(place) { place < @wanted.columns.size }
 }
 
-pub fn Headers.new(take wanted: WantedList, columns: Columns) -> Headers {
-  Headers { wanted, columns }
+pub fn Headers.new(take wanted: WantedList, columns: Columns, is_single_export: Bool) -> Headers {
+  Headers { wanted, columns, is_single_export }
 }
 
 // Takes the input's next accepted row.

@@ -95,8 +95,13 @@ pub spec fn NamedReader.shown_header(self) -> Values? {
   if @role is :header and shown.outcome is :accepted(values) { values } else { none }
 }
 
-pub fn NamedReader.new(wanted: [Wanted], options: Options = Options {}) -> NamedReader
-    fails ListError {
+// If the input is a single export, no row after its header is taken for another. Say so if other
+// people write its values, since a row that has just the columns' names would change their order.
+pub fn NamedReader.new(
+  wanted: [Wanted],
+  options: Options = Options {},
+  is_single_export: Bool = false,
+) -> NamedReader fails ListError {
   claim if succeeds { not result.is_finished() }
   claim if succeeds {
     result.inner().input() == []
@@ -110,7 +115,7 @@ pub fn NamedReader.new(wanted: [Wanted], options: Options = Options {}) -> Named
 
   NamedReader {
     reader: Reader.new(Options { ..options, columns: :ragged }),
-    headers: Headers.new(WantedList.new(wanted), options.columns),
+    headers: Headers.new(WantedList.new(wanted), options.columns, is_single_export),
   }
 }
 

@@ -7,8 +7,9 @@ import tasks
 // Each has its record's start and end. A data row has its id, name and email, with - if absent.
 type Seen = header(Int, Int, Text) | row(Int, Int, Text) | bad(Int, Int, NamedReason)
 
-fn new_reader(options: Options = Options {}) -> NamedReader {
-  NamedReader.new([:required("id"), :required("name"), :optional("email")], options)
+fn new_reader(options: Options = Options {}, is_single_export: Bool = false) -> NamedReader {
+  wanted: List<Wanted> = [:required("id"), :required("name"), :optional("email")]
+  NamedReader.new(wanted, options, is_single_export)
 }
 
 fn see(record: NamedRecord) -> Seen {
@@ -37,11 +38,11 @@ fn read(edit reader: NamedReader, input: Str, chunk_size: Int) -> List<Seen> {
 }
 
 // Reads the input in chunks of every size, which all have to give the same records.
-fn seen(input: Str, options: Options = Options {}) -> List<Seen> {
-  var reader = new_reader(options)
+fn seen(input: Str, options: Options = Options {}, is_single_export: Bool = false) -> List<Seen> {
+  var reader = new_reader(options, is_single_export)
   whole = read(edit reader, input, input.size + 1)
   for size in 1..input.size {
-    reader = new_reader(options)
+    reader = new_reader(options, is_single_export)
     expect read(edit reader, input, size) == whole
   }
 
@@ -186,6 +187,55 @@ test "a joined log's opening comment isn't data after its mark" {
 test "a joined export with different names isn't noticed" {
   expect seen("id,name,town\nname,id,city\n")
     == [:header(0, 13, "id|name|town"), :row(13, 26, "name|id|-")]
+}
+
+// Reads with all of those names required, and gives their values in that order.
+fn seen_under(names: [Str], input: Str, is_single_export: Bool) -> List<Seen> {
+  var reader =
+    NamedReader.new(names.map(name => Wanted.required(name)), is_single_export: is_single_export)
+  var records = List<Seen>()
+  for chunk in input.bytes.chunks(each(1, input.size)) {
+    reader.push(chunk)
+    while reader.next() {
+      records.push(match reader.record() {
+        :accepted(named) => {
+          values = names.map(name => named.value(name)?.utf8_lossy() else "-")
+          :row(named.row.position.start, named.row.position.end, values.join("|"))
+        }
+        other => see(other)
+      })
+    }
+  }
+
+  records
+}
+
+test "in a single export, a row that has just the header's names is data" {
+  input = "name,email\nAnn,a@x\nEmail,Name\nBo,b@x\n"
+  start: List<Seen> = [:header(0, 11, "name|email"), :row(11, 19, "Ann|a@x")]
+  expect seen_under(["name", "email"], input, is_single_export: true)
+    == start + [:row(19, 30, "Email|Name"), :row(30, 37, "Bo|b@x")]
+  expect seen_under(["name", "email"], input, is_single_export: false)
+    == start + [:header(19, 30, "Email|Name"), :row(30, 37, "b@x|Bo")]
+}
+
+test "a single export's header is found under a title, and its name can be a value" {
+  expect seen_under(["word"], "Words\nword\nsword\nWord\nward\n", is_single_export: true) == [
+    before(0, 6),
+    :header(6, 11, "word"),
+    :row(11, 17, "sword"),
+    :row(17, 22, "Word"),
+    :row(22, 27, "ward"),
+  ]
+}
+
+test "in a single export, a row that was passed over isn't the one header" {
+  expect seen("id,name,id\nid,name\nname,id,x\nid,name\n", is_single_export: true) == [
+    :bad(0, 11, :duplicate_column("id".bytes)),
+    :header(11, 19, "id|name"),
+    damaged(19, 29, :wrong_field_count(2, 3)),
+    :row(29, 37, "id|name|-"),
+  ]
 }
 
 fn at_first_row() -> NamedReader {
