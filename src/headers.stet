@@ -63,6 +63,7 @@ pub fn Headers.new(take wanted: WantedList, columns: Columns, is_single_export: 
 // Takes the input's next accepted row.
 pub inline fn Headers.judge(edit self, row: Row) -> Role {
   claim @allows(result) and @latest == if result is :header { row.values } else { old @latest }
+  claim if @is_single_export and old @latest is not none { result is :data_row }
 
   known = @header_names else return @try_as_first(row)
   if not known.are_those_of(row) { return :data_row }

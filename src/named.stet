@@ -87,6 +87,7 @@ pub type NamedReader {
 
 pub spec fn NamedReader.inner(self) -> Reader { @reader }
 pub spec fn NamedReader.wanted(self) -> [List<u8>] { @headers.wanted.spellings() }
+pub spec fn NamedReader.is_single_export(self) -> Bool { @headers.is_single_export }
 pub spec fn NamedReader.latest_header(self) -> Values? { @headers.latest }
 
 // The names in the record that `next` moved to, if that's a header.
@@ -106,6 +107,7 @@ pub fn NamedReader.new(
   claim if succeeds {
     result.inner().input() == []
       and result.wanted() == wanted.map(one => one.spelling())
+      and result.is_single_export() == is_single_export
       and result.latest_header() is none
       and every file: File {
         result.inner().could_read(file) == (file == plain.file_of(file.bytes, options))
@@ -136,6 +138,10 @@ pub fn NamedReader.is_finished(self) -> Bool { @reader.is_finished() }
 
 pub inline fn NamedReader.next(edit self) -> Bool {
   claim @latest_header() == (@shown_header() else (old self).latest_header())
+  claim if @is_single_export() and (old self).latest_header() is not none {
+    @shown_header() is none
+  }
+
   claim @reader.shown().size == Int(result) and @reader.input() == (old @reader).input()
   claim every file: File {
     if @reader.could_read(file) {

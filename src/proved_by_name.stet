@@ -15,12 +15,16 @@ pub fn read_by_name(
   wanted: [Wanted],
   steps: [Step],
   options: Options,
+  is_single_export: Bool = false,
 ) -> List<NamedKept> fails ListError {
   spec file = plain.file_of(input, options)
   spec names = wanted.map(one => one.spelling())
 
   // Each data row comes after a header, and its values are under their names in the latest one.
   claim if succeeds { follow_headers(result, names) }
+
+  // A single export has one header at most, so all of its values are under their names in that one.
+  claim if succeeds and is_single_export { header_count(result) <= 1 }
 
   // With sound quoting, whatever the limit, each header and data row is a whole row of the table,
   // and so is never a line inside a value.
@@ -36,7 +40,8 @@ pub fn read_by_name(
   claim never panics
   claim terminates
 
-  var reader = NamedReader.new(wanted, options), kept = List<NamedKept>(), at: Size = 0
+  var reader = NamedReader.new(wanted, options, is_single_export)
+  var kept = List<NamedKept>(), at: Size = 0
   proof {
     plain.records_cover(file, 0, :ragged, none)
     no_comment_is_accepted(file, 0, :ragged, none)
@@ -47,7 +52,8 @@ pub fn read_by_name(
     invariant at <= input.size
       and reader.inner().input() == input[..at]
       and not reader.is_finished()
-    invariant reader.wanted() == names and has_read_by_name(reader, kept, file)
+    invariant reader.wanted() == names and reader.is_single_export() == is_single_export
+    invariant has_read_by_name(reader, kept, file)
 
     end = min(at + step.chunk_size, input.size)
     push_chunk(edit reader, input[at..end])
@@ -85,6 +91,10 @@ spec fn are_values(
 spec fn latest_header(kept: [NamedKept]) -> List<List<u8>>? {
   last = try kept.last()
   if last.outcome is :header(names) { names } else { latest_header(kept[..kept.size - 1]) }
+}
+
+spec fn header_count(kept: [NamedKept]) -> Int {
+  kept.count(record => record.outcome is :header(_))
 }
 
 spec fn are_in_order(kept: [NamedKept], input: [u8]) -> Bool {
@@ -133,6 +143,8 @@ spec fn accept_table_rows(records: [plain.Record], file: File, at: Int) -> Bool 
 spec fn has_read_by_name(reader: NamedReader, kept: [NamedKept], file: File) -> Bool {
   reader.inner().could_read(file)
     and reader.latest_header() == latest_header(kept)
+    and (not reader.is_single_export()
+      or header_count(kept) == Int(latest_header(kept) is not none))
     and follow_headers(kept, reader.wanted())
     and are_in_order(kept, file.bytes)
     and plain.cover(reader.inner().remaining(file), end_of(kept), file.bytes.size)
@@ -191,7 +203,9 @@ fn shown_record(reader: NamedReader) -> NamedRecord {
 }
 
 spec fn is_same_stream(before: NamedReader, after: NamedReader) -> Bool {
-  after.inner().input() == before.inner().input() and after.wanted() == before.wanted()
+  after.inner().input() == before.inner().input()
+    and after.wanted() == before.wanted()
+    and after.is_single_export() == before.is_single_export()
 }
 
 fn keep_by_name(record: NamedRecord, wanted_count: Size) -> NamedKept {

@@ -31,8 +31,15 @@ fn keep(record: NamedRecord) -> Kept {
 }
 
 // Sometimes leaves records unread, or pushes between `next` and `record`.
-fn read(edit rng: Rng, input: [u8], chunk_size: Int, options: Options) -> Answer {
-  var reader = NamedReader.new([:optional("email"), :required("Name"), :required("id")], options)
+fn read(
+  edit rng: Rng,
+  input: [u8],
+  chunk_size: Int,
+  options: Options,
+  is_single_export: Bool = false,
+) -> Answer {
+  list: List<Wanted> = [:optional("email"), :required("Name"), :required("id")]
+  var reader = NamedReader.new(list, options, is_single_export)
   var records = List<Kept>()
   for chunk in input.chunks(chunk_size) {
     has_record = rng.chance(0.5) and reader.next()
@@ -70,10 +77,9 @@ fn before_header(fields: Fields, columns: Columns) -> Outcome {
   :rejected(:duplicate_column(name.bytes))
 }
 
-fn after_header(fields: Fields, header: Fields) -> Outcome {
-  if (fields + header).all(name => times(name, fields) == times(name, header)) {
-    return :header(fields)
-  }
+fn after_header(fields: Fields, header: Fields, is_single_export: Bool) -> Outcome {
+  has_same_names = (fields + header).all(name => times(name, fields) == times(name, header))
+  if has_same_names and not is_single_export { return :header(fields) }
 
   :row(fields, wanted.map(name => value_under(name, header, fields)))
 }
@@ -83,7 +89,7 @@ fn value_under(name: Str, header: Fields, fields: Fields) -> List<u8>? {
   copy try fields.get(at)
 }
 
-fn model(input: [u8], options: Options) -> Answer {
+fn model(input: [u8], options: Options, is_single_export: Bool) -> Answer {
   var todo = plain.read_all(input, Options { ..options, columns: :ragged }).reversed()
   var records = List<Kept>(), latest: Fields? = none
   var nearest = MissingHeader { line: none, names: lacking([]) }
@@ -91,7 +97,7 @@ fn model(input: [u8], options: Options) -> Answer {
     outcome: Outcome = match record.outcome {
       :rejected(:comment) => :rejected(:comment)
       :rejected(reason) => :rejected(:damaged(reason))
-      :fields(fields) if latest is some(header) => after_header(fields, header)
+      :fields(fields) if latest is some(header) => after_header(fields, header, is_single_export)
       :fields(fields) => before_header(fields, options.columns)
     }
 
@@ -151,10 +157,15 @@ fn joined_exports(edit rng: Rng, height: Int) -> List<u8> {
   input
 }
 
-fn expect_models_answer(edit rng: Rng, input: [u8], options: Options) {
-  expected = model(input, options)
+fn expect_models_answer(
+  edit rng: Rng,
+  input: [u8],
+  options: Options,
+  is_single_export: Bool = false,
+) {
+  expected = model(input, options, is_single_export)
   for chunk_size in [1, 2 + rng.below(50), 600 + rng.below(1000), input.size] {
-    expect read(edit rng, input, chunk_size, options) == expected
+    expect read(edit rng, input, chunk_size, options, is_single_export) == expected
   }
 }
 
@@ -170,6 +181,7 @@ test "joined and damaged exports give the model's answer, wherever they're cut" 
     }
 
     expect_models_answer(edit rng, input, options)
+    expect_models_answer(edit rng, input, options, is_single_export: true)
 
     // A space strikes out some of the headers, whose names would still match.
     expect_models_answer(edit rng, input, Options { ..options, comment_byte: ' ' })
