@@ -92,9 +92,11 @@ Bo, absent
 - **A comment** has the reason `:comment`, outside `:damaged(…)`, both before the header and after it. It's never a header or the nearest row. The later parts of one that's over the limit are `:damaged(:continued)`.
 - **A data row** needs the header's width, unless you chose `:ragged`. `value(name)` gives a value's bytes without a copy, and `value_at(place)` does so by its place in your list, from 0. They give none if the header lacks that optional column or a ragged row is too short. Its field `row` has the position, the bytes and the fields by number.
 - **A later header** is a row that would be accepted and has just the header's names, each as often, in any order. The rows after it follow its order.
+- **If the input is a single export,** say so with `NamedReader.new(wanted, is_single_export: true)`. The header is found in the same way, and every row after it is judged as a data row.
 - **If no header turns up,** `missing_header()` gives the `line` of the nearest row and the required `names` that it lacks. Ask once you've read the last record.
 
 It has these limits:
+- **Unless you set `is_single_export`, one data row can swap the values of every row after it.** Under the header `name,email`, the row `Email,Name` is a later header, and nothing is rejected. The bytes can't tell that from a joined export. **So set it if other people write the values,** as in a form. With it, a joined export's header is a data row, and its rows are read in the first order.
 - **A joined export with different names isn't noticed.** If its width fits, its header comes back as data, and its rows are read in the earlier order.
 - **Nor is one whose header is damaged or over the limit.** That header is rejected, and its rows are read in the earlier order.
 - **After a broken field, a line inside a value can be taken for a header,** and the rows after it then follow that line's order.
@@ -157,6 +159,7 @@ These hold for every input and all options. The *plain reader* is src/plain.stet
 
 These hold for a `NamedReader`. A header here is a row that it gave you as one, so they don't say that it notices every header.
 - **A value is the field under its name in the latest header before its row,** whether you ask by name or by place. No data row comes before a header.
+- **With `is_single_export`, you get one header at most,** so every value is the field under its name in that one.
 - **In a file with sound quoting, every header and data row is a whole row of the table,** whatever the limit. So no line inside a quoted value is taken for one.
 - **No header or data row starts with a comment, or inside one.**
 - **Every byte comes back in exactly one record,** in order and with its true `start` and `end`.

@@ -66,7 +66,7 @@ pub inline fn Headers.judge(edit self, row: Row) -> Role {
   claim if @is_single_export and old @latest is not none { result is :data_row }
 
   known = @header_names else return @try_as_first(row)
-  if not known.are_those_of(row) { return :data_row }
+  if @is_single_export or not known.are_those_of(row) { return :data_row }
 
   @fields = find_wanted(@wanted, row).by_place(@wanted)
   @latest = proof_only(row.values)

@@ -3,7 +3,9 @@
 
 must only panic explicitly
 
-import quotedfields { CommentByte, NamedReader, NamedRecord, Options, Reader, Record, Separator }
+import quotedfields {
+  CommentByte, NamedReader, NamedRecord, Options, Reader, Record, Separator, Wanted,
+}
 
 type Call = push(Text) | next | finish
 
@@ -63,8 +65,9 @@ fn lines_of_records(chunks: [Text]) -> List<Int> {
 expect lines_of_records(["\"a\n", "b\"\nc\n"]) == [1, 3]
 
 // The same by name, with every public function.
-fn read_by_name(chunks: [Text]) -> List<Text> {
-  var reader = NamedReader.new([:required("id"), :optional("name")]) catch e { return ["{e}"] }
+fn read_by_name(chunks: [Text], is_single_export: Bool = false) -> List<Text> {
+  wanted: List<Wanted> = [:required("id"), :optional("name")]
+  var reader = NamedReader.new(wanted, Options {}, is_single_export) catch e { return ["{e}"] }
   var lines = List<Text>()
   for chunk in chunks {
     reader.push(chunk)
@@ -94,3 +97,6 @@ expect read_by_name(["x\nid,ID\nx,i", "d\n7\ny,8"]) == [
   "line 4, 2 bytes: the number of fields is 1, and not 2",
   "line 5, 3 bytes: 8 true",
 ]
+
+expect read_by_name(["id\nID"], is_single_export: true)
+  == ["line 1, 3 bytes: 1 names", "line 2, 2 bytes: ID true"]
