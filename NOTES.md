@@ -19,6 +19,7 @@
 13. If I give no comment byte, no line is a comment, and the option costs me no speed.
 14. A joined export's opening quote or comment is read as one, with or without a byte order mark before it. A mark inside a quoted value stays in it.
 15. If I say that the input is a single export, I get one header at most, and every value is the field under its name in that header.
+16. A header takes time in proportion to its own size, however long my list of names is.
 
 ## Other rules
 - Fields are bytes. Nothing is trimmed or checked as UTF-8, so Windows-1252 passes through, and UTF-16 has to be converted first. A space before an opening quote or after a closing one is damage.

@@ -139,7 +139,7 @@ The benchmark reads 100 MB exports in 64 KB chunks, and takes every record's pos
 
 The gap between the columns is the caller's own loop. The reader holds 80 to 150 KB for these, of which 64 KB is its copy of the chunk. So very large chunks cost memory and speed.
 
-The benchmark also reads every column through a `NamedReader`. By place, that takes up to a quarter longer than the first column here. With just the sizes it takes up to 1.4 times as long, or twice for the short numbers. Asking by name adds about 3 ns a value, and about 20 if the name isn't spelled as in your list, or shares a hash with another there. Rows before the header take about 100 ns each if they're short. A row that may be a later header has its names sorted, which takes 60 ms for 100,000.
+The benchmark also reads every column through a `NamedReader`. By place, that takes up to a quarter longer than the first column here. With just the sizes it takes up to 1.4 times as long, or twice for the short numbers. Asking by name adds about 3 ns a value, and about 20 if the name isn't spelled as in your list, or shares a hash with another there. Rows before the header take about 100 ns each if they're short. A row that may be a later header has its names sorted, which takes 60 ms for 100,000. The length of your list adds nothing to a row's time, even a header's.
 
 With a comment byte, the customers' sizes take the same 25 ms if one line in 10,000 is a comment. They take 36 ms at one in 100, and 75 ms at one in 10.
 
@@ -175,7 +175,7 @@ These are only tested:
 - **Which rows a `NamedReader` takes for headers, accepts or rejects,** and that this doesn't depend on the chunks. The same goes for its reasons, its line numbers, `missing_header()` and which lists it refuses. tests/named_rules.tests compares it with a plain model on generated exports.
 - **That a comment changes no row if it's before the first row or after the last,** or if you read by name.
 - **All of the reader's memory.** The proof counts the input that's kept, and not spare room or the lists of rows and fields. test/memory.stet streams 32 MB at a time, and allows the process 4 MB of growth. test/long_note.stet streams one record of 100 MB under a 1 MB limit, and allows 20 MB. test/headers.sh allows the same, under that limit, for headers of up to a million names and for one that never comes.
-- **Time.** Large hostile inputs finish quickly, even a byte at a time, and sound rows do go through the index.
+- **Time.** Large hostile inputs finish quickly, even a byte at a time, and sound rows do go through the index. test/long_list.stet reads rows of every kind with a list of 5,000 names, and allows three times as long as with a short one.
 - That a record is ready as soon as its end is known, which comment bytes are refused, `texts()`, and the wording of the reasons.
 
 The tests also compare the built reader with a second plain one, in tests/plain.tests. test/importer.sh checks that a project with `must only panic explicitly` can import the package and use every public function.

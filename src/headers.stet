@@ -39,16 +39,25 @@ pub type Headers {
   header_names: HeaderNames? = none,  // The first header's, which every later one shares.
   nearest: Found? = none,
 
-  // The number of each wanted column's field, if the latest header has it.
-  pub readonly fields: List<Size?> = [],
+  // The number of each wanted column's field, if the latest header has it. `filled` has the same
+  // numbers without the gaps, so that the next header needn't go through the whole list.
+  pub readonly fields: List<Size?>,
+  filled: Map<Size, Size> = Map(),
+
   pub readonly latest: ProofOnly<Values?> = proof_only(none),
 }
   claim (@latest is none) == (@header_names is none)
+  claim @fields.size == @wanted.columns.size and are_filled(@fields, @filled)
   claim if @latest is some(header) { are_fields_of(@wanted, header, @fields) }
 
 spec fn are_fields_of(wanted: WantedList, header: [List<u8>], fields: [Size?]) -> Bool {
   fields.size == wanted.columns.size
     and every place, column in wanted.columns { is_field_of(column.name, header, fields[place]) }
+}
+
+spec fn are_filled(fields: [Size?], filled: Map<Size, Size>) -> Bool {
+  (every place, _ in filled { place < fields.size })
+    and every place, field in fields { field == filled.get(place) }
 }
 
 pub spec fn Headers.allows(self, role: Role) -> Bool {
@@ -57,7 +66,8 @@ pub spec fn Headers.allows(self, role: Role) -> Bool {
 }
 
 pub fn Headers.new(take wanted: WantedList, columns: Columns, is_single_export: Bool) -> Headers {
-  Headers { wanted, columns, is_single_export }
+  fields: List<Size?> = List.filled(wanted.columns.size, none)
+  Headers { wanted, columns, is_single_export, fields }
 }
 
 // Takes the input's next accepted row.
@@ -68,7 +78,7 @@ pub inline fn Headers.judge(edit self, row: Row) -> Role {
   known = @header_names else return @try_as_first(row)
   if @is_single_export or not known.are_those_of(row) { return :data_row }
 
-  @fields = find_wanted(@wanted, row).by_place(@wanted)
+  refill(edit @fields, edit @filled, find_wanted(@wanted, row).fields)
   @latest = proof_only(row.values)
   :header
 }
@@ -83,9 +93,31 @@ fn Headers.try_as_first(edit self, row: Row) -> Role {
   if found.first_repeated is some(place) { return :duplicate(place) }
 
   @header_names = HeaderNames.new(row)
-  @fields = found.by_place(@wanted)
+  refill(edit @fields, edit @filled, found.fields)
   @latest = proof_only(row.values)
   :header
+}
+
+// Touches only the places that the old header or the new one has.
+fn refill(edit fields: List<Size?>, edit filled: Map<Size, Size>, take found: Map<Size, Size>) {
+  proved require are_filled(fields, filled) and every place, _ in found { place < fields.size }
+  claim fields.size == (old fields).size and filled == old found and are_filled(fields, filled)
+
+  for place, _ in filled {
+    invariant every other, field in fields { field is none or _rest.has(other) }
+
+    fields[place] = none
+  }
+
+  for place, field in found {
+    invariant every other, entry in fields {
+      entry == if _rest.has(other) { none } else { found.get(other) }
+    }
+
+    fields[place] = field
+  }
+
+  filled = found
 }
 
 pub fn Headers.missing(self) -> MissingHeader? {
@@ -110,11 +142,8 @@ data Found {
 }
 
 spec fn Found.is_of(self, wanted: WantedList, row: [List<u8>]) -> Bool {
-  every place, column in wanted.columns { is_field_of(column.name, row, @fields.get(place)) }
-}
-
-fn Found.by_place(self, wanted: WantedList) -> List<Size?> {
-  List.filled_by(wanted.columns.size, place => @fields.get(place))
+  (every place, _ in @fields { place < wanted.columns.size })
+    and every place, column in wanted.columns { is_field_of(column.name, row, @fields.get(place)) }
 }
 
 fn find_wanted(wanted: WantedList, row: Row) -> Found {
