@@ -1,12 +1,15 @@
 #!/bin/sh
-# Runs each case of tests/allowance.stet in a process of its own, with the most memory that README.md
-# says a reader takes.
+# Runs each case of tests/allowance.stet in a process of its own. The allowance is read from
+# README.md, so that it can't promise less memory than is tested.
 set -eu
+
+multiple=$(grep -o '[0-9]* times the limit' README.md | cut -d ' ' -f 1 | sort -u)
+megabytes=$(grep -o 'times the limit plus [0-9]* MB' README.md | cut -d ' ' -f 5 | sort -u)
 
 scratch=$(mktemp -d)
 trap 'rm -rf "$scratch"' EXIT
 
 stet build tests/allowance.stet -o "$scratch/allowance" > /dev/null
-for number in $(seq 0 11); do
-  "$scratch/allowance" 23 0 "$number"
+for number in $(seq 0 59); do
+  "$scratch/allowance" "$multiple" "${megabytes:-0}" "$number"
 done

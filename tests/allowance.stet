@@ -1,21 +1,34 @@
 // Reads rows that fill the limit, and checks the reader's memory against an allowance. It runs the
-// case that it's given, and test/allowance.sh gives it each.
+// case that it's given, and test/allowance.sh gives it each. The first are listed, and the rest are
+// drawn.
 
 import clock { Timer }
-import quotedfields { NamedReader, Options, Reader }
+import quotedfields { NamedReader, Options, Reader, Wanted }
+import random
 import runtime
 
-// A row is its head, and then as much of its body over and over as there's room for.
+// A row is its head, and then its body over and over. Between them, these fill each of the reader's
+// lists: its input, field ends, doubled quotes, unescaped copy, index and header names.
 table Row     | head: Str      | body: Str {
   commas      | `""""`         | ","
   quotes      | ""             | `"`
   long_name   | "id,name,"     | "z"
   empty_names | `id,name,""""` | ","
+  short_names | "id,name"      | ",z"
+  damaged     | `"a"b`         | "x"
+  unclosed    | `"`            | "x"
+  blank_lines | ""             | "\n"
 }
 
 type Way = plain | named | ragged
 
-data Case { limit: Int, way: Way, rows: List<Row>, chunk_size: Int = 65_536 }
+data Case {
+  limit: Int,
+  way: Way,
+  rows: List<(Row, Int)>,  // Each has its size, without its LF.
+  chunk_size: Int = 65_536,
+  optional_names: Int = 0,
+}
 
 type AnyReader = plain(Reader) | named(NamedReader)
 
@@ -23,19 +36,23 @@ fn Case.reader(self) -> AnyReader {
   var options = Options { max_record_bytes: @limit }
   if @way is :plain { return :plain(Reader.new(options)) }
   if @way is :ragged { options.columns = :ragged }
-  :named(NamedReader.new([:required("id"), :required("name")], options))
+  names = List.filled_by(@optional_names, number => "column {number}")
+  required: List<Wanted> = [:required("id"), :required("name")]
+  :named(NamedReader.new(required + names.map(name => Wanted.optional(name)), options))
 }
 
 // Returns the size of the records that the chunk made ready.
-fn AnyReader.read(edit self, chunk: [u8]) -> Int {
+fn AnyReader.read(edit self, chunk: [u8], is_last: Bool = false) -> Int {
   var size = 0
   match edit self {
     :plain(reader) => {
       reader.push(chunk)
+      if is_last { reader.finish() }
       while reader.next() { size += reader.record().raw().size }
     }
     :named(reader) => {
       reader.push(chunk)
+      if is_last { reader.finish() }
       while reader.next() { size += reader.record().raw().size }
     }
   }
@@ -54,9 +71,9 @@ fn resident_bytes() -> Int {
 fn growth(case: Case) -> Int {
   at_first = resident_bytes()
   var reader = case.reader(), chunk = List<u8>(), unread = 0
-  for row in case.rows {
-    for at in 0..=case.limit {
-      chunk.push(if at < case.limit { row.byte(at) } else { '\n' })
+  for (row, size) in case.rows {
+    for at in 0..=size {
+      chunk.push(if at < size { row.byte(at) } else { '\n' })
       if chunk.size == case.chunk_size {
         unread += chunk.size - reader.read(chunk)
         chunk.clear()
@@ -68,17 +85,41 @@ fn growth(case: Case) -> Int {
 
   // A reader never gives memory back, so this is the most that it has had.
   at_last = resident_bytes()
-  if unread != reader.read([]) { panic("some rows didn't come back") }
+  if unread != reader.read([], is_last: true) { panic("some rows didn't come back") }
   at_last - at_first
 }
 
+const listed_count = 12
+
 fn listed_case(number: Int) -> Case {
   limit = [100_000, 1_048_576, 1_100_000][number / 4]
-  match number % 4 {
-    0 => Case { limit, way: :plain, rows: [:commas, :quotes] }
-    1 => Case { limit, way: :named, rows: [:commas, :quotes, :long_name, :long_name] }
-    2 => Case { limit, way: :named, rows: [:empty_names] }
-    else => Case { limit, way: :ragged, rows: [:long_name, :commas, :quotes] }
+  (way, rows): (Way, List<Row>) = match number % 4 {
+    0 => (:plain, [:commas, :quotes])
+    1 => (:named, [:commas, :quotes, :long_name, :long_name])
+    2 => (:named, [:empty_names])
+    else => (:ragged, [:long_name, :commas, :quotes])
+  }
+
+  Case { limit, way, rows: rows.map(row => (row, limit)) }
+}
+
+// Has each kind of row twice at the limit and once at another size, in any order. Most limits are
+// just over a power of two, where a list has just doubled.
+fn drawn_case(number: Int) -> Case {
+  var rng = random.new(u64(number)), rows = List<(Row, Int)>()
+  power = 1 << if rng.chance(0.2) { rng.below(16) } else { 16 + rng.below(6) }
+  limit = power + rng.below(1 + if rng.chance(0.7) { power / 16 } else { power })
+  for row in Row.all {
+    rows.extend([(row, limit), (row, limit), (row, rng.below(2 * limit))])
+  }
+
+  rng.shuffle(edit rows)
+  Case {
+    limit,
+    way: Way.all[rng.below(Way.all.size)],
+    rows,
+    chunk_size: [100, 4096, 65_536, 1_000_000][rng.below(4)],
+    optional_names: [0, 998][rng.below(2)],
   }
 }
 
@@ -87,7 +128,7 @@ fn main() {
     panic("give a multiple of the limit, a fixed amount in MB, and a case's number")
   }
 
-  case = listed_case(number)
+  case = if number < listed_count { listed_case(number) } else { drawn_case(number) }
   bytes = growth(case)
   Console.print("case {number}: {bytes} bytes, under a limit of {case.limit}")
   if bytes > multiple * case.limit + megabytes * 1_000_000 { panic("the reader holds too much") }
