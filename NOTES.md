@@ -9,7 +9,7 @@
 3. Every byte that I feed in comes back in exactly one record, accepted or rejected, in order and with its true position.
 4. A damaged record is set aside with a reason, and the good rows after it still reach me, apart from the costs that README.md gives under Damage.
 5. No input, however damaged or finely cut, crashes the reader or takes time out of proportion to its size.
-6. If I read the records as they become ready, the reader lets go of them, and `max_record_bytes` bounds its memory however long the input or one record is.
+6. If I read the records as they become ready, the reader lets go of them, and `max_record_bytes` bounds its memory however long the input or one record is. README.md's one allowance holds for every input and limit.
 7. A program of mine that has its guards proved can import the package and stream through it.
 8. A value that I get by name is the field under that name in the latest header before its row. I never get a data row before a header.
 9. In a file with sound quoting, whatever the limit, no line inside a quoted value is taken for a header.

@@ -43,7 +43,7 @@ Pass options as in `Reader.new(Options { separator: ';' })`.
 |-|-|-|
 | `separator` | `','` | Any byte but a quote, CR or LF. |
 | `columns` | `:like_first` | How many fields a row needs: as many as the first accepted row, `:exactly(n)`, or `:ragged` for any number. Give the number if you know it, since recovery relies on it. |
-| `max_record_bytes` | none | Rejects longer records. There's no limit unless you set one, so set it for input that you don't trust, or one unclosed quote can make the reader hold all that follows. Allow about 20 times the limit for its memory, and see its cost under Damage. |
+| `max_record_bytes` | none | Rejects longer records. There's no limit unless you set one, so set it for input that you don't trust, or one unclosed quote can make the reader hold all that follows. See Memory for what to allow, and Damage for its cost. |
 | `comment_byte` | none | Sets aside the lines that start with it. Any ASCII byte but a quote, CR, LF or the separator. |
 
 Rows end at LF, CR LF or CR. A UTF-8 byte order mark at the input's start is in that record's bytes, but in no field. So is one that starts a later record just before a quote or the comment byte, as where exports are joined, unless the separator is one of the mark's three bytes. Any other mark is data.
@@ -100,7 +100,6 @@ It has these limits:
 - **A joined export with different names isn't noticed.** If its width fits, its header comes back as data, and its rows are read in the earlier order.
 - **Nor is one whose header is damaged or over the limit.** That header is rejected, and its rows are read in the earlier order.
 - **After a broken field, a line inside a value can be taken for a header,** and the rows after it then follow that line's order.
-- **It keeps a copy of the header's names.** Any one header fits in 20 times the limit. An input that's built to be the worst, with both a name and a row of commas that fill the limit, takes 23 times.
 
 ## Damage
 | Reason | Example | What's set aside |
@@ -123,6 +122,11 @@ In a damaged file, recovery is a guess, so an accepted row isn't always a real o
 - **A lost closing quote can take good rows with it,** if the next quote is followed by a separator or a line break, as in `", York"`. Those rows become part of one field, in a record that may be rejected or accepted, since a soundly quoted row is never searched.
 - **A field of several lines that lost its opening quote can be accepted cut short.** The rejection only comes at its last line.
 - **The default width is the first accepted row's,** even if that's a title or a line of a damaged first row. Every good row may then be rejected, so give `columns` if you can.
+
+## Memory
+**Allow 40 times the limit plus 8 MB,** for any input and any `max_record_bytes`, with names or without. That's if you read until `next` is false after each `push`. Most of it is for rows of commas or quotes that fill the limit, since the reader keeps 8 bytes for each field and doubled quote, and then a second list of the fields. Ordinary exports take far less.
+
+The reader also copies what you give it. The 8 MB has room for chunks of 1 MB and a list of 1,000 names. If yours are larger, add three times your largest chunk, and about 1 KB for each name.
 
 ## Demo and speed
     stet build demo/main.stet -o tmp/demo && tmp/demo < demo/customers.csv
@@ -174,7 +178,7 @@ These are only tested:
 - **That recovery saves the good rows.** The proof shows that it follows the plain reader's rule, and not that the rule is a good one. tests/recovery.tests damages long generated tables, and expects every other row back. It leaves out damage in the first row or in two rows running, and a row after damage that starts with a quoted separator or line break.
 - **Which rows a `NamedReader` takes for headers, accepts or rejects,** and that this doesn't depend on the chunks. The same goes for its reasons, its line numbers, `missing_header()` and which lists it refuses. tests/named_rules.tests compares it with a plain model on generated exports.
 - **That a comment changes no row if it's before the first row or after the last,** or if you read by name.
-- **All of the reader's memory.** The proof counts the input that's kept, and not spare room or the lists of rows and fields. test/memory.stet streams 32 MB at a time, and allows the process 4 MB of growth. test/long_note.stet streams one record of 100 MB under a 1 MB limit, and allows 20 MB. test/headers.sh allows the same, under that limit, for headers of up to a million names and for one that never comes.
+- **All of the reader's memory.** The proof counts the input that's kept, and not spare room or the lists of rows and fields. test/allowance.sh checks the allowance under Memory in a native build, on rows that fill each of those lists, in many orders and under limits from 1 byte to 4 MB. test/memory.stet streams 32 MB at a time, and allows the process 4 MB of growth. test/long_note.stet streams one record of 100 MB under a 1 MB limit, and allows 20 MB. test/headers.sh allows 20 MB too, under that limit, for headers of up to a million names and for one that never comes.
 - **Time.** Large hostile inputs finish quickly, even a byte at a time, and sound rows do go through the index. test/long_list.stet reads rows of every kind with a list of 5,000 names, and allows three times as long as with a short one.
 - That a record is ready as soon as its end is known, which comment bytes are refused, `texts()`, and the wording of the reasons.
 

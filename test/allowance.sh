@@ -11,5 +11,5 @@ trap 'rm -rf "$scratch"' EXIT
 
 stet build tests/allowance.stet -o "$scratch/allowance" > /dev/null
 for number in $(seq 0 59); do
-  "$scratch/allowance" "$multiple" "${megabytes:-0}" "$number"
+  "$scratch/allowance" "$multiple" "$megabytes" "$number"
 done

@@ -1,5 +1,5 @@
 // Streams a valid table with one note of 100 MB, whose lines all look like rows, under the limit of
-// 1 MB. README.md says to allow 20 times the limit for the reader's memory.
+// 1 MB. The note is skipped, so it has to fit in 20 MB, well within README.md's allowance.
 
 import clock { Timer }
 import quotedfields { Options, Reader }

@@ -1,7 +1,6 @@
-// Reads very wide headers, and inputs whose header never comes, under a limit of 1 MB. README.md
-// says to allow 20 times the limit for the reader's memory. A reader that compared each name with
-// every other would take hours. It runs the case that it's given, and test/headers.sh gives it
-// each.
+// Reads very wide headers, and inputs whose header never comes, under a limit of 1 MB. Each has to
+// fit in 20 MB, well within README.md's allowance. A reader that compared each name with every
+// other would take hours. It runs the case that it's given, and test/headers.sh gives it each.
 
 import clock { Timer }
 import quotedfields { MissingHeader, NamedReader, Options }
