@@ -136,3 +136,9 @@ test "a quote that opens in a comment holds back no row" {
 }
 
 expect "{Reason.comment}" == "a comment"
+
+test "the words for the rest of a long comment don't speak of damage" {
+  expect seen("# checked by hand\n", Options { ..hash_comments, max_record_bytes: 10 })
+    == [comment(0, 10), :bad(10, 18, :continued)]
+  expect "{Reason.continued}" == "more of the record before it"
+}

@@ -292,6 +292,8 @@ test "a row that was passed over is the nearest, and lacks nothing" {
 
 test "nothing is missing once there's a header" { expect missing("id\nname,id") is none }
 
+const unseen = "; damaged rows, overlong rows and comments weren't looked at"
+
 // A LogLine puts quotes around text that isn't one plain word.
 test "a missing header is explained in words" {
   (input, words) = each(
@@ -303,6 +305,20 @@ test "a missing header is explained in words" {
   var reader = new_reader()
   _ = read(edit reader, input, 1)
   expect "{try reader.missing_header()}" == words
+}
+
+test "the report doesn't deny a header that was damaged, overlong or a comment" {
+  damaged_header = "id,5\" size,name\n1,2,3\n"
+  expect seen(damaged_header) == [damaged(0, 16, :stray_quote(4)), before(16, 22)]
+
+  input = each(damaged_header, "id,name,and much more\n1,2,3\n", "#,id,name\n1,2,3\n")
+  options = Options { max_record_bytes: 16, comment_byte: '#' }
+  expect missing(input, options) == (none, "id|name")
+
+  var reader = new_reader(options)
+  _ = read(edit reader, input, 1)
+  expect "{try reader.missing_header()}"
+    == `none of the rows that were looked at has any of the columns "id, name"` + unseen
 }
 
 test "a comment has the same reason on each side of the header, and is never one" {
