@@ -219,3 +219,33 @@ test "under any limit, a note's lines are never headers, and values stay in thei
     }
   }
 }
+
+// Each is a way to write a row, and the report's words for the rows that it makes.
+table Form | lead: Str | tail: Str               | words: Str {
+  sound    | ""        | ""                      | ""
+  damaged  | ""        | `,5"`                   | "damaged rows"
+  overlong | ""        | ",and a good deal more" | "overlong rows"
+  comment  | "#,"      | ""                      | "comments"
+}
+
+// This doesn't use the model. No sound row here has both names, so there's no header.
+test "if a row is nearer to a header than the report says, it says why that wasn't seen" (
+  seed: u64,
+) {
+  var rng = random.new(seed), rows = List<(Form, Fields)>(), input = ""
+  for _ in 0..1 + rng.below(4) {
+    form = Form.all[rng.below(Form.all.size)]
+    names = ["x", "id", "name"].filter(name => name == "x" or rng.chance(0.5))
+    if form == :sound and names.size == 3 { continue }
+    rows.push((form, names.map(name => copy name.bytes)))
+    input.add("{form.lead}{names.join(",")}{form.tail}\n")
+  }
+
+  options = Options { max_record_bytes: 15, comment_byte: '#' }
+  why = read(edit rng, input, 7, options).missing else panic("there's a header")
+  for (form, fields) in rows {
+    if lacking(fields).size < why.names.size {
+      expect form != :sound and "{why}".contains(form.words)
+    }
+  }
+}

@@ -361,3 +361,12 @@ test "a damaged export with marks gives the plain reader's records" (seed: u64) 
   expect read_cut_at_random(edit rng, input, options, longest: 3000)
     == plain.read_all(input, options)
 }
+
+test "in an undamaged file, no reason speaks of damage, whatever the limit" (seed: u64) {
+  var rng = random.new(seed)
+  options = Options { max_record_bytes: 1 + rng.below(20), comment_byte: '#' }
+  input = with_comments(edit rng, List.filled(50, copy "a,\"b\"\n".bytes), options)
+  for record in read_in_chunks(input, 64, options) {
+    if record.outcome is :rejected(reason) { expect not "{reason}".contains("damage") }
+  }
+}
