@@ -1,8 +1,5 @@
 # Notes
 
-## Open questions
-- Should each part of a comment that's over `max_record_bytes` say `comment`? Rule 6 means that it can't come back whole. I made its first part `comment` and the rest `continued`, as for any long rejection, so that one long comment can be told from several short ones.
-
 ## Rules that must always hold
 1. I get the records that a plain byte-by-byte reader would give, wherever my chunks are cut.
 2. A comma or a line break inside quotes never splits my field. So in a file with sound quoting, whatever the limit, every row that I'm given is a real row of the table, and every real row that fits the limit and has the expected width reaches me.

@@ -93,7 +93,7 @@ Bo, absent
 - **A data row** needs the header's width, unless you chose `:ragged`. `value(name)` gives a value's bytes without a copy, and `value_at(place)` does so by its place in your list, from 0. They give none if the header lacks that optional column or a ragged row is too short. Its field `row` has the position, the bytes and the fields by number.
 - **A later header** is a row that would be accepted and has just the header's names, each as often, in any order. The rows after it follow its order.
 - **If the input is a single export,** say so with `NamedReader.new(wanted, is_single_export: true)`. The header is found in the same way, and every row after it is judged as a data row.
-- **If no header turns up,** `missing_header()` gives the `line` of the nearest row and the required `names` that it lacks. Ask once you've read the last record.
+- **If no header turns up,** `missing_header()` gives the `line` of the nearest row and the required `names` that it lacks. Ask once you've read the last record. Rows with damaged quoting, overlong rows and comments aren't looked at, so your header may be one of those.
 
 It has these limits:
 - **Unless you set `is_single_export`, one data row can swap the values of every row after it.** Under the header `name,email`, the row `Email,Name` is a later header, and nothing is rejected. The bytes can't tell that from a joined export. **So set it if other people write the values,** as in a form. With it, a joined export's header is a data row, and its rows are read in the first order.

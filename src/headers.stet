@@ -17,18 +17,20 @@ pub type Role =
   | duplicate(place: Size)
 
 // Why there's no header: the line of the row that came nearest, and the required names that it
-// lacks, in the list's order. If no row has any of them, there's no line.
+// lacks, in the list's order. If no row has any of them, there's no line. Only the soundly quoted
+// rows within the limit are looked at, and no comments.
 pub data MissingHeader { line: Int?, names: List<List<u8>> }
 
 pub MissingHeader is Shown {
   fn text(self) -> LogLine {
     lacking = @names.map(name => name.utf8_lossy()).join(", ")
-    line = @line else return "no row has any of the columns {lacking}"
-    if @names.is_empty() {
-      return "line {line} has every required column, but was rejected"
+    finding: LogLine = match @line {
+      none => "none of the rows that were looked at has any of the columns {lacking}"
+      some(line) if @names.is_empty() => "line {line} has every required column, but was rejected"
+      some(line) => "line {line} is the nearest to a header, and lacks {lacking}"
     }
 
-    "line {line} is the nearest to a header, and lacks {lacking}"
+    "{finding}; damaged rows, overlong rows and comments weren't looked at"
   }
 }
 

@@ -37,7 +37,7 @@ pub Reason is Shown {
       :wrong_field_count(expected, found) => "the number of fields is {found}, and not {expected}"
       :blank_line => "a blank line"
       :too_long(limit) => "the record doesn't end within max_record_bytes, which is {limit}"
-      :continued => "more of the damaged record before it"
+      :continued => "more of the record before it"
       :comment => "a comment"
     }
   }

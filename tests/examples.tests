@@ -200,7 +200,7 @@ test "a reason says what's wrong, and where" {
   expect "{Reason.text_after_quote(7)}" == "text after a closing quote, at byte 7"
   expect "{Reason.blank_line}" == "a blank line"
   expect "{Reason.too_long(9)}" == "the record doesn't end within max_record_bytes, which is 9"
-  expect "{Reason.continued}" == "more of the damaged record before it"
+  expect "{Reason.continued}" == "more of the record before it"
 }
 
 test "doubled quotes are made single wherever they fall in a long row" {

@@ -297,14 +297,14 @@ const unseen = "; damaged rows, overlong rows and comments weren't looked at"
 // A LogLine puts quotes around text that isn't one plain word.
 test "a missing header is explained in words" {
   (input, words) = each(
-    ("x", `no row has any of the columns "id, name"`),
+    ("x", `none of the rows that were looked at has any of the columns "id, name"`),
     ("x\nid", "line 2 is the nearest to a header, and lacks name"),
     ("id,name,id", "line 1 has every required column, but was rejected"),
   )
 
   var reader = new_reader()
   _ = read(edit reader, input, 1)
-  expect "{try reader.missing_header()}" == words
+  expect "{try reader.missing_header()}" == words + unseen
 }
 
 test "the report doesn't deny a header that was damaged, overlong or a comment" {
