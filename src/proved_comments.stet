@@ -86,13 +86,14 @@ spec fn adds_comment(file: File, commented: File, added: Insertion) -> Bool {
   0 < added.at < file.bytes.size
     and commented == File { ..file, bytes: commented.bytes }
     and commented.bytes == file.bytes[..added.at] + added.line + file.bytes[added.at..]
-    and is_comment_line(added.line, file.comment_byte)
+    and is_comment_line(added.line, file)
     and not (added.line.last() == '\r' and file.bytes[added.at] == '\n')
 }
 
-spec fn is_comment_line(line: [u8], comment_byte: u8?) -> Bool {
+spec fn is_comment_line(line: [u8], file: File) -> Bool {
+  has_mark = line is [0xEF, 0xBB, 0xBF, ..] and file.separator is not 0xEF | 0xBB | 0xBF
   line.size >= 2
-    and line[0] == comment_byte
+    and plain.has_comment_byte(line, if has_mark { 3 } else { 0 }, file.comment_byte)
     and line[line.size - 1] is '\r' | '\n'
     and every at in 0..text_size(line) { line[at] is not '\r' | '\n' }
 }
@@ -158,5 +159,6 @@ proof fn comment_is_passed(file: File, commented: File, added: Insertion) {
     rows_that_fit(commented, added.at, columns) == rows_that_fit(commented, end, columns)
   }
 
-  plain.line_goes_on(commented.unlimited(), added.at, added.at, added.at + text_size(added.line))
+  from = commented.text_start(added.at)
+  plain.line_goes_on(commented.unlimited(), from, from, added.at + text_size(added.line))
 }
