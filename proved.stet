@@ -110,10 +110,7 @@ fn read_some(
     invariant kept.size == (old kept).size + count
 
     if not reader.next() { return }
-    prove reader.shown()[0] == expected[kept.size]
-      and reader.remaining(file) == expected[kept.size + 1..]
     record = keep(reader.record())
-    prove record.is_copy_of(expected[kept.size], file.bytes)
     kept.push(record)
   }
 }

@@ -191,7 +191,6 @@ pub inline fn Batch.match_text(
   whole_blocks = size / block_size
   for block in 0..whole_blocks {
     invariant @is_ready()
-    invariant every done in 0..block { @has_matches(done) }
 
     at = block * block_size
     if block % 4 == 0 { upcoming.prefetch(at / 4) }
@@ -236,10 +235,6 @@ pub inline fn Batch.mark(edit self, upcoming: [u8]) -> Int? {
     invariant every block in 0..group * lanes { @has_marks(block) }
     invariant @source.is_sound_to(@offset_of(group * lanes))
 
-    invariant every block in 0..group * lanes {
-      counts_below(@ends_below[block], @field_ends[block])
-    }
-
     invariant every block in 0..=group * lanes { @has_sum_before(block) }
     invariant every k in 0..lanes { sum[k] == sum_at(@source, @offset_of(group * lanes)) }
     invariant every k in 0..lanes {
@@ -262,9 +257,6 @@ pub inline fn Batch.mark(edit self, upcoming: [u8]) -> Int? {
     var faults = [u64(0); lanes], own = [u64(0); lanes]
     for k in 0..lanes {
       invariant every block in 0..first + k { @has_marks(block) }
-      invariant every j in 0..k {
-        is_fault_mask(faults[j], @source, group_start + j * block_size)
-      }
 
       proof lowest_bits(in_quotes[k], quote_sums[k], quote_counts[k])
       (faults[k], own[k]) =

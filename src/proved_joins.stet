@@ -10,6 +10,7 @@ pub proof fn joining_changes_no_row(export: File, joined: File, join: Int, colum
     == outcomes(accepted(export.records(0, columns, none)))
   claim is_sound_from(joined.unlimited(), join)
 
+  // Both tables have the same rows that fit, and those are each file's accepted records.
   joined_rows_stay(export, joined, join, 0, columns)
   limit_only_drops_long_rows(export, 0, columns)
   limit_only_drops_long_rows(joined, join, columns)

@@ -513,8 +513,6 @@ pub fn Scanner.row_escapes(self) -> [Size] {
   proved require @is_valid() and @has_popped()
   claim @are_popped(:escape, result)
 
-  proof about_row(self, @front - 1)
-
   @escapes[@bounds[@front - 1].escapes..@bounds[@front].escapes]
 }
 
@@ -569,7 +567,6 @@ pub fn Scanner.pass_stray_quote(edit self) {
   claim (old @text).is_same_to(@text, old @offset) and @text.is_ordinary_outside(old @offset)
 
   @note_bytes(proof_only([if @separator == 'x' { 'y' } else { 'x' }]))
-  proof one_more_byte(@text, @offset)
   @offset += 1
   @fault = none
   @carry = Carry { may_open: 0 }

@@ -320,7 +320,6 @@ inline fn Splitter.pass_row(edit self, end: Int, next_line: Int) {
   claim if old @shape is :sound { @has_passed(old @start, end) }
 
   proof {
-    open(self)
     front_row_starts(self)
     front_row_ends(self)
   }
@@ -474,7 +473,6 @@ inline fn Splitter.scan_further(edit self, is_searching: Bool) -> Bool {
     not @gave_up() and (not @is_finished or @start == @input().size)
   }
 
-  proof open(self)
   scanned = @scanner.offset
   if @scanner.fault is some(:stray_quote(at)) {
     @pass_stray_quote(at, is_searching)
@@ -489,11 +487,7 @@ inline fn Splitter.scan_further(edit self, is_searching: Bool) -> Bool {
   } else if not @is_finished or @start == scanned {
     return false
   } else if @scanner.is_in_quotes() {
-    proof {
-      last_row_is_open(self)
-      field_start_is_true(self)
-    }
-
+    proof field_start_is_true(self)
     @break_field(:unclosed_quote(@field_start()))
   } else {
     @end_last_row()

@@ -177,7 +177,6 @@ inline fn copy_value(
     invariant is_copied(out, written, lead, source, value.start, at)
 
     var quotes = copy_block(text, at, edit out, written)
-    proof quotes_in_value(quotes, text, at, end)
     if end - at < block_size { quotes &= (u64(1) << (end - at)) - 1 }
 
     // A sound value's quotes come in pairs. The first of each is kept.
@@ -202,7 +201,6 @@ inline fn copy_value(
     }
 
     proof {
-      no_quote_before_first(quotes, text, at, from, end)
       copy_more(
         out,
         written,

@@ -36,8 +36,6 @@ proof fn sum_splits(batch: Batch, block: Int) {
   claim (sum & 0xFFFF) == batch.rows_before(block)
   claim (sum & ~0xFFFF) + batch.offset_of(block) == batch.row_totals_before(block)
   claim batch.row_totals_before(block) <= u64.max_value()
-
-  prove batch.has_sum_before(block)
 }
 
 proof fn next_row(batch: Batch, block: Block, passes: Int, left: u64, before: Totals) {
@@ -134,7 +132,6 @@ proof fn no_row_is_left(
 
   if size > 0 {
     k = size - 1
-    prove batch.has_marks(first + k) and batch.lists_block(rows, first + k, passes)
     blocks.mask_counts(
       batch.row_ends[first + k],
       :row_end,

@@ -25,8 +25,6 @@ pub proof fn about_index(index: Index) {
   claim source.starts_row(index.size()) and source.is_sound_to(index.size())
   claim index.size() < source.end() or source.byte(index.size() - 1) != '\r'
   claim index.line_after() == index.line + source.count(:line_break, index.size())
-
-  unfold index.is_valid()
 }
 
 pub proof fn about_popped_row(index: Index) {
@@ -37,7 +35,6 @@ pub proof fn about_popped_row(index: Index) {
   claim index.is_built() and row.is_sound() and row.text.step_over(row.to) == index.cursor()
   claim row.text.byte(row.from) != index.comment_byte
 
-  unfold index.is_valid()
   about_index(index)
   read_totals(index.source, index.front - 1, index.after)
 

@@ -5,8 +5,6 @@ proof fn about_reader(reader: Reader) {
   claim buffer.is_valid() and reader.splitter.scanner.is_valid()
   claim buffer.start <= reader.given_size() <= reader.splitter.start <= buffer.end
   claim if rows.is_built() { rows.cursor() <= rows.size() <= rows.source.end() }
-
-  if rows.is_built() { index.about_index(rows) }
 }
 
 proof fn about_popped(rows: Index) {

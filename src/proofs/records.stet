@@ -70,7 +70,6 @@ pub proof fn ends_hold_in_place(row: SourceRow, text: [u8], ends: [Size]) {
   source_rows.no_escape_in(row)
   source_rows.ends_are_listed(row, ends)
   source_rows.nothing_to_unescape(text, row.from, row.text, row.from, row.to)
-  prove every i in 0..ends.size { row.escapes_before(ends[i]) == 0 }
 
   ends_hold_values(row, text, ends, row.from)
 }

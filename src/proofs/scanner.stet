@@ -111,7 +111,6 @@ proof fn lists_survive(before: Scanner, after: Scanner) {
   )
   prove every r in 0..after.bounds.size { after.has_bound(r, end) } by {
     cut = before.cuts[r]
-    about_bound(before, r)
     same_counts(a, b, end, cut)
   }
 }

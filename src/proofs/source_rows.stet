@@ -111,7 +111,6 @@ pub proof fn ends_are_listed(row: SourceRow, ends: [Size]) {
   claim every i in 0..ends.size {
     ends[i] == row.field_end(i) and row.from <= ends[i] <= row.to
   } by {
-    syntax.nth_is_before(row.text, :field_end, row.first_field() + i, ends[i], row.to + 1)
     syntax.field_ends_at(row.text, ends[i])
   }
 }

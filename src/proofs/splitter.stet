@@ -184,7 +184,6 @@ pub proof fn piece_is_plain(splitter: Splitter, piece: Piece, file: File) {
     broken_piece_ends(splitter, field, piece.position.end, file)
   } else {
     front_row_starts(splitter)
-    front_row_ends(splitter)
     agreement.row_is_plain(splitter.mirror(), file, splitter.front_row(), splitter.start)
   }
 }

@@ -79,32 +79,6 @@ spec fn marks_quotes(quotes: u64, text: [u8], at: Int, from: Int, end: Int) -> B
   }
 }
 
-proof fn quotes_in_value(quotes: u64, text: [u8], at: Int, end: Int) {
-  spec size = min(end - at, block_size)
-
-  require 0 <= at <= end, at + block_size <= text.size
-  require every k in 0..64 { has_bit(quotes, k) == (text[at + k] == '"') }
-
-  claim marks_quotes(quotes & bits.low_bits(size), text, at, at, end)
-  claim if size < block_size {
-    bits.low_bits(size) == (u64(1) << size) - 1
-  } else {
-    (quotes & bits.low_bits(size)) == quotes
-  }
-
-  prove every k in 0..64 {
-    has_bit(quotes & bits.low_bits(size), k) == (k < size and has_bit(quotes, k))
-  } by {
-    bits.masked_bit(quotes, size, k)
-  }
-}
-
-proof fn no_quote_before_first(quotes: u64, text: [u8], at: Int, from: Int, end: Int) {
-  require marks_quotes(quotes, text, at, from, end), at <= from
-  claim 0 <= at and at + block_size <= text.size
-  claim every other in from..min(end, at + masks.first_set_bit(quotes)) { text[other] != '"' }
-}
-
 proof fn next_pair(
   quotes: u64,
   text: [u8],
@@ -127,7 +101,6 @@ proof fn next_pair(
   claim marks_quotes(masks.clear_first_set_bit(rest), text, at, second + 1, end)
 
   first = masks.first_set_bit(quotes)
-  unfold marks_quotes(quotes, text, at, from, end)
   prove has_bit(quotes, first) and source_rows.is_paired(source, second - 1)
   prove source.has(:escape, second)
   prove if first < 63 {

@@ -18,8 +18,6 @@ proof fn ones_of_byte(word: u64, k: Lane, size: Int) {
   }
 }
 
-proof fn whole_byte(byte: u8) { claim ones_below(byte, 8) == byte.count_ones() <= 8 }
-
 proof fn loaded_byte(source: Bytes64, lane: Lane, k: Lane) {
   claim byte_of(source.load_le64(8 * lane), k) == source[8 * lane + k]
 }
@@ -45,7 +43,6 @@ proof fn word_counts_below(mask: Words, counts: Bytes64, lane: Lane) {
       and byte_of(word, k) == ones_below(mask[lane], 8 * k + 8) - ones_below(mask[lane], 8 * k)
   } by {
     loaded_byte(counts, lane, k)
-    whole_byte(byte_of(mask[lane], k))
     ones_of_byte(mask[lane], k, 8)
   }
 
@@ -122,7 +119,6 @@ proof fn lane_finds(
   prove wanted + k < first + ones_below(word, low + 8)
 
   rank = u8(64 + k) -% numbers[at]
-  prove rank == wanted + k - first - ones_below(word, low)
   ones_of_byte(word, at % 8, 8)
   place_is_found(byte_of(word, at % 8), rank)
   ones_of_byte(word, at % 8, places.bit[k])
