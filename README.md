@@ -46,7 +46,7 @@ Pass options as in `Reader.new(Options { separator: ';' })`.
 | `max_record_bytes` | none | Rejects longer records. There's no limit unless you set one, so set it for input that you don't trust, or one unclosed quote can make the reader hold all that follows. See Memory for what to allow, and Damage for its cost. |
 | `comment_byte` | none | Sets aside the lines that start with it. Any ASCII byte but a quote, CR, LF or the separator. |
 
-Rows end at LF, CR LF or CR. A UTF-8 byte order mark at the input's start is in that record's bytes, but in no field. So is one that starts a later record just before a quote or the comment byte, as where exports are joined, unless the separator is one of the mark's three bytes. Any other mark is data.
+Rows end at LF, CR LF or CR. A UTF-8 byte order mark at the input's start is in that record's bytes, but in no field. So is one that starts a later record just before a quote or the comment byte, as where exports are joined, unless the separator is one of the mark's three bytes. Any other mark is ordinary bytes.
 
 ## Comments
 With `Options { comment_byte: '#' }`, a line that starts with `#` is a comment, up to and including its line ending. Each comes back by itself, rejected with the reason `comment`. Its quotes and separators mean nothing, and it never sets the width. Only a byte order mark may come before the byte, so ` #1`, `"#2"` and `3,#z` are data.
@@ -157,7 +157,7 @@ These hold for every input and all options. The *plain reader* is src/plain.stet
 - **In a file with sound quoting, you get just the table's rows that fit the limit and have the expected width.** So a limit makes up no row. But if the first row is over the limit, a later one sets the default width.
 - **No accepted row starts with a comment, or inside one,** even if the comment follows a byte order mark. After a lost closing quote, a comment can still end up inside a value.
 - **Putting comments between the rows of a file with sound quoting changes no accepted row's values,** and adds or loses no row, whatever the limit. The exception is a comment that ends in CR just before a blank line's LF, since those two bytes are then one line ending.
-- **An export with sound quoting gives the same rows when it's joined after other lines as it does alone,** whatever the limit, if the reader comes to it at the start of a record and expects the same width. If it has a byte order mark, a quote or the comment byte has to come next.
+- **An export with sound quoting gives the same rows when it's joined after other lines as it does alone,** whatever the limit, if the reader comes to it at the start of a record and expects the same width. If it has a byte order mark, a quote or the comment byte has to come next, and the separator can't be one of the mark's bytes.
 - **No input crashes or hangs the reader,** short of running out of memory.
 - **The reader lets go of input.** If you read until `next` is false, then after the next `push` it keeps that chunk, and at most twice the input that hadn't yet come back in a record, plus 2 bytes. Under a limit, that's at most the chunk and `4 * max_record_bytes + 22` bytes.
 
