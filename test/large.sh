@@ -1,6 +1,6 @@
 #!/bin/sh
-# Builds tests/large.stet and runs it. As a script of its own it isn't optimized, and takes five times
-# as long.
+# Builds tests/large.stet and runs it. As a script of its own it isn't optimized, and takes five
+# times as long.
 set -eu
 
 scratch=$(mktemp -d)
