@@ -42,7 +42,7 @@ fn damage(edit rng: Rng, edit text: List<u8>) {
 // `good` has the record that each undamaged row should give.
 type Export { input: List<u8> = [], good: List<Kept> = [], damaged: List<Position> = [] }
 
-// Two slips in turn can cancel out (NOTES.md), so a good row comes before each damaged one.
+// Two slips in turn can cancel out (README.md), so a good row comes before each damaged one.
 fn random_export(edit rng: Rng, width: Int, height: Int, damage_rate: F64) -> Export {
   var made = Export {}, line = 1, follows_good_row = false
   for _ in 0..height {

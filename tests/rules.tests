@@ -256,7 +256,7 @@ test "a quote that's lost or added costs no other row" {
   }
 
   // Two of the changes turn the address's second line into a flawless row of three fields. Those
-  // inputs are also just what a row that was cut short and a good one would give (NOTES.md).
+  // inputs are also just what a row that was cut short and a good one would give (README.md).
   lookalikes: List<Text> = ["High St,\" York\",ok\r\n", "High St, York,ok\r\n"]
   made_up = lookalikes.filter(line => damaged.ends_with(line))
   expect accepted == rows[..victim] + made_up + rows[victim + 1..]
