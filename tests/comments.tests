@@ -3,26 +3,7 @@
 import quotedfields { Columns, Options, Reader, Reason }
 import sim
 import tasks
-import ./helpers { drain, read_in_chunks }
-
-// Each has its record's start and end.
-type Seen = row(Int, Int, Text) | bad(Int, Int, Reason)
-
-const hash_comments = Options { comment_byte: '#' }
-
-// Reads the input in chunks of every size, which all have to give the same records.
-fn seen(input: Str, options: Options = hash_comments) -> List<Seen> {
-  whole = read_in_chunks(input, input.size, options)
-  for size in 1..input.size { expect read_in_chunks(input, size, options) == whole }
-  whole.map(record => {
-    (start, end) = (record.position.start, record.position.end)
-    expect record.raw == input.bytes[start..end]
-    match record.outcome {
-      :fields(fields) => Seen.row(start, end, fields.join(['|']).utf8_lossy())
-      :rejected(reason) => Seen.bad(start, end, reason)
-    }
-  })
-}
+import ./helpers { Seen, drain, hash_comments, read_in_chunks, seen }
 
 fn comment(start: Int, end: Int) -> Seen { :bad(start, end, :comment) }
 
@@ -33,7 +14,7 @@ fn lines(input: Str) -> List<Int> {
 test "a comment doesn't set the width, and a row that's struck out isn't data" {
   input = "# Logger 7\nid,name\n1,Ann\n#2,Bo\n3,Cy\n"
   expect lines(input) == [1, 2, 3, 4, 5]
-  expect seen(input) == [
+  expect seen(input, hash_comments) == [
     comment(0, 11),
     :row(11, 19, "id|name"),
     :row(19, 25, "1|Ann"),
@@ -44,7 +25,7 @@ test "a comment doesn't set the width, and a row that's struck out isn't data" {
 
 test "there's no comment byte by default" {
   too_wide = Reason.wrong_field_count(1, 2)
-  expect seen("# Logger 7\nid,name\n1,Ann\n#2,Bo\n3,Cy\n", Options {}) == [
+  expect seen("# Logger 7\nid,name\n1,Ann\n#2,Bo\n3,Cy\n") == [
     :row(0, 11, "# Logger 7"),
     :bad(11, 19, too_wide),
     :bad(19, 25, too_wide),
@@ -54,7 +35,7 @@ test "there's no comment byte by default" {
 }
 
 test "quotes and separators in a comment mean nothing" {
-  expect seen("a,b\n# was,\"Bo\n1,\"Ann\"\n# 5\" disk\n2,\"Cy\"\n") == [
+  expect seen("a,b\n# was,\"Bo\n1,\"Ann\"\n# 5\" disk\n2,\"Cy\"\n", hash_comments) == [
     :row(0, 4, "a|b"),
     comment(4, 14),
     :row(14, 22, "1|Ann"),
@@ -66,15 +47,16 @@ test "quotes and separators in a comment mean nothing" {
 test "a comment can follow a byte order mark, and ends at any line ending or the input's end" {
   input = "\u{FEFF}#x\r\n#\r#y\na,b\n#end"
   expect lines(input) == [1, 2, 3, 4, 5]
-  expect seen(input)
+  expect seen(input, hash_comments)
     == [comment(0, 7), comment(7, 9), comment(9, 12), :row(12, 16, "a|b"), comment(16, 20)]
 }
 
 test "nothing but one mark may come before the comment byte" {
-  expect seen("a,b\n #1,x\n\"#2\",y\n3,#z\n")
+  expect seen("a,b\n #1,x\n\"#2\",y\n3,#z\n", hash_comments)
     == [:row(0, 4, "a|b"), :row(4, 10, " #1|x"), :row(10, 17, "#2|y"), :row(17, 22, "3|#z")]
-  expect seen("a\n\u{FEFF}#b\n") == [:row(0, 2, "a"), comment(2, 8)]
-  expect seen("a\n\u{FEFF}\u{FEFF}#b\n") == [:row(0, 2, "a"), :row(2, 11, "\u{FEFF}\u{FEFF}#b")]
+  expect seen("a\n\u{FEFF}#b\n", hash_comments) == [:row(0, 2, "a"), comment(2, 8)]
+  expect seen("a\n\u{FEFF}\u{FEFF}#b\n", hash_comments)
+    == [:row(0, 2, "a"), :row(2, 11, "\u{FEFF}\u{FEFF}#b")]
 }
 
 test "a search after damage takes a comment in, and goes on" {
@@ -101,8 +83,9 @@ test "a comment byte is any ASCII byte but a quote, CR, LF or the separator" {
 }
 
 test "a line inside a quoted value isn't a comment, even in a row that's rejected" {
-  expect seen("1,\"Flat\n#2\"\n#3\n") == [:row(0, 12, "1|Flat\n#2"), comment(12, 15)]
-  expect seen("5\",\"a\n#2\"\nb\n") == [:bad(0, 10, :stray_quote(1)), :row(10, 12, "b")]
+  expect seen("1,\"Flat\n#2\"\n#3\n", hash_comments) == [:row(0, 12, "1|Flat\n#2"), comment(12, 15)]
+  expect seen("5\",\"a\n#2\"\nb\n", hash_comments)
+    == [:bad(0, 10, :stray_quote(1)), :row(10, 12, "b")]
   expect seen("\"abc\n#2\"\nb\n", Options { ..hash_comments, max_record_bytes: 4 })
     == [:bad(0, 5, :too_long(4)), :bad(5, 9, :continued), :row(9, 11, "b")]
 }

@@ -1,34 +1,34 @@
+// Examples of reading without names. The answers here don't come from the plain reader.
+
 import quotedfields { Options, Position, Reader, Reason }
-import ./helpers { drain, keep, read_in_chunks }
+import ./helpers { drain, keep, mark, read_at_every_size, read_in_chunks }
 
-type Seen = row(List<Text>) | bad(Text, Reason)
+// A record without its offsets: a row's values, or a rejection's own text and its reason.
+type AsText = row(List<Text>) | bad(Text, Reason)
 
-// Reads the input in chunks of every size, which all have to give the same records.
-fn seen(input: Str, options: Options = Options {}) -> List<Seen> {
-  whole = read_in_chunks(input, input.size + 1, options)
-  for size in 1..input.size { expect read_in_chunks(input, size, options) == whole }
-  whole.map(record => match record.outcome {
-    :fields(fields) => Seen.row(fields.map(field => field.utf8_lossy()))
-    :rejected(reason) => Seen.bad(record.raw.utf8_lossy(), reason)
+fn as_text(input: Str, options: Options = Options {}) -> List<AsText> {
+  read_at_every_size(input, options).map(record => match record.outcome {
+    :fields(fields) => AsText.row(fields.map(field => field.utf8_lossy()))
+    :rejected(reason) => AsText.bad(record.raw.utf8_lossy(), reason)
   })
 }
 
 test "an address keeps its commas, quotes and line breaks" {
-  expect seen("Ann,\"\"\"Oaks\"\", 1 High St\r\nYork\",7\n")
+  expect as_text("Ann,\"\"\"Oaks\"\", 1 High St\r\nYork\",7\n")
     == [:row(["Ann", "\"Oaks\", 1 High St\r\nYork", "7"])]
 }
 
 test "fields and inputs can be empty" {
-  expect seen("") == []
-  expect seen(`,"","""",`) == [:row(["", "", `"`, ""])]
+  expect as_text("") == []
+  expect as_text(`,"","""",`) == [:row(["", "", `"`, ""])]
 }
 
 test "a row ends at LF, CR LF, CR or the end of the input" {
-  expect seen("a\nb\r\n\"c\"\rd") == [:row(["a"]), :row(["b"]), :row(["c"]), :row(["d"])]
+  expect as_text("a\nb\r\n\"c\"\rd") == [:row(["a"]), :row(["b"]), :row(["c"]), :row(["d"])]
 }
 
 test "the caller can choose the separator" {
-  expect seen(`1,5;"a;b"`, Options { separator: ';' }) == [:row(["1,5", "a;b"])]
+  expect as_text(`1,5;"a;b"`, Options { separator: ';' }) == [:row(["1,5", "a;b"])]
 }
 
 test "a position counts bytes, and lines inside quotes" {
@@ -69,7 +69,7 @@ test "fields are bytes, and only become text if they're UTF-8" {
 }
 
 test "a stray quote costs just its own row, with the quoted lines in it" {
-  expect seen("5\" disk,\"a\nb,c\nd\"\n8\" disk,e\nf,g\n") == [
+  expect as_text("5\" disk,\"a\nb,c\nd\"\n8\" disk,e\nf,g\n") == [
     :bad("5\" disk,\"a\nb,c\nd\"\n", :stray_quote(1)),
     :bad("8\" disk,e\n", :stray_quote(19)),
     :row(["f", "g"]),
@@ -77,11 +77,12 @@ test "a stray quote costs just its own row, with the quoted lines in it" {
 }
 
 test "text after a closing quote is damage" {
-  expect seen("\"a\" ,b\r\nc,d") == [:bad("\"a\" ,b\r\n", :text_after_quote(3)), :row(["c", "d"])]
+  expect as_text("\"a\" ,b\r\nc,d")
+    == [:bad("\"a\" ,b\r\n", :text_after_quote(3)), :row(["c", "d"])]
 }
 
 test "a quote that never closes doesn't swallow the rows after it" {
-  expect seen("a,\"b\nc,d\ne,f")
+  expect as_text("a,\"b\nc,d\ne,f")
     == [:bad("a,\"b\n", :unclosed_quote(2)), :row(["c", "d"]), :row(["e", "f"])]
 }
 
@@ -109,7 +110,7 @@ test "no row has a width that's too large to count in 16 bits" {
 }
 
 test "a row of the wrong width is rejected whole, with the quoted lines in it" {
-  expect seen("a,b\n\"c\nd,e\nf\"\ng,h,i\nj,k") == [
+  expect as_text("a,b\n\"c\nd,e\nf\"\ng,h,i\nj,k") == [
     :row(["a", "b"]),
     :bad("\"c\nd,e\nf\"\n", :wrong_field_count(2, 1)),
     :bad("g,h,i\n", :wrong_field_count(2, 3)),
@@ -119,19 +120,19 @@ test "a row of the wrong width is rejected whole, with the quoted lines in it" {
 
 test "the caller can give the width, or allow any" {
   input = "Title\na,b"
-  title = Seen.bad("Title\n", :wrong_field_count(2, 1))
-  expect seen(input, Options { columns: :exactly(2) }) == [title, :row(["a", "b"])]
-  expect seen(input, Options { columns: :ragged }) == [:row(["Title"]), :row(["a", "b"])]
+  title = AsText.bad("Title\n", :wrong_field_count(2, 1))
+  expect as_text(input, Options { columns: :exactly(2) }) == [title, :row(["a", "b"])]
+  expect as_text(input, Options { columns: :ragged }) == [:row(["Title"]), :row(["a", "b"])]
 }
 
 test "a blank line never sets the width, and is only a row where one field is enough" {
-  blank = Seen.bad("\r\n", :blank_line)
-  expect seen("\r\na,b\r\n\r\n") == [blank, :row(["a", "b"]), blank]
-  expect seen("a\n\nb\n") == [:row(["a"]), :row([""]), :row(["b"])]
+  blank = AsText.bad("\r\n", :blank_line)
+  expect as_text("\r\na,b\r\n\r\n") == [blank, :row(["a", "b"]), blank]
+  expect as_text("a\n\nb\n") == [:row(["a"]), :row([""]), :row(["b"])]
 }
 
 test "a missing quote isn't closed by a later row's" {
-  expect seen("a,b\n1,\"York\n2,Hull\n3,\"Bath\"\n") == [
+  expect as_text("a,b\n1,\"York\n2,Hull\n3,\"Bath\"\n") == [
     :row(["a", "b"]),
     :bad("1,\"York\n", :unclosed_quote(6)),
     :row(["2", "Hull"]),
@@ -141,14 +142,14 @@ test "a missing quote isn't closed by a later row's" {
 
 test "a damaged address of several lines is one rejection" {
   address = "1,\"Flat 2\nThe \"Oaks\"\n\nYork, UK\",x\n"
-  header = Seen.row(["a", "b", "c"])
-  rejection = Seen.bad(address, :text_after_quote(21))
-  expect seen("a,b,c\n{address}2,Hull,y") == [header, rejection, :row(["2", "Hull", "y"])]
-  expect seen("a,b,c\n{address}") == [header, rejection]
+  header = AsText.row(["a", "b", "c"])
+  rejection = AsText.bad(address, :text_after_quote(21))
+  expect as_text("a,b,c\n{address}2,Hull,y") == [header, rejection, :row(["2", "Hull", "y"])]
+  expect as_text("a,b,c\n{address}") == [header, rejection]
 }
 
 test "the last quote of a damaged field doesn't hide the next row" {
-  expect seen("a,b\n1,\"x\"y\n\"\n2,Hull\n3,\",z\"\n") == [
+  expect as_text("a,b\n1,\"x\"y\n\"\n2,Hull\n3,\",z\"\n") == [
     :row(["a", "b"]),
     :bad("1,\"x\"y\n\"\n", :text_after_quote(9)),
     :row(["2", "Hull"]),
@@ -157,10 +158,9 @@ test "the last quote of a damaged field doesn't hide the next row" {
 }
 
 test "a byte order mark is in the first record, but not in its first field" {
-  mark = "\u{FEFF}"
-  expect seen("{mark}\"a\"\"\",b\n{mark}c,d") == [:row([`a"`, "b"]), :row(["{mark}c", "d"])]
-  expect seen("{mark}\"a") == [:bad("{mark}\"a", :unclosed_quote(3))]
-  expect seen(mark) == [:bad(mark, :blank_line)]
+  expect as_text("{mark}\"a\"\"\",b\n{mark}c,d") == [:row([`a"`, "b"]), :row(["{mark}c", "d"])]
+  expect as_text("{mark}\"a") == [:bad("{mark}\"a", :unclosed_quote(3))]
+  expect as_text(mark) == [:bad(mark, :blank_line)]
 }
 
 test "part of a byte order mark is ordinary bytes" {
@@ -168,7 +168,7 @@ test "part of a byte order mark is ordinary bytes" {
 }
 
 test "a row can be as long as the limit, and no part of a longer one is a row" {
-  expect seen("ab,cd\r\nab,cde\nxxxxxab,cd\nf,g", Options { max_record_bytes: 5 }) == [
+  expect as_text("ab,cd\r\nab,cde\nxxxxxab,cd\nf,g", Options { max_record_bytes: 5 }) == [
     :row(["ab", "cd"]),
     :bad("ab,cd", :too_long(5)),
     :bad("e\n", :continued),
@@ -192,7 +192,7 @@ test "with a limit, an unclosed quote comes back in parts, without waiting for i
 }
 
 test "the largest limit is as good as none" {
-  expect seen("a\nb", Options { max_record_bytes: Int.max_value() }) == seen("a\nb")
+  expect as_text("a\nb", Options { max_record_bytes: Int.max_value() }) == as_text("a\nb")
 }
 
 test "a reason says what's wrong, and where" {

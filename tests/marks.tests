@@ -1,29 +1,9 @@
 // Byte order marks after the input's start, where exports are joined. The answers here don't come
 // from the plain reader.
 
-import quotedfields { NamedReader, Options, Reason }
+import quotedfields { NamedReader, Options }
 import random { Rng }
-import ./helpers { Outcome, read_in_chunks }
-
-// Each has its record's start and end.
-type Seen = row(Int, Int, Text) | bad(Int, Int, Reason)
-
-const mark = "\u{FEFF}"
-const hash_comments = Options { comment_byte: '#' }
-
-// Reads the input in chunks of every size, which all have to give the same records.
-fn seen(input: [u8], options: Options = Options {}) -> List<Seen> {
-  whole = read_in_chunks(input, input.size, options)
-  for size in 1..input.size { expect read_in_chunks(input, size, options) == whole }
-  whole.map(record => {
-    (start, end) = (record.position.start, record.position.end)
-    expect record.raw == input[start..end]
-    match record.outcome {
-      :fields(fields) => Seen.row(start, end, fields.join(['|']).utf8_lossy())
-      :rejected(reason) => Seen.bad(start, end, reason)
-    }
-  })
-}
+import ./helpers { Outcome, hash_comments, mark, read_in_chunks, seen }
 
 test "a mark before a row's opening quote is in the row, but in no field" {
   expect seen("{mark}\"id\",\"name\"\n\"1\",\"Ann\"\n{mark}\"name\",\"id\"\n\"Bo\",\"2\"\n") == [

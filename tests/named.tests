@@ -3,55 +3,71 @@
 import quotedfields { Columns, NamedReader, NamedReason, NamedRecord, Options, Reason, Wanted }
 import sim
 import tasks
+import ./helpers { hash_comments }
 
-// Each has its record's start and end. A data row has its id, name and email, with - if absent.
-type Seen = header(Int, Int, Text) | row(Int, Int, Text) | bad(Int, Int, NamedReason)
+// A record in brief, with its start and end. A header has its names joined by |, and a data row its
+// wanted values in the list's order, with - for one that's absent.
+type NamedSeen = header(Int, Int, Text) | row(Int, Int, Text) | bad(Int, Int, NamedReason)
 
-fn new_reader(options: Options = Options {}, is_single_export: Bool = false) -> NamedReader {
-  wanted: List<Wanted> = [:required("id"), :required("name"), :optional("email")]
-  NamedReader.new(wanted, options, is_single_export)
-}
+const usual_list: List<Wanted> = [:required("id"), :required("name"), :optional("email")]
 
-fn see(record: NamedRecord) -> Seen {
+fn new_reader(options: Options = Options {}) -> NamedReader { NamedReader.new(usual_list, options) }
+
+fn in_brief(record: NamedRecord, wanted: [Wanted]) -> NamedSeen {
   (start, end) = (record.position().start, record.position().end)
   match record {
     :header(row) => :header(start, end, (row.texts() else panic("not UTF-8")).join("|"))
     :rejected(rejection) => :bad(start, end, rejection.reason)
     :accepted(row) => {
-      for place, name in ["id", "name", "email"] { expect row.value(name) == row.value_at(place) }
-      values = List.filled_by(3, place => row.value_at(place)?.utf8_lossy() else "-")
+      for place, column in wanted {
+        match column {
+          :required(name) | :optional(name) => expect row.value(name) == row.value_at(place)
+        }
+      }
+
+      values = List.filled_by(wanted.size, place => row.value_at(place)?.utf8_lossy() else "-")
       :row(start, end, values.join("|"))
     }
   }
 }
 
-fn read(edit reader: NamedReader, input: Str, chunk_size: Int) -> List<Seen> {
-  var records = List<Seen>()
+fn read(
+  edit reader: NamedReader,
+  input: Str,
+  chunk_size: Int,
+  wanted: [Wanted] = usual_list,
+) -> List<NamedSeen> {
+  var records = List<NamedSeen>()
   for chunk in input.bytes.chunks(chunk_size) {
     reader.push(chunk)
-    while reader.next() { records.push(see(reader.record())) }
+    while reader.next() { records.push(in_brief(reader.record(), wanted)) }
   }
 
   reader.finish()
-  while reader.next() { records.push(see(reader.record())) }
+  while reader.next() { records.push(in_brief(reader.record(), wanted)) }
   records
 }
 
 // Reads the input in chunks of every size, which all have to give the same records.
-fn seen(input: Str, options: Options = Options {}, is_single_export: Bool = false) -> List<Seen> {
-  var reader = new_reader(options, is_single_export)
-  whole = read(edit reader, input, input.size + 1)
-  for size in 1..input.size {
-    reader = new_reader(options, is_single_export)
-    expect read(edit reader, input, size) == whole
+fn by_name(
+  input: Str,
+  options: Options = Options {},
+  wanted: [Wanted] = usual_list,
+  is_single_export: Bool = false,
+) -> List<NamedSeen> {
+  var reader = NamedReader.new(wanted, options, is_single_export)
+  whole = read(edit reader, input, input.size + 1, wanted)
+  for size in 1..=input.size {
+    reader = NamedReader.new(wanted, options, is_single_export)
+    expect read(edit reader, input, size, wanted) == whole
   }
 
   whole
 }
 
-fn before(start: Int, end: Int) -> Seen { :bad(start, end, :before_header) }
+fn before(start: Int, end: Int) -> NamedSeen { :bad(start, end, :before_header) }
 
-fn damaged(start: Int, end: Int, reason: Reason) -> Seen { :bad(start, end, :damaged(reason)) }
+fn damaged(start: Int, end: Int, reason: Reason) -> NamedSeen { :bad(start, end, :damaged(reason)) }
 
 fn header_line(input: Str) -> Int? {
   var reader = new_reader()
@@ -66,7 +82,7 @@ fn header_line(input: Str) -> Int? {
 test "the header is found under a title, and sets the width" {
   input = "Customer export\nPeriod,Jan\n\n Name ,city,ID\nAnn,\"York, UK\",1\nBo,2\n,Ely,3\n"
   expect header_line(input) == 4
-  expect seen(input) == [
+  expect by_name(input) == [
     before(0, 16),
     before(16, 27),
     before(27, 28),
@@ -83,7 +99,7 @@ test "a bad list is refused" {
 }
 
 test "a header can't have a wanted name twice, though others may repeat or be empty" {
-  expect seen("id,name,NAME\n1,a,b\nid,,name,\n2,x,Bo,y\n") == [
+  expect by_name("id,name,NAME\n1,a,b\nid,,name,\n2,x,Bo,y\n") == [
     :bad(0, 13, :duplicate_column("name".bytes)),
     before(13, 19),
     :header(19, 29, "id||name|"),
@@ -92,22 +108,22 @@ test "a header can't have a wanted name twice, though others may repeat or be em
 }
 
 test "the repeated name that's given is the first in the list, and may be optional" {
-  expect seen("email,email,name,name,ID,ID") == [:bad(0, 27, :duplicate_column("id".bytes))]
-  expect seen("id,name,email,email") == [:bad(0, 19, :duplicate_column("email".bytes))]
-  expect seen("id,id") == [before(0, 5)]
+  expect by_name("email,email,name,name,ID,ID") == [:bad(0, 27, :duplicate_column("id".bytes))]
+  expect by_name("id,name,email,email") == [:bad(0, 19, :duplicate_column("email".bytes))]
+  expect by_name("id,id") == [before(0, 5)]
 }
 
 test "no line inside a quoted value is a header, whatever the limit" {
   input = "\"Notes\nid,name\nend\"\nname,id\nAnn,1\n"
-  rest: List<Seen> = [:header(20, 28, "name|id"), :row(28, 34, "1|Ann|-")]
+  rest: List<NamedSeen> = [:header(20, 28, "name|id"), :row(28, 34, "1|Ann|-")]
   expect header_line(input) == 4
-  expect seen(input) == [before(0, 20)] + rest
-  expect seen(input, Options { max_record_bytes: 10 })
+  expect by_name(input) == [before(0, 20)] + rest
+  expect by_name(input, Options { max_record_bytes: 10 })
     == [damaged(0, 10, :too_long(10)), damaged(10, 20, :continued)] + rest
 }
 
 test "a header needs the exact number of columns, if there is one" {
-  expect seen("id,name\n1\nid,name,email\n2,Bo,b@x\n", Options { columns: :exactly(3) }) == [
+  expect by_name("id,name\n1\nid,name,email\n2,Bo,b@x\n", Options { columns: :exactly(3) }) == [
     damaged(0, 8, :wrong_field_count(3, 2)),
     before(8, 10),
     :header(10, 24, "id|name|email"),
@@ -116,17 +132,17 @@ test "a header needs the exact number of columns, if there is one" {
 }
 
 test "a wrong width comes before a repeated name" {
-  expect seen("id,name,id,x\nid,name,id\n", Options { columns: :exactly(3) })
+  expect by_name("id,name,id,x\nid,name,id\n", Options { columns: :exactly(3) })
     == [damaged(0, 13, :wrong_field_count(3, 4)), :bad(13, 24, :duplicate_column("id".bytes))]
 }
 
 test "a ragged row that's too short has absent values" {
-  expect seen("id,name\n1\n2,Bo,x\n", Options { columns: :ragged })
+  expect by_name("id,name\n1\n2,Bo,x\n", Options { columns: :ragged })
     == [:header(0, 8, "id|name"), :row(8, 10, "1|-|-"), :row(10, 17, "2|Bo|-")]
 }
 
 test "the rows after a later header follow its order" {
-  expect seen("id,name,email\n1,Ann,a@x\n\u{FEFF}Email,ID,Name\nb@x,2,Bo\nc@x,name,id\n") == [
+  expect by_name("id,name,email\n1,Ann,a@x\n\u{FEFF}Email,ID,Name\nb@x,2,Bo\nc@x,name,id\n") == [
     :header(0, 14, "id|name|email"),
     :row(14, 24, "1|Ann|a@x"),
     :header(24, 41, "\u{FEFF}Email|ID|Name"),
@@ -136,7 +152,7 @@ test "the rows after a later header follow its order" {
 }
 
 test "a header can end a search after damage" {
-  expect seen("\"Report\nid,name\n1,\"Ann\nname,id\n\"Bo\",2\n") == [
+  expect by_name("\"Report\nid,name\n1,\"Ann\nname,id\n\"Bo\",2\n") == [
     damaged(0, 8, :unclosed_quote(0)),
     :header(8, 16, "id|name"),
     damaged(16, 23, :unclosed_quote(18)),
@@ -155,18 +171,18 @@ test "a later header has just the first one's names, each as often" {
     ("id,name,a,a,b,,", false),
   )
 
-  records = seen("id,name,a,a,b,\n{line}", Options { columns: :ragged })
+  records = by_name("id,name,a,a,b,\n{line}", Options { columns: :ragged })
   expect if is_header { records[1] is :header(_, _, _) } else { records[1] is :row(_, _, _) }
 }
 
 test "a joined export's mark can come before a quote even if only its first name has one" {
-  expect seen("\u{FEFF}\"id\",name\n\u{FEFF}\"name\",id\nBo,2\n")
+  expect by_name("\u{FEFF}\"id\",name\n\u{FEFF}\"name\",id\nBo,2\n")
     == [:header(0, 13, "id|name"), :header(13, 26, "name|id"), :row(26, 31, "2|Bo|-")]
 }
 
 test "a joined export's header can have a mark before its opening quote" {
   input = "\u{FEFF}\"id\",\"name\"\n\"1\",\"Ann\"\n\u{FEFF}\"name\",\"id\"\n\"Bo\",\"2\"\n"
-  expect seen(input) == [
+  expect by_name(input) == [
     :header(0, 15, "id|name"),
     :row(15, 25, "1|Ann|-"),
     :header(25, 40, "name|id"),
@@ -176,7 +192,7 @@ test "a joined export's header can have a mark before its opening quote" {
 
 test "a joined log's opening comment isn't data after its mark" {
   input = "id,name\n1,Ann\n\u{FEFF}# Logger 7, rev 2\n2,Bo\n"
-  expect seen(input, Options { comment_byte: '#' }) == [
+  expect by_name(input, hash_comments) == [
     :header(0, 8, "id|name"),
     :row(8, 14, "1|Ann|-"),
     :bad(14, 35, :comment),
@@ -185,42 +201,23 @@ test "a joined log's opening comment isn't data after its mark" {
 }
 
 test "a joined export with different names isn't noticed" {
-  expect seen("id,name,town\nname,id,city\n")
+  expect by_name("id,name,town\nname,id,city\n")
     == [:header(0, 13, "id|name|town"), :row(13, 26, "name|id|-")]
-}
-
-// Reads with all of those names required, and gives their values in that order.
-fn seen_under(names: [Str], input: Str, is_single_export: Bool) -> List<Seen> {
-  var reader =
-    NamedReader.new(names.map(name => Wanted.required(name)), is_single_export: is_single_export)
-  var records = List<Seen>()
-  for chunk in input.bytes.chunks(each(1, input.size)) {
-    reader.push(chunk)
-    while reader.next() {
-      records.push(match reader.record() {
-        :accepted(named) => {
-          values = names.map(name => named.value(name)?.utf8_lossy() else "-")
-          :row(named.row.position.start, named.row.position.end, values.join("|"))
-        }
-        other => see(other)
-      })
-    }
-  }
-
-  records
 }
 
 test "in a single export, a row that has just the header's names is data" {
   input = "name,email\nAnn,a@x\nEmail,Name\nBo,b@x\n"
-  start: List<Seen> = [:header(0, 11, "name|email"), :row(11, 19, "Ann|a@x")]
-  expect seen_under(["name", "email"], input, is_single_export: true)
+  wanted: List<Wanted> = [:required("name"), :required("email")]
+  start: List<NamedSeen> = [:header(0, 11, "name|email"), :row(11, 19, "Ann|a@x")]
+  expect by_name(input, wanted: wanted, is_single_export: true)
     == start + [:row(19, 30, "Email|Name"), :row(30, 37, "Bo|b@x")]
-  expect seen_under(["name", "email"], input, is_single_export: false)
+  expect by_name(input, wanted: wanted, is_single_export: false)
     == start + [:header(19, 30, "Email|Name"), :row(30, 37, "b@x|Bo")]
 }
 
 test "a single export's header is found under a title, and its name can be a value" {
-  expect seen_under(["word"], "Words\nword\nsword\nWord\nward\n", is_single_export: true) == [
+  input = "Words\nword\nsword\nWord\nward\n"
+  expect by_name(input, wanted: [:required("word")], is_single_export: true) == [
     before(0, 6),
     :header(6, 11, "word"),
     :row(11, 17, "sword"),
@@ -230,12 +227,20 @@ test "a single export's header is found under a title, and its name can be a val
 }
 
 test "in a single export, a row that was passed over isn't the one header" {
-  expect seen("id,name,id\nid,name\nname,id,x\nid,name\n", is_single_export: true) == [
+  expect by_name("id,name,id\nid,name\nname,id,x\nid,name\n", is_single_export: true) == [
     :bad(0, 11, :duplicate_column("id".bytes)),
     :header(11, 19, "id|name"),
     damaged(19, 29, :wrong_field_count(2, 3)),
     :row(29, 37, "id|name|-"),
   ]
+}
+
+test "a record is ready as soon as its line ending is known" {
+  var reader = NamedReader.new(usual_list, is_single_export: each(true, false))
+  for byte in "Title\nid,name\n1,Ann\nName,ID\nBo,2\n".bytes {
+    reader.push([byte])
+    expect reader.next() == (byte == '\n')
+  }
 }
 
 fn at_first_row() -> NamedReader {
@@ -270,13 +275,13 @@ fn missing(input: Str, options: Options = Options {}) -> (Int?, Text)? {
 
 test "with no header, the nearest row is the earliest of those that lack the fewest names" {
   input = "Report\nid,surname\n1,Lee\nname,x\n"
-  expect seen(input) == [before(0, 7), before(7, 18), before(18, 24), before(24, 31)]
+  expect by_name(input) == [before(0, 7), before(7, 18), before(18, 24), before(24, 31)]
   expect missing(input) == (2, "name")
   expect missing("name\nid,ID,email\n") == (1, "id")
 }
 
 test "if no row has a required name, they're all missing and there's no line" {
-  expect seen("") == []
+  expect by_name("") == []
   expect missing(each("", "Report\nemail\n")) == (none, "id|name")
 }
 
@@ -309,7 +314,7 @@ test "a missing header is explained in words" {
 
 test "the report doesn't deny a header that was damaged, overlong or a comment" {
   damaged_header = "id,5\" size,name\n1,2,3\n"
-  expect seen(damaged_header) == [damaged(0, 16, :stray_quote(4)), before(16, 22)]
+  expect by_name(damaged_header) == [damaged(0, 16, :stray_quote(4)), before(16, 22)]
 
   input = each(damaged_header, "id,name,and much more\n1,2,3\n", "#,id,name\n1,2,3\n")
   options = Options { max_record_bytes: 16, comment_byte: '#' }
@@ -323,7 +328,7 @@ test "the report doesn't deny a header that was damaged, overlong or a comment" 
 
 test "a comment has the same reason on each side of the header, and is never one" {
   input = "#id,name\nReport\nname,id\nAnn,1\n#id,name\nBo,2\n"
-  expect seen(input, Options { comment_byte: '#' }) == [
+  expect by_name(input, hash_comments) == [
     :bad(0, 9, :comment),
     before(9, 16),
     :header(16, 24, "name|id"),
@@ -334,7 +339,7 @@ test "a comment has the same reason on each side of the header, and is never one
 }
 
 test "a comment isn't a header even if its names would match" {
-  expect seen(" id,name\nname,id\n id,name\nBo,2\n", Options { comment_byte: ' ' }) == [
+  expect by_name(" id,name\nname,id\n id,name\nBo,2\n", Options { comment_byte: ' ' }) == [
     :bad(0, 9, :comment),
     :header(9, 17, "name|id"),
     :bad(17, 26, :comment),
@@ -343,7 +348,7 @@ test "a comment isn't a header even if its names would match" {
 }
 
 test "a comment is never the nearest row" {
-  expect missing("#,id,name\nid,x\n", Options { comment_byte: '#' }) == (2, "name")
+  expect missing("#,id,name\nid,x\n", hash_comments) == (2, "name")
 }
 
 expect "{NamedReason.comment}" == "a comment"

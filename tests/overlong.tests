@@ -1,9 +1,9 @@
 // A record that's over `max_record_bytes` is rejected whole. The answers here don't come from the
 // plain reader, and don't say where the parts are cut.
 
-import quotedfields { Columns, Options, Position, Reason }
+import quotedfields { Columns, Options, Position }
 import random { Rng }
-import ./helpers { Kept, Outcome, read_in_chunks }
+import ./helpers { Kept, Outcome, Seen, line_breaks_in, read_at_every_size, read_in_chunks }
 
 // Joins each `continued` part to the rejection before it.
 fn joined(records: [Kept]) -> List<Kept> {
@@ -22,84 +22,66 @@ fn joined(records: [Kept]) -> List<Kept> {
   wholes
 }
 
-type Seen = row(Text, Position) | bad(Reason, Position)
-
-// Reads two columns under a limit of 15, in chunks of every size.
-fn seen(input: Str) -> List<Seen> {
+// Reads two columns under a limit of 15, and joins each rejection's parts.
+fn seen_joined(input: Str) -> List<Seen> {
   options = Options { columns: :exactly(2), max_record_bytes: 15 }
-  records = read_in_chunks(input, input.size, options)
-  for size in 1..input.size { expect read_in_chunks(input, size, options) == records }
-  joined(records).map(record => match record.outcome {
-    :fields(fields) => Seen.row(fields.map(field => field.utf8_lossy()).join("|"), record.position)
-    :rejected(reason) => Seen.bad(reason, record.position)
-  })
+  joined(read_at_every_size(input, options)).map(record => record.in_brief())
 }
 
-fn at(start: Int, end: Int, line: Int) -> Position { Position { start, end, line } }
-
-fn too_long(start: Int, end: Int, line: Int) -> Seen { :bad(:too_long(15), at(start, end, line)) }
+fn too_long(start: Int, end: Int) -> Seen { :bad(start, end, :too_long(15)) }
 
 const long_note = "1,\"a long note\n8,x\n9,y\nend\"\n"
 
 test "no line of a long note is a row" {
-  expect seen("{long_note}2,Hull\n") == [too_long(0, 28, 1), :row("2|Hull", at(28, 35, 5))]
+  expect seen_joined("{long_note}2,Hull\n") == [too_long(0, 28), :row(28, 35, "2|Hull")]
 }
 
 test "a second long record is kept whole too" {
-  expect seen("{long_note}{long_note}2,Hull\n")
-    == [too_long(0, 28, 1), too_long(28, 56, 5), :row("2|Hull", at(56, 63, 9))]
+  expect seen_joined("{long_note}{long_note}2,Hull\n")
+    == [too_long(0, 28), too_long(28, 56), :row(56, 63, "2|Hull")]
 }
 
 test "a quoted field can open after the limit" {
-  expect seen("1234567890123456,\"a\n8,x\nb\"\n2,Hull\n")
-    == [too_long(0, 27, 1), :row("2|Hull", at(27, 34, 4))]
+  expect seen_joined("1234567890123456,\"a\n8,x\nb\"\n2,Hull\n")
+    == [too_long(0, 27), :row(27, 34, "2|Hull")]
 }
 
 test "a doubled quote doesn't end a long note" {
-  expect seen("1,\"a long note\"\"\n8,x\n\"\"\n9,y\n\"\n2,Hull\n")
-    == [too_long(0, 30, 1), :row("2|Hull", at(30, 37, 6))]
+  expect seen_joined("1,\"a long note\"\"\n8,x\n\"\"\n9,y\n\"\n2,Hull\n")
+    == [too_long(0, 30), :row(30, 37, "2|Hull")]
 }
 
 test "a wrong row after a long record gets its own reason" {
-  expect seen("1,{"a".repeat(20)}\n3\n2,Hull\n") == [
-    too_long(0, 23, 1),
-    :bad(:wrong_field_count(2, 1), at(23, 25, 2)),
-    :row("2|Hull", at(25, 32, 3)),
-  ]
+  expect seen_joined("1,{"a".repeat(20)}\n3\n2,Hull\n")
+    == [too_long(0, 23), :bad(23, 25, :wrong_field_count(2, 1)), :row(25, 32, "2|Hull")]
 }
 
 test "a field that breaks within the limit costs no other row" {
-  expect seen("1,\"York\n2,\"Hull\"\n3,Ely\n") == [
-    :bad(:unclosed_quote(2), at(0, 8, 1)),
-    :row("2|Hull", at(8, 17, 2)),
-    :row("3|Ely", at(17, 23, 3)),
-  ]
+  expect seen_joined("1,\"York\n2,\"Hull\"\n3,Ely\n")
+    == [:bad(0, 8, :unclosed_quote(2)), :row(8, 17, "2|Hull"), :row(17, 23, "3|Ely")]
 }
 
 test "a lost quote with no other within the limit costs the rows through the next quote's line" {
   input = "1,\"York\n2,Hull\n3,Ely\n4,\"Bath\"\n5,Rye\n"
-  expect seen(input) == [too_long(0, 30, 1), :row("5|Rye", at(30, 36, 5))]
-  expect seen(input[..21]) == [too_long(0, 21, 1)]
+  expect seen_joined(input) == [too_long(0, 30), :row(30, 36, "5|Rye")]
+  expect seen_joined(input[..21]) == [too_long(0, 21)]
 }
 
 test "text after a quote that's past the limit starts a search on the next line" {
-  expect seen("1,\"a long note\n8,x\n\"y,\"z\n3\n\n2,Hull\n")
-    == [too_long(0, 28, 1), :row("2|Hull", at(28, 35, 6))]
+  expect seen_joined("1,\"a long note\n8,x\n\"y,\"z\n3\n\n2,Hull\n")
+    == [too_long(0, 28), :row(28, 35, "2|Hull")]
 }
 
 test "a field breaks within the limit if its closing quote is within it" {
-  expect seen("1,\"a\n8,x\nbbbbb\"c\n") == [
-    :bad(:unclosed_quote(2), at(0, 5, 1)),
-    :row("8|x", at(5, 9, 2)),
-    :bad(:stray_quote(14), at(9, 17, 3)),
-  ]
+  expect seen_joined("1,\"a\n8,x\nbbbbb\"c\n")
+    == [:bad(0, 5, :unclosed_quote(2)), :row(5, 9, "8|x"), :bad(9, 17, :stray_quote(14))]
 
-  expect seen("1,\"a\n8,x\nbbbbbb\"c\n") == [too_long(0, 18, 1)]
+  expect seen_joined("1,\"a\n8,x\nbbbbbb\"c\n") == [too_long(0, 18)]
 }
 
 test "a stray quote opens nothing in a long record, before the limit or after it" {
   record = each("5\" disk and so on,\"a\n8,x\n\"\n", "and so on 3 or 5\",\"a\n8,x\n\"\n")
-  expect seen("{record}2,Hull\n") == [too_long(0, 27, 1), :row("2|Hull", at(27, 34, 4))]
+  expect seen_joined("{record}2,Hull\n") == [too_long(0, 27), :row(27, 34, "2|Hull")]
 }
 
 // Most long values have lines that look like rows.
@@ -139,10 +121,10 @@ fn valid_export(edit rng: Rng, height: Int, limit: Int, take columns: Columns) -
     mark = if row == 0 and rng.chance(0.3) { "\u{FEFF}" } else { "" }
     ending = ["\n", "\r\n", "\r", ""][rng.below(if row == height - 1 { 4 } else { 3 })]
     raw = concat([mark, text, ending])
-    position = at(made.input.size, made.input.size + raw.size, line)
+    position = Position { start: made.input.size, end: made.input.size + raw.size, line }
     made.records.push(Kept { position, raw, outcome })
     made.input.extend(raw)
-    line += raw.replace("\r\n", "\n").count(byte => byte is '\r' | '\n')
+    line += line_breaks_in(raw)
   }
 
   made

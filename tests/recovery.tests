@@ -3,7 +3,7 @@
 
 import quotedfields { Columns, Options, Position }
 import random { Rng }
-import ./helpers { Kept, read_in_chunks }
+import ./helpers { Kept, line_breaks_in, read_in_chunks }
 
 type Slip = lost_quote | added_quote | added_field | cut_short
 
@@ -59,7 +59,7 @@ fn random_export(edit rng: Rng, width: Int, height: Int, damage_rate: F64) -> Ex
 
     position = Position { start: made.input.size, end: made.input.size + raw.size, line }
     made.input.extend(raw)
-    line += raw.replace("\r\n", "\n").count(byte => byte is '\r' | '\n')
+    line += line_breaks_in(raw)
     follows_good_row = not is_damaged
     if is_damaged {
       made.damaged.push(position)
