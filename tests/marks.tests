@@ -3,6 +3,7 @@
 
 import quotedfields { NamedReader, Options }
 import random { Rng }
+import ./generators { any_line_ending, written_row }
 import ./helpers { Outcome, hash_comments, mark, read_in_chunks, seen }
 
 test "a mark before a row's opening quote is in the row, but in no field" {
@@ -82,18 +83,14 @@ test "a mark that starts a later part of an overlong record is counted" {
 type Exports { input: Text = "", outcomes: List<Outcome> = [] }
 
 fn Exports.add_line(edit self, edit rng: Rng, text: Str, take outcome: Outcome) {
-  @input.add(text + ["\n", "\r\n", "\r"][rng.below(3)])
+  @input.add(text + any_line_ending(edit rng))
   @outcomes.push(outcome)
 }
 
 fn Exports.add_row(edit self, edit rng: Rng, values: [Text], quotes_first: Bool) {
-  var cells = List<Text>()
-  for place, value in values {
-    is_quoted = (place == 0 and quotes_first) or value.contains("\n") or rng.chance(0.3)
-    cells.push(if is_quoted { `"` + value.replace(`"`, `""`) + `"` } else { value })
-  }
-
-  @add_line(edit rng, cells.join(","), :fields(values.map(value => copy value.bytes)))
+  fields = values.map(value => copy value.bytes)
+  text = written_row(fields, ',', (column, _) => (column == 0 and quotes_first) or rng.chance(0.3))
+  @add_line(edit rng, text.utf8_lossy(), :fields(fields))
 }
 
 // Each export opens with a comment or a quoted name, and most have a mark before that. Each value

@@ -3,7 +3,8 @@
 
 import quotedfields { Columns, Options, Position }
 import random { Rng }
-import ./helpers { Kept, Outcome, Seen, line_breaks_in, read_at_every_size, read_in_chunks }
+import ./generators { value_with_false_rows, written_row }
+import ./helpers { Kept, Outcome, Seen, line_breaks_in, mark, read_at_every_size, read_in_chunks }
 
 // Joins each `continued` part to the rejection before it.
 fn joined(records: [Kept]) -> List<Kept> {
@@ -84,24 +85,6 @@ test "a stray quote opens nothing in a long record, before the limit or after it
   expect seen_joined("{record}2,Hull\n") == [too_long(0, 27), :row(27, 34, "2|Hull")]
 }
 
-// Most long values have lines that look like rows.
-fn random_value(edit rng: Rng) -> List<u8> {
-  scraps = ["a", "bc", ",", `"`, "\n", "\r", "\r\n", "\n8,x\n"]
-  size = rng.below(if rng.chance(0.02) { 600 } else { 8 })
-  if rng.chance(0.4) { return List.filled(size, u8('a')) }
-  List.filled_by(size, _ => scraps[rng.below(scraps.size)]).join("").into_bytes()
-}
-
-fn written(values: [List<u8>]) -> List<u8> {
-  values
-    .map(value => if value.is_empty() or value.any(byte => byte is ',' | '"' | '\r' | '\n') {
-      concat([`"`, value.replace(`"`, `""`), `"`])
-    } else {
-      value
-    })
-    .join([','])
-}
-
 // `records` has what each row of the table should give, with its parts joined.
 type Export { input: List<u8> = [], records: List<Kept> = [] }
 
@@ -109,8 +92,8 @@ fn valid_export(edit rng: Rng, height: Int, limit: Int, take columns: Columns) -
   var made = Export {}, line = 1
   for row in 0..height {
     width = if rng.chance(0.9) { 2 } else { 1 + rng.below(3) }
-    values = List.filled_by(width, _ => random_value(edit rng))
-    text = written(values)
+    values = List.filled_by(width, _ => value_with_false_rows(edit rng))
+    text = written_row(values, ',', (_, value) => value.is_empty())
     outcome: Outcome = match columns {
       _ if text.size > limit => :rejected(:too_long(limit))
       :exactly(expected) if width != expected => :rejected(:wrong_field_count(expected, width))
@@ -118,9 +101,9 @@ fn valid_export(edit rng: Rng, height: Int, limit: Int, take columns: Columns) -
     }
 
     if columns is :like_first and outcome is :fields(_) { columns = :exactly(width) }
-    mark = if row == 0 and rng.chance(0.3) { "\u{FEFF}" } else { "" }
+    lead = if row == 0 and rng.chance(0.3) { mark } else { "" }
     ending = ["\n", "\r\n", "\r", ""][rng.below(if row == height - 1 { 4 } else { 3 })]
-    raw = concat([mark, text, ending])
+    raw = concat([lead, text, ending])
     position = Position { start: made.input.size, end: made.input.size + raw.size, line }
     made.records.push(Kept { position, raw, outcome })
     made.input.extend(raw)
@@ -149,5 +132,5 @@ test "under any limit, each row of a valid table is one record, and those that f
 // What the limit counts, which leaves out a byte order mark and one line ending.
 fn text_size(raw: [u8]) -> Int {
   ending = if raw.ends_with("\r\n") { 2 } else { Int(raw is [.., '\r' | '\n']) }
-  raw.size - ending - if raw.starts_with("\u{FEFF}") { 3 } else { 0 }
+  raw.size - ending - if raw.starts_with(mark) { mark.size } else { 0 }
 }

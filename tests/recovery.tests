@@ -3,31 +3,10 @@
 
 import quotedfields { Columns, Options, Position }
 import random { Rng }
+import ./generators { any_line_ending, value_of_text, written_row }
 import ./helpers { Kept, line_breaks_in, read_in_chunks }
 
 type Slip = lost_quote | added_quote | added_field | cut_short
-
-fn random_value(edit rng: Rng) -> List<u8> {
-  letters = if rng.chance(0.5) { "abc" } else { "abc ,,\"\r\n" }
-  size = rng.below(if rng.chance(0.05) { 200 } else { 12 })
-  List.filled_by(size, _ => letters[rng.below(letters.size)])
-}
-
-// The first field is always quoted, so every row has a quote to lose, and one to end the damage
-// before it.
-fn written(values: [List<u8>]) -> List<u8> {
-  var text = List<u8>()
-  for column, value in values {
-    if column > 0 { text.push(',') }
-    if column == 0 or value.any(byte => byte is ',' | '"' | '\r' | '\n') {
-      text.extend(concat([`"`, value.replace(`"`, `""`), `"`]))
-    } else {
-      text.extend(value)
-    }
-  }
-
-  text
-}
 
 fn damage(edit rng: Rng, edit text: List<u8>) {
   quotes = List.filled_by(text.size, at => at).filter(at => text[at] == '"')
@@ -46,16 +25,19 @@ type Export { input: List<u8> = [], good: List<Kept> = [], damaged: List<Positio
 fn random_export(edit rng: Rng, width: Int, height: Int, damage_rate: F64) -> Export {
   var made = Export {}, line = 1, follows_good_row = false
   for _ in 0..height {
-    var values = List.filled_by(width, _ => random_value(edit rng))
+    var values = List.filled_by(width, _ => value_of_text(edit rng))
 
     // Without this letter, the row's first quote could close a damaged field before it, as in the
     // tests below. And if the row lost that quote, it could start with the LF of a CR LF.
     values[0].insert(0, 'v')
 
     is_damaged = follows_good_row and rng.chance(damage_rate)
-    var raw = written(values)
+
+    // The first field is always quoted, so every row has a quote to lose, and one to end the damage
+    // before it.
+    var raw = written_row(values, ',', (column, _) => column == 0)
     if is_damaged { damage(edit rng, edit raw) }
-    raw.extend(["\n", "\r\n", "\r"][rng.below(3)])
+    raw.extend(any_line_ending(edit rng))
 
     position = Position { start: made.input.size, end: made.input.size + raw.size, line }
     made.input.extend(raw)

@@ -3,62 +3,15 @@
 import quotedfields { Columns, Options, Reader }
 import random { Rng }
 import ../bench/exports
+import ./generators {
+  alphabet, any_line_ending, export_with_slips, pick, random_options, random_table, spelled,
+  value_of_any_bytes, written_table,
+}
 import ./helpers { Kept, Outcome, drain, read_in_chunks }
 import ./plain
 
-const alphabet: List<u8> = ['a', ',', '"', '\r', '\n']
-
-fn pick(edit rng: Rng, bytes: [u8]) -> u8 { bytes[rng.below(bytes.size)] }
-
-fn random_value(edit rng: Rng) -> List<u8> {
-  size = rng.below(if rng.chance(0.1) { 150 } else { 8 })
-  match rng.below(3) {
-    0 => rng.bytes(size)
-    1 => List.filled(size, u8('x'))
-    else => List.filled_by(size, _ => pick(edit rng, alphabet))
-  }
-}
-
-fn random_table(edit rng: Rng, height: Int) -> List<List<List<u8>>> {
-  width = 1 + rng.below(4)
-  List.filled_by(height, _ => List.filled_by(width, _ => random_value(edit rng)))
-}
-
-fn written(edit rng: Rng, rows: [List<List<u8>>], separator: u8) -> List<u8> {
-  var out = List<u8>()
-  if rng.chance(0.3) { out.extend("\u{FEFF}") }
-  for row in rows {
-    for index, value in row {
-      if index > 0 { out.push(separator) }
-      is_blank_line = row.size == 1 and value.is_empty()
-      is_special = value.any(byte => byte == separator or byte is '"' | '\r' | '\n')
-      if is_blank_line or is_special or rng.chance(0.2) {
-        out.extend(concat([`"`, value.replace(`"`, `""`), `"`]))
-      } else {
-        out.extend(value)
-      }
-    }
-
-    out.extend(["\n", "\r\n", "\r"][rng.below(3)])
-  }
-
-  out
-}
-
 fn damaged_export(edit rng: Rng, height: Int, separator: u8) -> List<u8> {
   export_with_slips(edit rng, height, rng.below(height), separator)
-}
-
-fn export_with_slips(edit rng: Rng, height: Int, slips: Int, separator: u8) -> List<u8> {
-  rows = random_table(edit rng, height)
-  var input = written(edit rng, rows, separator)
-  for _ in 0..slips {
-    at = rng.below(input.size)
-    if rng.chance(0.5) { input.remove(at) } else { input.insert(at, pick(edit rng, alphabet)) }
-  }
-
-  if rng.chance(0.5) { input.truncate(input.size - rng.below(min(input.size, 20))) }
-  input
 }
 
 // Cuts the input at random, with some empty chunks, and doesn't always read between pushes.
@@ -78,15 +31,6 @@ fn read_cut_at_random(
 
   reader.finish()
   kept + drain(edit reader)
-}
-
-// A zero separator matches the padding of a short block.
-fn random_options(edit rng: Rng) -> Options {
-  Options {
-    separator: pick(edit rng, [',', ',', ';', 0, 0xFF]),
-    columns: [Columns.like_first, :like_first, :ragged, :exactly(2)][rng.below(4)],
-    max_record_bytes: if rng.chance(0.5) { 1 + rng.below(150) } else { none },
-  }
 }
 
 fn expect_every_byte_once(input: [u8], records: [Kept]) {
@@ -117,7 +61,7 @@ test "any table reads back as it was written" (seed: u64) {
   var rng = random.new(seed)
   separator = random_options(edit rng).separator
   rows = random_table(edit rng, 12)
-  input = written(edit rng, rows, separator)
+  input = written_table(edit rng, rows, separator)
   records = read_cut_at_random(edit rng, input, Options { separator })
   expect records.map(record => record.outcome) == rows.map(row => Outcome.fields(row))
 }
@@ -153,7 +97,7 @@ test "a lightly damaged export gives the plain reader's records, wherever it's c
 test "a sound row is ready as soon as its line ending is known" (seed: u64) {
   var rng = random.new(seed), reader = Reader.new(), pushed = 0, given = 0
   rows = random_table(edit rng, 300)
-  input = written(edit rng, rows, ',')
+  input = written_table(edit rng, rows, ',')
   ends = plain.read_all(input, Options {}).map(record => record.position.end)
   for chunk in input.chunks(1 + rng.below(2000)) {
     reader.push(chunk)
@@ -201,11 +145,6 @@ test "rows about as long as a window or the limit give the plain reader's record
 
 test "any bytes give the plain reader's records" (input: List<u8>, options: Options) {
   expect_plain_records(input, options, [1, input.size + 1])
-}
-
-// The text whose bytes are the digits of `number`, written with `digits`.
-fn spelled(number: Int, size: Int, digits: [u8] = alphabet) -> List<u8> {
-  List.filled_by(size, place => digits[number / digits.size.pow(place) % digits.size])
 }
 
 test "every short input gives the plain reader's records" {
@@ -273,8 +212,8 @@ test "every short input with comments gives the plain reader's records" {
 }
 
 fn random_comment(edit rng: Rng, comment_byte: u8) -> List<u8> {
-  text = random_value(edit rng).filter(byte => byte is not '\r' | '\n')
-  concat([[comment_byte], text, ["\n", "\r\n", "\r"][rng.below(3)]])
+  text = value_of_any_bytes(edit rng).filter(byte => byte is not '\r' | '\n')
+  concat([[comment_byte], text, any_line_ending(edit rng)])
 }
 
 // Some of the limits are large enough for the index.
