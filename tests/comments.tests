@@ -1,9 +1,19 @@
-// Examples of comments. The answers here don't come from the plain reader.
+// Comments: examples, and then generated input. A test only takes its answers from the plain reader
+// if its title says so.
 
 import quotedfields { Columns, Options, Reader, Reason }
+import random
 import sim
 import tasks
-import ./helpers { Seen, drain, hash_comments, read_in_chunks, seen }
+import ./generators {
+  alphabet, damaged_export_with_comments, export_with_slips, options_with_comments, spelled,
+  with_comments,
+}
+import ./helpers {
+  Kept, Outcome, Seen, drain, expect_plain_records, hash_comments, mark, read_cut_at_random,
+  read_in_chunks, seen,
+}
+import ./plain
 
 fn comment(start: Int, end: Int) -> Seen { :bad(start, end, :comment) }
 
@@ -45,7 +55,7 @@ test "quotes and separators in a comment mean nothing" {
 }
 
 test "a comment can follow a byte order mark, and ends at any line ending or the input's end" {
-  input = "\u{FEFF}#x\r\n#\r#y\na,b\n#end"
+  input = "{mark}#x\r\n#\r#y\na,b\n#end"
   expect lines(input) == [1, 2, 3, 4, 5]
   expect seen(input, hash_comments)
     == [comment(0, 7), comment(7, 9), comment(9, 12), :row(12, 16, "a|b"), comment(16, 20)]
@@ -54,9 +64,9 @@ test "a comment can follow a byte order mark, and ends at any line ending or the
 test "nothing but one mark may come before the comment byte" {
   expect seen("a,b\n #1,x\n\"#2\",y\n3,#z\n", hash_comments)
     == [:row(0, 4, "a|b"), :row(4, 10, " #1|x"), :row(10, 17, "#2|y"), :row(17, 22, "3|#z")]
-  expect seen("a\n\u{FEFF}#b\n", hash_comments) == [:row(0, 2, "a"), comment(2, 8)]
-  expect seen("a\n\u{FEFF}\u{FEFF}#b\n", hash_comments)
-    == [:row(0, 2, "a"), :row(2, 11, "\u{FEFF}\u{FEFF}#b")]
+  expect seen("a\n{mark}#b\n", hash_comments) == [:row(0, 2, "a"), comment(2, 8)]
+  expect seen("a\n{mark}{mark}#b\n", hash_comments)
+    == [:row(0, 2, "a"), :row(2, 11, "{mark}{mark}#b")]
 }
 
 test "a search after damage takes a comment in, and goes on" {
@@ -124,4 +134,52 @@ test "the words for the rest of a long comment don't speak of damage" {
   expect seen("# checked by hand\n", Options { ..hash_comments, max_record_bytes: 10 })
     == [comment(0, 10), :bad(10, 18, :continued)]
   expect "{Reason.continued}" == "more of the record before it"
+}
+
+test "every short input with comments gives the plain reader's records" {
+  set_time_limit(120s)
+  options = Options { max_record_bytes: each(none, some(1), some(3)), comment_byte: '#' }
+  (lead, digits) = (each("", mark), alphabet + ['#'])
+  for number in 0..digits.size.pow(6) {
+    expect_plain_records(concat([lead, spelled(number, 6, digits)]), options, [1, 9])
+  }
+}
+
+test "a damaged export with comments gives the plain reader's records" (seed: u64) {
+  var rng = random.new(seed)
+  options = options_with_comments(edit rng)
+  input = damaged_export_with_comments(edit rng, options)
+  expect_plain_records(input, options, [1, input.size])
+  expect read_cut_at_random(edit rng, input, options, longest: 3000)
+    == plain.read_all(input, options)
+}
+
+test "comments between the rows of an undamaged file change none of its rows" (seed: u64) {
+  var rng = random.new(seed)
+  options = options_with_comments(edit rng)
+  export = export_with_slips(edit rng, 300, 0, options.separator)
+  table = read_in_chunks(export, export.size, Options { separator: options.separator })
+
+  // The export may have been cut short in one of its last rows. And a row that happens to start
+  // with the comment byte isn't one, and would leave its later lines behind as damage.
+  lines = table[..280]
+    .map(record => record.raw)
+    .filter(raw => (raw.strip_prefix(mark) else raw)[0] != options.comment_byte)
+  bare = read_in_chunks(lines.join([]), 1000, options)
+  expect bare.filter(record => record.outcome == :rejected(:comment)) == []
+  commented = with_comments(edit rng, lines, options)
+  expect rows_of(read_cut_at_random(edit rng, commented, options, longest: 3000)) == rows_of(bare)
+}
+
+fn rows_of(records: [Kept]) -> List<Outcome> {
+  records.map(record => record.outcome).filter(outcome => outcome is :fields(_))
+}
+
+test "in an undamaged file, no reason speaks of damage, whatever the limit" (seed: u64) {
+  var rng = random.new(seed)
+  options = Options { max_record_bytes: 1 + rng.below(20), comment_byte: '#' }
+  input = with_comments(edit rng, List.filled(50, copy "a,\"b\"\n".bytes), options)
+  for record in read_in_chunks(input, 64, options) {
+    if record.outcome is :rejected(reason) { expect not "{reason}".contains("damage") }
+  }
 }

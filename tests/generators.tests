@@ -100,3 +100,36 @@ pub fn random_options(edit rng: Rng) -> Options {
 pub fn spelled(number: Int, size: Int, digits: [u8] = alphabet) -> List<u8> {
   List.filled_by(size, place => digits[number / digits.size.pow(place) % digits.size])
 }
+
+// Some of the limits are large enough for the index.
+pub fn options_with_comments(edit rng: Rng) -> Options {
+  var options = random_options(edit rng)
+  options.comment_byte = if options.separator != 0 and rng.chance(0.3) { 0 } else { '#' }
+  if rng.chance(0.2) { options.max_record_bytes = 500 + rng.below(5000) }
+  options
+}
+
+// Joins the pieces, with a few comments or many after them.
+pub fn with_comments(edit rng: Rng, pieces: [List<u8>], options: Options) -> List<u8> {
+  comment_byte = options.comment_byte else panic("there's no comment byte")
+  rate = if rng.chance(0.5) { 0.01 } else { 0.4 }
+  var out = List<u8>()
+  for piece in pieces {
+    out.extend(piece)
+    while rng.chance(rate) { out.extend(random_comment(edit rng, comment_byte)) }
+  }
+
+  out
+}
+
+fn random_comment(edit rng: Rng, comment_byte: u8) -> List<u8> {
+  text = value_of_any_bytes(edit rng).filter(byte => byte is not '\r' | '\n')
+  concat([[comment_byte], text, any_line_ending(edit rng)])
+}
+
+// Comments can follow any LF, so some are inside values, and some are in damage.
+pub fn damaged_export_with_comments(edit rng: Rng, options: Options) -> List<u8> {
+  slips = rng.below(if rng.chance(0.5) { 8 } else { 300 })
+  export = export_with_slips(edit rng, 300, slips, options.separator)
+  with_comments(edit rng, export.split('\n').map(line => concat([line, "\n"])), options)
+}

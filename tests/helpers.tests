@@ -1,6 +1,11 @@
-// Ways to read an input, for the tests in this folder.
+// Ways to read an input and check its records, for the tests in this folder.
 
 import quotedfields { Options, Position, Reader, Reason, Record }
+import random { Rng }
+import ./plain
+
+pub const mark = "\u{FEFF}"
+pub const hash_comments = Options { comment_byte: '#' }
 
 // A record that owns its contents, so that tests can keep and compare it.
 pub data Kept { position: Position, raw: List<u8>, outcome: Outcome }
@@ -26,6 +31,25 @@ pub fn read_in_chunks(input: [u8], chunk_size: Int, options: Options = Options {
   for chunk in input.chunks(chunk_size) {
     reader.push(chunk)
     kept.append(drain(edit reader))
+  }
+
+  reader.finish()
+  kept + drain(edit reader)
+}
+
+// Cuts the input at random, with some empty chunks, and doesn't always read between pushes.
+pub fn read_cut_at_random(
+  edit rng: Rng,
+  input: [u8],
+  options: Options,
+  longest: Int = 200,
+) -> List<Kept> {
+  var reader = Reader.new(options), kept = List<Kept>(), at = 0
+  while at < input.size {
+    chunk = input[at..].first_items(rng.below(if rng.chance(0.5) { 4 } else { longest }))
+    reader.push(chunk)
+    at += chunk.size
+    if rng.chance(0.8) { kept.append(drain(edit reader)) }
   }
 
   reader.finish()
@@ -63,5 +87,26 @@ pub fn seen(input: [u8], options: Options = Options {}) -> List<Seen> {
   read_at_every_size(input, options).map(record => record.in_brief())
 }
 
-pub const mark = "\u{FEFF}"
-pub const hash_comments = Options { comment_byte: '#' }
+pub fn expect_plain_records(input: [u8], options: Options, chunk_sizes: [Int]) {
+  expected = plain.read_all(input, options)
+  for size in chunk_sizes {
+    records = read_in_chunks(input, size, options)
+    expect_every_byte_once(input, records)
+    expect records == expected
+    if options.max_record_bytes is some(limit) {
+      // A byte order mark and a CR LF add five bytes.
+      expect records.all(record => record.raw.size - 5 <= limit)
+    }
+  }
+}
+
+fn expect_every_byte_once(input: [u8], records: [Kept]) {
+  var covered = 0
+  for record in records {
+    expect record.position.start == covered and record.position.end > covered
+    expect record.raw == input[covered..record.position.end]
+    covered = record.position.end
+  }
+
+  expect covered == input.size
+}

@@ -1,10 +1,15 @@
-// Byte order marks after the input's start, where exports are joined. The answers here don't come
-// from the plain reader.
+// Byte order marks after the input's start, where exports are joined. A test only takes its
+// answers from the plain reader if its title says so.
 
 import quotedfields { NamedReader, Options }
 import random { Rng }
-import ./generators { any_line_ending, written_row }
-import ./helpers { Outcome, hash_comments, mark, read_in_chunks, seen }
+import ./generators {
+  any_line_ending, damaged_export_with_comments, options_with_comments, pick, spelled, written_row,
+}
+import ./helpers {
+  Outcome, expect_plain_records, hash_comments, mark, read_cut_at_random, read_in_chunks, seen,
+}
+import ./plain
 
 test "a mark before a row's opening quote is in the row, but in no field" {
   expect seen("{mark}\"id\",\"name\"\n\"1\",\"Ann\"\n{mark}\"name\",\"id\"\n\"Bo\",\"2\"\n") == [
@@ -148,4 +153,33 @@ test "by name, the values of joined exports stay in their columns" (seed: u64) {
   }
 
   expect headers == 6
+}
+
+test "every short input with marks gives the plain reader's records" {
+  set_time_limit(120s)
+  limit = each(none, some(1), some(4))
+  options = Options { max_record_bytes: limit, columns: :ragged, comment_byte: '#' }
+  digits: List<u8> = ['M', '#', ',', '"', '\n']
+  for number in 0..digits.size.pow(6) {
+    expect_plain_records(spelled(number, 6, digits).replace("M", mark), options, [1, 18])
+  }
+}
+
+// Marks, and pieces of them, can follow any LF. So some are inside values, and some are in damage.
+test "a damaged export with marks gives the plain reader's records" (seed: u64) {
+  var rng = random.new(seed), options = options_with_comments(edit rng)
+  if rng.chance(0.2) { options.separator = pick(edit rng, mark.bytes) }
+  commented = damaged_export_with_comments(edit rng, options)
+  rate = if rng.chance(0.5) { 0.02 } else { 0.5 }
+  var input = List<u8>()
+  for byte in commented {
+    input.push(byte)
+    while byte == '\n' and rng.chance(rate) {
+      input.extend(mark.bytes.first_items(1 + rng.below(8)))
+    }
+  }
+
+  expect_plain_records(input, options, [1, input.size])
+  expect read_cut_at_random(edit rng, input, options, longest: 3000)
+    == plain.read_all(input, options)
 }

@@ -77,6 +77,35 @@ test "every good row of a damaged export is read, and every damaged one is repor
   }
 }
 
+test "a quote that's lost or added costs no other row" {
+  rows: List<Text> = [
+    "id,address,note\n",
+    "1,\"Flat 2\nHigh St, York\",ok\r\n",
+    "2,Hull,ok\n",
+    "3,\"Bath\",ok\n",
+  ]
+  victim = each(1..rows.size)
+  at = each(0..rows[victim].trim_end().size)
+  var damaged = copy rows[victim].bytes
+  if damaged[at] == '"' { damaged.remove(at) } else { damaged.insert(at, '"') }
+
+  input = concat([rows[..victim].join(""), damaged, rows[victim + 1..].join("")])
+  var accepted = List<Text>(), rejected = List<u8>()
+  for record in read_in_chunks(input, 5) {
+    match record.outcome {
+      :fields(_) => accepted.push(record.raw.utf8_lossy())
+      :rejected(_) => rejected.extend(record.raw)
+    }
+  }
+
+  // Two of the changes turn the address's second line into a flawless row of three fields. Those
+  // inputs are also just what a row that was cut short and a good one would give (README.md).
+  lookalikes: List<Text> = ["High St,\" York\",ok\r\n", "High St, York,ok\r\n"]
+  made_up = lookalikes.filter(line => damaged.ends_with(line))
+  expect accepted == rows[..victim] + made_up + rows[victim + 1..]
+  expect concat([rejected, made_up.join("")]) == damaged
+}
+
 // The rest are the limits of recovery that README.md gives.
 
 // The bytes of each record, marked with + if it's accepted and - if it isn't.
