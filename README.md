@@ -185,3 +185,8 @@ These are only tested:
 The tests also compare the built reader with a second plain one, in tests/plain.tests. test/importer.sh checks that a project with `must only panic explicitly` can import the package and use every public function.
 
 A caller's mistakes are checked at run time. It's a panic to `push` after `finish` or past 2^55 bytes in all, to call `record` unless `next` returned true, or to ask for a field that a row doesn't have, or for a name or a place that isn't in your list.
+
+## Where the tests are
+- **tests/** has the tests that use only the public calls, in a file for each subject. `stet test` runs them. They share tests/helpers.tests, which reads an input, and tests/generators.tests, which draws one.
+- **test/** has the scripts that check memory, time and importing, which need a process of their own. Stet looks for them under that name, and `stet test --scripts` runs them. What they build or share is in tests/programs/.
+- **A module's own tests** are beside it, as src/index.tests is.

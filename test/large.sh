@@ -1,10 +1,10 @@
 #!/bin/sh
-# Builds tests/large.stet and runs it. As a script of its own it isn't optimized, and takes five
-# times as long.
+# Builds tests/programs/large.stet and runs it. As a script of its own it isn't optimized, and takes
+# five times as long.
 set -eu
 
 scratch=$(mktemp -d)
 trap 'rm -rf "$scratch"' EXIT
 
-stet build tests/large.stet -o "$scratch/large" > /dev/null
+stet build tests/programs/large.stet -o "$scratch/large" > /dev/null
 "$scratch/large"

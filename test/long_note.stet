@@ -1,18 +1,12 @@
 // Streams a valid table with one note of 100 MB, whose lines all look like rows, under the limit of
 // 1 MB. The note is skipped, so it has to fit in 20 MB, well within README.md's allowance.
 
-import clock { Timer }
 import quotedfields { Options, Reader }
-import runtime
+import ../tests/programs/resident { resident_bytes }
 
 const limit = 1_000_000
 const note_lines = 25_000_000
 const lines_per_chunk = 16_384
-
-fn resident_bytes() -> Int {
-  _ = Timer.sleep(20ms)  // The runtime's figure can be 10 ms old.
-  runtime.read(:resident) else panic("the runtime doesn't know its memory")
-}
 
 // The rows, the reason for each rejection that isn't `continued`, and where the last record ends.
 type Transcript { lines: List<Text> = [], end: Int = 0 }

@@ -1,20 +1,14 @@
 // Streams far more through a reader than it should ever hold, and watches the process's memory.
 // That takes in the reader's lists of rows and fields, as well as its copy of the input.
 
-import clock { Timer }
 import quotedfields { Options, Reader }
-import runtime
+import ../tests/programs/resident { resident_bytes }
 
 const stream_size = 32_000_000
 const max_growth = 4_000_000
 
 // The stream is `head`, and then `body` over and over.
 data Case { head: Str = "", body: Str, limit: Int? = none, comment_byte: u8? = none }
-
-fn resident_bytes() -> Int {
-  _ = Timer.sleep(20ms)  // The runtime's figure can be 10 ms old.
-  runtime.read(:resident) else panic("the runtime doesn't know its memory")
-}
 
 // Returns the process's memory at the stream's end, while the reader is still alive.
 fn memory_after(case: Case, chunk_size: Int) -> Int {

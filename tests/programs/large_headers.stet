@@ -2,18 +2,12 @@
 // fit in 20 MB, well within README.md's allowance. A reader that compared each name with every
 // other would take hours. It runs the case that it's given, and test/headers.sh gives it each.
 
-import clock { Timer }
 import quotedfields { MissingHeader, NamedReader, Options }
 import random
-import runtime
+import ./resident { resident_bytes }
 
 const limit = 1_000_000
 const chunk_size = 65_536
-
-fn resident_bytes() -> Int {
-  _ = Timer.sleep(20ms)  // The runtime's figure can be 10 ms old.
-  runtime.read(:resident) else panic("the runtime doesn't know its memory")
-}
 
 data Tally { headers: Int = 0, rows: Int = 0, before: Int = 0, missing: MissingHeader? = none }
 

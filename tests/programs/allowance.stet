@@ -2,10 +2,9 @@
 // case that it's given, and test/allowance.sh gives it each. The first are listed, and the rest are
 // drawn.
 
-import clock { Timer }
 import quotedfields { NamedReader, Options, Reader, Wanted }
 import random
-import runtime
+import ./resident { resident_bytes }
 
 // A row is its head, and then its body over and over. Between them, these fill each of the reader's
 // lists: its input, field ends, doubled quotes, unescaped copy, index and header names.
@@ -61,11 +60,6 @@ fn AnyReader.read(edit self, chunk: [u8], is_last: Bool = false) -> Int {
 }
 
 fn Row.byte(self, at: Int) -> u8 { @head.get(at) else @body[(at - @head.size) % @body.size] }
-
-fn resident_bytes() -> Int {
-  _ = Timer.sleep(20ms)  // The runtime's figure can be 10 ms old.
-  runtime.read(:resident) else panic("the runtime doesn't know its memory")
-}
 
 // The input is made a chunk at a time, so that it's never all in memory.
 fn growth(case: Case) -> Int {
