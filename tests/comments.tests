@@ -100,6 +100,16 @@ test "a line inside a quoted value isn't a comment, even in a row that's rejecte
     == [:bad(0, 5, :too_long(4)), :bad(5, 9, :continued), :row(9, 11, "b")]
 }
 
+test "only the first line of a struck-out row is a comment, so its later lines can be rows" {
+  expect seen("id,note\n#1042,\"hi\n99,forged\n#bye\"\n2,Bo\n", hash_comments) == [
+    :row(0, 8, "id|note"),
+    comment(8, 18),
+    :row(18, 28, "99|forged"),
+    comment(28, 34),
+    :row(34, 39, "2|Bo"),
+  ]
+}
+
 test "a comment that's over the limit comes in parts, and costs no row" {
   options = Options { ..hash_comments, columns: :exactly(2), max_record_bytes: 5 }
   expect seen("#2345\r\n#a,\"b#cdefg,h\n1\n2,3\n", options) == [

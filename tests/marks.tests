@@ -1,4 +1,4 @@
-// Byte order marks after the input's start, where exports are joined. A test only takes its
+// Byte order marks, mostly after the input's start, where exports are joined. A test only takes its
 // answers from the plain reader if its title says so.
 
 import quotedfields { NamedReader, Options }
@@ -47,6 +47,10 @@ test "only one whole mark is passed" {
   expect seen(concat(["a\n", mark.bytes[..2], "\"b\"\n"]))
     == [:row(0, 2, "a"), :bad(2, 8, :stray_quote(4))]
   expect seen("a\n{mark}") == [:row(0, 2, "a"), :row(2, 5, mark)]
+}
+
+test "with ragged columns, a mark alone is a row of one empty field" {
+  expect seen(mark, Options { columns: :ragged }) == [:row(0, 3, "")]
 }
 
 test "a later mark is ordinary bytes if the separator is one of them" {

@@ -3,7 +3,7 @@
 import quotedfields { Columns, NamedReader, NamedReason, NamedRecord, Options, Reason, Wanted }
 import sim
 import tasks
-import ./helpers { hash_comments }
+import ./helpers { hash_comments, mark }
 
 // A record in brief, with its start and end. A header has its names joined by |, and a data row its
 // wanted values in the list's order, with - for one that's absent.
@@ -141,11 +141,16 @@ test "a ragged row that's too short has absent values" {
     == [:header(0, 8, "id|name"), :row(8, 10, "1|-|-"), :row(10, 17, "2|Bo|-")]
 }
 
+test "with ragged columns, a blank line is a data row" {
+  expect by_name("id,name\n1,Ann\n\n", Options { columns: :ragged })
+    == [:header(0, 8, "id|name"), :row(8, 14, "1|Ann|-"), :row(14, 15, "|-|-")]
+}
+
 test "the rows after a later header follow its order" {
-  expect by_name("id,name,email\n1,Ann,a@x\n\u{FEFF}Email,ID,Name\nb@x,2,Bo\nc@x,name,id\n") == [
+  expect by_name("id,name,email\n1,Ann,a@x\n{mark}Email,ID,Name\nb@x,2,Bo\nc@x,name,id\n") == [
     :header(0, 14, "id|name|email"),
     :row(14, 24, "1|Ann|a@x"),
-    :header(24, 41, "\u{FEFF}Email|ID|Name"),
+    :header(24, 41, "{mark}Email|ID|Name"),
     :row(41, 50, "2|Bo|b@x"),
     :row(50, 62, "name|id|c@x"),
   ]
@@ -176,12 +181,12 @@ test "a later header has just the first one's names, each as often" {
 }
 
 test "a joined export's mark can come before a quote even if only its first name has one" {
-  expect by_name("\u{FEFF}\"id\",name\n\u{FEFF}\"name\",id\nBo,2\n")
+  expect by_name("{mark}\"id\",name\n{mark}\"name\",id\nBo,2\n")
     == [:header(0, 13, "id|name"), :header(13, 26, "name|id"), :row(26, 31, "2|Bo|-")]
 }
 
 test "a joined export's header can have a mark before its opening quote" {
-  input = "\u{FEFF}\"id\",\"name\"\n\"1\",\"Ann\"\n\u{FEFF}\"name\",\"id\"\n\"Bo\",\"2\"\n"
+  input = "{mark}\"id\",\"name\"\n\"1\",\"Ann\"\n{mark}\"name\",\"id\"\n\"Bo\",\"2\"\n"
   expect by_name(input) == [
     :header(0, 15, "id|name"),
     :row(15, 25, "1|Ann|-"),
@@ -191,7 +196,7 @@ test "a joined export's header can have a mark before its opening quote" {
 }
 
 test "a joined log's opening comment isn't data after its mark" {
-  input = "id,name\n1,Ann\n\u{FEFF}# Logger 7, rev 2\n2,Bo\n"
+  input = "id,name\n1,Ann\n{mark}# Logger 7, rev 2\n2,Bo\n"
   expect by_name(input, hash_comments) == [
     :header(0, 8, "id|name"),
     :row(8, 14, "1|Ann|-"),
@@ -203,6 +208,38 @@ test "a joined log's opening comment isn't data after its mark" {
 test "a joined export with different names isn't noticed" {
   expect by_name("id,name,town\nname,id,city\n")
     == [:header(0, 13, "id|name|town"), :row(13, 26, "name|id|-")]
+}
+
+test "a joined export's title is data if its width fits" {
+  expect by_name("id,name\n1,Ann\nPeriod,Feb\nname,id\nBo,2\n") == [
+    :header(0, 8, "id|name"),
+    :row(8, 14, "1|Ann|-"),
+    :row(14, 25, "Period|Feb|-"),
+    :header(25, 33, "name|id"),
+    :row(33, 38, "2|Bo|-"),
+  ]
+}
+
+test "joining to an export with no last line ending hides the header" {
+  expect by_name("id,name\n1,Annname,id\nBo,2\n")
+    == [:header(0, 8, "id|name"), damaged(8, 21, :wrong_field_count(2, 3)), :row(21, 26, "Bo|2|-")]
+}
+
+test "a line of account details can be the header if few names are required" {
+  input = "Date,2027-01-07\namount,date\n12.50,2027-01-05\n"
+  expect by_name(input, wanted: [:required("date")])
+    == [:header(0, 16, "Date|2027-01-07"), :row(16, 28, "amount"), :row(28, 45, "12.50")]
+  expect by_name(input, wanted: [:required("date"), :required("amount")])
+    == [before(0, 16), :header(16, 28, "amount|date"), :row(28, 45, "2027-01-05|12.50")]
+}
+
+test "in a single export, a joined export's header is data, without its mark" {
+  expect by_name("id,name\n1,Ann\n{mark}\"name\",\"id\"\nBo,2\n", is_single_export: true) == [
+    :header(0, 8, "id|name"),
+    :row(8, 14, "1|Ann|-"),
+    :row(14, 29, "name|id|-"),
+    :row(29, 34, "Bo|2|-"),
+  ]
 }
 
 test "in a single export, a row that has just the header's names is data" {

@@ -4,7 +4,7 @@
 import quotedfields { Columns, Options, Position }
 import random { Rng }
 import ./generators { any_line_ending, value_of_text, written_row }
-import ./helpers { Kept, line_breaks_in, read_in_chunks }
+import ./helpers { Kept, line_breaks_in, read_in_chunks, seen }
 
 type Slip = lost_quote | added_quote | added_field | cut_short
 
@@ -147,4 +147,40 @@ test "a line of a damaged first row can set the width, unless the caller gives i
   input = "1,\"Flat 2\nYork\n2,Hull\n"
   expect verdicts(input) == ["-1,\"Flat 2\n", "+York\n", "-2,Hull\n"]
   expect verdicts(input, Options { columns: :exactly(2) }) == ["-1,\"Flat 2\nYork\n", "+2,Hull\n"]
+}
+
+const limit_of_15 = Options { max_record_bytes: 15 }
+
+test "under a limit, an empty quoted value isn't the next quote after a lost one" {
+  input = "id,note\n1,\"York\n2,\"\"\n3,Ely\n4,\"\"\n5,Rye\n"
+  expect seen(input, limit_of_15)
+    == [:row(0, 8, "id|note"), :bad(8, 23, :too_long(15)), :bad(23, 38, :continued)]
+  expect seen(input) == [
+    :row(0, 8, "id|note"),
+    :bad(8, 16, :unclosed_quote(10)),
+    :row(16, 21, "2|"),
+    :row(21, 27, "3|Ely"),
+    :row(27, 32, "4|"),
+    :row(32, 38, "5|Rye"),
+  ]
+}
+
+test "under a limit, a lost opening quote can cost the good rows after it" {
+  expect seen("id,note\n1,York\n\"\n2,Hull\n3,Ely\n4,Rye\n5,Bath\n", limit_of_15) == [
+    :row(0, 8, "id|note"),
+    :row(8, 15, "1|York"),
+    :bad(15, 30, :too_long(15)),
+    :bad(30, 43, :continued),
+  ]
+}
+
+test "a closing quote that's past the rejection's first part is reported as missing" {
+  input = "a,b\n1,\"x\ny\"{"z".repeat(15)}\n"
+  expect seen(input, limit_of_15) == [
+    :row(0, 4, "a|b"),
+    :bad(4, 9, :unclosed_quote(6)),
+    :bad(9, 24, :continued),
+    :bad(24, 27, :continued),
+  ]
+  expect seen(input) == [:row(0, 4, "a|b"), :bad(4, 27, :text_after_quote(11))]
 }
