@@ -318,32 +318,31 @@ fn Reader.find_record(edit self) -> Judged? {
   piece = try @splitter.peek(is_searching: false)
   proof piece_is_next(self, piece)
 
-  if piece.shape is :broken(field) and skipping_state(field.reason) is some(state) {
-    cursor = Cursor { at: @splitter.text_start(), state }
-    @skipped = Skipped { cursor, reason: field.reason }
-    return @find_skipped_part()
+  match piece.shape {
+    :sound | :stray_quote(_) => {
+      @splitter.advance(piece.position.end)
+      verdict: Verdict = if flaw(piece, @columns) is some(reason) {
+        :rejected(reason)
+      } else {
+        @accept(piece)
+      }
+
+      Judged { position: piece.position, verdict }
+    }
+    :broken(field) => {
+      @splitter.advance(piece.position.end)
+      @damage = Damage { position: piece.position, field }
+      @find_end_of_damage()
+    }
+    :overlong(limit) => {
+      @skipped = Skipped { cursor: @splitter.cursor(:field_start), reason: :too_long(limit) }
+      @find_skipped_part()
+    }
+    :comment => {
+      @skipped = Skipped { cursor: @splitter.cursor(:comment), reason: :comment }
+      @find_skipped_part()
+    }
   }
-
-  @splitter.advance(piece.position.end)
-  if piece.shape is :broken(field) {
-    @damage = Damage { position: piece.position, field }
-    return @find_end_of_damage()
-  }
-
-  verdict: Verdict = if flaw(piece, @columns) is some(reason) {
-    :rejected(reason)
-  } else {
-    @accept(piece)
-  }
-
-  Judged { position: piece.position, verdict }
-}
-
-// The state that a cursor starts in, if a record with that reason is skipped and not searched.
-table skipping_state(reason: Reason) -> State? {
-  :too_long(_) => :field_start
-  :comment     => :comment
-  else         => none
 }
 
 fn Reader.find_skipped_part(edit self) -> Judged? {
@@ -430,11 +429,7 @@ fn Damage.rejection(self) -> Judged {
 
 // Says why a piece isn't a believable row, or returns none if it is one.
 fn flaw(piece: Piece, columns: Columns) -> Reason? {
-  match piece.shape {
-    :broken(field) => return field.reason
-    :stray_quote(at) => return :stray_quote(at)
-    :sound => {}
-  }
+  if piece.shape.reason() is some(reason) { return reason }
 
   // A blank line is one empty field, which is how a one-column sheet writes an empty cell.
   match columns {

@@ -12,12 +12,25 @@ internal spec fn Reader.could_read(self, file: File) -> Bool { @splitter.could_r
 // The plain reader's records of that file, from where this reader has got to.
 internal spec fn Reader.remaining(self, file: File) -> [plain.Record] {
   if @skipped is some(Skipped { cursor, reason }) and 0 <= cursor.at <= file.bytes.size {
-    end = file.record_end(cursor.at, cursor.state)
-    return file.parts(@splitter.start, @splitter.text_start(), end, reason)
-      + file.records(end, @columns, none)
+    return @records_if_skipping(file, cursor.at, cursor.state, reason)
   }
 
   file.records(@next_line_start(), @columns, plain_damage(@damage))
+}
+
+// The same, if the front record is skipped and is in that state at `at`.
+spec fn Reader.records_if_skipping(
+  self,
+  file: File,
+  at: Int,
+  state: State,
+  reason: Reason,
+) -> [plain.Record] {
+  require 0 <= at <= file.bytes.size
+
+  end = file.record_end(at, state)
+  file.parts(@splitter.start, @splitter.text_start(), end, reason)
+    + file.records(end, @columns, none)
 }
 
 // The record that `next` moved to, or no record.

@@ -8,7 +8,7 @@ must only panic explicitly
 import ./agreement { Mirror }
 import ./batch { max_window_size }
 import ./buffer { Buffer }
-import ./cursor { Cursor }
+import ./cursor { Cursor, State }
 import ./index { Index }
 import ./options { CommentByte, Options, Positive, max_input_size }
 import ./plain { File, ending_size, is_inside_cr_lf, is_line_break, line_at }
@@ -35,13 +35,30 @@ const index_pause = 16_384
 const line_break = ascii_set("\r\n")
 const mark_size = 3
 
-// A broken piece has no fields.
+// Only a piece that's a whole row has fields.
 pub data Piece { position: Position, shape: Shape, field_count: Int, is_blank: Bool }
 
-// A stray quote opens nothing, so its row still has a known end. A broken field leaves that
-// unknown, and its piece is cut at the end of the line that the field starts on. A comment
-// counts as a first field that's broken from its start, so its piece is just its line.
-pub type Shape = sound | stray_quote(at: Int) | broken(BrokenField)
+pub type Shape =
+  | sound
+  | stray_quote(at: Int)  // It opens nothing, so its row still has a known end.
+  | broken(BrokenField)   // Nothing says where its record ends.
+  | overlong(limit: Int)  // It passed the limit with no field broken.
+  | comment
+
+// Any other piece stops at the end of a line, or at the limit if that's sooner. That's a comment's
+// own line, or else the one that the latest field starts on.
+pub inline fn Shape.is_whole_row(self) -> Bool { self is :sound | :stray_quote(_) }
+
+// Why a piece of this shape is rejected, whatever its width.
+pub inline fn Shape.reason(self) -> Reason? {
+  match self {
+    :sound => none
+    :stray_quote(at) => :stray_quote(at)
+    :broken(field) => field.reason
+    :overlong(limit) => :too_long(limit)
+    :comment => :comment
+  }
+}
 
 pub data BrokenField { start: Int, reason: Reason }
 
@@ -64,7 +81,7 @@ pub type Splitter {
   pub readonly start: Int = 0,
   line: Int = 1,
   shape: Shape = :sound,
-  searched_to: Int = 0,  // A broken field's line has no break before this offset.
+  searched_to: Int = 0,  // Unless it's a whole row, its last line has no break before this offset.
   first_stray: ProofOnly<Int?> = proof_only(none),
   strays_end: ProofOnly<Int> = proof_only(0),
 
@@ -281,19 +298,19 @@ pub inline fn Splitter.peek(edit self, is_searching: Bool) -> Piece? {
   if @shape is :sound and not @pass_byte_order_mark() { return none }
   if @is_at_comment_byte() and @shape is :sound { @start_comment() }
 
-  while not @scanner.has_row() and @shape is not :broken(_) {
+  while not @scanner.has_row() and @shape.is_whole_row() {
     decreases @steps_left()
 
     if not @scan_further(is_searching) { return none }
   }
 
   proof open(self)
-  (text_end, field_count) = if @shape is :broken(_) {
-    (try @find_line_end(), 0)
-  } else {
+  (text_end, field_count) = if @shape.is_whole_row() {
     proof front_row_ends(self)
     row = @scanner.front_row()
     (Int(row.text_end), row.field_count)
+  } else {
+    (try @find_line_end(), 0)
   }
 
   position = Position { start: @start, end: try @after_line_break(text_end), line: @line }
@@ -308,7 +325,7 @@ pub fn Splitter.advance(edit self, end: Int) {
     @has_passed(old @start, end) and @row == (old self).front_row()
   }
 
-  if @shape is :broken(_) { return @restart(end) }
+  if not @shape.is_whole_row() { return @restart(end) }
   @pass_row(end, @scanner.front_row().next_line)
 }
 
@@ -399,6 +416,9 @@ pub fn Splitter.advance_one_line(edit self, end: Int) -> Int {
   line_end
 }
 
+// A cursor that has read none of the front piece's text.
+pub fn Splitter.cursor(self, state: State) -> Cursor { Cursor { at: @text_start(), state } }
+
 // Moves past the next part of a comment or an overlong record, or returns none if the input so far
 // doesn't settle it. `cursor` says how much of the record has been read.
 pub fn Splitter.advance_by_part(edit self, edit cursor: Cursor) -> Part? {
@@ -481,7 +501,7 @@ inline fn Splitter.scan_further(edit self, is_searching: Bool) -> Bool {
     @break_field(:text_after_quote(at))
   } else if @max_record_bytes is some(limit) and scanned - @text_start() > limit {
     proof field_start_is_true(self)
-    @break_field(:too_long(limit))
+    (@shape, @searched_to) = (:overlong(limit), @field_start())
   } else if scanned < @received() {
     @scan_batch()
   } else if not @is_finished or @start == scanned {
@@ -607,11 +627,11 @@ inline fn Splitter.is_at_comment_byte(self) -> Bool {
 // The scanner may have gone on into the comment, and taken its quotes for real ones.
 fn Splitter.start_comment(edit self) {
   proved require @is_valid() and @knows_mark() and @starts_comment() and @shape is :sound
-  claim @is_valid() and @shape is :broken(field) and field.reason is :comment
+  claim @is_valid() and @shape is :comment
 
   @scanner.restart(@text_start(), @line)
   @strays_end = proof_only(0)
-  @break_field(:comment)
+  (@shape, @searched_to) = (:comment, @text_start())
 }
 
 spec fn Splitter.is_in_a_field(self) -> Bool {
@@ -632,9 +652,9 @@ fn Splitter.break_field(edit self, reason: Reason) {
   @shape = :broken(BrokenField { start: @searched_to, reason })
 }
 
-// Finds the end of a broken field's line, or the place where the limit cuts it.
+// Finds where the text of a piece that isn't a whole row stops.
 fn Splitter.find_line_end(edit self) -> Int? {
-  proved require @is_valid() and @shape is :broken(_)
+  proved require @is_valid() and not @shape.is_whole_row()
   claim @is_valid()
     and if result is some(at) { at == @text_end() and @stops_text(at) } else { not @is_finished }
 

@@ -38,7 +38,7 @@ spec fn Splitter.is_in_bounds(self) -> Bool {
     and not @exceeds_limit(@no_row_within - @start)
 }
 
-spec fn Splitter.has_ending(self) -> Bool { @scanner.has_row() or @shape is :broken(_) }
+spec fn Splitter.has_ending(self) -> Bool { @scanner.has_row() or not @shape.is_whole_row() }
 
 // A piece that's still `sound` may have a mark that `peek` hasn't looked at yet.
 spec fn Splitter.knows_start(self) -> Bool {
@@ -123,38 +123,55 @@ spec fn Splitter.has_true_shape(self) -> Bool {
     :sound => not is_mid_line and @first_stray is none
     :stray_quote(at) => not is_mid_line and not @starts_comment() and @first_stray == at
     :broken(field) => is_mid_line == (field.reason is :continued)
-      and (is_mid_line or @starts_comment() == (field.reason is :comment))
-      and not @scanner.has_row()
-      and @has_searched(field)
+      and (is_mid_line or not @starts_comment())
+      and @has_searched()
       and @has_true_reason(field)
+    :overlong(limit) => not is_mid_line
+      and not @starts_comment()
+      and @has_searched()
+      and @max_record_bytes == limit
+      and @exceeds_limit(@scanner.offset - @text_start())
+    :comment => not is_mid_line and @starts_comment() and @has_searched()
   }
 }
 
-spec fn Splitter.has_searched(self, field: BrokenField) -> Bool {
-  0 <= @text_start() <= field.start <= @searched_to <= @input().size
+// Where the search for a line's end began, in a piece that isn't a whole row.
+pub spec fn Splitter.search_start(self) -> Int {
+  match @shape {
+    :broken(field) => field.start
+    :comment => @text_start()
+    else => @latest_field_start()
+  }
+}
+
+spec fn Splitter.latest_field_start(self) -> Int {
+  @scanner.text.start_of_field(@scanner.text.count(:field_end, @scanner.offset))
+}
+
+spec fn Splitter.has_searched(self) -> Bool {
+  from = @search_start()
+  not @scanner.has_row()
+    and 0 <= @text_start() <= from <= @searched_to <= @input().size
     and not @exceeds_limit(@searched_to - 1 - @text_start())
-    and (field.start == @text_start() or @input()[field.start - 1] == @scanner.separator)
-    and every at in field.start..@searched_to { not is_line_break(@input()[at]) }
+    and (from == @text_start() or @input()[from - 1] == @scanner.separator)
+    and every at in from..@searched_to { not is_line_break(@input()[at]) }
 }
 
 spec fn Splitter.has_true_reason(self, field: BrokenField) -> Bool {
-  (text, offset) = (@scanner.text, @scanner.offset)
-  is_latest = field.start == text.start_of_field(text.count(:field_end, offset))
-  is_over_limit = @exceeds_limit(offset - @text_start())
+  offset = @scanner.offset
+  is_latest = field.start == @latest_field_start()
   match field.reason {
     :continued => field.start == @start
-    :comment => field.start == @text_start()
     :stray_quote(_) => @first_stray is not none
     :text_after_quote(at) => is_latest and @scanner.fault == :trailing_text(at)
-    :too_long(limit) => is_latest and is_over_limit and @max_record_bytes == limit
     :unclosed_quote(at) => is_latest
       and at == field.start
-      and not is_over_limit
+      and not @exceeds_limit(offset - @text_start())
       and @is_finished
       and @text_start() < offset
       and offset == @input().size
-      and text.in_quotes(offset)
-    :wrong_field_count(_, _) | :blank_line => false
+      and @scanner.text.in_quotes(offset)
+    :too_long(_) | :comment | :wrong_field_count(_, _) | :blank_line => false
   }
 }
 
@@ -169,7 +186,7 @@ pub spec fn Splitter.ends_at(self, end: Int) -> Bool {
 }
 
 spec fn Splitter.text_end(self) -> Int {
-  if @shape is not :broken(_) { return @front_row().to }
+  if @shape.is_whole_row() { return @front_row().to }
   @searched_to - Int(@exceeds_limit(@searched_to - @text_start()))
 }
 

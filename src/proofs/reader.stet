@@ -75,7 +75,7 @@ proof fn piece_is_judged(reader: Reader, piece: Piece, file: File) {
 
 // Outside damage, a piece opens some, starts a record that's skipped, or is the next record.
 proof fn piece_is_next(reader: Reader, piece: Piece) {
-  spec (columns, position) = (reader.columns, piece.position)
+  spec (columns, position, from) = (reader.columns, piece.position, reader.splitter.text_start())
   spec outcome = outcome_of(piece, columns, reader.splitter.front_row().values())
 
   require reader.is_drained(), reader.damage is none, reader.skipped is none
@@ -83,17 +83,14 @@ proof fn piece_is_next(reader: Reader, piece: Piece) {
 
   claim every file: File {
     if reader.could_read(file) {
-      reader.remaining(file)
-        == if piece.shape is :broken(field) and skipping_state(field.reason) is some(state) {
-          from = reader.splitter.text_start()
-          end = file.record_end(from, state)
-          file.parts(position.start, from, end, field.reason) + file.records(end, columns, none)
-        } else if piece.shape is :broken(field) {
+      reader.remaining(file) == match piece.shape {
+        :sound | :stray_quote(_) => [plain_record(position, outcome)]
+          + file.records(position.end, columns_after(piece, columns), none)
+        :broken(field) =>
           file.records(position.end, columns, plain_damage(Damage { position, field }))
-        } else {
-          [plain_record(position, outcome)]
-            + file.records(position.end, columns_after(piece, columns), none)
-        }
+        :overlong(limit) => reader.records_if_skipping(file, from, :field_start, :too_long(limit))
+        :comment => reader.records_if_skipping(file, from, :comment, :comment)
+      }
     }
   } by {
     splitter.about_piece(reader.splitter, piece)

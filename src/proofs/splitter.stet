@@ -173,44 +173,48 @@ pub proof fn piece_is_plain(splitter: Splitter, piece: Piece, file: File) {
     :sound => expected.shape == :sound(splitter.front_row().values(), piece.is_blank)
     :stray_quote(at) => expected.shape is :stray_quote(quote) and quote == at
     :broken(_) if splitter.gave_up() => expected.shape is not :sound(_, _)
-    :broken(field) =>
-      expected.shape is :broken(start, reason) and start == field.start and reason == field.reason
+    else => expected.shape is :broken(start, reason)
+      and start == splitter.search_start()
+      and reason == piece.shape.reason()
   }
 
   open(splitter)
   plain.lines_of_part(file.bytes, splitter.input(), 0, splitter.start)
-  if piece.shape is :broken(field) {
-    broken_piece_is_plain(splitter, field, file)
-    broken_piece_ends(splitter, field, piece.position.end, file)
-  } else {
+  if piece.shape.is_whole_row() {
     front_row_starts(splitter)
     agreement.row_is_plain(splitter.mirror(), file, splitter.front_row(), splitter.start)
+  } else {
+    cut_piece_is_plain(splitter, file)
+    cut_piece_ends(splitter, piece.position.end, file)
   }
 }
 
-proof fn broken_piece_ends(splitter: Splitter, field: BrokenField, end: Int, file: File) {
-  require splitter.shape is :broken(_),
-    splitter.has_searched(field),
+proof fn cut_piece_ends(splitter: Splitter, end: Int, file: File) {
+  require not splitter.shape.is_whole_row(),
+    splitter.has_searched(),
     splitter.ends_at(end),
     splitter.could_read(file)
-  claim file.line_end(splitter.text_start(), field.start) == end
+  claim file.line_end(splitter.text_start(), splitter.search_start()) == end
 }
 
-proof fn broken_piece_is_plain(splitter: Splitter, field: BrokenField, file: File) {
+// The plain reader has one shape for all the pieces that aren't whole rows.
+proof fn cut_piece_is_plain(splitter: Splitter, file: File) {
   spec expected = file.piece(splitter.start)
 
-  require splitter.is_valid(), splitter.shape == :broken(field), splitter.has_searched(field)
+  require splitter.is_valid(), not splitter.shape.is_whole_row(), splitter.has_searched()
   require splitter.could_read(file), 0 <= splitter.start < file.bytes.size
 
   claim if splitter.gave_up() {
     expected.shape is not :sound(_, _)
   } else {
-    expected.shape == :broken(field.start, field.reason)
-      and expected.end == file.line_end(splitter.text_start(), field.start)
+    expected.shape is :broken(start, reason)
+      and start == splitter.search_start()
+      and reason == splitter.shape.reason()
+      and expected.end == file.line_end(splitter.text_start(), start)
   }
 
   row = splitter.front_row()
-  if field.reason is not :continued | :comment {
+  if splitter.shape.reason() is not some(:continued | :comment) {
     front_row_is_read(splitter, file)
     agreement.damage_is_plain(splitter.mirror(), file, row.from, row.to, splitter.start)
   }
