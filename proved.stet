@@ -48,12 +48,12 @@ pub fn read_in_steps(input: [u8], steps: [Step], options: Options) -> List<Kept>
     invariant reader.could_read(file) and has_read(reader, kept, file, expected)
 
     end = min(at + step.chunk_size, input.size)
-    reader.push(input[at..end])
+    push_chunk(edit reader, input[at..end])
     at = end
     read_some(edit reader, edit kept, step.most_records, proof_only(file), proof_only(expected))
   }
 
-  reader.push(input[at..])
+  push_chunk(edit reader, input[at..])
   reader.finish()
 
   // No input has more records than bytes.
@@ -104,15 +104,32 @@ fn read_some(
   proved require reader.could_read(file) and has_read(reader, kept, file, expected)
   claim has_read(reader, kept, file, expected) and reader.input() == (old reader).input()
   claim if reader.is_finished() { kept.size == min((old kept).size + most, expected.size) }
+  claim never panics
+  claim terminates
 
   for count in 0..most {
     invariant has_read(reader, kept, file, expected) and reader.input() == (old reader).input()
     invariant kept.size == (old kept).size + count
 
     if not reader.next() { return }
-    record = keep(reader.record())
+    record = keep(shown_record(reader))
     kept.push(record)
   }
+}
+
+// These two say when a call can't panic, which is far quicker to prove apart from the other rules.
+fn push_chunk(edit reader: Reader, chunk: [u8]) {
+  proved require not reader.is_finished() and reader.input().size + chunk.size <= max_input_size
+  claim never panics
+
+  reader.push(chunk)
+}
+
+fn shown_record(reader: Reader) -> Record {
+  proved require reader.shown().size == 1
+  claim never panics
+
+  reader.record()
 }
 
 pub fn keep(record: Record) -> Kept {

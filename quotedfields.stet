@@ -48,8 +48,7 @@ pub type Reader {
   unescaper: Unescaper,
   columns: Columns,
   current: Current = :nothing,
-  damage: Damage? = none,
-  skipped: Skipped? = none,
+  mode: Mode = :reading,
 }
   claim @is_valid()
 
@@ -57,6 +56,9 @@ pub type Reader {
 type Current = indexed | judged(Judged) | nothing
 
 data Judged { position: Position, verdict: Verdict }
+
+// The reader is between records, or partway through a rejection of one of two kinds.
+type Mode = reading | searching(Damage) | skipping(Skipped)
 
 // A record with a broken field, which takes in each line after it until a believable row turns up.
 data Damage { position: Position, field: BrokenField }
@@ -136,7 +138,7 @@ fn Reader.oldest_needed(self) -> Int {
   match @current {
     :indexed => @index.start
     :judged(record) => record.position.start
-    :nothing => @damage?.position.start else @splitter.start
+    :nothing => if @mode is :searching(damage) { damage.position.start } else { @splitter.start }
   }
 }
 
@@ -262,9 +264,7 @@ pub inline fn Reader.record(self) -> Record {
   }
 }
 
-fn Reader.can_index(self) -> Bool {
-  @damage is none and @skipped is none and @columns is not :like_first
-}
+fn Reader.can_index(self) -> Bool { @mode is :reading and @columns is not :like_first }
 
 fn Reader.take_indexed_row(edit self) -> Current {
   proved require @current is :nothing and @index.has_row()
@@ -298,8 +298,12 @@ fn Reader.find_record(edit self) -> Judged? {
   proved require @is_drained()
   claim finds(old self, current_of(result), self)
 
-  if @damage is not none { return @find_end_of_damage() }
-  if @skipped is not none { return @find_skipped_part() }
+  match @mode {
+    :searching(_) => return @find_end_of_damage()
+    :skipping(_) => return @find_skipped_part()
+    :reading => {}
+  }
+
   if @columns is :exactly(count) and @splitter.advance_if_simple(count) is some(position) {
     proof {
       row = Piece {
@@ -331,45 +335,46 @@ fn Reader.find_record(edit self) -> Judged? {
     }
     :broken(field) => {
       @splitter.advance(piece.position.end)
-      @damage = Damage { position: piece.position, field }
+      @mode = :searching(Damage { position: piece.position, field })
       @find_end_of_damage()
     }
     :overlong(limit) => {
-      @skipped = Skipped { cursor: @splitter.cursor(:field_start), reason: :too_long(limit) }
+      @mode =
+        :skipping(Skipped { cursor: @splitter.cursor(:field_start), reason: :too_long(limit) })
       @find_skipped_part()
     }
     :comment => {
-      @skipped = Skipped { cursor: @splitter.cursor(:comment), reason: :comment }
+      @mode = :skipping(Skipped { cursor: @splitter.cursor(:comment), reason: :comment })
       @find_skipped_part()
     }
   }
 }
 
 fn Reader.find_skipped_part(edit self) -> Judged? {
-  proved require @is_drained() and @skipped is not none
+  proved require @is_drained() and @mode is :skipping(_)
   claim finds(old self, current_of(result), self)
 
-  edit skipped = @skipped else never
+  :skipping(skipped) = edit @mode else never
   part = try @splitter.advance_by_part(edit skipped.cursor)
   reason = replace(edit skipped.reason, :continued)
-  if part.is_last { @skipped = none }
+  if part.is_last { @mode = :reading }
   Judged { position: part.position, verdict: :rejected(reason) }
 }
 
 // The believable row that ends the damage stays in the splitter, for the next call.
 fn Reader.find_end_of_damage(edit self) -> Judged? {
-  proved require @is_drained() and @damage is not none
+  proved require @is_drained() and @mode is :searching(_)
   claim finds(old self, current_of(result), self)
 
   loop {
-    invariant @damage is not none and @splitter.start <= @input().size
+    invariant @mode is :searching(_) and @splitter.start <= @input().size
     invariant every file: File {
       if @could_read(file) { @remaining(file) == (old self).remaining(file) }
     }
 
     decreases @splitter.buffer.end - @splitter.start
 
-    damage = @damage else never
+    :searching(damage) = @mode else never
     piece = @splitter.peek(is_searching: true) else {
       if not @splitter.is_finished { return none }
       proof input_ends_damage(self, damage)
@@ -384,15 +389,16 @@ fn Reader.find_end_of_damage(edit self) -> Judged? {
     if @add_line_to_damage(piece) is some(part) { return part }
   }
 
-  (@damage.take() else never).rejection()
+  :searching(damage) = replace(edit @mode, :reading) else never
+  damage.rejection()
 }
 
 // If the piece's first line would take the damage over the limit, it starts the next part, and this
 // returns the part before it.
 fn Reader.add_line_to_damage(edit self, piece: Piece) -> Judged? {
-  proved require @is_drained() and @damage is not none
+  proved require @is_drained() and @mode is :searching(_)
   proved require @splitter.has_piece(piece) and flaw(piece, @columns) is not none
-  claim @damage is not none and old @splitter.start < @splitter.start
+  claim @mode is :searching(_) and old @splitter.start < @splitter.start
   claim if result is some(part) {
     finds(old self, :judged(part), self)
   } else {
@@ -401,15 +407,15 @@ fn Reader.add_line_to_damage(edit self, piece: Piece) -> Judged? {
     }
   }
 
-  damage = @damage else never
+  :searching(damage) = @mode else never
   end = @splitter.advance_one_line(piece.position.end)
   proof line_is_damage(old self, damage, piece, end)
   if @splitter.is_too_long(end - damage.position.start) {
-    @damage = continuation(Position { ..piece.position, end })
+    @mode = :searching(continuation(Position { ..piece.position, end }))
     return damage.rejection()
   }
 
-  @damage = Damage { ..damage, position: Position { ..damage.position, end } }
+  @mode = :searching(Damage { ..damage, position: Position { ..damage.position, end } })
   none
 }
 
@@ -443,7 +449,7 @@ fn flaw(piece: Piece, columns: Columns) -> Reason? {
 
 // Prepares the row that the splitter has just moved past.
 fn Reader.accept(edit self, row: Piece) -> Verdict {
-  proved require @is_drained() and @damage is none and row.field_count >= 1
+  proved require @is_drained() and @mode is :reading and row.field_count >= 1
   proved require @splitter.buffer.start <= row.position.start < row.position.end
     and row.position.end == @splitter.start
   proved require @splitter.has_passed(row.position.start, row.position.end)

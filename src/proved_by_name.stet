@@ -56,12 +56,12 @@ pub fn read_by_name(
     invariant has_read_by_name(reader, kept, file)
 
     end = min(at + step.chunk_size, input.size)
-    push_chunk(edit reader, input[at..end])
+    push_by_name(edit reader, input[at..end])
     at = end
     read_some_by_name(edit reader, edit kept, wanted.size, step.most_records, proof_only(file))
   }
 
-  push_chunk(edit reader, input[at..])
+  push_by_name(edit reader, input[at..])
   reader.finish()
 
   // No input has more records than bytes.
@@ -174,7 +174,7 @@ fn read_some_by_name(
 
     spec before = reader.inner().remaining(file)
     if not reader.next() { return }
-    record = keep_by_name(shown_record(reader), wanted_count)
+    record = keep_by_name(record_by_name(reader), wanted_count)
     proof {
       (shown, after) = (reader.inner().shown()[0], reader.inner().remaining(file))
       step_covers(file, before, shown, after, end_of(kept))
@@ -186,8 +186,8 @@ fn read_some_by_name(
   }
 }
 
-// These two say when a call can't panic, which is far quicker to prove apart from the other rules.
-fn push_chunk(edit reader: NamedReader, chunk: [u8]) {
+// These two do for a `NamedReader` what `push_chunk` and `shown_record` do for a `Reader`.
+fn push_by_name(edit reader: NamedReader, chunk: [u8]) {
   proved require not reader.is_finished()
   proved require reader.inner().input().size + chunk.size <= max_input_size
   claim never panics
@@ -195,7 +195,7 @@ fn push_chunk(edit reader: NamedReader, chunk: [u8]) {
   reader.push(chunk)
 }
 
-fn shown_record(reader: NamedReader) -> NamedRecord {
+fn record_by_name(reader: NamedReader) -> NamedRecord {
   proved require reader.inner().shown().size == 1
   claim never panics
 

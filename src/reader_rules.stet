@@ -11,11 +11,11 @@ internal spec fn Reader.could_read(self, file: File) -> Bool { @splitter.could_r
 
 // The plain reader's records of that file, from where this reader has got to.
 internal spec fn Reader.remaining(self, file: File) -> [plain.Record] {
-  if @skipped is some(Skipped { cursor, reason }) and 0 <= cursor.at <= file.bytes.size {
+  if @mode is :skipping(Skipped { cursor, reason }) and 0 <= cursor.at <= file.bytes.size {
     return @records_if_skipping(file, cursor.at, cursor.state, reason)
   }
 
-  file.records(@next_line_start(), @columns, plain_damage(@damage))
+  file.records(@next_line_start(), @columns, plain_damage(@damage()))
 }
 
 // The same, if the front record is skipped and is in that state at `at`.
@@ -67,6 +67,10 @@ internal spec fn as_plain(record: Record) -> plain.Record {
   }
 }
 
+spec fn Reader.damage(self) -> Damage? {
+  if @mode is :searching(damage) { damage } else { none }
+}
+
 spec fn plain_damage(damage: Damage?) -> plain.Damage? {
   Damage { position, field } = try damage
   plain.Damage {
@@ -81,7 +85,9 @@ spec fn Reader.next_line_start(self) -> Int {
 }
 
 // How much of the input is in the records that have been given.
-internal spec fn Reader.given_size(self) -> Int { @damage?.position.start else @next_line_start() }
+internal spec fn Reader.given_size(self) -> Int {
+  @damage()?.position.start else @next_line_start()
+}
 
 internal spec fn Reader.pending_size(self) -> Int { @input().size - @given_size() }
 
@@ -96,12 +102,12 @@ spec fn Reader.is_valid(self) -> Bool {
     and @index.separator == @splitter.scanner.separator
     and @index.comment_byte == @splitter.comment_byte
     and (if @columns is :exactly(count) { @index.width == count } else { @index.width is none })
-    and (not @index.has_row()
-      or (@splitter.follows(@index) and @damage is none and @columns is not :like_first))
-    and (if @damage is some(damage) { @holds_damage(damage) } else { not @splitter.gave_up() })
-    and (if @skipped is some(skipped) {
-      @splitter.can_resume(skipped.cursor) and @damage is none and not @index.has_row()
-    })
+    and (not @index.has_row() or (@splitter.follows(@index) and @can_index()))
+    and match @mode {
+      :reading => not @splitter.gave_up()
+      :searching(damage) => @holds_damage(damage)
+      :skipping(skipped) => not @splitter.gave_up() and @splitter.can_resume(skipped.cursor)
+    }
     and @can_show(@current)
 }
 
@@ -120,12 +126,11 @@ spec fn Reader.can_show(self, current: Current) -> Bool {
     :indexed => @splitter.follows(@index)
       and @index.has_popped()
       and not @index.row().has_escapes()
-      and @damage is none
-      and @skipped is none
+      and @mode is :reading
     :judged(Judged { position, verdict }) => @splitter.buffer.start <= position.start < position.end
       and position.end == @given_size()
       and (not @index.has_row() or @index.start <= position.start)
-      and (verdict is :rejected(_) or (@damage is none and @skipped is none))
+      and (verdict is :rejected(_) or @mode is :reading)
       and (verdict is not :unescaped or @unescaper.values.size >= 1)
       and (verdict is not :in_place
         or (@splitter.has_passed(position.start, position.end) and not @splitter.row.has_escapes()))
@@ -146,7 +151,7 @@ spec fn finds(before: Reader, found: Current, after: Reader) -> Bool {
 spec fn Reader.is_out_of_records(self) -> Bool {
   not @index.has_row()
     and @splitter.holds_one_piece_at_most()
-    and (not @splitter.is_finished or (@damage is none and @splitter.start == @input().size))
+    and (not @splitter.is_finished or (@damage() is none and @splitter.start == @input().size))
 }
 
 // Whether no record is shown, and none is waiting in the index.

@@ -78,7 +78,7 @@ proof fn piece_is_next(reader: Reader, piece: Piece) {
   spec (columns, position, from) = (reader.columns, piece.position, reader.splitter.text_start())
   spec outcome = outcome_of(piece, columns, reader.splitter.front_row().values())
 
-  require reader.is_drained(), reader.damage is none, reader.skipped is none
+  require reader.is_drained(), reader.mode is :reading
   require reader.splitter.has_piece(piece)
 
   claim every file: File {
@@ -107,7 +107,7 @@ spec fn columns_after(piece: Piece, columns: Columns) -> Columns {
 }
 
 proof fn rejection_is_plain(reader: Reader, damage: Damage, file: File) {
-  require reader.damage == damage, reader.could_read(file)
+  require reader.damage() == damage, reader.could_read(file)
   claim file.rejection(plain_damage(damage), damage.position.end)
     == reader.records_of(:judged(damage.rejection()))
 }
@@ -118,7 +118,7 @@ spec fn Reader.ends_damage(self, damage: Damage, file: File) -> Bool {
 }
 
 proof fn input_ends_damage(reader: Reader, damage: Damage) {
-  require reader.damage == damage,
+  require reader.damage() == damage,
     reader.splitter.is_finished,
     reader.splitter.start == reader.input().size
   claim every file: File {
@@ -127,7 +127,7 @@ proof fn input_ends_damage(reader: Reader, damage: Damage) {
 }
 
 proof fn row_ends_damage(reader: Reader, damage: Damage, piece: Piece) {
-  require reader.damage == damage,
+  require reader.damage() == damage,
     reader.splitter.has_piece(piece),
     flaw(piece, reader.columns) is none
   claim every file: File {
@@ -142,7 +142,7 @@ proof fn row_ends_damage(reader: Reader, damage: Damage, piece: Piece) {
 proof fn line_is_damage(reader: Reader, damage: Damage, piece: Piece, end: Int) {
   spec (columns, from) = (reader.columns, reader.splitter.text_start())
 
-  require reader.damage == damage,
+  require reader.damage() == damage,
     reader.splitter.has_piece(piece),
     flaw(piece, columns) is not none
   require every file: File {
