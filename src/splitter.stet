@@ -10,6 +10,7 @@ import ./batch { max_window_size }
 import ./buffer { Buffer }
 import ./cursor { Cursor, State }
 import ./index { Index }
+import ./line_breaks
 import ./options { CommentByte, Options, Positive, max_input_size }
 import ./plain { File, ending_size, is_inside_cr_lf, is_line_break, line_at }
 import ./records { Fields, Position, Reason }
@@ -18,7 +19,7 @@ import ./source_rows { SourceRow, has_copy }
 import ./syntax { Source }
 
 // How much is scanned at a time, so that the bytes are still in the cache when they're handed out.
-// A restart throws a batch away, so batches start small again after one, and double from there.
+// Batches start small after a jump, and double from there.
 const max_batch_size = 2048
 const min_batch_size = 64
 
@@ -32,7 +33,6 @@ const min_window_size = 512
 const min_useful_size = 1024
 const index_pause = 16_384
 
-const line_break = ascii_set("\r\n")
 const mark_size = 3
 
 // Only a piece that's a whole row has fields.
@@ -239,11 +239,7 @@ fn Splitter.index_window(edit self, edit rows: Index, size: Size, incoming: [u8]
   if is_sound { @no_row_within = start + size }
   if end == start { return }
 
-  @line = rows.line_after()
-  @scanner.restart(end, @line)
-  @batch_size = min_batch_size
-  @start = end
-  @strays_end = proof_only(0)
+  @jump_to(end, rows.line_after())
   proof starts_afresh(self)
 }
 
@@ -325,7 +321,7 @@ pub fn Splitter.advance(edit self, end: Int) {
     @has_passed(old @start, end) and @row == (old self).front_row()
   }
 
-  if not @shape.is_whole_row() { return @restart(end) }
+  if not @shape.is_whole_row() { return @skip_to(end) }
   @pass_row(end, @scanner.front_row().next_line)
 }
 
@@ -398,21 +394,15 @@ pub fn Splitter.advance_one_line(edit self, end: Int) -> Int {
   }
 
   piece = @bytes(@text_start(), end)
-  line_end = if piece.find_in(line_break) is some(at) {
-    @text_start() + at + line_break_size(piece[at..])
-  } else {
-    end
-  }
-
-  spec text_end = from + (piece.find_in(line_break) else piece.size)
-
+  size = line_breaks.text_size(piece)
+  line_end = @text_start() + size + line_breaks.ending_size(piece[size..])
   prove every file: File {
     if @could_read(file) { line_end == file.line_end(from, from) }
   } by {
-    line_end_is_plain(self, file, from, text_end, line_end)
+    line_end_is_plain(self, file, from, from + size, line_end)
   }
 
-  if line_end == end { @advance(end) } else { @restart(line_end) }
+  if line_end == end { @advance(end) } else { @skip_to(line_end) }
   line_end
 }
 
@@ -449,26 +439,37 @@ pub fn Splitter.advance_by_part(edit self, edit cursor: Cursor) -> Part? {
   end = try @after_line_break(if is_last { cursor.at } else { cursor.at - 1 })
   position = Position { start: @start, end, line: @line }
   cursor.at = max(cursor.at, end)
-  @restart(end)
+  @skip_to(end)
   Part { position, is_last }
 }
 
-fn Splitter.restart(edit self, start: Int) {
+// Moves the front to `start`, past bytes whose lines the scanner hasn't counted.
+fn Splitter.skip_to(edit self, start: Int) {
   proved require @is_valid() and @start < start and @mark_end <= start and @may_start_at(start)
   claim @is_valid() and @start == start and not @gave_up()
 
   passed = @bytes(@start, start)
   proof plain.lines_of_part(@input(), passed, @start, passed.size)
   is_mid_line = start < @received() and passed is not [.., '\r' | '\n']
-  @line += count_line_breaks(passed)
-  @scanner.restart(start, @line)
-  @batch_size = min_batch_size
-  @start = start
-  @shape = :sound
-  (@first_stray, @strays_end) = (proof_only(none), proof_only(0))
+  @jump_to(start, @line + line_breaks.count(passed))
 
   // The rest of a line that the limit cut must never pass for a row.
   if is_mid_line { @break_field(:continued) }
+}
+
+// Starts a new piece that the scanner's rows didn't lead up to. What it had scanned ahead was
+// wasted, and may soon be again, so its batches start small.
+inline fn Splitter.jump_to(edit self, start: Int, line: Int) {
+  (@start, @line, @shape, @first_stray) = (start, line, :sound, proof_only(none))
+  @batch_size = min_batch_size
+  @restart_scanner()
+}
+
+// Drops all that the scanner has found, so that it goes on from the start of the front piece's
+// text.
+inline fn Splitter.restart_scanner(edit self) {
+  @scanner.restart(@text_start(), @line)
+  @strays_end = proof_only(0)
 }
 
 // The fields of the row that `advance` has just moved past, with their doubled quotes.
@@ -607,8 +608,7 @@ inline fn Splitter.pass_byte_order_mark(edit self) -> Bool {
   is_mark = @starts_with_mark() else return false
   if is_mark and @mark_end <= @start {
     @mark_end = @start + mark_size
-    @scanner.restart(@mark_end, @line)
-    @strays_end = proof_only(0)
+    @restart_scanner()
   }
 
   true
@@ -629,8 +629,7 @@ fn Splitter.start_comment(edit self) {
   proved require @is_valid() and @knows_mark() and @starts_comment() and @shape is :sound
   claim @is_valid() and @shape is :comment
 
-  @scanner.restart(@text_start(), @line)
-  @strays_end = proof_only(0)
+  @restart_scanner()
   (@shape, @searched_to) = (:comment, @text_start())
 }
 
@@ -658,11 +657,10 @@ fn Splitter.find_line_end(edit self) -> Int? {
   claim @is_valid()
     and if result is some(at) { at == @text_end() and @stops_text(at) } else { not @is_finished }
 
-  rest = @bytes(@searched_to, @horizon())
-  spec found = @searched_to + (rest.find_in(line_break) else rest.size)
-  prove every at in @searched_to..found { not is_line_break(@input()[at]) }
+  size = line_breaks.text_size(@bytes(@searched_to, @horizon()))
+  prove every at in @searched_to..@searched_to + size { not is_line_break(@input()[at]) }
 
-  @searched_to += rest.find_in(line_break) else rest.size
+  @searched_to += size
   if @is_too_long(@searched_to - @text_start()) { return @searched_to - 1 }
   if @searched_to < @received() or @is_finished { @searched_to } else { none }
 }
@@ -677,26 +675,5 @@ fn Splitter.after_line_break(self, at: Int) -> Int? {
   }
 
   rest = @bytes(at, @received())
-  if rest is ['\r'] and not @is_finished { none } else { at + line_break_size(rest) }
-}
-
-fn line_break_size(bytes: [u8]) -> Int {
-  match bytes {
-    ['\r', '\n', ..] => 2
-    ['\r' | '\n', ..] => 1
-    else => 0
-  }
-}
-
-fn count_line_breaks(bytes: [u8]) -> Int {
-  claim result == line_at(bytes, bytes.size) - 1
-
-  var count = 0
-  for at, byte in bytes {
-    invariant count + Int(is_inside_cr_lf(bytes, at)) == line_at(bytes, at) - 1
-
-    if byte == '\n' or (byte == '\r' and bytes.get(at + 1) != '\n') { count += 1 }
-  }
-
-  count
+  if rest is ['\r'] and not @is_finished { none } else { at + line_breaks.ending_size(rest) }
 }
