@@ -1,7 +1,7 @@
 // Cuts the input into pieces, each of which is a row or a failed attempt at one. Each piece starts
 // where the one before it ended, which is why no byte is lost or given twice.
 
-part splitter_rules, proofs/splitter
+part splitter_index, splitter_rules, proofs/splitter
 
 must only panic explicitly
 
@@ -10,6 +10,7 @@ import ./batch { max_window_size }
 import ./buffer { Buffer }
 import ./cursor { Cursor, State }
 import ./index { Index }
+import ./index_policy { IndexPolicy }
 import ./line_breaks
 import ./options { CommentByte, Options, Positive, max_input_size }
 import ./plain { File, ending_size, is_inside_cr_lf, is_line_break, line_at }
@@ -24,14 +25,6 @@ const max_batch_size = 2048
 const min_batch_size = 64
 
 type BatchSize = Int where min_batch_size <= it <= max_batch_size
-
-// The index costs more to start than the scanner does, so it isn't tried on less than this.
-const min_window_size = 512
-
-// If damage or a comment stops the index this soon, there's probably more, so the scanner takes
-// over for a while.
-const min_useful_size = 1024
-const index_pause = 16_384
 
 const mark_size = 3
 
@@ -74,7 +67,7 @@ pub type Splitter {
   mark_end: Int = 0,  // Of the latest byte order mark that's in no field.
   batch_size: BatchSize = min_batch_size,
 
-  index_from: Int = 0,     // The index isn't tried on a row before this, except on a push.
+  index_policy: IndexPolicy = IndexPolicy.new(),
   no_row_within: Int = 0,  // An input of just this size holds no piece past those in the index.
 
   // What's known of the front piece so far.
@@ -127,37 +120,6 @@ pub spec fn Splitter.can_take(self, chunk: [u8]) -> Bool {
     and @input().size + chunk.size <= max_input_size
 }
 
-// Whether `rows` has been read to its end, and can be built again.
-pub spec fn is_spent(rows: Index) -> Bool { rows.is_valid() and not rows.has_row() }
-
-// Whether the input from `start` up to the front piece is all in `rows`, and none of it is read
-// yet.
-pub spec fn Splitter.has_listed(self, start: Int, rows: Index) -> Bool {
-  @is_valid()
-    and rows.is_valid()
-    and if rows.has_row() {
-      @follows(rows) and rows.start == start and rows.cursor() == 0
-    } else {
-      @start == start
-    }
-}
-
-// Adds a chunk, and if that's worthwhile, moves past the rows that `rows` can list as it's copied.
-pub inline fn Splitter.push_and_index(edit self, chunk: [u8], edit rows: Index) {
-  proved require @can_take(chunk) and is_spent(rows)
-  claim @has_listed(old @start, rows) and @input() == (old self).input() + chunk
-
-  // The bytes that are already here get read again, so there mustn't be more than in the chunk.
-  held = @received() - @start
-  size = @window_size(held + chunk.size)
-  if chunk.size < max(held, min_window_size) or size < held + min_window_size or not @can_index() {
-    return @push(chunk)
-  }
-
-  @index_window(edit rows, size, chunk[..size - held])
-  @push(chunk[size - held..])
-}
-
 pub fn Splitter.finish(edit self) {
   proved require @is_valid()
   claim @is_valid() and @is_finished
@@ -188,93 +150,6 @@ fn Splitter.horizon(self) -> Int {
 
   @received()
 }
-
-// Moves past as many sound rows as `rows` can list at once. Returns false if there are none.
-pub fn Splitter.advance_by_index(edit self, edit rows: Index) -> Bool {
-  proved require @is_valid() and is_spent(rows)
-  claim @has_listed(old @start, rows)
-    and @input() == (old self).input()
-    and result == rows.has_row()
-
-  size = @window_size(@received() - @start)
-  if size < min_window_size or @start < @index_from or not @can_index() { return false }
-
-  @index_window(edit rows, size, [])
-  rows.has_row()
-}
-
-// No row in a window is over the limit, since the whole window isn't.
-fn Splitter.window_size(self, available: Int) -> Int {
-  min(available, min(max_window_size, @max_record_bytes else Int.max_value()))
-}
-
-// The index leaves a byte order mark to the scanner, and also whatever that has already found.
-fn Splitter.can_index(self) -> Bool {
-  @start > @mark_end and not @scanner.has_row() and @scanner.fault is none and @shape is :sound
-}
-
-// The window is the `size` bytes at `start`, once `incoming` is added.
-fn Splitter.index_window(edit self, edit rows: Index, size: Size, incoming: [u8]) {
-  proved require @can_take(incoming)
-    and @can_index()
-    and rows.is_valid()
-    and not @exceeds_limit(size)
-  proved require fits_window(@input().size - @start, size, incoming)
-  claim @has_listed(old @start, rows) and @input() == (old self).input() + incoming
-
-  start = @start
-  proof open(self)
-  is_sound = add_and_index(edit @buffer, edit rows, start, @line, size, incoming)
-  proof {
-    stays_valid(old self, self)
-    index.about_index(rows)
-    window_ends(self, rows)
-  }
-
-  // Another try at the row that stopped the index would stop there again.
-  end = start + rows.size()
-  is_stuck = not is_sound or end == start
-  is_badly_damaged = not is_sound and rows.size() < min_useful_size
-  @index_from = end + if is_badly_damaged { index_pause } else { Int(is_stuck) }
-  if is_sound { @no_row_within = start + size }
-  if end == start { return }
-
-  @jump_to(end, rows.line_after())
-  proof starts_afresh(self)
-}
-
-spec fn fits_window(held: Int, size: Int, incoming: [u8]) -> Bool {
-  1 <= size <= max_window_size
-    and if incoming.size == 0 { size <= held } else { size == held + incoming.size }
-}
-
-fn add_and_index(
-  edit buffer: Buffer,
-  edit rows: Index,
-  start: Size,
-  line: Size,
-  size: Size,
-  incoming: [u8],
-) -> Bool {
-  require buffer.start <= start <= buffer.end, buffer.end + incoming.size <= max_input_size
-  require 1 <= size <= max_window_size, incoming.size <= size <= buffer.end + incoming.size - start
-  proved require buffer.is_valid() and line <= start + 1
-  proved require rows.is_valid() and fits_window(buffer.end - start, size, incoming)
-  claim buffer.is_valid() and buffer.input == old buffer.input + incoming
-  claim rows.is_valid()
-    and rows.is_built()
-    and rows.source.bytes == buffer.input[start..start + size]
-  claim rows.start == start and rows.line == line and rows.cursor() == 0
-
-  buffer.add_by(
-    incoming,
-    start,
-    (edit bytes) => rows.build(edit bytes[..size], incoming, start, line),
-  )
-}
-
-// Says that the index has seen all that's here, so that there's no need to scan for another row.
-pub fn Splitter.needs_input(self) -> Bool { @no_row_within == @received() and not @is_finished }
 
 // Returns the front piece, or none if the input so far doesn't settle it.
 //
