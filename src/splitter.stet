@@ -1,7 +1,8 @@
 // Cuts the input into pieces, each of which is a row or a failed attempt at one. Each piece starts
-// where the one before it ended, which is why no byte is lost or given twice.
+// where the one before it ended, which is why no byte is lost or given twice. This file finds the
+// front piece and moves past it, and each part says at its top what it adds.
 
-part splitter_index, splitter_rules, proofs/splitter
+part splitter_index, splitter_opening, splitter_scan, splitter_rules, proofs/splitter
 
 must only panic explicitly
 
@@ -134,6 +135,9 @@ pub inline fn Splitter.bytes(self, start: Int, end: Int) -> [u8] {
 }
 
 fn Splitter.received(self) -> Int { @buffer.end }
+
+// A byte order mark that was passed is part of its piece, but not of the first field.
+pub fn Splitter.text_start(self) -> Int { max(@start, @mark_end) }
 
 pub fn Splitter.is_too_long(self, size: Int) -> Bool {
   @max_record_bytes is some(limit) and size > limit
@@ -356,174 +360,6 @@ pub inline fn Splitter.fields(self, position: Position) -> Fields {
 
   origin = max(position.start, @mark_end)
   Fields { text: @bytes(origin, position.end), ends: @scanner.field_ends(), origin }
-}
-
-// Takes one step toward the front piece's end. Returns false if the input has run out.
-inline fn Splitter.scan_further(edit self, is_searching: Bool) -> Bool {
-  proved require @is_valid() and @knows_mark() and not @has_ending() and not @starts_comment()
-  claim @is_valid() and (is_searching or not @gave_up())
-  claim result or @holds_one_piece_at_most()
-  claim if result {
-    @steps_left() < (old self).steps_left()
-  } else {
-    not @gave_up() and (not @is_finished or @start == @input().size)
-  }
-
-  scanned = @scanner.offset
-  if @scanner.fault is some(:stray_quote(at)) {
-    @pass_stray_quote(at, is_searching)
-  } else if @scanner.fault is some(:trailing_text(at)) {
-    proof field_start_is_true(self)
-    @break_field(:text_after_quote(at))
-  } else if @max_record_bytes is some(limit) and scanned - @text_start() > limit {
-    proof field_start_is_true(self)
-    (@shape, @searched_to) = (:overlong(limit), @field_start())
-  } else if scanned < @received() {
-    @scan_batch()
-  } else if not @is_finished or @start == scanned {
-    return false
-  } else if @scanner.is_in_quotes() {
-    proof field_start_is_true(self)
-    @break_field(:unclosed_quote(@field_start()))
-  } else {
-    @end_last_row()
-  }
-
-  true
-}
-
-inline fn Splitter.pass_stray_quote(edit self, at: Int, is_searching: Bool) {
-  proved require @is_valid() and not @has_ending() and @scanner.fault == :stray_quote(at)
-  proved require @knows_mark() and not @starts_comment()
-  claim @is_valid() and (is_searching or not @gave_up()) and @steps_left() < (old self).steps_left()
-
-  proof {
-    open(self)
-    field_start_is_true(self)
-  }
-
-  if is_searching { @break_field(:stray_quote(at)) }
-  if @shape is :sound { @shape = :stray_quote(at) }
-  @scanner.pass_stray_quote()
-  (@first_stray, @strays_end) = (proof_only(@first_stray else at), proof_only(at + 1))
-  proof scanner.same_counts(old @scanner.text, @scanner.text, at, @scanner.front_cut())
-  prove @scans_input()
-  prove @is_in_bounds() and @knows_start() and @is_in_step() and @has_true_shape()
-}
-
-inline fn Splitter.scan_batch(edit self) {
-  proved require @can_scan() and @scanner.offset < @input().size
-  claim @is_valid() and @steps_left() < (old self).steps_left()
-
-  proof {
-    open(self)
-    scanner.about_scanner(@scanner)
-  }
-
-  scanned = @scanner.offset
-  stop = min(@horizon(), scanned + @batch_size)
-  @batch_size = min(2 * @batch_size, max_batch_size)
-  @scanner.scan(@buffer.bytes_and_spare(scanned), stop - scanned)
-  proof scan_goes_on(old @scanner, @scanner)
-  prove @scans_input()
-  prove @is_in_bounds() and @knows_start() and @is_in_step() and @has_true_shape()
-}
-
-spec fn Splitter.can_scan(self) -> Bool {
-  @is_valid()
-    and @knows_mark()
-    and not @has_ending()
-    and @scanner.fault is none
-    and not @exceeds_limit(@scanner.offset - @text_start())
-}
-
-inline fn Splitter.end_last_row(edit self) {
-  proved require @can_scan() and @is_finished and not @scanner.text.in_quotes(@scanner.offset)
-  proved require @start < @scanner.offset and @scanner.offset == @input().size
-  claim @is_valid() and @has_ending()
-
-  proof {
-    open(self)
-    last_row_is_open(self)
-  }
-
-  @scanner.end_last_row()
-  proof scan_goes_on(old @scanner, @scanner)
-  prove @scans_input()
-  prove @is_in_bounds() and @knows_start() and @is_in_step() and @has_true_shape()
-}
-
-// Whether the front piece starts with a byte order mark that's in no field, or none if too little
-// has come to tell. After the input's start, a quote or the comment byte has to follow the mark.
-inline fn Splitter.starts_with_mark(self) -> Bool? {
-  proved require @is_valid() and @shape is :sound
-  claim if result is some(is_mark) {
-    @can_tell_mark() and is_mark == @skips_mark()
-  } else {
-    not @is_finished and @input().size - @start <= 3
-  }
-
-  match @bytes(@start, @received()) {
-    [first, ..] if first != 0xEF => false
-    _ if @start > 0 and @scanner.separator is 0xEF | 0xBB | 0xBF => false
-    [0xEF, 0xBB, 0xBF, ..] if @start == 0 => true
-    [0xEF, 0xBB, 0xBF, next, ..] => next == '"' or next == @comment_byte
-    [] | [0xEF] | [0xEF, 0xBB] | [0xEF, 0xBB, 0xBF] if not @is_finished => none
-    else => false
-  }
-}
-
-// Returns false if too little has come to tell whether there's a mark to pass. The scanner may have
-// gone on past one, and taken the quote after it for a stray.
-inline fn Splitter.pass_byte_order_mark(edit self) -> Bool {
-  proved require @is_valid() and @shape is :sound
-  claim @is_valid() and @shape is :sound
-  claim if result { @knows_mark() } else { not @is_finished and @input().size - @start <= 3 }
-
-  is_mark = @starts_with_mark() else return false
-  if is_mark and @mark_end <= @start {
-    @mark_end = @start + mark_size
-    @restart_scanner()
-  }
-
-  true
-}
-
-// A byte order mark that was passed is part of its piece, but not of the first field.
-pub fn Splitter.text_start(self) -> Int { max(@start, @mark_end) }
-
-inline fn Splitter.is_at_comment_byte(self) -> Bool {
-  proved require @is_valid()
-  claim result == @starts_comment()
-
-  @comment_byte is some(byte) and @bytes(@text_start(), @received()).first() == byte
-}
-
-// The scanner may have gone on into the comment, and taken its quotes for real ones.
-fn Splitter.start_comment(edit self) {
-  proved require @is_valid() and @knows_mark() and @starts_comment() and @shape is :sound
-  claim @is_valid() and @shape is :comment
-
-  @restart_scanner()
-  (@shape, @searched_to) = (:comment, @text_start())
-}
-
-spec fn Splitter.is_in_a_field(self) -> Bool {
-  @scanner.is_valid() and not @scanner.has_row() and not @scanner.is_closed
-}
-
-// Where the field that's being scanned starts.
-fn Splitter.field_start(self) -> Int {
-  proved require @is_in_a_field()
-
-  @scanner.last_separator().map(at => at + 1) else @text_start()
-}
-
-fn Splitter.break_field(edit self, reason: Reason) {
-  proved require @is_in_a_field()
-
-  @searched_to = @field_start()
-  @shape = :broken(BrokenField { start: @searched_to, reason })
 }
 
 // Finds where the text of a piece that isn't a whole row stops.
