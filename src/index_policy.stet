@@ -18,7 +18,7 @@ pub inline fn IndexPolicy.new() -> IndexPolicy { IndexPolicy {} }
 
 // Whether to index a chunk as it's copied. The `held` bytes that are already here would be read
 // again, so there mustn't be more of them than the chunk has.
-pub inline fn suits_push(held: Size, chunk_size: Int, window_size: Int) -> Bool {
+pub inline fn suits_push(held: Int, chunk_size: Size, window_size: Int) -> Bool {
   chunk_size >= max(held, min_window_size) and window_size >= held + min_window_size
 }
 
