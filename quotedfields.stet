@@ -14,7 +14,7 @@ import ./src/index { Index }
 import ./src/named
 import ./src/names
 import ./src/options as settings { max_input_size }
-import ./src/plain { File, line_at }
+import ./src/plain { File, line_at, max_uncounted_size }
 import ./src/records { Fields }
 import ./src/source_rows
 import ./src/splitter { BrokenField, Piece, Splitter }
@@ -182,7 +182,8 @@ pub inline fn Reader.next(edit self) -> Bool {
 
   // Under a limit, all that can be left pending is some damage and the row that may end it.
   claim if not result {
-    @is_drained() and if @limit() is some(limit) { @pending_size() <= 2 * (limit + 5) }
+    @is_drained()
+      and if @limit() is some(limit) { @pending_size() <= 2 * (limit + max_uncounted_size) }
   }
 
   claim never panics

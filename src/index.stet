@@ -9,7 +9,9 @@ import ./batch {
   Batch, batch_size, lists_fields, lists_rows, max_window_size, spans_field, spans_per_pass,
   starts_field, sums_rows,
 }
+import ./byte_order_mark
 import ./options { CommentByte, Separator, max_input_size }
+import ./plain
 import ./records { Position, Span }
 import ./source_rows { SourceRow, has_copy }
 import ./syntax { Source }
@@ -201,7 +203,7 @@ pub simd fn Index.build(
 
 // Where the first comment starts in the text, looking at the rows from number `first_row` on. The
 // unfinished row counts too, since it may only be a comment's quote that keeps it open. A comment
-// may start with a byte order mark, which is EF BB BF.
+// may start with a byte order mark.
 inline fn Index.find_comment(self, text: [u8], first_row: Size, checked: ProofOnly<Int>) -> Size? {
   proved require @source.start == 0 and has_copy(text, 0, @source, 0, text.size)
   proved require @source.count(:row_end, text.size) < @rows.size
@@ -222,17 +224,24 @@ inline fn Index.find_comment(self, text: [u8], first_row: Size, checked: ProofOn
       if @source.starts_comment(at, comment_byte) {
         start <= at
           and (at == start
-            or (at == start + 3 and @source.has_mark(start))
+            or (at == start + plain.mark_size and @source.has_mark(start))
             or n < @source.count(:row_end, at))
       }
     } by {
       syntax.comment_is_in_row(@source, at, comment_byte)
-      syntax.rows_are_in_order(@source, start, if @source.starts_row(at) { at } else { at - 3 })
+      syntax.rows_are_in_order(
+        @source,
+        start,
+        if @source.starts_row(at) { at } else { at - plain.mark_size },
+      )
     }
 
     first = text.get(start) else break
     if first == comment_byte { return start }
-    if first == 0xEF and text.be32(start) == 0xEFBB_BF00 + u32(comment_byte) { return start }
+    if first == byte_order_mark.first_byte
+        and byte_order_mark.is_just_before(comment_byte, text, start) {
+      return start
+    }
   }
 
   none

@@ -7,7 +7,7 @@ import ../quotedfields { Reader }
 import ./headers { Headers, MissingHeader, Role }
 import ./names { ListError, Wanted, WantedList }
 import ./options { Options }
-import ./plain { File }
+import ./plain { File, max_uncounted_size }
 import ./plain_names { is_step, value_under }
 import ./records { Position, Reason, Row, Values }
 
@@ -152,7 +152,9 @@ pub inline fn NamedReader.next(edit self) -> Bool {
 
   claim if not result {
     @reader.is_drained()
-      and if @reader.limit() is some(limit) { @reader.pending_size() <= 2 * (limit + 5) }
+      and if @reader.limit() is some(limit) {
+        @reader.pending_size() <= 2 * (limit + max_uncounted_size)
+      }
   }
 
   claim never panics

@@ -2,14 +2,20 @@
 
 must only panic explicitly
 
+import ./byte_order_mark
 import ./plain_names { folded, matches }
 
 const padding = ascii_set(" \t")
 
 // The part of a name that counts, still in its own case.
 pub inline fn trimmed(name: [u8]) -> [u8] {
-  if name is [first, .., last] and ' ' < first < 0xEF and last > ' ' { return name }
-  (name.strip_prefix("\u{FEFF}") else name).trim_chars(padding)
+  // Most names plainly have nothing to trim, since padding is never above a space, and a mark's
+  // first byte is above those of most letters.
+  if name is [first, .., last] and ' ' < first < byte_order_mark.first_byte and last > ' ' {
+    return name
+  }
+
+  (byte_order_mark.text_after(name) else name).trim_chars(padding)
 }
 
 // Two names match if they have the same key.

@@ -8,6 +8,11 @@ import ./cursor { State }
 import ./options { Columns, CommentByte, Options, Positive, Separator, max_input_size }
 import ./records { Reason }
 
+pub const mark_size = 3
+
+// The most bytes of a record that the limit doesn't count, which are a byte order mark and a CR LF.
+pub const max_uncounted_size = mark_size + 2
+
 pub spec data File {
   bytes: List<u8>,
   separator: Separator,
@@ -263,7 +268,7 @@ pub spec fn File.is_too_long(self, size: Int) -> Bool { @limit is some(limit) an
 pub spec fn File.unlimited(self) -> File { File { ..self, limit: none } }
 
 pub spec fn File.text_start(self, start: Int) -> Int {
-  if skips_mark(@bytes, start, @separator, @comment_byte) { start + 3 } else { start }
+  if skips_mark(@bytes, start, @separator, @comment_byte) { start + mark_size } else { start }
 }
 
 // Whether there's a mark at `at` that's in no field. That's one at the input's start, or one that
@@ -277,12 +282,13 @@ pub spec fn skips_mark(bytes: [u8], at: Int, separator: u8, comment_byte: u8?) -
     and (at == 0
       or (is_line_break(bytes[at - 1])
         and separator is not 0xEF | 0xBB | 0xBF
-        and (bytes.get(at + 3) == '"' or has_comment_byte(bytes, at + 3, comment_byte))))
+        and (bytes.get(at + mark_size) == '"'
+          or has_comment_byte(bytes, at + mark_size, comment_byte))))
 }
 
 // Whether UTF-8's byte order mark is at `at`.
 pub spec fn has_mark(bytes: [u8], at: Int) -> Bool {
-  0 <= at <= bytes.size - 3
+  0 <= at <= bytes.size - mark_size
     and bytes[at] == 0xEF
     and bytes[at + 1] == 0xBB
     and bytes[at + 2] == 0xBF

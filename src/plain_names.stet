@@ -8,7 +8,8 @@ const padding = ascii_set(" \t")
 // A name with no leading byte order mark, then no spaces or tabs at either end, in lower case.
 pub spec fn folded(name: [u8]) -> [u8] {
   opaque
-  (if plain.has_mark(name, 0) { name[3..] } else { name }).trim_chars(padding).lower_ascii()
+  (if plain.has_mark(name, 0) { name[plain.mark_size..] } else { name }).trim_chars(padding)
+    .lower_ascii()
 }
 
 pub spec fn matches(name: [u8], other: [u8]) -> Bool { folded(name) == folded(other) }

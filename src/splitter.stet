@@ -9,6 +9,7 @@ must only panic explicitly
 import ./agreement { Mirror }
 import ./batch { max_window_size }
 import ./buffer { Buffer }
+import ./byte_order_mark
 import ./cursor { Cursor, State }
 import ./index { Index }
 import ./index_policy { IndexPolicy }
@@ -26,8 +27,6 @@ const max_batch_size = 2048
 const min_batch_size = 64
 
 type BatchSize = Int where min_batch_size <= it <= max_batch_size
-
-const mark_size = 3
 
 // Only a piece that's a whole row has fields.
 pub data Piece { position: Position, shape: Shape, field_count: Int, is_blank: Bool }

@@ -9,15 +9,16 @@ inline fn Splitter.starts_with_mark(self) -> Bool? {
   claim if result is some(is_mark) {
     @can_tell_mark() and is_mark == @skips_mark()
   } else {
-    not @is_finished and @input().size - @start <= 3
+    not @is_finished and @input().size - @start <= plain.mark_size
   }
 
-  match @bytes(@start, @received()) {
-    [first, ..] if first != 0xEF => false
-    _ if @start > 0 and @scanner.separator is 0xEF | 0xBB | 0xBF => false
-    [0xEF, 0xBB, 0xBF, ..] if @start == 0 => true
-    [0xEF, 0xBB, 0xBF, next, ..] => next == '"' or next == @comment_byte
-    [] | [0xEF] | [0xEF, 0xBB] | [0xEF, 0xBB, 0xBF] if not @is_finished => none
+  rest = @bytes(@start, @received())
+  if rest is [first, ..] and first != byte_order_mark.first_byte { return false }
+  if @start > 0 and byte_order_mark.has(@scanner.separator) { return false }
+  match byte_order_mark.text_after(rest) {
+    some(_) if @start == 0 => true
+    some([next, ..]) => next == '"' or next == @comment_byte
+    _ if not @is_finished and byte_order_mark.starts_with(rest) => none
     else => false
   }
 }
@@ -27,11 +28,15 @@ inline fn Splitter.starts_with_mark(self) -> Bool? {
 inline fn Splitter.pass_byte_order_mark(edit self) -> Bool {
   proved require @is_valid() and @shape is :sound
   claim @is_valid() and @shape is :sound
-  claim if result { @knows_mark() } else { not @is_finished and @input().size - @start <= 3 }
+  claim if result {
+    @knows_mark()
+  } else {
+    not @is_finished and @input().size - @start <= plain.mark_size
+  }
 
   is_mark = @starts_with_mark() else return false
   if is_mark and @mark_end <= @start {
-    @mark_end = @start + mark_size
+    @mark_end = @start + byte_order_mark.size
     @restart_scanner()
   }
 

@@ -49,7 +49,7 @@ spec fn Splitter.knows_start(self) -> Bool {
 
 // Whether the front piece's text starts where the plain reader's does, whatever is still to come.
 spec fn Splitter.knows_mark(self) -> Bool {
-  @can_tell_mark() and @text_start() == @start + mark_size * Int(@skips_mark())
+  @can_tell_mark() and @text_start() == @start + plain.mark_size * Int(@skips_mark())
 }
 
 spec fn Splitter.skips_mark(self) -> Bool {
@@ -60,7 +60,7 @@ spec fn Splitter.skips_mark(self) -> Bool {
 spec fn Splitter.can_tell_mark(self) -> Bool {
   (input, size) = (@input(), @input().size - @start)
   is_cut_short = 0 <= @start
-    and size < mark_size + Int(@start > 0)
+    and size < plain.mark_size + Int(@start > 0)
     and (size < 1 or input[@start] == 0xEF)
     and (size < 2 or input[@start + 1] == 0xBB)
     and (size < 3 or input[@start + 2] == 0xBF)
@@ -287,7 +287,9 @@ pub spec fn Splitter.follows(self, rows: Index) -> Bool {
 }
 
 // Whether that's more than the limit, a byte order mark and a CR LF.
-pub spec fn Splitter.exceeds_any_piece(self, size: Int) -> Bool { @exceeds_limit(size - 5) }
+pub spec fn Splitter.exceeds_any_piece(self, size: Int) -> Bool {
+  @exceeds_limit(size - plain.max_uncounted_size)
+}
 
 pub spec fn Splitter.holds_one_piece_at_most(self) -> Bool {
   not @exceeds_any_piece(@input().size - @start)

@@ -4,6 +4,7 @@
 part proofs/syntax
 
 import ./options { Separator }
+import ./plain { mark_size }
 
 // Text that begins with a row, at the offset `start`.
 pub spec data Source { bytes: List<u8>, start: Int, separator: Separator }
@@ -84,7 +85,8 @@ pub spec fn Source.starts_row(self, at: Int) -> Bool {
 // Whether the comment byte is at `at`, first in its row or just after a mark that is.
 pub spec fn Source.starts_comment(self, at: Int, comment_byte: u8?) -> Bool {
   opaque
-  @byte(at) == comment_byte and (@starts_row(at) or (@starts_row(at - 3) and @has_mark(at - 3)))
+  @byte(at) == comment_byte
+    and (@starts_row(at) or (@starts_row(at - mark_size) and @has_mark(at - mark_size)))
 }
 
 pub spec fn Source.has_mark(self, at: Int) -> Bool {

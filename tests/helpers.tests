@@ -94,8 +94,8 @@ pub fn expect_plain_records(input: [u8], options: Options, chunk_sizes: [Int]) {
     expect_every_byte_once(input, records)
     expect records == expected
     if options.max_record_bytes is some(limit) {
-      // A byte order mark and a CR LF add five bytes.
-      expect records.all(record => record.raw.size - 5 <= limit)
+      // The limit doesn't count a byte order mark or a CR LF.
+      expect records.all(record => record.raw.size - mark.size - 2 <= limit)
     }
   }
 }

@@ -131,7 +131,7 @@ proof fn front_row_ends(splitter: Splitter) {
 
 proof fn mark_is_on_its_line(input: [u8], at: Int) {
   require plain.has_mark(input, at)
-  claim line_at(input, at + mark_size) == line_at(input, at)
+  claim line_at(input, at + plain.mark_size) == line_at(input, at)
 }
 
 // A line that ends among the bytes so far ends there whatever follows them.

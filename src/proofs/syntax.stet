@@ -80,9 +80,9 @@ pub proof fn rows_are_in_order(text: Source, a: Int, b: Int) {
 pub proof fn comment_is_in_row(text: Source, at: Int, comment_byte: u8) {
   require text.starts_comment(at, comment_byte)
   claim text.starts_row(at)
-    or (text.starts_row(at - 3)
-      and text.has_mark(at - 3)
-      and text.count(:row_end, at) == text.count(:row_end, at - 3))
+    or (text.starts_row(at - mark_size)
+      and text.has_mark(at - mark_size)
+      and text.count(:row_end, at) == text.count(:row_end, at - mark_size))
 }
 
 pub proof fn field_starts_at(text: Source, at: Int) {
