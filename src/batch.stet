@@ -45,7 +45,7 @@ pub type Batch {
   returns: MasksWithMargins = [0; max_blocks + 2 * margin],
   feeds: MasksWithMargins = [0; max_blocks + 2 * margin],
 
-  // What `mark` finds.
+  // What `classify` finds.
   field_ends: Masks = [0; max_blocks],
   row_ends: Masks = [0; max_blocks],
   line_breaks: Masks = [0; max_blocks],
@@ -96,18 +96,18 @@ spec fn Batch.has_matches(self, block: Block) -> Bool {
 }
 
 // What stage two finds.
-pub spec fn Batch.is_marked(self) -> Bool {
+pub spec fn Batch.is_classified(self) -> Bool {
   @is_in_window()
     and 1 <= @group_count
     and @end() <= max_window_size
-    and (every block in 0..@group_count * lanes { @has_marks(block) })
+    and (every block in 0..@group_count * lanes { @has_structure(block) })
     and (every block in 0..@group_count * lanes {
       counts_below(@ends_below[block], @field_ends[block])
     })
     and every block in 0..=@group_count * lanes { @has_sum_before(block) }
 }
 
-spec fn Batch.has_marks(self, block: Block) -> Bool {
+spec fn Batch.has_structure(self, block: Block) -> Bool {
   is_mask_of(@field_ends[block], :field_end, @source, @offset_of(block))
     and is_mask_of(@row_ends[block], :row_end, @source, @offset_of(block))
     and is_mask_of(@line_breaks[block], :line_break, @source, @offset_of(block))
@@ -218,9 +218,9 @@ pub inline fn Batch.match_text(
 
 // Stage two works out what the bytes mean. If it meets a misplaced quote, it ends the batch with
 // that group, and returns the fault's offset.
-pub inline fn Batch.mark(edit self, upcoming: [u8]) -> Int? {
+pub inline fn Batch.classify(edit self, upcoming: [u8]) -> Int? {
   proved require @is_ready() and @is_matched() and @source.is_sound_to(@start)
-  claim @is_marked() and @group_count <= old @group_count
+  claim @is_classified() and @group_count <= old @group_count
   claim if result is some(fault) {
     @start <= fault < @end() and @source.is_fault(fault) and @source.is_sound_to(fault)
   } else {
@@ -231,8 +231,8 @@ pub inline fn Batch.mark(edit self, upcoming: [u8]) -> Int? {
 
   var in_quotes = [@in_quotes; lanes], sum = [@sums[margin - 1]; lanes]
   for group in 0..@group_count {
-    // The groups so far have their true marks, and no fault.
-    invariant every block in 0..group * lanes { @has_marks(block) }
+    // The groups so far have their true structure, and no fault.
+    invariant every block in 0..group * lanes { @has_structure(block) }
     invariant @source.is_sound_to(@offset_of(group * lanes))
 
     invariant every block in 0..=group * lanes { @has_sum_before(block) }
@@ -256,11 +256,11 @@ pub inline fn Batch.mark(edit self, upcoming: [u8]) -> Int? {
 
     var faults = [u64(0); lanes], own = [u64(0); lanes]
     for k in 0..lanes {
-      invariant every block in 0..first + k { @has_marks(block) }
+      invariant every block in 0..first + k { @has_structure(block) }
 
       proof lowest_bits(in_quotes[k], quote_sums[k], quote_counts[k])
       (faults[k], own[k]) =
-        @mark_block(first + k, (in_quotes[k] ^ quote_sums[k] ^ quote_counts[k]) & 1)
+        @classify_block(first + k, (in_quotes[k] ^ quote_sums[k] ^ quote_counts[k]) & 1)
     }
 
     own_sums = vectors.running_sums(own)
@@ -287,38 +287,40 @@ pub inline fn Batch.mark(edit self, upcoming: [u8]) -> Int? {
 }
 
 // Returns the block's faults and its totals.
-inline fn Batch.mark_block(edit self, block: Block, in_quotes: blocks.Bit) -> (u64, Totals) {
+inline fn Batch.classify_block(edit self, block: Block, in_quotes: blocks.Bit) -> (u64, Totals) {
   proved require @is_in_window() and @is_matched() and block < @group_count * lanes
   proved require @matches_at(margin - 1).agree_at(63, @source.byte(@start - 1), @source.separator)
   proved require (in_quotes == 1) == @source.in_quotes(@offset_of(block))
-  proved require every done in 0..block { @has_marks(done) }
-  claim every done in 0..=block { @has_marks(done) }
+  proved require every done in 0..block { @has_structure(done) }
+  claim every done in 0..=block { @has_structure(done) }
   claim every done in 0..block { @field_ends[done] == (old @field_ends)[done] }
   claim is_fault_mask(result.0, @source, @offset_of(block))
   claim is_block_sum(result.1, @source, @offset_of(block))
 
   before = @matches_at(margin + block - 1)
   found = @matches_at(margin + block)
-  marks = blocks.mark(found, blocks.carry_after(before, in_quotes), block_size - 1)
+  structure = blocks.classify(found, blocks.carry_after(before, in_quotes), block_size - 1)
   spec start = @offset_of(block)
   proof {
     neighbors_agree(self, block)
     blocks.carry_is_plain(before, in_quotes, @source, start)
-    blocks.marks_are_plain(found, blocks.carry_after(before, in_quotes), 63, @source, start)
-    block_is_plain(marks, @source, start)
+    blocks.structure_is_plain(found, blocks.carry_after(before, in_quotes), 63, @source, start)
+    block_is_plain(structure, @source, start)
     shifts_are_plain(found, before.quotes, @feeds[margin + block + 1], @source, start)
   }
 
-  @field_ends[block] = marks.field_ends
-  @row_ends[block] = marks.row_ends
-  @line_breaks[block] = marks.line_breaks
-  @escapes[block] = marks.escapes
+  @field_ends[block] = structure.field_ends
+  @row_ends[block] = structure.row_ends
+  @line_breaks[block] = structure.line_breaks
+  @escapes[block] = structure.escapes
   @after_quotes[block] = (found.quotes <<% 1) | (before.quotes >> 63)
   @cr_lfs[block] = found.returns & ((found.feeds >> 1) | (@feeds[margin + block + 1] <<% 63))
 
   (
-    marks.stray_quotes | marks.trailing_text,
-    totals.of_masks(marks.row_ends, marks.field_ends, marks.line_breaks, marks.escapes),
+    structure.stray_quotes | structure.trailing_text,
+    totals.of_masks(
+      structure.row_ends, structure.field_ends, structure.line_breaks, structure.escapes,
+    ),
   )
 }
 
@@ -326,7 +328,7 @@ inline fn words_at(source: Masks, group: Group) -> Words { words(k => source[gro
 
 // The totals of this batch and all those before it.
 pub inline fn Batch.sum(self) -> Totals {
-  proved require @is_marked()
+  proved require @is_classified()
   claim totals.first(result) == @source.count(:row_end, @end())
   claim totals.fields(result) == @source.count(:field_end, @end())
 
@@ -365,7 +367,7 @@ pub spec fn starts_field(source: Source, n: Int, start: u16) -> Bool {
 pub inline fn Batch.list_fields(edit self, edit spans: [Span], upcoming: [u8]) {
   spec first = (old @source).count(:field_end, old @start)
   spec total = (old @source).count(:field_end, (old self).end())
-  proved require @is_marked() and total + spans_per_pass <= spans.size
+  proved require @is_classified() and total + spans_per_pass <= spans.size
   proved require lists_fields(spans, @source, first) and starts_field(@source, first, @field_start)
   claim lists_fields(spans, @source, total) and starts_field(@source, total, @field_start)
 
@@ -400,7 +402,7 @@ inline fn Batch.list_some_fields(
   count: Int,
   field_start: u16,
 ) -> u16 {
-  proved require @is_marked() and group < @group_count and 1 <= count <= spans_per_pass
+  proved require @is_classified() and group < @group_count and 1 <= count <= spans_per_pass
   proved require @fields_before(group * lanes)
     <= listed
     <= @fields_before(group * lanes + lanes) - count
@@ -458,7 +460,9 @@ inline fn Batch.list_some_fields(
 
 // Lane k finds the end of field `wanted + k`, if that's in the group.
 inline fn Batch.find_field_ends(self, group: Group, wanted: u16) -> vectors.Places {
-  proved require @is_marked() and group < @group_count and @fields_before(group * lanes) <= wanted
+  proved require @is_classified()
+    and group < @group_count
+    and @fields_before(group * lanes) <= wanted
   claim every k in 0..64 {
     if wanted + k < @fields_before(group * lanes + lanes) {
       @is_place_of(result, k, group, wanted + k)
@@ -491,7 +495,7 @@ pub spec fn sums_rows(source: Source, n: Int, sum: Totals) -> Bool {
 
 // Stage four writes the totals up to the end of row n at `rows[n + 1]`.
 pub inline fn Batch.list_rows(self, edit rows: [Totals], upcoming: [u8]) {
-  proved require @is_marked() and @source.count(:row_end, @end()) < rows.size
+  proved require @is_classified() and @source.count(:row_end, @end()) < rows.size
   proved require lists_rows(rows, @source, @start)
   claim lists_rows(rows, @source, @end())
 
@@ -509,7 +513,7 @@ pub spec fn lists_rows(rows: [Totals], source: Source, end: Int) -> Bool {
 // Each pass takes one row from every block, and a block that has none left writes nonsense at
 // `rows[0]`.
 inline fn Batch.list_group_rows(self, edit rows: [Totals], group: Group) {
-  proved require @is_marked()
+  proved require @is_classified()
     and group < @group_count
     and @rows_before(group * lanes + lanes) < rows.size
   proved require lists_rows(rows, @source, @offset_of(group * lanes))
@@ -607,7 +611,7 @@ inline fn scatter(edit rows: [Totals], targets: Words, sums: Words, source: Proo
 
 // Moves on from a full batch to the one after it.
 pub inline fn Batch.advance(edit self) {
-  proved require @is_matched() and @is_marked() and @in_quotes == Int(@source.in_quotes(@end()))
+  proved require @is_matched() and @is_classified() and @in_quotes == Int(@source.in_quotes(@end()))
   proved require @group_count == max_groups and @end() < @source.bytes.size
   claim @start == old @start + batch_size and @is_ready()
 

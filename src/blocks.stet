@@ -25,10 +25,10 @@ pub type Bit = u64 where it <= 1
 
 // What a block's bytes mean. Bits after the first fault mean nothing, since a misplaced quote turns
 // the quoted stretches inside out.
-pub data Marks {
+pub data Structure {
   field_ends: u64,     // Separators and line breaks outside quotes.
   row_ends: u64,       // Line breaks outside quotes.
-  line_breaks: u64,    // All line breaks. CR LF is marked once, at its CR.
+  line_breaks: u64,    // All line breaks. CR LF has one bit, at its CR.
   escapes: u64,        // The second quote of each doubled pair.
   stray_quotes: u64,   // A fault: a quote in a field that didn't begin with one.
   trailing_text: u64,  // A fault: an ordinary byte just after a closing quote.
@@ -50,8 +50,8 @@ pub inline fn match_bytes(block: [u8], separator: u8) -> Matches {
   }
 }
 
-// Marks each byte from an opening quote up to, but not including, its closing quote. A doubled
-// quote closes one stretch and opens the next, so it needs no special case.
+// Has a bit for each byte from an opening quote up to, but not including, its closing quote. A
+// doubled quote closes one stretch and opens the next, so it needs no special case.
 pub inline fn quoted_stretches(quotes: u64, in_quotes: Bit) -> u64 {
   // Each quote, and nothing else, switches between inside and outside.
   claim has_bit(result, 0) == ((in_quotes == 1) != has_bit(quotes, 0))
@@ -70,7 +70,7 @@ pub inline fn quoted_stretches(quotes: u64, in_quotes: Bit) -> u64 {
 }
 
 // `last` is the block's last real byte, which the next block's carry comes from.
-pub inline fn mark(found: Matches, before: Carry, last: masks.Lane64) -> Marks {
+pub inline fn classify(found: Matches, before: Carry, last: masks.Lane64) -> Structure {
   spec inside = quoted_stretches(found.quotes, before.in_quotes)
 
   // Nothing inside quotes ends a field or a row, and every separator outside them ends a field.
@@ -90,7 +90,7 @@ pub inline fn mark(found: Matches, before: Carry, last: masks.Lane64) -> Marks {
   special = found.quotes | found.separators | found.returns | found.feeds
   line_breaks = found.returns | (found.feeds & ~((found.returns <<% 1) | before.after_return))
 
-  Marks {
+  Structure {
     field_ends: (found.separators | line_breaks) & ~quoted,
     row_ends: line_breaks & ~quoted,
     line_breaks,
@@ -107,15 +107,15 @@ pub inline fn mark(found: Matches, before: Carry, last: masks.Lane64) -> Marks {
 }
 
 // The carry out of a whole block, given only whether it ends inside quotes. With that, many blocks
-// can be marked side by side.
+// can be classified side by side.
 pub inline fn carry_after(found: Matches, in_quotes: Bit) -> Carry {
   claim every before: Carry {
-    if mark(found, before, block_size - 1).carry.in_quotes == in_quotes {
-      result == mark(found, before, block_size - 1).carry
+    if classify(found, before, block_size - 1).carry.in_quotes == in_quotes {
+      result == classify(found, before, block_size - 1).carry
     }
   }
 
-  // This lets the proof go by the claims of `mark`, which is much quicker than by its bits.
+  // This lets the proof go by the claims of `classify`, which is much quicker than by its bits.
   prove ((found.quotes | found.separators | found.returns | found.feeds) >> 63 == 1)
     == found.is_special(63)
 
@@ -153,7 +153,7 @@ pub spec fn is_mask_of(mask: u64, kind: Kind, text: Source, start: Int) -> Bool 
   every k in 0..64 { has_bit(mask, k) == text.has(kind, start + k) }
 }
 
-pub spec fn Marks.are_of(self, text: Source, start: Int) -> Bool {
+pub spec fn Structure.is_of(self, text: Source, start: Int) -> Bool {
   is_mask_of(@field_ends, :field_end, text, start)
     and is_mask_of(@row_ends, :row_end, text, start)
     and is_mask_of(@line_breaks, :line_break, text, start)

@@ -166,7 +166,7 @@ pub simd fn Index.build(
     }
 
     filled = max(filled, end)
-    if batch.mark(upcoming) is some(fault) { sound_size = min(fault, window.size) }
+    if batch.classify(upcoming) is some(fault) { sound_size = min(fault, window.size) }
     proof syntax.count_grows(source, :row_end, at, batch.end())
     if @spans.is_empty() { @reserve_for(batch.sum(), window.size.ceil_div(batch_size)) }
     @spans.grow_to(Int(totals.fields(batch.sum())) + spans_per_pass, Span { start: 0, size: 0 })

@@ -7,7 +7,7 @@ must only panic explicitly
 
 import masks
 import ./bits { is_left, low_bits }
-import ./blocks { Carry, Marks, block_size }
+import ./blocks { Carry, Structure, block_size }
 import ./options { Separator, max_input_size }
 import ./syntax { Kind, Source }
 
@@ -176,7 +176,7 @@ pub simd fn Scanner.scan(edit self, bytes: [u8], size: Size) {
   while at + block_size <= size {
     invariant at <= size and carry.is_at(@text, @offset + at) and @text.is_sound_to(@offset + at)
 
-    marks = mark_block(
+    structure = classify_block(
       bytes[at..at + block_size],
       separator,
       carry,
@@ -184,9 +184,9 @@ pub simd fn Scanner.scan(edit self, bytes: [u8], size: Size) {
       @text,
       proof_only(@offset + at),
     )
-    if (marks.stray_quotes | marks.trailing_text) != 0 { break }
-    found = @queue(marks, u64.max_value(), @offset + at, found)
-    carry = marks.carry
+    if (structure.stray_quotes | structure.trailing_text) != 0 { break }
+    found = @queue(structure, u64.max_value(), @offset + at, found)
+    carry = structure.carry
     at += block_size
   }
 
@@ -196,23 +196,23 @@ pub simd fn Scanner.scan(edit self, bytes: [u8], size: Size) {
   }
 }
 
-// Marks the block of `text` at `start`, of which the first `size` bytes count.
-inline fn mark_block(
+// Classifies the block of `text` at `start`, of which the first `size` bytes count.
+inline fn classify_block(
   block: [u8],
   separator: u8,
   carry: Carry,
   size: Size,
   text: ProofOnly<Source>,
   start: ProofOnly<Int>,
-) -> Marks {
+) -> Structure {
   require block.size == block_size, 1 <= size <= block_size
   proved require text.start <= start and carry.is_at(text, start) and separator == text.separator
   proved require every k in 0..block_size { block[k] == text.byte(start + k) }
-  claim result.are_of(text, start) and result.carry.is_at(text, start + size)
+  claim result.is_of(text, start) and result.carry.is_at(text, start + size)
 
   matches = blocks.match_bytes(block, separator)
-  proof blocks.marks_are_plain(matches, carry, size - 1, text, start)
-  blocks.mark(matches, carry, size - 1)
+  proof blocks.structure_is_plain(matches, carry, size - 1, text, start)
+  blocks.classify(matches, carry, size - 1)
 }
 
 // Scans a block that has a fault, or of which only the first `size` bytes count.
@@ -229,64 +229,69 @@ inline fn Scanner.scan_last_block(edit self, block: [u8], size: Size) {
   claim @is_valid() and @front_cut() == (old self).front_cut()
   claim old @offset < @offset + Int(@fault is not none) <= old @offset + size
 
-  marks = mark_block(block, @separator, @carry, size, @text, proof_only(@offset))
+  structure = classify_block(block, @separator, @carry, size, @text, proof_only(@offset))
   var trusted = u64.max_value() >> (block_size - size)
   prove trusted == low_bits(size) by bits
   proof {
-    blocks.first_fault(marks, @text, @offset, size)
+    blocks.first_fault(structure, @text, @offset, size)
     bits.masked_ones(0, size)
   }
 
-  faults = (marks.stray_quotes | marks.trailing_text) & trusted
+  faults = (structure.stray_quotes | structure.trailing_text) & trusted
   if faults != 0 {
     proof {
-      bits.only_first(faults, marks.stray_quotes)
+      bits.only_first(faults, structure.stray_quotes)
       bits.masked_ones(0, masks.first_set_bit(faults))
     }
 
     first = faults & (0 -% faults)
     at = @offset + masks.first_set_bit(faults)
-    @fault = if (marks.stray_quotes & first) != 0 { :stray_quote(at) } else { :trailing_text(at) }
+    @fault = if (structure.stray_quotes & first) != 0 {
+      :stray_quote(at)
+    } else {
+      :trailing_text(at)
+    }
+
     trusted = first - 1
   }
 
-  @found = @queue(marks, trusted, @offset, @found)
+  @found = @queue(structure, trusted, @offset, @found)
   @offset += trusted.count_ones()
-  @carry = marks.carry
+  @carry = structure.carry
 }
 
 // The totals after part of a block. `totals_after` proves that none wraps.
-inline fn Totals.after(self, marks: Marks, part: u64) -> Totals {
+inline fn Totals.after(self, structure: Structure, part: u64) -> Totals {
   Totals {
-    ends: @ends +% (marks.field_ends & part).count_ones(),
-    escapes: @escapes +% (marks.escapes & part).count_ones(),
-    line: @line +% (marks.line_breaks & part).count_ones(),
+    ends: @ends +% (structure.field_ends & part).count_ones(),
+    escapes: @escapes +% (structure.escapes & part).count_ones(),
+    line: @line +% (structure.line_breaks & part).count_ones(),
   }
 }
 
 // Queues what's in the trusted part of a block, and returns the new totals.
 inline fn Scanner.queue(
   edit self,
-  marks: Marks,
+  structure: Structure,
   trusted: u64,
   start: BlockStart,
   before: Totals,
 ) -> Totals {
   spec size = trusted.count_ones()
-  proved require @can_queue(marks, trusted, start) and @lists_to(start, before)
+  proved require @can_queue(structure, trusted, start) and @lists_to(start, before)
   proved require before.ends + size + ends_per_pass <= @ends.size
   claim @lists_to(start + size, result) and result.ends <= before.ends + size
   claim @front_cut() == (old self).front_cut()
 
-  proof totals_after(self, marks, start, size, before)
-  @queue_ends(marks, trusted, start, before.ends)
-  @queue_rows(marks, trusted, start, before)
-  @queue_escapes(marks, trusted, start)
-  before.after(marks, trusted)
+  proof totals_after(self, structure, start, size, before)
+  @queue_ends(structure, trusted, start, before.ends)
+  @queue_rows(structure, trusted, start, before)
+  @queue_escapes(structure, trusted, start)
+  before.after(structure, trusted)
 }
 
-spec fn Scanner.can_queue(self, marks: Marks, trusted: u64, start: Int) -> Bool {
-  marks.are_of(@text, start)
+spec fn Scanner.can_queue(self, structure: Structure, trusted: u64, start: Int) -> Bool {
+  structure.is_of(@text, start)
     and trusted == low_bits(trusted.count_ones())
     and not @is_closed
     and 0 <= @text.start <= @base() <= start <= max_input_size
@@ -301,26 +306,26 @@ spec fn Scanner.are_totals_at(self, totals: Totals, at: Int) -> Bool {
 
 inline fn Scanner.queue_ends(
   edit self,
-  marks: Marks,
+  structure: Structure,
   trusted: u64,
   start: BlockStart,
   first_slot: Int,
 ) {
   spec size = trusted.count_ones()
   spec total = (old self).listed(:field_end, start + size)
-  proved require @can_queue(marks, trusted, start) and first_slot == @listed(:field_end, start)
+  proved require @can_queue(structure, trusted, start) and first_slot == @listed(:field_end, start)
   proved require @lists(:field_end, @ends, first_slot)
     and first_slot <= total <= @ends.size - ends_per_pass
   claim @lists(:field_end, @ends, total)
 
-  var field_ends = marks.field_ends & trusted, slot = first_slot
+  var field_ends = structure.field_ends & trusted, slot = first_slot
   spec first = @text.count(:field_end, @base())
   proof bits.all_is_left(field_ends)
   while field_ends != 0 {
     invariant @lists(:field_end, @ends, min(slot, total))
 
-    proof blocks.next_mark(
-      marks.field_ends,
+    proof blocks.next_of_kind(
+      structure.field_ends,
       :field_end,
       @text,
       start,
@@ -330,13 +335,13 @@ inline fn Scanner.queue_ends(
     )
     edit slots = @ends[slot..][..ends_per_pass]
     for k in 0..ends_per_pass {
-      invariant is_left(marks.field_ends & trusted, slot + k - first_slot, field_ends)
+      invariant is_left(structure.field_ends & trusted, slot + k - first_slot, field_ends)
       invariant every j in 0..min(k, total - slot) {
         @text.is_nth(:field_end, first + slot + j, slots[j])
       }
 
-      proof blocks.next_mark(
-        marks.field_ends,
+      proof blocks.next_of_kind(
+        structure.field_ends,
         :field_end,
         @text,
         start,
@@ -351,8 +356,8 @@ inline fn Scanner.queue_ends(
     slot += ends_per_pass
   }
 
-  proof blocks.next_mark(
-    marks.field_ends,
+  proof blocks.next_of_kind(
+    structure.field_ends,
     :field_end,
     @text,
     start,
@@ -364,32 +369,40 @@ inline fn Scanner.queue_ends(
 
 inline fn Scanner.queue_rows(
   edit self,
-  marks: Marks,
+  structure: Structure,
   trusted: u64,
   start: BlockStart,
   before: Totals,
 ) {
   spec size = trusted.count_ones()
-  proved require @can_queue(marks, trusted, start) and @are_totals_at(before, start)
+  proved require @can_queue(structure, trusted, start) and @are_totals_at(before, start)
   proved require @lists_rows(start) and @bounds.size == @listed(:row_end, start) + 1
   claim @lists_rows(start + size) and @bounds.size == @listed(:row_end, start + size) + 1
   claim (old @cuts).is_prefix_of(@cuts)
 
-  var row_ends = marks.row_ends & trusted
+  var row_ends = structure.row_ends & trusted
   proof bits.all_is_left(row_ends)
 
   while row_ends != 0 {
     invariant (old @cuts).is_prefix_of(@cuts) and @lists_rows(start + size)
     invariant @bounds.size <= @listed(:row_end, start + size) + 1
 
-    proof next_bound(self, marks, start, size, before, @bounds.size - (old @bounds).size, row_ends)
-    @bounds.push(before.after(marks, row_ends ^ (row_ends - 1)))
+    proof next_bound(
+      self,
+      structure,
+      start,
+      size,
+      before,
+      @bounds.size - (old @bounds).size,
+      row_ends,
+    )
+    @bounds.push(before.after(structure, row_ends ^ (row_ends - 1)))
     @cuts = proof_only(@cuts + [start + masks.first_set_bit(row_ends) + 1])
     row_ends = masks.clear_first_set_bit(row_ends)
   }
 
-  proof blocks.next_mark(
-    marks.row_ends,
+  proof blocks.next_of_kind(
+    structure.row_ends,
     :row_end,
     @text,
     start,
@@ -399,22 +412,22 @@ inline fn Scanner.queue_rows(
   )
 }
 
-inline fn Scanner.queue_escapes(edit self, marks: Marks, trusted: u64, start: BlockStart) {
+inline fn Scanner.queue_escapes(edit self, structure: Structure, trusted: u64, start: BlockStart) {
   spec size = trusted.count_ones()
-  proved require @can_queue(marks, trusted, start)
+  proved require @can_queue(structure, trusted, start)
   proved require @lists(:escape, @escapes, @escapes.size)
     and @escapes.size == @listed(:escape, start)
   claim @lists(:escape, @escapes, @escapes.size) and @escapes.size == @listed(:escape, start + size)
 
-  var escapes = marks.escapes & trusted
+  var escapes = structure.escapes & trusted
   proof {
     bits.all_is_left(escapes)
     syntax.count_grows(@text, :escape, start, start + size)
   }
 
   while escapes != 0 {
-    proof blocks.next_mark(
-      marks.escapes,
+    proof blocks.next_of_kind(
+      structure.escapes,
       :escape,
       @text,
       start,
@@ -426,8 +439,8 @@ inline fn Scanner.queue_escapes(edit self, marks: Marks, trusted: u64, start: Bl
     escapes = masks.clear_first_set_bit(escapes)
   }
 
-  proof blocks.next_mark(
-    marks.escapes,
+  proof blocks.next_of_kind(
+    structure.escapes,
     :escape,
     @text,
     start,

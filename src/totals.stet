@@ -1,7 +1,7 @@
 // Four running counts in one number, so that one vector addition adds them all for eight blocks.
 // Each has 16 bits, which is why an index covers less than 64 KB. No count can pass the number of
 // bytes covered, so none carries into the next, and they're added with `+%` since vectors have no
-// test for overflow. `Batch.mark` and `Batch.list_rows` prove that the sums are exact.
+// test for overflow. `Batch.classify` and `Batch.list_rows` prove that the sums are exact.
 
 pub type Totals = u64
 

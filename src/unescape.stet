@@ -185,7 +185,7 @@ inline fn copy_value(
       invariant at <= from <= end and not source.has(:escape, from)
       invariant is_copied(out, written, lead, source, value.start, from)
       invariant out[written..written + block_size] == text[from..from + block_size]
-      invariant marks_quotes(quotes, text, at, from, end)
+      invariant is_quote_mask(quotes, text, at, from, end)
 
       second = at + masks.first_set_bit(quotes) + 1
       proof {

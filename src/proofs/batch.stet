@@ -69,21 +69,23 @@ proof fn neighbors_agree(batch: Batch, block: Block) {
     == (source.byte(batch.offset_of(block) + block_size) == '\n')
 }
 
-proof fn block_is_plain(marks: blocks.Marks, source: Source, start: Int) {
-  require source.start <= start, marks.are_of(source, start)
-  claim is_fault_mask(marks.stray_quotes | marks.trailing_text, source, start)
+proof fn block_is_plain(structure: blocks.Structure, source: Source, start: Int) {
+  require source.start <= start, structure.is_of(source, start)
+  claim is_fault_mask(structure.stray_quotes | structure.trailing_text, source, start)
   claim is_block_sum(
-    totals.of_masks(marks.row_ends, marks.field_ends, marks.line_breaks, marks.escapes),
+    totals.of_masks(
+      structure.row_ends, structure.field_ends, structure.line_breaks, structure.escapes,
+    ),
     source,
     start,
   )
 
-  blocks.mask_counts(marks.row_ends, :row_end, source, start, block_size)
-  blocks.mask_counts(marks.field_ends, :field_end, source, start, block_size)
-  blocks.mask_counts(marks.line_breaks, :line_break, source, start, block_size)
-  blocks.mask_counts(marks.escapes, :escape, source, start, block_size)
+  blocks.mask_counts(structure.row_ends, :row_end, source, start, block_size)
+  blocks.mask_counts(structure.field_ends, :field_end, source, start, block_size)
+  blocks.mask_counts(structure.line_breaks, :line_break, source, start, block_size)
+  blocks.mask_counts(structure.escapes, :escape, source, start, block_size)
   prove every k in 0..64 {
-    has_bit(marks.stray_quotes | marks.trailing_text, k) == source.is_fault(start + k)
+    has_bit(structure.stray_quotes | structure.trailing_text, k) == source.is_fault(start + k)
   }
 }
 

@@ -28,7 +28,7 @@ spec fn ends_field(source: Source, n: Int, end: u16, is_quoted: u8, next_start: 
 proof fn group_has_fields(batch: Batch, group: Group) {
   spec first = group * lanes
 
-  require batch.is_marked(), group < batch.group_count
+  require batch.is_classified(), group < batch.group_count
 
   claim totals.fields(batch.sums[margin + first - 1]) == batch.fields_before(first)
   claim totals.fields(batch.sums[margin + first + lanes - 1]) == batch.fields_before(first + lanes)
@@ -40,7 +40,7 @@ proof fn group_has_fields(batch: Batch, group: Group) {
 proof fn fields_are_numbered(batch: Batch, group: Group, mask: Words, first_numbers: Words) {
   spec first = group * lanes
 
-  require batch.is_marked(), group < batch.group_count
+  require batch.is_classified(), group < batch.group_count
   require every k in 0..lanes { mask[k] == batch.field_ends[first + k] }
   require every k in 0..lanes {
     first_numbers[k] == totals.fields(batch.sums[margin + first + k - 1])
@@ -68,7 +68,7 @@ proof fn place_ends_field(
   first_numbers: Words,
   n: Int,
 ) {
-  require batch.is_marked(), group < batch.group_count, ends.finds(lane, mask, first_numbers, n)
+  require batch.is_classified(), group < batch.group_count, ends.finds(lane, mask, first_numbers, n)
   require every k in 0..lanes { mask[k] == batch.field_ends[group * lanes + k] }
   require every k in 0..lanes { first_numbers[k] == batch.fields_before(group * lanes + k) }
   claim batch.is_place_of(ends, lane, group, n)
@@ -91,7 +91,7 @@ proof fn lane_ends_field(
   spec block = group * lanes + ends.word(lane)
   spec bit = ends.bit_in_word(lane)
 
-  require batch.is_marked(), group < batch.group_count, batch.is_place_of(ends, lane, group, n)
+  require batch.is_classified(), group < batch.group_count, batch.is_place_of(ends, lane, group, n)
   require end == u16(batch.start + group * group_size) +% ends.offset(lane)
   require if ends.is_inside(lane) {
     is_quoted == Int(has_bit(batch.after_quotes[block], bit))

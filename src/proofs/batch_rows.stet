@@ -29,7 +29,7 @@ spec fn Batch.lists_block(self, rows: [Totals], block: Int, passes: Int) -> Bool
 proof fn sum_splits(batch: Batch, block: Int) {
   spec sum = batch.sums[margin + block - 1]
 
-  require 0 <= block <= batch.group_count * lanes, batch.is_marked()
+  require 0 <= block <= batch.group_count * lanes, batch.is_classified()
 
   claim totals.first(sum) == batch.rows_before(block)
   claim totals.fields(sum) == batch.source.count(:field_end, batch.offset_of(block))
@@ -39,7 +39,7 @@ proof fn sum_splits(batch: Batch, block: Int) {
 }
 
 proof fn next_row(batch: Batch, block: Block, passes: Int, left: u64, before: Totals) {
-  require batch.is_marked(), block < batch.group_count * lanes
+  require batch.is_classified(), block < batch.group_count * lanes
   require bits.is_left(batch.row_ends[block], passes, left),
     before == batch.row_totals_before(block)
   claim (left != 0) == (batch.rows_before(block) + passes < batch.rows_before(block + 1))
@@ -52,7 +52,7 @@ proof fn next_row(batch: Batch, block: Block, passes: Int, left: u64, before: To
   }
 
   (source, start) = (batch.source, batch.offset_of(block))
-  prove batch.has_marks(block)
+  prove batch.has_structure(block)
   bits.next_bit(batch.row_ends[block], passes, left)
   blocks.mask_counts(batch.row_ends[block], :row_end, source, start, block_size)
   if left != 0 {
@@ -120,7 +120,9 @@ proof fn no_row_is_left(
 ) {
   spec first = group * lanes
 
-  require batch.is_marked(), group < batch.group_count, batch.rows_before(first + size) < rows.size
+  require batch.is_classified(),
+    group < batch.group_count,
+    batch.rows_before(first + size) < rows.size
   require batch.lists_passes(rows, group, passes), 0 <= size <= lanes
   require every k in 0..lanes {
     left[k] == 0 and bits.is_left(batch.row_ends[first + k], passes, left[k])

@@ -1,7 +1,7 @@
 part of blocks
 
-// Every bit that `mark` gives, and its carry, are what a byte-by-byte reader finds.
-pub proof fn marks_are_plain(
+// Every bit that `classify` gives, and its carry, are what a byte-by-byte reader finds.
+pub proof fn structure_is_plain(
   found: Matches,
   before: Carry,
   last: masks.Lane64,
@@ -9,14 +9,14 @@ pub proof fn marks_are_plain(
   start: Int,
 ) {
   require text.start <= start, found.are_of(text, start), before.is_at(text, start)
-  claim mark(found, before, last).are_of(text, start)
-  claim mark(found, before, last).carry.is_at(text, start + last + 1)
+  claim classify(found, before, last).is_of(text, start)
+  claim classify(found, before, last).carry.is_at(text, start + last + 1)
 
-  marks = mark(found, before, last)
+  structure = classify(found, before, last)
   quoted = quoted_stretches(found.quotes, before.in_quotes)
   stretches_are_plain(found.quotes, before.in_quotes, quoted, text, start)
-  prove every k in 0..64 { marks.agree_at(k, text, start + k) } by {
-    bit_of_marks(found, before, last, k)
+  prove every k in 0..64 { structure.agrees_at(k, text, start + k) } by {
+    bit_of_structure(found, before, last, k)
     prove found.agree_at(k, text.byte(start + k), text.separator)
     if k > 0 {
       prove found.agree_at(k - 1, text.byte(start + k - 1), text.separator)
@@ -24,7 +24,7 @@ pub proof fn marks_are_plain(
   }
 }
 
-spec fn Marks.agree_at(self, k: Int, text: Source, at: Int) -> Bool {
+spec fn Structure.agrees_at(self, k: Int, text: Source, at: Int) -> Bool {
   has_bit(@field_ends, k) == text.has(:field_end, at)
     and has_bit(@row_ends, k) == text.has(:row_end, at)
     and has_bit(@line_breaks, k) == text.has(:line_break, at)
@@ -44,8 +44,8 @@ proof fn stretches_are_plain(quotes: u64, in_quotes: Bit, quoted: u64, text: Sou
   claim every k in 0..64 { has_bit(quoted, k) == text.in_quotes(start + k + 1) }
 }
 
-proof fn bit_of_marks(found: Matches, before: Carry, last: masks.Lane64, k: masks.Lane64) {
-  spec marks = mark(found, before, last)
+proof fn bit_of_structure(found: Matches, before: Carry, last: masks.Lane64, k: masks.Lane64) {
+  spec structure = classify(found, before, last)
   spec quoted = quoted_stretches(found.quotes, before.in_quotes)
   spec opens = has_bit(found.quotes, k) and has_bit(quoted, k)
   spec after_return = if k == 0 { before.after_return == 1 } else { has_bit(found.returns, k - 1) }
@@ -56,16 +56,16 @@ proof fn bit_of_marks(found: Matches, before: Carry, last: masks.Lane64, k: mask
     has_bit(found.quotes, k - 1) and not has_bit(quoted, k - 1)
   }
 
-  claim has_bit(marks.line_breaks, k)
+  claim has_bit(structure.line_breaks, k)
     == (has_bit(found.returns, k) or (has_bit(found.feeds, k) and not after_return)) by bits
-  claim has_bit(marks.row_ends, k)
-    == (has_bit(marks.line_breaks, k) and not has_bit(quoted, k)) by bits
-  claim has_bit(marks.field_ends, k)
-    == ((has_bit(marks.line_breaks, k) or has_bit(found.separators, k))
+  claim has_bit(structure.row_ends, k)
+    == (has_bit(structure.line_breaks, k) and not has_bit(quoted, k)) by bits
+  claim has_bit(structure.field_ends, k)
+    == ((has_bit(structure.line_breaks, k) or has_bit(found.separators, k))
       and not has_bit(quoted, k)) by bits
-  claim has_bit(marks.escapes, k) == (opens and after_close) by bits
-  claim has_bit(marks.stray_quotes, k) == (opens and not may_open) by bits
-  claim has_bit(marks.trailing_text, k) == (after_close and not found.is_special(k)) by bits
+  claim has_bit(structure.escapes, k) == (opens and after_close) by bits
+  claim has_bit(structure.stray_quotes, k) == (opens and not may_open) by bits
+  claim has_bit(structure.trailing_text, k) == (after_close and not found.is_special(k)) by bits
 }
 
 pub proof fn mask_counts(mask: u64, kind: Kind, text: Source, start: Int, size: Int) {
@@ -99,13 +99,13 @@ pub proof fn mask_bit(mask: u64, kind: Kind, text: Source, start: Int, k: masks.
   claim has_bit(mask, k) == text.has(kind, start + k)
 }
 
-pub proof fn fault_bit(marks: Marks, text: Source, start: Int, k: masks.Lane64) {
-  require marks.are_of(text, start)
-  claim has_bit(marks.stray_quotes | marks.trailing_text, k) == text.is_fault(start + k)
+pub proof fn fault_bit(structure: Structure, text: Source, start: Int, k: masks.Lane64) {
+  require structure.is_of(text, start)
+  claim has_bit(structure.stray_quotes | structure.trailing_text, k) == text.is_fault(start + k)
 }
 
-// One pass of a loop over the marks in a block's first `size` bytes.
-pub proof fn next_mark(
+// One pass of a loop over a mask's set bits in a block's first `size` bytes.
+pub proof fn next_of_kind(
   mask: u64,
   kind: Kind,
   text: Source,
@@ -135,20 +135,20 @@ pub proof fn next_mark(
 }
 
 // The text is sound up to the first fault in a block's first `size` bytes.
-pub proof fn first_fault(marks: Marks, text: Source, start: Int, size: Int) {
-  spec faults = (marks.stray_quotes | marks.trailing_text) & bits.low_bits(size)
+pub proof fn first_fault(structure: Structure, text: Source, start: Int, size: Int) {
+  spec faults = (structure.stray_quotes | structure.trailing_text) & bits.low_bits(size)
   spec first = masks.first_set_bit(faults)
 
-  require marks.are_of(text, start), text.is_sound_to(start), 0 <= size <= 64
+  require structure.is_of(text, start), text.is_sound_to(start), 0 <= size <= 64
 
   claim text.is_sound_to(start + min(first, size))
   claim if faults != 0 {
     first < size
       and text.is_fault(start + first)
-      and has_bit(marks.stray_quotes, first) == text.has(:stray_quote, start + first)
+      and has_bit(structure.stray_quotes, first) == text.has(:stray_quote, start + first)
   }
 
   prove every at in start..start + min(first, size) { not text.is_fault(at) } by {
-    bits.masked_bit(marks.stray_quotes | marks.trailing_text, size, at - start)
+    bits.masked_bit(structure.stray_quotes | structure.trailing_text, size, at - start)
   }
 }

@@ -124,25 +124,33 @@ pub proof fn same_counts(a: Source, b: Source, end: Int, at: Int) {
     and a.count(:line_break, at) == b.count(:line_break, at)
 }
 
-proof fn totals_after(scanner: Scanner, marks: Marks, start: Int, size: Int, before: Totals) {
-  spec after = before.after(marks, low_bits(size))
+proof fn totals_after(
+  scanner: Scanner,
+  structure: Structure,
+  start: Int,
+  size: Int,
+  before: Totals,
+) {
+  spec after = before.after(structure, low_bits(size))
 
-  require marks.are_of(scanner.text, start), 0 <= size <= 64, scanner.are_totals_at(before, start)
+  require structure.is_of(scanner.text, start),
+    0 <= size <= 64,
+    scanner.are_totals_at(before, start)
   require 0 <= scanner.text.start <= scanner.base() <= start <= max_input_size,
     1 <= scanner.first_line <= scanner.text.start + 1
 
   claim scanner.are_totals_at(after, start + size)
     and before.ends <= after.ends <= before.ends + size
 
-  blocks.mask_counts(marks.field_ends, :field_end, scanner.text, start, size)
-  blocks.mask_counts(marks.escapes, :escape, scanner.text, start, size)
-  blocks.mask_counts(marks.line_breaks, :line_break, scanner.text, start, size)
+  blocks.mask_counts(structure.field_ends, :field_end, scanner.text, start, size)
+  blocks.mask_counts(structure.escapes, :escape, scanner.text, start, size)
+  blocks.mask_counts(structure.line_breaks, :line_break, scanner.text, start, size)
   counts_grow(scanner.text, start, start + size)
 }
 
 proof fn next_bound(
   scanner: Scanner,
-  marks: Marks,
+  structure: Structure,
   start: Int,
   size: Int,
   before: Totals,
@@ -150,14 +158,14 @@ proof fn next_bound(
   left: u64,
 ) {
   spec (text, first) = (scanner.text, masks.first_set_bit(left))
-  spec after = before.after(marks, left ^ (left -% 1))
+  spec after = before.after(structure, left ^ (left -% 1))
 
   require 0 <= size <= 64,
-    scanner.can_queue(marks, low_bits(size), start),
+    scanner.can_queue(structure, low_bits(size), start),
     scanner.are_totals_at(before, start)
-  require is_left(marks.row_ends & low_bits(size), n, left), left != 0
+  require is_left(structure.row_ends & low_bits(size), n, left), left != 0
 
-  claim is_left(marks.row_ends & low_bits(size), n + 1, masks.clear_first_set_bit(left))
+  claim is_left(structure.row_ends & low_bits(size), n + 1, masks.clear_first_set_bit(left))
   claim first < size and text.count(:row_end, start) + n < text.count(:row_end, start + size)
   claim is_bound(
     text,
@@ -168,9 +176,9 @@ proof fn next_bound(
   )
   claim after.line == scanner.first_line + text.count(:line_break, start + first + 1)
 
-  blocks.next_mark(marks.row_ends, :row_end, text, start, size, n, left)
+  blocks.next_of_kind(structure.row_ends, :row_end, text, start, size, n, left)
   syntax.nth_is_before(text, :row_end, text.count(:row_end, start) + n, start + first, start)
   syntax.count_step(text, :row_end, start + first)
   bits.through_first(left, 0)
-  totals_after(scanner, marks, start, first + 1, before)
+  totals_after(scanner, structure, start, first + 1, before)
 }

@@ -72,7 +72,7 @@ spec fn is_copied(
 }
 
 // Whether the mask has the quotes between `from` and `end`, of the block at `at`.
-spec fn marks_quotes(quotes: u64, text: [u8], at: Int, from: Int, end: Int) -> Bool {
+spec fn is_quote_mask(quotes: u64, text: [u8], at: Int, from: Int, end: Int) -> Bool {
   opaque
   0 <= at and at + block_size <= text.size and every k in 0..64 {
     has_bit(quotes, k) == (from <= at + k < end and text[at + k] == '"')
@@ -91,14 +91,14 @@ proof fn next_pair(
   spec second = at + masks.first_set_bit(quotes) + 1
   spec rest = masks.clear_first_set_bit(quotes)
 
-  require marks_quotes(quotes, text, at, from, end), quotes != 0, start <= at <= from
+  require is_quote_mask(quotes, text, at, from, end), quotes != 0, start <= at <= from
   require has_copy(text, 0, source, start, end),
     has_pairs(source, start, end),
     not source.has(:escape, from)
 
   claim from < second < end and source.has(:escape, second) and not source.has(:escape, second + 1)
   claim every other in from..second - 1 { text[other] != '"' }
-  claim marks_quotes(masks.clear_first_set_bit(rest), text, at, second + 1, end)
+  claim is_quote_mask(masks.clear_first_set_bit(rest), text, at, second + 1, end)
 
   first = masks.first_set_bit(quotes)
   prove has_bit(quotes, first) and source_rows.is_paired(source, second - 1)
