@@ -1,5 +1,6 @@
-// Lists the rows and fields of sound text, 4 KB at a time. Each stage is a short loop of its own
-// over groups of eight blocks, with a block in each lane, and none branches on a row or a field.
+// Lists the rows and fields of sound text, for the index, in batches of 4 KB. Each stage is a short
+// loop of its own over groups of eight blocks, with a block in each lane, and none branches on a
+// row or a field.
 
 part proofs/batch, proofs/batch_fields, proofs/batch_rows
 

@@ -14,8 +14,8 @@ import ./syntax { Kind, Source }
 // Each holds the offset of the byte at fault.
 pub type Fault = stray_quote(Int) | trailing_text(Int)
 
-// The sizes of `ends` and `escapes` once a row is in them, and the line that starts after it.
-data Totals { ends: Int = 0, escapes: Int = 0, line: Int = 1 }
+// How far `ends` and `escapes` are filled at some point in the text, and the line that it's on.
+data Extent { ends: Int = 0, escapes: Int = 0, line: Int = 1 }
 
 // This range leaves room to add a place in a block, so that the hot loop needn't test for overflow.
 type BlockStart = Int where 0 <= it < (1 << 56) - block_size
@@ -32,11 +32,11 @@ pub type Scanner {
 
   ends: List<Size> = [],  // Past `found.ends`, this is spare room.
   escapes: List<Size> = [],
-  found: Totals = Totals {},
+  found: Extent = Extent {},
 
   // A row's share of those lists lies between two neighbors here. The front row's starts at
   // `front`.
-  bounds: List<Totals> = [Totals {}],
+  bounds: List<Extent> = [Extent {}],
   front: Int = 0,
 
   // What has been scanned since the last restart, and the line that it starts on. A stray quote
@@ -77,7 +77,7 @@ pub spec fn Scanner.has_true_fault(self) -> Bool {
 }
 
 // Whether the lists have each field end, doubled quote and row between the first cut and `end`.
-spec fn Scanner.lists_to(self, end: Int, found: Totals) -> Bool {
+spec fn Scanner.lists_to(self, end: Int, found: Extent) -> Bool {
   @text.separator == @separator
     and 0 <= @text.start <= @base() <= end
     and 1 <= @first_line <= @text.start + 1
@@ -115,14 +115,14 @@ spec fn Scanner.has_bound(self, r: Int, end: Int) -> Bool {
       or @bounds[r].line == @first_line + @text.count(:line_break, @cuts[r]))
 }
 
-// Whether these are the totals of the first `rows` rows after `base`, which end at `cut`.
-spec fn is_bound(text: Source, base: Int, rows: Int, cut: Int, totals: Totals) -> Bool {
+// Whether this is the extent of the first `rows` rows after `base`, which end at `cut`.
+spec fn is_bound(text: Source, base: Int, rows: Int, cut: Int, extent: Extent) -> Bool {
   opaque
   base <= cut
     and (cut == text.start or text.has(:row_end, cut - 1))
     and rows == text.count(:row_end, cut) - text.count(:row_end, base)
-    and totals.ends == text.count(:field_end, cut) - text.count(:field_end, base)
-    and totals.escapes == text.count(:escape, cut) - text.count(:escape, base)
+    and extent.ends == text.count(:field_end, cut) - text.count(:field_end, base)
+    and extent.escapes == text.count(:escape, cut) - text.count(:escape, base)
 }
 
 pub fn Scanner.new(separator: Separator) -> Scanner {
@@ -260,30 +260,30 @@ inline fn Scanner.scan_last_block(edit self, block: [u8], size: Size) {
   @carry = structure.carry
 }
 
-// The totals after part of a block. `totals_after` proves that none wraps.
-inline fn Totals.after(self, structure: Structure, part: u64) -> Totals {
-  Totals {
+// The extent after part of a block. `extent_after` proves that none wraps.
+inline fn Extent.after(self, structure: Structure, part: u64) -> Extent {
+  Extent {
     ends: @ends +% (structure.field_ends & part).count_ones(),
     escapes: @escapes +% (structure.escapes & part).count_ones(),
     line: @line +% (structure.line_breaks & part).count_ones(),
   }
 }
 
-// Queues what's in the trusted part of a block, and returns the new totals.
+// Queues what's in the trusted part of a block, and returns the new extent.
 inline fn Scanner.queue(
   edit self,
   structure: Structure,
   trusted: u64,
   start: BlockStart,
-  before: Totals,
-) -> Totals {
+  before: Extent,
+) -> Extent {
   spec size = trusted.count_ones()
   proved require @can_queue(structure, trusted, start) and @lists_to(start, before)
   proved require before.ends + size + ends_per_pass <= @ends.size
   claim @lists_to(start + size, result) and result.ends <= before.ends + size
   claim @front_cut() == (old self).front_cut()
 
-  proof totals_after(self, structure, start, size, before)
+  proof extent_after(self, structure, start, size, before)
   @queue_ends(structure, trusted, start, before.ends)
   @queue_rows(structure, trusted, start, before)
   @queue_escapes(structure, trusted, start)
@@ -298,10 +298,10 @@ spec fn Scanner.can_queue(self, structure: Structure, trusted: u64, start: Int) 
     and 1 <= @first_line <= @text.start + 1
 }
 
-spec fn Scanner.are_totals_at(self, totals: Totals, at: Int) -> Bool {
-  totals.ends == @listed(:field_end, at)
-    and totals.escapes == @listed(:escape, at)
-    and totals.line == @first_line + @text.count(:line_break, at)
+spec fn Scanner.is_extent_at(self, extent: Extent, at: Int) -> Bool {
+  extent.ends == @listed(:field_end, at)
+    and extent.escapes == @listed(:escape, at)
+    and extent.line == @first_line + @text.count(:line_break, at)
 }
 
 inline fn Scanner.queue_ends(
@@ -372,10 +372,10 @@ inline fn Scanner.queue_rows(
   structure: Structure,
   trusted: u64,
   start: BlockStart,
-  before: Totals,
+  before: Extent,
 ) {
   spec size = trusted.count_ones()
-  proved require @can_queue(structure, trusted, start) and @are_totals_at(before, start)
+  proved require @can_queue(structure, trusted, start) and @is_extent_at(before, start)
   proved require @lists_rows(start) and @bounds.size == @listed(:row_end, start) + 1
   claim @lists_rows(start + size) and @bounds.size == @listed(:row_end, start + size) + 1
   claim (old @cuts).is_prefix_of(@cuts)
@@ -596,7 +596,7 @@ pub fn Scanner.restart(edit self, offset: Int, line: Int) {
   @fault = none
   @carry = Carry {}
   @escapes.clear()
-  @found = Totals { line }
+  @found = Extent { line }
   @bounds.truncate(1)
   @front = 0
 }

@@ -22,11 +22,11 @@ import ./source_rows { SourceRow, has_copy }
 import ./syntax { Source }
 
 // How much is scanned at a time, so that the bytes are still in the cache when they're handed out.
-// Batches start small after a jump, and double from there.
-const max_batch_size = 2048
-const min_batch_size = 64
+// Scans start small after a jump, and double from there.
+const max_scan_size = 2048
+const min_scan_size = 64
 
-type BatchSize = Int where min_batch_size <= it <= max_batch_size
+type ScanSize = Int where min_scan_size <= it <= max_scan_size
 
 // Only a piece that's a whole row has fields.
 pub data Piece { position: Position, shape: Shape, field_count: Int, is_blank: Bool }
@@ -65,7 +65,7 @@ pub type Splitter {
   pub readonly comment_byte: CommentByte?,
   pub readonly buffer: Buffer = Buffer.new(),
   mark_end: Int = 0,  // Of the latest byte order mark that's in no field.
-  batch_size: BatchSize = min_batch_size,
+  scan_size: ScanSize = min_scan_size,
 
   index_policy: IndexPolicy = IndexPolicy.new(),
   no_row_within: Int = 0,  // An input of just this size holds no piece past those in the index.
@@ -103,7 +103,7 @@ pub inline fn Splitter.release(edit self, keep_from: Int) {
   claim @is_valid() and @buffer.start <= max(keep_from, old @buffer.start)
   claim @input().size - @buffer.start <= 2 * (@input().size - keep_from + 1)
 
-  // The scanner can be one byte behind, when a batch ends between CR and LF.
+  // The scanner can be one byte behind, when a scan ends between CR and LF.
   @buffer.release(min(keep_from, @scanner.offset))
 }
 
@@ -336,10 +336,10 @@ fn Splitter.skip_to(edit self, start: Int) {
 }
 
 // Starts a new piece that the scanner's rows didn't lead up to. What it had scanned ahead was
-// wasted, and may soon be again, so its batches start small.
+// wasted, and may soon be again, so its scans start small.
 inline fn Splitter.jump_to(edit self, start: Int, line: Int) {
   (@start, @line, @shape, @first_stray) = (start, line, :sound, proof_only(none))
-  @batch_size = min_batch_size
+  @scan_size = min_scan_size
   @restart_scanner()
 }
 

@@ -23,7 +23,7 @@ inline fn Splitter.scan_further(edit self, is_searching: Bool) -> Bool {
     proof field_start_is_true(self)
     (@shape, @searched_to) = (:overlong(limit), @field_start())
   } else if scanned < @received() {
-    @scan_batch()
+    @scan_ahead()
   } else if not @is_finished or @start == scanned {
     return false
   } else if @scanner.is_in_quotes() {
@@ -55,7 +55,7 @@ inline fn Splitter.pass_stray_quote(edit self, at: Int, is_searching: Bool) {
   prove @is_in_bounds() and @knows_start() and @is_in_step() and @has_true_shape()
 }
 
-inline fn Splitter.scan_batch(edit self) {
+inline fn Splitter.scan_ahead(edit self) {
   proved require @can_scan() and @scanner.offset < @input().size
   claim @is_valid() and @steps_left() < (old self).steps_left()
 
@@ -65,8 +65,8 @@ inline fn Splitter.scan_batch(edit self) {
   }
 
   scanned = @scanner.offset
-  stop = min(@horizon(), scanned + @batch_size)
-  @batch_size = min(2 * @batch_size, max_batch_size)
+  stop = min(@horizon(), scanned + @scan_size)
+  @scan_size = min(2 * @scan_size, max_scan_size)
   @scanner.scan(@buffer.bytes_and_spare(scanned), stop - scanned)
   proof scan_goes_on(old @scanner, @scanner)
   prove @scans_input()

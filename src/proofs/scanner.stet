@@ -124,22 +124,20 @@ pub proof fn same_counts(a: Source, b: Source, end: Int, at: Int) {
     and a.count(:line_break, at) == b.count(:line_break, at)
 }
 
-proof fn totals_after(
+proof fn extent_after(
   scanner: Scanner,
   structure: Structure,
   start: Int,
   size: Int,
-  before: Totals,
+  before: Extent,
 ) {
   spec after = before.after(structure, low_bits(size))
 
-  require structure.is_of(scanner.text, start),
-    0 <= size <= 64,
-    scanner.are_totals_at(before, start)
+  require structure.is_of(scanner.text, start), 0 <= size <= 64, scanner.is_extent_at(before, start)
   require 0 <= scanner.text.start <= scanner.base() <= start <= max_input_size,
     1 <= scanner.first_line <= scanner.text.start + 1
 
-  claim scanner.are_totals_at(after, start + size)
+  claim scanner.is_extent_at(after, start + size)
     and before.ends <= after.ends <= before.ends + size
 
   blocks.mask_counts(structure.field_ends, :field_end, scanner.text, start, size)
@@ -153,7 +151,7 @@ proof fn next_bound(
   structure: Structure,
   start: Int,
   size: Int,
-  before: Totals,
+  before: Extent,
   n: Int,
   left: u64,
 ) {
@@ -162,7 +160,7 @@ proof fn next_bound(
 
   require 0 <= size <= 64,
     scanner.can_queue(structure, low_bits(size), start),
-    scanner.are_totals_at(before, start)
+    scanner.is_extent_at(before, start)
   require is_left(structure.row_ends & low_bits(size), n, left), left != 0
 
   claim is_left(structure.row_ends & low_bits(size), n + 1, masks.clear_first_set_bit(left))
@@ -180,5 +178,5 @@ proof fn next_bound(
   syntax.nth_is_before(text, :row_end, text.count(:row_end, start) + n, start + first, start)
   syntax.count_step(text, :row_end, start + first)
   bits.through_first(left, 0)
-  totals_after(scanner, structure, start, first + 1, before)
+  extent_after(scanner, structure, start, first + 1, before)
 }
