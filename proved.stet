@@ -1,6 +1,7 @@
 // The package's main rules, claimed of a caller that reads a whole input through the public calls.
 
 part src/proved_by_name, src/proved_comments, src/proved_joins
+part src/proofs/callers, src/proofs/comments, src/proofs/joins, src/proofs/tables
 
 import ./quotedfields {
   Columns, ListError, NamedReader, NamedRecord, Options, Position, Positive, Reader, Reason, Record,
@@ -90,10 +91,6 @@ spec fn joined(kept: [Kept]) -> [u8] {
   joined(kept[..kept.size - 1]) + last.raw
 }
 
-spec fn has_read(reader: Reader, kept: [Kept], file: File, expected: [plain.Record]) -> Bool {
-  are_first_of(kept, expected, file.bytes) and reader.remaining(file) == expected[kept.size..]
-}
-
 fn read_some(
   edit reader: Reader,
   edit kept: List<Kept>,
@@ -147,16 +144,6 @@ pub fn keep(record: Record) -> Kept {
   Kept { position: record.position(), raw: record.raw(), outcome }
 }
 
-proof fn raws_join(kept: [Kept], expected: [plain.Record], input: [u8], count: Int) {
-  require kept.size == expected.size, are_first_of(kept, expected, input)
-  require plain.cover(expected, 0, input.size), 0 <= count <= kept.size
-  decreases count
-  claim joined(kept[..count])
-    == input[..if count < kept.size { expected[count].start } else { input.size }]
-
-  if count > 0 { raws_join(kept, expected, input, count - 1) }
-}
-
 // How a spreadsheet writes a value between its quotes.
 spec fn doubled(value: [u8]) -> [u8] {
   last = value.last() else return []
@@ -188,23 +175,6 @@ spec fn opens_field(file: File, from: Int, start: Int, value: [u8]) -> Bool {
     and file.bytes[start + 1..end] == doubled(value)
 }
 
-proof fn stays_in_quotes(file: File, from: Int, start: Int, value: [u8]) {
-  spec end = start + 1 + doubled(value).size
-
-  require opens_field(file, from, start, value), not file.is_too_long(end - from)
-  decreases value.size
-
-  claim file.progress(from, end) == Progress { ..file.progress(from, start), state: :quoted, value }
-  claim file.stop(from, start) == file.stop(from, end)
-
-  plain.reads_a_byte(file, from, end - 1)
-  if value.last() is some(last) {
-    prove file.bytes[end - 1] == last and (last != '"' or file.bytes[end - 2] == '"')
-    stays_in_quotes(file, from, start, value[..value.size - 1])
-    if last == '"' { plain.reads_a_byte(file, from, end - 2) }
-  }
-}
-
 // In a file with sound quoting, a limit makes up no row, and costs none that fits it. The accepted
 // records are just those of the table's own rows that fit the limit and have the expected width.
 pub proof fn limit_only_drops_long_rows(file: File, at: Int, columns: Columns) {
@@ -222,15 +192,6 @@ pub proof fn limit_only_drops_long_rows(file: File, at: Int, columns: Columns) {
   } else {
     limit_only_drops_long_rows(file, row.end, row.columns_after(columns))
   }
-}
-
-proof fn no_part_is_accepted(file: File, start: Int, from: Int, end: Int, reason: Reason) {
-  require start <= from
-  decreases max(end - start, 0)
-  claim accepted(file.parts(start, from, end, reason)) == []
-
-  cut = file.part_end(from, end)
-  if start < end { no_part_is_accepted(file, cut, cut, end, :continued) }
 }
 
 spec fn accepted(records: [plain.Record]) -> [plain.Record] {

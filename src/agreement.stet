@@ -103,7 +103,7 @@ proof fn values_agree(mirror: Mirror, file: File, row: SourceRow, at: Int) {
 
   claim has_values(file.progress(start, mirror.shift + at), row, at)
 
-  if at == row.from {} else {
+  if row.from < at {
     reads_less(mirror, file, row.from, at)
     progress_agrees(mirror, file, row.from, at - 1)
     values_agree(mirror, file, row, at - 1)

@@ -133,28 +133,6 @@ spec fn is_table_row(file: File, at: Int, start: Int, end: Int) -> Bool {
   (start == at and end == next) or is_table_row(file, next, start, end)
 }
 
-spec fn accept_table_rows(records: [plain.Record], file: File, at: Int) -> Bool {
-  opaque
-  every record in records {
-    record.outcome is :rejected(_) or is_table_row(file, at, record.start, record.end)
-  }
-}
-
-spec fn has_read_by_name(reader: NamedReader, kept: [NamedKept], file: File) -> Bool {
-  reader.inner().could_read(file)
-    and reader.latest_header() == latest_header(kept)
-    and (not reader.is_single_export()
-      or header_count(kept) == Int(latest_header(kept) is not none))
-    and follow_headers(kept, reader.wanted())
-    and are_in_order(kept, file.bytes)
-    and plain.cover(reader.inner().remaining(file), end_of(kept), file.bytes.size)
-    and are_data_lines(kept, file)
-    and accept_no_comment(reader.inner().remaining(file), file)
-    and if is_sound_from(file.unlimited(), 0) {
-      are_table_rows(kept, file) and accept_table_rows(reader.inner().remaining(file), file, 0)
-    }
-}
-
 fn read_some_by_name(
   edit reader: NamedReader,
   edit kept: List<NamedKept>,
@@ -202,12 +180,6 @@ fn record_by_name(reader: NamedReader) -> NamedRecord {
   reader.record()
 }
 
-spec fn is_same_stream(before: NamedReader, after: NamedReader) -> Bool {
-  after.inner().input() == before.inner().input()
-    and after.wanted() == before.wanted()
-    and after.is_single_export() == before.is_single_export()
-}
-
 fn keep_by_name(record: NamedRecord, wanted_count: Size) -> NamedKept {
   proved require if record is :accepted(named) { wanted_count == named.wanted().size }
   claim result.position == record.position() and result.raw == record.raw()
@@ -235,81 +207,4 @@ fn fields_of(row: Row) -> List<List<u8>> {
   claim result == row.values
 
   List.filled_by(row.field_count(), index => copy row.field(index))
-}
-
-proof fn step_covers(
-  file: File,
-  before: [plain.Record],
-  shown: plain.Record,
-  after: [plain.Record],
-  start: Int,
-) {
-  require plain.cover(before, start, file.bytes.size), 0 <= start
-  require plain_names.is_step(file, before, [shown], after)
-  claim shown.start == start and plain.cover(after, shown.end, file.bytes.size)
-
-  if shown.outcome is :accepted(values) and Positive.of(values.size) is some(width) {
-    plain.records_cover(file, shown.end, :exactly(width), none)
-  }
-}
-
-proof fn step_accepts_no_comment(
-  file: File,
-  before: [plain.Record],
-  shown: plain.Record,
-  after: [plain.Record],
-) {
-  require accept_no_comment(before, file), plain_names.is_step(file, before, [shown], after)
-  claim shown.outcome is :rejected(_) or starts_data_line(file, shown.start)
-  claim accept_no_comment(after, file)
-
-  if shown.outcome is :accepted(values) and Positive.of(values.size) is some(width) {
-    no_comment_is_accepted(file, shown.end, :exactly(width), none)
-  }
-}
-
-proof fn step_stays_in_table(
-  file: File,
-  before: [plain.Record],
-  shown: plain.Record,
-  after: [plain.Record],
-) {
-  require is_sound_from(file.unlimited(), 0), accept_table_rows(before, file, 0)
-  require plain_names.is_step(file, before, [shown], after)
-  claim shown.outcome is :rejected(_) or is_table_row(file, 0, shown.start, shown.end)
-  claim accept_table_rows(after, file, 0)
-
-  if before == [shown] + after {} else if shown.outcome is :accepted(values)
-      and Positive.of(values.size) is some(width) {
-    table_goes_on(file, 0, shown.start, shown.end, after)
-    only_table_rows_are_accepted(file, shown.end, :exactly(width))
-  }
-}
-
-proof fn table_goes_on(file: File, at: Int, start: Int, end: Int, later: [plain.Record]) {
-  require is_sound_from(file.unlimited(), at), is_table_row(file, at, start, end)
-  decreases max(file.bytes.size - at, 0)
-  claim is_sound_from(file.unlimited(), end)
-  claim if accept_table_rows(later, file, end) { accept_table_rows(later, file, at) }
-
-  next = file.unlimited().piece(at).end
-  if start != at or end != next { table_goes_on(file, next, start, end, later) }
-}
-
-proof fn only_table_rows_are_accepted(file: File, at: Int, columns: Columns) {
-  require is_sound_from(file.unlimited(), at)
-  decreases max(file.bytes.size - at, 0)
-  claim accept_table_rows(file.records(at, columns, none), file, at)
-
-  if at < 0 or at >= file.bytes.size { return }
-
-  row = file.unlimited().piece(at)
-  plain.row_under_limit(file, at)
-
-  if file.piece(at).shape is :broken(_, reason) {
-    no_part_is_accepted(file, at, file.text_start(at), row.end, reason)
-    only_table_rows_are_accepted(file, row.end, columns)
-  } else {
-    only_table_rows_are_accepted(file, row.end, row.columns_after(columns))
-  }
 }
