@@ -171,7 +171,7 @@ These hold for a `NamedReader`. A header here is a row that it gave you as one, 
 
 A file has *sound quoting* if the plain reader, with no limit, finds no misplaced or unclosed quote in it. The rows that it then finds are *the table's rows*. **Quotes in a comment don't count, so with a comment byte, those may not be the rows that were exported.** If the row `#1042,"hi` goes on for more lines, it's a comment of one line, and the lines after it can be accepted as rows or headers, even with no damage reported.
 
-The claims are in proved.stet, src/proved_comments.stet, src/proved_joins.stet and src/proved_by_name.stet, and on each reader's `push` and `next`, and on `value`. They cover both the index and the scanner. The lemmas are in src/proofs/ and src/agreement.stet.
+The claims are in proved.stet, and on each reader's `push` and `next`, and on `value`. They cover both the index and the scanner. The lemmas are in src/proofs/ and src/agreement.stet.
 
 These are only tested:
 - **That a valid table reads back as it was written.** The proof shows that the reader accepts just the rows that the plain reader does, and not that those are all the valid ones. tests/overlong.tests also writes tables and reads them under a limit, and expects each overlong row back as one `too_long` part and then `continued` ones.

@@ -1,6 +1,8 @@
-// The package's main rules, claimed of a caller that reads a whole input through the public calls.
+// The package's main claims, and nothing else. The first two are about callers that read a whole
+// input through the public calls. src/proved_words.stet defines their words, and the lemmas are in
+// src/proofs/.
 
-part src/proved_by_name, src/proved_comments, src/proved_joins
+part src/proved_callers, src/proved_words
 part src/proofs/callers, src/proofs/comments, src/proofs/joins, src/proofs/tables
 
 import ./quotedfields {
@@ -10,13 +12,6 @@ import ./quotedfields {
 import ./src/options as settings { max_input_size }
 import ./src/plain { File, Progress }
 import ./src/plain_names { value_under }
-
-// Push that many bytes, and then read at most that many records.
-pub data Step { chunk_size: Size, most_records: Size }
-
-// A copy of all that a record says.
-pub data Kept { position: Position, raw: List<u8>, outcome: Outcome }
-pub type Outcome = fields(List<List<u8>>) | rejected(Reason)
 
 // Takes the steps, pushes what's left of the input, and reads to its end.
 pub fn read_in_steps(input: [u8], steps: [Step], options: Options) -> List<Kept> {
@@ -69,86 +64,68 @@ pub fn read_in_steps(input: [u8], steps: [Step], options: Options) -> List<Kept>
   kept
 }
 
-spec fn are_first_of(kept: [Kept], expected: [plain.Record], input: [u8]) -> Bool {
-  kept.size <= expected.size and every i, record in kept { record.is_copy_of(expected[i], input) }
-}
+// Does the same through a `NamedReader`.
+pub fn read_by_name(
+  input: [u8],
+  wanted: [Wanted],
+  steps: [Step],
+  options: Options,
+  is_single_export: Bool = false,
+) -> List<NamedKept> fails ListError {
+  spec file = plain.file_of(input, options)
+  spec names = wanted.map(one => one.spelling())
 
-spec fn Kept.is_copy_of(self, record: plain.Record, input: [u8]) -> Bool {
-  Position { start, end, line } = @position
-  start == record.start
-    and end == record.end
-    and line == record.line
-    and 0 <= start < end <= input.size
-    and @raw == input[start..end]
-    and match @outcome {
-      :fields(values) => record.outcome == :accepted(values)
-      :rejected(reason) => record.outcome == :rejected(reason)
-    }
-}
+  // Each data row comes after a header, and its values are under their names in the latest one.
+  claim if succeeds { follow_headers(result, names) }
 
-spec fn joined(kept: [Kept]) -> [u8] {
-  last = kept.last() else return []
-  joined(kept[..kept.size - 1]) + last.raw
-}
+  // A single export has one header at most, so all of its values are under their names in that one.
+  claim if succeeds and is_single_export { header_count(result) <= 1 }
 
-fn read_some(
-  edit reader: Reader,
-  edit kept: List<Kept>,
-  most: Size,
-  file: ProofOnly<File>,
-  expected: ProofOnly<List<plain.Record>>,
-) {
-  proved require reader.could_read(file) and has_read(reader, kept, file, expected)
-  claim has_read(reader, kept, file, expected) and reader.input() == (old reader).input()
-  claim if reader.is_finished() { kept.size == min((old kept).size + most, expected.size) }
+  // With sound quoting, whatever the limit, each header and data row is a whole row of the table,
+  // and so is never a line inside a value.
+  claim if succeeds and is_sound_from(file.unlimited(), 0) { are_table_rows(result, file) }
+
+  // Every byte comes back in exactly one record, in order and with its true position.
+  claim if succeeds { are_in_order(result, input) and end_of(result) == input.size }
+
+  // No comment, or piece of one, comes back as a header or a data row.
+  claim if succeeds { are_data_lines(result, file) }
+
+  // No input crashes or hangs the reader.
   claim never panics
   claim terminates
 
-  for count in 0..most {
-    invariant has_read(reader, kept, file, expected) and reader.input() == (old reader).input()
-    invariant kept.size == (old kept).size + count
-
-    if not reader.next() { return }
-    record = keep(shown_record(reader))
-    kept.push(record)
-  }
-}
-
-// These two say when a call can't panic, which is far quicker to prove apart from the other rules.
-fn push_chunk(edit reader: Reader, chunk: [u8]) {
-  proved require not reader.is_finished() and reader.input().size + chunk.size <= max_input_size
-  claim never panics
-
-  reader.push(chunk)
-}
-
-fn shown_record(reader: Reader) -> Record {
-  proved require reader.shown().size == 1
-  claim never panics
-
-  reader.record()
-}
-
-pub fn keep(record: Record) -> Kept {
-  claim result.position == record.position() and result.raw == record.raw()
-  claim match record {
-    :accepted(row) => result.outcome is :fields(values) and values == row.values
-    :rejected(rejection) => result.outcome == :rejected(rejection.reason)
+  var reader = NamedReader.new(wanted, options, is_single_export)
+  var kept = List<NamedKept>(), at: Size = 0
+  proof {
+    plain.records_cover(file, 0, :ragged, none)
+    no_comment_is_accepted(file, 0, :ragged, none)
+    if is_sound_from(file.unlimited(), 0) { only_table_rows_are_accepted(file, 0, :ragged) }
   }
 
-  outcome: Outcome = match record {
-    :accepted(row) => :fields(List.filled_by(row.field_count(), index => copy row.field(index)))
-    :rejected(rejection) => :rejected(rejection.reason)
+  for step in steps {
+    invariant at <= input.size
+      and reader.inner().input() == input[..at]
+      and not reader.is_finished()
+    invariant reader.wanted() == names and reader.is_single_export() == is_single_export
+    invariant has_read_by_name(reader, kept, file)
+
+    end = min(at + step.chunk_size, input.size)
+    push_by_name(edit reader, input[at..end])
+    at = end
+    read_some_by_name(edit reader, edit kept, wanted.size, step.most_records, proof_only(file))
   }
 
-  Kept { position: record.position(), raw: record.raw(), outcome }
+  push_by_name(edit reader, input[at..])
+  reader.finish()
+
+  // No input has more records than bytes.
+  read_some_by_name(edit reader, edit kept, wanted.size, input.size, proof_only(file))
+  kept
 }
 
-// How a spreadsheet writes a value between its quotes.
-spec fn doubled(value: [u8]) -> [u8] {
-  last = value.last() else return []
-  doubled(value[..value.size - 1]) + if last == '"' { ['"', '"'] } else { [last] }
-}
+// The rest are claimed of the plain reader. They hold for the package too, since `read_in_steps`
+// gives just its records.
 
 // Whatever a quoted field holds, it's read as one value, and nothing in it ends a field or the row.
 // The row starts at `from`, and the field at `start`.
@@ -164,15 +141,6 @@ pub proof fn quoted_field_is_whole(file: File, from: Int, start: Int, value: [u8
   claim file.stop(from, start) == file.stop(from, end)
 
   stays_in_quotes(file, from, start, value)
-}
-
-spec fn opens_field(file: File, from: Int, start: Int, value: [u8]) -> Bool {
-  end = start + 1 + doubled(value).size
-  0 <= from <= start
-    and end <= file.bytes.size
-    and file.progress(from, start).state is :field_start
-    and file.bytes[start] == '"'
-    and file.bytes[start + 1..end] == doubled(value)
 }
 
 // In a file with sound quoting, a limit makes up no row, and costs none that fits it. The accepted
@@ -194,29 +162,36 @@ pub proof fn limit_only_drops_long_rows(file: File, at: Int, columns: Columns) {
   }
 }
 
-spec fn accepted(records: [plain.Record]) -> [plain.Record] {
-  records.filter(record => record.outcome is :accepted(_))
+// Putting a comment after a row or another comment changes none of the accepted rows' values,
+// whatever the limit. The quoting stays sound, so that holds for any number of comments.
+pub proof fn comment_changes_no_row(
+  file: File,
+  commented: File,
+  added: Insertion,
+  columns: Columns,
+) {
+  require is_sound_from(file.unlimited(), 0), is_table_row(file, 0, added.row_start, added.at)
+  require adds_comment(file, commented, added)
+  claim outcomes(accepted(commented.records(0, columns, none)))
+    == outcomes(accepted(file.records(0, columns, none)))
+  claim is_sound_from(commented.unlimited(), 0)
+
+  // Both tables have the same rows that fit, and those are each file's accepted records.
+  rows_stay(file, commented, added, 0, columns)
+  limit_only_drops_long_rows(file, 0, columns)
+  limit_only_drops_long_rows(commented, 0, columns)
 }
 
-// Whether a line starts at `at`, and there are only comments and soundly quoted rows from there on.
-spec fn is_sound_from(file: File, at: Int) -> Bool {
-  decreases max(file.bytes.size - at, 0)
+// An export with sound quoting gives the same rows after other lines as it does alone, whatever the
+// limit. If it starts with a byte order mark, a quote or a comment has to come next.
+pub proof fn joining_changes_no_row(export: File, joined: File, join: Int, columns: Columns) {
+  require is_sound_from(export.unlimited(), 0), is_joined_at(export, joined, join)
+  claim outcomes(accepted(joined.records(join, columns, none)))
+    == outcomes(accepted(export.records(0, columns, none)))
+  claim is_sound_from(joined.unlimited(), join)
 
-  if at < 0 or at >= file.bytes.size { return true }
-  file.piece(at).shape is :sound(_, _) | :broken(_, :comment)
-    and is_sound_from(file, file.piece(at).end)
-}
-
-// The rows are found with no limit, and only then measured.
-spec fn rows_that_fit(file: File, at: Int, columns: Columns) -> [plain.Record] {
-  decreases max(file.bytes.size - at, 0)
-
-  if at < 0 or at >= file.bytes.size { return [] }
-  (row, from) = (file.unlimited().piece(at), file.text_start(at))
-  size = file.unlimited().stop(from, from) - from
-  if file.is_too_long(size) { return rows_that_fit(file, row.end, columns) }
-
-  line = plain.line_at(file.bytes, at)
-  accepted([plain.Record { start: at, end: row.end, line, outcome: row.outcome(columns) }])
-    + rows_that_fit(file, row.end, row.columns_after(columns))
+  // Both tables have the same rows that fit, and those are each file's accepted records.
+  joined_rows_stay(export, joined, join, 0, columns)
+  limit_only_drops_long_rows(export, 0, columns)
+  limit_only_drops_long_rows(joined, join, columns)
 }
