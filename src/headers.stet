@@ -2,6 +2,7 @@
 
 must only panic explicitly
 
+import ./field_numbers { FieldNumbers }
 import ./header_names { HeaderNames }
 import ./names { WantedList }
 import ./options { Columns }
@@ -41,25 +42,17 @@ pub type Headers {
   header_names: HeaderNames? = none,  // The first header's, which every later one shares.
   nearest: Found? = none,
 
-  // The number of each wanted column's field, if the latest header has it. `filled` has the same
-  // numbers without the gaps, so that the next header needn't go through the whole list.
-  pub readonly fields: List<Size?>,
-  filled: Map<Size, Size> = Map(),
-
+  // The latest header: where it has the wanted columns, and its names.
+  pub readonly field_numbers: FieldNumbers,
   pub readonly latest: ProofOnly<Values?> = proof_only(none),
 }
   claim (@latest is none) == (@header_names is none)
-  claim @fields.size == @wanted.columns.size and are_filled(@fields, @filled)
-  claim if @latest is some(header) { are_fields_of(@wanted, header, @fields) }
+  claim @field_numbers.by_place.size == @wanted.columns.size
+  claim if @latest is some(header) { are_fields_of(@wanted, header, @field_numbers.by_place) }
 
 spec fn are_fields_of(wanted: WantedList, header: [List<u8>], fields: [Size?]) -> Bool {
   fields.size == wanted.columns.size
     and every place, column in wanted.columns { is_field_of(column.name, header, fields[place]) }
-}
-
-spec fn are_filled(fields: [Size?], filled: Map<Size, Size>) -> Bool {
-  (every place, _ in filled { place < fields.size })
-    and every place, field in fields { field == filled.get(place) }
 }
 
 pub spec fn Headers.allows(self, role: Role) -> Bool {
@@ -68,8 +61,8 @@ pub spec fn Headers.allows(self, role: Role) -> Bool {
 }
 
 pub fn Headers.new(take wanted: WantedList, columns: Columns, is_single_export: Bool) -> Headers {
-  fields: List<Size?> = List.filled(wanted.columns.size, none)
-  Headers { wanted, columns, is_single_export, fields }
+  field_numbers = FieldNumbers.new(wanted.columns.size)
+  Headers { wanted, columns, is_single_export, field_numbers }
 }
 
 // Takes the input's next accepted row.
@@ -80,8 +73,7 @@ pub inline fn Headers.judge(edit self, row: Row) -> Role {
   known = @header_names else return @try_as_first(row)
   if @is_single_export or not known.are_those_of(row) { return :data_row }
 
-  refill(edit @fields, edit @filled, find_wanted(@wanted, row).fields)
-  @latest = proof_only(row.values)
+  @adopt(row, find_wanted(@wanted, row))
   :header
 }
 
@@ -94,32 +86,18 @@ fn Headers.try_as_first(edit self, row: Row) -> Role {
   if @columns is :exactly(width) and row.field_count() != width { return :wrong_width(width) }
   if found.first_repeated is some(place) { return :duplicate(place) }
 
-  @header_names = HeaderNames.new(row)
-  refill(edit @fields, edit @filled, found.fields)
-  @latest = proof_only(row.values)
+  @adopt(row, found)
   :header
 }
 
-// Touches only the places that the old header or the new one has.
-fn refill(edit fields: List<Size?>, edit filled: Map<Size, Size>, take found: Map<Size, Size>) {
-  proved require are_filled(fields, filled) and every place, _ in found { place < fields.size }
-  claim fields.size == (old fields).size and filled == old found and are_filled(fields, filled)
+// Makes the row the latest header.
+inline fn Headers.adopt(edit self, header: Row, found: Found) {
+  proved require found.is_of(@wanted, header.values)
+  claim @latest == header.values
 
-  for place, _ in filled {
-    invariant every other, field in fields { field is none or _rest.has(other) }
-
-    fields[place] = none
-  }
-
-  for place, field in found {
-    invariant every other, entry in fields {
-      entry == if _rest.has(other) { none } else { found.get(other) }
-    }
-
-    fields[place] = field
-  }
-
-  filled = found
+  if @header_names is none { @header_names = HeaderNames.new(header) }
+  @field_numbers.replace(found.field_of_place)
+  @latest = proof_only(header.values)
 }
 
 pub fn Headers.missing(self) -> MissingHeader? {
@@ -127,7 +105,7 @@ pub fn Headers.missing(self) -> MissingHeader? {
 
   var lacking = List<List<u8>>()
   for place, column in @wanted.columns {
-    is_present = @nearest is some(found) and found.fields.has(place)
+    is_present = @nearest is some(found) and found.field_of_place.has(place)
     if column.is_required and not is_present { lacking.push(column.name) }
   }
 
@@ -138,14 +116,16 @@ pub fn Headers.missing(self) -> MissingHeader? {
 // wanted list is.
 data Found {
   line: Int,
-  fields: Map<Size, Size> = Map(),  // From a place in the list to its first field in the row.
+  field_of_place: Map<Size, Size> = Map(),  // The first field that has the name at that place.
   required_count: Int = 0,
   first_repeated: Size? = none,  // The first in the list, and not in the row.
 }
 
 spec fn Found.is_of(self, wanted: WantedList, row: [List<u8>]) -> Bool {
-  (every place, _ in @fields { place < wanted.columns.size })
-    and every place, column in wanted.columns { is_field_of(column.name, row, @fields.get(place)) }
+  (every place, _ in @field_of_place { place < wanted.columns.size })
+    and every place, column in wanted.columns {
+      is_field_of(column.name, row, @field_of_place.get(place))
+    }
 }
 
 fn find_wanted(wanted: WantedList, row: Row) -> Found {
@@ -157,10 +137,10 @@ fn find_wanted(wanted: WantedList, row: Row) -> Found {
     invariant found.is_of(wanted, row.values[..field]) and 0 <= found.required_count <= field
 
     place = wanted.place_of(row.field(field)) else continue
-    if found.fields.has(place) {
+    if found.field_of_place.has(place) {
       found.first_repeated = min(place, found.first_repeated else place)
     } else {
-      found.fields[place] = field
+      found.field_of_place[place] = field
       found.required_count += Int(wanted.columns[place].is_required)
     }
   }

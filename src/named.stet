@@ -45,9 +45,10 @@ pub inline fn NamedRow.value_at(self, place: Int) -> [u8]? {
   claim 0 <= place < @wanted().size
     and result == value_under(@wanted()[place], @header(), @row.values)
 
-  if not 0 <= place < @headers.fields.size { panic("the list of columns has no such place") }
+  numbers = @headers.field_numbers.by_place
+  if not 0 <= place < numbers.size { panic("the list of columns has no such place") }
 
-  field = try @headers.fields[place]
+  field = try numbers[place]
   if field < @row.field_count() { @row.field(field) } else { none }
 }
 
