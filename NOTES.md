@@ -23,20 +23,22 @@ These are the ones that neither SPEC.md nor README.md gives.
 - A record that ends in CR waits for the next byte or for `finish`, in case an LF follows.
 
 ### Damage and the limit
-- The search for a believable row starts on the line after the one that the broken field starts on. Damaged or overlong rows that it passes join that rejection a line at a time, and it's only given once the search ends.
+- The search for a believable row starts on the line after the one that the broken field starts on. Comments and damaged or overlong rows that it passes join that rejection a line at a time, and it's only given once the search ends.
 - `max_record_bytes` doesn't count a row's line ending, or a byte order mark that's in no field. Any other mark does count, so one before a joined export's unquoted name counts, and stays in that name as written.
 - A line that a search tries starts a record, for the rule on marks. A later part of an overlong record or of a line that the limit cut doesn't.
-- What follows an overlong record or an overlong comment is read as usual, with no search.
+- An overlong record or comment ends where it would with no limit. Each of its parts has at most the limit's bytes and a line ending, and what follows is read as usual, with no search.
 - A stray quote doesn't break its field, so an overlong record that has one is `too_long` and is kept whole.
-- Text after a closing quote breaks the field within the limit if that quote is within it. Otherwise what the search passes is `continued`.
+- Text after a closing quote breaks the field within the limit if that quote is within it. Otherwise the search starts on the line after that quote's, and what it passes is `continued`.
 - A reader reuses its memory and doesn't give it back, so it stays at its largest size until it's dropped.
 
 ### Names
 - Names are bytes too, and the rule for matching applies to those in my list and to every field of a row. So a name of only spaces is empty, and a header's empty names all match each other.
 - A list with several faults is refused for its first empty or repeated name, and only then for having no required one.
-- With an exact number of columns, a row of that width that has every required name, and a wanted one twice, is `duplicate_column`.
+- Before the header, a soundly quoted row that lacks a required name is `before_header`. One that has them all is `wrong_field_count` if it isn't the exact width that I gave, or else `duplicate_column` if it has a wanted name twice.
+- A comment has the reason `comment`, outside `damaged`, on both sides of the header. The later parts of an overlong one are `damaged(continued)`.
 - A row that was passed over as `wrong_field_count` or `duplicate_column` can be the nearest row, and then it lacks no name.
 - Errors give a name as I spelled it in my list. I can ask for a value by any spelling that matches.
 
 ### Comments
+- A comment includes its line ending, which may be CR LF. Only one byte order mark may come before the comment byte.
 - A line inside a quoted value isn't a comment even in an overlong or rejected record. So after a lost closing quote, a quote in what was meant as a comment can close the field, or be the one that `text_after_quote` points at.
