@@ -41,6 +41,8 @@ pub fn read_in_steps(input: [u8], steps: [Step], options: Options) -> List<Kept>
   var reader = Reader.new(options), kept = List<Kept>(), at: Size = 0
   for step in steps {
     invariant at <= input.size and reader.input() == input[..at] and not reader.is_finished()
+
+    // What's kept and what the reader has yet to give are always the plain reader's records.
     invariant reader.could_read(file) and has_read(reader, kept, file, expected)
 
     end = min(at + step.chunk_size, input.size)
@@ -176,10 +178,9 @@ pub proof fn comment_changes_no_row(
     == outcomes(accepted(file.records(0, columns, none)))
   claim is_sound_from(commented.unlimited(), 0)
 
-  // Both tables have the same rows that fit, and those are each file's accepted records.
-  rows_stay(file, commented, added, 0, columns)
-  limit_only_drops_long_rows(file, 0, columns)
-  limit_only_drops_long_rows(commented, 0, columns)
+  rows_stay(file, commented, added, 0, columns)      // The same rows fit in both tables.
+  limit_only_drops_long_rows(file, 0, columns)       // Those are one file's accepted records.
+  limit_only_drops_long_rows(commented, 0, columns)  // They're the other's too.
 }
 
 // An export with sound quoting gives the same rows after other lines as it does alone, whatever the
@@ -190,8 +191,7 @@ pub proof fn joining_changes_no_row(export: File, joined: File, join: Int, colum
     == outcomes(accepted(export.records(0, columns, none)))
   claim is_sound_from(joined.unlimited(), join)
 
-  // Both tables have the same rows that fit, and those are each file's accepted records.
-  joined_rows_stay(export, joined, join, 0, columns)
-  limit_only_drops_long_rows(export, 0, columns)
-  limit_only_drops_long_rows(joined, join, columns)
+  joined_rows_stay(export, joined, join, 0, columns)  // The same rows fit in both tables.
+  limit_only_drops_long_rows(export, 0, columns)      // Those are one file's accepted records.
+  limit_only_drops_long_rows(joined, join, columns)   // They're the other's too.
 }

@@ -232,9 +232,9 @@ pub inline fn Batch.classify(edit self, upcoming: [u8]) -> Int? {
 
   var in_quotes = [@in_quotes; lanes], sum = [@sums[margin - 1]; lanes]
   for group in 0..@group_count {
-    // The groups so far have their true structure, and no fault.
+    // The groups so far have their true structure.
     invariant every block in 0..group * lanes { @has_structure(block) }
-    invariant @source.is_sound_to(@offset_of(group * lanes))
+    invariant @source.is_sound_to(@offset_of(group * lanes))  // None of them has a fault.
 
     invariant every block in 0..=group * lanes { @has_sum_before(block) }
     invariant every k in 0..lanes { sum[k] == sum_at(@source, @offset_of(group * lanes)) }

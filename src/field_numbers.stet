@@ -28,10 +28,6 @@ pub inline fn FieldNumbers.replace(edit self, field_of_place: Map<Size, Size>) {
   for place in @used_places { @by_place[place] = none }
   @used_places.clear()
   for place, field in field_of_place {
-    invariant every other, entry in @by_place {
-      entry == if _rest.has(other) { none } else { field_of_place.get(other) }
-    }
-
     @by_place[place] = field
     @used_places.push(place)
   }

@@ -18,8 +18,9 @@ pub proof fn records_cover(file: File, at: Int, columns: Columns, damage: Damage
     parts_cover(file, at, from, end, :comment)
     records_cover(file, end, columns, none)
   } else if piece.shape is :broken(_, :too_long(limit)) {
-    // The parts cover the record, as they do a comment.
     end = file.record_end(from, :field_start)
+
+    // The parts cover the record, as they do a comment.
     parts_cover(file, at, from, end, :too_long(limit))
     records_cover(file, end, columns, none)
   } else {

@@ -57,10 +57,8 @@ proof fn front_row_starts(splitter: Splitter) {
   claim splitter.scans_input()
   claim if splitter.scanner.has_row() { row.is_sound() }
 
-  cut = splitter.scanner.front_cut()
   open(splitter)
   scanner.about_scanner(splitter.scanner)
-  if cut > text.start { syntax.quote_step(text, cut - 1) }
 }
 
 proof fn field_start_is_true(splitter: Splitter) {
