@@ -9,8 +9,8 @@ const padding = ascii_set(" \t")
 
 // The part of a name that counts, still in its own case.
 pub inline fn trimmed(name: [u8]) -> [u8] {
-  // Most names plainly have nothing to trim, since padding is never above a space, and a mark's
-  // first byte is above those of most letters.
+  // A shortcut for most names. No padding is above a space, and a name whose first byte is below a
+  // mark's can't start with one.
   if name is [first, .., last] and ' ' < first < byte_order_mark.first_byte and last > ' ' {
     return name
   }

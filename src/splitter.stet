@@ -1,6 +1,6 @@
-// Cuts the input into pieces, each of which is a row or a failed attempt at one. Each piece starts
-// where the one before it ended, which is why no byte is lost or given twice. This file finds the
-// front piece and moves past it, and each part says at its top what it adds.
+// Cuts the input into pieces, each of which is a row, a failed attempt at one or a comment. Each
+// piece starts where the one before it ended, which is why no byte is lost or given twice. This
+// file finds the front piece and moves past it, and each part says at its top what it adds.
 
 part splitter_index, splitter_opening, splitter_scan, splitter_rules, proofs/splitter
 
@@ -38,8 +38,8 @@ pub type Shape =
   | overlong(limit: Int)  // It passed the limit with no field broken.
   | comment
 
-// Any other piece stops at the end of a line, or at the limit if that's sooner. That's a comment's
-// own line, or else the one that the latest field starts on.
+// A piece that isn't a whole row stops at the end of a line, or at the limit if that's sooner. The
+// line is a comment's own, or else the one that the latest field starts on.
 pub inline fn Shape.is_whole_row(self) -> Bool { self is :sound | :stray_quote(_) }
 
 // Why a piece of this shape is rejected, whatever its width.
